@@ -1,0 +1,28 @@
+# Notes
+
+## Open questions
+The brief leaves these open. Each says what the app does for now.
+- **What is "in time"?** There are two flags. A tray is *late* if it will come after the time that was asked for. It *can't make the stop* if it would leave less than ten minutes to eat.
+- **Do delays add up?** No. A delay says how far behind the timetable the train is, so 20 minutes and then 30 is 30, and 0 is back on time.
+- **Who counts as a passenger?** Anyone who has an account and the train's boarding code. There are no tickets to check against, so they could name a compartment that isn't theirs. The steward sees who ordered.
+- **Is a steward tied to one train?** No. Every steward can work every train, and the attendant signs in as a steward.
+- **What about a train that crosses time zones, or runs for two nights?** A train has one zone, in which all of its times are entered and shown, and one breakfast. A second morning is a second train.
+
+## Rules that always hold
+Who may see and do what:
+- A **visitor** can only join or sign in.
+- A **passenger** who has a train's code sees its stops, delays and menu, and orders from it. They see, change and cancel only their own orders.
+- A **steward** enters trains, stops and menus, records delays, sees every order and works the queue. They can order for someone who has no phone, but can't rewrite what a passenger chose.
+- An **admin** is a steward who also gives out roles.
+
+The queue:
+- Passengers can't see anyone else's compartment or destination. All that they can tell of other orders is that their own knock has moved.
+- The attendant is never given two trays at once.
+- When two trays clash, one moves earlier, and no further than it has to.
+- A tray is only late if the attendant has no free minute before it.
+- A tray that can no longer be served in time is flagged, to the steward and to its passenger. It never just disappears.
+- A delay applies to its stop and to every stop after it.
+- A delay never moves a tray that has been started. Nor can its passenger change or cancel it.
+- An order's station and tray stay on the train for as long as the order does.
+
+## Other rules
