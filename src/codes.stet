@@ -1,0 +1,13 @@
+// A boarding code, such as K7QM-2X9D, is what lets a passenger see a train. They copy it from a
+// card.
+
+// This leaves out 0, O, 1, I and L, which are easily mistaken for one another.
+const alphabet = "23456789ABCDEFGHJKMNPQRSTUVWXYZ"
+
+pub fn random() -> Text { "{random_half()}-{random_half()}" }
+
+fn random_half() -> Text {
+  var half = ""
+  for _ in 0..4 { half.push_char(Char(alphabet[Random.below(alphabet.size)])) }
+  half
+}

@@ -1,0 +1,18 @@
+// One night's run of a train, as its steward enters it.
+import time
+
+// A form shows the message that follows each `where`.
+pub type Name = Text
+  where not it.is_blank() and it.char_count() <= 60, "Enter a name of up to 60 characters."
+
+pub type MinutesPerTray = Int where 1 <= it <= 30, "Allow from 1 to 30 minutes."
+
+pub data TrainDetails {
+  name: Name,
+  morning: time.Date,  // the day on which breakfast is served
+  zone: Text,          // such as Europe/Vienna
+  kitchen_opens: time.TimeOfDay,
+  minutes_per_tray: MinutesPerTray,
+}
+
+pub data Train { details: TrainDetails }
