@@ -26,3 +26,5 @@ The queue:
 - An order's station and tray stay on the train for as long as the order does.
 
 ## Other rules
+- A train can't be added for a morning that has passed, and its settings are fixed once that day is over.
+- Stops are on the day of breakfast or the day before, and no two have the same time. When the clocks go back, a time that comes twice means the first.

@@ -13,3 +13,5 @@ fieldset[name=code] { display: contents }
 
 .field-pair { display: grid; grid-template-columns: repeat(auto-fit, minmax(11rem, 1fr)); gap: 1rem }
 .train-cards { display: grid; grid-template-columns: repeat(auto-fill, minmax(17rem, 1fr)); gap: 1rem }
+.with-aside { display: grid; grid-template-columns: minmax(0, 1fr) 21rem; gap: 2rem; align-items: start }
+@media (width < 58rem) { .with-aside { grid-template-columns: minmax(0, 1fr) } }

@@ -4,7 +4,9 @@ import server/two_worlds
 import ./account { joined, signed_in }
 import ./main { play }
 import ./people { invited }
+import ./stops { stop_at }
 import ./trains { night_owl }
+import ./journey
 
 // This fails if a user can see or change what's another's, or use what's only for staff. It finds
 // each export by itself, so keep it when you replace the example. If the app is meant to share
@@ -14,6 +16,7 @@ test "each route keeps users apart" with scenarios {
   access_test.run(play, set_up_users, [
     :shared("/_calls/account/join"),
     :shared("/_calls/reset/*"),
+    :shared_input("/_calls/journey/*", "code"),
   ])
 }
 
@@ -46,11 +49,13 @@ fn set_up_users(name: Str) -> Customer {
   expect signed_out.post("/_calls/sign_out", "").status() == 204
   ((clerk, _), (leaver, leaver_id)) =
     (invited("clerk-{name}", :steward), invited("left-{name}", :steward))
-  _ = admin.send(Server.trains.add(night_owl()))
+  code = admin.send(Server.trains.add(night_owl()))
+  admin.send(Server.stops.add(code, stop_at("Erie", "07:20")))
+  _ = user.send(Server.journey.get(code))
   Customer {
     people: [user],
     staff: [copy admin, copy clerk],  // They may see every user's data.
-    staff_only: ["/_calls/people/*", "/_calls/trains/*"],
+    staff_only: ["/_calls/people/*", "/_calls/stops/*", "/_calls/trains/*"],
     refused: [(signed_out, "/_calls/account/me"), (clerk, only_for_admins)],
     leavers: [(leaver, admin.new_call(Server.people.set_disabled(leaver_id, true)))],
   }

@@ -3,10 +3,12 @@ import server/backend
 import server/http
 import ./account
 import ./account_mail
-import ./trains
+import ./journey
 import ./people
 import ./reset
 import ./state { database }
+import ./stops
+import ./trains
 
 pub fn config() -> http.Config {
   http.Config {
@@ -17,9 +19,11 @@ pub fn config() -> http.Config {
 // A file's add_routes serves its queries and mutations.
 pub fn add(edit router: backend.Router) {
   account.add_routes(edit router)
-  trains.add_routes(edit router)
+  journey.add_routes(edit router)
   people.add_routes(edit router)
   reset.add_routes(edit router)
+  stops.add_routes(edit router)
+  trains.add_routes(edit router)
   backend.add_sign_out(edit router, database)
   router.background(() => account_mail.send_codes(database))
   router.background(() => account_mail.send_links(database))

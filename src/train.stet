@@ -1,5 +1,7 @@
 // One night's run of a train, as its steward enters it.
+import calls
 import time
+import ./timetable { Stop }
 
 // A form shows the message that follows each `where`.
 pub type Name = Text
@@ -15,4 +17,12 @@ pub data TrainDetails {
   minutes_per_tray: MinutesPerTray,
 }
 
-pub data Train { details: TrainDetails }
+pub data Train {
+  details: TrainDetails,
+  stops: List<Stop> = [],  // in the order that it reaches them
+}
+
+pub fn Train.find_stop(self, id: Str) -> Size {
+  @stops.find_where(it => it.id == id)
+    else fail calls.invalid("That stop is no longer in the timetable.")
+}

@@ -1,9 +1,9 @@
 // What a steward does to a train as a whole.
-import calls
+import calls { Edit }
 import text_search
 import time
 import tzdata
-import server/backend { After, Staff, Tx }
+import server/backend { After, Now, Staff, Tx }
 import ./access
 import ./codes
 import ./state { State }
@@ -42,6 +42,27 @@ NewTrain is backend.Change {
     db.trains.insert(@code, Train { details: @details })
     @code
   }
+}
+
+export mutation update(
+  _: Staff,
+  edit db: State,
+  now: Now,
+  code: Text,
+  change: Edit<TrainDetails>,
+) -> TrainDetails {
+  var saved = access.train(db, code)
+
+  // Giving an old train a new date would bring back its orders, and wake whoever has those berths
+  // now.
+  if saved.details.morning < today_in(saved.details.zone, now) {
+    fail calls.invalid("This train's morning has passed, so its settings can't be changed.")
+  }
+
+  saved.details = change.over(saved.details)
+  check_not_past(saved.details, now)
+  db.trains.put(code, saved)
+  saved.details
 }
 
 fn check_not_past(details: TrainDetails, now: Moment) {

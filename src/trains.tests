@@ -1,7 +1,8 @@
 import test_tabs { css, open_tab, role }
-import server/scenarios
+import server/scenarios { wait }
 import ./account { join_by_form, joined, signed_in }
 import ./main { play }
+import ./journey
 
 pub fn on_day(text: Str) -> time.Date { time.Date.parse(text) else panic("not a date") }
 pub fn at_time(text: Str) -> time.TimeOfDay { time.TimeOfDay.parse(text) else panic("not a time") }
@@ -62,5 +63,24 @@ test "a passenger joins, isn't offered the dining car, and signs out" with scena
     tab.click("Account")
     tab.click("Sign out")
     expect tab.is_visible("Sign in")
+  })
+}
+
+test "a train's settings can be changed until its morning has passed" with scenarios, test_tabs {
+  play(() => {
+    sam = signed_in("admin")
+    code = sam.send(Server.trains.add(night_owl()))
+    tab = sam.open_tab("/trains/{code}?section=settings")
+    expect tab.has_text(css(".train-time"), "04:00")
+    tab.type("Minutes per tray", "4")
+    tab.click("Save")
+    tab.close()
+    saved = sam.send(Server.journey.get(code)).details
+    expect saved == TrainDetails { ..night_owl(), minutes_per_tray: 4 }
+
+    wait(20h)
+    moved = TrainDetails { ..saved, morning: on_day("2027-03-09") }
+    expect sam.send(Server.trains.update(code, Edit.of(saved, moved))) fails e
+      and e.message.contains("has passed")
   })
 }

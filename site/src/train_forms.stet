@@ -1,9 +1,11 @@
 // The forms for a train's name, morning and pace of service.
 import editing { Draft }
 import locale
+import router
 import time
 import widgets/combobox
 import widgets/dialog
+import widgets/toasts
 import ../../src/train { TrainDetails }
 import ../../src/trains
 import ./layout { Field }
@@ -23,8 +25,8 @@ pub view NewTrainDialog(on.close) {
       edits={edit @draft}
       key={1}
       on.submit={
-        _ = await Server.trains.add(form)
-        on.close()
+        code = await Server.trains.add(form)
+        router.push("/trains/{code}?section=stops")
       }
     >
       <h2>"New train"</h2>
@@ -37,17 +39,29 @@ pub view NewTrainDialog(on.close) {
   </dialog.Dialog>
 }
 
+pub view TrainEditor(code: Text, details: TrainDetails) {
+  var draft = Draft.of(details)
+
+  <form
+    class="card"
+    edits={edit @draft}
+    key={code}
+    on.submit={
+      await Server.trains.update(code, form)
+      toasts.show("The settings are saved.", kind: :success)
+    }
+  >
+    <h2>"This train"</h2>
+    <TrainFields details={edit @draft} zone={details.zone}/>
+    <footer><button class="primary">"Save"</button></footer>
+  </form>
+}
+
 view TrainFields(edit details: Draft<TrainDetails>, zone: Text) {
   var typed = ""
   live zones = Server.trains.zones(@typed)
 
-  <Field
-    label="Name"
-    placeholder="Nightjet 466 to Zürich"
-    value={edit @details.name}
-    required
-    autofocus
-  />
+  <Field label="Name" placeholder="Nightjet 466 to Zürich" value={edit @details.name} required/>
   <div class="field-pair">
     <Field label="Morning of breakfast" type="date" value={edit @details.morning} required/>
     <div>

@@ -26,9 +26,9 @@ view TrainsScreen() at "/trains" in Shell {
 }
 
 view TrainCard(train: ListedTrain) {
-  <div class="card train-card">
+  <a class="card train-card" href="/trains/{train.code}">
     <h2>{train.name}</h2>
     <p class="muted">{locale.date(train.morning, :full)}</p>
     <code>{train.code}</code>
-  </div>
+  </a>
 }

@@ -1,0 +1,46 @@
+// Everything that a steward does on one train.
+import locale
+import widgets/tabs
+import ../../src/account
+import ../../src/journey
+import ./layout { Shell }
+import ./timetable_panel { TimetablePanel }
+import ./train_forms { TrainEditor }
+
+table Section | label: Str {
+  stops       | "Stops"
+  settings    | "Settings"
+}
+
+view TrainScreen(code: Text, edit section: Section = :stops) at "/trains/{code}" in Shell {
+  live me = await Server.account.me()
+  live train = await Server.journey.get(code)
+
+  <title>{@train.details.name}</title>
+  if not @me.is_steward {
+    <h1>"This screen is for the dining car's crew."</h1>
+    return
+  }
+  <header>
+    <hgroup>
+      <h1>{@train.details.name}</h1>
+      <p>"{locale.date(@train.details.morning, :full)} · Boarding code " <code>{code}</code></p>
+    </hgroup>
+    <p class="train-time"><small>"Train time"</small>{@train.now.label}</p>
+  </header>
+  <tabs.Tabs
+    id="sections"
+    aria-label="Sections"
+    items={Section.all}
+    selected={@section}
+    on.select={@section = value}
+  >
+    view label(tab) { {tab.label} }
+  </tabs.Tabs>
+  <tabs.Panel id="sections">
+    match @section {
+      :stops => <TimetablePanel train={@train}/>
+      :settings => <TrainEditor code={code} details={@train.details}/>
+    }
+  </tabs.Panel>
+}

@@ -1,0 +1,31 @@
+// What everyone on board may know about their train. Nothing here depends on an order.
+import server/backend { Now, User }
+import ../share/minutes { Time }
+import ./access
+import ./state { State }
+import ./timetable { StopDetails }
+import ./train { Train, TrainDetails }
+import ./train_clock { minute_of, TrainClock }
+
+pub data Station { key id: Text, details: StopDetails, scheduled: Time }
+
+pub data Journey { code: Text, details: TrainDetails, now: Time, stations: List<Station> }
+
+export query get(_: User, db: State, now: Now, code: Text) -> Journey {
+  saved = access.train(db, code)
+  clock = TrainClock(saved.details)
+  Journey {
+    code,
+    details: saved.details,
+    now: clock.show(minute_of(now)),
+    stations: stations_of(saved, clock),
+  }
+}
+
+pub fn stations_of(saved: Train, clock: TrainClock) -> List<Station> {
+  saved.stops.map(stop => Station {
+    id: stop.id,
+    details: stop.details,
+    scheduled: clock.show(clock.minute_at(stop.details.day, stop.details.arrives)),
+  })
+}

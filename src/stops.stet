@@ -1,0 +1,48 @@
+// A steward's changes to a train's timetable.
+import calls { Edit, Seen }
+import server/backend { Staff, Tx }
+import ./access
+import ./state { State }
+import ./timetable { StopDetails }
+import ./train { Train }
+
+export mutation add(_: Staff, edit db: State, edit tx: Tx, code: Text, details: StopDetails) {
+  var saved = access.train(db, code)
+  id = tx.new_id()
+  check_time_is_free(saved, id, details)
+  timetable.insert(edit saved.stops, id, details)
+  db.trains.put(code, saved)
+}
+
+export mutation update(
+  _: Staff,
+  edit db: State,
+  code: Text,
+  id: Text,
+  change: Edit<StopDetails>,
+) -> StopDetails {
+  var saved = access.train(db, code)
+  place = saved.find_stop(id)
+  details = change.over(saved.stops[place].details)
+  check_time_is_free(saved, id, details)
+  saved.stops[place].details = details
+  saved.stops.sort_by(it => it.details.position())
+  db.trains.put(code, saved)
+  details
+}
+
+export mutation remove(_: Staff, edit db: State, code: Text, id: Text, seen: Seen<StopDetails>) {
+  var saved = access.train(db, code)
+  place = saved.find_stop(id)
+  seen.check_unchanged(saved.stops[place].details)
+  _ = saved.stops.remove(place)
+  db.trains.put(code, saved)
+}
+
+fn check_time_is_free(saved: Train, id: Str, details: StopDetails) {
+  for other in saved.stops {
+    if other.id != id and other.details.position() == details.position() {
+      fail calls.invalid("The train is at {other.details.name} then.", field: "arrives")
+    }
+  }
+}

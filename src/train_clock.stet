@@ -1,0 +1,35 @@
+// Converts between instants and the clocks on board. A passenger's phone may be in any time zone,
+// so the server writes out every time that the page shows.
+import time
+import tzdata
+import zone
+import ../share/minutes { Minute, Time }
+import ./timetable { Day }
+import ./train { TrainDetails }
+
+pub type TrainClock { zone: zone.Zone, morning: time.Date }
+
+pub fn TrainClock.new(details: TrainDetails) -> TrainClock {
+  TrainClock {
+    zone: tzdata.load(details.zone) else panic("a train's zone is checked before it's saved"),
+    morning: details.morning,
+  }
+}
+
+pub fn minute_of(moment: Moment) -> Minute { moment.seconds().floor_div(60) }
+
+// On a night when the clocks go back, a time that comes twice means the first.
+pub fn TrainClock.minute_at(self, day: Day, wall: time.TimeOfDay) -> Minute {
+  date = match day {
+    :day_before => @morning.plus_days(-1) else panic("a morning that has passed is refused")
+    :breakfast_day => @morning
+  }
+
+  match @zone.to_moment(zone.LocalTime { date, time: wall }) {
+    :unique(moment) | :ambiguous(moment, _) | :skipped(_, moment) => minute_of(moment)
+  }
+}
+
+pub fn TrainClock.show(self, minute: Minute) -> Time {
+  Time { minute, label: @zone.format("%H:%M", Moment.from_seconds(minute * 60)) }
+}
