@@ -4,12 +4,18 @@ import ../share/minutes { Time }
 import ./access
 import ./state { State }
 import ./timetable { StopDetails }
-import ./train { Train, TrainDetails }
+import ./train { Train, TrainDetails, Tray }
 import ./train_clock { minute_of, TrainClock }
 
 pub data Station { key id: Text, details: StopDetails, scheduled: Time }
 
-pub data Journey { code: Text, details: TrainDetails, now: Time, stations: List<Station> }
+pub data Journey {
+  code: Text,
+  details: TrainDetails,
+  now: Time,
+  stations: List<Station>,
+  menu: List<Tray>,
+}
 
 export query get(_: User, db: State, now: Now, code: Text) -> Journey {
   saved = access.train(db, code)
@@ -19,6 +25,7 @@ export query get(_: User, db: State, now: Now, code: Text) -> Journey {
     details: saved.details,
     now: clock.show(minute_of(now)),
     stations: stations_of(saved, clock),
+    menu: saved.menu,
   }
 }
 

@@ -7,6 +7,7 @@ import ./timetable { Stop }
 pub type Name = Text
   where not it.is_blank() and it.char_count() <= 60, "Enter a name of up to 60 characters."
 
+pub type Remark = Text where it.char_count() <= 200, "Keep it to 200 characters."
 pub type MinutesPerTray = Int where 1 <= it <= 30, "Allow from 1 to 30 minutes."
 
 pub data TrainDetails {
@@ -17,12 +18,21 @@ pub data TrainDetails {
   minutes_per_tray: MinutesPerTray,
 }
 
+pub type Picture = pastry | eggs | bowl | sandwich | fruit | coffee
+pub data TrayDetails { name: Name, description: Remark = "", picture: Picture = :pastry }
+pub data Tray { key id: Text, details: TrayDetails, is_sold_out: Bool = false }
+
 pub data Train {
   details: TrainDetails,
   stops: List<Stop> = [],  // in the order that it reaches them
+  menu: List<Tray> = [],
 }
 
 pub fn Train.find_stop(self, id: Str) -> Size {
   @stops.find_where(it => it.id == id)
     else fail calls.invalid("That stop is no longer in the timetable.")
+}
+
+pub fn Train.find_tray(self, id: Str) -> Size {
+  @menu.find_where(it => it.id == id) else fail calls.invalid("That tray is no longer on the menu.")
 }

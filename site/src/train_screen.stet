@@ -4,11 +4,13 @@ import widgets/tabs
 import ../../src/account
 import ../../src/journey
 import ./layout { Shell }
+import ./menu_panel { MenuPanel }
 import ./timetable_panel { TimetablePanel }
 import ./train_forms { TrainEditor }
 
 table Section | label: Str {
   stops       | "Stops"
+  menu        | "Menu"
   settings    | "Settings"
 }
 
@@ -40,6 +42,7 @@ view TrainScreen(code: Text, edit section: Section = :stops) at "/trains/{code}"
   <tabs.Panel id="sections">
     match @section {
       :stops => <TimetablePanel train={@train}/>
+      :menu => <MenuPanel code={code} trays={@train.menu}/>
       :settings => <TrainEditor code={code} details={@train.details}/>
     }
   </tabs.Panel>
