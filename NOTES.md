@@ -28,3 +28,5 @@ The queue:
 ## Other rules
 - A train can't be added for a morning that has passed, and its settings are fixed once that day is over.
 - Stops are on the day of breakfast or the day before, and no two have the same time. When the clocks go back, a time that comes twice means the first.
+- Of two trays that clash, the one that's wanted sooner moves earlier. If both are wanted at the same time, the later order does.
+- When there isn't time for every tray, the earlier orders are served. A tray that can't make its stop takes up none of the attendant's time.
