@@ -18,10 +18,58 @@ fn Attendant.turn(self, ahead: Int) -> Minute { @first + ahead * @pace }
 // Returns when to knock for each request, or none for one that can't be served by its deadline.
 // Pass the requests in the order that they were made, which decides ties.
 pub fn plan(requests: [Request], attendant: Attendant) -> List<Minute?> {
+  claim result.size == requests.size
+
+  // Nobody is promised a knock that the attendant can't make, or that would come too late to eat.
+  claim are_in_time(result, requests, attendant)
+
+  // The attendant is never given two trays at once.
+  claim are_spaced(result, attendant.pace)
+
+  // Nobody is woken early, except to make way for a tray that comes straight after theirs.
+  claim early_only_for_a_clash(result, requests, attendant.pace)
+
+  // A tray is only late if the attendant has no free minute before it.
+  claim every i in 0..requests.size {
+    if result[i] is some(knock) and knock > requests[i].wanted {
+      is_busy(result, attendant, 0, knock)
+    }
+  }
+
+  // Nobody is turned away who could wait until everyone who asked before them had been served.
+  claim every i in 0..requests.size {
+    if can_wait_for_all_before(requests, i, attendant) { result[i] is not none }
+  }
+
   var line = servable(requests, attendant)
   var knocks = List<Minute?>.filled(requests.size, none)
   var following: Minute? = none
   while not line.is_empty() {
+    invariant knocks.size == requests.size and is_line(line, requests.size)
+    invariant have_turns(requests, line, attendant)
+    invariant are_in_time(knocks, requests, attendant) and are_spaced(knocks, attendant.pace)
+    invariant early_only_for_a_clash(knocks, requests, attendant.pace)
+    invariant every position in line { knocks[position] is none }
+    invariant if following is some(next) {
+      has_knock(knocks, next) and next >= attendant.first + line.size * attendant.pace
+    }
+
+    invariant every knock in knocks {
+      if knock is some(minute) { following is some(next) and next <= minute }
+    }
+
+    invariant every i in 0..requests.size {
+      if knocks[i] is some(knock) and knock > requests[i].wanted {
+        following is some(next)
+          and next == attendant.first + line.size * attendant.pace
+          and is_busy(knocks, attendant, line.size, knock)
+      }
+    }
+
+    invariant every i in 0..requests.size {
+      if can_wait_for_all_before(requests, i, attendant) { knocks[i] is not none or line.has(i) }
+    }
+
     soonest = attendant.turn(line.size - 1)
     last = line.remove(best_to_go_last(requests, line, soonest))
     wanted = requests[last].wanted
@@ -36,8 +84,18 @@ pub fn plan(requests: [Request], attendant: Attendant) -> List<Minute?> {
 // Returns the positions of the requests that can be served, with the nearest deadline first. One is
 // left out if taking it would cost an earlier request its breakfast.
 fn servable(requests: [Request], attendant: Attendant) -> List<Size> {
+  claim is_line(result, requests.size) and have_turns(requests, result, attendant)
+  claim every i in 0..requests.size {
+    if can_wait_for_all_before(requests, i, attendant) { result.has(i) }
+  }
+
   var line = List<Size>()
   for position, request in requests {
+    invariant is_line(line, position) and have_turns(requests, line, attendant)
+    invariant every i in 0..position {
+      if can_wait_for_all_before(requests, i, attendant) { line.has(i) }
+    }
+
     var longer = copy line
     longer.insert(place_by_deadline(requests, line, request.deadline), position)
     if all_in_time(requests, longer, attendant) { line = longer }
@@ -61,6 +119,8 @@ fn all_in_time(requests: [Request], line: [Size], attendant: Attendant) -> Bool 
 
 // Of those in line who can wait until `soonest`, finds the one who wants to sleep longest.
 fn best_to_go_last(requests: [Request], line: [Size], soonest: Minute) -> Size {
+  claim result == line.size - 1 or requests[line[result]].deadline >= soonest
+
   var best: Size = line.size - 1
   for place, position in line {
     can_wait = requests[position].deadline >= soonest
@@ -75,4 +135,60 @@ fn goes_after(requests: [Request], one: Size, other: Size, soonest: Minute) -> B
   wanted = requests[one].wanted
   if wanted != requests[other].wanted { return wanted > requests[other].wanted }
   if wanted >= soonest { one < other } else { one > other }
+}
+
+// ## What the claims mean
+
+spec fn are_in_time(knocks: [Minute?], requests: [Request], attendant: Attendant) -> Bool {
+  every i in 0..min(knocks.size, requests.size) {
+    if knocks[i] is some(knock) { attendant.first <= knock <= requests[i].deadline }
+  }
+}
+
+spec fn are_spaced(knocks: [Minute?], pace: Int) -> Bool {
+  every i in 0..knocks.size {
+    every j in 0..i {
+      if knocks[i] is some(one) and knocks[j] is some(other) {
+        one + pace <= other or other + pace <= one
+      }
+    }
+  }
+}
+
+spec fn early_only_for_a_clash(knocks: [Minute?], requests: [Request], pace: Int) -> Bool {
+  every i in 0..min(knocks.size, requests.size) {
+    if knocks[i] is some(knock) and knock < requests[i].wanted { has_knock(knocks, knock + pace) }
+  }
+}
+
+// Every turn is taken, from turn number `from_turn` up to the minute `until`.
+spec fn is_busy(knocks: [Minute?], attendant: Attendant, from_turn: Int, until: Minute) -> Bool {
+  every turn in from_turn..knocks.size {
+    if attendant.first + turn * attendant.pace < until {
+      has_knock(knocks, attendant.first + turn * attendant.pace)
+    }
+  }
+}
+
+spec fn can_wait_for_all_before(requests: [Request], position: Int, attendant: Attendant) -> Bool {
+  0 <= position < requests.size
+    and attendant.first + position * attendant.pace <= requests[position].deadline
+}
+
+spec fn has_knock(knocks: [Minute?], minute: Int) -> Bool {
+  any i in 0..knocks.size { knocks[i] is some(knock) and knock == minute }
+}
+
+// A line has some of the first `count` requests, and none of them twice.
+spec fn is_line(line: [Size], count: Int) -> Bool {
+  every i in 0..line.size {
+    line[i] < count and every j in 0..i { line[j] != line[i] }
+  }
+}
+
+spec fn have_turns(requests: [Request], line: [Size], attendant: Attendant) -> Bool {
+  every ahead in 0..line.size {
+    line[ahead] < requests.size
+      and attendant.first + ahead * attendant.pace <= requests[line[ahead]].deadline
+  }
 }
