@@ -5,3 +5,14 @@ pub type Minute = Int
 
 // An instant, and how the train's clocks show it, such as "07:05".
 pub data Time { minute: Minute, label: Text }
+
+// A length of time, such as "25 min" or "1 h 5 min".
+pub fn span(length: Int) -> Text {
+  match (length / 60, length % 60) {
+    (0, rest) => "{rest} min"
+    (hours, 0) => "{hours} h"
+    (hours, rest) => "{hours} h {rest} min"
+  }
+}
+
+expect [0, 59, 60, 125].map(span) == ["0 min", "59 min", "1 h", "2 h 5 min"]

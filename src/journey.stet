@@ -3,11 +3,19 @@ import server/backend { Now, User }
 import ../share/minutes { Time }
 import ./access
 import ./state { State }
-import ./timetable { StopDetails }
+import ./timetable { Delay, StopDetails }
 import ./train { Train, TrainDetails, Tray }
 import ./train_clock { minute_of, TrainClock }
 
-pub data Station { key id: Text, details: StopDetails, scheduled: Time }
+pub data Station {
+  key id: Text,
+  details: StopDetails,
+  scheduled: Time,
+  delay: Delay,
+  expected: Time,
+}
+
+pub data News { at: Time, station: Text, minutes: Delay, reason: Text }
 
 pub data Journey {
   code: Text,
@@ -15,6 +23,7 @@ pub data Journey {
   now: Time,
   stations: List<Station>,
   menu: List<Tray>,
+  news: News?,
 }
 
 export query get(_: User, db: State, now: Now, code: Text) -> Journey {
@@ -26,13 +35,21 @@ export query get(_: User, db: State, now: Now, code: Text) -> Journey {
     now: clock.show(minute_of(now)),
     stations: stations_of(saved, clock),
     menu: saved.menu,
+    news: saved.bulletin.map(it => News {
+      at: clock.show(it.at),
+      station: it.station,
+      minutes: it.minutes,
+      reason: it.reason,
+    }),
   }
 }
 
-pub fn stations_of(saved: Train, clock: TrainClock) -> List<Station> {
+fn stations_of(saved: Train, clock: TrainClock) -> List<Station> {
   saved.stops.map(stop => Station {
     id: stop.id,
     details: stop.details,
-    scheduled: clock.show(clock.minute_at(stop.details.day, stop.details.arrives)),
+    scheduled: clock.show(clock.scheduled(stop)),
+    delay: stop.delay,
+    expected: clock.show(clock.expected(stop)),
   })
 }

@@ -1,18 +1,52 @@
-// A train's stops.
+// A train's stops, and how late it is at each.
 import time
+import ../share/minutes { Minute }
 import ./train { Name }
 
 pub type Day = day_before | breakfast_day
 
 pub data StopDetails { name: Name, day: Day = :breakfast_day, arrives: time.TimeOfDay }
 
-pub data Stop { id: Text, details: StopDetails }
+// How many minutes behind the timetable the train is.
+pub type Delay = Int where 0 <= it <= 1440, "Enter from 0 to 1,440 minutes."
+
+pub data Stop { id: Text, details: StopDetails, delay: Delay = 0 }
 
 // Minutes on the clock since the day before began, which puts the stops in order.
 pub fn StopDetails.position(self) -> Int { (Int(@day) * 24 + @arrives.hour) * 60 + @arrives.minute }
 
-// Adds a stop in its place along the line.
+// Adds a stop in its place along the line. The train is as late there as at the stop before.
 pub fn insert(edit stops: List<Stop>, id: Str, details: StopDetails) {
   place = stops.count(it => it.details.position() < details.position())
-  stops.insert(place, Stop { id, details })
+  delay: Delay = if place == 0 { 0 } else { stops[place - 1].delay }
+  stops.insert(place, Stop { id, details, delay })
+}
+
+// Makes the train `delay` minutes late from the stop at `place` onward. `scheduled` has each stop's
+// timetabled arrival.
+pub fn record_delay(edit stops: List<Stop>, scheduled: [Minute], place: Size, delay: Delay) {
+  require place < stops.size and scheduled.size == stops.size
+  claim stops.size == old stops.size
+  claim every i in 0..stops.size {
+    stops[i].id == (old stops)[i].id and stops[i].details == (old stops)[i].details
+  }
+
+  claim every i in place..stops.size { stops[i].delay == delay }
+
+  // Nobody who gets off sooner is left to oversleep. Their stop only changes if it would otherwise
+  // come after this one, which shows that the train has made up time.
+  claim every i in 0..place { stops[i].delay <= (old stops)[i].delay }
+  claim every i in 0..place {
+    if scheduled[i] + (old stops)[i].delay <= scheduled[place] + delay {
+      stops[i].delay == (old stops)[i].delay
+    }
+  }
+
+  for i, edit stop in stops {
+    if i >= place {
+      stop.delay = delay
+    } else {
+      stop.delay = min(stop.delay, max(0, scheduled[place] + delay - scheduled[i]))
+    }
+  }
 }

@@ -1,7 +1,8 @@
 // One night's run of a train, as its steward enters it.
 import calls
 import time
-import ./timetable { Stop }
+import ../share/minutes { Minute }
+import ./timetable { Delay, Stop }
 
 // A form shows the message that follows each `where`.
 pub type Name = Text
@@ -22,10 +23,14 @@ pub type Picture = pastry | eggs | bowl | sandwich | fruit | coffee
 pub data TrayDetails { name: Name, description: Remark = "", picture: Picture = :pastry }
 pub data Tray { key id: Text, details: TrayDetails, is_sold_out: Bool = false }
 
+// The latest delay, as passengers are told of it.
+pub data Bulletin { at: Minute, station: Text, minutes: Delay, reason: Remark }
+
 pub data Train {
   details: TrainDetails,
   stops: List<Stop> = [],  // in the order that it reaches them
   menu: List<Tray> = [],
+  bulletin: Bulletin? = none,
 }
 
 pub fn Train.find_stop(self, id: Str) -> Size {

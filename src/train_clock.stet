@@ -4,7 +4,7 @@ import time
 import tzdata
 import zone
 import ../share/minutes { Minute, Time }
-import ./timetable { Day }
+import ./timetable { Day, Stop }
 import ./train { TrainDetails }
 
 pub type TrainClock { zone: zone.Zone, morning: time.Date }
@@ -29,6 +29,12 @@ pub fn TrainClock.minute_at(self, day: Day, wall: time.TimeOfDay) -> Minute {
     :unique(moment) | :ambiguous(moment, _) | :skipped(_, moment) => minute_of(moment)
   }
 }
+
+pub fn TrainClock.scheduled(self, stop: Stop) -> Minute {
+  @minute_at(stop.details.day, stop.details.arrives)
+}
+
+pub fn TrainClock.expected(self, stop: Stop) -> Minute { @scheduled(stop) + stop.delay }
 
 pub fn TrainClock.show(self, minute: Minute) -> Time {
   Time { minute, label: @zone.format("%H:%M", Moment.from_seconds(minute * 60)) }

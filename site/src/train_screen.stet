@@ -5,16 +5,18 @@ import ../../src/account
 import ../../src/journey
 import ./layout { Shell }
 import ./menu_panel { MenuPanel }
+import ./queue_panel { QueuePanel }
 import ./timetable_panel { TimetablePanel }
 import ./train_forms { TrainEditor }
 
 table Section | label: Str {
+  queue       | "Queue"
   stops       | "Stops"
   menu        | "Menu"
   settings    | "Settings"
 }
 
-view TrainScreen(code: Text, edit section: Section = :stops) at "/trains/{code}" in Shell {
+view TrainScreen(code: Text, edit section: Section = :queue) at "/trains/{code}" in Shell {
   live me = await Server.account.me()
   live train = await Server.journey.get(code)
 
@@ -41,6 +43,7 @@ view TrainScreen(code: Text, edit section: Section = :stops) at "/trains/{code}"
   </tabs.Tabs>
   <tabs.Panel id="sections">
     match @section {
+      :queue => <QueuePanel train={@train}/>
       :stops => <TimetablePanel train={@train}/>
       :menu => <MenuPanel code={code} trays={@train.menu}/>
       :settings => <TrainEditor code={code} details={@train.details}/>

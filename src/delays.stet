@@ -1,0 +1,41 @@
+// Recording that a train is running late. Serving times are worked out from the stops whenever
+// they're asked for, so a delay changes no order.
+import calls { Seen }
+import server/backend { Now, Staff }
+import ./access
+import ./state { State }
+import ./timetable { Delay }
+import ./train { Bulletin, Remark }
+import ./train_clock { minute_of, TrainClock }
+
+// `seen` has each stop's delay as the steward saw it, so that a report which was held up in a
+// tunnel can't undo a newer one.
+export mutation record(
+  _: Staff,
+  edit db: State,
+  now: Now,
+  code: Text,
+  seen: Seen<List<Delay>>,
+  stop_id: Text,
+  minutes: Delay,
+  reason: Remark,
+) {
+  var saved = access.train(db, code)
+  place = saved.find_stop(stop_id)
+  seen.check_unchanged(
+    saved.stops.map(it => it.delay),
+    message: "Someone has just changed this train's times. Check them, and try again.",
+  )
+
+  clock = TrainClock(saved.details)
+  scheduled = saved.stops.map(it => clock.scheduled(it))
+  timetable.record_delay(edit saved.stops, scheduled, place, minutes)
+  saved.bulletin = Bulletin {
+    at: minute_of(now),
+    station: saved.stops[place].details.name,
+    minutes,
+    reason,
+  }
+
+  db.trains.put(code, saved)
+}

@@ -1,0 +1,58 @@
+import test_tabs { css }
+import server/scenarios
+import ./aboard { set_up_train }
+import ./account { joined }
+import ./main { play }
+import ./stops { stop_at }
+
+test "a delay shows at its stop and at those after it" with scenarios, test_tabs {
+  play(() => {
+    owl = set_up_train()
+    tab = owl.steward.open_tab("/trains/{owl.code}")
+    tab.click("Record a delay")
+    tab.type("From this stop onward", owl.stop("Erie"))
+    tab.type("Minutes behind the timetable", "-5")
+    tab.click("Update the times")
+    expect tab.is_visible("Enter from 0 to 1,440 minutes.")
+    tab.type("Minutes behind the timetable", "75")
+    tab.click("Update the times")
+    expect tab.texts(css(".route strong")) == ["05:30", "08:35", "10:00"]
+    expect tab.texts(css(".route s")) == ["was 07:20", "was 08:45"]
+    expect tab.is_visible("Running 1 h 15 min late from Erie")
+      and tab.is_visible("Reported at 04:00")
+  })
+}
+
+test "a delay replaces the last one, and a train can make up time" with scenarios {
+  play(() => {
+    owl = set_up_train()
+    owl.delay("Erie", 20)
+    owl.delay("Cleveland", 120)
+    expect owl.delays() == [120, 120, 120]
+
+    // Erie is 85 minutes before Buffalo, so the train can't be over 95 minutes late there.
+    owl.delay("Buffalo", 10)
+    expect owl.delays() == [120, 95, 10]
+  })
+}
+
+test "a stop that's added after a delay is as late as the one before it" with scenarios {
+  play(() => {
+    owl = set_up_train()
+    owl.delay("Erie", 20)
+    owl.steward.send(Server.stops.add(owl.code, stop_at("Utica", "12:10")))
+    owl.steward.send(Server.stops.add(owl.code, stop_at("Elyria", "04:50")))
+    expect owl.delays() == [0, 0, 20, 20, 20]
+  })
+}
+
+test "neither a passenger nor a steward whose screen is behind can record a delay" with scenarios {
+  play(() => {
+    owl = set_up_train()
+    report = Server.delays.record(owl.code, Seen.of(owl.delays()), owl.stop("Erie"), 10, "")
+    expect joined("ann").send(report) fails e and e.kind is :forbidden
+    owl.delay("Erie", 40)
+    expect owl.steward.send(report) fails e and e.message.contains("has just changed")
+    expect owl.delays() == [0, 40, 40]
+  })
+}
