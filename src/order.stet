@@ -1,0 +1,25 @@
+// An order is for one tray, which takes the attendant one trip.
+import server/private_rows { Private }
+import ../share/minutes { Minute }
+import ./train { Remark }
+
+pub type Compartment = Text
+  where not it.is_blank() and it.char_count() <= 20,
+    "Enter your compartment, in up to 20 characters."
+
+// How many minutes before their stop a passenger wants the knock.
+pub type Lead = Int where 15 <= it <= 180, "Choose from 15 minutes to 3 hours."
+
+pub data Choice {
+  tray_id: Text,
+  stop_id: Text,
+  lead: Lead = 45,
+  compartment: Compartment,
+  note: Remark = "",
+}
+
+// A tray that's waiting has no saved time, since that follows the train. Starting it fixes one.
+pub type Stage = waiting | started(knock: Minute) | served(at: Minute) | called_off
+
+// The choice's owner is whoever ordered.
+pub data Order { choice: Private<Choice>, stage: Stage = :waiting }
