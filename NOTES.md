@@ -16,7 +16,7 @@ Who may see and do what:
 - An **admin** is a steward who also gives out roles.
 
 The queue:
-- Passengers can't see anyone else's compartment or destination. All that they can tell of other orders is that their own knock has moved.
+- Passengers can't see anyone else's compartment or destination. All that they can tell of other orders is that their own knock has moved, or that there's no time left for it.
 - The attendant is never given two trays at once.
 - When two trays clash, one moves earlier, and no further than it has to.
 - A tray is only late if the attendant has no free minute before it.
@@ -32,3 +32,6 @@ The queue:
 - When there isn't time for every tray, the earlier orders are served. A tray that can't make its stop takes up none of the attendant's time.
 - A delay is from 0 to 24 hours. If it shows that the train has made up time, an earlier stop is brought forward so that it doesn't come after the reported one.
 - A stop that's added after a delay is as late as the stop before it.
+- An order is for one tray, 15 minutes to 3 hours before the station. A passenger may have four on a train, not counting any that were called off.
+- An order is refused if it can't make its stop, or could only do so by costing someone else their breakfast. It may still make others a little early or late.
+- Marking a tray sold out stops new orders for it, and keeps those that have been taken.

@@ -5,6 +5,8 @@ import ./account { signed_in }
 import ./delays
 import ./journey
 import ./menu { tray_id }
+import ./order { Choice, Compartment, Lead }
+import ./orders
 import ./stops { stop_at, stop_id }
 import ./timetable { Delay }
 import ./train { TrayDetails }
@@ -34,4 +36,25 @@ pub fn Aboard.delays(self) -> List<Delay> {
 
 pub fn Aboard.delay(self, station: Str, minutes: Delay) {
   @steward.send(Server.delays.record(@code, Seen.of(@delays()), @stop(station), minutes, ""))
+}
+
+pub fn Aboard.choice(self, station: Str, lead: Lead, compartment: Compartment = "12") -> Choice {
+  Choice { tray_id: @tray("Continental"), stop_id: @stop(station), lead, compartment }
+}
+
+// Returns the order's id.
+pub fn Aboard.order(
+  self,
+  passenger: TestClient,
+  station: Str,
+  lead: Lead,
+  compartment: Compartment = "12",
+) -> Text {
+  passenger.send(Server.orders.place(@code, @choice(station, lead, compartment)))
+}
+
+// What a passenger is told of each of their trays, such as "07:54 early".
+pub fn Aboard.knocks(self, passenger: TestClient) -> List<Text> {
+  passenger.send(Server.orders.mine(@code))
+    .map(it => "{it.knock?.label else "never"} {it.status.name}")
 }

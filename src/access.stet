@@ -1,9 +1,18 @@
 // Who may see what. Queries and mutations get their rows from here. An export that only stewards
 // may call also says so itself, by taking `Staff`.
 import calls
-import server/backend { Staff }
+import server/backend { Staff, User }
+import server/private_rows
+import ../share/breakfast { max_trays_each }
+import ./forecast { Outlook }
+import ./order { Choice, Order, Stage }
+import ./roles { Role }
 import ./state { State }
 import ./train { Train }
+
+pub fn is_steward(user: User) -> Bool { user.role >= Role.steward.rank() }
+
+// ## Trains
 
 // Only stewards can list the trains, since that gives away their codes.
 pub fn all_trains(db: State, _steward: Staff) -> List<(Text, Train)> {
@@ -13,4 +22,76 @@ pub fn all_trains(db: State, _steward: Staff) -> List<(Text, Train)> {
 // Knowing a train's code is all that it takes to see the train.
 pub fn train(db: State, code: Str) -> Train {
   db.trains.get(code) else fail calls.not_found("No train has that boarding code.")
+}
+
+// ## Orders
+// One passenger's knock depends on everyone's stations. So `visible_orders` and `has_room_for` look
+// inside all of a train's orders, and give back only what the caller may know.
+
+pub data OpenedOrder { id: Text, owner: Text, choice: Choice, stage: Stage, outlook: Outlook }
+
+// Gives the orders that `user` may see, in the order that they were placed.
+pub fn visible_orders(db: State, user: User, code: Str, now: Moment) -> List<OpenedOrder> {
+  claim if succeeds and user.role < Role.steward.rank() {
+    every it in result { it.owner == user.id }
+  }
+
+  rows = db.orders.all().under(code).to_list()
+  opened = rows.map(((_, saved)) => (open(saved), saved.stage))
+  outlooks = forecast.for_train(train(db, code), opened, now)
+  var visible = List<OpenedOrder>()
+  for i, ((_, id), saved) in rows {
+    owner = saved.choice.owner
+    if owner == user.id or is_steward(user) {
+      visible.push(OpenedOrder {
+        id,
+        owner,
+        choice: open(saved),
+        stage: saved.stage,
+        outlook: outlooks[i],
+      })
+    }
+  }
+
+  visible
+}
+
+// Whether the order `id` could be served with this choice, without costing anyone else theirs.
+pub fn has_room_for(db: State, code: Str, id: Str, choice: Choice, now: Moment) -> Bool {
+  others = db.orders.all().under(code).to_list().filter(((key, _)) => key.1 != id)
+  var opened = others.map(((_, saved)) => (open(saved), saved.stage))
+  opened.push((choice, :waiting))
+  forecast.for_train(train(db, code), opened, now)[others.size].knock is not none
+}
+
+fn open(saved: Order) -> Choice {
+  saved.choice.read(private_rows.read_as(saved.choice.owner)) else never
+}
+
+pub fn own_orders(db: State, user: User, code: Str, now: Moment) -> List<OpenedOrder> {
+  visible_orders(db, user, code, now).filter(it => it.owner == user.id)
+}
+
+// Someone else's order is refused just as one that doesn't exist is.
+pub fn own_order(db: State, user: User, code: Str, id: Str) -> (Choice, Stage) {
+  claim if succeeds {
+    db.orders.row((code, id)) is some(saved) and saved.choice.owner == user.id
+  }
+
+  if db.orders.get((code, id)) is some(saved) and saved.choice.owner == user.id {
+    return (open(saved), saved.stage)
+  }
+
+  fail calls.not_found("That order has been canceled.")
+}
+
+// A steward has no limit, since they order for whoever has no phone.
+pub fn check_may_order(db: State, user: User, code: Str) {
+  placed = db.orders.all()
+    .under(code)
+    .values()
+    .count(it => it.choice.owner == user.id and it.stage is not :called_off)
+  if placed >= max_trays_each and not is_steward(user) {
+    fail calls.invalid("You can order up to {max_trays_each} trays. For more, ask the steward.")
+  }
 }

@@ -1,28 +1,28 @@
+import calls { Edit, Seen }
 import server/access_test { Customer }
-import server/scenarios { anonymous }
+import server/scenarios { TestClient, anonymous }
 import server/two_worlds
+import ./aboard { set_up_train }
 import ./account { joined, signed_in }
 import ./main { play }
+import ./order { Compartment }
+import ./orders
 import ./people { invited }
-import ./stops { stop_at }
-import ./trains { night_owl }
-import ./journey
 
 // This fails if a user can see or change what's another's, or use what's only for staff. It finds
-// each export by itself, so keep it when you replace the example. If the app is meant to share
-// something, list that here.
+// each export by itself. A boarding code is meant to work for whoever has it.
 test "each route keeps users apart" with scenarios {
   set_time_limit(5m)
   access_test.run(play, set_up_users, [
     :shared("/_calls/account/join"),
     :shared("/_calls/reset/*"),
     :shared_input("/_calls/journey/*", "code"),
+    :shared_input("/_calls/orders/*", "code"),
   ])
 }
 
 // The test above lets a `:shared` route send anything. This one plays a scene twice, changing only
-// a secret, and fails if any route then sends an outsider something different. Copy it for each
-// thing that your app hides, such as a private title or a bid.
+// a secret, and fails if any route then sends an outsider something different.
 test "only staff can tell what a member's email address is" with scenarios {
   set_time_limit(5m)
   two_worlds.run(play, worlds => {
@@ -33,6 +33,25 @@ test "only staff can tell what a member's email address is" with scenarios {
       () => admin.post_call(Server.people.invite("Ann", "ann@example.com", :passenger)),
       () => admin.post_call(Server.people.invite("Ann", "amy@example.com", :passenger)),
     )
+  })
+}
+
+// In both worlds Ann wants her knock at 07:00, which moves Bo's.
+test "a passenger can't tell another's compartment or destination, even when their trays clash"
+    with scenarios {
+  set_time_limit(5m)
+  two_worlds.run(play, worlds => {
+    (owl, ann, bo) = (set_up_train(), joined("ann"), joined("bo"))
+    (erie, buffalo) = (owl.choice("Erie", 20, "14"), owl.choice("Buffalo", 105, "31"))
+    _ = worlds.secretly_either(
+      owner: ann,
+      outsiders: [bo, anonymous()],
+      () => ann.post_call(Server.orders.place(owl.code, erie)),
+      () => ann.post_call(Server.orders.place(owl.code, buffalo)),
+    )
+
+    _ = owl.order(bo, "Erie", 20, "14")
+    expect owl.knocks(bo) == ["06:54 early"]
   })
 }
 
@@ -49,9 +68,7 @@ fn set_up_users(name: Str) -> Customer {
   expect signed_out.post("/_calls/sign_out", "").status() == 204
   ((clerk, _), (leaver, leaver_id)) =
     (invited("clerk-{name}", :steward), invited("left-{name}", :steward))
-  code = admin.send(Server.trains.add(night_owl()))
-  admin.send(Server.stops.add(code, stop_at("Erie", "07:20")))
-  _ = user.send(Server.journey.get(code))
+  use_each_route(user, Compartment.of("{name} 12") else panic("that's short enough"))
   Customer {
     people: [user],
     staff: [copy admin, copy clerk],  // They may see every user's data.
@@ -62,4 +79,14 @@ fn set_up_users(name: Str) -> Customer {
     refused: [(signed_out, "/_calls/account/me"), (clerk, only_for_admins)],
     leavers: [(leaver, admin.new_call(Server.people.set_disabled(leaver_id, true)))],
   }
+}
+
+fn use_each_route(user: TestClient, compartment: Compartment) {
+  owl = set_up_train()
+  choice = owl.choice("Erie", 30, compartment)
+  ids = List.filled_by(3, _ => user.send(Server.orders.place(owl.code, choice)))
+  _ = user.send(
+    Server.orders.change(owl.code, ids[0], Edit.of(choice, owl.choice("Erie", 45, compartment)))
+  )
+  user.send(Server.orders.cancel(owl.code, ids[1], Seen.of(choice)))
 }

@@ -2,6 +2,7 @@
 import calls
 import server/backend { Password, Session, User }
 import ../share/joining { anyone_may_join }
+import ./access
 import ./account_mail
 import ./roles { Role }
 import ./state { database, State }
@@ -13,7 +14,7 @@ pub fn name_of(db: State, user_id: Str) -> Text { db.names.get(user_id) else "" 
 pub data Me { name: Text, is_steward: Bool }
 
 export query me(user: User, db: State) -> Me {
-  Me { name: name_of(db, user.id), is_steward: user.role >= Role.steward.rank() }
+  Me { name: name_of(db, user.id), is_steward: access.is_steward(user) }
 }
 
 export query is_admin(user: User) -> Bool { user.role >= Role.admin.rank() }

@@ -1,9 +1,10 @@
 // Works out when each of a train's trays will come, as things stand, and which to flag.
 import ../share/breakfast { minutes_to_eat }
 import ../share/minutes { Minute }
-import ./order { Lead, Stage }
+import ./order { Choice, Lead, Stage }
 import ./spacing { Attendant, Request }
-import ./train { MinutesPerTray }
+import ./train { MinutesPerTray, Train }
+import ./train_clock { minute_of, TrainClock }
 
 // What matters about an order for timing it. `arrival` includes any delay.
 pub data Timing { arrival: Minute, lead: Lead, stage: Stage }
@@ -23,6 +24,23 @@ pub type Status =
 pub data Outlook { status: Status, knock: Minute? }
 
 // Pass the orders in the order that they were placed.
+pub fn for_train(saved: Train, orders: [(Choice, Stage)], now: Moment) -> List<Outlook> {
+  clock = TrainClock(saved.details)
+  arrivals = saved.stops.map(it => clock.expected(it))
+  timings = orders.map(((choice, stage)) => Timing {
+    arrival: arrivals[saved.find_stop(choice.stop_id)],
+    lead: choice.lead,
+    stage,
+  })
+
+  kitchen = Kitchen {
+    opens: clock.minute_at(:breakfast_day, saved.details.kitchen_opens),
+    pace: saved.details.minutes_per_tray,
+  }
+
+  outlooks(timings, kitchen, minute_of(now))
+}
+
 pub fn outlooks(orders: [Timing], kitchen: Kitchen, now: Minute) -> List<Outlook> {
   claim result.size == orders.size
 
@@ -75,7 +93,9 @@ pub fn outlooks(orders: [Timing], kitchen: Kitchen, now: Minute) -> List<Outlook
 
 fn free_from(orders: [Timing], earliest: Minute) -> Minute {
   claim result >= earliest
-  claim every it in orders { if it.stage is :started(knock) { result >= knock } }
+  claim every it in orders {
+    if it.stage is :started(knock) { result >= knock }
+  }
 
   var free = earliest
   for it in orders {

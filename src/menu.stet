@@ -1,6 +1,6 @@
 // A steward's changes to a train's breakfast menu.
 import calls { Edit, Seen }
-import server/backend { Staff, Tx }
+import server/backend { Now, Staff, Tx, User }
 import ./access
 import ./state { State }
 import ./train { Tray, TrayDetails }
@@ -34,10 +34,22 @@ export mutation set_sold_out(_: Staff, edit db: State, code: Text, id: Text, is_
   db.trains.put(code, saved)
 }
 
-export mutation remove(_: Staff, edit db: State, code: Text, id: Text, seen: Seen<TrayDetails>) {
+export mutation remove(
+  steward: Staff,
+  edit db: State,
+  now: Now,
+  code: Text,
+  id: Text,
+  seen: Seen<TrayDetails>,
+) {
   var saved = access.train(db, code)
   place = saved.find_tray(id)
   seen.check_unchanged(saved.menu[place].details)
+  orders = access.visible_orders(db, User.of_staff(steward), code, now)
+  if orders.any(it => it.choice.tray_id == id) {
+    fail calls.invalid("Someone has ordered that tray. Mark it sold out instead.")
+  }
+
   _ = saved.menu.remove(place)
   db.trains.put(code, saved)
 }

@@ -6,6 +6,7 @@ import ./account_mail
 import ./delays
 import ./journey
 import ./menu
+import ./orders
 import ./people
 import ./reset
 import ./state { database }
@@ -24,6 +25,7 @@ pub fn add(edit router: backend.Router) {
   delays.add_routes(edit router)
   journey.add_routes(edit router)
   menu.add_routes(edit router)
+  orders.add_routes(edit router)
   people.add_routes(edit router)
   reset.add_routes(edit router)
   stops.add_routes(edit router)

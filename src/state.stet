@@ -1,16 +1,28 @@
 // What the server saves, and the rules that every change has to follow.
 import server/members
+import server/private_rows
 import server/saved_state
 import server/store
+import ./order { Order }
+import ./order_rules
 import ./roles { Role }
 import ./train { Train }
 
 pub type UserName = Text
   where not it.is_blank() and it.char_count() <= 100, "Enter a name of up to 100 characters."
 
+pub data OrderIndexes { owner: store.Index<Text> }
+
+pub OrderIndexes is store.Indexes<(Text, Text), Order> {
+  fn add_keys(edit self, _key: (Text, Text), saved: Order) { @owner.add(saved.choice.owner) }
+}
+
 pub type State {
   pub names: store.Table<Text, UserName> = store.Table(),  // by user id
   pub trains: store.Table<Text, Train> = store.Table(),    // by boarding code
+
+  // By boarding code and id, so a train's orders are together, in the order that they were placed.
+  pub orders: store.Table<(Text, Text), Order, store.InMemory, OrderIndexes> = store.Table(),
 }
 
 pub State is store.Tables
@@ -33,7 +45,7 @@ pub State is saved_state.Stored {
 
   // This runs after every change. If a rule is broken, nothing is saved.
   fn rules(before: State, after: State, edit tx: saved_state.Tx) {
-    State { names, trains } = after
+    State { names, trains, orders } = after
     is_steward = tx.role >= Role.steward.rank()
 
     only_own_name = names.all_changes(before.names, (member_id, _, _) => member_id == tx.user_id)
@@ -42,5 +54,56 @@ pub State is saved_state.Stored {
     by_steward = trains.all_changes(before.trains, (_, _, _) => is_steward)
     kept_trains = tx.keeps_rule("only a steward can change a train", by_steward)
     proved require kept_trains
+
+    own_choices = orders.all_changes(
+      before.orders,
+      (_, was, now) => order_rules.is_chosen_by(tx.user_id, was, now),
+    )
+    kept_choices = tx.keeps_rule("nobody can make or change someone else's choice", own_choices)
+    proved require kept_choices
+
+    own_removals = orders.all_changes(before.orders, (key, was, now) => {
+      now is not none or was?.choice.owner == tx.user_id or not trains.has(key.0)
+    })
+
+    kept_removals =
+      tx.keeps_rule("an order only goes if its owner cancels it, or its train goes", own_removals)
+    proved require kept_removals
+
+    same_stages =
+      orders.all_changes(before.orders, (_, was, now) => order_rules.keeps_stage(was, now))
+    kept_stages =
+      tx.keeps_rule("only a steward can start or finish a tray", same_stages or is_steward)
+    proved require kept_stages
+
+    started_stay = orders.all_changes(before.orders, (key, was, now) => {
+      order_rules.leaves_started_tray(was, now, trains.get(key.0) != before.trains.get(key.0))
+    })
+
+    kept_started = tx.keeps_rule("a tray that has been started is never moved", started_stay)
+    proved require kept_started
+
+    // Either a new order or a change to its train could break this.
+    new_are_offered = orders.all_changes(before.orders, (key, _, now) => {
+      now is not some(saved) or after.offers(key.0, [saved])
+    })
+
+    old_are_offered = trains.all_changes(
+      before.trains,
+      (code, _, _) => after.offers(code, orders.all().under(code).values()),
+    )
+    tx.guard_rule(
+      "an order's station and tray are on its train",
+      new_are_offered and old_are_offered,
+    )
   }
+}
+
+fn State.offers(self, code: Str, orders: [Order]) -> Bool {
+  running = @trains.get(code) else return orders.is_empty()
+  orders.all(saved => {
+    choice = saved.choice.read(private_rows.read_as(saved.choice.owner)) else never
+    running.stops.any(it => it.id == choice.stop_id)
+      and running.menu.any(it => it.id == choice.tray_id)
+  })
 }

@@ -1,12 +1,34 @@
 // These tests break each rule in `State.rules` on purpose. The mutations never do, so nothing else
 // would notice if a rule were weakened or removed.
+import server/private_rows { Private }
+import ./order { Choice, Stage }
+import ./stops { stop_at }
+import ./timetable { Stop }
+import ./train { Tray, TrayDetails }
 import ./trains { night_owl }
 
 const steward = Role.steward.rank()
 
+const eggs_at_erie = Choice { tray_id: "eggs", stop_id: "erie", compartment: "12" }
+
+fn State.force_order(
+  edit self,
+  id: Str,
+  owner: Str,
+  stage: Stage = :waiting,
+  choice: Choice = eggs_at_erie,
+) {
+  @orders.put(("owl", id), Order { choice: Private(owner, choice), stage })
+}
+
+// Ann has one tray that's waiting, and one that has been started.
 fn sample_state() -> State {
   var sample = State {}
-  sample.trains.insert("owl", Train { details: night_owl() })
+  erie = Stop { id: "erie", details: stop_at("Erie", "07:20") }
+  eggs = Tray { id: "eggs", details: TrayDetails { name: "Eggs" } }
+  sample.trains.insert("owl", Train { details: night_owl(), stops: [erie], menu: [eggs] })
+  sample.force_order("waiting", "ann")
+  sample.force_order("started", "ann", :started(100))
   sample
 }
 
@@ -34,4 +56,43 @@ test "only a steward can change a train" {
   }))
 
   expect not is_allowed("ann", current => current.trains.remove("owl"))
+}
+
+test "nobody can make, change or cancel someone else's choice" {
+  (moved, role) = (Choice { ..eggs_at_erie, compartment: "13" }, each(0, steward))
+  expect is_allowed("ann", role, it => it.force_order("waiting", "ann", choice: moved))
+  expect not is_allowed("bo", role, it => it.force_order("waiting", "ann", choice: moved))
+  expect not is_allowed("bo", role, it => it.force_order("waiting", "bo"))
+  expect not is_allowed("bo", role, it => it.force_order("new", "ann"))
+  expect is_allowed("ann", role, it => it.orders.remove(("owl", "waiting")))
+  expect not is_allowed("bo", role, it => it.orders.remove(("owl", "waiting")))
+}
+
+test "only a steward can start or finish a tray" {
+  expect is_allowed("sam", steward, it => it.force_order("started", "ann", :served(100)))
+  expect not is_allowed("ann", it => it.force_order(each("started", "new"), "ann", :served(100)))
+}
+
+test "a tray that has been started is never moved" {
+  later = Choice { ..eggs_at_erie, lead: 15 }
+  expect not is_allowed("sam", steward, it => it.force_order("started", "ann", :started(130)))
+  expect not is_allowed("ann", it => it.force_order("started", "ann", :started(100), later))
+  expect not is_allowed("ann", it => it.orders.remove(("owl", "started")))
+  expect not is_allowed("sam", steward, it => {
+    _ = it.trains.update("owl", owl => { owl.stops[0].delay = 30 })
+    it.force_order("started", "ann", :waiting)
+  })
+}
+
+test "an order's station and tray are on its train" {
+  expect not is_allowed("bo", it => it.force_order("new", "bo", choice: Choice {
+    ..eggs_at_erie,
+    stop_id: "oz",
+  }))
+
+  expect not is_allowed("sam", steward, it => {
+    _ = it.trains.update("owl", owl => owl.menu.clear())
+  })
+
+  expect not is_allowed("sam", steward, it => it.trains.remove("owl"))
 }

@@ -1,6 +1,6 @@
 // A steward's changes to a train's timetable.
 import calls { Edit, Seen }
-import server/backend { Staff, Tx }
+import server/backend { Now, Staff, Tx, User }
 import ./access
 import ./state { State }
 import ./timetable { StopDetails }
@@ -31,10 +31,22 @@ export mutation update(
   details
 }
 
-export mutation remove(_: Staff, edit db: State, code: Text, id: Text, seen: Seen<StopDetails>) {
+export mutation remove(
+  steward: Staff,
+  edit db: State,
+  now: Now,
+  code: Text,
+  id: Text,
+  seen: Seen<StopDetails>,
+) {
   var saved = access.train(db, code)
   place = saved.find_stop(id)
   seen.check_unchanged(saved.stops[place].details)
+  orders = access.visible_orders(db, User.of_staff(steward), code, now)
+  if orders.any(it => it.choice.stop_id == id) {
+    fail calls.invalid("Someone has ordered breakfast for that stop, so it can't be removed.")
+  }
+
   _ = saved.stops.remove(place)
   db.trains.put(code, saved)
 }

@@ -1,0 +1,70 @@
+// What passengers do with their own orders.
+import calls { Edit, Seen }
+import server/backend { Now, Tx, User }
+import server/private_rows { Private }
+import ./access
+import ./order { Choice, Order, Stage }
+import ./state { State }
+import ./tickets { Ticket }
+
+export query mine(user: User, db: State, now: Now, code: Text) -> List<Ticket> {
+  tickets.write(db, code, access.own_orders(db, user, code, now))
+}
+
+export mutation place(user: User, edit db: State, edit tx: Tx, code: Text, choice: Choice) -> Text {
+  access.check_may_order(db, user, code)
+  check_tray(db, code, choice)
+  id = tx.new_id()
+  check_station(db, code, id, choice, tx.now)
+  db.orders.insert((code, id), Order { choice: Private(user.id, choice) })
+  id
+}
+
+export mutation change(
+  user: User,
+  edit db: State,
+  now: Now,
+  code: Text,
+  id: Text,
+  edited: Edit<Choice>,
+) -> Choice {
+  (saved, stage) = access.own_order(db, user, code, id)
+  check_still_waiting(stage)
+  choice = edited.over(saved)
+
+  // Someone who only corrects their compartment keeps a tray that has since sold out.
+  if choice.tray_id != saved.tray_id { check_tray(db, code, choice) }
+  if choice.stop_id != saved.stop_id { check_station(db, code, id, choice, now) }
+  db.orders.put((code, id), Order { choice: Private(user.id, choice) })
+  choice
+}
+
+export mutation cancel(user: User, edit db: State, code: Text, id: Text, seen: Seen<Choice>) {
+  (saved, stage) = access.own_order(db, user, code, id)
+  check_still_waiting(stage)
+  seen.check_unchanged(saved)
+  db.orders.remove((code, id))
+}
+
+fn check_tray(db: State, code: Str, choice: Choice) {
+  train = access.train(db, code)
+  tray = train.menu[train.find_tray(choice.tray_id)]
+  if tray.is_sold_out {
+    fail calls.invalid("Sorry, {tray.details.name} has sold out. Choose another tray.")
+  }
+}
+
+fn check_station(db: State, code: Str, id: Str, choice: Choice, now: Moment) {
+  if not access.has_room_for(db, code, id, choice, now) {
+    fail calls.invalid("Sorry, we can't get a tray to you in time to eat before that station.")
+  }
+}
+
+fn check_still_waiting(stage: Stage) {
+  match stage {
+    :waiting => {}
+    :started(_) => fail calls.invalid("Your tray has been started, so it's too late to change it.")
+    :served(_) => fail calls.invalid("Your tray has already been served.")
+    :called_off => fail calls.invalid("The dining car has called off this order.")
+  }
+}
