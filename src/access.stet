@@ -72,6 +72,11 @@ pub fn own_orders(db: State, user: User, code: Str, now: Moment) -> List<OpenedO
   visible_orders(db, user, code, now).filter(it => it.owner == user.id)
 }
 
+// The code of the train that each of the user's orders is on.
+pub fn own_order_codes(db: State, user: User) -> List<Text> {
+  db.orders.all_with_key(it => it.owner, user.id).keys().map(key => key.0)
+}
+
 // Someone else's order is refused just as one that doesn't exist is.
 pub fn own_order(db: State, user: User, code: Str, id: Str) -> (Choice, Stage) {
   claim if succeeds {

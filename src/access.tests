@@ -5,9 +5,11 @@ import server/two_worlds
 import ./aboard { set_up_train }
 import ./account { joined, signed_in }
 import ./main { play }
+import ./menu
 import ./order { Compartment }
 import ./orders
 import ./people { invited }
+import ./train { TrayDetails }
 
 // This fails if a user can see or change what's another's, or use what's only for staff. It finds
 // each export by itself. A boarding code is meant to work for whoever has it.
@@ -83,6 +85,9 @@ fn set_up_users(name: Str) -> Customer {
 
 fn use_each_route(user: TestClient, compartment: Compartment) {
   owl = set_up_train()
+  omelet = TrayDetails { name: "Omelet" }
+  owl.steward.send(Server.menu.remove(owl.code, owl.tray("Omelet"), Seen.of(omelet)))
+
   choice = owl.choice("Erie", 30, compartment)
   ids = List.filled_by(3, _ => user.send(Server.orders.place(owl.code, choice)))
   _ = user.send(

@@ -11,3 +11,17 @@ fn random_half() -> Text {
   for _ in 0..4 { half.push_char(Char(alphabet[Random.below(alphabet.size)])) }
   half
 }
+
+// Gives a code as it's saved, whatever case and punctuation it was typed with.
+pub fn tidy(typed: Str) -> Text {
+  var code = ""
+  for letter in typed.upper_ascii().chars {
+    if letter is not 'A'..='Z' | '0'..='9' { continue }
+    if code.size == 4 { code.push('-') }
+    code.push_char(letter)
+  }
+
+  code
+}
+
+expect tidy(each("k7qm2x9d", " K7QM – 2x9d ", "K7QM-2X9D")) == "K7QM-2X9D"

@@ -1,7 +1,9 @@
 // What everyone on board may know about their train. Nothing here depends on an order.
+import calls
 import server/backend { Now, User }
 import ../share/minutes { Time }
 import ./access
+import ./codes
 import ./state { State }
 import ./timetable { Delay, StopDetails }
 import ./train { Train, TrainDetails, Tray }
@@ -21,9 +23,23 @@ pub data Journey {
   code: Text,
   details: TrainDetails,
   now: Time,
+  kitchen_opens: Time,
   stations: List<Station>,
   menu: List<Tray>,
   news: News?,
+}
+
+// Turns what a passenger typed into their train's code.
+export query find(_: User, db: State, code: Text) -> Text {
+  tidied = codes.tidy(code)
+  if not db.trains.has(tidied) {
+    fail calls.invalid(
+      "No train has that boarding code. Check it against your card.",
+      field: "code",
+    )
+  }
+
+  tidied
 }
 
 export query get(_: User, db: State, now: Now, code: Text) -> Journey {
@@ -33,6 +49,7 @@ export query get(_: User, db: State, now: Now, code: Text) -> Journey {
     code,
     details: saved.details,
     now: clock.show(minute_of(now)),
+    kitchen_opens: clock.show(clock.minute_at(:breakfast_day, saved.details.kitchen_opens)),
     stations: stations_of(saved, clock),
     menu: saved.menu,
     news: saved.bulletin.map(it => News {

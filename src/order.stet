@@ -10,8 +10,10 @@ pub type Compartment = Text
 // How many minutes before their stop a passenger wants the knock.
 pub type Lead = Int where 15 <= it <= 180, "Choose from 15 minutes to 3 hours."
 
+pub type ChosenTray = Text where not it.is_empty(), "Choose a tray."
+
 pub data Choice {
-  tray_id: Text,
+  tray_id: ChosenTray,
   stop_id: Text,
   lead: Lead = 45,
   compartment: Compartment,

@@ -1,11 +1,26 @@
 // What passengers do with their own orders.
 import calls { Edit, Seen }
+import time
 import server/backend { Now, Tx, User }
 import server/private_rows { Private }
 import ./access
 import ./order { Choice, Order, Stage }
 import ./state { State }
 import ./tickets { Ticket }
+
+pub data Ride { key code: Text, name: Text, morning: time.Date, tray_count: Int }
+
+// The trains on which the user has ordered, with the latest morning first.
+export query my_rides(user: User, db: State) -> List<Ride> {
+  var counts = Map<Text, Int>()
+  for code in access.own_order_codes(db, user) { counts.get_or_insert(code, 0) += 1 }
+  rides = counts.map((code, tray_count) => {
+    details = access.train(db, code).details
+    Ride { code, name: details.name, morning: details.morning, tray_count }
+  })
+
+  rides.sorted_by(it => -it.morning.day_number())
+}
 
 export query mine(user: User, db: State, now: Now, code: Text) -> List<Ticket> {
   tickets.write(db, code, access.own_orders(db, user, code, now))

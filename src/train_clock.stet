@@ -1,5 +1,5 @@
 // Converts between instants and the clocks on board. A passenger's phone may be in any time zone,
-// so the server writes out every time that the page shows.
+// so the server writes out each time that it sends.
 import time
 import tzdata
 import zone

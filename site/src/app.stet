@@ -7,6 +7,7 @@ import ./account_screen
 import ./home_screen
 import ./people_screen
 import ./reset_screens
+import ./ride_screen
 import ./sign_in { SignInForm }
 import ./train_screen
 import ./trains_screen

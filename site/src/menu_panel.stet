@@ -100,6 +100,7 @@ view TrayFields(edit tray: Draft<TrayDetails>) {
       <label>
         <input
           type="radio"
+          name="picture"
           class="sr-only"
           aria-label={picture.name}
           value={picture}

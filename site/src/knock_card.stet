@@ -1,0 +1,81 @@
+// Tells a passenger when to expect the knock, and why.
+import calls
+import widgets/dialog
+import ../../share/minutes { span }
+import ../../src/forecast { Status }
+import ../../src/journey { Journey }
+import ../../src/orders
+import ../../src/tickets { Ticket }
+import ./order_forms { OrderEditor }
+import ./tray_picture { TrayPicture }
+
+pub view KnockCard(train: Journey, ticket: Ticket) {
+  live decision = calls.deciding_on(ticket.choice)
+  var is_editing = false
+
+  fn cancel() {
+    if await dialog.confirm(
+      "Cancel your {ticket.tray.name}?",
+      accept: "Cancel the order",
+      decline: "Keep it",
+      is_destructive: true,
+    ) {
+      await Server.orders.cancel(train.code, ticket.id, @decision.seen)
+    }
+  }
+
+  <article class="card knock knock-{ticket.status.name}">
+    <div class="sky" role="status">
+      <h2>{headline(ticket.status)}</h2>
+      if ticket.knock is some(knock) { <p class="knock-time">{knock.label}</p> }
+      <p class="why">{explanation(ticket)}</p>
+    </div>
+    <div class="row knock-order">
+      <TrayPicture picture={ticket.tray.picture}/>
+      <div>
+        <strong>{ticket.tray.name}</strong>
+        <small>
+          "Compartment {ticket.choice.compartment} · {ticket.station} at {ticket.arrival.label}"
+        </small>
+        if not ticket.choice.note.is_blank() { <small>"“{ticket.choice.note}”"</small> }
+      </div>
+      if ticket.status is :on_time | :early | :late | :out_of_time {
+        <span class="row-buttons end">
+          <button aria-label="Change {ticket.tray.name}" on.click={@is_editing = true}>
+            "Change"
+          </button>
+          <button class="ghost" aria-label="Cancel {ticket.tray.name}" on.click={await cancel()}>
+            "Cancel"
+          </button>
+        </span>
+      }
+    </div>
+    if @is_editing {
+      <OrderEditor train={train} ticket={ticket} key={ticket.id} on.close={@is_editing = false}/>
+    }
+  </article>
+}
+
+table headline(status: Status) -> Str {
+  :on_time or :early or :late => "Expect a knock at"
+  :started or :rushed         => "Your tray is on its way"
+  :out_of_time                => "We can't reach you in time"
+  :served                     => "Served at"
+  :called_off                 => "This order was called off"
+}
+
+fn explanation(ticket: Ticket) -> Text {
+  knock = (ticket.knock else ticket.wanted).minute
+  moved = span((knock - ticket.wanted.minute).abs())
+  time_left = "You'll have {span(ticket.arrival.minute - knock)} before {ticket.station}."
+  match ticket.status {
+    :on_time => "Just as you asked. {time_left}"
+    :early => "That's {moved} earlier than you asked, so that everyone can be served. {time_left}"
+    :late => "Sorry, that's {moved} later than you asked. {time_left}"
+    :out_of_time => "Sorry, this tray can't come with time to eat before {ticket.station}. Don't wait for a knock. The dining car can see this too."
+    :started => "It has been started, so a delay won't move this time."
+    :rushed => "There won't be much time before {ticket.station}, so be ready to take it with you."
+    :served => "Enjoy your breakfast."
+    :called_off => "Sorry, the dining car won't be bringing this tray. Don't wait for a knock."
+  }
+}
