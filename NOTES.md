@@ -35,3 +35,6 @@ The queue:
 - An order is for one tray, 15 minutes to 3 hours before the station. A passenger may have four on a train, not counting any that were called off.
 - An order is refused if it can't make its stop, or could only do so by costing someone else their breakfast. It may still make others a little early or late.
 - Marking a tray sold out stops new orders for it, and keeps those that have been taken.
+- Starting a tray fixes its knock at one tray's time from then, even if that's sooner than was planned. Only one tray can be in hand at a time.
+- A flagged tray waits for the steward, who can start it anyway or call it off. It rejoins the queue by itself if a delay makes time for it.
+- A steward can put back a tray that was started, served or called off by mistake. It then follows the train again.

@@ -7,6 +7,7 @@ import ./journey
 import ./menu { tray_id }
 import ./order { Choice, Compartment, Lead }
 import ./orders
+import ./queue { Cue }
 import ./stops { stop_at, stop_id }
 import ./timetable { Delay }
 import ./train { TrayDetails }
@@ -58,3 +59,12 @@ pub fn Aboard.knocks(self, passenger: TestClient) -> List<Text> {
   passenger.send(Server.orders.mine(@code))
     .map(it => "{it.knock?.label else "never"} {it.status.name}")
 }
+
+pub fn Aboard.cue(self, id: Str) -> Seen<Cue> {
+  listed = @steward.send(Server.queue.list(@code))
+  ticket = listed.first_where(it => it.id == id) else panic("not in the queue")
+  Seen.of(Cue { id, choice: ticket.choice, wanted: ticket.wanted.minute })
+}
+
+pub fn Aboard.start(self, id: Str) { @steward.send(Server.queue.start(@code, @cue(id))) }
+pub fn Aboard.serve(self, id: Str) { @steward.send(Server.queue.serve(@code, id)) }

@@ -90,6 +90,11 @@ pub fn own_order(db: State, user: User, code: Str, id: Str) -> (Choice, Stage) {
   fail calls.not_found("That order has been canceled.")
 }
 
+// A steward changes an order's stage, and leaves its choice sealed.
+pub fn order_to_work_on(db: State, _steward: Staff, code: Str, id: Str) -> Order {
+  db.orders.get((code, id)) else fail calls.not_found("That order has been canceled.")
+}
+
 // A steward has no limit, since they order for whoever has no phone.
 pub fn check_may_order(db: State, user: User, code: Str) {
   placed = db.orders.all()

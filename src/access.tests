@@ -4,11 +4,13 @@ import server/scenarios { TestClient, anonymous }
 import server/two_worlds
 import ./aboard { set_up_train }
 import ./account { joined, signed_in }
+import ./forecast { Status }
 import ./main { play }
 import ./menu
 import ./order { Compartment }
 import ./orders
 import ./people { invited }
+import ./queue
 import ./train { TrayDetails }
 
 // This fails if a user can see or change what's another's, or use what's only for staff. It finds
@@ -75,8 +77,8 @@ fn set_up_users(name: Str) -> Customer {
     people: [user],
     staff: [copy admin, copy clerk],  // They may see every user's data.
     staff_only: [
-      "/_calls/delays/*", "/_calls/menu/*", "/_calls/people/*", "/_calls/stops/*",
-      "/_calls/trains/*",
+      "/_calls/delays/*", "/_calls/menu/*", "/_calls/people/*", "/_calls/queue/*",
+      "/_calls/stops/*", "/_calls/trains/*",
     ],
     refused: [(signed_out, "/_calls/account/me"), (clerk, only_for_admins)],
     leavers: [(leaver, admin.new_call(Server.people.set_disabled(leaver_id, true)))],
@@ -94,4 +96,9 @@ fn use_each_route(user: TestClient, compartment: Compartment) {
     Server.orders.change(owl.code, ids[0], Edit.of(choice, owl.choice("Erie", 45, compartment)))
   )
   user.send(Server.orders.cancel(owl.code, ids[1], Seen.of(choice)))
+
+  owl.steward.send(Server.queue.call_off(owl.code, owl.cue(ids[2])))
+  owl.steward.send(Server.queue.put_back(owl.code, ids[2], Seen.of(Status.called_off)))
+  owl.start(ids[2])
+  owl.serve(ids[2])
 }

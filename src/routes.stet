@@ -8,6 +8,7 @@ import ./journey
 import ./menu
 import ./orders
 import ./people
+import ./queue
 import ./reset
 import ./state { database }
 import ./stops
@@ -27,6 +28,7 @@ pub fn add(edit router: backend.Router) {
   menu.add_routes(edit router)
   orders.add_routes(edit router)
   people.add_routes(edit router)
+  queue.add_routes(edit router)
   reset.add_routes(edit router)
   stops.add_routes(edit router)
   trains.add_routes(edit router)

@@ -11,10 +11,15 @@ import ./train { Train }
 pub type UserName = Text
   where not it.is_blank() and it.char_count() <= 100, "Enter a name of up to 100 characters."
 
-pub data OrderIndexes { owner: store.Index<Text> }
+pub data OrderIndexes { owner: store.Index<Text>, in_hand: store.Index<Text> }
 
 pub OrderIndexes is store.Indexes<(Text, Text), Order> {
-  fn add_keys(edit self, _key: (Text, Text), saved: Order) { @owner.add(saved.choice.owner) }
+  fn add_keys(edit self, key: (Text, Text), saved: Order) {
+    @owner.add(saved.choice.owner)
+
+    // A train has one attendant, so the store refuses a second started tray under the same code.
+    if saved.stage is :started(_) { @in_hand.add_unique(key.0) }
+  }
 }
 
 pub type State {

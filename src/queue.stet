@@ -1,0 +1,83 @@
+// Working through the dining car's queue.
+import calls { Seen }
+import server/backend { Now, Staff, User }
+import ../share/minutes { Minute }
+import ./access
+import ./forecast { Status }
+import ./order { Choice, Order, Stage }
+import ./state { State }
+import ./tickets { Ticket }
+import ./train_clock { minute_of }
+
+// What a steward goes by when they start a tray or call it off. If a delay or the passenger has
+// changed any of it since their screen was drawn, they're asked to look again.
+pub data Cue { id: Text, choice: Choice, wanted: Minute }
+
+// Gives every order on the train, by the time of its knock.
+export query list(steward: Staff, db: State, now: Now, code: Text) -> List<Ticket> {
+  all_tickets(db, steward, code, now).sorted_by(it => (it.knock else it.wanted).minute)
+}
+
+export mutation start(steward: Staff, edit db: State, now: Now, code: Text, seen: Seen<Cue>) {
+  var saved = waiting_order(db, steward, code, seen, now)
+  if db.orders.count_by(it => it.in_hand, code) > 0 {
+    fail calls.invalid("Another tray is already on its way. Finish that one first.")
+  }
+
+  saved.stage = :started(minute_of(now) + access.train(db, code).details.minutes_per_tray)
+  db.orders.put((code, seen.value.id), saved)
+}
+
+export mutation call_off(steward: Staff, edit db: State, now: Now, code: Text, seen: Seen<Cue>) {
+  var saved = waiting_order(db, steward, code, seen, now)
+  saved.stage = :called_off
+  db.orders.put((code, seen.value.id), saved)
+}
+
+export mutation serve(steward: Staff, edit db: State, now: Now, code: Text, id: Text) {
+  var saved = access.order_to_work_on(db, steward, code, id)
+  if saved.stage is not :started(_) { fail calls.invalid(where_it_is(saved.stage)) }
+  saved.stage = :served(minute_of(now))
+  db.orders.put((code, id), saved)
+}
+
+// Undoes a press of any of the other buttons, by having the tray wait again.
+export mutation put_back(
+  steward: Staff,
+  edit db: State,
+  now: Now,
+  code: Text,
+  id: Text,
+  seen: Seen<Status>,
+) {
+  var saved = access.order_to_work_on(db, steward, code, id)
+  seen.check_unchanged(find(db, steward, code, id, now).status)
+  saved.stage = :waiting
+  db.orders.put((code, id), saved)
+}
+
+fn all_tickets(db: State, steward: Staff, code: Str, now: Moment) -> List<Ticket> {
+  tickets.write(db, code, access.visible_orders(db, User.of_staff(steward), code, now))
+}
+
+fn find(db: State, steward: Staff, code: Str, id: Str, now: Moment) -> Ticket {
+  all_tickets(db, steward, code, now).first_where(it => it.id == id)
+    else panic("its row has just been found")
+}
+
+// Gives the order if it's still waiting, and is as the steward saw it.
+fn waiting_order(db: State, steward: Staff, code: Str, seen: Seen<Cue>, now: Moment) -> Order {
+  id = seen.value.id
+  saved = access.order_to_work_on(db, steward, code, id)
+  if saved.stage is not :waiting { fail calls.invalid(where_it_is(saved.stage)) }
+  ticket = find(db, steward, code, id, now)
+  seen.check_unchanged(Cue { id, choice: ticket.choice, wanted: ticket.wanted.minute })
+  saved
+}
+
+table where_it_is(stage: Stage) -> Str {
+  :waiting    => "That tray hasn't been started."
+  :started(_) => "That tray has already been started."
+  :served(_)  => "That tray has already been served."
+  :called_off => "That order has been called off."
+}

@@ -1,0 +1,117 @@
+import calls { Edit }
+import tasks
+import server/scenarios { kill, wait }
+import ./aboard { set_up_train }
+import ./account { joined }
+import ./main { play }
+import ./orders
+
+test "a delay moves the trays that are waiting, and not the one that's started" with scenarios {
+  play(() => {
+    (owl, ann, bo) = (set_up_train(), joined("ann"), joined("bo"))
+    (id, _) = (owl.order(ann, "Erie", 60), owl.order(bo, "Erie", 30))
+    wait(134m)
+    owl.start(id)
+    owl.delay("Erie", 45)
+    kill()
+    scenarios.start([])
+    expect owl.knocks(ann) == ["06:20 started"] and owl.knocks(bo) == ["07:35 on_time"]
+
+    wait(5m)
+    owl.serve(id)
+    owl.delay("Erie", 90)
+    expect owl.knocks(ann) == ["06:19 served"] and owl.knocks(bo) == ["08:20 on_time"]
+  })
+}
+
+test "making up time flags the trays that it catches out, and a new delay clears that"
+    with scenarios {
+  play(() => {
+    (owl, ann) = (set_up_train(), joined("ann"))
+    owl.delay("Erie", 60)
+    (id, _) = (owl.order(ann, "Erie", 60), owl.order(ann, "Erie", 30))
+    wait(190m)
+    owl.start(id)
+    owl.delay("Erie", 0)
+    expect owl.knocks(ann) == ["07:16 rushed", "never out_of_time"]
+    owl.delay("Erie", 15)
+    expect owl.knocks(ann) == ["07:16 started", "07:22 late"]
+  })
+}
+
+test "a passenger can't change or cancel a started tray, until it's put back" with scenarios {
+  play(() => {
+    (owl, ann) = (set_up_train(), joined("ann"))
+    (id, choice) = (owl.order(ann, "Erie", 30), owl.choice("Erie", 30))
+    owl.start(id)
+    change = Server.orders.change(owl.code, id, Edit.of(choice, owl.choice("Buffalo", 30)))
+    expect ann.send(change) fails e and e.message.contains("has been started")
+    expect ann.send(Server.orders.cancel(owl.code, id, Seen.of(choice))) fails e
+      and e.message.contains("has been started")
+    owl.steward.send(Server.queue.put_back(owl.code, id, Seen.of(Status.started)))
+    _ = ann.send(change)
+    expect owl.knocks(ann) == ["08:15 on_time"]
+  })
+}
+
+test "a steward whose screen is behind is told what has happened" with scenarios {
+  play(() => {
+    owl = set_up_train()
+    (sam, id) = (copy owl.steward, owl.order(joined("ann"), "Erie", 30))
+    before_delay = owl.cue(id)
+    owl.delay("Erie", 60)
+    expect sam.send(Server.queue.start(owl.code, before_delay)) fails e
+      and e.code == "changed_elsewhere"
+    expect sam.send(Server.queue.call_off(owl.code, before_delay)) fails e
+      and e.code == "changed_elsewhere"
+    expect owl.serve(id) fails e and e.message == "That tray hasn't been started."
+    owl.start(id)
+    expect owl.start(id) fails e and e.message == "That tray has already been started."
+    owl.serve(id)
+    expect sam.send(Server.queue.put_back(owl.code, id, Seen.of(Status.started))) fails e
+      and e.code == "changed_elsewhere"
+  })
+}
+
+test "a passenger can't see the queue or work it, even for their own tray" with scenarios {
+  play(() => {
+    (owl, ann) = (set_up_train(), joined("ann"))
+    id = owl.order(ann, "Erie", 30)
+    expect ann.send(Server.queue.list(owl.code)) fails e and e.kind is :forbidden
+    for call in [
+      Server.queue.start(owl.code, owl.cue(id)),
+      Server.queue.call_off(owl.code, owl.cue(id)),
+      Server.queue.serve(owl.code, id),
+      Server.queue.put_back(owl.code, id, Seen.of(Status.on_time)),
+    ] {
+      expect ann.send(call) fails e and e.kind is :forbidden
+    }
+  })
+}
+
+test "of two trays that are started at once, only one is" with scenarios {
+  play(() => {
+    (owl, ann) = (set_up_train(), joined("ann"))
+    starts =
+      ["Erie", "Buffalo"].map(it => Server.queue.start(owl.code, owl.cue(owl.order(ann, it, 30))))
+    replies = simulate(only: [], () => tasks.map_index(2, i => owl.steward.post_call(starts[i])))
+    expect replies.count(it => it.status() == 200) == 1
+    expect replies.count(it => it.contains("already on its way")) == 1
+  })
+}
+
+test "if a start races with a cancellation, exactly one of them happens" with scenarios {
+  play(() => {
+    (owl, ann) = (set_up_train(), joined("ann"))
+    id = owl.order(ann, "Erie", 30)
+    racers = [
+      (copy owl.steward, Server.queue.start(owl.code, owl.cue(id))),
+      (copy ann, Server.orders.cancel(owl.code, id, Seen.of(owl.choice("Erie", 30)))),
+    ]
+    worked = simulate(
+      only: [],
+      () => tasks.map_index(2, i => racers[i].0.post_call(racers[i].1).status() == 200),
+    )
+    expect worked[0] != worked[1] and owl.knocks(ann).is_empty() == worked[1]
+  })
+}
