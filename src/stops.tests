@@ -55,7 +55,7 @@ test "a train can't be at two stops at once, and a stale edit is refused" with s
 test "a passenger can't change the stops" with scenarios, test_tabs {
   play(() => {
     (code, ann) = (signed_in("admin").send(Server.trains.add(night_owl())), joined("ann"))
-    expect ann.open_tab("/trains/{code}").is_visible("This screen is for the dining car's crew.")
+    expect ann.open_tab("/trains/{code}").is_visible("You don't have permission to do that.")
     expect ann.send(Server.stops.add(code, stop_at("Erie", "07:20"))) fails e
       and e.kind is :forbidden
   })

@@ -1,11 +1,114 @@
 // The dining car's working screen.
 import icons { Icon }
+import ../../share/breakfast { minutes_to_eat }
 import ../../src/journey { Journey }
+import ../../src/tickets { Ticket }
 import ./delay_dialog { DelayDialog }
+import ./next_tray { NextTray }
+import ./order_forms { NewOrderDialog }
+import ./queue_buttons { CallOffButton, PutBackButton, StartButton }
+import ./queue_table { QueueTable }
 import ./route_line { DelayNews, RouteLine }
+import ./tray_picture { TrayPicture }
 
-pub view QueuePanel(train: Journey) {
-  <RunningCard train={train}/>
+pub view QueuePanel(train: Journey, tickets: List<Ticket>) {
+  live in_hand = tickets.first_where(it => it.status is :started | :rushed)
+  live waiting = tickets.filter(it => it.status is :on_time | :early | :late)
+  live flagged = tickets.filter(it => it.status is :out_of_time)
+  live finished = tickets.filter(it => it.status is :served | :called_off)
+
+  <div class="with-aside">
+    <div class="stack">
+      if (@in_hand else @waiting.first()) is some(next) {
+        <NextTray train={train} ticket={next} key={next.id}/>
+      } else if tickets.is_empty() {
+        <p class="empty">
+          "No orders yet. Give passengers the boarding code, and their trays will line up here."
+        </p>
+      } else if @flagged.is_empty() {
+        <p class="empty">"That's every tray. Time for your own coffee."</p>
+      }
+      if not @flagged.is_empty() { <Flagged train={train} tickets={@flagged}/> }
+      if not @waiting.is_empty() { <QueueTable train={train} waiting={@waiting}/> }
+      if not @finished.is_empty() { <Finished code={train.code} tickets={@finished}/> }
+    </div>
+    <div class="stack">
+      <RunningCard train={train}/>
+      <KitchenCard train={train} waiting={@waiting}/>
+    </div>
+  </div>
+}
+
+view Flagged(train: Journey, tickets: List<Ticket>) {
+  <div class="flagged">
+    <h2 role="alert">
+      <Icon name={icons.flag}/>"{tickets.size.with_noun("tray", "trays")} can't be served in time"
+    </h2>
+    <p>
+      "There'd be less than {minutes_to_eat} minutes to eat. If the train is running late, record that first."
+    </p>
+    <ul class="list">
+      for ticket in tickets {
+        <li>
+          <div>
+            <strong>"Compartment {ticket.choice.compartment} · {ticket.tray.name}"</strong>
+            <small>"{ticket.ordered_by} · {ticket.station} at {ticket.arrival.label}"</small>
+          </div>
+          <span class="row-buttons">
+            <StartButton
+              class="small"
+              aria-label="Start {ticket.choice.compartment} anyway"
+              train={train}
+              ticket={ticket}
+            >
+              "Start anyway"
+            </StartButton>
+            <CallOffButton code={train.code} ticket={ticket}/>
+          </span>
+        </li>
+      }
+    </ul>
+  </div>
+}
+
+view Finished(code: Text, tickets: List<Ticket>) {
+  <details class="finished">
+    <summary>"Finished ({tickets.size})"</summary>
+    <ul class="list">
+      for ticket in tickets.reversed() {
+        <li>
+          <div>
+            "Compartment {ticket.choice.compartment} · {ticket.tray.name}"
+            <small>
+              if ticket.knock is some(knock) { "Served at {knock.label}" } else { "Called off" }
+            </small>
+          </div>
+          <PutBackButton code={code} ticket={ticket}/>
+        </li>
+      }
+    </ul>
+  </details>
+}
+
+view KitchenCard(train: Journey, waiting: List<Ticket>) {
+  var is_ordering = false
+
+  <div class="card stack">
+    <h2>"Still to make"</h2>
+    <ul class="tally">
+      for tray in train.menu {
+        <li class="row">
+          <TrayPicture picture={tray.details.picture}/>
+          {tray.details.name}
+          <strong class="end number">"{waiting.count(it => it.choice.tray_id == tray.id)}"</strong>
+        </li>
+      }
+    </ul>
+    <button on.click={@is_ordering = true}><Icon name={icons.plus}/>"Take an order"</button>
+    if @is_ordering {
+      <NewOrderDialog train={train} on.close={@is_ordering = false}/>
+    }
+  </div>
 }
 
 view RunningCard(train: Journey) {

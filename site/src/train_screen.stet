@@ -1,8 +1,8 @@
 // Everything that a steward does on one train.
 import locale
 import widgets/tabs
-import ../../src/account
 import ../../src/journey
+import ../../src/queue
 import ./layout { Shell }
 import ./menu_panel { MenuPanel }
 import ./queue_panel { QueuePanel }
@@ -17,14 +17,10 @@ table Section | label: Str {
 }
 
 view TrainScreen(code: Text, edit section: Section = :queue) at "/trains/{code}" in Shell {
-  live me = await Server.account.me()
   live train = await Server.journey.get(code)
+  live tickets = await Server.queue.list(code)
 
   <title>{@train.details.name}</title>
-  if not @me.is_steward {
-    <h1>"This screen is for the dining car's crew."</h1>
-    return
-  }
   <header>
     <hgroup>
       <h1>{@train.details.name}</h1>
@@ -43,7 +39,7 @@ view TrainScreen(code: Text, edit section: Section = :queue) at "/trains/{code}"
   </tabs.Tabs>
   <tabs.Panel id="sections">
     match @section {
-      :queue => <QueuePanel train={@train}/>
+      :queue => <QueuePanel train={@train} tickets={@tickets}/>
       :stops => <TimetablePanel train={@train}/>
       :menu => <MenuPanel code={code} trays={@train.menu}/>
       :settings => <TrainEditor code={code} details={@train.details}/>

@@ -1,0 +1,48 @@
+// The one tray that the attendant should be thinking about, large enough to read on the move.
+import icons { Icon }
+import ../../share/minutes { span }
+import ../../src/journey { Journey }
+import ../../src/queue
+import ../../src/tickets { Ticket }
+import ./queue_buttons { minutes_until_due, PutBackButton, StartButton }
+
+pub view NextTray(train: Journey, ticket: Ticket) {
+  live is_in_hand = ticket.status is :started | :rushed
+  live due_in = minutes_until_due(train, ticket)
+
+  <article class="card next-tray dark" class.in-hand={@is_in_hand}>
+    <h2>
+      if @is_in_hand {
+        "In hand"
+      } else if @due_in == 0 {
+        "Next: start now"
+      } else {
+        "Next: start in {span(@due_in)}"
+      }
+    </h2>
+    <dl>
+      <div><dt>"Compartment"</dt><dd>{ticket.choice.compartment}</dd></div>
+      <div><dt>"Knock at"</dt><dd>{ticket.knock?.label else ""}</dd></div>
+    </dl>
+    <div class="next-order">
+      <strong>{ticket.tray.name}</strong>
+      <small>"{ticket.ordered_by} · {ticket.station} at {ticket.arrival.label}"</small>
+      if not ticket.choice.note.is_blank() { <p class="note">{ticket.choice.note}</p> }
+      if ticket.status is :rushed {
+        <p class="danger">"There won't be time to eat this, so pack it to go."</p>
+      }
+    </div>
+    <div class="next-buttons">
+      if @is_in_hand {
+        <button class="primary" on.click={await Server.queue.serve(train.code, ticket.id)}>
+          <Icon name={icons.check}/>"Mark served"
+        </button>
+        <PutBackButton code={train.code} ticket={ticket}/>
+      } else {
+        <StartButton class="primary" train={train} ticket={ticket}>
+          <Icon name={icons.play}/>"Start this tray"
+        </StartButton>
+      }
+    </div>
+  </article>
+}

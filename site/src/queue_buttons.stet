@@ -1,0 +1,68 @@
+// The buttons that move a tray through the queue.
+import calls { Seen }
+import icons { Icon }
+import widgets/dialog
+import ../../share/minutes { span }
+import ../../src/journey { Journey }
+import ../../src/queue { Cue }
+import ../../src/tickets { Ticket }
+
+// Starting a tray by more than this before it's due takes a second press.
+const harmless_minutes_early = 5
+
+fn cue_of(ticket: Ticket) -> Cue {
+  Cue { id: ticket.id, choice: ticket.choice, wanted: ticket.wanted.minute }
+}
+
+// How long the attendant can wait before starting this tray.
+pub fn minutes_until_due(train: Journey, ticket: Ticket) -> Int {
+  knock = ticket.knock else return 0
+  max(0, knock.minute - train.details.minutes_per_tray - train.now.minute)
+}
+
+pub view StartButton(train: Journey, ticket: Ticket, children: view(), ...button) {
+  live decision = calls.deciding_on(cue_of(ticket))
+
+  fn start() {
+    early_by = minutes_until_due(train, ticket)
+    if early_by > harmless_minutes_early {
+      question = "Wake compartment {ticket.choice.compartment} early?"
+      detail = "You'd knock {span(early_by)} sooner than they expect. Once a tray is started, no delay will move it."
+      if not await dialog.confirm(question, detail: detail, accept: "Start it now") { return }
+    }
+
+    await Server.queue.start(train.code, @decision.seen)
+  }
+
+  <button on.click={await start()} ...>children()</button>
+}
+
+pub view CallOffButton(code: Text, ticket: Ticket) {
+  live decision = calls.deciding_on(cue_of(ticket))
+
+  fn call_off() {
+    question = "Call off the {ticket.tray.name} for compartment {ticket.choice.compartment}?"
+    detail = "Their page will tell them not to wait for a knock."
+    if await dialog.confirm(question, detail: detail, accept: "Call it off", is_destructive: true) {
+      await Server.queue.call_off(code, @decision.seen)
+    }
+  }
+
+  <button
+    class="ghost small"
+    aria-label="Call off {ticket.choice.compartment}"
+    on.click={await call_off()}
+  >
+    "Call off"
+  </button>
+}
+
+pub view PutBackButton(code: Text, ticket: Ticket) {
+  <button
+    class="ghost small"
+    aria-label="Put back {ticket.choice.compartment}"
+    on.click={await Server.queue.put_back(code, ticket.id, Seen.of(ticket.status))}
+  >
+    <Icon name={icons.undo_2}/>"Put back"
+  </button>
+}

@@ -1,0 +1,88 @@
+// The trays that are waiting, in the order that they're to be served.
+import fields
+import extra/data_table { column }
+import ../../share/minutes { span }
+import ../../src/journey { Journey }
+import ../../src/tickets { Ticket }
+import ./queue_buttons { CallOffButton, StartButton }
+
+// What the table sorts and searches by. The cells are drawn from the ticket.
+data Line { id: Text, knock: Int, compartment: Text, passenger: Text, tray: Text, station: Text }
+
+Line is fields.Fields
+
+fn line_for(ticket: Ticket) -> Line {
+  Line {
+    id: ticket.id,
+    knock: (ticket.knock else ticket.wanted).minute,
+    compartment: ticket.choice.compartment,
+    passenger: ticket.ordered_by,
+    tray: ticket.tray.name,
+    station: ticket.station,
+  }
+}
+
+pub view QueueTable(train: Journey, waiting: List<Ticket>) {
+  live columns = [
+    column("knock", "Knock", searchable: false),
+    column("compartment", "Compartment", also_shows: ["passenger"]),
+    column("tray", "Tray", cell_class: "wrap"),
+    column("station", "Getting off", cell_class: "wrap"),
+    data_table.actions_column("Actions", width: 150),
+  ]
+  live table =
+    data_table.table(waiting.map(line_for), line => line.id, @columns, default_sort: "knock")
+
+  <div class="row">
+    <h2>"Waiting ({waiting.size})"</h2>
+    <div class="end"><data_table.Search table={@table}/></div>
+  </div>
+  <data_table.Table class="queue" table={@table} label="Waiting trays">
+    view cell(line, field) {
+      if waiting.first_where(it => it.id == line.id) is some(ticket) {
+        <Cell train={train} ticket={ticket} field={field}/>
+      }
+    }
+  </data_table.Table>
+  if @table.page_count > 1 { <data_table.Footer table={@table}/> }
+}
+
+view Cell(train: Journey, ticket: Ticket, field: Text) {
+  match field {
+    "knock" => <span class="knock-cell">
+      <strong class="time">{ticket.knock?.label else ""}</strong><Shift ticket={ticket}/>
+    </span>
+    "compartment" => <div>
+      <strong class="compartment">{ticket.choice.compartment}</strong>
+      <small>{ticket.ordered_by}</small>
+    </div>
+    "tray" => {
+      <div>
+        {ticket.tray.name}
+        if not ticket.choice.note.is_blank() { <small class="note">{ticket.choice.note}</small> }
+      </div>
+    }
+    "station" => <div>{ticket.station}<small class="time">{ticket.arrival.label}</small></div>
+    else => {
+      <span class="row-buttons">
+        <StartButton
+          class="small"
+          aria-label="Start {ticket.choice.compartment}"
+          train={train}
+          ticket={ticket}
+        >
+          "Start"
+        </StartButton>
+        <CallOffButton code={train.code} ticket={ticket}/>
+      </span>
+    }
+  }
+}
+
+view Shift(ticket: Ticket) {
+  knock = ticket.knock else return
+  moved = span((knock.minute - ticket.wanted.minute).abs())
+
+  if ticket.status is :early { <span class="badge">"{moved} early"</span> }
+  if ticket.status is :late { <span class="badge warning">"{moved} late"</span> }
+}

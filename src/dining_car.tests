@@ -1,0 +1,95 @@
+// What a steward does and sees in the queue on the page.
+import test_tabs { becomes_true, BrowserTab, css, wait }
+import server/scenarios
+import ./aboard { Aboard, set_up_train }
+import ./account { joined }
+import ./main { play }
+
+// The compartments' names aren't in the order of the queue, and nor are the orders.
+fn with_three_orders() -> Aboard {
+  (owl, ann) = (set_up_train(), joined("ann"))
+  _ = owl.order(ann, "Buffalo", 120, "A")
+  _ = owl.order(ann, "Erie", 30, "B")
+  _ = owl.order(ann, "Cleveland", 20, "C")
+  owl
+}
+
+fn open_queue(owl: Aboard) -> BrowserTab { owl.steward.open_tab("/trains/{owl.code}") }
+
+fn waiting_rows(tab: BrowserTab) -> List<Text> {
+  (names, times) = (tab.texts(css(".queue .compartment")), tab.texts(css(".knock-cell .time")))
+  List.filled_by(names.size, i => "{names[i]} {times[i]}")
+}
+
+test "the queue rearranges itself when the train runs late" with scenarios, test_tabs {
+  play(() => {
+    owl = with_three_orders()
+    tab = open_queue(owl)
+    expect waiting_rows(tab) == ["C 05:10", "A 06:44", "B 06:50"]
+    expect tab.texts(css(".queue .badge")) == ["1 min early"]
+    expect tab.is_visible("Next: start in 1 h 4 min") and tab.is_visible("Waiting (3)")
+    expect tab.texts(css(".tally strong")) == ["3", "0"]
+
+    owl.delay("Buffalo", 25)
+    expect becomes_true(5s, () => waiting_rows(tab) == ["C 05:10", "B 06:50", "A 07:10"])
+    expect tab.texts(css(".queue small.time")) == ["05:30", "07:20", "09:10"]
+    expect tab.count(css(".queue .badge")) == 0
+  })
+}
+
+test "the attendant serves a tray, and is asked before waking someone early"
+    with scenarios, test_tabs {
+  play(() => {
+    owl = with_three_orders()
+    wait(64m)
+    tab = open_queue(owl)
+    expect tab.is_visible("Next: start now")
+    tab.click("Start this tray")
+    expect tab.is_visible("In hand") and tab.texts(css(".next-tray dd")) == ["C", "05:10"]
+    expect tab.texts(css(".tally strong")) == ["2", "0"]
+    wait(1s)
+    tab.click("Mark served")
+    tab.click("Finished (1)")
+    expect tab.is_visible("Served at 05:04")
+
+    tab.click("Start this tray")
+    expect tab.has_text(css("dialog"), "You'd knock 1 h 34 min sooner")
+    tab.click("Start it now")
+    expect tab.texts(css(".next-tray dd")) == ["A", "05:10"]
+    wait(1s)
+    tab.click("Put back A")
+    expect waiting_rows(tab) == ["A 06:44", "B 06:50"]
+  })
+}
+
+test "an attendant who has fallen behind sees what's late and what's too late"
+    with scenarios, test_tabs {
+  play(() => {
+    owl = with_three_orders()
+    wait(165m)
+    tab = open_queue(owl)
+    expect tab.is_visible("1 tray can't be served in time")
+    expect tab.texts(css(".flagged strong")) == ["Compartment C · Continental"]
+    expect waiting_rows(tab) == ["A 06:51", "B 06:57"]
+    expect tab.texts(css(".queue .badge")) == ["6 min late", "7 min late"]
+    tab.click("Call off C")
+    tab.click("Call it off")
+    expect tab.count(css(".flagged")) == 0 and tab.is_visible("Finished (1)")
+  })
+}
+
+test "a steward takes an order for someone who has no phone" with scenarios, test_tabs {
+  play(() => {
+    owl = set_up_train()
+    tab = open_queue(owl)
+    expect tab.has_text(css(".empty"), "No orders yet")
+    tab.click("Take an order")
+    tab.click("Omelet")
+    tab.type("Getting off at", owl.stop("Erie"))
+    tab.type("Compartment", "7")
+    tab.type("Note for the kitchen (optional)", "No nuts")
+    tab.click("Order breakfast")
+    expect waiting_rows(tab) == ["7 06:35"] and tab.texts(css(".tally strong")) == ["0", "1"]
+    expect tab.texts(css(".next-tray .note")) == ["No nuts"]
+  })
+}
