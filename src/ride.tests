@@ -26,6 +26,7 @@ test "a passenger finds their train, orders, changes their mind and cancels"
     expect tab.has_text(css(".preview"), "knock at 08:00")
     tab.click("Order breakfast")
     expect knock_times(tab) == ["08:00"] and tab.is_visible("Compartment 21 · Buffalo at 08:45")
+    expect tab.is_visible("in 4 h")
     expect tab.is_visible("Just as you asked. You'll have 45 min before Buffalo.")
     expect tab.has_text(css(".route .marked"), "Buffalo")
 

@@ -10,8 +10,8 @@ view HomeScreen() at "/" in Shell {
   live rides = await Server.orders.my_rides()
 
   <title>"My breakfast"</title>
-  <h1>"Welcome aboard"</h1>
   if not @rides.is_empty() {
+    <h2>"Your breakfasts"</h2>
     <div class="train-cards">
       for ride in @rides {
         <a class="card train-card" href="/ride/{ride.code}" aria-label={ride.name}>
@@ -25,16 +25,26 @@ view HomeScreen() at "/" in Shell {
       }
     </div>
   }
+  <div class="boarding">
+    <hgroup>
+      <h1>"Welcome aboard"</h1>
+      <p>
+        "Order tonight, and we'll time your breakfast to your station, however late the train runs."
+      </p>
+    </hgroup>
+    <BoardingForm/>
+  </div>
+}
+
+view BoardingForm() {
   <form
-    class="card boarding"
+    class="card"
     on.submit={
       code = await Server.journey.find(form)
       router.push("/ride/{code}")
     }
   >
-    <h2>
-      if @rides.is_empty() { "Find your train" } else { "On another train?" }
-    </h2>
+    <h2>"Find your train"</h2>
     <Field
       label="Boarding code"
       hint="It's on the card in your compartment, or ask the steward."

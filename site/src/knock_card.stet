@@ -11,6 +11,7 @@ import ./tray_picture { TrayPicture }
 
 pub view KnockCard(train: Journey, ticket: Ticket) {
   live decision = calls.deciding_on(ticket.choice)
+  live is_waiting = ticket.status is :on_time | :early | :late | :out_of_time
   var is_editing = false
 
   fn cancel() {
@@ -28,6 +29,9 @@ pub view KnockCard(train: Journey, ticket: Ticket) {
     <div class="sky" role="status">
       <h2>{headline(ticket.status)}</h2>
       if ticket.knock is some(knock) { <p class="knock-time">{knock.label}</p> }
+      if @is_waiting and ticket.knock is some(knock) {
+        <p class="countdown" aria-live="off">"in {span(knock.minute - train.now.minute)}"</p>
+      }
       <p class="why">{explanation(ticket)}</p>
     </div>
     <div class="row knock-order">
@@ -39,7 +43,7 @@ pub view KnockCard(train: Journey, ticket: Ticket) {
         </small>
         if not ticket.choice.note.is_blank() { <small>"“{ticket.choice.note}”"</small> }
       </div>
-      if ticket.status is :on_time | :early | :late | :out_of_time {
+      if @is_waiting {
         <span class="row-buttons end">
           <button aria-label="Change {ticket.tray.name}" on.click={@is_editing = true}>
             "Change"

@@ -67,6 +67,6 @@ pub view Shell(children: view()) in Layout {
 pub view Field(label: Str, hint: Str = "", ...input) {
   <div>
     <label>{label} <input .../></label>
-    if not hint.is_empty() { <small class="muted">{hint}</small> }
+    if not hint.is_empty() { <small class="hint">{hint}</small> }
   </div>
 }

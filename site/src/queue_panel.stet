@@ -3,7 +3,6 @@ import icons { Icon }
 import ../../share/breakfast { minutes_to_eat }
 import ../../src/journey { Journey }
 import ../../src/tickets { Ticket }
-import ./delay_dialog { DelayDialog }
 import ./next_tray { NextTray }
 import ./order_forms { NewOrderDialog }
 import ./queue_buttons { CallOffButton, PutBackButton, StartButton }
@@ -112,17 +111,10 @@ view KitchenCard(train: Journey, waiting: List<Ticket>) {
 }
 
 view RunningCard(train: Journey) {
-  var is_recording = false
-
   <div class="card stack">
     <h2>"How we're running"</h2>
     if train.news is some(news) { <DelayNews news={news}/> }
+    if train.stations.is_empty() { <p class="muted">"This train has no stops yet."</p> }
     <RouteLine train={train}/>
-    <button disabled={train.stations.is_empty()} on.click={@is_recording = true}>
-      <Icon name={icons.clock_alert}/>"Record a delay"
-    </button>
-    if @is_recording {
-      <DelayDialog train={train} on.close={@is_recording = false}/>
-    }
   </div>
 }

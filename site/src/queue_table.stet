@@ -7,14 +7,14 @@ import ../../src/tickets { Ticket }
 import ./queue_buttons { CallOffButton, StartButton }
 
 // What the table sorts and searches by. The cells are drawn from the ticket.
-data Line { id: Text, knock: Int, compartment: Text, passenger: Text, tray: Text, station: Text }
+data Line { id: Text, knock: Moment, compartment: Text, passenger: Text, tray: Text, station: Text }
 
 Line is fields.Fields
 
 fn line_for(ticket: Ticket) -> Line {
   Line {
     id: ticket.id,
-    knock: (ticket.knock else ticket.wanted).minute,
+    knock: Moment.from_seconds((ticket.knock else ticket.wanted).minute * 60),
     compartment: ticket.choice.compartment,
     passenger: ticket.ordered_by,
     tray: ticket.tray.name,

@@ -1,8 +1,10 @@
 // Everything that a steward does on one train.
+import icons { Icon }
 import locale
 import widgets/tabs
 import ../../src/journey
 import ../../src/queue
+import ./delay_dialog { DelayDialog }
 import ./layout { Shell }
 import ./menu_panel { MenuPanel }
 import ./queue_panel { QueuePanel }
@@ -19,6 +21,7 @@ table Section | label: Str {
 view TrainScreen(code: Text, edit section: Section = :queue) at "/trains/{code}" in Shell {
   live train = await Server.journey.get(code)
   live tickets = await Server.queue.list(code)
+  var is_recording = false
 
   <title>{@train.details.name}</title>
   <header>
@@ -28,15 +31,23 @@ view TrainScreen(code: Text, edit section: Section = :queue) at "/trains/{code}"
     </hgroup>
     <p class="train-time"><small>"Train time"</small>{@train.now.label}</p>
   </header>
-  <tabs.Tabs
-    id="sections"
-    aria-label="Sections"
-    items={Section.all}
-    selected={@section}
-    on.select={@section = value}
-  >
-    view label(tab) { {tab.label} }
-  </tabs.Tabs>
+  <div class="sections">
+    <tabs.Tabs
+      id="sections"
+      aria-label="Sections"
+      items={Section.all}
+      selected={@section}
+      on.select={@section = value}
+    >
+      view label(tab) { {tab.label} }
+    </tabs.Tabs>
+    <button disabled={@train.stations.is_empty()} on.click={@is_recording = true}>
+      <Icon name={icons.clock_alert}/>"Record a delay"
+    </button>
+  </div>
+  if @is_recording {
+    <DelayDialog train={@train} on.close={@is_recording = false}/>
+  }
   <tabs.Panel id="sections">
     match @section {
       :queue => <QueuePanel train={@train} tickets={@tickets}/>
