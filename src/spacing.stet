@@ -124,17 +124,16 @@ fn best_to_go_last(requests: [Request], line: [Size], soonest: Minute) -> Size {
   var best: Size = line.size - 1
   for place, position in line {
     can_wait = requests[position].deadline >= soonest
-    if can_wait and goes_after(requests, position, line[best], soonest) { best = place }
+    if can_wait and goes_after(requests, position, line[best]) { best = place }
   }
 
   best
 }
 
-// In a tie it's the newcomer who moves: earlier if there's room, and otherwise later.
-fn goes_after(requests: [Request], one: Size, other: Size, soonest: Minute) -> Bool {
-  wanted = requests[one].wanted
-  if wanted != requests[other].wanted { return wanted > requests[other].wanted }
-  if wanted >= soonest { one < other } else { one > other }
+// In a tie it's the newcomer who moves earlier.
+fn goes_after(requests: [Request], one: Size, other: Size) -> Bool {
+  (wanted, other_wanted) = (requests[one].wanted, requests[other].wanted)
+  if wanted == other_wanted { one < other } else { wanted > other_wanted }
 }
 
 // ## What the claims mean

@@ -14,10 +14,10 @@ test "of two that clash, the one that's wanted sooner moves, or else the one tha
     == [188, 200, 194, 170]
 }
 
-test "trays are late when there's no room to move them earlier, and the first to ask waits least" {
+test "trays are late when there's no room to move them earlier" {
   expect plan([asking(104), asking(103), asking(150)], from_100) == [106, 100, 150]
-  expect plan([asking(100), asking(100), asking(100)], from_100) == [100, 106, 112]
-  expect plan([asking(106), asking(106), asking(106)], from_100) == [106, 100, 112]
+  expect plan([asking(100), asking(100), asking(100)], from_100) == [112, 106, 100]
+  expect plan([asking(106), asking(106), asking(106)], from_100) == [112, 106, 100]
 }
 
 test "a tray goes ahead of one that's more overdue, if it would otherwise miss its stop" {
@@ -76,4 +76,18 @@ test "a new order never costs an earlier one its breakfast" (morning: Morning, w
   for position, knock in plan(requests, from_100) {
     expect (knock is none) == (with_newcomer[position] is none)
   }
+}
+
+test "falling behind doesn't reorder the queue, unless someone would miss their stop" (
+  morning: Morning,
+  slip: Slack,
+) {
+  requests = morning.map(((wanted, _)) => asking(wanted))
+  behind = Attendant { first: 100 + slip, pace: 6 }
+  expect ranks(plan(requests, behind)) == ranks(plan(requests, from_100))
+}
+
+fn ranks(knocks: [Minute?]) -> List<Size> {
+  planned = knocks.filter_map(it => it)
+  planned.map(knock => planned.count(it => it < knock))
 }
