@@ -93,3 +93,19 @@ test "a steward takes an order for someone who has no phone" with scenarios, tes
     expect tab.texts(css(".next-tray .note")) == ["No nuts"]
   })
 }
+
+// The drawing runs for the 221 minutes from 05:04, when C's tray starts, to Buffalo at 08:45.
+test "the timeline draws each trip and each stop to scale" with scenarios, test_tabs {
+  play(() => {
+    tab = open_queue(with_three_orders())
+    track = tab.bounding_box(css(".track"))
+    minute = track.width / 221.0
+    (trips, stops) = (tab.bounding_boxes(css(".trip")), tab.bounding_boxes(css(".call")))
+    expect tab.texts(css(".trip")) == ["C", "A", "B"]
+    expect trips.map(it => ((it.x - track.x) / minute).round()) == [0.0, 94.0, 100.0]
+    expect trips.all(it => (it.width / minute).round() == 6.0)
+    expect tab.texts(css(".call")) == ["05:30 Cleveland", "07:20 Erie", "08:45 Buffalo"]
+    expect stops.map(it => ((it.x + it.width / 2.0 - track.x) / minute).round())
+      == [26.0, 136.0, 221.0]
+  })
+}

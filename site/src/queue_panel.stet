@@ -8,6 +8,7 @@ import ./order_forms { NewOrderDialog }
 import ./queue_buttons { CallOffButton, PutBackButton, StartButton }
 import ./queue_table { QueueTable }
 import ./route_line { DelayNews, RouteLine }
+import ./timeline { Timeline }
 import ./tray_picture { TrayPicture }
 
 pub view QueuePanel(train: Journey, tickets: List<Ticket>) {
@@ -28,6 +29,10 @@ pub view QueuePanel(train: Journey, tickets: List<Ticket>) {
         <p class="empty">"That's every tray. Time for your own coffee."</p>
       }
       if not @flagged.is_empty() { <Flagged train={train} tickets={@flagged}/> }
+      <Timeline
+        train={train}
+        tickets={tickets.filter(it => it.status is not :out_of_time | :served | :called_off)}
+      />
       if not @waiting.is_empty() { <QueueTable train={train} waiting={@waiting}/> }
       if not @finished.is_empty() { <Finished code={train.code} tickets={@finished}/> }
     </div>

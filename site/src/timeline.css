@@ -1,0 +1,14 @@
+.timeline { display: flex; padding: 1rem 4.5rem .6rem 1.25rem; overflow-x: auto }
+.track { position: relative; flex: 1; height: 5.4rem; font-size: .75rem }
+.track::before { content: ""; position: absolute; inset: 2.5rem 0 auto; height: 2px; background: var(--primary-text) }
+
+.trip { position: absolute; box-sizing: border-box; overflow: hidden; border: 1px solid var(--card); border-radius: 6px; background: var(--primary); color: var(--primary-foreground); font-weight: 600; line-height: 1.9rem; text-align: center; white-space: nowrap }
+.trip-started, .trip-rushed { background: var(--lamp); color: var(--night) }
+.trip-late { background: var(--warning); color: var(--card) }
+
+.call { position: absolute; top: calc(2.5rem - 4px); box-sizing: border-box; width: 10px; height: 10px; margin-left: -5px; border: 2px solid var(--primary-text); border-radius: 50%; background: var(--card) }
+.call > span { position: absolute; top: .7rem; left: 3px; translate: -50%; white-space: nowrap }
+
+/* Labels alternate between two rows, so that those of neighboring stops don't overlap. */
+.call:nth-of-type(even) > span { top: 1.7rem }
+.call:first-of-type:not(:last-of-type) > span { translate: -1.1rem }

@@ -1,0 +1,47 @@
+// The rest of the attendant's morning, drawn to scale, so that the rushes and the breaks stand out.
+import ../../share/minutes { Minute }
+import ../../src/journey { Journey }
+import ../../src/tickets { Ticket }
+
+// The drawing scrolls sideways before a tray gets narrower than this many pixels.
+const least_tray_width = 24
+
+data Scale { start: Minute, length: Int }
+
+fn Scale.percent_for(self, duration: Int) -> F64 { F64(duration) * 100.0 / F64(@length) }
+fn Scale.percent_at(self, minute: Minute) -> F64 { @percent_for(minute - @start) }
+
+// `tickets` has the trays that are in hand or waiting.
+pub view Timeline(train: Journey, tickets: List<Ticket>) {
+  pace = train.details.minutes_per_tray
+  knocks = tickets.filter_map(it => it.knock?.minute)
+  first_knock = knocks.min() else return
+  end = (knocks + tickets.map(it => it.arrival.minute)).max() else return
+  scale = Scale { start: first_knock - pace, length: end - first_knock + pace }
+
+  <div
+    class="timeline card"
+    role="group"
+    aria-label="Trays and stops over the morning"
+    tabindex="0"
+  >
+    <div class="track" style.min-width="{scale.length * least_tray_width / pace}px">
+      for ticket in tickets {
+        knock = ticket.knock else continue
+        <span
+          class="trip trip-{ticket.status.name}"
+          data-tip="{ticket.tray.name} to {ticket.choice.compartment} at {knock.label}"
+          style.left="{scale.percent_at(knock.minute - pace)}%"
+          style.width="{scale.percent_for(pace)}%"
+        >
+          {ticket.choice.compartment}
+        </span>
+      }
+      for station in train.stations if scale.start < station.expected.minute <= end {
+        <div class="call" style.left="{scale.percent_at(station.expected.minute)}%">
+          <span><strong>{station.expected.label}</strong>" {station.details.name}"</span>
+        </div>
+      }
+    </div>
+  </div>
+}
