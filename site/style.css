@@ -37,6 +37,7 @@ fieldset[name=code] { display: contents }
 .with-aside { display: grid; grid-template-columns: minmax(0, 1fr) 20rem; gap: 1.5rem; align-items: start }
 @media (width < 62rem) { .with-aside { grid-template-columns: minmax(0, 1fr) } }
 .field-pair { display: grid; grid-template-columns: repeat(auto-fit, minmax(max(11rem, 40%), 1fr)); gap: 1rem }
+@media print { .screen-only { display: none !important } }
 .row-buttons { display: inline-flex; gap: .25rem }
 .hint { display: block; margin-top: .35rem; color: var(--muted-foreground) }
 

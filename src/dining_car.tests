@@ -109,3 +109,16 @@ test "the timeline draws each trip and each stop to scale" with scenarios, test_
       == [26.0, 136.0, 221.0]
   })
 }
+
+test "the boarding card has the code, and its link leads to the menu" with scenarios, test_tabs {
+  play(() => {
+    owl = set_up_train()
+    tab = open_queue(owl)
+    tab.click("Boarding card")
+    expect tab.texts(css(".boarding-code")) == [owl.code]
+    tab.click("Copy link")
+    expect tab.copied() is some(link)
+      and link.starts_with("http")
+      and link.ends_with("/ride/{owl.code}")
+  })
+}

@@ -4,6 +4,7 @@ import locale
 import widgets/tabs
 import ../../src/journey
 import ../../src/queue
+import ./card_panel { CardPanel }
 import ./delay_dialog { DelayDialog }
 import ./layout { Shell }
 import ./menu_panel { MenuPanel }
@@ -15,6 +16,7 @@ table Section | label: Str {
   queue       | "Queue"
   stops       | "Stops"
   menu        | "Menu"
+  card | "Boarding card"
   settings    | "Settings"
 }
 
@@ -24,14 +26,14 @@ view TrainScreen(code: Text, edit section: Section = :queue) at "/trains/{code}"
   var is_recording = false
 
   <title>{@train.details.name}</title>
-  <header>
+  <header class.screen-only={@section is :card}>
     <hgroup>
       <h1>{@train.details.name}</h1>
       <p>"{locale.date(@train.details.morning, :full)} · Boarding code " <code>{code}</code></p>
     </hgroup>
     <p class="train-time"><small>"Train time"</small>{@train.now.label}</p>
   </header>
-  <div class="sections">
+  <div class="sections screen-only">
     <tabs.Tabs
       id="sections"
       aria-label="Sections"
@@ -53,6 +55,7 @@ view TrainScreen(code: Text, edit section: Section = :queue) at "/trains/{code}"
       :queue => <QueuePanel train={@train} tickets={@tickets}/>
       :stops => <TimetablePanel train={@train}/>
       :menu => <MenuPanel code={code} trays={@train.menu}/>
+      :card => <CardPanel train={@train}/>
       :settings => <TrainEditor code={code} details={@train.details}/>
     }
   </tabs.Panel>
