@@ -38,3 +38,4 @@ The queue:
 - Starting a tray fixes its knock at one tray's time from then, even if that's sooner than was planned. Only one tray can be in hand at a time.
 - A flagged tray waits for the steward, who can start it anyway or call it off. It rejoins the queue by itself if a delay makes time for it.
 - A steward can put back a tray that was started, served or called off by mistake. It then follows the train again.
+- A train and its orders are kept until a steward deletes it, which they can't do while anyone still expects a knock.

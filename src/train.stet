@@ -33,6 +33,15 @@ pub data Train {
   bulletin: Bulletin? = none,
 }
 
+// The same train on another morning, when it isn't late yet and nothing has sold out.
+pub fn Train.on_morning(self, morning: time.Date) -> Train {
+  Train {
+    details: TrainDetails { ..@details, morning },
+    stops: @stops.map(it => Stop { ..it, delay: 0 }),
+    menu: @menu.map(it => Tray { ..it, is_sold_out: false }),
+  }
+}
+
 pub fn Train.find_stop(self, id: Str) -> Size {
   @stops.find_where(it => it.id == id)
     else fail calls.invalid("That stop is no longer in the timetable.")

@@ -3,23 +3,31 @@ import calls { Edit }
 import text_search
 import time
 import tzdata
-import server/backend { After, Now, Staff, Tx }
+import server/backend { After, Now, Staff, Tx, User }
 import ./access
 import ./codes
 import ./state { State }
 import ./train { Train, TrainDetails }
 
-pub data ListedTrain { key code: Text, name: Text, morning: time.Date }
+pub data ListedTrain {
+  key code: Text,
+  name: Text,
+  morning: time.Date,
+  has_passed: Bool,
+  order_count: Int,
+}
 
-// Gives the latest morning first.
-export query list(steward: Staff, db: State) -> List<ListedTrain> {
+// Gives the trains in the order that they run.
+export query list(steward: Staff, db: State, now: Now) -> List<ListedTrain> {
   listed = access.all_trains(db, steward).map(((code, saved)) => ListedTrain {
     code,
     name: saved.details.name,
     morning: saved.details.morning,
+    has_passed: has_passed(saved.details, now),
+    order_count: db.orders.count_under(code),
   })
 
-  listed.sorted_by(it => (-it.morning.day_number(), it.name[..]))
+  listed.sorted_by(it => (it.morning.day_number(), it.name[..]))
 }
 
 export query zones(_: Staff, typed: Text) -> List<Text> {
@@ -44,6 +52,22 @@ NewTrain is backend.Change {
   }
 }
 
+// Returns the copy's boarding code.
+export mutation run_again(_: Staff, code: Text, morning: time.Date) -> After<Rerun, Text> {
+  After(Rerun { original: code, code: codes.random(), morning })
+}
+
+data Rerun { original: Text, code: Text, morning: time.Date }
+
+Rerun is backend.Change {
+  fn save(self, _: Staff, edit db: State, edit tx: Tx) -> Text {
+    rerun = access.train(db, @original).on_morning(@morning)
+    check_not_past(rerun.details, tx.now)
+    db.trains.insert(@code, rerun)
+    @code
+  }
+}
+
 export mutation update(
   _: Staff,
   edit db: State,
@@ -55,7 +79,7 @@ export mutation update(
 
   // Giving an old train a new date would bring back its orders, and wake whoever has those berths
   // now.
-  if saved.details.morning < today_in(saved.details.zone, now) {
+  if has_passed(saved.details, now) {
     fail calls.invalid("This train's morning has passed, so its settings can't be changed.")
   }
 
@@ -65,14 +89,31 @@ export mutation update(
   saved.details
 }
 
+export mutation delete(steward: Staff, edit db: State, now: Now, code: Text) {
+  orders = access.visible_orders(db, User.of_staff(steward), code, now)
+  if orders.any(it => it.outlook.status is :on_time | :early | :late) {
+    fail calls.invalid("Someone is still expecting a knock. Serve their tray or call it off first.")
+  }
+
+  for key in db.orders.all().under(code).keys() {
+    if db.orders.get(key)?.stage is some(:started(_)) {
+      fail calls.invalid("A tray is still in hand. Mark it served first.")
+    }
+
+    db.orders.remove(key)
+  }
+
+  db.trains.remove(code)
+}
+
 fn check_not_past(details: TrainDetails, now: Moment) {
-  if details.morning < today_in(details.zone, now) {
+  if has_passed(details, now) {
     fail calls.invalid("That morning has already passed.", field: "morning")
   }
 }
 
-fn today_in(zone_name: Str, now: Moment) -> time.Date {
-  zone = tzdata.load(zone_name)
+fn has_passed(details: TrainDetails, now: Moment) -> Bool {
+  zone = tzdata.load(details.zone)
     else fail calls.invalid("Choose a time zone from the list.", field: "zone")
-  zone.to_local(now).date
+  details.morning < zone.to_local(now).date
 }

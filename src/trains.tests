@@ -1,7 +1,10 @@
 import test_tabs { css, open_tab, role }
 import server/scenarios { wait }
+import ./aboard { set_up_train }
 import ./account { join_by_form, joined, signed_in }
 import ./main { play }
+import ./menu
+import ./orders
 import ./journey
 
 pub fn on_day(text: Str) -> time.Date { time.Date.parse(text) else panic("not a date") }
@@ -18,7 +21,7 @@ pub fn night_owl() -> TrainDetails {
   }
 }
 
-test "a steward adds trains, and sees the latest first" with scenarios, test_tabs {
+test "a steward adds trains, and sees the next one first" with scenarios, test_tabs {
   play(() => {
     sam = signed_in("admin")
     tab = sam.open_tab("/trains")
@@ -31,7 +34,7 @@ test "a steward adds trains, and sees the latest first" with scenarios, test_tab
     tab.click(role(:option, "Europe/Vienna"))
     tab.click("Add train")
     tab.visit("/trains")
-    expect tab.texts(css(".train-card h2")) == ["Snow Goose", "Night Owl"]
+    expect tab.texts(css(".train-card h2")) == ["Night Owl", "Snow Goose"]
   })
 }
 
@@ -82,5 +85,48 @@ test "a train's settings can be changed until its morning has passed" with scena
     moved = TrainDetails { ..saved, morning: on_day("2027-03-09") }
     expect sam.send(Server.trains.update(code, Edit.of(saved, moved))) fails e
       and e.message.contains("has passed")
+  })
+}
+
+test "a train that's run again has its stops and menu, and nothing else" with scenarios, test_tabs {
+  play(() => {
+    owl = set_up_train()
+    _ = owl.order(joined("ann"), "Erie", 30)
+    owl.delay("Erie", 40)
+    owl.steward.send(Server.menu.set_sold_out(owl.code, owl.tray("Omelet"), true))
+    wait(24h)
+    tab = owl.steward.open_tab("/trains/{owl.code}?section=settings")
+    tab.type("On the morning of", "2027-03-01")
+    tab.click("Copy to that date")
+    expect tab.is_visible("That morning has already passed.")
+    tab.type("On the morning of", "2027-03-20")
+    tab.click("Copy to that date")
+    expect tab.texts(css(".route strong")) == ["05:30", "07:20", "08:45"]
+    expect tab.has_text(css(".empty"), "No orders yet") and tab.count(css(".news")) == 0
+    tab.click("Menu")
+    expect tab.is_visible("Mark sold out: Omelet")
+
+    tab.visit("/trains")
+    expect tab.texts(css("main h2")) == ["Night Owl", "Earlier trains", "Night Owl"]
+    expect tab.texts(css(".train-card span")) == ["0 orders", "1 order"]
+  })
+}
+
+test "a train is deleted with its orders, once nobody expects a knock" with scenarios, test_tabs {
+  play(() => {
+    (owl, lark, ann) = (set_up_train(), set_up_train(), joined("ann"))
+    (id, _) = (owl.order(ann, "Erie", 30), lark.order(ann, "Erie", 30))
+    deleting = Server.trains.delete(owl.code)
+    expect owl.steward.send(deleting) fails e and e.message.contains("still expecting a knock")
+    owl.start(id)
+    expect owl.steward.send(deleting) fails e and e.message.contains("still in hand")
+    owl.serve(id)
+    expect ann.send(deleting) fails e and e.kind is :forbidden
+
+    tab = owl.steward.open_tab("/trains/{owl.code}?section=settings")
+    tab.click("Delete this train")
+    tab.click("Delete")
+    expect tab.texts(css(".train-card code")) == [lark.code]
+    expect ann.send(Server.orders.my_rides()).map(it => it.code) == [lark.code]
   })
 }

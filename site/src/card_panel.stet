@@ -29,9 +29,13 @@ pub view CardPanel(train: Journey) {
     </div>
     <div class="card stack screen-only">
       <h2>"One for each compartment"</h2>
-      <p class="muted">"Anyone who has the code can see this train's stops and menu, and order from it."</p>
+      <p class="muted">
+        "Anyone who has the code can see this train's stops and menu, and order from it."
+      </p>
       <div class="row">
-        <button class="primary" on.click={window.print()}><Icon name={icons.printer}/>"Print"</button>
+        <button class="primary" on.click={window.print()}>
+          <Icon name={icons.printer}/>"Print"
+        </button>
         <button on.click={await copy_link()}><Icon name={icons.link}/>"Copy link"</button>
       </div>
     </div>

@@ -9,14 +9,14 @@ import ./delay_dialog { DelayDialog }
 import ./layout { Shell }
 import ./menu_panel { MenuPanel }
 import ./queue_panel { QueuePanel }
+import ./settings_panel { SettingsPanel }
 import ./timetable_panel { TimetablePanel }
-import ./train_forms { TrainEditor }
 
 table Section | label: Str {
   queue       | "Queue"
   stops       | "Stops"
   menu        | "Menu"
-  card | "Boarding card"
+  card        | "Boarding card"
   settings    | "Settings"
 }
 
@@ -56,7 +56,7 @@ view TrainScreen(code: Text, edit section: Section = :queue) at "/trains/{code}"
       :stops => <TimetablePanel train={@train}/>
       :menu => <MenuPanel code={code} trays={@train.menu}/>
       :card => <CardPanel train={@train}/>
-      :settings => <TrainEditor code={code} details={@train.details}/>
+      :settings => <SettingsPanel train={@train}/>
     }
   </tabs.Panel>
 }

@@ -19,16 +19,25 @@ view TrainsScreen() at "/trains" in Shell {
   if @listed.is_empty() {
     <p class="empty">"No trains yet. Add tonight's, and then its stops and its menu."</p>
   }
-  <div class="train-cards">
-    for train in @listed { <TrainCard train={train}/> }
-  </div>
+  <TrainCards listed={@listed.filter(it => not it.has_passed)}/>
+  if @listed.any(it => it.has_passed) {
+    <h2>"Earlier trains"</h2>
+    <TrainCards listed={@listed.filter(it => it.has_passed).reversed()}/>
+  }
   if @is_adding { <NewTrainDialog on.close={@is_adding = false}/> }
 }
 
-view TrainCard(train: ListedTrain) {
-  <a class="card train-card" href="/trains/{train.code}">
-    <h2>{train.name}</h2>
-    <p class="muted">{locale.date(train.morning, :full)}</p>
-    <code>{train.code}</code>
-  </a>
+view TrainCards(listed: List<ListedTrain>) {
+  <div class="train-cards">
+    for train in listed {
+      <a class="card train-card" href="/trains/{train.code}">
+        <h2>{train.name}</h2>
+        <p class="muted">{locale.date(train.morning, :full)}</p>
+        <p class="row">
+          <span>{train.order_count.with_noun("order", "orders")}</span>
+          <code class="end">{train.code}</code>
+        </p>
+      </a>
+    }
+  </div>
 }
