@@ -6,6 +6,7 @@ import tzdata
 import server/backend { After, Now, Staff, Tx, User }
 import ./access
 import ./codes
+import ./sample
 import ./state { State }
 import ./train { Train, TrainDetails }
 
@@ -39,15 +40,19 @@ export query zones(_: Staff, typed: Text) -> List<Text> {
 
 // Returns the new train's boarding code.
 export mutation add(_: Staff, details: TrainDetails) -> After<NewTrain, Text> {
-  After(NewTrain { code: codes.random(), details })
+  After(NewTrain { code: codes.random(), train: Train { details } })
 }
 
-data NewTrain { code: Text, details: TrainDetails }
+export mutation add_sample(_: Staff, morning: time.Date) -> After<NewTrain, Text> {
+  After(NewTrain { code: codes.random(), train: sample.alpine_sleeper(morning) })
+}
+
+data NewTrain { code: Text, train: Train }
 
 NewTrain is backend.Change {
   fn save(self, _: Staff, edit db: State, edit tx: Tx) -> Text {
-    check_not_past(@details, tx.now)
-    db.trains.insert(@code, Train { details: @details })
+    check_not_past(@train.details, tx.now)
+    db.trains.insert(@code, @train)
     @code
   }
 }

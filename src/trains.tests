@@ -130,3 +130,16 @@ test "a train is deleted with its orders, once nobody expects a knock" with scen
     expect ann.send(Server.orders.my_rides()).map(it => it.code) == [lark.code]
   })
 }
+
+test "the sample train is ready for orders" with scenarios, test_tabs {
+  play(() => {
+    tab = signed_in("admin").open_tab("/trains")
+    tab.click("Try a sample train")
+    tab.click("Take an order")
+    tab.click("Just coffee")
+    tab.type("Getting off at", "Zürich")
+    tab.type("Compartment", "31")
+    tab.click("Order breakfast")
+    expect tab.texts(css(".next-tray dd")) == ["31", "07:55"]
+  })
+}

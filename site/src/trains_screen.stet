@@ -1,6 +1,7 @@
 // The steward's list of trains.
 import icons { Icon }
 import locale
+import router
 import ../../src/trains { ListedTrain }
 import ./layout { Shell }
 import ./train_forms { NewTrainDialog }
@@ -8,6 +9,12 @@ import ./train_forms { NewTrainDialog }
 view TrainsScreen() at "/trains" in Shell {
   live listed = await Server.trains.list()
   var is_adding = false
+
+  fn add_sample() {
+    tomorrow = locale.local_date(Clock.now())?.plus_days(1) else return
+    code = await Server.trains.add_sample(tomorrow)
+    router.push("/trains/{code}")
+  }
 
   <title>"Dining car"</title>
   <header>
@@ -17,7 +24,11 @@ view TrainsScreen() at "/trains" in Shell {
     </button>
   </header>
   if @listed.is_empty() {
-    <p class="empty">"No trains yet. Add tonight's, and then its stops and its menu."</p>
+    <div class="empty">
+      <Icon name={icons.train_front}/>
+      <p>"No trains yet. Add tonight's, and then its stops and its menu."</p>
+      <button on.click={await add_sample()}>"Try a sample train"</button>
+    </div>
   }
   <TrainCards listed={@listed.filter(it => not it.has_passed)}/>
   if @listed.any(it => it.has_passed) {
