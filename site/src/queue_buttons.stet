@@ -1,5 +1,5 @@
 // The buttons that move a tray through the queue.
-import calls { Seen }
+import calls
 import icons { Icon }
 import widgets/dialog
 import ../../share/minutes { span }
@@ -58,10 +58,12 @@ pub view CallOffButton(code: Text, ticket: Ticket) {
 }
 
 pub view PutBackButton(code: Text, ticket: Ticket) {
+  live decision = calls.deciding_on(ticket.status)
+
   <button
     class="ghost small"
     aria-label="Put back {ticket.choice.compartment}"
-    on.click={await Server.queue.put_back(code, ticket.id, Seen.of(ticket.status))}
+    on.click={await Server.queue.put_back(code, ticket.id, @decision.seen)}
   >
     <Icon name={icons.undo_2}/>"Put back"
   </button>
