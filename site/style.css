@@ -37,14 +37,19 @@ fieldset[name=code] { display: contents }
 .with-aside { display: grid; grid-template-columns: minmax(0, 1fr) 20rem; gap: 1.5rem; align-items: start }
 @media (width < 62rem) { .with-aside { grid-template-columns: minmax(0, 1fr) } }
 .field-pair { display: grid; grid-template-columns: repeat(auto-fit, minmax(max(11rem, 40%), 1fr)); gap: 1rem }
-@media print { .screen-only { display: none !important } }
+@media print { .screen-only, .shell > header { display: none !important } }
 .row-buttons { display: inline-flex; gap: .25rem }
+.list > li:has(> .row-buttons) { flex-wrap: wrap; align-items: center }
+.list > li:has(> .row-buttons) > div { flex: 1 1 12rem }
+.list .row-buttons { margin-inline-start: auto }
+.field-pair input { width: 100% }
 .hint { display: block; margin-top: .35rem; color: var(--muted-foreground) }
 
 /* Times */
 .time { font-variant-numeric: tabular-nums }
 header:has(> .train-time) { display: grid; grid-template-columns: minmax(0, 1fr) auto; align-items: start }
 .train-time { display: grid; font-size: 1.6rem; font-weight: 600; line-height: 1.15; text-align: end }
+.stops .time { min-width: 3.5rem }
 .train-time small { font-size: .75rem; font-weight: 400; color: var(--muted-foreground) }
 
 /* Lists of trains */

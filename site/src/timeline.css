@@ -1,4 +1,4 @@
-.timeline { display: flex; padding: 1rem 4.5rem .6rem 1.25rem; overflow-x: auto }
+.timeline { display: flex; padding: 1rem 1.25rem .6rem; overflow-x: auto }
 .track { position: relative; flex: 1; height: 5.4rem; font-size: .75rem }
 .track::before { content: ""; position: absolute; inset: 2.5rem 0 auto; height: 2px; background: var(--primary-text) }
 
@@ -12,3 +12,4 @@
 /* Labels alternate between two rows, so that those of neighboring stops don't overlap. */
 .call:nth-of-type(even) > span { top: 1.7rem }
 .call:first-of-type:not(:last-of-type) > span { translate: -1.1rem }
+.call:last-of-type > span { translate: calc(-100% + .5rem) }

@@ -4,7 +4,7 @@ import ../../src/journey { Journey }
 import ../../src/tickets { Ticket }
 
 // The drawing scrolls sideways before a tray gets narrower than this many pixels.
-const least_tray_width = 24
+const least_tray_width = 20
 
 data Scale { start: Minute, length: Int }
 

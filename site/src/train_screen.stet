@@ -29,7 +29,7 @@ view TrainScreen(code: Text, edit section: Section = :queue) at "/trains/{code}"
   <header class.screen-only={@section is :card}>
     <hgroup>
       <h1>{@train.details.name}</h1>
-      <p>"{locale.date(@train.details.morning, :full)} · Boarding code " <code>{code}</code></p>
+      <p>"{locale.date(@train.details.morning, :full)} · " <code>{code}</code></p>
     </hgroup>
     <p class="train-time"><small>"Train time"</small>{@train.now.label}</p>
   </header>
