@@ -18,6 +18,8 @@ test "a passenger finds their train, orders, changes their mind and cancels"
     tab.type("Boarding code", owl.code.lower_ascii().replace("-", " "))
     tab.click("See the menu")
 
+    tab.type("Getting off at", owl.stop("Cleveland"))
+    expect tab.has_text(css(".preview"), "We can't knock before 05:06")
     tab.type("Getting off at", owl.stop("Buffalo"))
     tab.type("Compartment", "21")
     tab.click("Order breakfast")

@@ -2,7 +2,7 @@
 import editing { Draft }
 import icons { Icon }
 import ../../share/breakfast { minutes_to_eat }
-import ../../share/minutes { span }
+import ../../share/minutes { Minute, span }
 import ../../src/journey { Journey, Station }
 import ../../src/order { Choice, Lead }
 import ./layout { Field }
@@ -70,17 +70,26 @@ pub view OrderFields(train: Journey, saved: Choice? = none, edit choice: Draft<C
   />
   if train.stations.first_where(it => it.id == @choice.stop_id.value()) is some(station)
       and @choice.lead.value() is some(lead) {
-    <p class="alert primary preview">
-      <Icon name={icons.bell_ring}/>
-      "We'll aim to knock at {clock_label(train, station.expected.minute - lead)}. If the train runs late, you sleep longer."
-    </p>
+    <KnockPreview train={train} wanted={station.expected.minute - lead}/>
   }
 }
 
-// Whether a tray that was started as soon as possible would leave time to eat before this station.
+view KnockPreview(train: Journey, wanted: Minute) {
+  <p class="alert primary preview">
+    <Icon name={icons.bell_ring}/>
+    if wanted >= soonest_knock(train) {
+      "We'll aim to knock at {clock_label(train, wanted)}. If the train runs late, you sleep longer."
+    } else {
+      "We can't knock before {clock_label(train, soonest_knock(train))}, but we'll come as soon as we can."
+    }
+  </p>
+}
+
+fn soonest_knock(train: Journey) -> Minute {
+  max(train.now.minute, train.kitchen_opens.minute) + train.details.minutes_per_tray
+}
+
+// Whether there could still be time to eat before this station.
 pub fn is_ahead(train: Journey, station: Station) -> Bool {
-  max(train.now.minute, train.kitchen_opens.minute)
-      + train.details.minutes_per_tray
-      + minutes_to_eat
-    <= station.expected.minute
+  soonest_knock(train) + minutes_to_eat <= station.expected.minute
 }
