@@ -1,3 +1,4 @@
+import calls { Edit }
 import test_tabs { css }
 import server/scenarios
 import ./aboard { set_up_train }
@@ -43,6 +44,19 @@ test "a stop that's added after a delay is as late as the one before it" with sc
     owl.steward.send(Server.stops.add(owl.code, stop_at("Utica", "12:10")))
     owl.steward.send(Server.stops.add(owl.code, stop_at("Elyria", "04:50")))
     expect owl.delays() == [0, 0, 20, 20, 20]
+  })
+}
+
+test "a corrected stop keeps its delay, unless it moves along the line" with scenarios {
+  play(() => {
+    owl = set_up_train()
+    owl.delay("Erie", 20)
+    nudge = Edit.of(stop_at("Erie", "07:20"), stop_at("Erie", "07:25"))
+    _ = owl.steward.send(Server.stops.update(owl.code, owl.stop("Erie"), nudge))
+    expect owl.delays() == [0, 20, 20]
+    to_the_end = Edit.of(stop_at("Cleveland", "05:30"), stop_at("Cleveland", "09:30"))
+    _ = owl.steward.send(Server.stops.update(owl.code, owl.stop("Cleveland"), to_the_end))
+    expect owl.delays() == [20, 20, 20]
   })
 }
 

@@ -25,8 +25,7 @@ export mutation update(
   place = saved.find_stop(id)
   details = change.over(saved.stops[place].details)
   check_time_is_free(saved, id, details)
-  saved.stops[place].details = details
-  saved.stops.sort_by(it => it.details.position())
+  timetable.correct(edit saved.stops, place, details)
   db.trains.put(code, saved)
   details
 }

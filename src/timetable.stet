@@ -22,6 +22,13 @@ pub fn insert(edit stops: List<Stop>, id: Str, details: StopDetails) {
   stops.insert(place, Stop { id, details, delay })
 }
 
+// A stop keeps its delay, unless its new time takes it to another part of the line.
+pub fn correct(edit stops: List<Stop>, place: Size, details: StopDetails) {
+  was = stops.remove(place)
+  insert(edit stops, was.id, details)
+  if stops[place].id == was.id { stops[place].delay = was.delay }
+}
+
 // Makes the train `delay` minutes late from the stop at `place` onward. `scheduled` has each stop's
 // timetabled arrival.
 pub fn record_delay(edit stops: List<Stop>, scheduled: [Minute], place: Size, delay: Delay) {
