@@ -1,5 +1,6 @@
 import calls { Edit, Seen }
 import server/access_test { Customer }
+import server/request_search
 import server/scenarios { TestClient, anonymous }
 import server/two_worlds
 import ./aboard { set_up_train }
@@ -54,9 +55,20 @@ test "a passenger can't tell another's compartment or destination, even when the
       () => ann.post_call(Server.orders.place(owl.code, buffalo)),
     )
 
-    _ = owl.order(bo, "Erie", 20, "14")
+    _ = bo.send(Server.orders.place(owl.code, erie))
     expect owl.knocks(bo) == ["06:54 early"]
+
+    // Bo probes for Ann by trying a second order at each of her possible berths and stations.
+    probe = bo.send(Server.orders.place(owl.code, erie))
+    _ = bo.send(Server.orders.change(owl.code, probe, Edit.of(erie, buffalo)))
+    expect owl.knocks(bo) == ["06:54 early", "06:48 early"]
+    bo.send(Server.orders.cancel(owl.code, probe, Seen.of(buffalo)))
   })
+}
+
+test "no generated request breaks a rule or panics" (seed: request_search.Seed) with scenarios {
+  set_time_limit(10m)
+  request_search.run(play, seed, set_up_users)
 }
 
 // List what a lower role may use after `except`, so that a route that's added later is refused too.
@@ -100,5 +112,6 @@ fn use_each_route(user: TestClient, compartment: Compartment) {
   owl.steward.send(Server.queue.call_off(owl.code, owl.cue(ids[2])))
   owl.steward.send(Server.queue.put_back(owl.code, ids[2], Seen.of(Status.called_off)))
   owl.start(ids[2])
+  owl.delay("Erie", 20)
   owl.serve(ids[2])
 }

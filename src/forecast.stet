@@ -59,6 +59,13 @@ pub fn outlooks(orders: [Timing], kitchen: Kitchen, now: Minute) -> List<Outlook
     }
   }
 
+  // One that will come after the time that was asked for is flagged too.
+  claim every i in 0..orders.size {
+    if orders[i].stage is :waiting and result[i].knock is some(knock) {
+      (result[i].status is :late) == (knock > orders[i].arrival - orders[i].lead)
+    }
+  }
+
   // The attendant finishes the tray in hand before the next one is due to start.
   claim every i in 0..orders.size {
     every other in orders {

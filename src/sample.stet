@@ -5,7 +5,13 @@ import ./train { Name, Picture, Remark, Train, TrainDetails, Tray, TrayDetails }
 
 pub fn alpine_sleeper(morning: time.Date) -> Train {
   Train {
-    details: TrainDetails { name: "Alpine Sleeper to Zürich", morning, zone: "Europe/Vienna", kitchen_opens: clock_time(5, 0), minutes_per_tray: 6 },
+    details: TrainDetails {
+      name: "Alpine Sleeper to Zürich",
+      morning,
+      zone: "Europe/Vienna",
+      kitchen_opens: clock_time(5, 0),
+      minutes_per_tray: 6,
+    },
     stops: [
       stop("Linz", clock_time(22, 58), :day_before),
       stop("Landeck", clock_time(5, 50)),
