@@ -1,0 +1,62 @@
+#!/usr/bin/env python3
+"""Fills a train with more orders than a real one has berths, on the built server."""
+import datetime, http.cookiejar, json, os, subprocess, time, urllib.request, uuid
+
+ORDERS = 500
+URL = os.environ["URL"]
+browser = urllib.request.build_opener(urllib.request.HTTPCookieProcessor(http.cookiejar.CookieJar()))
+
+
+def call(export, **arguments):
+    headers = {"content-type": "application/json", "origin": URL, "idempotency-key": str(uuid.uuid4())}
+    request = urllib.request.Request(f"{URL}/_calls/{export}", json.dumps(arguments).encode(), headers)
+    return json.load(browser.open(request, timeout=30))
+
+
+def wait_for_server():
+    for _ in range(300):
+        try:
+            return browser.open(f"{URL}/healthz", timeout=1)
+        except OSError:
+            time.sleep(0.1)
+    raise SystemExit("the server didn't start")
+
+
+def fill_train():
+    morning = datetime.date.today() + datetime.timedelta(days=2)
+    code = call("trains/add", details={
+        "name": "Full house", "morning": str(morning), "zone": "UTC",
+        "kitchen_opens": "00:00:00", "minutes_per_tray": 1,
+    })
+    for hour in range(10, 15):
+        call("stops/add", code=code, details={"name": f"Stop {hour}", "arrives": f"{hour}:00:00"})
+    call("menu/add", code=code, details={"name": "Coffee"})
+    train = call("journey/get", code=code)
+    for berth in range(ORDERS):
+        call("orders/place", code=code, choice={
+            "tray_id": train["menu"][0]["id"], "stop_id": train["stations"][berth % 5]["id"],
+            "lead": 30, "compartment": str(berth),
+        })
+    return code
+
+
+def check_queue(code):
+    began = time.monotonic()
+    queue = call("queue/list", code=code)
+    print(f"{ORDERS} trays were planned in {(time.monotonic() - began) * 1000:.0f} ms")
+
+    # Each hour has 100 trays, so they run back to back from the last one.
+    knocks = [ticket["knock"]["minute"] for ticket in queue]
+    assert knocks == list(range(knocks[0], knocks[0] + ORDERS))
+    assert (queue[0]["knock"]["label"], queue[-1]["knock"]["label"]) == ("05:11", "13:30")
+
+
+admin = {"ADMIN_EMAIL": "admin@example.com", "ADMIN_PASSWORD": "a-password"}
+server = subprocess.Popen([os.environ["PROGRAM"]], env=os.environ | admin, stderr=subprocess.DEVNULL)
+try:
+    wait_for_server()
+    call("account/sign_in", email=admin["ADMIN_EMAIL"], password=admin["ADMIN_PASSWORD"])
+    check_queue(fill_train())
+finally:
+    server.terminate()
+    server.wait()
