@@ -1,4 +1,5 @@
-// The stewards' list of accounts. For anyone else the query is refused, and they get the error page.
+// The stewards' list of accounts. For anyone else the query is refused, and they get the error
+// page.
 import fields
 import icons { Icon }
 import extra/data_table { column, DataTable }
@@ -16,8 +17,14 @@ Line is fields.Fields
 view PeopleScreen() at "/people" in Shell {
   live everyone = await Server.people.list()
   live is_admin = await Server.account.is_admin()
-  live lines = @everyone.map(it => Line { id: it.id, name: it.name, email: it.email, role: it.role })
-  live columns = [column("name", "Name"), column("email", "Email"), column("role", "Role", filter: true), data_table.actions_column("Actions")]
+  live lines =
+    @everyone.map(it => Line { id: it.id, name: it.name, email: it.email, role: it.role })
+  live columns = [
+    column("name", "Name"),
+    column("email", "Email"),
+    column("role", "Role", filter: true),
+    data_table.actions_column("Actions"),
+  ]
   live table = data_table.table(@lines, line => line.id, @columns, default_sort: "-role,name")
 
   <title>"People"</title>
@@ -49,13 +56,17 @@ view PersonMenu(person: Person, is_admin: Bool) {
   <menus.Menu class="ghost icon" aria-label="Manage {person.email}">
     view label() { <Icon name={icons.ellipsis}/> }
     for role in Role.all.filter(it => is_admin and it != person.role) key role {
-      <menus.MenuItem on.click={await Server.people.set_role(person.id, role)}>"Make {role.name}"</menus.MenuItem>
+      <menus.MenuItem on.click={await Server.people.set_role(person.id, role)}>
+        "Make {role.name}"
+      </menus.MenuItem>
     }
     <menus.MenuItem on.click={await Server.people.set_disabled(person.id, not person.is_disabled)}>
       if person.is_disabled { "Enable" } else { "Disable" }
     </menus.MenuItem>
     if person.is_invited {
-      <menus.MenuItem on.click={await Server.people.withdraw(person.id)}>"Withdraw the invitation"</menus.MenuItem>
+      <menus.MenuItem on.click={await Server.people.withdraw(person.id)}>
+        "Withdraw the invitation"
+      </menus.MenuItem>
     }
   </menus.Menu>
 }
