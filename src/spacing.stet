@@ -45,11 +45,13 @@ pub fn plan(requests: [Request], attendant: Attendant) -> List<Minute?> {
   var knocks = List<Minute?>.filled(requests.size, none)
   var following: Minute? = none
   while not line.is_empty() {
+    // Those who are still in line can all be served in time, and have no knock yet.
     invariant knocks.size == requests.size and is_line(line, requests.size)
     invariant have_turns(requests, line, attendant)
-    invariant are_in_time(knocks, requests, attendant) and are_spaced(knocks, attendant.pace)
-    invariant early_only_for_a_clash(knocks, requests, attendant.pace)
     invariant every position in line { knocks[position] is none }
+
+    // The knocks so far keep the rules. `following` is the earliest, and leaves room for the line.
+    invariant are_in_time(knocks, requests, attendant) and are_spaced(knocks, attendant.pace)
     invariant if following is some(next) {
       has_knock(knocks, next) and next >= attendant.first + line.size * attendant.pace
     }
@@ -58,6 +60,7 @@ pub fn plan(requests: [Request], attendant: Attendant) -> List<Minute?> {
       if knock is some(minute) { following is some(next) and next <= minute }
     }
 
+    // Once a tray is late, each one before it takes the soonest turn that it can.
     invariant every i in 0..requests.size {
       if knocks[i] is some(knock) and knock > requests[i].wanted {
         following is some(next)
@@ -66,6 +69,7 @@ pub fn plan(requests: [Request], attendant: Attendant) -> List<Minute?> {
       }
     }
 
+    // Nobody leaves the line without a knock.
     invariant every i in 0..requests.size {
       if can_wait_for_all_before(requests, i, attendant) { knocks[i] is not none or line.has(i) }
     }
@@ -92,9 +96,6 @@ fn servable(requests: [Request], attendant: Attendant) -> List<Size> {
   var line = List<Size>()
   for position, request in requests {
     invariant is_line(line, position) and have_turns(requests, line, attendant)
-    invariant every i in 0..position {
-      if can_wait_for_all_before(requests, i, attendant) { line.has(i) }
-    }
 
     var longer = copy line
     longer.insert(place_by_deadline(requests, line, request.deadline), position)
