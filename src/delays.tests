@@ -1,5 +1,5 @@
 import calls { Edit }
-import test_tabs { css }
+import test_tabs { css, wait }
 import server/scenarios
 import ./aboard { set_up_train }
 import ./account { joined }
@@ -9,9 +9,10 @@ import ./stops { stop_at }
 test "a delay shows at its stop and at those after it" with scenarios, test_tabs {
   play(() => {
     owl = set_up_train()
+    wait(2h)
     tab = owl.steward.open_tab("/trains/{owl.code}")
     tab.click("Record a delay")
-    tab.type("From this stop onward", owl.stop("Erie"))
+    expect tab.value("From this stop onward") == owl.stop("Erie")  // That's the next stop.
     tab.type("Minutes behind the timetable", "-5")
     tab.click("Update the times")
     expect tab.is_visible("Enter from 0 to 1,440 minutes.")
@@ -20,7 +21,7 @@ test "a delay shows at its stop and at those after it" with scenarios, test_tabs
     expect tab.texts(css(".route strong")) == ["05:30", "08:35", "10:00"]
     expect tab.texts(css(".route s")) == ["was 07:20", "was 08:45"]
     expect tab.is_visible("Running 1 h 15 min late from Erie")
-      and tab.is_visible("Reported at 04:00")
+      and tab.is_visible("Reported at 06:00")
   })
 }
 

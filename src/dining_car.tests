@@ -78,6 +78,17 @@ test "an attendant who has fallen behind sees what's late and what's too late"
   })
 }
 
+test "a flagged tray that's started anyway is to be packed to go" with scenarios, test_tabs {
+  play(() => {
+    owl = with_three_orders()
+    wait(80m)
+    tab = open_queue(owl)
+    tab.click("Start C anyway")
+    expect tab.texts(css(".next-tray dd")) == ["C", "05:26"]
+    expect tab.has_text(css(".next-tray"), "pack it to go")
+  })
+}
+
 test "a steward takes an order for someone who has no phone" with scenarios, test_tabs {
   play(() => {
     owl = set_up_train()

@@ -102,6 +102,17 @@ test "a stop or a tray that has been ordered can't be removed" with scenarios {
   })
 }
 
+test "an order that's moved to another station doesn't get in its own way" with scenarios {
+  play(() => {
+    (owl, ann) = (set_up_train(), joined("ann"))
+    owl.steward.send(Server.stops.add(owl.code, stop_at("Elyria", "05:29")))
+    ids = List.filled_by(3, _ => owl.order(ann, "Cleveland", 20))
+    moved = Edit.of(owl.choice("Cleveland", 20), owl.choice("Elyria", 20))
+    _ = ann.send(Server.orders.change(owl.code, ids[0], moved))
+    expect owl.knocks(ann) == ["05:06 early", "05:18 late", "05:12 late"]
+  })
+}
+
 // Cleveland's last knock is at 05:20, which leaves 05:06, 05:12 and 05:18.
 test "five people race for three turns, and exactly three get one" with scenarios {
   play(() => {

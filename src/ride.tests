@@ -92,6 +92,23 @@ test "a passenger is told when their tray is late, and when it can't come"
   })
 }
 
+test "a started tray keeps its time through a delay, and can't be changed"
+    with scenarios, test_tabs {
+  play(() => {
+    (owl, ann) = (set_up_train(), joined("ann"))
+    id = owl.order(ann, "Cleveland", 20)
+    wait(64m)
+    tab = ann.open_tab("/ride/{owl.code}")
+    owl.start(id)
+    owl.delay("Cleveland", 40)
+    expect becomes_true(5s, () => tab.is_visible("Compartment 12 · Cleveland at 06:10"))
+    expect tab.is_visible("Your tray is on its way") and knock_times(tab) == ["05:10"]
+    expect tab.count(css(".knock button")) == 0
+    owl.serve(id)
+    expect becomes_true(5s, () => tab.is_visible("Enjoy your breakfast."))
+  })
+}
+
 test "a passenger is told why there's nothing to order" with scenarios, test_tabs {
   play(() => {
     (owl, ann) = (set_up_train(), joined("ann"))
