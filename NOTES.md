@@ -12,7 +12,7 @@ The brief leaves these open. Each says what the app does for now.
 Who may see and do what:
 - A **visitor** can only join or sign in.
 - A **passenger** who has a train's code sees its stops, delays and menu, and orders from it. They see, change and cancel only their own orders.
-- A **steward** enters trains, stops and menus, records delays, sees every order and works the queue. They can order for someone who has no phone, but can't rewrite what a passenger chose.
+- A **steward** enters trains, stops and menus, records delays, sees every order and works the queue. They can invite and disable passengers. They can order for someone who has no phone, but can't rewrite what a passenger chose.
 - An **admin** is a steward who also gives out roles.
 
 The queue:
@@ -32,7 +32,7 @@ The queue:
 - When there isn't time for every tray, the earlier orders are served. A tray that can't make its stop takes up none of the attendant's time.
 - A delay is from 0 to 24 hours. If it shows that the train has made up time, an earlier stop is brought forward so that it doesn't come after the reported one.
 - A stop that's added after a delay is as late as the stop before it.
-- An order is for one tray, 15 minutes to 3 hours before the station. A passenger may have four on a train, not counting any that were called off.
+- An order is for one tray, 15 minutes to 3 hours before the station, and the page offers six choices from 20 minutes to 2 hours. A passenger may have four on a train, not counting any that were called off.
 - An order is refused if it can't make its stop, or could only do so by costing someone else their breakfast. It may still make others a little early or late.
 - Marking a tray sold out stops new orders for it, and keeps those that have been taken.
 - Starting a tray fixes its knock at one tray's time from then, even if that's sooner than was planned. Only one tray can be in hand at a time.
