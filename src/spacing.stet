@@ -29,6 +29,16 @@ pub fn plan(requests: [Request], attendant: Attendant) -> List<Minute?> {
   // Nobody is woken early, except to make way for a tray that comes straight after theirs.
   claim early_only_for_a_clash(result, requests, attendant.pace)
 
+  // Nor any earlier than they have to be. The attendant has no break until the time they wanted.
+  claim every i in 0..requests.size {
+    if result[i] is some(knock) {
+      has_no_break(result, attendant.pace, knock, requests[i].wanted)
+    }
+  }
+
+  // Trays come in the order that they're wanted, unless one would then miss its deadline.
+  claim are_in_order(result, requests)
+
   // A tray is only late if the attendant has no free minute before it.
   claim every i in 0..requests.size {
     if result[i] is some(knock) and knock > requests[i].wanted {
@@ -66,6 +76,23 @@ pub fn plan(requests: [Request], attendant: Attendant) -> List<Minute?> {
         following is some(next)
           and next == attendant.first + line.size * attendant.pace
           and is_busy(knocks, attendant, line.size, knock)
+      }
+    }
+
+    // Those who are still in line will come before every knock so far, and rightly so.
+    invariant are_in_order(knocks, requests)
+    invariant every position in line {
+      every j in 0..requests.size {
+        if knocks[j] is some(later) {
+          may_come_before(requests, position, j, later)
+            and (later >= requests[position].wanted or has_knock(knocks, later + attendant.pace))
+        }
+      }
+    }
+
+    invariant every i in 0..requests.size {
+      if knocks[i] is some(knock) {
+        has_no_break(knocks, attendant.pace, knock, requests[i].wanted)
       }
     }
 
@@ -121,6 +148,9 @@ fn all_in_time(requests: [Request], line: [Size], attendant: Attendant) -> Bool 
 // Of those in line who can wait until `soonest`, finds the one who wants to sleep longest.
 fn best_to_go_last(requests: [Request], line: [Size], soonest: Minute) -> Size {
   claim result == line.size - 1 or requests[line[result]].deadline >= soonest
+  claim every position in line {
+    requests[position].deadline < soonest or not goes_after(requests, position, line[result])
+  }
 
   var best: Size = line.size - 1
   for place, position in line {
@@ -159,6 +189,32 @@ spec fn early_only_for_a_clash(knocks: [Minute?], requests: [Request], pace: Int
   every i in 0..min(knocks.size, requests.size) {
     if knocks[i] is some(knock) and knock < requests[i].wanted { has_knock(knocks, knock + pace) }
   }
+}
+
+// Each knock from the minute `from` up to `until` has another straight after it.
+spec fn has_no_break(knocks: [Minute?], pace: Int, from: Int, until: Int) -> Bool {
+  every j in 0..knocks.size {
+    if knocks[j] is some(knock) and from <= knock < until { has_knock(knocks, knock + pace) }
+  }
+}
+
+spec fn are_in_order(knocks: [Minute?], requests: [Request]) -> Bool {
+  every i in 0..knocks.size {
+    every j in 0..knocks.size {
+      if knocks[i] is some(sooner) and knocks[j] is some(later) and sooner < later {
+        may_come_before(requests, i, j, later)
+      }
+    }
+  }
+}
+
+// Request `i` is wanted sooner than `j`, or is the newcomer in a tie, or can't wait until `later`.
+spec fn may_come_before(requests: [Request], i: Int, j: Int, later: Int) -> Bool {
+  0 <= i < requests.size
+    and 0 <= j < requests.size
+    and (requests[i].wanted < requests[j].wanted
+      or (requests[i].wanted == requests[j].wanted and i > j)
+      or requests[i].deadline < later)
 }
 
 // Every turn is taken, from turn number `from_turn` up to the minute `until`.
