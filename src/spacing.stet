@@ -4,8 +4,11 @@
 // turns. Planning takes two passes. The first finds the trays that can all be given a turn before
 // their deadlines. The second goes backward from the last of them, and has each knock come as close
 // to the time that's wanted as the one after it allows.
+part proofs/spacing
+
 import ../share/minutes { Minute }
 import ./train { MinutesPerTray }
+import ./turns { due_by, Turns }
 
 // After its `deadline`, a tray is of no use to the passenger.
 pub data Request { wanted: Minute, deadline: Minute } where wanted <= deadline
@@ -46,12 +49,16 @@ pub fn plan(requests: [Request], attendant: Attendant) -> List<Minute?> {
     }
   }
 
+  // A request is turned away just when those before it need every turn that it could have had.
+  claim every i in 0..requests.size { (result[i] is not none) == is_served(requests, i, attendant) }
+
   // Nobody is turned away who could wait until everyone who asked before them had been served.
   claim every i in 0..requests.size {
     if can_wait_for_all_before(requests, i, attendant) { result[i] is not none }
   }
 
   var line = servable(requests, attendant)
+  spec whole_line = line
   var knocks = List<Minute?>.filled(requests.size, none)
   var following: Minute? = none
   while not line.is_empty() {
@@ -98,7 +105,7 @@ pub fn plan(requests: [Request], attendant: Attendant) -> List<Minute?> {
 
     // Nobody leaves the line without a knock.
     invariant every i in 0..requests.size {
-      if can_wait_for_all_before(requests, i, attendant) { knocks[i] is not none or line.has(i) }
+      (knocks[i] is not none or line.has(i)) == whole_line.has(i)
     }
 
     soonest = attendant.turn(line.size - 1)
@@ -116,6 +123,7 @@ pub fn plan(requests: [Request], attendant: Attendant) -> List<Minute?> {
 // left out if taking it would cost an earlier request its breakfast.
 fn servable(requests: [Request], attendant: Attendant) -> List<Size> {
   claim is_line(result, requests.size) and have_turns(requests, result, attendant)
+  claim every i in 0..requests.size { result.has(i) == is_served(requests, i, attendant) }
   claim every i in 0..requests.size {
     if can_wait_for_all_before(requests, i, attendant) { result.has(i) }
   }
@@ -123,9 +131,22 @@ fn servable(requests: [Request], attendant: Attendant) -> List<Size> {
   var line = List<Size>()
   for position, request in requests {
     invariant is_line(line, position) and have_turns(requests, line, attendant)
+    invariant is_sorted(deadlines_in(line, requests))
+    invariant is_permutation(
+      deadlines_in(line, requests),
+      attendant.turns().promised(deadlines_of(requests)[..position]),
+    )
+    invariant every i in 0..position { line.has(i) == is_served(requests, i, attendant) }
 
+    place = place_by_deadline(requests, line, request.deadline)
     var longer = copy line
-    longer.insert(place_by_deadline(requests, line, request.deadline), position)
+    longer.insert(place, position)
+
+    spec (taken, with_newcomer) = (deadlines_in(line, requests), deadlines_in(longer, requests))
+    spec earlier = attendant.turns().promised(deadlines_of(requests)[..position])
+    proof has_room_if_it_fits(taken, place, request.deadline, with_newcomer, attendant.turns())
+    proof order_is_ignored(taken, earlier, request.deadline, attendant.turns())
+    prove have_turns(requests, longer, attendant) == are_met(with_newcomer, attendant.turns())
     if all_in_time(requests, longer, attendant) { line = longer }
   }
 
@@ -138,6 +159,8 @@ fn place_by_deadline(requests: [Request], line: [Size], deadline: Minute) -> Siz
 }
 
 fn all_in_time(requests: [Request], line: [Size], attendant: Attendant) -> Bool {
+  claim result == have_turns(requests, line, attendant)
+
   for ahead, position in line {
     if requests[position].deadline < attendant.turn(ahead) { return false }
   }
@@ -168,6 +191,8 @@ fn goes_after(requests: [Request], one: Size, other: Size) -> Bool {
 }
 
 // ## What the claims mean
+
+pub spec fn Attendant.turns(self) -> Turns { Turns { first: @first, pace: @pace } }
 
 spec fn are_in_time(knocks: [Minute?], requests: [Request], attendant: Attendant) -> Bool {
   every i in 0..min(knocks.size, requests.size) {
@@ -224,6 +249,13 @@ spec fn is_busy(knocks: [Minute?], attendant: Attendant, from_turn: Int, until: 
       has_knock(knocks, attendant.first + turn * attendant.pace)
     }
   }
+}
+
+pub spec fn deadlines_of(requests: [Request]) -> [Minute] { requests.map(it => it.deadline) }
+
+spec fn is_served(requests: [Request], position: Int, attendant: Attendant) -> Bool {
+  0 <= position < requests.size
+    and attendant.turns().serves(requests[position].deadline, deadlines_of(requests)[..position])
 }
 
 spec fn can_wait_for_all_before(requests: [Request], position: Int, attendant: Attendant) -> Bool {
