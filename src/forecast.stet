@@ -1,7 +1,11 @@
 // Works out when each of a train's trays will come, as things stand, and which to flag.
+part proofs/forecast
+
 import ../share/breakfast { minutes_to_eat }
 import ../share/minutes { Minute }
 import ./order { Choice, Lead, Stage }
+import ./promises { Morning, waiting_deadlines, Wish, wish }
+import ./turns { Turns }
 import ./spacing { Attendant, Request }
 import ./train { MinutesPerTray, Train }
 import ./train_clock { minute_of, TrainClock }
@@ -42,60 +46,38 @@ pub fn for_train(saved: Train, orders: [(Choice, Stage)], now: Moment) -> List<O
 }
 
 pub fn outlooks(orders: [Timing], kitchen: Kitchen, now: Minute) -> List<Outlook> {
-  claim result.size == orders.size
-
-  // No delay moves a tray that has been started.
-  claim every i in 0..orders.size {
-    if orders[i].stage is :started(knock) { result[i].knock == knock }
-  }
-
-  // A waiting tray is either flagged, or still to come with ten minutes left to eat it.
-  claim every i in 0..orders.size {
-    if orders[i].stage is :waiting {
-      match result[i].knock {
-        some(knock) => max(now, kitchen.opens) + kitchen.pace <= knock <= orders[i].arrival - 10
-        none => result[i].status is :out_of_time
-      }
-    }
-  }
-
-  // One that will come after the time that was asked for is flagged too.
-  claim every i in 0..orders.size {
-    if orders[i].stage is :waiting and result[i].knock is some(knock) {
-      (result[i].status is :late) == (knock > orders[i].arrival - orders[i].lead)
-    }
-  }
-
-  // The attendant finishes the tray in hand before the next one is due to start.
-  claim every i in 0..orders.size {
-    every other in orders {
-      if orders[i].stage is :waiting
-          and result[i].knock is some(knock)
-          and other.stage is :started(busy_until) {
-        busy_until + kitchen.pace <= knock
-      }
-    }
-  }
-
-  // Nor do two waiting trays overlap.
-  claim every i in 0..orders.size {
-    every j in 0..i {
-      if orders[i].stage is :waiting
-          and orders[j].stage is :waiting
-          and result[i].knock is some(one)
-          and result[j].knock is some(other) {
-        one + kitchen.pace <= other or other + kitchen.pace <= one
-      }
-    }
-  }
+  claim morning(orders, kitchen, now, result).shows_each_status()
+  claim morning(orders, kitchen, now, result).knocks_in_time()
+  claim morning(orders, kitchen, now, result).has_one_tray_at_a_time()
+  claim morning(orders, kitchen, now, result).is_early_only_for_a_clash()
+  claim morning(orders, kitchen, now, result).is_late_only_when_busy()
+  claim morning(orders, kitchen, now, result).goes_in_order()
+  claim morning(orders, kitchen, now, result).turns_nobody_away_needlessly()
+  claim morning(orders, kitchen, now, result).feeds_whoever_could_wait()
+  claim morning(orders, kitchen, now, result).lets_people_sleep()
 
   attendant = Attendant {
     first: free_from(orders, max(now, kitchen.opens)) + kitchen.pace,
     pace: kitchen.pace,
   }
 
-  knocks = spacing.plan(orders.map(it => request_for(it, now)), attendant)
-  List.filled_by(orders.size, i => outlook_for(orders[i], knocks[i], now))
+  requests = orders.map(it => request_for(it, now))
+  knocks = spacing.plan(requests, attendant)
+  told = List.filled_by(orders.size, i => outlook_for(orders[i], knocks[i], now))
+
+  spec today = morning(orders, kitchen, now, told)
+  prove today.turns() == attendant.turns()
+  prove every i in 0..orders.size { today.planned(i) == knocks[i] }
+  prove every i in 0..orders.size {
+    today.turns().promised(spacing.deadlines_of(requests)[..i])
+      == today.turns().promised(waiting_deadlines(today.orders[..i]))
+  } by {
+    only_waiting_trays_count(today.orders, spacing.deadlines_of(requests), i, today.turns())
+  }
+
+  proof whoever_could_wait_is_fed(today)
+  proof people_are_left_to_sleep(today)
+  told
 }
 
 fn free_from(orders: [Timing], earliest: Minute) -> Minute {
@@ -103,6 +85,8 @@ fn free_from(orders: [Timing], earliest: Minute) -> Minute {
   claim every it in orders {
     if it.stage is :started(knock) { result >= knock }
   }
+
+  claim result == earliest or any it in orders { it.stage is :started(knock) and result == knock }
 
   var free = earliest
   for it in orders {
@@ -136,4 +120,16 @@ fn outlook_for(timing: Timing, planned: Minute?, now: Minute) -> Outlook {
 fn waiting_status(planned: Minute?, wanted: Minute) -> Status {
   knock = planned else return :out_of_time
   if knock < wanted { :early } else if knock > wanted { :late } else { :on_time }
+}
+
+// ## What the claims mean
+
+spec fn morning(orders: [Timing], kitchen: Kitchen, now: Minute, told: [Outlook]) -> Morning {
+  Morning {
+    orders: orders.map(it => wish(it.arrival, it.lead, it.stage)),
+    told,
+    opens: kitchen.opens,
+    pace: kitchen.pace,
+    now,
+  }
 }

@@ -52,11 +52,6 @@ pub fn plan(requests: [Request], attendant: Attendant) -> List<Minute?> {
   // A request is turned away just when those before it need every turn that it could have had.
   claim every i in 0..requests.size { (result[i] is not none) == is_served(requests, i, attendant) }
 
-  // Nobody is turned away who could wait until everyone who asked before them had been served.
-  claim every i in 0..requests.size {
-    if can_wait_for_all_before(requests, i, attendant) { result[i] is not none }
-  }
-
   var line = servable(requests, attendant)
   spec whole_line = line
   var knocks = List<Minute?>.filled(requests.size, none)
@@ -124,9 +119,6 @@ pub fn plan(requests: [Request], attendant: Attendant) -> List<Minute?> {
 fn servable(requests: [Request], attendant: Attendant) -> List<Size> {
   claim is_line(result, requests.size) and have_turns(requests, result, attendant)
   claim every i in 0..requests.size { result.has(i) == is_served(requests, i, attendant) }
-  claim every i in 0..requests.size {
-    if can_wait_for_all_before(requests, i, attendant) { result.has(i) }
-  }
 
   var line = List<Size>()
   for position, request in requests {
@@ -256,11 +248,6 @@ pub spec fn deadlines_of(requests: [Request]) -> [Minute] { requests.map(it => i
 spec fn is_served(requests: [Request], position: Int, attendant: Attendant) -> Bool {
   0 <= position < requests.size
     and attendant.turns().serves(requests[position].deadline, deadlines_of(requests)[..position])
-}
-
-spec fn can_wait_for_all_before(requests: [Request], position: Int, attendant: Attendant) -> Bool {
-  0 <= position < requests.size
-    and attendant.first + position * attendant.pace <= requests[position].deadline
 }
 
 spec fn has_knock(knocks: [Minute?], minute: Int) -> Bool {

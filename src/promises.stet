@@ -1,0 +1,182 @@
+// What a forecast promises, in the terms of NOTES.md. These spell out their own numbers and call
+// none of the code that they judge, so that one slip can't change both. None of it is ever run.
+import ../share/minutes { Minute }
+import ./forecast { Outlook }
+import ./order { Stage }
+import ./train { MinutesPerTray }
+import ./turns { Turns }
+
+pub spec data Wish { wanted: Minute, deadline: Minute, stage: Stage }
+
+pub spec fn wish(arrival: Minute, lead: Int, stage: Stage) -> Wish {
+  Wish { wanted: arrival - lead, deadline: arrival - 10, stage }
+}
+
+// A train's orders at one minute, in the order that they were placed, and what each is `told`.
+pub spec data Morning {
+  orders: List<Wish>,
+  told: List<Outlook>,
+  opens: Minute,
+  pace: MinutesPerTray,
+  now: Minute,
+}
+
+pub spec fn Morning.keeps_every_promise(self) -> Bool {
+  @shows_each_status()
+    and @knocks_in_time()
+    and @has_one_tray_at_a_time()
+    and @is_early_only_for_a_clash()
+    and @is_late_only_when_busy()
+    and @goes_in_order()
+    and @turns_nobody_away_needlessly()
+    and @feeds_whoever_could_wait()
+    and @lets_people_sleep()
+}
+
+// ## The rules
+
+// A started tray keeps its knock, and any that's late or can't make its stop is flagged.
+pub spec fn Morning.shows_each_status(self) -> Bool {
+  @told.size == @orders.size and every i, order in @orders { is_told_truly(order, @told[i], @now) }
+}
+
+spec fn is_told_truly(order: Wish, told: Outlook, now: Minute) -> Bool {
+  match (order.stage, told.status, told.knock) {
+    (:waiting, :on_time, some(knock)) => knock == order.wanted
+    (:waiting, :early, some(knock)) => knock < order.wanted
+    (:waiting, :late, some(knock)) => knock > order.wanted
+    (:started(fixed), :started, some(knock)) => knock == fixed and max(knock, now) <= order.deadline
+    (:started(fixed), :rushed, some(knock)) => knock == fixed and max(knock, now) > order.deadline
+    (:served(at), :served, some(knock)) => knock == at
+    (:waiting, :out_of_time, none) | (:called_off, :called_off, none) => true
+    else => false
+  }
+}
+
+// Each knock that's to come leaves time to make the tray, and ten minutes to eat it.
+pub spec fn Morning.knocks_in_time(self) -> Bool {
+  every i, order in @orders {
+    if @planned(i) is some(knock) { max(@now, @opens) + @pace <= knock <= order.deadline }
+  }
+}
+
+// No waiting tray overlaps another, or the one in hand.
+pub spec fn Morning.has_one_tray_at_a_time(self) -> Bool {
+  every i in 0..@orders.size {
+    if @planned(i) is some(knock) {
+      every j, other in @orders {
+        if other.stage is :started(busy_until) {
+          busy_until + @pace <= knock
+        } else if j < i and @planned(j) is some(other_knock) {
+          knock + @pace <= other_knock or other_knock + @pace <= knock
+        }
+      }
+    }
+  }
+}
+
+// From an early knock until the time that was wanted, each tray has another straight after it.
+pub spec fn Morning.is_early_only_for_a_clash(self) -> Bool {
+  every i, order in @orders {
+    every j in 0..@orders.size {
+      if @planned(i) is some(knock) and @planned(j) is some(next) and knock <= next < order.wanted {
+        @knocks_at(next + @pace)
+      }
+    }
+  }
+}
+
+// Before a late knock, every turn is taken.
+pub spec fn Morning.is_late_only_when_busy(self) -> Bool {
+  every i, order in @orders {
+    if @planned(i) is some(knock) and knock > order.wanted {
+      every turn in 0..@orders.size {
+        if @turns().first + turn * @pace < knock { @knocks_at(@turns().first + turn * @pace) }
+      }
+    }
+  }
+}
+
+// Of two trays, the first is wanted sooner, or is the later order in a tie, or can't wait.
+pub spec fn Morning.goes_in_order(self) -> Bool {
+  every i, one in @orders {
+    every j, other in @orders {
+      if @planned(i) is some(sooner) and @planned(j) is some(later) and sooner < later {
+        one.wanted < other.wanted or (one.wanted == other.wanted and i > j) or one.deadline < later
+      }
+    }
+  }
+}
+
+// A waiting tray has a knock unless the earlier ones that are still waiting need all of its turns.
+pub spec fn Morning.turns_nobody_away_needlessly(self) -> Bool {
+  every i, order in @orders {
+    if order.stage is :waiting {
+      (@planned(i) is not none) == @turns().serves(order.deadline, waiting_deadlines(@orders[..i]))
+    }
+  }
+}
+
+// ## The harm that must never be done, whatever the rules say
+
+// Nobody goes hungry who could wait for all the earlier orders that still have a knock to come.
+pub spec fn Morning.feeds_whoever_could_wait(self) -> Bool {
+  every i, order in @orders {
+    if order.stage is :waiting and @turns().first + @knocks_ahead_of(i) * @pace <= order.deadline {
+      @planned(i) is not none
+    }
+  }
+}
+
+// Nobody is woken early if the attendant has nothing else to do at the time that they asked for.
+pub spec fn Morning.lets_people_sleep(self) -> Bool {
+  every i, order in @orders {
+    if @planned(i) is some(knock) and knock < order.wanted { @is_busy_at(order.wanted) }
+  }
+}
+
+// ## The words that those use
+
+pub spec fn Morning.knocks_ahead_of(self, i: Int) -> Int {
+  range_list(0, i).count(earlier => @planned(earlier) is not none)
+}
+
+pub spec fn Morning.is_busy_at(self, minute: Minute) -> Bool {
+  any i in 0..@orders.size {
+    @planned(i) is some(knock) and knock - @pace < minute <= knock
+  }
+}
+
+pub spec fn waiting_deadlines(orders: [Wish]) -> [Minute] {
+  orders.filter(it => it.stage is :waiting).map(it => it.deadline)
+}
+
+// The knock of order number `i`, if it's waiting and has one.
+pub spec fn Morning.planned(self, i: Int) -> Minute? {
+  if 0 <= i < min(@orders.size, @told.size) and @orders[i].stage is :waiting {
+    @told[i].knock
+  } else {
+    none
+  }
+}
+
+pub spec fn Morning.knocks_at(self, minute: Minute) -> Bool {
+  any i in 0..@orders.size { @planned(i) is some(knock) and knock == minute }
+}
+
+pub spec fn Morning.turns(self) -> Turns {
+  Turns { first: free_at(@orders, max(@now, @opens)) + @pace, pace: @pace }
+}
+
+// The first minute from `earliest` on at which no tray is in hand.
+pub spec fn free_at(orders: [Wish], earliest: Minute) -> Minute {
+  claim result >= earliest and every it in orders {
+    if it.stage is :started(knock) { result >= knock }
+  }
+
+  claim result == earliest or any it in orders { it.stage is :started(knock) and result == knock }
+
+  last = orders.last() else return earliest
+  free = free_at(orders[..orders.size - 1], earliest)
+  if last.stage is :started(knock) { max(free, knock) } else { free }
+}
