@@ -29,6 +29,11 @@ pub data Outlook { status: Status, knock: Minute? }
 
 // Pass the orders in the order that they were placed.
 pub fn for_train(saved: Train, orders: [(Choice, Stage)], now: Moment) -> List<Outlook> {
+  claim succeeds == every (choice, _) in orders { saved.stops.any(it => it.id == choice.stop_id) }
+  claim if succeeds {
+    promises.morning_on(saved, orders, now, result).keeps_every_promise()
+  }
+
   clock = TrainClock(saved.details)
   arrivals = saved.stops.map(it => clock.expected(it))
   timings = orders.map(((choice, stage)) => Timing {
@@ -42,7 +47,12 @@ pub fn for_train(saved: Train, orders: [(Choice, Stage)], now: Moment) -> List<O
     pace: saved.details.minutes_per_tray,
   }
 
-  outlooks(timings, kitchen, minute_of(now))
+  told = outlooks(timings, kitchen, minute_of(now))
+  prove identical(
+    promises.morning_on(saved, orders, now, told),
+    morning(timings, kitchen, minute_of(now), told),
+  )
+  told
 }
 
 pub fn outlooks(orders: [Timing], kitchen: Kitchen, now: Minute) -> List<Outlook> {

@@ -2,8 +2,10 @@
 // none of the code that they judge, so that one slip can't change both. None of it is ever run.
 import ../share/minutes { Minute }
 import ./forecast { Outlook }
-import ./order { Stage }
-import ./train { MinutesPerTray }
+import ./order { Choice, Stage }
+import ./timetable { Stop }
+import ./train { MinutesPerTray, Train }
+import ./train_clock { TrainClock }
 import ./turns { Turns }
 
 pub spec data Wish { wanted: Minute, deadline: Minute, stage: Stage }
@@ -19,6 +21,23 @@ pub spec data Morning {
   opens: Minute,
   pace: MinutesPerTray,
   now: Minute,
+}
+
+// Each order goes by its own stop's timetabled arrival and delay.
+pub spec fn morning_on(saved: Train, orders: [(Choice, Stage)], now: Moment, told: [Outlook]) -> Morning {
+  clock = TrainClock(saved.details)
+  Morning {
+    orders: orders.map(((choice, stage)) => wish(arrival_at(saved, clock, choice.stop_id), choice.lead, stage)),
+    told,
+    opens: clock.minute_at(:breakfast_day, saved.details.kitchen_opens),
+    pace: saved.details.minutes_per_tray,
+    now: now.seconds().floor_div(60),
+  }
+}
+
+pub spec fn arrival_at(saved: Train, clock: TrainClock, stop_id: Str) -> Minute {
+  stop = saved.stops.first_where(it => it.id == stop_id) else return 0
+  clock.minute_at(stop.details.day, stop.details.arrives) + stop.delay
 }
 
 pub spec fn Morning.keeps_every_promise(self) -> Bool {
