@@ -8,6 +8,7 @@ import ./forecast { Outlook }
 import ./order { Choice, Order, Stage }
 import ./roles { Role }
 import ./state { State }
+import ./ticket_promises { are_true_orders, is_true_forecast, opened_row, opened_rows }
 import ./train { Train }
 
 pub fn is_steward(user: User) -> Bool { user.role >= Role.steward.rank() }
@@ -36,11 +37,19 @@ pub fn visible_orders(db: State, user: User, code: Str, now: Moment) -> List<Ope
     every it in result { it.owner == user.id }
   }
 
+  claim if succeeds { are_true_orders(result, db, code, now, limited_to(user)) }
+
   rows = db.orders.all().under(code).to_list()
   opened = rows.map(((_, saved)) => (open(saved), saved.stage))
   outlooks = forecast.for_train(train(db, code), opened, now)
+  prove is_true_forecast(outlooks, db, code, now)
+  spec everyone = opened_rows(rows, outlooks)
   var visible = List<OpenedOrder>()
   for i, ((_, id), saved) in rows {
+    invariant visible
+      == everyone[..i].filter(it => limited_to(user) is none or it.owner == limited_to(user))
+
+    prove everyone[i] == opened_row(rows[i], outlooks[i])
     owner = saved.choice.owner
     if owner == user.id or is_steward(user) {
       visible.push(OpenedOrder {
@@ -56,6 +65,11 @@ pub fn visible_orders(db: State, user: User, code: Str, now: Moment) -> List<Ope
   visible
 }
 
+// The one person whose orders `user` may see, or none if they may see everyone's.
+spec fn limited_to(user: User) -> Text? {
+  if user.role < Role.steward.rank() { user.id } else { none }
+}
+
 // Whether the order `id` could be served with this choice, without costing anyone else theirs.
 pub fn has_room_for(db: State, code: Str, id: Str, choice: Choice, now: Moment) -> Bool {
   others = db.orders.all().under(code).to_list().filter(((key, _)) => key.1 != id)
@@ -69,6 +83,8 @@ fn open(saved: Order) -> Choice {
 }
 
 pub fn own_orders(db: State, user: User, code: Str, now: Moment) -> List<OpenedOrder> {
+  claim if succeeds { are_true_orders(result, db, code, now, user.id) }
+
   visible_orders(db, user, code, now).filter(it => it.owner == user.id)
 }
 

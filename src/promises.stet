@@ -3,7 +3,6 @@
 import ../share/minutes { Minute }
 import ./forecast { Outlook }
 import ./order { Choice, Stage }
-import ./timetable { Stop }
 import ./train { MinutesPerTray, Train }
 import ./train_clock { TrainClock }
 import ./turns { Turns }
@@ -24,10 +23,17 @@ pub spec data Morning {
 }
 
 // Each order goes by its own stop's timetabled arrival and delay.
-pub spec fn morning_on(saved: Train, orders: [(Choice, Stage)], now: Moment, told: [Outlook]) -> Morning {
+pub spec fn morning_on(
+  saved: Train,
+  orders: [(Choice, Stage)],
+  now: Moment,
+  told: [Outlook],
+) -> Morning {
   clock = TrainClock(saved.details)
   Morning {
-    orders: orders.map(((choice, stage)) => wish(arrival_at(saved, clock, choice.stop_id), choice.lead, stage)),
+    orders: orders.map(
+      ((choice, stage)) => wish(arrival_at(saved, clock, choice.stop_id), choice.lead, stage)
+    ),
     told,
     opens: clock.minute_at(:breakfast_day, saved.details.kitchen_opens),
     pace: saved.details.minutes_per_tray,

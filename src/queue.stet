@@ -5,7 +5,9 @@ import ../share/minutes { Minute }
 import ./access
 import ./forecast { Status }
 import ./order { Choice, Order, Stage }
+import ./roles { Role }
 import ./state { State }
+import ./ticket_promises { are_true_tickets }
 import ./tickets { Ticket }
 import ./train_clock { minute_of }
 
@@ -15,6 +17,21 @@ pub data Cue { id: Text, choice: Choice, wanted: Minute }
 
 // Gives every order on the train, by the time of its knock.
 export query list(steward: Staff, db: State, now: Now, code: Text) -> List<Ticket> {
+  // The server only lets a steward in, but the type `Staff` doesn't tell the prover that.
+  claim if succeeds and steward.role >= Role.steward.rank() {
+    any all: List<Ticket> {
+      are_true_tickets(all, db, code, now, none) and is_permutation(result, all)
+    }
+  }
+
+  claim if succeeds {
+    every j, later in result {
+      every i in 0..j {
+        if result[i].knock is some(one) and later.knock is some(next) { one.minute <= next.minute }
+      }
+    }
+  }
+
   all_tickets(db, steward, code, now).sorted_by(it => (it.knock else it.wanted).minute)
 }
 
@@ -57,6 +74,10 @@ export mutation put_back(
 }
 
 fn all_tickets(db: State, steward: Staff, code: Str, now: Moment) -> List<Ticket> {
+  claim if succeeds and steward.role >= Role.steward.rank() {
+    are_true_tickets(result, db, code, now, none)
+  }
+
   tickets.write(db, code, access.visible_orders(db, User.of_staff(steward), code, now))
 }
 

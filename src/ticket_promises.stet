@@ -1,0 +1,90 @@
+// What a list of tickets promises about the saved orders. This carries the rules in promises.stet
+// as far as the queries' replies. None of it is ever run, so it opens nobody's choice.
+import server/private_rows
+import ./access { OpenedOrder }
+import ./forecast { Outlook }
+import ./order { Choice, Order }
+import ./promises { arrival_at, morning_on }
+import ./state { State }
+import ./tickets { Ticket }
+import ./train { Train }
+import ./train_clock { TrainClock }
+
+pub type OrderRow = ((Text, Text), Order)
+
+// There's one ticket for each of `owner`'s orders on the train, or with none for each of anyone's.
+pub spec fn are_true_tickets(
+  tickets: [Ticket],
+  db: State,
+  code: Str,
+  now: Moment,
+  owner: Text?,
+) -> Bool {
+  any orders: List<OpenedOrder> {
+    are_true_orders(orders, db, code, now, owner) and are_written_from(tickets, db, code, orders)
+  }
+}
+
+// Each order has its own part of one forecast of the whole train.
+pub spec fn are_true_orders(
+  orders: [OpenedOrder],
+  db: State,
+  code: Str,
+  now: Moment,
+  owner: Text?,
+) -> Bool {
+  any told: List<Outlook> {
+    is_true_forecast(told, db, code, now)
+      and orders
+        == opened_rows(rows_on(db, code), told).filter(it => owner is none or it.owner == owner)
+  }
+}
+
+pub spec fn is_true_forecast(told: [Outlook], db: State, code: Str, now: Moment) -> Bool {
+  saved = db.trains.row(code) else return false
+  orders = rows_on(db, code).map(((_, it)) => (choice_in(it), it.stage))
+  told.size == orders.size and morning_on(saved, orders, now, told).keeps_every_promise()
+}
+
+pub spec fn are_written_from(
+  tickets: [Ticket],
+  db: State,
+  code: Str,
+  orders: [OpenedOrder],
+) -> Bool {
+  saved = db.trains.row(code) else return false
+  clock = TrainClock(saved.details)
+  tickets.size == orders.size and every i, it in orders { describes(tickets[i], saved, clock, it) }
+}
+
+pub spec fn describes(ticket: Ticket, saved: Train, clock: TrainClock, order: OpenedOrder) -> Bool {
+  ticket.id == order.id
+    and ticket.choice == order.choice
+    and ticket.status == order.outlook.status
+    and ticket.knock?.minute == order.outlook.knock
+    and ticket.arrival.minute == arrival_at(saved, clock, order.choice.stop_id)
+    and ticket.wanted.minute == ticket.arrival.minute - order.choice.lead
+    and saved.stops.any(it => it.id == order.choice.stop_id and it.details.name == ticket.station)
+    and saved.menu.any(it => it.id == order.choice.tray_id and it.details == ticket.tray)
+}
+
+pub spec fn rows_on(db: State, code: Str) -> [OrderRow] { db.orders.all().under(code).to_list() }
+
+pub spec fn opened_rows(rows: [OrderRow], told: [Outlook]) -> [OpenedOrder] {
+  range_list(0, min(rows.size, told.size)).map(i => opened_row(rows[i], told[i]))
+}
+
+pub spec fn opened_row(row: OrderRow, outlook: Outlook) -> OpenedOrder {
+  ((_, id), saved) = row
+  OpenedOrder {
+    id,
+    owner: saved.choice.owner,
+    choice: choice_in(saved),
+    stage: saved.stage,
+    outlook,
+  }
+}
+
+pub spec fn choice_in(saved: Order) -> Choice {
+  saved.choice.read(private_rows.read_as(saved.choice.owner)) else never
+}
