@@ -8,7 +8,9 @@ import ./forecast { Outlook }
 import ./order { Choice, Order, Stage }
 import ./roles { Role }
 import ./state { State }
-import ./ticket_promises { are_true_orders, is_true_forecast, opened_row, opened_rows }
+import ./ticket_promises {
+  are_true_orders, is_true_forecast, opened_row, opened_rows, would_be_served,
+}
 import ./train { Train }
 
 pub fn is_steward(user: User) -> Bool { user.role >= Role.steward.rank() }
@@ -72,10 +74,11 @@ spec fn limited_to(user: User) -> Text? {
 
 // Whether the order `id` could be served with this choice, without costing anyone else theirs.
 pub fn has_room_for(db: State, code: Str, id: Str, choice: Choice, now: Moment) -> Bool {
+  claim if succeeds { result == would_be_served(db, code, id, choice, now) }
+
   others = db.orders.all().under(code).to_list().filter(((key, _)) => key.1 != id)
-  var opened = others.map(((_, saved)) => (open(saved), saved.stage))
-  opened.push((choice, :waiting))
-  forecast.for_train(train(db, code), opened, now)[others.size].knock is not none
+  opened = others.map(((_, saved)) => (open(saved), saved.stage))
+  forecast.has_room(train(db, code), opened, choice, now)
 }
 
 fn open(saved: Order) -> Choice {

@@ -6,7 +6,7 @@ import server/private_rows { Private }
 import ./access
 import ./order { Choice, Order, Stage }
 import ./state { State }
-import ./ticket_promises { are_true_tickets }
+import ./ticket_promises { are_true_tickets, choice_in, would_be_served }
 import ./tickets { Ticket }
 
 pub data Ride { key code: Text, name: Text, morning: time.Date, tray_count: Int }
@@ -30,6 +30,9 @@ export query mine(user: User, db: State, now: Now, code: Text) -> List<Ticket> {
 }
 
 export mutation place(user: User, edit db: State, edit tx: Tx, code: Text, choice: Choice) -> Text {
+  claim if succeeds { would_be_served(old db, code, result, choice, tx.now) }
+  claim if succeeds { has_only_saved(db, old db, code, result, choice) }
+
   access.check_may_order(db, user, code)
   check_tray(db, code, choice)
   id = tx.new_id()
@@ -46,6 +49,15 @@ export mutation change(
   id: Text,
   edited: Edit<Choice>,
 ) -> Choice {
+  claim if succeeds {
+    (old db).orders.row((code, id)) is some(was)
+      and was.stage is :waiting
+      and (result.stop_id == choice_in(was).stop_id
+        or would_be_served(old db, code, id, result, now))
+  }
+
+  claim if succeeds { has_only_saved(db, old db, code, id, result) }
+
   (saved, stage) = access.own_order(db, user, code, id)
   check_still_waiting(stage)
   choice = edited.over(saved)
@@ -85,4 +97,13 @@ fn check_still_waiting(stage: Stage) {
     :served(_) => fail calls.invalid("Your tray has already been served.")
     :called_off => fail calls.invalid("The dining car has called off this order.")
   }
+}
+
+// The order `id` is now waiting with this choice, and no train or other order has changed.
+spec fn has_only_saved(db: State, was: State, code: Text, id: Text, choice: Choice) -> Bool {
+  saved = db.orders.row((code, id)) else return false
+  choice_in(saved) == choice
+    and saved.stage is :waiting
+    and db.orders.differs_only_at(was.orders, (code, id))
+    and identical(db.trains, was.trains)
 }

@@ -113,6 +113,21 @@ test "an order that's moved to another station doesn't get in its own way" with 
   })
 }
 
+test "an older order can't move to a station where it would take a newer one's turn"
+    with scenarios {
+  play(() => {
+    (owl, ann, bo) = (set_up_train(), joined("ann"), joined("bo"))
+    (id, cleveland) = (owl.order(ann, "Erie", 20), owl.choice("Cleveland", 20))
+    newer = List.filled_by(3, _ => owl.order(bo, "Cleveland", 20))
+    moving = Server.orders.change(owl.code, id, Edit.of(owl.choice("Erie", 20), cleveland))
+    expect ann.send(moving) fails e and e.message.contains("in time to eat")
+
+    bo.send(Server.orders.cancel(owl.code, newer[0], Seen.of(cleveland)))
+    _ = ann.send(moving)
+    expect owl.knocks(ann) == ["05:18 late"] and owl.knocks(bo) == ["05:12 late", "05:06 early"]
+  })
+}
+
 // Cleveland's last knock is at 05:20, which leaves 05:06, 05:12 and 05:18.
 test "five people race for three turns, and exactly three get one" with scenarios {
   play(() => {

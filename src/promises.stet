@@ -41,6 +41,16 @@ pub spec fn morning_on(
   }
 }
 
+pub spec fn has_room_on(
+  saved: Train,
+  others: [(Choice, Stage)],
+  choice: Choice,
+  now: Moment,
+) -> Bool {
+  arrival = arrival_at(saved, TrainClock(saved.details), choice.stop_id)
+  morning_on(saved, others, now, []).has_room_by(wish(arrival, choice.lead, :waiting).deadline)
+}
+
 pub spec fn arrival_at(saved: Train, clock: TrainClock, stop_id: Str) -> Minute {
   stop = saved.stops.first_where(it => it.id == stop_id) else return 0
   clock.minute_at(stop.details.day, stop.details.arrives) + stop.delay
@@ -161,6 +171,11 @@ pub spec fn Morning.lets_people_sleep(self) -> Bool {
 }
 
 // ## The words that those use
+
+// Whether one more order, placed after all of these, would be served by its deadline.
+pub spec fn Morning.has_room_by(self, deadline: Minute) -> Bool {
+  @turns().serves(deadline, waiting_deadlines(@orders))
+}
 
 pub spec fn Morning.knocks_ahead_of(self, i: Int) -> Int {
   range_list(0, i).count(earlier => @planned(earlier) is not none)
