@@ -4,7 +4,7 @@ import calls { Seen }
 import server/backend { Now, Staff }
 import ./access
 import ./state { State }
-import ./timetable { Delay }
+import ./timetable { Delay, Stop }
 import ./train { Bulletin, Remark }
 import ./train_clock { minute_of, TrainClock }
 
@@ -20,6 +20,19 @@ export mutation record(
   minutes: Delay,
   reason: Remark,
 ) {
+  claim identical(db.orders, old db.orders)
+  claim if succeeds {
+    (old db).trains.row(code) is some(was)
+      and db.trains.row(code) is some(delayed)
+      and was.stops.find_where(it => it.id == stop_id) is some(from)
+      and delayed.details == was.details
+      and delayed.stops.size == was.stops.size
+      and every i, stop in delayed.stops {
+        stop == Stop { ..was.stops[i], delay: stop.delay }
+          and if i >= from { stop.delay == minutes } else { stop.delay <= was.stops[i].delay }
+      }
+  }
+
   var saved = access.train(db, code)
   place = saved.find_stop(stop_id)
   seen.check_unchanged(

@@ -49,11 +49,36 @@ pub fn record_delay(edit stops: List<Stop>, scheduled: [Minute], place: Size, de
     }
   }
 
+  // It's then brought forward to this one's time and no further, though never ahead of its timetable.
+  claim every i in 0..place {
+    if scheduled[i] + (old stops)[i].delay > scheduled[place] + delay {
+      scheduled[i] + stops[i].delay == max(scheduled[i], scheduled[place] + delay)
+    }
+  }
+
+  claim if are_in_order(old stops, scheduled) and is_ascending(scheduled) { are_in_order(stops, scheduled) }
+
   for i, edit stop in stops {
     if i >= place {
       stop.delay = delay
     } else {
       stop.delay = min(stop.delay, max(0, scheduled[place] + delay - scheduled[i]))
     }
+  }
+}
+
+// ## What the claims mean
+
+// No stop is expected after one that's further down the line. If one were, its passengers could be
+// left asleep until the train had gone past.
+spec fn are_in_order(stops: [Stop], scheduled: [Minute]) -> Bool {
+  every j in 0..min(stops.size, scheduled.size) {
+    every i in 0..j { scheduled[i] + stops[i].delay <= scheduled[j] + stops[j].delay }
+  }
+}
+
+spec fn is_ascending(scheduled: [Minute]) -> Bool {
+  every j in 0..scheduled.size {
+    every i in 0..j { scheduled[i] <= scheduled[j] }
   }
 }
