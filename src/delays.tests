@@ -1,10 +1,13 @@
 import calls { Edit }
 import test_tabs { css, wait }
 import server/scenarios
-import ./aboard { set_up_train }
+import ./aboard { Aboard, set_up_train }
 import ./account { joined }
+import ./journey
 import ./main { play }
 import ./stops { stop_at }
+import ./train { TrainDetails }
+import ./trains { night_owl, on_day }
 
 test "a delay shows at its stop and at those after it" with scenarios, test_tabs {
   play(() => {
@@ -69,5 +72,26 @@ test "neither a passenger nor a steward whose screen is behind can record a dela
     owl.delay("Erie", 40)
     expect owl.steward.send(report) fails e and e.message.contains("has just changed")
     expect owl.delays() == [0, 40, 40]
+  })
+}
+
+fn expected_times(owl: Aboard) -> List<Text> {
+  owl.steward.send(Server.journey.get(owl.code)).stations.map(it => it.expected.label)
+}
+
+// In New York, 02:00 becomes 03:00 that night.
+fn move_to_the_short_night(owl: Aboard) {
+  moved = Edit.of(night_owl(), TrainDetails { ..night_owl(), morning: on_day("2027-03-14") })
+  _ = owl.steward.send(Server.trains.update(owl.code, moved))
+}
+
+test "a stop whose time the clocks skip isn't left after the next one" with scenarios {
+  play(() => {
+    owl = set_up_train()
+    move_to_the_short_night(owl)
+    owl.steward.send(Server.stops.add(owl.code, stop_at("Bryan", "02:40")))
+    owl.steward.send(Server.stops.add(owl.code, stop_at("Toledo", "03:15")))
+    owl.delay("Toledo", 0)
+    expect expected_times(owl)[..2] == ["03:00", "03:15"]
   })
 }

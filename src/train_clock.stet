@@ -18,7 +18,8 @@ pub fn TrainClock.new(details: TrainDetails) -> TrainClock {
 
 pub fn minute_of(moment: Moment) -> Minute { moment.seconds().floor_div(60) }
 
-// On a night when the clocks go back, a time that comes twice means the first.
+// On a night when the clocks go back, a time that comes twice means the first. When they go
+// forward, one that's skipped means the minute that they jump, which keeps the stops in order.
 pub fn TrainClock.minute_at(self, day: Day, wall: time.TimeOfDay) -> Minute {
   date = match day {
     :day_before => @morning.plus_days(-1) else panic("a morning that has passed is refused")
@@ -26,7 +27,8 @@ pub fn TrainClock.minute_at(self, day: Day, wall: time.TimeOfDay) -> Minute {
   }
 
   match @zone.to_moment(zone.LocalTime { date, time: wall }) {
-    :unique(moment) | :ambiguous(moment, _) | :skipped(_, moment) => minute_of(moment)
+    :unique(moment) | :ambiguous(moment, _) => minute_of(moment)
+    :skipped(before, _) => minute_of(@zone.next_change(before) else panic("the clocks do jump"))
   }
 }
 

@@ -13,3 +13,18 @@ test "a night is an hour shorter or longer when the clocks change" {
   expect hours_from_ten_to_seven("2027-11-07") == 10
   expect hours_from_ten_to_seven("9999-12-31") == 9
 }
+
+test "a later time on the clock is never an earlier minute, even when the clocks change" {
+  (name, morning) = each(
+    ("America/New_York", "2027-03-14"),
+    ("America/New_York", "2027-11-07"),
+    ("America/Santiago", "2027-09-05"),     // at midnight
+    ("Australia/Lord_Howe", "2027-10-03"),  // by half an hour
+  )
+  clock = TrainClock(TrainDetails { ..night_owl(), zone: name, morning: on_day(morning) })
+  minutes = Day.all.flat_map(day => List.filled_by(24 * 60, it => {
+    clock.minute_at(day, at_time("{(it / 60).zero_pad(2)}:{(it % 60).zero_pad(2)}"))
+  }))
+
+  expect minutes == minutes.sorted()
+}
