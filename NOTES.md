@@ -22,6 +22,7 @@ The queue:
 - A tray is only late if the attendant has no free minute before it.
 - A tray that can no longer be served in time is flagged, to the steward and to its passenger. It never just disappears.
 - A delay applies to its stop and to every stop after it.
+- No stop is expected after one that's further down the line.
 - A delay never moves a tray that has been started. Nor can its passenger change or cancel it.
 - An order's station and tray stay on the train for as long as the order does.
 
@@ -31,7 +32,7 @@ The queue:
 - Of two trays that clash, the one that's wanted sooner moves earlier. If both are wanted at the same time, the later order does.
 - When there isn't time for every tray, the earlier orders are served. A tray that can't make its stop takes up none of the attendant's time.
 - A delay is from 0 to 24 hours. If it shows that the train has made up time, an earlier stop is brought forward so that it doesn't come after the reported one.
-- A stop that's added after a delay is as late as the stop before it.
+- A stop that's added after a delay is as late as the stop before it. If adding a stop, correcting its time or changing the train's date or zone would put a stop after the next one, it's brought forward to that one's time.
 - An order is for one tray, 15 minutes to 3 hours before the station, and the page offers six choices from 20 minutes to 2 hours. A passenger may have four on a train, not counting any that were called off.
 - An order is refused if it can't make its stop, or could only do so by costing someone else their breakfast. It may still make others a little early or late.
 - Marking a tray sold out stops new orders for it, and keeps those that have been taken.

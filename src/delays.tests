@@ -95,3 +95,46 @@ test "a stop whose time the clocks skip isn't left after the next one" with scen
     expect expected_times(owl)[..2] == ["03:00", "03:15"]
   })
 }
+
+// The train was two hours late, and has made up so much that Erie and Buffalo are both at 08:55.
+fn train_that_made_up_time() -> Aboard {
+  owl = set_up_train()
+  owl.delay("Cleveland", 120)
+  owl.delay("Buffalo", 10)
+  owl
+}
+
+test "a stop that's added where the train made up time isn't left after the next one"
+    with scenarios {
+  play(() => {
+    (owl, ann) = (train_that_made_up_time(), joined("ann"))
+    owl.steward.send(Server.stops.add(owl.code, stop_at("Dunkirk", "08:00")))
+    _ = owl.order(ann, "Dunkirk", 30)
+    expect owl.knocks(ann) == ["08:25 on_time"]
+    expect expected_times(owl) == ["07:30", "08:55", "08:55", "08:55"]
+  })
+}
+
+test "correcting a stop's time doesn't leave any stop after the next one" with scenarios {
+  play(() => {
+    owl = train_that_made_up_time()
+    later = Edit.of(stop_at("Erie", "07:20"), stop_at("Erie", "07:50"))
+    _ = owl.steward.send(Server.stops.update(owl.code, owl.stop("Erie"), later))
+    expect expected_times(owl) == ["07:30", "08:55", "08:55"]
+    sooner = Edit.of(stop_at("Buffalo", "08:45"), stop_at("Buffalo", "08:15"))
+    _ = owl.steward.send(Server.stops.update(owl.code, owl.stop("Buffalo"), sooner))
+    expect expected_times(owl) == ["07:30", "08:25", "08:25"]
+  })
+}
+
+test "moving a late train to a shorter night doesn't leave a stop after the next one"
+    with scenarios {
+  play(() => {
+    owl = set_up_train()
+    owl.steward.send(Server.stops.add(owl.code, stop_at("Bryan", "01:30")))
+    owl.delay("Bryan", 240)
+    owl.delay("Cleveland", 0)
+    move_to_the_short_night(owl)
+    expect expected_times(owl) == ["05:30", "05:30", "07:20", "08:45"]
+  })
+}

@@ -7,6 +7,7 @@ import ./order { Order }
 import ./order_rules
 import ./roles { Role }
 import ./train { Train }
+import ./train_clock { TrainClock }
 
 pub type UserName = Text
   where not it.is_blank() and it.char_count() <= 100, "Enter a name of up to 100 characters."
@@ -101,7 +102,21 @@ pub State is saved_state.Stored {
       "an order's station and tray are on its train",
       new_are_offered and old_are_offered,
     )
+
+    // A train that was saved out of order before this rule was added can still be worked.
+    stay_in_order = trains.all_changes(before.trains, (_, was, now) => {
+      has_stops_in_order(now) or not has_stops_in_order(was)
+    })
+
+    tx.guard_rule("no stop is expected after the next one", stay_in_order)
   }
+}
+
+fn has_stops_in_order(saved: Train?) -> Bool {
+  running = saved else return true
+  clock = TrainClock(running.details)
+  arrivals = running.stops.map(it => clock.expected(it))
+  arrivals == arrivals.sorted()
 }
 
 fn State.offers(self, code: Str, orders: [Order]) -> Bool {

@@ -3,7 +3,7 @@
 import server/private_rows { Private }
 import ./order { Choice, Stage }
 import ./stops { stop_at }
-import ./timetable { Stop }
+import ./timetable { Delay, Stop }
 import ./train { Tray, TrayDetails }
 import ./trains { night_owl }
 
@@ -95,4 +95,14 @@ test "an order's station and tray are on its train" {
   })
 
   expect not is_allowed("sam", steward, it => it.trains.remove("owl"))
+}
+
+test "no stop is expected after the next one" {
+  delay: Delay = each(110, 111)
+  cleveland = Stop { id: "cleveland", details: stop_at("Cleveland", "05:30"), delay }
+  is_saved = is_allowed("sam", steward, it => {
+    _ = it.trains.update("owl", owl => owl.stops.insert(0, cleveland))
+  })
+
+  expect is_saved == (delay == 110)
 }

@@ -67,6 +67,27 @@ pub fn record_delay(edit stops: List<Stop>, scheduled: [Minute], place: Size, de
   }
 }
 
+// Brings forward each stop that would come after the next one, by no more than it has to.
+pub fn keep_in_order(edit stops: List<Stop>, scheduled: [Minute]) {
+  require scheduled.size == stops.size
+  claim stops.size == old stops.size
+  claim every i, was in old stops {
+    if i + 1 < stops.size and scheduled[i] + was.delay > scheduled[i + 1] + stops[i + 1].delay {
+      stops[i] == Stop { ..was, delay: stops[i].delay }
+        and scheduled[i] + stops[i].delay == max(scheduled[i], scheduled[i + 1] + stops[i + 1].delay)
+    } else {
+      stops[i] == was
+    }
+  }
+
+  claim if is_ascending(scheduled) { are_in_order(stops, scheduled) }
+
+  for next in reverse 1..stops.size {
+    room = scheduled[next] + stops[next].delay - scheduled[next - 1]
+    stops[next - 1].delay = min(stops[next - 1].delay, max(0, room))
+  }
+}
+
 // ## What the claims mean
 
 // No stop is expected after one that's further down the line. If one were, its passengers could be

@@ -3,6 +3,7 @@ import calls
 import time
 import ../share/minutes { Minute }
 import ./timetable { Delay, Stop }
+import ./train_clock { TrainClock }
 
 // A form shows the message that follows each `where`.
 pub type Name = Text
@@ -40,6 +41,14 @@ pub fn Train.on_morning(self, morning: time.Date) -> Train {
     stops: @stops.map(it => Stop { ..it, delay: 0 }),
     menu: @menu.map(it => Tray { ..it, is_sold_out: false }),
   }
+}
+
+// Call this after changing a timetabled time. Where the train has made up time, a stop's delay may
+// now be too long for the gap before the next one.
+pub fn Train.keep_stops_in_order(edit self) {
+  clock = TrainClock(@details)
+  scheduled = @stops.map(it => clock.scheduled(it))
+  timetable.keep_in_order(edit @stops, scheduled)
 }
 
 pub fn Train.find_stop(self, id: Str) -> Size {

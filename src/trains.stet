@@ -90,6 +90,7 @@ export mutation update(
 
   saved.details = change.over(saved.details)
   check_not_past(saved.details, now)
+  saved.keep_stops_in_order()
   db.trains.put(code, saved)
   saved.details
 }
