@@ -9,6 +9,7 @@ import ./order { Choice, Compartment, Lead }
 import ./orders
 import ./queue { Cue }
 import ./stops { stop_at, stop_id }
+import ./tickets { Ticket }
 import ./timetable { Delay }
 import ./train { TrayDetails }
 import ./trains { night_owl }
@@ -60,9 +61,13 @@ pub fn Aboard.knocks(self, passenger: TestClient) -> List<Text> {
     .map(it => "{it.knock?.label else "never"} {it.status.name}")
 }
 
-pub fn Aboard.cue(self, id: Str) -> Seen<Cue> {
+pub fn Aboard.ticket(self, id: Str) -> Ticket {
   listed = @steward.send(Server.queue.list(@code))
-  ticket = listed.first_where(it => it.id == id) else panic("not in the queue")
+  listed.first_where(it => it.id == id) else panic("not in the queue")
+}
+
+pub fn Aboard.cue(self, id: Str) -> Seen<Cue> {
+  ticket = @ticket(id)
   Seen.of(Cue { id, choice: ticket.choice, wanted: ticket.wanted.minute })
 }
 

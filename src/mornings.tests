@@ -1,0 +1,202 @@
+// Plays generated mornings on the server and on a plain list of orders. The proofs take the order
+// of a train's rows as given, and don't follow a mutation through to the next query. This does.
+import calls { Edit, Seen }
+import server/scenarios { TestClient, wait }
+import ./aboard { Aboard, set_up_train }
+import ./account { joined }
+import ./journey
+import ./main { play }
+import ./order { Choice, Lead, Stage }
+import ./orders
+import ./queue
+import ./stops { stop_at }
+
+// Times are in minutes since the kitchen opened. Without a delay, these have one, two and three
+// turns.
+table Station | title: Str  | arrives: Int {
+  sandusky    | "Sandusky"  | 16
+  elyria      | "Elyria"    | 22
+  cleveland   | "Cleveland" | 30
+  erie        | "Erie"      | 140
+}
+
+type Passenger = ann | bo
+type Few = Int where 0 <= it <= 7
+type ShortLead = Int where 15 <= it <= 25
+type Press = move(Station, ShortLead) | cancel | start | serve | call_off | put_back
+
+type Action =
+  | place(Passenger, Station, ShortLead)
+  | press(Few, Press)
+  | delay(Station, Few)
+  | pass(Few)
+
+type Opening = List<(Passenger, Station, ShortLead)> where it.size <= 6
+type Actions = List<Action> where it.size <= 16
+
+data PlainOrder { id: Text, owner: Passenger, station: Station, lead: Lead, stage: Stage }
+data Model { orders: List<PlainOrder> = [], arrivals: List<Int>, now: Int = 0 }
+
+fn Model.deadline(self, station: Station) -> Int { @arrivals[Int(station)] - 10 }
+
+// Whether each order has a knock to come. It does if it and those before it can be served in turn.
+fn Model.who_is_fed(self, listed: [PlainOrder]) -> List<Bool> {
+  var free = @now, deadlines = List<Int>(), fed = List<Bool>()
+  for it in listed {
+    if it.stage is :started(knock) { free = max(free, knock) }
+  }
+
+  for it in listed {
+    longer = (deadlines + [@deadline(it.station)]).sorted()
+    var is_fed = it.stage is :waiting
+    for ahead, deadline in longer {
+      if deadline < free + 6 * (ahead + 1) { is_fed = false }
+    }
+
+    if is_fed { deadlines = longer }
+    fed.push(is_fed)
+  }
+
+  fed
+}
+
+fn Model.has_room_for(self, asked: PlainOrder) -> Bool {
+  @who_is_fed(@orders.filter(it => it.id != asked.id) + [asked]).last() == true
+}
+
+data Run { owl: Aboard, passengers: List<TestClient>, opens: Int, model: Model }
+
+fn Run.choice(self, plain: PlainOrder) -> Choice { @owl.choice(plain.station.title, plain.lead) }
+
+fn Run.place(edit self, owner: Passenger, station: Station, lead: Lead) {
+  asked = PlainOrder { id: "", owner, station, lead, stage: :waiting }
+  held = @model.orders.count(it => it.owner == owner and it.stage is not :called_off)
+  id = @owl.order(@passengers[Int(owner)], station.title, lead) catch e {
+    expect e.kind is :invalid and (held >= 4 or not @model.has_room_for(asked))
+    return
+  }
+
+  expect held < 4 and @model.has_room_for(asked)
+  @model.orders.push(PlainOrder { ..asked, id })
+}
+
+fn Run.press(edit self, place: Size, button: Press) {
+  was = copy @model.orders[place]
+  (code, id, choice) = (copy @owl.code, copy was.id, @choice(was))
+  (owner, steward) = (copy @passengers[Int(was.owner)], copy @owl.steward)
+  var changed = copy was, is_allowed = was.stage is :waiting
+  reply = match button {
+    :move(station, lead) => {
+      changed = PlainOrder { ..was, station, lead }
+      is_allowed = is_allowed and (station == was.station or @model.has_room_for(changed))
+      owner.post_call(Server.orders.change(code, id, Edit.of(choice, @choice(changed))))
+    }
+    :cancel => owner.post_call(Server.orders.cancel(code, id, Seen.of(choice)))
+    :start => {
+      is_allowed = is_allowed and not @model.orders.any(it => it.stage is :started(_))
+      changed.stage = :started(@model.now + 6)
+      steward.post_call(Server.queue.start(code, @owl.cue(id)))
+    }
+    :serve => {
+      is_allowed = was.stage is :started(_)
+      changed.stage = :served(@model.now)
+      steward.post_call(Server.queue.serve(code, id))
+    }
+    :call_off => {
+      changed.stage = :called_off
+      steward.post_call(Server.queue.call_off(code, @owl.cue(id)))
+    }
+    :put_back => {
+      is_allowed = true
+      changed.stage = :waiting
+      steward.post_call(Server.queue.put_back(code, id, Seen.of(@owl.ticket(id).status)))
+    }
+  }
+
+  expect reply.status() == if is_allowed { 200 } else { 400 }
+  if not is_allowed { return }
+  if button is :cancel { _ = @model.orders.remove(place) } else { @model.orders[place] = changed }
+}
+
+fn Run.delay(edit self, from: Station, minutes: Few) {
+  @owl.delay(from.title, minutes)
+  for station in Station.all {
+    edit arrival = @model.arrivals[Int(station)]
+    arrival = if Int(station) >= Int(from) {
+      station.arrives + minutes
+    } else {
+      min(arrival, from.arrives + minutes)
+    }
+  }
+}
+
+fn Run.flagged(self) -> List<Text> {
+  @owl.steward.send(Server.queue.list(@owl.code))
+    .filter(it => it.status is :out_of_time)
+    .map(it => it.id)
+}
+
+fn Run.act(edit self, action: Action) {
+  flagged_before = @flagged()
+  match action {
+    :place(owner, station, lead) => @place(owner, station, lead)
+    :press(pick, button) => if not @model.orders.is_empty() {
+      @press(pick % @model.orders.size, button)
+    }
+    :delay(from, minutes) => @delay(from, minutes)
+    :pass(minutes) => {
+      wait(1m * minutes)
+      @model.now += minutes
+    }
+  }
+
+  // Whatever the model says, nothing that a passenger does costs anyone their breakfast.
+  if action is :place(_, _, _) | :press(_, :move(_, _) | :cancel) {
+    expect @flagged().all(it => flagged_before.has(it))
+  }
+
+  @compare()
+}
+
+fn Run.compare(self) {
+  listed = @owl.steward.send(Server.queue.list(@owl.code))
+  fed = @model.who_is_fed(@model.orders)
+  tickets = @model.orders.map(
+    plain => copy (listed.first_where(it => it.id == plain.id) else panic("an order has gone"))
+  )
+  expect listed.size == tickets.size
+  for i, plain in @model.orders {
+    expect tickets[i].wanted.minute - @opens == @model.arrivals[Int(plain.station)] - plain.lead
+    expect match plain.stage {
+      :waiting => (tickets[i].status is :out_of_time) != fed[i]
+      :started(knock) | :served(knock) => tickets[i].knock?.minute == @opens + knock
+      :called_off => tickets[i].status is :called_off
+    }
+  }
+
+  for owner in Passenger.all {
+    expect @passengers[Int(owner)].send(Server.orders.mine(@owl.code))
+      == tickets.filter(it => it.ordered_by == owner.name)
+  }
+}
+
+test "the server agrees with a plain list of orders" (opening: Opening, actions: Actions)
+    with scenarios {
+  set_time_limit(5m)
+  play(() => {
+    (owl, passengers) = (set_up_train(), Passenger.all.map(it => joined(it.name)))
+    owl.steward.send(Server.stops.add(owl.code, stop_at("Sandusky", "05:16")))
+    owl.steward.send(Server.stops.add(owl.code, stop_at("Elyria", "05:22")))
+    wait(1h)
+    opens = owl.steward.send(Server.journey.get(owl.code)).kitchen_opens.minute
+    var run = Run {
+      owl,
+      passengers,
+      opens,
+      model: Model { arrivals: Station.all.map(it => it.arrives) },
+    }
+
+    for (owner, station, lead) in opening { run.act(:place(owner, station, lead)) }
+    for action in actions { run.act(action) }
+  })
+}
