@@ -56,6 +56,23 @@ pub fn for_train(saved: Train, orders: [(Choice, Stage)], now: Moment) -> List<O
   told
 }
 
+// Nobody's knock or flag depends on anyone's compartment, so it can't give one away.
+pub proof fn compartments_are_ignored(
+  saved: Train,
+  one: [(Choice, Stage)],
+  other: [(Choice, Stage)],
+  now: Moment,
+) {
+  require other.size == one.size and every i, (choice, stage) in one {
+    other[i] == (Choice { ..choice, compartment: other[i].0.compartment }, stage)
+  }
+
+  claim if for_train(saved, one, now) returns told
+      and for_train(saved, other, now) returns also_told {
+    identical(told, also_told)
+  }
+}
+
 // Whether one more tray could be served, if it were ordered after all the `others`.
 pub fn has_room(
   saved: Train,
@@ -76,7 +93,11 @@ pub fn has_room(
   told = for_train(saved, others, now)
   spec after = promises.morning_on(saved, others, now, told)
   spec arrival = promises.arrival_at(saved, TrainClock(saved.details), choice.stop_id)
-  proof fairness.the_newest_is_served_if_there_is_room(before, after, wish(arrival, choice.lead, :waiting))
+  proof fairness.the_newest_is_served_if_there_is_room(
+    before,
+    after,
+    wish(arrival, choice.lead, :waiting),
+  )
   prove after.planned(others.size - 1) == told[others.size - 1].knock
   told[others.size - 1].knock is not none
 }

@@ -49,14 +49,17 @@ pub fn record_delay(edit stops: List<Stop>, scheduled: [Minute], place: Size, de
     }
   }
 
-  // It's then brought forward to this one's time and no further, though never ahead of its timetable.
+  // It's then brought forward to this one's time and no further, though never ahead of its
+  // timetable.
   claim every i in 0..place {
     if scheduled[i] + (old stops)[i].delay > scheduled[place] + delay {
       scheduled[i] + stops[i].delay == max(scheduled[i], scheduled[place] + delay)
     }
   }
 
-  claim if are_in_order(old stops, scheduled) and is_ascending(scheduled) { are_in_order(stops, scheduled) }
+  claim if are_in_order(old stops, scheduled) and is_ascending(scheduled) {
+    are_in_order(stops, scheduled)
+  }
 
   for i, edit stop in stops {
     if i >= place {
@@ -74,7 +77,8 @@ pub fn keep_in_order(edit stops: List<Stop>, scheduled: [Minute]) {
   claim every i, was in old stops {
     if i + 1 < stops.size and scheduled[i] + was.delay > scheduled[i + 1] + stops[i + 1].delay {
       stops[i] == Stop { ..was, delay: stops[i].delay }
-        and scheduled[i] + stops[i].delay == max(scheduled[i], scheduled[i + 1] + stops[i + 1].delay)
+        and scheduled[i] + stops[i].delay
+          == max(scheduled[i], scheduled[i + 1] + stops[i + 1].delay)
     } else {
       stops[i] == was
     }
@@ -94,7 +98,9 @@ pub fn keep_in_order(edit stops: List<Stop>, scheduled: [Minute]) {
 // left asleep until the train had gone past.
 spec fn are_in_order(stops: [Stop], scheduled: [Minute]) -> Bool {
   every j in 0..min(stops.size, scheduled.size) {
-    every i in 0..j { scheduled[i] + stops[i].delay <= scheduled[j] + stops[j].delay }
+    every i in 0..j {
+      scheduled[i] + stops[i].delay <= scheduled[j] + stops[j].delay
+    }
   }
 }
 
