@@ -1,6 +1,6 @@
 import test_tabs { open_tab }
 import server/scenarios { TestClient, anonymous, checkpoint }
-import ./account { mailed_code, signed_in }
+import ./account { joined, mailed_code, signed_in }
 import ./main { play }
 import ./people
 import ./reset
@@ -58,5 +58,36 @@ test "an admin can disable another, even the first, but not themselves" with sce
     ann.send(Server.people.set_disabled(id_of(ann, "admin"), true))
     expect first.send(Server.people.list()) fails e and e.kind is :signed_out
     expect ann.send(Server.people.set_disabled(ann_id, true)) fails e and e.kind is :forbidden
+  })
+}
+
+test "a steward withdraws an invitation, which ends its link and frees the address"
+    with scenarios, test_tabs {
+  play(() => {
+    ((sam, _), since) = (invited("sam", :steward), checkpoint())
+    sam.send(Server.people.invite("ann", "ann@example.com", :passenger))
+    (link, office) = (mailed_code("ann", since), sam.open_tab("/people"))
+    office.click("Manage ann@example.com")
+    office.click("Withdraw the invitation")
+    expect not office.is_visible("ann@example.com")
+    expect sam.send(Server.people.list()).map(it => it.name).sorted() == ["Admin", "sam"]
+    expect anonymous().send(Server.reset.set_password(link, "a-password")) fails e
+      and e.kind is :invalid
+    expect joined("ann").send(Server.account.me()).name == "ann"
+  })
+}
+
+test "an invitation can't be withdrawn by a passenger, by an equal, or once it's accepted"
+    with scenarios {
+  play(() => {
+    (admin, (sam, _), (ann, ann_id)) =
+      (signed_in("admin"), invited("sam", :steward), invited("ann"))
+    admin.send(Server.people.invite("bo", "bo@example.com", :passenger))
+    admin.send(Server.people.invite("cy", "cy@example.com", :steward))
+    everyone = admin.send(Server.people.list())
+    expect ann.send(Server.people.withdraw(id_of(admin, "bo"))) fails e and e.kind is :forbidden
+    expect sam.send(Server.people.withdraw(id_of(admin, "cy"))) fails e and e.kind is :forbidden
+    expect admin.send(Server.people.withdraw(ann_id)) fails e and e.kind is :invalid
+    expect admin.send(Server.people.list()) == everyone
   })
 }
