@@ -3,16 +3,18 @@ import server/access_test { Customer }
 import server/request_search
 import server/scenarios { TestClient, anonymous }
 import server/two_worlds
-import ./aboard { set_up_train }
+import ./aboard { Aboard, set_up_train }
 import ./account { joined, signed_in }
 import ./forecast { Status }
 import ./main { play }
-import ./menu
+import ./menu { tray_id }
 import ./order { Compartment }
 import ./orders
-import ./people { invited }
+import ./people { id_of, invited }
 import ./queue
+import ./stops { stop_at }
 import ./train { TrayDetails }
+import ./trains { night_owl }
 
 // This fails if a user can see or change what's another's, or use what's only for staff. It finds
 // each export by itself. A boarding code is meant to work for whoever has it.
@@ -84,7 +86,9 @@ fn set_up_users(name: Str) -> Customer {
   expect signed_out.post("/_calls/sign_out", "").status() == 204
   ((clerk, _), (leaver, leaver_id)) =
     (invited("clerk-{name}", :steward), invited("left-{name}", :steward))
+  invite_and_withdraw(admin, name)
   use_each_route(user, Compartment.of("{name} 12") else panic("that's short enough"))
+  edit_a_menu(admin)
   Customer {
     people: [user],
     staff: [copy admin, copy clerk],  // They may see every user's data.
@@ -99,8 +103,7 @@ fn set_up_users(name: Str) -> Customer {
 
 fn use_each_route(user: TestClient, compartment: Compartment) {
   owl = set_up_train()
-  omelet = TrayDetails { name: "Omelet" }
-  owl.steward.send(Server.menu.remove(owl.code, owl.tray("Omelet"), Seen.of(omelet)))
+  edit_the_stops(owl)
 
   choice = owl.choice("Erie", 30, compartment)
   ids = List.filled_by(3, _ => user.send(Server.orders.place(owl.code, choice)))
@@ -114,4 +117,28 @@ fn use_each_route(user: TestClient, compartment: Compartment) {
   owl.start(ids[2])
   owl.delay("Erie", 20)
   owl.serve(ids[2])
+}
+
+// This has a train of its own, since the search couldn't replay the id of set_up_train's second
+// tray.
+fn edit_a_menu(steward: TestClient) {
+  code = steward.send(Server.trains.add(night_owl()))
+  (omelet, frittata) = (TrayDetails { name: "Omelet" }, TrayDetails { name: "Frittata" })
+  steward.send(Server.menu.add(code, omelet))
+  id = tray_id(steward, code, "Omelet")
+  _ = steward.send(Server.menu.update(code, id, Edit.of(omelet, frittata)))
+  steward.send(Server.menu.remove(code, id, Seen.of(frittata)))
+}
+
+fn edit_the_stops(owl: Aboard) {
+  (buffalo, depew) = (stop_at("Buffalo", "08:45"), stop_at("Depew", "07:25"))
+  _ = owl.steward.send(Server.stops.update(owl.code, owl.stop("Buffalo"), Edit.of(buffalo, depew)))
+  owl.steward.send(Server.stops.remove(owl.code, owl.stop("Depew"), Seen.of(depew)))
+}
+
+fn invite_and_withdraw(admin: TestClient, name: Str) {
+  admin.send(Server.people.invite("Guest", "guest-{name}@example.com", :passenger))
+  id = id_of(admin, "guest-{name}")
+  admin.send(Server.people.set_role(id, :steward))
+  admin.send(Server.people.withdraw(id))
 }
