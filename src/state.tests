@@ -106,3 +106,10 @@ test "no stop is expected after the next one" {
 
   expect is_saved == (delay == 110)
 }
+
+test "a train has only one tray in hand" {
+  (code, stage) = (each("owl", "lark"), each(Stage.waiting, :started(106), :served(106)))
+  second = Order { choice: Private("bo", eggs_at_erie), stage }
+  expect sample_state().orders.has_conflict((code, "new"), second)
+    == (code == "owl" and stage is :started(_))
+}
