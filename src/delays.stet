@@ -5,7 +5,7 @@ import server/backend { Now, Staff }
 import ./access
 import ./state { State }
 import ./timetable { Delay, Stop }
-import ./train { Bulletin, Remark }
+import ./train { Bulletin, Remark, TrainDetails }
 import ./train_clock { minute_of, TrainClock }
 
 // `seen` has each stop's delay as the steward saw it, so that a report which was held up in a
@@ -29,7 +29,15 @@ export mutation record(
       and delayed.stops.size == was.stops.size
       and every i, stop in delayed.stops {
         stop == Stop { ..was.stops[i], delay: stop.delay }
-          and if i >= from { stop.delay == minutes } else { stop.delay <= was.stops[i].delay }
+          and stop.delay
+            == if i >= from {
+              minutes
+            } else {
+              min(
+                was.stops[i].delay,
+                max(0, minutes_between(was.details, stop, was.stops[from]) + minutes),
+              )
+            }
       }
   }
 
@@ -51,4 +59,12 @@ export mutation record(
   }
 
   db.trains.put(code, saved)
+}
+
+// By the timetable. An earlier stop that was late by more than this and the reported delay together
+// would come after the reported one.
+spec fn minutes_between(details: TrainDetails, earlier: Stop, reported: Stop) -> Int {
+  clock = TrainClock(details)
+  clock.minute_at(reported.details.day, reported.details.arrives)
+    - clock.minute_at(earlier.details.day, earlier.details.arrives)
 }
