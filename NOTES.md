@@ -5,6 +5,8 @@ The brief leaves these open. Each says what the app does for now.
 - **What is "in time"?** There are two flags. A tray is *late* if it will come after the time that was asked for. It *can't make the stop* if it would leave less than ten minutes to eat.
 - **Do delays add up?** No. A delay says how far behind the timetable the train is, so 20 minutes and then 30 is 30, and 0 is back on time.
 - **Who counts as a passenger?** Anyone who has an account and the train's boarding code. There are no tickets to check against, so they could name a compartment that isn't theirs. The steward sees who ordered.
+- **May a passenger's own knock hint at where others get off?** It can. If a delay from Buffalo onward ends their clash, somebody gets off at Buffalo or beyond, and being refused for a station shows that others need the attendant by then. They never learn who, or which compartment. Hiding this would mean not showing true knock times.
+- **Does an order that moves to another station keep its claim to a turn?** No. It's judged as the newest, so it's refused if a flagged tray is waiting for the turn that it would give up, and then stays as it was. Once accepted, it keeps its old place among the orders.
 - **Is a steward tied to one train?** No. Every steward can work every train, and the attendant signs in as a steward.
 - **What about a train that crosses time zones, or runs for two nights?** A train has one zone, in which all of its times are entered and shown, and one breakfast. A second morning is a second train.
 
@@ -21,6 +23,7 @@ The queue:
 - When two trays clash, one moves earlier, and no further than it has to.
 - A tray is only late if the attendant has no free minute before it.
 - A tray that can no longer be served in time is flagged, to the steward and to its passenger. It never just disappears.
+- Placing or changing an order never costs anyone else their breakfast.
 - A delay applies to its stop and to every stop after it.
 - No stop is expected after one that's further down the line.
 - A delay never moves a tray that has been started. Nor can its passenger change or cancel it.
@@ -38,5 +41,5 @@ The queue:
 - Marking a tray sold out stops new orders for it, and keeps those that have been taken.
 - Starting a tray fixes its knock at one tray's time from then, even if that's sooner than was planned. Only one tray can be in hand at a time.
 - A flagged tray waits for the steward, who can start it anyway or call it off. It rejoins the queue by itself if a delay makes time for it.
-- A steward can put back a tray that was started, served or called off by mistake. It then follows the train again.
+- A steward can put back a tray that was started, served or called off by mistake. It then follows the train again, in its old place. That's never refused for lack of room, so it can leave a later order flagged, or give its passenger a fifth tray.
 - A train and its orders are kept until a steward deletes it, which they can't do while anyone still expects a knock.

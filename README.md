@@ -15,30 +15,46 @@ It's written in Stet, and needs Node 22.15 or later for these.
 The server also starts with no settings, but then has no admin. Admins make stewards under **People**, and can demote or disable each other. Stewards can invite and disable passengers. Nothing is pushed to a phone, so times update only while the page is open.
 
 ## What's proved
-For any arrival times and any orders:
-- A tray that has been started keeps its time.
-- Each waiting tray either has a knock that leaves ten minutes to eat, or is flagged. One that will come later than was asked is flagged too.
+Whenever a passenger's list of orders or the steward's queue is sent, whatever is saved:
+- It has each of that passenger's orders on the train once, and nobody else's. The queue has everyone's, by the time of their knock.
+- Each order shows its own tray, station and knock, worked out from its own stop's time and delay.
+- A tray that has been started keeps its time, and is flagged if that leaves too little to eat.
+- Each waiting tray either has a knock that leaves ten minutes to eat, or is flagged. It's marked early or late just when it is.
 - No waiting tray overlaps another or the one in hand, or is due to start in the past or before the kitchen opens.
-- The planner only makes a tray early if another comes straight after it, and only makes one late if every turn before it is taken. It turns nobody away who could wait for all those who ordered before them.
-- Recording a delay sets it at its stop and at each later one, and never makes an earlier stop later.
+- A tray is only early if the attendant has no break from then until the time that was asked for, and only late if every turn before it is taken.
+- Trays come in the order that they're wanted, unless one would then miss its stop. In a tie, the later order comes first.
+- A tray is flagged as out of time just when there aren't turns enough for it and the earlier orders that still have a knock to come. Served, called-off and out-of-time orders take no turn.
+
+Of orders and delays:
+- An order is only taken, or moved to another station, if there are turns enough for it and for all the others that would be served without it. That changes no other saved order.
+- A forecast in which such an order is added or moved, or in which someone picks another time before the same station, takes nobody's knock away.
+- Recording a delay sets it at its stop and at each later one, and changes no order. An earlier stop only changes if it would come after the reported one. It's then brought forward to that time and no further, though never ahead of its timetable.
 
 For every mutation:
 - A started tray can't be given another time, rewritten or removed, and no change to its train touches it. A steward can still put it back in the queue.
 - Only a steward can change a train, or start or finish a tray.
 - Nobody can make or alter someone else's choice, or remove their order without its train.
 
-The list of orders that a passenger's queries draw on is proved to have only their own. The compiler checks that just three functions in src/access.stet, and the store's rules, can open a saved compartment or station.
+No knock or flag in a train's forecast depends on anyone's compartment. The compiler checks that just three functions in src/access.stet, and the store's rules, can open a saved compartment or station.
+
+The proofs take Stet's store and sign-in on trust, and say nothing of a call that panics.
+
+## What's checked on every save
+These are checked as the server runs, and not proved: a train has only one tray in hand, an order's station and tray are on its train, and no change puts a train's expected arrivals out of order.
 
 ## What's only tested
-- Turning the timetable, its time zone and its delays into the arrival times that the planner is given.
-- That the planner serves as many trays as could be served, moves each no further than it has to, and lets no new order cost an earlier one its breakfast. These are tried on generated mornings.
-- That no reply gives away another passenger's compartment or destination. The test compares all that one is sent in two worlds that differ only in those. Someone whose tray moves, or is refused for lack of time, can tell that the attendant is busy then, but not with whom.
-- Races, lost replies, screens that are out of date, restarts, and everything that the page shows.
+- Turning a time on the train's clock into an instant, in its time zone, and an instant into the label that's shown. The claims use the same conversion as the code.
+- That the store lists a train's orders in the order that they were placed, and that a changed order keeps its place. The proofs about earlier orders and moves rest on that. Generated mornings on the server are compared with a plain list of orders.
+- That a valid order, move or press of a button is accepted, that the queries answer, and the limit of four trays. The same mornings try these.
+- That the planner serves as many trays as any order of serving could.
+- That no reply gives away another passenger's compartment or destination. The tests compare all that one is sent in two worlds that differ only in those, with the other's tray waiting, delayed, started, flagged, called off or served, and with orders refused for lack of time. In each, that tray needs the attendant at the same time in both worlds. Where it doesn't, someone's own knock can hint that *somebody* gets off at a station, though never who (NOTES.md).
+- Accounts and invitations, races, lost replies, screens that are out of date, restarts, and everything that the page shows.
 
-Two more rules are checked on every save: a train has only one tray in hand, and an order's station and tray are on its train.
+A search also sends generated requests, to find one that breaks a rule or panics. It can't get people/withdraw or reset/set_password to save, so scenes cover those.
 
 ## Finding your way
 - src/spacing.stet is the planner, and src/forecast.stet applies it to a train. A waiting tray's time is never saved, but is worked out for each query.
+- src/promises.stet states the queue's rules for the prover, src/turns.stet says who is served when time is short, and src/ticket_promises.stet carries both to the queries. src/fairness.stet has the theorems about new and moved orders. The lemmas are in src/proofs/.
 - src/state.stet has the saved data and its rules, and src/access.stet says who may see what. src/routes.stet lists the files that export queries and mutations.
 - site/src/ has the page. Passengers mostly see ride_screen.stet, and stewards train_screen.stet.
 
