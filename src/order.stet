@@ -23,5 +23,6 @@ pub data Choice {
 // A tray that's waiting has no saved time, since that follows the train. Starting it fixes one.
 pub type Stage = waiting | started(knock: Minute) | served(at: Minute) | called_off
 
-// The choice's owner is whoever ordered.
-pub data Order { choice: Private<Choice>, stage: Stage = :waiting }
+// The choice's owner is whoever ordered. A steward may have done so for someone else, so such an
+// order is only theirs for as long as they're a steward.
+pub data Order { choice: Private<Choice>, stage: Stage = :waiting, is_by_steward: Bool = false }

@@ -9,6 +9,14 @@ pub fn is_chosen_by(user_id: Str, was: Order?, now: Order?) -> Bool {
     or (previous.choice.owner == user_id and current.choice.owner == user_id)
 }
 
+// An order says for good whether a steward placed it. If one did, only a steward can touch it.
+pub fn stays_with_stewards(is_steward: Bool, was: Order?, now: Order?) -> Bool {
+  previous = was else return now?.is_by_steward == is_steward
+  if previous.is_by_steward and not is_steward { return false }
+  current = now else return true
+  current.is_by_steward == previous.is_by_steward
+}
+
 pub fn keeps_stage(was: Order?, now: Order?) -> Bool {
   current = now else return true
   current.stage == (was?.stage else :waiting)

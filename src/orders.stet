@@ -37,7 +37,8 @@ export mutation place(user: User, edit db: State, edit tx: Tx, code: Text, choic
   check_tray(db, code, choice)
   id = tx.new_id()
   check_station(db, code, id, choice, tx.now)
-  db.orders.insert((code, id), Order { choice: Private(user.id, choice) })
+  is_by_steward = access.is_steward(user)
+  db.orders.insert((code, id), Order { choice: Private(user.id, choice), is_by_steward })
   id
 }
 
@@ -65,7 +66,7 @@ export mutation change(
   // Someone who only corrects their compartment keeps a tray that has since sold out.
   if choice.tray_id != saved.tray_id { check_tray(db, code, choice) }
   if choice.stop_id != saved.stop_id { check_station(db, code, id, choice, now) }
-  db.orders.put((code, id), Order { choice: Private(user.id, choice) })
+  _ = db.orders.update((code, id), it => { it.choice = Private(user.id, choice) })
   choice
 }
 

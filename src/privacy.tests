@@ -9,6 +9,7 @@ import ./account { joined }
 import ./main { play }
 import ./order { Choice }
 import ./orders
+import ./people { invited }
 import ./queue
 import ./stops { stop_at }
 
@@ -120,6 +121,24 @@ test "nothing leaks once her tray is flagged, called off or served" with scenari
 
     expect owl.knocks(bo) == ["05:32 late", "05:26 late"]
     pry(owl, bo, id, guesses)
+  })
+}
+
+test "nothing leaks to a former steward of an order that they took for someone else"
+    with scenarios {
+  set_time_limit(5m)
+  two_worlds.run(play, worlds => {
+    (owl, (sam, sams_id)) = (set_up_train(), invited("sam", :steward))
+    guesses = erie_or_buffalo(owl)
+    _ = worlds.secretly_either(
+      owner: owl.steward,
+      outsiders: [sam],
+      () => sam.post_call(Server.orders.place(owl.code, guesses[0])),
+      () => sam.post_call(Server.orders.place(owl.code, guesses[1])),
+    )
+
+    owl.steward.send(Server.people.set_role(sams_id, :passenger))
+    expect owl.steward.send(Server.queue.list(owl.code)).size == 1
   })
 }
 

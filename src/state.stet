@@ -76,6 +76,13 @@ pub State is saved_state.Stored {
       tx.keeps_rule("an order only goes if its owner cancels it, or its train goes", own_removals)
     proved require kept_removals
 
+    taken_stay = orders.all_changes(
+      before.orders,
+      (_, was, now) => order_rules.stays_with_stewards(is_steward, was, now),
+    )
+    kept_taken = tx.keeps_rule("only a steward can touch an order that a steward took", taken_stay)
+    proved require kept_taken
+
     same_stages =
       orders.all_changes(before.orders, (_, was, now) => order_rules.keeps_stage(was, now))
     kept_stages =

@@ -17,11 +17,12 @@ fn State.force_order(
   owner: Str,
   stage: Stage = :waiting,
   choice: Choice = eggs_at_erie,
+  is_by_steward: Bool = false,
 ) {
-  @orders.put(("owl", id), Order { choice: Private(owner, choice), stage })
+  @orders.put(("owl", id), Order { choice: Private(owner, choice), stage, is_by_steward })
 }
 
-// Ann has one tray that's waiting, and one that has been started.
+// Ann has one tray that's waiting, and one that has been started. Sam took another as a steward.
 fn sample_state() -> State {
   var sample = State {}
   erie = Stop { id: "erie", details: stop_at("Erie", "07:20") }
@@ -29,6 +30,7 @@ fn sample_state() -> State {
   sample.trains.insert("owl", Train { details: night_owl(), stops: [erie], menu: [eggs] })
   sample.force_order("waiting", "ann")
   sample.force_order("started", "ann", :started(100))
+  sample.force_order("taken", "sam", is_by_steward: true)
   sample
 }
 
@@ -66,6 +68,16 @@ test "nobody can make, change or cancel someone else's choice" {
   expect not is_allowed("bo", role, it => it.force_order("new", "ann"))
   expect is_allowed("ann", role, it => it.orders.remove(("owl", "waiting")))
   expect not is_allowed("bo", role, it => it.orders.remove(("owl", "waiting")))
+}
+
+test "only a steward can touch an order that a steward took" {
+  (moved, role, is_marked) =
+    (Choice { ..eggs_at_erie, compartment: "13" }, each(0, steward), each(false, true))
+  expect is_allowed("sam", role, it => it.force_order("new", "sam", is_by_steward: is_marked))
+    == (is_marked == (role == steward))
+  expect is_allowed("sam", role, it => it.force_order("taken", "sam", :waiting, moved, is_marked))
+    == (is_marked and role == steward)
+  expect is_allowed("sam", role, it => it.orders.remove(("owl", "taken"))) == (role == steward)
 }
 
 test "only a steward can start or finish a tray" {
