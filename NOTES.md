@@ -14,7 +14,7 @@ The brief leaves these open. Each says what the app does for now.
 Who may see and do what:
 - A **visitor** can only join or sign in.
 - A **passenger** who has a train's code sees its stops, delays and menu, and orders from it. They see, change and cancel only their own orders.
-- A **steward** enters trains, stops and menus, records delays, sees every order and works the queue. They can invite and disable passengers. They can order for someone who has no phone, but can't rewrite what a passenger chose.
+- A **steward** enters trains, stops and menus, records delays, sees every order and works the queue. They can invite and disable passengers. They can order for someone who has no phone, but can't rewrite what a passenger chose. If they're made a passenger, they can no longer see or change anything that they ordered as a steward, even their own breakfast. Those trays stay in the queue.
 - An **admin** is a steward who also gives out roles.
 
 The queue:

@@ -16,7 +16,7 @@ The server also starts with no settings, but then has no admin. Admins make stew
 
 ## What's proved
 Whenever a passenger's list of orders or the steward's queue is sent, whatever is saved:
-- It has each of that passenger's orders on the train once, and nobody else's. The queue has everyone's, by the time of their knock.
+- It has each of that passenger's orders on the train once, and nobody else's, nor any that they took while they were a steward. The queue has everyone's, by the time of their knock.
 - Each order shows its own tray, station and knock, worked out from its own stop's time and delay.
 - A tray that has been started keeps its time, and is flagged if that leaves too little to eat.
 - Each waiting tray either has a knock that leaves ten minutes to eat, or is flagged. It's marked early or late just when it is.
@@ -32,7 +32,7 @@ Of orders and delays:
 
 For every mutation:
 - A started tray can't be given another time, rewritten or removed, and no change to its train touches it. A steward can still put it back in the queue.
-- Only a steward can change a train, or start or finish a tray.
+- Only a steward can change a train, start or finish a tray, or touch an order that a steward took.
 - Nobody can make or alter someone else's choice, or remove their order without its train.
 
 No knock or flag in a train's forecast depends on anyone's compartment. The compiler checks that just three functions in src/access.stet, and the store's rules, can open a saved compartment or station.

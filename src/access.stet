@@ -9,7 +9,8 @@ import ./order { Choice, Order, Stage }
 import ./roles { Role }
 import ./state { State }
 import ./ticket_promises {
-  are_true_orders, is_true_forecast, opened_row, opened_rows, would_be_served,
+  are_true_orders, is_listed_for, is_true_forecast, opened_row, opened_rows, orderer, Orderer,
+  would_be_served,
 }
 import ./train { Train }
 
@@ -31,12 +32,24 @@ pub fn train(db: State, code: Str) -> Train {
 // One passenger's knock depends on everyone's stations. So `visible_orders` and `has_room_for` look
 // inside all of a train's orders, and give back only what the caller may know.
 
-pub data OpenedOrder { id: Text, owner: Text, choice: Choice, stage: Stage, outlook: Outlook }
+pub data OpenedOrder {
+  id: Text,
+  owner: Text,
+  is_by_steward: Bool,
+  choice: Choice,
+  stage: Stage,
+  outlook: Outlook,
+}
+
+// What someone ordered as a steward may be for another passenger, so they lose it with that role.
+fn is_own(user: User, owner: Str, is_by_steward: Bool) -> Bool {
+  owner == user.id and (not is_by_steward or is_steward(user))
+}
 
 // Gives the orders that `user` may see, in the order that they were placed.
 pub fn visible_orders(db: State, user: User, code: Str, now: Moment) -> List<OpenedOrder> {
   claim if succeeds and user.role < Role.steward.rank() {
-    every it in result { it.owner == user.id }
+    every it in result { it.owner == user.id and not it.is_by_steward }
   }
 
   claim if succeeds { are_true_orders(result, db, code, now, limited_to(user)) }
@@ -48,15 +61,15 @@ pub fn visible_orders(db: State, user: User, code: Str, now: Moment) -> List<Ope
   spec everyone = opened_rows(rows, outlooks)
   var visible = List<OpenedOrder>()
   for i, ((_, id), saved) in rows {
-    invariant visible
-      == everyone[..i].filter(it => limited_to(user) is none or it.owner == limited_to(user))
+    invariant visible == everyone[..i].filter(it => is_listed_for(limited_to(user), it))
 
     prove everyone[i] == opened_row(rows[i], outlooks[i])
     owner = saved.choice.owner
-    if owner == user.id or is_steward(user) {
+    if is_own(user, owner, saved.is_by_steward) or is_steward(user) {
       visible.push(OpenedOrder {
         id,
         owner,
+        is_by_steward: saved.is_by_steward,
         choice: open(saved),
         stage: saved.stage,
         outlook: outlooks[i],
@@ -68,8 +81,8 @@ pub fn visible_orders(db: State, user: User, code: Str, now: Moment) -> List<Ope
 }
 
 // The one person whose orders `user` may see, or none if they may see everyone's.
-spec fn limited_to(user: User) -> Text? {
-  if user.role < Role.steward.rank() { user.id } else { none }
+spec fn limited_to(user: User) -> Orderer? {
+  if user.role < Role.steward.rank() { orderer(user) } else { none }
 }
 
 // Whether the order `id` could be served with this choice, without costing anyone else theirs.
@@ -86,23 +99,30 @@ fn open(saved: Order) -> Choice {
 }
 
 pub fn own_orders(db: State, user: User, code: Str, now: Moment) -> List<OpenedOrder> {
-  claim if succeeds { are_true_orders(result, db, code, now, user.id) }
+  claim if succeeds { are_true_orders(result, db, code, now, orderer(user)) }
 
-  visible_orders(db, user, code, now).filter(it => it.owner == user.id)
+  visible_orders(db, user, code, now).filter(it => is_own(user, it.owner, it.is_by_steward))
 }
 
 // The code of the train that each of the user's orders is on.
 pub fn own_order_codes(db: State, user: User) -> List<Text> {
-  db.orders.all_with_key(it => it.owner, user.id).keys().map(key => key.0)
+  db.orders
+    .all_with_key(it => it.owner, user.id)
+    .to_list()
+    .filter(((_, it)) => is_own(user, it.choice.owner, it.is_by_steward))
+    .map(((key, _)) => key.0)
 }
 
 // Someone else's order is refused just as one that doesn't exist is.
 pub fn own_order(db: State, user: User, code: Str, id: Str) -> (Choice, Stage) {
   claim if succeeds {
-    db.orders.row((code, id)) is some(saved) and saved.choice.owner == user.id
+    db.orders.row((code, id)) is some(saved)
+      and saved.choice.owner == user.id
+      and (user.role >= Role.steward.rank() or not saved.is_by_steward)
   }
 
-  if db.orders.get((code, id)) is some(saved) and saved.choice.owner == user.id {
+  if db.orders.get((code, id)) is some(saved)
+      and is_own(user, saved.choice.owner, saved.is_by_steward) {
     return (open(saved), saved.stage)
   }
 
@@ -119,7 +139,7 @@ pub fn check_may_order(db: State, user: User, code: Str) {
   placed = db.orders.all()
     .under(code)
     .values()
-    .count(it => it.choice.owner == user.id and it.stage is not :called_off)
+    .count(it => is_own(user, it.choice.owner, it.is_by_steward) and it.stage is not :called_off)
   if placed >= max_trays_each and not is_steward(user) {
     fail calls.invalid("You can order up to {max_trays_each} trays. For more, ask the steward.")
   }

@@ -6,7 +6,7 @@ import server/private_rows { Private }
 import ./access
 import ./order { Choice, Order, Stage }
 import ./state { State }
-import ./ticket_promises { are_true_tickets, choice_in, would_be_served }
+import ./ticket_promises { are_true_tickets, choice_in, orderer, would_be_served }
 import ./tickets { Ticket }
 
 pub data Ride { key code: Text, name: Text, morning: time.Date, tray_count: Int }
@@ -24,7 +24,7 @@ export query my_rides(user: User, db: State) -> List<Ride> {
 }
 
 export query mine(user: User, db: State, now: Now, code: Text) -> List<Ticket> {
-  claim if succeeds { are_true_tickets(result, db, code, now, user.id) }
+  claim if succeeds { are_true_tickets(result, db, code, now, orderer(user)) }
 
   tickets.write(db, code, access.own_orders(db, user, code, now))
 }

@@ -138,7 +138,7 @@ test "nothing leaks to a former steward of an order that they took for someone e
     )
 
     owl.steward.send(Server.people.set_role(sams_id, :passenger))
-    expect owl.steward.send(Server.queue.list(owl.code)).size == 1
+    pry(owl, sam, owl.steward.send(Server.queue.list(owl.code))[0].id, guesses)
   })
 }
 

@@ -1,10 +1,12 @@
 // What a list of tickets promises about the saved orders. This carries the rules in promises.stet
 // as far as the queries' replies. None of it is ever run, so it opens nobody's choice.
+import server/backend { User }
 import server/private_rows
 import ./access { OpenedOrder }
 import ./forecast { Outlook }
 import ./order { Choice, Order }
 import ./promises { arrival_at, morning_on }
+import ./roles { Role }
 import ./state { State }
 import ./tickets { Ticket }
 import ./train { Train }
@@ -12,13 +14,25 @@ import ./train_clock { TrainClock }
 
 pub type OrderRow = ((Text, Text), Order)
 
+pub spec data Orderer { id: Text, is_steward: Bool }
+
+pub spec fn orderer(user: User) -> Orderer {
+  Orderer { id: user.id, is_steward: user.role >= Role.steward.rank() }
+}
+
+// A passenger's list never has an order that was placed by a steward, even if that was them.
+pub spec fn is_listed_for(owner: Orderer?, order: OpenedOrder) -> Bool {
+  person = owner else return true
+  order.owner == person.id and (person.is_steward or not order.is_by_steward)
+}
+
 // There's one ticket for each of `owner`'s orders on the train, or with none for each of anyone's.
 pub spec fn are_true_tickets(
   tickets: [Ticket],
   db: State,
   code: Str,
   now: Moment,
-  owner: Text?,
+  owner: Orderer?,
 ) -> Bool {
   any orders: List<OpenedOrder> {
     are_true_orders(orders, db, code, now, owner) and are_written_from(tickets, db, code, orders)
@@ -31,12 +45,11 @@ pub spec fn are_true_orders(
   db: State,
   code: Str,
   now: Moment,
-  owner: Text?,
+  owner: Orderer?,
 ) -> Bool {
   any told: List<Outlook> {
     is_true_forecast(told, db, code, now)
-      and orders
-        == opened_rows(rows_on(db, code), told).filter(it => owner is none or it.owner == owner)
+      and orders == opened_rows(rows_on(db, code), told).filter(it => is_listed_for(owner, it))
   }
 }
 
@@ -86,6 +99,7 @@ pub spec fn opened_row(row: OrderRow, outlook: Outlook) -> OpenedOrder {
   OpenedOrder {
     id,
     owner: saved.choice.owner,
+    is_by_steward: saved.is_by_steward,
     choice: choice_in(saved),
     stage: saved.stage,
     outlook,
