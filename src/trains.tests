@@ -88,6 +88,18 @@ test "a train's settings can be changed until its morning has passed" with scena
   })
 }
 
+test "a train that has run can't be given tomorrow's date that afternoon" with scenarios {
+  play(() => {
+    (owl, ann) = (set_up_train(), joined("ann"))
+    _ = owl.order(ann, "Erie", 30)
+    owl.delay("Erie", 90)
+    wait(10h)
+    moved = Edit.of(night_owl(), TrainDetails { ..night_owl(), morning: on_day("2027-03-02") })
+    expect owl.steward.send(Server.trains.update(owl.code, moved)) fails e and e.field == "morning"
+    expect owl.knocks(ann) == ["never out_of_time"]
+  })
+}
+
 test "a train that's run again has its stops and menu, and nothing else" with scenarios, test_tabs {
   play(() => {
     owl = set_up_train()
