@@ -1,11 +1,12 @@
 import test_tabs { css, open_tab, role }
 import server/scenarios { wait }
-import ./aboard { set_up_train }
+import ./aboard { Aboard, set_up_train }
 import ./account { join_by_form, joined, signed_in }
 import ./main { play }
 import ./menu
 import ./orders
-import ./journey
+import ./journey { Station }
+import ./timetable { Delay }
 
 pub fn on_day(text: Str) -> time.Date { time.Date.parse(text) else panic("not a date") }
 pub fn at_time(text: Str) -> time.TimeOfDay { time.TimeOfDay.parse(text) else panic("not a time") }
@@ -97,6 +98,50 @@ test "a train that has run can't be given tomorrow's date that afternoon" with s
     moved = Edit.of(night_owl(), TrainDetails { ..night_owl(), morning: on_day("2027-03-02") })
     expect owl.steward.send(Server.trains.update(owl.code, moved)) fails e and e.field == "morning"
     expect owl.knocks(ann) == ["never out_of_time"]
+  })
+}
+
+fn owl_on(day: Int) -> TrainDetails {
+  TrainDetails { ..night_owl(), morning: on_day("2027-03-0{day}") }
+}
+
+fn is_moved(owl: Aboard, from: Int, to: Int) -> Bool {
+  moving = Server.trains.update(owl.code, Edit.of(owl_on(from), owl_on(to)))
+  owl.steward.post_call(moving).status() == 200
+}
+
+fn stops_ahead(owl: Aboard) -> List<Station> {
+  shown = owl.steward.send(Server.journey.get(owl.code))
+  shown.stations.filter(it => it.expected.minute >= shown.now.minute)
+}
+
+test "a wrong date can be corrected, but no order or delay outlives its run" with scenarios {
+  set_time_limit(2m)
+  (from, to) = each((1, 1), (1, 2), (2, 1), (2, 3))
+  (hours, has_order) = (each(0, 4, 5, 7, 19), each(false, true))
+  late_by: Delay = each(0, 90)
+  play(() => {
+    (owl, ann) = (set_up_train(), joined("ann"))
+    expect is_moved(owl, 1, from)
+    if has_order { _ = owl.order(ann, "Erie", 30) }
+    owl.delay("Erie", late_by)
+    wait(1h * hours)
+
+    had_arrived = stops_ahead(owl).is_empty()
+    was_moved = is_moved(owl, from, to)
+    if had_arrived {
+      expect owl.knocks(ann).all(it => it == "never out_of_time")
+      expect stops_ahead(owl).all(it => it.delay == 0)
+    }
+
+    // The scene began 285 minutes before Buffalo's time on the first of March.
+    is_over_today = hours * 60 > 285 + late_by
+    has_something_to_carry = has_order or late_by > 0
+    expect was_moved
+      == (from == to or min(from, to) > 1 or not is_over_today or not has_something_to_carry)
+
+    // A slip of the finger can always be undone.
+    if was_moved { expect is_moved(owl, to, from) }
   })
 }
 
