@@ -31,6 +31,7 @@ The queue:
 
 ## Other rules
 - A train can't be added for a morning that has passed, and its settings are fixed once that day is over.
+- Changing a train's date keeps its orders and delays. So if it has either, that's refused once it has reached its last stop, or if it would have by the new date.
 - Stops are on the day of breakfast or the day before, and no two have the same time. When the clocks go back, a time that comes twice means the first. When they go forward, a time that's skipped means the minute that they jump.
 - Of two trays that clash, the one that's wanted sooner moves earlier. If both are wanted at the same time, the later order does.
 - When there isn't time for every tray, the earlier orders are served. A tray that can't make its stop takes up none of the attendant's time.

@@ -9,6 +9,7 @@ import ./codes
 import ./sample
 import ./state { State }
 import ./train { Train, TrainDetails }
+import ./train_clock { minute_of, TrainClock }
 
 pub data ListedTrain {
   key code: Text,
@@ -80,19 +81,36 @@ export mutation update(
   code: Text,
   change: Edit<TrainDetails>,
 ) -> TrainDetails {
-  var saved = access.train(db, code)
-
-  // Giving an old train a new date would bring back its orders, and wake whoever has those berths
-  // now.
-  if has_passed(saved.details, now) {
+  was = access.train(db, code)
+  if has_passed(was.details, now) {
     fail calls.invalid("This train's morning has passed, so its settings can't be changed.")
   }
 
-  saved.details = change.over(saved.details)
+  var saved = Train { ..was, details: change.over(was.details) }
   check_not_past(saved.details, now)
   saved.keep_stops_in_order()
+  if saved.details.morning != was.details.morning { check_may_move(db, code, was, saved, now) }
   db.trains.put(code, saved)
   saved.details
+}
+
+// A new date would bring back a finished run's orders and delays, and wake whoever has those berths
+// next. So a train that has either can't leave such a morning, or be moved to one and be stuck.
+fn check_may_move(db: State, code: Str, was: Train, moved: Train, now: Moment) {
+  if db.orders.count_under(code) == 0 and was.stops.all(it => it.delay == 0) { return }
+  if has_arrived(was, now) {
+    message = "This train has finished its run. For another morning, use Run it again."
+    fail calls.invalid(message, field: "morning")
+  }
+
+  if has_arrived(moved, now) {
+    fail calls.invalid("On that morning, the train would already have arrived.", field: "morning")
+  }
+}
+
+fn has_arrived(saved: Train, now: Moment) -> Bool {
+  last = saved.stops.last() else return false
+  TrainClock(saved.details).expected(last) < minute_of(now)
 }
 
 export mutation delete(steward: Staff, edit db: State, now: Now, code: Text) {
