@@ -75,6 +75,22 @@ test "neither a passenger nor a steward whose screen is behind can record a dela
   })
 }
 
+test "a report that's held up in a tunnel doesn't undo a newer one that says on time"
+    with scenarios, test_tabs {
+  play(() => {
+    owl = set_up_train()
+    tab = owl.steward.open_tab("/trains/{owl.code}")
+    tab.click("Record a delay")
+    tab.type("Minutes behind the timetable", "60")
+    tab.set_network(:late_request(10s))
+    tab.click("Update the times")
+    owl.delay("Cleveland", 0)
+    wait(30s)
+    expect owl.delays() == [0, 0, 0]
+    expect tab.has_text(css("dialog"), "Someone has just changed this train's times.")
+  })
+}
+
 fn expected_times(owl: Aboard) -> List<Text> {
   owl.steward.send(Server.journey.get(owl.code)).stations.map(it => it.expected.label)
 }
