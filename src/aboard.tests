@@ -36,8 +36,11 @@ pub fn Aboard.delays(self) -> List<Delay> {
   @steward.send(Server.journey.get(@code)).stations.map(it => it.delay)
 }
 
+// What a report of a delay goes by, if it's made now.
+pub fn Aboard.seen_times(self) -> Seen<List<Delay>> { Seen.of(@delays()) }
+
 pub fn Aboard.delay(self, station: Str, minutes: Delay) {
-  @steward.send(Server.delays.record(@code, Seen.of(@delays()), @stop(station), minutes, ""))
+  @steward.send(Server.delays.record(@code, @seen_times(), @stop(station), minutes, ""))
 }
 
 pub fn Aboard.choice(self, station: Str, lead: Lead, compartment: Compartment = "12") -> Choice {

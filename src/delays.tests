@@ -67,7 +67,7 @@ test "a corrected stop keeps its delay, unless it moves along the line" with sce
 test "neither a passenger nor a steward whose screen is behind can record a delay" with scenarios {
   play(() => {
     owl = set_up_train()
-    report = Server.delays.record(owl.code, Seen.of(owl.delays()), owl.stop("Erie"), 10, "")
+    report = Server.delays.record(owl.code, owl.seen_times(), owl.stop("Erie"), 10, "")
     expect joined("ann").send(report) fails e and e.kind is :forbidden
     owl.delay("Erie", 40)
     expect owl.steward.send(report) fails e and e.message.contains("has just changed")
@@ -88,6 +88,20 @@ test "a report that's held up in a tunnel doesn't undo a newer one that says on 
     wait(30s)
     expect owl.delays() == [0, 0, 0]
     expect tab.has_text(css("dialog"), "Someone has just changed this train's times.")
+  })
+}
+
+test "a report is saved just when no other has come since its screen was drawn" with scenarios {
+  (was_late, station) = (each(false, true), each("Cleveland", "Erie"))
+  since: List<Delay> = each([], [0], [20], [20, 0], [20, 20], [0, 20])
+  play(() => {
+    owl = set_up_train()
+    if was_late { owl.delay("Erie", 20) }
+    held_up = Server.delays.record(owl.code, owl.seen_times(), owl.stop("Erie"), 60, "")
+    for minutes in since { owl.delay(station, minutes) }
+    newest = owl.delays()
+    expect (owl.steward.post_call(held_up).status() == 200) == since.is_empty()
+    expect owl.delays() == if since.is_empty() { [0, 60, 60] } else { newest }
   })
 }
 
