@@ -36,6 +36,7 @@ The queue:
 - Of two trays that clash, the one that's wanted sooner moves earlier. If both are wanted at the same time, the later order does.
 - When there isn't time for every tray, the earlier orders are served. A tray that can't make its stop takes up none of the attendant's time.
 - A delay is from 0 to 24 hours. If it shows that the train has made up time, an earlier stop is brought forward so that it doesn't come after the reported one.
+- A delay is refused if another has been recorded since the steward's screen was drawn.
 - A stop that's added after a delay is as late as the stop before it. If adding a stop, correcting its time or changing the train's date or zone would put a stop after the next one, it's brought forward to that one's time.
 - An order is for one tray, 15 minutes to 3 hours before the station, and the page offers six choices from 20 minutes to 2 hours. A passenger may have four on a train, not counting any that were called off.
 - An order is refused if it can't make its stop, or could only do so by costing someone else their breakfast. It may still make others a little early or late.

@@ -2,7 +2,7 @@
 import calls { Seen }
 import server/scenarios { TestClient }
 import ./account { signed_in }
-import ./delays
+import ./delays { Running }
 import ./journey
 import ./menu { tray_id }
 import ./order { Choice, Compartment, Lead }
@@ -37,7 +37,10 @@ pub fn Aboard.delays(self) -> List<Delay> {
 }
 
 // What a report of a delay goes by, if it's made now.
-pub fn Aboard.seen_times(self) -> Seen<List<Delay>> { Seen.of(@delays()) }
+pub fn Aboard.seen_times(self) -> Seen<Running> {
+  report_count = @steward.send(Server.journey.get(@code)).report_count
+  Seen.of(Running { delays: @delays(), report_count })
+}
 
 pub fn Aboard.delay(self, station: Str, minutes: Delay) {
   @steward.send(Server.delays.record(@code, @seen_times(), @stop(station), minutes, ""))

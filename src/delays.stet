@@ -8,14 +8,16 @@ import ./timetable { Delay, Stop }
 import ./train { Bulletin, Remark, TrainDetails }
 import ./train_clock { minute_of, TrainClock }
 
-// `seen` has each stop's delay as the steward saw it, so that a report which was held up in a
-// tunnel can't undo a newer one.
+// How the train was running when the steward looked, so that a report which was held up in a tunnel
+// can't undo a newer one. The count shows a newer one that left each stop's delay as it was.
+pub data Running { delays: List<Delay>, report_count: Int }
+
 export mutation record(
   _: Staff,
   edit db: State,
   now: Now,
   code: Text,
-  seen: Seen<List<Delay>>,
+  seen: Seen<Running>,
   stop_id: Text,
   minutes: Delay,
   reason: Remark,
@@ -44,13 +46,14 @@ export mutation record(
   var saved = access.train(db, code)
   place = saved.find_stop(stop_id)
   seen.check_unchanged(
-    saved.stops.map(it => it.delay),
+    Running { delays: saved.stops.map(it => it.delay), report_count: saved.report_count },
     message: "Someone has just changed this train's times. Check them, and try again.",
   )
 
   clock = TrainClock(saved.details)
   scheduled = saved.stops.map(it => clock.scheduled(it))
   timetable.record_delay(edit saved.stops, scheduled, place, minutes)
+  saved.report_count += 1
   saved.bulletin = Bulletin {
     at: minute_of(now),
     station: saved.stops[place].details.name,

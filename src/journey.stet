@@ -27,6 +27,7 @@ pub data Journey {
   stations: List<Station>,
   menu: List<Tray>,
   news: News?,
+  report_count: Int,
 }
 
 // Turns what a passenger typed into their train's code.
@@ -58,6 +59,7 @@ export query get(_: User, db: State, now: Now, code: Text) -> Journey {
       minutes: it.minutes,
       reason: it.reason,
     }),
+    report_count: saved.report_count,
   }
 }
 

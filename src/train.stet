@@ -32,6 +32,7 @@ pub data Train {
   stops: List<Stop> = [],  // in the order that it reaches them
   menu: List<Tray> = [],
   bulletin: Bulletin? = none,
+  report_count: Int = 0,  // how many times a delay has been recorded
 }
 
 // The same train on another morning, when it isn't late yet and nothing has sold out.
@@ -40,6 +41,7 @@ pub fn Train.on_morning(self, morning: time.Date) -> Train {
     details: TrainDetails { ..@details, morning },
     stops: @stops.map(it => Stop { ..it, delay: 0 }),
     menu: @menu.map(it => Tray { ..it, is_sold_out: false }),
+    report_count: 0,
   }
 }
 

@@ -2,13 +2,16 @@
 import calls
 import widgets/dialog
 import ../../share/minutes { span }
-import ../../src/delays
+import ../../src/delays { Running }
 import ../../src/journey { Journey }
 import ./layout { Field }
 import ./route_line { has_passed }
 
 pub view DelayDialog(train: Journey, on.close) {
-  live decision = calls.deciding_on(train.stations.map(it => it.delay))
+  live decision = calls.deciding_on(Running {
+    delays: train.stations.map(it => it.delay),
+    report_count: train.report_count,
+  })
 
   // This is a var, so that the choice doesn't move on by itself while the steward is typing.
   var next_stop = train.stations.first_where(it => not has_passed(train, it))?.id else ""
