@@ -61,6 +61,16 @@ pub fn Aboard.order(
   passenger.send(Server.orders.place(@code, @choice(station, lead, compartment)))
 }
 
+// The train makes up time, which leaves three turns before Cleveland. `first` has ordered those, so
+// an order by `second` for compartment B is flagged. Returns the ids of their orders.
+pub fn Aboard.flag_an_order(self, first: TestClient, second: TestClient) -> (List<Text>, Text) {
+  @delay("Cleveland", 30)
+  earlier = List.filled_by(3, _ => @order(first, "Cleveland", 20))
+  flagged = @order(second, "Cleveland", 20, "B")
+  @delay("Cleveland", 0)
+  (earlier, flagged)
+}
+
 // What a passenger is told of each of their trays, such as "07:54 early".
 pub fn Aboard.knocks(self, passenger: TestClient) -> List<Text> {
   passenger.send(Server.orders.mine(@code))

@@ -1,9 +1,11 @@
 // What a steward does and sees in the queue on the page.
+import calls { Seen }
 import test_tabs { becomes_true, BrowserTab, css, wait }
 import server/scenarios
 import ./aboard { Aboard, set_up_train }
 import ./account { joined }
 import ./main { play }
+import ./orders
 
 // The compartments' names aren't in the order of the queue, and nor are the orders.
 fn with_three_orders() -> Aboard {
@@ -86,6 +88,21 @@ test "a flagged tray that's started anyway is to be packed to go" with scenarios
     tab.click("Start C anyway")
     expect tab.texts(css(".next-tray dd")) == ["C", "05:26"]
     expect tab.has_text(css(".next-tray"), "pack it to go")
+  })
+}
+
+test "a flagged tray isn't called off if it gets a knock while the press is held up"
+    with scenarios, test_tabs {
+  play(() => {
+    (owl, ann, bo) = (set_up_train(), joined("ann"), joined("bo"))
+    (anns, _) = owl.flag_an_order(ann, bo)
+    tab = open_queue(owl)
+    tab.click("Call off B")
+    tab.set_network(:late_request(10s))
+    tab.click("Call it off")
+    ann.send(Server.orders.cancel(owl.code, anns[0], Seen.of(owl.choice("Cleveland", 20))))
+    wait(30s)
+    expect owl.knocks(bo) == ["05:06 early"]
   })
 }
 
