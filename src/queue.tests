@@ -5,6 +5,8 @@ import ./aboard { set_up_train }
 import ./account { joined }
 import ./main { play }
 import ./orders
+import ./train { TrainDetails }
+import ./trains { night_owl }
 
 test "a delay moves the trays that are waiting, and not the one that's started" with scenarios {
   play(() => {
@@ -70,6 +72,40 @@ test "a steward whose screen is behind is told what has happened" with scenarios
     owl.serve(id)
     expect sam.send(Server.queue.put_back(owl.code, id, Seen.of(Status.started))) fails e
       and e.code == "changed_elsewhere"
+  })
+}
+
+type Meanwhile = nothing | time_passes | another_is_cancelled | pace_quickens | delay_further_on
+
+test "a held-up press goes through just when the tray's flag is as the steward saw it"
+    with scenarios {
+  (is_start, was_flagged, meanwhile) = (each(false, true), each(false, true), each(Meanwhile.all))
+  play(() => {
+    (owl, ann) = (set_up_train(), joined("ann"))
+    (anns, bos) = owl.flag_an_order(ann, joined("bo"))
+    id = if was_flagged { bos } else { anns[2] }
+    seen = owl.cue(id)
+    match meanwhile {
+      :nothing => {}
+      :time_passes => wait(63m)
+      :another_is_cancelled => {
+        ann.send(Server.orders.cancel(owl.code, anns[0], Seen.of(owl.choice("Cleveland", 20))))
+      }
+      :pace_quickens => {
+        quicker = Edit.of(night_owl(), TrainDetails { ..night_owl(), minutes_per_tray: 5 })
+        _ = owl.steward.send(Server.trains.update(owl.code, quicker))
+      }
+      :delay_further_on => owl.delay("Erie", 30)
+    }
+
+    is_flagged = owl.ticket(id).status is :out_of_time
+    press = if is_start {
+      Server.queue.start(owl.code, seen)
+    } else {
+      Server.queue.call_off(owl.code, seen)
+    }
+
+    expect (owl.steward.post_call(press).status() == 200) == (is_flagged == was_flagged)
   })
 }
 
