@@ -84,7 +84,8 @@ pub fn Aboard.ticket(self, id: Str) -> Ticket {
 
 pub fn Aboard.cue(self, id: Str) -> Seen<Cue> {
   ticket = @ticket(id)
-  Seen.of(Cue { id, choice: ticket.choice, wanted: ticket.wanted.minute })
+  is_flagged = ticket.status is :out_of_time
+  Seen.of(Cue { id, choice: ticket.choice, wanted: ticket.wanted.minute, is_flagged })
 }
 
 pub fn Aboard.start(self, id: Str) { @steward.send(Server.queue.start(@code, @cue(id))) }

@@ -11,9 +11,9 @@ import ./ticket_promises { are_true_tickets }
 import ./tickets { Ticket }
 import ./train_clock { minute_of }
 
-// What a steward goes by when they start a tray or call it off. If a delay or the passenger has
-// changed any of it since their screen was drawn, they're asked to look again.
-pub data Cue { id: Text, choice: Choice, wanted: Minute }
+// What a steward goes by when they start a tray or call it off. If any of it has changed since
+// their screen was drawn, they're asked to look again.
+pub data Cue { id: Text, choice: Choice, wanted: Minute, is_flagged: Bool }
 
 // Gives every order on the train, by the time of its knock.
 export query list(steward: Staff, db: State, now: Now, code: Text) -> List<Ticket> {
@@ -92,7 +92,8 @@ fn waiting_order(db: State, steward: Staff, code: Str, seen: Seen<Cue>, now: Mom
   saved = access.order_to_work_on(db, steward, code, id)
   if saved.stage is not :waiting { fail calls.invalid(where_it_is(saved.stage)) }
   ticket = find(db, steward, code, id, now)
-  seen.check_unchanged(Cue { id, choice: ticket.choice, wanted: ticket.wanted.minute })
+  is_flagged = ticket.status is :out_of_time
+  seen.check_unchanged(Cue { id, choice: ticket.choice, wanted: ticket.wanted.minute, is_flagged })
   saved
 }
 

@@ -11,7 +11,8 @@ import ../../src/tickets { Ticket }
 const harmless_minutes_early = 5
 
 fn cue_of(ticket: Ticket) -> Cue {
-  Cue { id: ticket.id, choice: ticket.choice, wanted: ticket.wanted.minute }
+  is_flagged = ticket.status is :out_of_time
+  Cue { id: ticket.id, choice: ticket.choice, wanted: ticket.wanted.minute, is_flagged }
 }
 
 // How long the attendant can wait before starting this tray.
