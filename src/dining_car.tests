@@ -91,6 +91,20 @@ test "a flagged tray that's started anyway is to be packed to go" with scenarios
   })
 }
 
+test "the attendant is asked before starting a flagged tray an hour early"
+    with scenarios, test_tabs {
+  play(() => {
+    (owl, bo) = (set_up_train(), joined("bo"))
+    _ = owl.flag_an_order(joined("ann"), bo)
+    tab = open_queue(owl)
+    tab.click("Start B anyway")
+    expect owl.knocks(bo) == ["never out_of_time"]
+    expect tab.has_text(css("dialog"), "You'd knock 1 h 4 min sooner than they asked")
+    tab.click("Start it now")
+    expect owl.knocks(bo) == ["04:06 started"]
+  })
+}
+
 test "a flagged tray isn't called off if it gets a knock while the press is held up"
     with scenarios, test_tabs {
   play(() => {
