@@ -105,6 +105,23 @@ test "the attendant is asked before starting a flagged tray an hour early"
   })
 }
 
+// Each button's tray is expected, or if it's flagged was wanted, this many minutes after 04:00.
+test "one press of any start button is enough just when it's at most five minutes early"
+    with scenarios, test_tabs {
+  (button, knock) = each(("Start this tray", 66), ("Start B anyway", 70), ("Start E", 170))
+  early_by = each(60, 6, 5, 0)
+  play(() => {
+    (owl, bo) = (set_up_train(), joined("bo"))
+    _ = owl.flag_an_order(joined("ann"), bo)
+    _ = owl.order(bo, "Erie", 30, "E")
+    wait(1m * (knock - 6 - early_by))
+    tab = open_queue(owl)
+    tab.click(button)
+    expect tab.is_visible("In hand") == (early_by <= 5)
+    expect tab.is_visible("Start it now") == (early_by > 5)
+  })
+}
+
 test "a flagged tray isn't called off if it gets a knock while the press is held up"
     with scenarios, test_tabs {
   play(() => {
