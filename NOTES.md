@@ -41,7 +41,7 @@ The queue:
 - An order is for one tray, 15 minutes to 3 hours before the station, and the page offers six choices from 20 minutes to 2 hours. A passenger may have four on a train, not counting any that were called off.
 - An order is refused if it can't make its stop, or could only do so by costing someone else their breakfast. It may still make others a little early or late.
 - Marking a tray sold out stops new orders for it, and keeps those that have been taken.
-- Starting a tray fixes its knock at one tray's time from then, even if that's sooner than was planned. Only one tray can be in hand at a time.
+- Starting a tray fixes its knock at one tray's time from then, even if that's sooner than was planned. The page asks first if it's over five minutes sooner than its knock, or for a flagged tray than the time that was asked for. Only one tray can be in hand at a time.
 - Starting a tray or calling it off is refused if its order, its wanted time or whether it can make its stop has changed since the steward's screen was drawn.
 - A flagged tray waits for the steward, who can start it anyway or call it off. It rejoins the queue by itself if a delay makes time for it.
 - A steward can put back a tray that was started, served or called off by mistake. It then follows the train again, in its old place. That's never refused for lack of room, so it can leave a later order flagged, or give its passenger a fifth tray.

@@ -15,9 +15,10 @@ fn cue_of(ticket: Ticket) -> Cue {
   Cue { id: ticket.id, choice: ticket.choice, wanted: ticket.wanted.minute, is_flagged }
 }
 
-// How long the attendant can wait before starting this tray.
+// How long the attendant can wait before starting this tray. One that's flagged has no knock, and
+// goes by the time that was asked for.
 pub fn minutes_until_due(train: Journey, ticket: Ticket) -> Int {
-  knock = ticket.knock else return 0
+  knock = ticket.knock else ticket.wanted
   max(0, knock.minute - train.details.minutes_per_tray - train.now.minute)
 }
 
@@ -28,7 +29,8 @@ pub view StartButton(train: Journey, ticket: Ticket, children: view(), ...button
     early_by = minutes_until_due(train, ticket)
     if early_by > harmless_minutes_early {
       question = "Wake compartment {ticket.choice.compartment} early?"
-      detail = "You'd knock {span(early_by)} sooner than they expect. Once a tray is started, no delay will move it."
+      hoped = if ticket.knock is none { "asked" } else { "expect" }
+      detail = "You'd knock {span(early_by)} sooner than they {hoped}. Once a tray is started, no delay will move it."
       if not await dialog.confirm(question, detail: detail, accept: "Start it now") { return }
     }
 
