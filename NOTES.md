@@ -2,11 +2,14 @@
 
 ## Open questions
 The brief leaves these open. Each says what the app does for now.
+- **When a train makes up time, when does it reach the stops in between?** The app takes the latest time that's possible, so people there can oversleep. If a train that's two hours late is reported on time from Buffalo (08:45), Erie (07:20) is expected at 08:45 too, and a knock is promised for 08:15, though the train will have passed Erie well before. The steward can record a delay at each stop. The app could instead take the earliest time, and wake some people too soon.
+- **May a new order push a promised knock later?** It can, up to ten minutes before that passenger's stop, since whoever wants theirs sooner goes first. Four orders at 06:29 that ask for 05:45 move someone's 06:35 to 06:59. An order for a time that has passed could instead wait for a gap.
+- **May one tray take back a turn that has since been promised to another?** It can, with no warning, and the later order is flagged. That happens when a steward puts a tray back or starts a flagged one anyway, and when a delay makes time for an older flagged tray. A steward could instead be asked first, or the returning tray could count as the newest.
 - **What is "in time"?** There are two flags. A tray is *late* if it will come after the time that was asked for. It *can't make the stop* if it would leave less than ten minutes to eat.
 - **Do delays add up?** No. A delay says how far behind the timetable the train is, so 20 minutes and then 30 is 30, and 0 is back on time.
 - **Who counts as a passenger?** Anyone who has an account and the train's boarding code. There are no tickets to check against, so they could name a compartment that isn't theirs. The steward sees who ordered.
-- **May a passenger's own knock hint at where others get off?** It can. If a delay from Buffalo onward ends their clash, somebody gets off at Buffalo or beyond, and being refused for a station shows that others need the attendant by then. They never learn who, or which compartment. Hiding this would mean not showing true knock times.
-- **Does an order that moves to another station keep its claim to a turn?** No. It's judged as the newest, so it's refused if a flagged tray is waiting for the turn that it would give up, and then stays as it was. Once accepted, it keeps its old place among the orders.
+- **May a passenger's own knock hint at where others get off?** It can. By ordering and cancelling, they can find when the attendant is busy, which with the timetable and the six choices of time suggests a station. If a delay from Buffalo onward ends their clash, somebody gets off at Buffalo or beyond, and being refused for a station shows that others need the attendant by then. The app never says who, or which compartment, but on a near-empty train they could guess. Hiding this would mean not showing true knock times.
+- **Does an order that moves to another station keep its claim to a turn?** No. It's judged as the newest, so it's refused if a flagged tray is waiting for the turn that it would give up, and then stays as it was. Once accepted, it keeps its old place among the orders. So if the attendant then falls behind, someone who chose that station first can be the one who's flagged.
 - **Is a steward tied to one train?** No. Every steward can work every train, and the attendant signs in as a steward.
 - **What about a train that crosses time zones, or runs for two nights?** A train has one zone, in which all of its times are entered and shown, and one breakfast. A second morning is a second train.
 
@@ -23,7 +26,7 @@ The queue:
 - When two trays clash, one moves earlier, and no further than it has to.
 - A tray is only late if the attendant has no free minute before it.
 - A tray that can no longer be served in time is flagged, to the steward and to its passenger. It never just disappears.
-- Placing or changing an order never costs anyone else their breakfast.
+- Placing or changing an order never takes away anyone else's knock.
 - A delay applies to its stop and to every stop after it.
 - No stop is expected after one that's further down the line.
 - A delay never moves a tray that has been started. Nor can its passenger change or cancel it.
@@ -39,7 +42,7 @@ The queue:
 - A delay is refused if another has been recorded since the steward's screen was drawn.
 - A stop that's added after a delay is as late as the stop before it. If adding a stop, correcting its time or changing the train's date or zone would put a stop after the next one, it's brought forward to that one's time.
 - An order is for one tray, 15 minutes to 3 hours before the station, and the page offers six choices from 20 minutes to 2 hours. A passenger may have four on a train, not counting any that were called off.
-- An order is refused if it can't make its stop, or could only do so by costing someone else their breakfast. It may still make others a little early or late.
+- An order is refused if it can't make its stop, or could only do so by costing someone else their breakfast. It may still make others early or late, and leave the attendant no time to spare.
 - Marking a tray sold out stops new orders for it, and keeps those that have been taken.
 - Starting a tray fixes its knock at one tray's time from then, even if that's sooner than was planned. The page asks first if it's over five minutes sooner than its knock, or for a flagged tray than the time that was asked for. Only one tray can be in hand at a time.
 - Starting a tray or calling it off is refused if its order, its wanted time or whether it can make its stop has changed since the steward's screen was drawn.

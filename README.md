@@ -27,8 +27,8 @@ Whenever a passenger's list of orders or the steward's queue is sent, whatever i
 
 Of orders and delays:
 - An order is only taken, or moved to another station, if there are turns enough for it and for all the others that would be served without it. That changes no other saved order.
-- A forecast in which such an order is added or moved, or in which someone picks another time before the same station, takes nobody's knock away.
-- Recording a delay sets it at its stop and at each later one, and changes no order. An earlier stop only changes if it would come after the reported one. It's then brought forward to that time and no further, though never ahead of its timetable.
+- A forecast in which such an order is added or moved, or in which someone picks another time before the same station, takes nobody's knock away at that minute. It can still move one, or use up the time that would have saved it if the attendant fell behind.
+- Recording a delay sets it at its stop and at each later one, and changes no order. An earlier stop only changes if it would come after the reported one. It's then brought forward to that time and no further, though never ahead of its timetable. The train may really get there sooner (NOTES.md).
 
 For every mutation:
 - A started tray can't be given another time, rewritten or removed, and no change to its train touches it. A steward can still put it back in the queue.
@@ -46,8 +46,9 @@ These are checked as the server runs, and not proved: a train has only one tray 
 - Turning a time on the train's clock into an instant, in its time zone, and an instant into the label that's shown. The claims use the same conversion as the code.
 - That the store lists a train's orders in the order that they were placed, and that a changed order keeps its place. The proofs about earlier orders and moves rest on that. Generated mornings on the server are compared with a plain list of orders.
 - That a valid order, move or press of a button is accepted, that the queries answer, and the limit of four trays. The same mornings try these.
+- That a train which has arrived can't carry its orders or delays to another date.
 - That the planner serves as many trays as any order of serving could.
-- That no reply gives away another passenger's compartment or destination. The tests compare all that one is sent in two worlds that differ only in those, with the other's tray waiting, delayed, started, flagged, called off or served, and with orders refused for lack of time. In each, that tray needs the attendant at the same time in both worlds. Where it doesn't, someone's own knock can hint that *somebody* gets off at a station, though never who (NOTES.md).
+- That no reply gives away another passenger's compartment or destination. The tests compare all that one is sent in two worlds that differ only in those, with the other's tray waiting, delayed, started, flagged, called off or served, with orders refused for lack of time, and for a steward who has been made a passenger. In each, that tray needs the attendant at the same time in both worlds. Where it doesn't, someone's own knock can hint that *somebody* gets off at a station, though never who (NOTES.md).
 - Accounts and invitations, races, lost replies, screens that are out of date, restarts, and everything that the page shows.
 
 A search also sends generated requests, to find one that breaks a rule or panics. It can't get people/withdraw or reset/set_password to save, so scenes cover those.
