@@ -109,6 +109,46 @@ fn expected_times(owl: Aboard) -> List<Text> {
   owl.steward.send(Server.journey.get(owl.code)).stations.map(it => it.expected.label)
 }
 
+test "nobody is left asleep past their stop when the train makes up two hours" with scenarios {
+  play(() => {
+    (owl, ann) = (set_up_train(), joined("ann"))
+    _ = owl.order(ann, "Erie", 30)
+    owl.delay("Cleveland", 120)
+    owl.delay("Buffalo", 0)
+    expect owl.knocks(ann) == ["06:50 on_time"]
+    expect expected_times(owl) == ["05:30", "07:20", "08:45"]
+  })
+}
+
+// It's 110 minutes from Cleveland to Erie, and 85 from there to Buffalo.
+test "a stop keeps its delay if the train could make that up in half the time to the next"
+    with scenarios {
+  (late_by, cleveland, erie, knock) = each(
+    (42, "06:12", "08:02", "07:32"),
+    (43, "06:13", "07:20", "06:50"),
+    (55, "06:25", "07:20", "06:50"),
+    (56, "05:30", "07:20", "06:50"),
+  )
+  play(() => {
+    (owl, ann) = (set_up_train(), joined("ann"))
+    _ = owl.order(ann, "Erie", 30)
+    owl.delay("Cleveland", late_by)
+    owl.delay("Buffalo", 0)
+    expect expected_times(owl) == [cleveland, erie, "08:45"]
+    expect owl.knocks(ann) == ["{knock} on_time"]
+  })
+}
+
+test "a stop that's added just before the train is back on time is on time too" with scenarios {
+  play(() => {
+    owl = set_up_train()
+    owl.delay("Cleveland", 30)
+    owl.delay("Buffalo", 0)
+    owl.steward.send(Server.stops.add(owl.code, stop_at("Dunkirk", "08:30")))
+    expect expected_times(owl) == ["06:00", "07:50", "08:30", "08:45"]
+  })
+}
+
 // In New York, 02:00 becomes 03:00 that night.
 fn move_to_the_short_night(owl: Aboard) {
   moved = Edit.of(night_owl(), TrainDetails { ..night_owl(), morning: on_day("2027-03-14") })
