@@ -1,4 +1,4 @@
-import calls { Edit }
+import calls { Edit, Seen }
 import test_tabs { css, wait }
 import server/scenarios
 import ./aboard { Aboard, set_up_train }
@@ -6,6 +6,7 @@ import ./account { joined }
 import ./journey
 import ./main { play }
 import ./stops { stop_at }
+import ./timetable { StopDetails }
 import ./train { TrainDetails }
 import ./trains { night_owl, on_day }
 
@@ -206,5 +207,74 @@ test "moving a late train to a shorter night doesn't leave a stop after the next
     owl.delay("Cleveland", 0)
     move_to_the_short_night(owl)
     expect expected_times(owl) == ["05:30", "05:30", "07:20", "08:45"]
+  })
+}
+
+// ## Generated nights
+// Every stop is between 01:00 and 08:45, so the clocks may go forward between two of them.
+
+type Pick = Int where 0 <= it <= 5
+type QuarterHour = Int where 4 <= it <= 35
+type Lateness = Int where 0 <= it <= 240
+
+type Change =
+  | report(Pick, Lateness)
+  | add(QuarterHour)
+  | correct(Pick, QuarterHour)
+  | remove(Pick)
+  | move(is_short_night: Bool, is_in_new_york: Bool)
+
+type Changes = List<Change> where it.size <= 12
+
+fn stop_for(quarter: QuarterHour) -> StopDetails {
+  stop_at("Halt", "{(quarter / 4).zero_pad(2)}:{(quarter % 4 * 15).zero_pad(2)}")
+}
+
+fn make(owl: Aboard, change: Change) {
+  (sam, code, shown) = (owl.steward, owl.code, owl.steward.send(Server.journey.get(owl.code)))
+  stations = shown.stations
+  match change {
+    :report(pick, minutes) => {
+      id = stations[pick % stations.size].id
+      sam.send(Server.delays.record(code, owl.seen_times(), id, minutes, ""))
+    }
+    :add(quarter) => sam.send(Server.stops.add(code, stop_for(quarter)))
+    :correct(pick, quarter) => {
+      was = stations[pick % stations.size]
+      _ = sam.send(Server.stops.update(code, was.id, Edit.of(was.details, stop_for(quarter))))
+    }
+    :remove(pick) => if stations.size > 1 {
+      was = stations[pick % stations.size]
+      sam.send(Server.stops.remove(code, was.id, Seen.of(was.details)))
+    }
+    :move(is_short_night, is_in_new_york) => {
+      morning = on_day(if is_short_night { "2027-03-14" } else { "2027-03-13" })
+      zone: Text = if is_in_new_york { "America/New_York" } else { "UTC" }
+      moved = TrainDetails { ..shown.details, morning, zone }
+      _ = sam.send(Server.trains.update(code, Edit.of(shown.details, moved)))
+    }
+  }
+}
+
+test "no report or edit has the train make up over half of the time between two stops" (
+  changes: Changes,
+) with scenarios {
+  set_time_limit(2m)
+  play(() => {
+    // The train begins by making up all that it may, so that small changes matter.
+    owl = set_up_train()
+    for (station, minutes) in [("Cleveland", 97), ("Erie", 42), ("Buffalo", 0)] {
+      owl.delay(station, minutes)
+    }
+
+    for change in changes {
+      _ = make(owl, change) catch e { expect e.message.starts_with("The train is at") }
+      stations = owl.steward.send(Server.journey.get(owl.code)).stations
+      for j, to in stations {
+        for from in stations[..j] {
+          expect 2 * (from.delay - to.delay) <= to.scheduled.minute - from.scheduled.minute
+        }
+      }
+    }
   })
 }

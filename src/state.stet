@@ -116,7 +116,27 @@ pub State is saved_state.Stored {
     })
 
     tx.guard_rule("no stop is expected after the next one", stay_in_order)
+
+    // A train that an earlier release saved may break this, until its stops or settings change.
+    stay_believable = trains.all_changes(before.trains, (_, was, now) => {
+      now is not some(saved)
+        or (was?.stops == saved.stops and was?.details == saved.details)
+        or has_believable_times(saved)
+    })
+
+    tx.guard_rule("a train makes up at most half of the time between two stops", stay_believable)
   }
+}
+
+fn has_believable_times(running: Train) -> Bool {
+  clock = TrainClock(running.details)
+  for next in 1..running.stops.size {
+    (from, to) = (running.stops[next - 1], running.stops[next])
+    timetabled = clock.scheduled(to) - clock.scheduled(from)
+    if 2 * (clock.expected(to) - clock.expected(from)) < timetabled { return false }
+  }
+
+  true
 }
 
 fn has_stops_in_order(saved: Train?) -> Bool {

@@ -109,14 +109,25 @@ test "an order's station and tray are on its train" {
   expect not is_allowed("sam", steward, it => it.trains.remove("owl"))
 }
 
-test "no stop is expected after the next one" {
-  delay: Delay = each(110, 111)
+// It's 110 minutes from Cleveland to Erie.
+test "a train makes up at most half of the time between two stops, so they stay in order" {
+  delay: Delay = each(55, 56, 110, 111)
   cleveland = Stop { id: "cleveland", details: stop_at("Cleveland", "05:30"), delay }
   is_saved = is_allowed("sam", steward, it => {
     _ = it.trains.update("owl", owl => owl.stops.insert(0, cleveland))
   })
 
-  expect is_saved == (delay == 110)
+  expect is_saved == (delay == 55)
+}
+
+test "a train that was saved making up more than that can still have its menu changed" {
+  var before = sample_state(), tx = saved_state.fake_tx("sam", Moment.epoch(), steward)
+  cleveland = Stop { id: "cleveland", details: stop_at("Cleveland", "05:30"), delay: 110 }
+  _ = before.trains.update("owl", owl => owl.stops.insert(0, cleveland))
+  var after = copy before
+  _ = after.trains.update("owl", owl => { owl.menu[0].is_sold_out = true })
+  saved_state.run_rules(before, after, edit tx)
+  expect tx.broken_rule is none
 }
 
 test "a train has only one tray in hand" {

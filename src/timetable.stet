@@ -61,6 +61,8 @@ pub fn record_delay(edit stops: List<Stop>, scheduled: [Minute], place: Size, de
     are_in_order(stops, scheduled)
   }
 
+  claim if is_ascending(scheduled) { are_believable(stops, scheduled) }
+
   for i, edit stop in stops {
     if i >= place {
       stop.delay = delay
@@ -85,6 +87,7 @@ pub fn keep_in_order(edit stops: List<Stop>, scheduled: [Minute]) {
   }
 
   claim if is_ascending(scheduled) { are_in_order(stops, scheduled) }
+  claim if is_ascending(scheduled) { are_believable(stops, scheduled) }
 
   for next in reverse 1..stops.size {
     room = scheduled[next] + stops[next].delay - scheduled[next - 1]
@@ -101,6 +104,13 @@ spec fn are_in_order(stops: [Stop], scheduled: [Minute]) -> Bool {
     every i in 0..j {
       scheduled[i] + stops[i].delay <= scheduled[j] + stops[j].delay
     }
+  }
+}
+
+// Between any two stops, the train takes at least half of the time that the timetable gives it.
+spec fn are_believable(stops: [Stop], scheduled: [Minute]) -> Bool {
+  every j in 0..min(stops.size, scheduled.size) {
+    every i in 0..j { 2 * (stops[i].delay - stops[j].delay) <= scheduled[j] - scheduled[i] }
   }
 }
 
