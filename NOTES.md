@@ -2,7 +2,6 @@
 
 ## Open questions
 The brief leaves these open. Each says what the app does for now.
-- **When a train makes up time, when does it reach the stops in between?** The app takes the latest time that's possible, so people there can oversleep. If a train that's two hours late is reported on time from Buffalo (08:45), Erie (07:20) is expected at 08:45 too, and a knock is promised for 08:15, though the train will have passed Erie well before. The steward can record a delay at each stop. The app could instead take the earliest time, and wake some people too soon.
 - **May a new order push a promised knock later?** It can, up to ten minutes before that passenger's stop, since whoever wants theirs sooner goes first. Four orders at 06:29 that ask for 05:45 move someone's 06:35 to 06:59. An order for a time that has passed could instead wait for a gap.
 - **May one tray take back a turn that has since been promised to another?** It can, with no warning, and the later order is flagged. That happens when a steward puts a tray back or starts a flagged one anyway, and when a delay makes time for an older flagged tray. A steward could instead be asked first, or the returning tray could count as the newest.
 - **What is "in time"?** There are two flags. A tray is *late* if it will come after the time that was asked for. It *can't make the stop* if it would leave less than ten minutes to eat.
@@ -28,7 +27,7 @@ The queue:
 - A tray that can no longer be served in time is flagged, to the steward and to its passenger. It never just disappears.
 - Placing or changing an order never takes away anyone else's knock.
 - A delay applies to its stop and to every stop after it.
-- No stop is expected after one that's further down the line.
+- No stop is expected after one that's further down the line, and no report or edit leaves the train making up more than half of the timetabled time between two stops.
 - A delay never moves a tray that has been started. Nor can its passenger change or cancel it.
 - An order's station and tray stay on the train for as long as the order does.
 
@@ -38,9 +37,10 @@ The queue:
 - Stops are on the day of breakfast or the day before, and no two have the same time. When the clocks go back, a time that comes twice means the first. When they go forward, a time that's skipped means the minute that they jump.
 - Of two trays that clash, the one that's wanted sooner moves earlier. If both are wanted at the same time, the later order does.
 - When there isn't time for every tray, the earlier orders are served. A tray that can't make its stop takes up none of the attendant's time.
-- A delay is from 0 to 24 hours. If it shows that the train has made up time, an earlier stop is brought forward so that it doesn't come after the reported one.
+- A delay is from 0 to 24 hours.
+- Working back from the last stop, one whose delay is above the next one's by more than half of the timetabled time between them takes the next one's delay. Any other keeps its own. That's done after each report, and each change to the train's stops or settings. Until then, a train that an earlier release saved keeps its times.
 - A delay is refused if another has been recorded since the steward's screen was drawn.
-- A stop that's added after a delay is as late as the stop before it. If adding a stop, correcting its time or changing the train's date or zone would put a stop after the next one, it's brought forward to that one's time.
+- A stop that's added after a delay is as late as the stop before it.
 - An order is for one tray, 15 minutes to 3 hours before the station, and the page offers six choices from 20 minutes to 2 hours. A passenger may have four on a train, not counting any that were called off.
 - An order is refused if it can't make its stop, or could only do so by costing someone else their breakfast. It may still make others early or late, and leave the attendant no time to spare.
 - Marking a tray sold out stops new orders for it, and keeps those that have been taken.

@@ -2,6 +2,8 @@
 
 Sleeper train passengers order breakfast for a time before their own station, and see when to expect the knock. The dining car gets a queue that's spaced for one attendant, rearranges itself when the steward records a delay, and flags any tray that can't be served in time. NOTES.md has the rules, and the questions that the brief left open.
 
+When a train makes up time, the app can't know when it reaches the stops in between. If a stop's delay would mean making up more than half of the timetabled time to the next, it takes the next one's delay. That's a guess, and can wake people too soon.
+
 ## Trying it
 It's written in Stet, and needs Node 22.15 or later for these.
 
@@ -28,7 +30,7 @@ Whenever a passenger's list of orders or the steward's queue is sent, whatever i
 Of orders and delays:
 - An order is only taken, or moved to another station, if there are turns enough for it and for all the others that would be served without it. That changes no other saved order.
 - A forecast in which such an order is added or moved, or in which someone picks another time before the same station, takes nobody's knock away at that minute. It can still move one, or use up the time that would have saved it if the attendant fell behind.
-- Recording a delay sets it at its stop and at each later one, and changes no order. An earlier stop only changes if it would come after the reported one. It's then brought forward to that time and no further, though never ahead of its timetable. The train may really get there sooner (NOTES.md).
+- Recording a delay sets it at its stop and at each later one, and changes no order. An earlier stop takes the next one's delay just when its own is above that by more than half of the timetabled time between them.
 
 For every mutation:
 - A started tray can't be given another time, rewritten or removed, and no change to its train touches it. A steward can still put it back in the queue.
@@ -40,7 +42,7 @@ No knock or flag in a train's forecast depends on anyone's compartment. The comp
 The proofs take Stet's store and sign-in on trust, and say nothing of a call that panics.
 
 ## What's checked on every save
-These are checked as the server runs, and not proved: a train has only one tray in hand, an order's station and tray are on its train, and no change puts a train's expected arrivals out of order.
+These are checked as the server runs, and not proved: a train has only one tray in hand, an order's station and tray are on its train, and no change to a train's stops, delays or settings has it make up more than half of the time between two stops, which also keeps them in order.
 
 ## What's only tested
 - Turning a time on the train's clock into an instant, in its time zone, and an instant into the label that's shown. The claims use the same conversion as the code.

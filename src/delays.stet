@@ -4,7 +4,7 @@ import calls { Seen }
 import server/backend { Now, Staff }
 import ./access
 import ./state { State }
-import ./timetable { Delay, Stop }
+import ./timetable { Delay, guessed_delay, Stop }
 import ./train { Bulletin, Remark, TrainDetails }
 import ./train_clock { minute_of, TrainClock }
 
@@ -35,9 +35,10 @@ export mutation record(
             == if i >= from {
               minutes
             } else {
-              min(
+              guessed_delay(
                 was.stops[i].delay,
-                max(0, minutes_between(was.details, stop, was.stops[from]) + minutes),
+                delayed.stops[i + 1].delay,
+                minutes_between(was.details, was.stops[i], was.stops[i + 1]),
               )
             }
       }
@@ -64,10 +65,9 @@ export mutation record(
   db.trains.put(code, saved)
 }
 
-// By the timetable. An earlier stop that was late by more than this and the reported delay together
-// would come after the reported one.
-spec fn minutes_between(details: TrainDetails, earlier: Stop, reported: Stop) -> Int {
+// By the timetable.
+spec fn minutes_between(details: TrainDetails, earlier: Stop, later: Stop) -> Int {
   clock = TrainClock(details)
-  clock.minute_at(reported.details.day, reported.details.arrives)
+  clock.minute_at(later.details.day, later.details.arrives)
     - clock.minute_at(earlier.details.day, earlier.details.arrives)
 }

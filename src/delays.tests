@@ -36,9 +36,11 @@ test "a delay replaces the last one, and a train can make up time" with scenario
     owl.delay("Cleveland", 120)
     expect owl.delays() == [120, 120, 120]
 
-    // Erie is 85 minutes before Buffalo, so the train can't be over 95 minutes late there.
+    // The train can make up 42 of the 85 minutes from Erie to Buffalo, and 55 before that.
+    owl.delay("Buffalo", 78)
+    expect owl.delays() == [120, 120, 78]
     owl.delay("Buffalo", 10)
-    expect owl.delays() == [120, 95, 10]
+    expect owl.delays() == [10, 10, 10]
   })
 }
 
@@ -167,11 +169,13 @@ test "a stop whose time the clocks skip isn't left after the next one" with scen
   })
 }
 
-// The train was two hours late, and has made up so much that Erie and Buffalo are both at 08:55.
+// The train makes up all that it may, so its stops are expected at 07:17, 08:12 and 08:55.
 fn train_that_made_up_time() -> Aboard {
   owl = set_up_train()
-  owl.delay("Cleveland", 120)
+  owl.delay("Cleveland", 107)
+  owl.delay("Erie", 52)
   owl.delay("Buffalo", 10)
+  expect expected_times(owl) == ["07:17", "08:12", "08:55"]
   owl
 }
 
@@ -179,34 +183,39 @@ test "a stop that's added where the train made up time isn't left after the next
     with scenarios {
   play(() => {
     (owl, ann) = (train_that_made_up_time(), joined("ann"))
-    owl.steward.send(Server.stops.add(owl.code, stop_at("Dunkirk", "08:00")))
+    owl.steward.send(Server.stops.add(owl.code, stop_at("Dunkirk", "08:10")))
     _ = owl.order(ann, "Dunkirk", 30)
-    expect owl.knocks(ann) == ["08:25 on_time"]
-    expect expected_times(owl) == ["07:30", "08:55", "08:55", "08:55"]
+    expect owl.knocks(ann) == ["07:50 on_time"]
+    expect expected_times(owl) == ["05:40", "07:30", "08:20", "08:55"]
   })
 }
 
 test "correcting a stop's time doesn't leave any stop after the next one" with scenarios {
+  (name, was, corrected, times) = each(
+    ("Erie", "07:20", "08:10", "05:40 08:20 08:55"),
+    ("Buffalo", "08:45", "07:55", "05:40 07:30 08:05"),
+    ("Cleveland", "05:30", "05:31", "06:23 08:12 08:55"),
+    ("Cleveland", "05:30", "05:29", "07:16 08:12 08:55"),
+  )
   play(() => {
     owl = train_that_made_up_time()
-    later = Edit.of(stop_at("Erie", "07:20"), stop_at("Erie", "07:50"))
-    _ = owl.steward.send(Server.stops.update(owl.code, owl.stop("Erie"), later))
-    expect expected_times(owl) == ["07:30", "08:55", "08:55"]
-    sooner = Edit.of(stop_at("Buffalo", "08:45"), stop_at("Buffalo", "08:15"))
-    _ = owl.steward.send(Server.stops.update(owl.code, owl.stop("Buffalo"), sooner))
-    expect expected_times(owl) == ["07:30", "08:25", "08:25"]
+    correction = Edit.of(stop_at(name, was), stop_at(name, corrected))
+    _ = owl.steward.send(Server.stops.update(owl.code, owl.stop(name), correction))
+    expect expected_times(owl).join(" ") == times
   })
 }
 
-test "moving a late train to a shorter night doesn't leave a stop after the next one"
-    with scenarios {
+// Bryan is four hours before Cleveland, or three on that night.
+test "moving a late train to a shorter night leaves it less time to make up" with scenarios {
+  (late_by, bryan) = each((90, "04:00"), (91, "01:30"), (120, "01:30"))
   play(() => {
     owl = set_up_train()
     owl.steward.send(Server.stops.add(owl.code, stop_at("Bryan", "01:30")))
-    owl.delay("Bryan", 240)
+    owl.delay("Bryan", late_by)
     owl.delay("Cleveland", 0)
+    expect owl.delays() == [late_by, 0, 0, 0]
     move_to_the_short_night(owl)
-    expect expected_times(owl) == ["05:30", "05:30", "07:20", "08:45"]
+    expect expected_times(owl) == [bryan, "05:30", "07:20", "08:45"]
   })
 }
 
@@ -261,12 +270,8 @@ test "no report or edit has the train make up over half of the time between two 
 ) with scenarios {
   set_time_limit(2m)
   play(() => {
-    // The train begins by making up all that it may, so that small changes matter.
-    owl = set_up_train()
-    for (station, minutes) in [("Cleveland", 97), ("Erie", 42), ("Buffalo", 0)] {
-      owl.delay(station, minutes)
-    }
-
+    owl = train_that_made_up_time()
+    move_to_the_short_night(owl)  // Today it could have arrived already, which fixes its date.
     for change in changes {
       _ = make(owl, change) catch e { expect e.message.starts_with("The train is at") }
       stations = owl.steward.send(Server.journey.get(owl.code)).stations

@@ -120,13 +120,15 @@ fn Run.press(edit self, place: Size, button: Press) {
 
 fn Run.delay(edit self, from: Station, minutes: Few) {
   @owl.delay(from.title, minutes)
-  for station in Station.all {
-    edit arrival = @model.arrivals[Int(station)]
-    arrival = if Int(station) >= Int(from) {
-      station.arrives + minutes
-    } else {
-      min(arrival, from.arrives + minutes)
+  var next = from, next_delay: Int = minutes
+  for station in Station.all.reversed() {
+    own = @model.arrivals[Int(station)] - station.arrives
+    if Int(station) < Int(from) {
+      if 2 * (own - next_delay) <= next.arrives - station.arrives { next_delay = own }
+      next = station
     }
+
+    @model.arrivals[Int(station)] = station.arrives + next_delay
   }
 }
 

@@ -110,13 +110,6 @@ pub State is saved_state.Stored {
       new_are_offered and old_are_offered,
     )
 
-    // A train that was saved out of order before this rule was added can still be worked.
-    stay_in_order = trains.all_changes(before.trains, (_, was, now) => {
-      has_stops_in_order(now) or not has_stops_in_order(was)
-    })
-
-    tx.guard_rule("no stop is expected after the next one", stay_in_order)
-
     // A train that an earlier release saved may break this, until its stops or settings change.
     stay_believable = trains.all_changes(before.trains, (_, was, now) => {
       now is not some(saved)
@@ -128,6 +121,7 @@ pub State is saved_state.Stored {
   }
 }
 
+// This also keeps the stops in order.
 fn has_believable_times(running: Train) -> Bool {
   clock = TrainClock(running.details)
   for next in 1..running.stops.size {
@@ -137,13 +131,6 @@ fn has_believable_times(running: Train) -> Bool {
   }
 
   true
-}
-
-fn has_stops_in_order(saved: Train?) -> Bool {
-  running = saved else return true
-  clock = TrainClock(running.details)
-  arrivals = running.stops.map(it => clock.expected(it))
-  arrivals == arrivals.sorted()
 }
 
 fn State.offers(self, code: Str, orders: [Order]) -> Bool {

@@ -11,7 +11,7 @@ export mutation add(_: Staff, edit db: State, edit tx: Tx, code: Text, details: 
   id = tx.new_id()
   check_time_is_free(saved, id, details)
   timetable.insert(edit saved.stops, id, details)
-  saved.keep_stops_in_order()
+  saved.limit_time_made_up()
   db.trains.put(code, saved)
 }
 
@@ -27,7 +27,7 @@ export mutation update(
   details = change.over(saved.stops[place].details)
   check_time_is_free(saved, id, details)
   timetable.correct(edit saved.stops, place, details)
-  saved.keep_stops_in_order()
+  saved.limit_time_made_up()
   db.trains.put(code, saved)
   details
 }
@@ -49,6 +49,7 @@ export mutation remove(
   }
 
   _ = saved.stops.remove(place)
+  saved.limit_time_made_up()
   db.trains.put(code, saved)
 }
 

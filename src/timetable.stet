@@ -40,62 +40,65 @@ pub fn record_delay(edit stops: List<Stop>, scheduled: [Minute], place: Size, de
 
   claim every i in place..stops.size { stops[i].delay == delay }
 
-  // Nobody who gets off sooner is left to oversleep. Their stop only changes if it would otherwise
-  // come after this one, which shows that the train has made up time.
+  // An earlier stop is never made later, and only changes if there'd be too much to make up.
   claim every i in 0..place { stops[i].delay <= (old stops)[i].delay }
   claim every i in 0..place {
-    if scheduled[i] + (old stops)[i].delay <= scheduled[place] + delay {
-      stops[i].delay == (old stops)[i].delay
-    }
+    stops[i].delay
+      == guessed_delay((old stops)[i].delay, stops[i + 1].delay, scheduled[i + 1] - scheduled[i])
   }
 
-  // It's then brought forward to this one's time and no further, though never ahead of its
-  // timetable.
-  claim every i in 0..place {
-    if scheduled[i] + (old stops)[i].delay > scheduled[place] + delay {
-      scheduled[i] + stops[i].delay == max(scheduled[i], scheduled[place] + delay)
-    }
+  claim if is_ascending(scheduled) {
+    are_in_order(stops, scheduled) and are_believable(stops, scheduled)
   }
 
-  claim if are_in_order(old stops, scheduled) and is_ascending(scheduled) {
-    are_in_order(stops, scheduled)
-  }
-
-  claim if is_ascending(scheduled) { are_believable(stops, scheduled) }
-
-  for i, edit stop in stops {
-    if i >= place {
-      stop.delay = delay
-    } else {
-      stop.delay = min(stop.delay, max(0, scheduled[place] + delay - scheduled[i]))
-    }
-  }
+  for i in place..stops.size { stops[i].delay = delay }
+  limit_time_made_up(edit stops, scheduled)
 }
 
-// Brings forward each stop that would come after the next one, by no more than it has to.
-pub fn keep_in_order(edit stops: List<Stop>, scheduled: [Minute]) {
+// Where the train would have to make up over half of the time between two stops, it has probably
+// done so sooner. So the first of them takes the second's delay.
+pub fn limit_time_made_up(edit stops: List<Stop>, scheduled: [Minute]) {
   require scheduled.size == stops.size
   claim stops.size == old stops.size
   claim every i, was in old stops {
-    if i + 1 < stops.size and scheduled[i] + was.delay > scheduled[i + 1] + stops[i + 1].delay {
-      stops[i] == Stop { ..was, delay: stops[i].delay }
-        and scheduled[i] + stops[i].delay
-          == max(scheduled[i], scheduled[i + 1] + stops[i + 1].delay)
-    } else {
-      stops[i] == was
-    }
+    stops[i] == Stop { ..was, delay: stops[i].delay }
+      and stops[i].delay
+        == if i + 1 < stops.size {
+          guessed_delay(was.delay, stops[i + 1].delay, scheduled[i + 1] - scheduled[i])
+        } else {
+          was.delay
+        }
   }
 
-  claim if is_ascending(scheduled) { are_in_order(stops, scheduled) }
-  claim if is_ascending(scheduled) { are_believable(stops, scheduled) }
+  claim if is_ascending(scheduled) {
+    are_in_order(stops, scheduled) and are_believable(stops, scheduled)
+  }
 
   for next in reverse 1..stops.size {
-    room = scheduled[next] + stops[next].delay - scheduled[next - 1]
-    stops[next - 1].delay = min(stops[next - 1].delay, max(0, room))
+    invariant stops.size == old stops.size
+    invariant every i, was in old stops {
+      stops[i] == Stop { ..was, delay: stops[i].delay }
+        and stops[i].delay
+          == if next <= i + 1 < stops.size {
+            guessed_delay(was.delay, stops[i + 1].delay, scheduled[i + 1] - scheduled[i])
+          } else {
+            was.delay
+          }
+    }
+
+    made_up = stops[next - 1].delay - stops[next].delay
+    if made_up > 0 and 2 * made_up > scheduled[next] - scheduled[next - 1] {
+      stops[next - 1].delay = stops[next].delay
+    }
   }
 }
 
 // ## What the claims mean
+
+// A stop's delay, given its `own`, the `next` stop's, and the timetabled minutes between them.
+pub spec fn guessed_delay(own: Int, next: Int, timetabled: Int) -> Int {
+  if own > next and 2 * (own - next) > timetabled { next } else { own }
+}
 
 // No stop is expected after one that's further down the line. If one were, its passengers could be
 // left asleep until the train had gone past.

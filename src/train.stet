@@ -45,12 +45,12 @@ pub fn Train.on_morning(self, morning: time.Date) -> Train {
   }
 }
 
-// Call this after changing a timetabled time. Where the train has made up time, a stop's delay may
+// Call this after changing the timetable. Where the train has made up time, a stop's delay may
 // now be too long for the gap before the next one.
-pub fn Train.keep_stops_in_order(edit self) {
+pub fn Train.limit_time_made_up(edit self) {
   clock = TrainClock(@details)
   scheduled = @stops.map(it => clock.scheduled(it))
-  timetable.keep_in_order(edit @stops, scheduled)
+  timetable.limit_time_made_up(edit @stops, scheduled)
 }
 
 pub fn Train.find_stop(self, id: Str) -> Size {

@@ -88,7 +88,7 @@ export mutation update(
 
   var saved = Train { ..was, details: change.over(was.details) }
   check_not_past(saved.details, now)
-  saved.keep_stops_in_order()
+  saved.limit_time_made_up()
   if saved.details.morning != was.details.morning { check_may_move(db, code, was, saved, now) }
   db.trains.put(code, saved)
   saved.details
