@@ -151,6 +151,22 @@ test "an older order can't move to a station where it would take a newer one's t
   })
 }
 
+test "a move isn't refused on account of a tray that's already flagged" with scenarios {
+  play(() => {
+    (owl, people) = (set_up_train(), ["ann", "bo", "cy"].map(name => joined(name)))
+    owl.steward.send(Server.stops.add(owl.code, stop_at("Euclid", "05:32")))
+    ids = people.map(it => owl.order(it, "Cleveland", 20))
+    wait(65m)
+    told = people.flat_map(it => owl.knocks(it))
+    expect told == ["05:17 late", "05:11 late", "never out_of_time"]
+
+    moved = Edit.of(owl.choice("Cleveland", 20), owl.choice("Euclid", 20))
+    _ = people[0].send(Server.orders.change(owl.code, ids[0], moved))
+    expect owl.ticket(ids[0]).station == "Euclid"
+    expect people.flat_map(it => owl.knocks(it)) == told
+  })
+}
+
 // Cleveland's last knock is at 05:20, which leaves 05:06, 05:12 and 05:18.
 test "five people race for three turns, and exactly three get one" with scenarios {
   play(() => {
