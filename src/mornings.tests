@@ -60,8 +60,19 @@ fn Model.who_is_fed(self, listed: [PlainOrder]) -> List<Bool> {
   fed
 }
 
+// A new order goes last, and a changed one keeps its place.
+fn Model.with_order(self, asked: PlainOrder) -> List<PlainOrder> {
+  if not @orders.any(it => it.id == asked.id) { return @orders + [asked] }
+  @orders.map(it => if it.id == asked.id { copy asked } else { copy it })
+}
+
 fn Model.has_room_for(self, asked: PlainOrder) -> Bool {
-  @who_is_fed(@orders.filter(it => it.id != asked.id) + [asked]).last() == true
+  (was_fed, listed) = (@who_is_fed(@orders), @with_order(asked))
+  for i, is_fed in @who_is_fed(listed) {
+    if not is_fed and (listed[i].id == asked.id or was_fed[i]) { return false }
+  }
+
+  true
 }
 
 data Run { owl: Aboard, passengers: List<TestClient>, opens: Int, model: Model }
@@ -182,23 +193,42 @@ fn Run.compare(self) {
   }
 }
 
+// It's 05:00, and nobody has ordered.
+fn Run.new() -> Run {
+  (owl, passengers) = (set_up_train(), Passenger.all.map(it => joined(it.name)))
+  owl.steward.send(Server.stops.add(owl.code, stop_at("Sandusky", "05:16")))
+  owl.steward.send(Server.stops.add(owl.code, stop_at("Elyria", "05:22")))
+  wait(1h)
+  opens = owl.steward.send(Server.journey.get(owl.code)).kitchen_opens.minute
+  Run { owl, passengers, opens, model: Model { arrivals: Station.all.map(it => it.arrives) } }
+}
+
 test "the server agrees with a plain list of orders" (opening: Opening, actions: Actions)
     with scenarios {
   set_time_limit(5m)
   play(() => {
-    (owl, passengers) = (set_up_train(), Passenger.all.map(it => joined(it.name)))
-    owl.steward.send(Server.stops.add(owl.code, stop_at("Sandusky", "05:16")))
-    owl.steward.send(Server.stops.add(owl.code, stop_at("Elyria", "05:22")))
-    wait(1h)
-    opens = owl.steward.send(Server.journey.get(owl.code)).kitchen_opens.minute
-    var run = Run {
-      owl,
-      passengers,
-      opens,
-      model: Model { arrivals: Station.all.map(it => it.arrives) },
-    }
-
+    var run = Run()
     for (owner, station, lead) in opening { run.act(:place(owner, station, lead)) }
     for action in actions { run.act(action) }
+  })
+}
+
+// Few generated mornings have a flagged tray to get in the way. In these, the train was seven
+// minutes late when people ordered, and is now on time.
+test "they agree on each move that could be made while a tray is flagged" with scenarios {
+  set_time_limit(5m)
+  ordered: List<Station> = each(
+    [:elyria, :elyria, :elyria, :cleveland],
+    [:sandusky, :sandusky, :elyria, :erie],
+    [:cleveland, :cleveland, :elyria, :sandusky],
+  )
+  (mover, station) = (each(0..4), each(Station.all))
+  play(() => {
+    var run = Run()
+    run.act(:delay(:sandusky, 7))
+    for it in ordered { run.act(:place(:ann, it, 20)) }
+    run.act(:delay(:sandusky, 0))
+    expect run.flagged().size == 1
+    run.act(:press(mover, :move(station, 20)))
   })
 }

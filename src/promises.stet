@@ -51,6 +51,28 @@ pub spec fn has_room_on(
   morning_on(saved, others, now, []).has_room_by(wish(arrival, choice.lead, :waiting).deadline)
 }
 
+// Order number `place` would be served with this choice, and so would each one that is now.
+pub spec fn has_room_at(
+  saved: Train,
+  orders: [(Choice, Stage)],
+  place: Int,
+  choice: Choice,
+  now: Moment,
+) -> Bool {
+  before = morning_on(saved, orders, now, [])
+  after = morning_on(saved, with_order(orders, place, choice), now, [])
+  after.feeds(place) and every i in 0..orders.size { not before.feeds(i) or after.feeds(i) }
+}
+
+// A changed order keeps its place, and a new one goes last.
+pub spec fn with_order(orders: [(Choice, Stage)], place: Int, choice: Choice) -> [(Choice, Stage)] {
+  if 0 <= place < orders.size {
+    orders.with_item_at(place, (choice, :waiting))
+  } else {
+    orders + [(choice, :waiting)]
+  }
+}
+
 pub spec fn arrival_at(saved: Train, clock: TrainClock, stop_id: Str) -> Minute {
   stop = saved.stops.first_where(it => it.id == stop_id) else return 0
   clock.minute_at(stop.details.day, stop.details.arrives) + stop.delay
@@ -175,6 +197,13 @@ pub spec fn Morning.lets_people_sleep(self) -> Bool {
 // Whether one more order, placed after all of these, would be served by its deadline.
 pub spec fn Morning.has_room_by(self, deadline: Minute) -> Bool {
   @turns().serves(deadline, waiting_deadlines(@orders))
+}
+
+// Whether order number `i` is waiting and has a turn, which is just when it's given a knock.
+pub spec fn Morning.feeds(self, i: Int) -> Bool {
+  0 <= i < @orders.size
+    and @orders[i].stage is :waiting
+    and @turns().serves(@orders[i].deadline, waiting_deadlines(@orders[..i]))
 }
 
 pub spec fn Morning.knocks_ahead_of(self, i: Int) -> Int {

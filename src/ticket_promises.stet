@@ -81,11 +81,12 @@ pub spec fn describes(ticket: Ticket, saved: Train, clock: TrainClock, order: Op
     and saved.menu.any(it => it.id == order.choice.tray_id and it.details == ticket.tray)
 }
 
-// Whether the order `id` would be served with this choice, if it came after all of the others.
+// Whether the order `id` would be served with this choice, and so would each one that is now.
 pub spec fn would_be_served(db: State, code: Str, id: Str, choice: Choice, now: Moment) -> Bool {
   saved = db.trains.row(code) else return false
-  others = rows_on(db, code).filter(((key, _)) => key.1 != id)
-  promises.has_room_on(saved, others.map(((_, it)) => (choice_in(it), it.stage)), choice, now)
+  rows = rows_on(db, code)
+  place = rows.find_where(((key, _)) => key.1 == id) else rows.size
+  promises.has_room_at(saved, rows.map(((_, it)) => (choice_in(it), it.stage)), place, choice, now)
 }
 
 pub spec fn rows_on(db: State, code: Str) -> [OrderRow] { db.orders.all().under(code).to_list() }
