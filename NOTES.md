@@ -8,7 +8,6 @@ The brief leaves these open. Each says what the app does for now.
 - **Do delays add up?** No. A delay says how far behind the timetable the train is, so 20 minutes and then 30 is 30, and 0 is back on time.
 - **Who counts as a passenger?** Anyone who has an account and the train's boarding code. There are no tickets to check against, so they could name a compartment that isn't theirs. The steward sees who ordered.
 - **May a passenger's own knock hint at where others get off?** It can. By ordering and cancelling, they can find when the attendant is busy, which with the timetable and the six choices of time suggests a station. If a delay from Buffalo onward ends their clash, somebody gets off at Buffalo or beyond, and being refused for a station shows that others need the attendant by then. The app never says who, or which compartment, but on a near-empty train they could guess. Hiding this would mean not showing true knock times.
-- **Does an order that moves to another station keep its claim to a turn?** No. It's judged as the newest, so it's refused if a flagged tray is waiting for the turn that it would give up, and then stays as it was. Once accepted, it keeps its old place among the orders. So if the attendant then falls behind, someone who chose that station first can be the one who's flagged.
 - **Is a steward tied to one train?** No. Every steward can work every train, and the attendant signs in as a steward.
 - **What about a train that crosses time zones, or runs for two nights?** A train has one zone, in which all of its times are entered and shown, and one breakfast. A second morning is a second train.
 
@@ -42,7 +41,8 @@ The queue:
 - A delay is refused if another has been recorded since the steward's screen was drawn.
 - A stop that's added after a delay is as late as the stop before it.
 - An order is for one tray, 15 minutes to 3 hours before the station, and the page offers six choices from 20 minutes to 2 hours. A passenger may have four on a train, not counting any that were called off.
-- An order is refused if it can't make its stop, or could only do so by costing someone else their breakfast. It may still make others early or late, and leave the attendant no time to spare.
+- A new order or a change of station is refused unless it would have a knock, and every tray that has one would keep it. A tray that's already flagged doesn't count against it. It may still make others early or late, and leave the attendant no time to spare.
+- A changed order keeps its old place among the orders. So if the attendant then falls behind, someone who chose that station first can be the one who's flagged.
 - Marking a tray sold out stops new orders for it, and keeps those that have been taken.
 - Starting a tray fixes its knock at one tray's time from then, even if that's sooner than was planned. The page asks first if it's over five minutes sooner than its knock, or for a flagged tray than the time that was asked for. Only one tray can be in hand at a time.
 - Starting a tray or calling it off is refused if its order, its wanted time or whether it can make its stop has changed since the steward's screen was drawn.

@@ -28,8 +28,8 @@ Whenever a passenger's list of orders or the steward's queue is sent, whatever i
 - A tray is flagged as out of time just when there aren't turns enough for it and the earlier orders that still have a knock to come. Served, called-off and out-of-time orders take no turn.
 
 Of orders and delays:
-- An order is only taken, or moved to another station, if there are turns enough for it and for all the others that would be served without it. That changes no other saved order.
-- A forecast in which such an order is added or moved, or in which someone picks another time before the same station, takes nobody's knock away at that minute. It can still move one, or use up the time that would have saved it if the attendant fell behind.
+- There's judged to be time for a new order or a change of station just when it would have a knock, and every tray that has one would keep it. It's only saved then, and that changes no other saved order.
+- Picking another time before the same station takes nobody's knock away either. All of that is for that minute. An order can still move a knock, or use up the time that would have saved it if the attendant fell behind.
 - Recording a delay sets it at its stop and at each later one, and changes no order. An earlier stop takes the next one's delay just when its own is above that by more than half of the timetabled time between them.
 
 For every mutation:
@@ -56,8 +56,8 @@ These are checked as the server runs, and not proved: a train has only one tray 
 A search also sends generated requests, to find one that breaks a rule or panics. It can't get people/withdraw or reset/set_password to save, so scenes cover those.
 
 ## Finding your way
-- src/spacing.stet is the planner, and src/forecast.stet applies it to a train. A waiting tray's time is never saved, but is worked out for each query.
-- src/promises.stet states the queue's rules for the prover, src/turns.stet says who is served when time is short, and src/ticket_promises.stet carries both to the queries. src/fairness.stet has the theorems about new and moved orders. The lemmas are in src/proofs/.
+- src/spacing.stet is the planner, and src/forecast.stet applies it to a train. A waiting tray's time is never saved, but is worked out for each query. src/admission.stet decides whether to take an order.
+- src/promises.stet states the queue's rules for the prover, src/turns.stet says who is served when time is short, and src/ticket_promises.stet carries both to the queries. src/fairness.stet has the theorems about new orders and new times. The lemmas are in src/proofs/.
 - src/state.stet has the saved data and its rules, and src/access.stet says who may see what. src/routes.stet lists the files that export queries and mutations.
 - site/src/ has the page. Passengers mostly see ride_screen.stet, and stewards train_screen.stet.
 

@@ -4,6 +4,7 @@ import calls
 import server/backend { Staff, User }
 import server/private_rows
 import ../share/breakfast { max_trays_each }
+import ./admission
 import ./forecast { Outlook }
 import ./order { Choice, Order, Stage }
 import ./roles { Role }
@@ -89,9 +90,10 @@ spec fn limited_to(user: User) -> Orderer? {
 pub fn has_room_for(db: State, code: Str, id: Str, choice: Choice, now: Moment) -> Bool {
   claim if succeeds { result == would_be_served(db, code, id, choice, now) }
 
-  others = db.orders.all().under(code).to_list().filter(((key, _)) => key.1 != id)
-  opened = others.map(((_, saved)) => (open(saved), saved.stage))
-  forecast.has_room(train(db, code), opened, choice, now)
+  rows = db.orders.all().under(code).to_list()
+  place = rows.find_where(((key, _)) => key.1 == id) else rows.size
+  opened = rows.map(((_, saved)) => (open(saved), saved.stage))
+  admission.has_room(train(db, code), opened, place, choice, now)
 }
 
 fn open(saved: Order) -> Choice {

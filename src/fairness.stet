@@ -1,10 +1,7 @@
-// Proves that no passenger can cost another their breakfast. Each theorem compares the forecasts
-// from just before and just after a change.
-part proofs/fairness
-
+// Proves that a new order or a new time can't cost anyone their breakfast, by comparing the
+// forecasts from just before and just after. A new station can, so admission.stet checks for that.
 import ../share/minutes { Minute }
-import ./promises { free_at, Morning, waiting_deadlines, Wish }
-import ./turns { due_by, Turns }
+import ./promises { Morning, waiting_deadlines, Wish }
 
 pub proof fn a_new_order_costs_nobody(before: Morning, after: Morning, new: Wish) {
   require are_alike(before, after) and new.stage is :waiting
@@ -13,32 +10,6 @@ pub proof fn a_new_order_costs_nobody(before: Morning, after: Morning, new: Wish
 
   prove after.turns() == before.turns()
   prove every i in 0..before.orders.size { after.orders[..i] == before.orders[..i] }
-}
-
-pub proof fn the_newest_is_served_if_there_is_room(before: Morning, after: Morning, new: Wish) {
-  require after.turns_nobody_away_needlessly() and new.stage is :waiting
-  require identical(after, Morning { ..before, orders: before.orders + [new], told: after.told })
-  claim (after.planned(before.orders.size) is not none) == before.has_room_by(new.deadline)
-
-  prove after.turns() == before.turns()
-  prove after.orders[..before.orders.size] == before.orders
-}
-
-// An order that moves is judged as if it were the newest, and is then planned in its old `place`.
-pub proof fn a_move_costs_nobody(before: Morning, after: Morning, place: Size, moved: Wish) {
-  require are_alike(before, after) and moved.stage is :waiting
-  require place < before.orders.size and before.orders[place].stage is :waiting
-  require after.orders == before.orders.with_item_at(place, moved)
-  require without(before, place).has_room_by(moved.deadline)
-  claim nobody_loses_out(before, after)
-  claim after.planned(place) is not none
-
-  the_turns_stay(before, after, place, moved)
-  prove every i in 0..before.orders.size {
-    if i == place or before.planned(i) is not none { after.planned(i) is not none }
-  } by {
-    each_keeps_a_turn(before, after, place, moved, i)
-  }
 }
 
 // Choosing another time before the same station isn't judged at all, and doesn't need to be.
@@ -66,8 +37,13 @@ spec fn nobody_loses_out(before: Morning, after: Morning) -> Bool {
   every i in 0..before.orders.size { before.planned(i) is none or after.planned(i) is not none }
 }
 
-spec fn without(today: Morning, place: Size) -> Morning {
-  require place < today.orders.size
+proof fn wanted_times_are_ignored(one: [Wish], other: [Wish], count: Int) {
+  require 0 <= count <= one.size and other.size == one.size
+  require every i, it in one {
+    it.deadline == other[i].deadline and it.stage == other[i].stage
+  }
 
-  Morning { ..today, orders: today.orders[..place] + today.orders[place + 1..], told: [] }
+  claim waiting_deadlines(one[..count]) == waiting_deadlines(other[..count])
+
+  if count > 0 { wanted_times_are_ignored(one, other, count - 1) }
 }

@@ -3,7 +3,6 @@ part proofs/forecast
 
 import ../share/breakfast { minutes_to_eat }
 import ../share/minutes { Minute }
-import ./fairness
 import ./order { Choice, Lead, Stage }
 import ./promises { Morning, waiting_deadlines, Wish, wish }
 import ./turns { Turns }
@@ -28,11 +27,18 @@ pub type Status =
 
 pub data Outlook { status: Status, knock: Minute? }
 
+// Whether the tray is waiting, and has a knock to come.
+pub fn Outlook.is_expected(self) -> Bool { @status is :on_time | :early | :late }
+
 // Pass the orders in the order that they were placed.
 pub fn for_train(saved: Train, orders: [(Choice, Stage)], now: Moment) -> List<Outlook> {
   claim succeeds == every (choice, _) in orders { saved.stops.any(it => it.id == choice.stop_id) }
   claim if succeeds {
     promises.morning_on(saved, orders, now, result).keeps_every_promise()
+  }
+
+  claim if succeeds {
+    promises.morning_on(saved, orders, now, []).feeds_just(result)
   }
 
   clock = TrainClock(saved.details)
@@ -71,35 +77,6 @@ pub proof fn compartments_are_ignored(
       and for_train(saved, other, now) returns also_told {
     identical(told, also_told)
   }
-}
-
-// Whether one more tray could be served, if it were ordered after all the `others`.
-pub fn has_room(
-  saved: Train,
-  take others: List<(Choice, Stage)>,
-  choice: Choice,
-  now: Moment,
-) -> Bool {
-  claim succeeds == every (it, _) in old others + [(choice, :waiting)] {
-    saved.stops.any(stop => stop.id == it.stop_id)
-  }
-
-  claim if succeeds {
-    result == promises.has_room_on(saved, old others, choice, now)
-  }
-
-  spec before = promises.morning_on(saved, others, now, [])
-  others.push((choice, :waiting))
-  told = for_train(saved, others, now)
-  spec after = promises.morning_on(saved, others, now, told)
-  spec arrival = promises.arrival_at(saved, TrainClock(saved.details), choice.stop_id)
-  proof fairness.the_newest_is_served_if_there_is_room(
-    before,
-    after,
-    wish(arrival, choice.lead, :waiting),
-  )
-  prove after.planned(others.size - 1) == told[others.size - 1].knock
-  told[others.size - 1].knock is not none
 }
 
 pub fn outlooks(orders: [Timing], kitchen: Kitchen, now: Minute) -> List<Outlook> {

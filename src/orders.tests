@@ -167,6 +167,25 @@ test "a move isn't refused on account of a tray that's already flagged" with sce
   })
 }
 
+// Sandusky has one turn, at 05:06, and Elyria has two.
+test "a move is refused if it would let a flagged tray take a later order's turn" with scenarios {
+  play(() => {
+    (owl, ann, bo, cy) = (set_up_train(), joined("ann"), joined("bo"), joined("cy"))
+    owl.steward.send(Server.stops.add(owl.code, stop_at("Sandusky", "05:16")))
+    owl.steward.send(Server.stops.add(owl.code, stop_at("Elyria", "05:22")))
+    owl.delay("Sandusky", 10)
+    (id, _) = (owl.order(ann, "Sandusky", 20), owl.order(bo, "Sandusky", 20))
+    owl.delay("Sandusky", 0)
+    _ = owl.order(cy, "Elyria", 20)
+
+    moved = Edit.of(owl.choice("Sandusky", 20), owl.choice("Elyria", 20))
+    expect ann.send(Server.orders.change(owl.code, id, moved)) fails e
+      and e.message.contains("in time to eat")
+    expect [ann, bo, cy].flat_map(it => owl.knocks(it))
+      == ["05:06 late", "never out_of_time", "05:12 late"]
+  })
+}
+
 // Cleveland's last knock is at 05:20, which leaves 05:06, 05:12 and 05:18.
 test "five people race for three turns, and exactly three get one" with scenarios {
   play(() => {

@@ -41,16 +41,6 @@ pub spec fn morning_on(
   }
 }
 
-pub spec fn has_room_on(
-  saved: Train,
-  others: [(Choice, Stage)],
-  choice: Choice,
-  now: Moment,
-) -> Bool {
-  arrival = arrival_at(saved, TrainClock(saved.details), choice.stop_id)
-  morning_on(saved, others, now, []).has_room_by(wish(arrival, choice.lead, :waiting).deadline)
-}
-
 // Order number `place` would be served with this choice, and so would each one that is now.
 pub spec fn has_room_at(
   saved: Train,
@@ -194,16 +184,17 @@ pub spec fn Morning.lets_people_sleep(self) -> Bool {
 
 // ## The words that those use
 
-// Whether one more order, placed after all of these, would be served by its deadline.
-pub spec fn Morning.has_room_by(self, deadline: Minute) -> Bool {
-  @turns().serves(deadline, waiting_deadlines(@orders))
-}
-
 // Whether order number `i` is waiting and has a turn, which is just when it's given a knock.
 pub spec fn Morning.feeds(self, i: Int) -> Bool {
   0 <= i < @orders.size
     and @orders[i].stage is :waiting
     and @turns().serves(@orders[i].deadline, waiting_deadlines(@orders[..i]))
+}
+
+// The orders that are `told` to expect a knock are just the ones that are fed.
+pub spec fn Morning.feeds_just(self, told: [Outlook]) -> Bool {
+  told.size == @orders.size
+    and every i, it in told { (it.status is :on_time | :early | :late) == @feeds(i) }
 }
 
 pub spec fn Morning.knocks_ahead_of(self, i: Int) -> Int {

@@ -113,7 +113,9 @@ spec fn are_in_order(stops: [Stop], scheduled: [Minute]) -> Bool {
 // Between any two stops, the train takes at least half of the time that the timetable gives it.
 spec fn are_believable(stops: [Stop], scheduled: [Minute]) -> Bool {
   every j in 0..min(stops.size, scheduled.size) {
-    every i in 0..j { 2 * (stops[i].delay - stops[j].delay) <= scheduled[j] - scheduled[i] }
+    every i in 0..j {
+      2 * (stops[i].delay - stops[j].delay) <= scheduled[j] - scheduled[i]
+    }
   }
 }
 
