@@ -186,6 +186,35 @@ test "a move is refused if it would let a flagged tray take a later order's turn
   })
 }
 
+test "a latecomer can't jump the queue, and is told what to choose instead" with scenarios {
+  play(() => {
+    (owl, ann, bo) = (set_up_train(), joined("ann"), joined("bo"))
+    _ = owl.order(ann, "Erie", 45)
+    wait(149m)
+    refusal = "Sorry, we can't promise that time. Choose 30 min before your stop."
+    expect owl.order(bo, "Erie", 90) fails e and e.message == refusal
+    expect owl.order(bo, "Erie", 45) fails e and e.message == refusal
+
+    ids = List.filled_by(4, _ => owl.order(bo, "Erie", 30))
+    sooner = Edit.of(owl.choice("Erie", 30), owl.choice("Erie", 60))
+    expect bo.send(Server.orders.change(owl.code, ids[0], sooner)) fails e and e.message == refusal
+    expect owl.ticket(ids[0]).choice == owl.choice("Erie", 30)
+    expect owl.knocks(bo) == ["06:59 late", "06:53 late", "06:47 early", "06:41 early"]
+    expect owl.knocks(ann) == ["06:35 on_time"]
+  })
+}
+
+test "an order is taken if it makes nobody late, or if no nearer choice would spare them"
+    with scenarios {
+  play(() => {
+    (owl, lark, ann, bo) = (set_up_train(), set_up_train(), joined("ann"), joined("bo"))
+    _ = (owl.order(ann, "Erie", 45), owl.order(bo, "Erie", 45))
+    expect owl.knocks(ann) == ["06:35 on_time"] and owl.knocks(bo) == ["06:29 early"]
+    _ = (lark.order(ann, "Cleveland", 20), lark.order(bo, "Cleveland", 30))
+    expect lark.knocks(ann) == ["05:12 late"] and lark.knocks(bo) == ["05:06 late"]
+  })
+}
+
 // Cleveland's last knock is at 05:20, which leaves 05:06, 05:12 and 05:18.
 test "five people race for three turns, and exactly three get one" with scenarios {
   play(() => {
