@@ -2,12 +2,14 @@
 // of a train's rows as given, and don't follow a mutation through to the next query. This does.
 import calls { Edit, Seen }
 import server/scenarios { TestClient, wait }
+import ../share/minutes { span }
 import ./aboard { Aboard, set_up_train }
 import ./account { joined }
 import ./journey
 import ./main { play }
 import ./order { Choice, Lead, Stage }
 import ./orders
+import ./people { invited }
 import ./queue
 import ./stops { stop_at }
 
@@ -20,10 +22,10 @@ table Station | title: Str  | arrives: Int {
   erie        | "Erie"      | 140
 }
 
-type Passenger = ann | bo
+type Passenger = ann | bo | sam  // Sam is a steward, who orders for others.
 type Few = Int where 0 <= it <= 7
 type ShortLead = Int where 15 <= it <= 25
-type Press = move(Station, ShortLead) | cancel | start | serve | call_off | put_back
+type Press = move(Station, ShortLead) | retime(Lead) | cancel | start | serve | call_off | put_back
 
 type Action =
   | place(Passenger, Station, ShortLead)
@@ -39,13 +41,21 @@ data Model { orders: List<PlainOrder> = [], arrivals: List<Int>, now: Int = 0 }
 
 fn Model.deadline(self, station: Station) -> Int { @arrivals[Int(station)] - 10 }
 
-// Whether each order has a knock to come. It does if it and those before it can be served in turn.
-fn Model.who_is_fed(self, listed: [PlainOrder]) -> List<Bool> {
-  var free = @now, deadlines = List<Int>(), fed = List<Bool>()
+fn Model.wanted(self, plain: PlainOrder) -> Int { @arrivals[Int(plain.station)] - plain.lead }
+
+fn Model.free_from(self, listed: [PlainOrder]) -> Int {
+  var free = @now
   for it in listed {
     if it.stage is :started(knock) { free = max(free, knock) }
   }
 
+  free
+}
+
+// Whether each order has a knock to come. It does if it and those before it can be served in turn.
+fn Model.who_is_fed(self, listed: [PlainOrder]) -> List<Bool> {
+  free = @free_from(listed)
+  var deadlines = List<Int>(), fed = List<Bool>()
   for it in listed {
     longer = (deadlines + [@deadline(it.station)]).sorted()
     var is_fed = it.stage is :waiting
@@ -58,6 +68,23 @@ fn Model.who_is_fed(self, listed: [PlainOrder]) -> List<Bool> {
   }
 
   fed
+}
+
+// The last tray is the one that's wanted last, of those that can wait until then.
+fn Model.knocks(self, listed: [PlainOrder]) -> List<Int?> {
+  fed = @who_is_fed(listed)
+  var line = List.filled_by(listed.size, i => i).filter(i => fed[i])
+  var knocks = List<Int?>.filled(listed.size, none), following = 9999
+  while not line.is_empty() {
+    turn = @free_from(listed) + 6 * line.size
+    can_wait = line.filter(i => @deadline(listed[i].station) >= turn)
+    last = can_wait.max_by(i => (@wanted(listed[i]), -i)) else panic("they're all fed")
+    following = max(turn, min(@wanted(listed[last]), following - 6))
+    knocks[last] = following
+    line.retain(i => i != last)
+  }
+
+  knocks
 }
 
 // A new order goes last, and a changed one keeps its place.
@@ -75,6 +102,28 @@ fn Model.has_room_for(self, asked: PlainOrder) -> Bool {
   true
 }
 
+fn Model.makes_others_late(self, asked: PlainOrder) -> Bool {
+  (had, would_have) = (@knocks(@orders), @knocks(@with_order(asked)))
+  for i, other in @orders {
+    if other.id == asked.id or (other.owner == asked.owner and asked.owner is not :sam) { continue }
+    if had[i] is some(was) and would_have[i] is some(knock) {
+      if knock > was and knock > @wanted(other) { return true }
+    }
+  }
+
+  false
+}
+
+// Part of what this order's passenger is told, if it's refused for making someone late.
+fn Model.advice_for(self, asked: PlainOrder) -> Text? {
+  if not @makes_others_late(asked) { return none }
+  choices: List<Lead> = [120, 90, 60, 45, 30, 20]
+  nearer = try choices.first_where(
+    lead => lead < asked.lead and not @makes_others_late(PlainOrder { ..asked, lead })
+  )
+  "Choose {span(nearer)} before"
+}
+
 data Run { owl: Aboard, passengers: List<TestClient>, opens: Int, model: Model }
 
 fn Run.choice(self, plain: PlainOrder) -> Choice { @owl.choice(plain.station.title, plain.lead) }
@@ -82,12 +131,20 @@ fn Run.choice(self, plain: PlainOrder) -> Choice { @owl.choice(plain.station.tit
 fn Run.place(edit self, owner: Passenger, station: Station, lead: Lead) {
   asked = PlainOrder { id: "", owner, station, lead, stage: :waiting }
   held = @model.orders.count(it => it.owner == owner and it.stage is not :called_off)
+  refusal: Text? = if held >= 4 and owner is not :sam {
+    "up to 4 trays"
+  } else if not @model.has_room_for(asked) {
+    "in time to eat"
+  } else {
+    @model.advice_for(asked)
+  }
+
   id = @owl.order(@passengers[Int(owner)], station.title, lead) catch e {
-    expect e.kind is :invalid and (held >= 4 or not @model.has_room_for(asked))
+    expect e.kind is :invalid and refusal is some(words) and e.message.contains(words)
     return
   }
 
-  expect held < 4 and @model.has_room_for(asked)
+  expect refusal is none
   @model.orders.push(PlainOrder { ..asked, id })
 }
 
@@ -97,10 +154,17 @@ fn Run.press(edit self, place: Size, button: Press) {
   (owner, steward) = (copy @passengers[Int(was.owner)], copy @owl.steward)
   var changed = copy was, is_allowed = was.stage is :waiting
   reply = match button {
-    :move(station, lead) => {
-      changed = PlainOrder { ..was, station, lead }
-      is_allowed = is_allowed and (station == was.station or @model.has_room_for(changed))
-      owner.post_call(Server.orders.change(code, id, Edit.of(choice, @choice(changed))))
+    :move(_, _) | :retime(_) => {
+      if button is :move(station, lead) { changed = PlainOrder { ..was, station, lead } }
+      if button is :retime(lead) { changed.lead = lead }
+      is_allowed = is_allowed and (changed.station == was.station or @model.has_room_for(changed))
+      answer = owner.post_call(Server.orders.change(code, id, Edit.of(choice, @choice(changed))))
+      if is_allowed and @model.advice_for(changed) is some(words) {
+        expect answer.contains(words)
+        is_allowed = false
+      }
+
+      answer
     }
     :cancel => owner.post_call(Server.orders.cancel(code, id, Seen.of(choice)))
     :start => {
@@ -164,7 +228,7 @@ fn Run.act(edit self, action: Action) {
   }
 
   // Whatever the model says, nothing that a passenger does costs anyone their breakfast.
-  if action is :place(_, _, _) | :press(_, :move(_, _) | :cancel) {
+  if action is :place(_, _, _) | :press(_, :move(_, _) | :retime(_) | :cancel) {
     expect @flagged().all(it => flagged_before.has(it))
   }
 
@@ -173,15 +237,16 @@ fn Run.act(edit self, action: Action) {
 
 fn Run.compare(self) {
   listed = @owl.steward.send(Server.queue.list(@owl.code))
-  fed = @model.who_is_fed(@model.orders)
+  knocks = @model.knocks(@model.orders)
   tickets = @model.orders.map(
     plain => copy (listed.first_where(it => it.id == plain.id) else panic("an order has gone"))
   )
   expect listed.size == tickets.size
   for i, plain in @model.orders {
-    expect tickets[i].wanted.minute - @opens == @model.arrivals[Int(plain.station)] - plain.lead
+    expect tickets[i].wanted.minute - @opens == @model.wanted(plain)
     expect match plain.stage {
-      :waiting => (tickets[i].status is :out_of_time) != fed[i]
+      :waiting => (tickets[i].status is :out_of_time) == (knocks[i] is none)
+        and tickets[i].knock?.minute == knocks[i].map(it => @opens + it)
       :started(knock) | :served(knock) => tickets[i].knock?.minute == @opens + knock
       :called_off => tickets[i].status is :called_off
     }
@@ -195,7 +260,7 @@ fn Run.compare(self) {
 
 // It's 05:00, and nobody has ordered.
 fn Run.new() -> Run {
-  (owl, passengers) = (set_up_train(), Passenger.all.map(it => joined(it.name)))
+  (owl, passengers) = (set_up_train(), [joined("ann"), joined("bo"), invited("sam", :steward).0])
   owl.steward.send(Server.stops.add(owl.code, stop_at("Sandusky", "05:16")))
   owl.steward.send(Server.stops.add(owl.code, stop_at("Elyria", "05:22")))
   wait(1h)
@@ -230,5 +295,28 @@ test "they agree on each move that could be made while a tray is flagged" with s
     run.act(:delay(:sandusky, 0))
     expect run.flagged().size == 1
     run.act(:press(mover, :move(station, 20)))
+  })
+}
+
+// Each of these is for Erie, and the attendant's first turn is 45 minutes before it.
+test "they agree on each time that a latecomer could order or change to" with scenarios {
+  set_time_limit(5m)
+  promised: List<(Passenger, Lead)> =
+    each([(:ann, 45)], [(:sam, 45), (:bo, 30)], [(:ann, 90), (:bo, 20), (:ann, 30)])
+  (latecomer, is_change) = (each(Passenger.all), each(false, true))
+  lead: Lead = each(15, 30, 31, 45, 90, 180)
+  play(() => {
+    var run = Run()
+    for (owner, asked) in promised { run.place(owner, :erie, asked) }
+    if is_change { run.place(latecomer, :erie, 15) }
+    wait(89m)
+    run.model.now += 89
+    if is_change {
+      run.press(promised.size, :retime(lead))
+    } else {
+      run.place(latecomer, :erie, lead)
+    }
+
+    run.compare()
   })
 }
