@@ -2,7 +2,6 @@
 
 ## Open questions
 The brief leaves these open. Each says what the app does for now.
-- **May a new order push a promised knock later?** It can, up to ten minutes before that passenger's stop, since whoever wants theirs sooner goes first. Four orders at 06:29 that ask for 05:45 move someone's 06:35 to 06:59. An order for a time that has passed could instead wait for a gap.
 - **May one tray take back a turn that has since been promised to another?** It can, with no warning, and the later order is flagged. That happens when a steward puts a tray back or starts a flagged one anyway, and when a delay makes time for an older flagged tray. A steward could instead be asked first, or the returning tray could count as the newest.
 - **What is "in time"?** There are two flags. A tray is *late* if it will come after the time that was asked for. It *can't make the stop* if it would leave less than ten minutes to eat.
 - **Do delays add up?** No. A delay says how far behind the timetable the train is, so 20 minutes and then 30 is 30, and 0 is back on time.
@@ -19,12 +18,12 @@ Who may see and do what:
 - An **admin** is a steward who also gives out roles.
 
 The queue:
-- Passengers can't see anyone else's compartment or destination. All that they can tell of other orders is that their own knock has moved, or that there's no time left for it.
+- Passengers can't see anyone else's compartment or destination. All that they can tell of other orders is that their own knock has moved, or that there's no time left for it, or none at the time that they chose.
 - The attendant is never given two trays at once.
 - When two trays clash, one moves earlier, and no further than it has to.
 - A tray is only late if the attendant has no free minute before it.
 - A tray that can no longer be served in time is flagged, to the steward and to its passenger. It never just disappears.
-- Placing or changing an order never takes away anyone else's knock.
+- Placing or changing an order never takes away anyone else's knock, nor makes them late when a choice nearer the station would have spared everyone.
 - A delay applies to its stop and to every stop after it.
 - No stop is expected after one that's further down the line, and no report or edit leaves the train making up more than half of the timetabled time between two stops.
 - A delay never moves a tray that has been started. Nor can its passenger change or cancel it.
@@ -41,7 +40,9 @@ The queue:
 - A delay is refused if another has been recorded since the steward's screen was drawn.
 - A stop that's added after a delay is as late as the stop before it.
 - An order is for one tray, 15 minutes to 3 hours before the station, and the page offers six choices from 20 minutes to 2 hours. A passenger may have four on a train, not counting any that were called off.
-- A new order or a change of station is refused unless it would have a knock, and every tray that has one would keep it. A tray that's already flagged doesn't count against it. It may still make others early or late, and leave the attendant no time to spare.
+- A new order or a change of station is refused unless it would have a knock, and every tray that has one would keep it. A tray that's already flagged doesn't count against it. It may still make others early, and leave the attendant no time to spare.
+- An order *makes someone late* if it leaves their knock later than both the one that they had and the time that they asked for. A new order, or a change of time or station, that makes someone else late is refused if one of the page's six choices is nearer its station and would make nobody else late. The refusal names the longest such choice, says nothing of other orders, and leaves the form filled in. If there's no such choice, the order is taken.
+- A passenger may make their own trays late, but each order that a steward takes counts as a different person's.
 - A changed order keeps its old place among the orders. So if the attendant then falls behind, someone who chose that station first can be the one who's flagged.
 - Marking a tray sold out stops new orders for it, and keeps those that have been taken.
 - Starting a tray fixes its knock at one tray's time from then, even if that's sooner than was planned. The page asks first if it's over five minutes sooner than its knock, or for a flagged tray than the time that was asked for. Only one tray can be in hand at a time.

@@ -29,6 +29,7 @@ Whenever a passenger's list of orders or the steward's queue is sent, whatever i
 
 Of orders and delays:
 - There's judged to be time for a new order or a change of station just when it would have a knock, and every tray that has one would keep it. It's only saved then, and that changes no other saved order.
+- An order that would make someone else late is judged too soon just when one of the six choices is nearer its station and would make nobody else late, and the longest of those is picked. Such an order, or change of time or station, is never saved. Wording the refusal is only tested.
 - Picking another time before the same station takes nobody's knock away either. All of that is for that minute. An order can still move a knock, or use up the time that would have saved it if the attendant fell behind.
 - Recording a delay sets it at its stop and at each later one, and changes no order. An earlier stop takes the next one's delay just when its own is above that by more than half of the timetabled time between them.
 
@@ -50,7 +51,7 @@ These are checked as the server runs, and not proved: a train has only one tray 
 - That a valid order, move or press of a button is accepted, that the queries answer, and the limit of four trays. The same mornings try these.
 - That a train which has arrived can't carry its orders or delays to another date.
 - That the planner serves as many trays as any order of serving could.
-- That no reply gives away another passenger's compartment or destination. The tests compare all that one is sent in two worlds that differ only in those, with the other's tray waiting, delayed, started, flagged, called off or served, with orders refused for lack of time, and for a steward who has been made a passenger. In each, that tray needs the attendant at the same time in both worlds. Where it doesn't, someone's own knock can hint that *somebody* gets off at a station, though never who (NOTES.md).
+- That no reply gives away another passenger's compartment or destination. The tests compare all that one is sent in two worlds that differ only in those, with the other's tray waiting, delayed, started, flagged, called off or served, with orders refused for lack of time or for making it late, and for a steward who has been made a passenger. In each, that tray needs the attendant at the same time in both worlds. Where it doesn't, someone's own knock can hint that *somebody* gets off at a station, though never who (NOTES.md).
 - Accounts and invitations, races, lost replies, screens that are out of date, restarts, and everything that the page shows.
 
 A search also sends generated requests, to find one that breaks a rule or panics. It can't get people/withdraw or reset/set_password to save, so scenes cover those.

@@ -4,14 +4,14 @@ import calls
 import server/backend { Staff, User }
 import server/private_rows
 import ../share/breakfast { max_trays_each }
-import ./admission
+import ./admission { Hearing, Verdict }
 import ./forecast { Outlook }
 import ./order { Choice, Order, Stage }
 import ./roles { Role }
 import ./state { State }
 import ./ticket_promises {
   are_true_orders, is_listed_for, is_true_forecast, opened_row, opened_rows, orderer, Orderer,
-  would_be_served,
+  is_verdict_on,
 }
 import ./train { Train }
 
@@ -30,7 +30,7 @@ pub fn train(db: State, code: Str) -> Train {
 }
 
 // ## Orders
-// One passenger's knock depends on everyone's stations. So `visible_orders` and `has_room_for` look
+// One passenger's knock depends on everyone's stations. So `visible_orders` and `verdict_on` look
 // inside all of a train's orders, and give back only what the caller may know.
 
 pub data OpenedOrder {
@@ -86,14 +86,31 @@ spec fn limited_to(user: User) -> Orderer? {
   if user.role < Role.steward.rank() { orderer(user) } else { none }
 }
 
-// Whether the order `id` could be served with this choice, without costing anyone else theirs.
-pub fn has_room_for(db: State, code: Str, id: Str, choice: Choice, now: Moment) -> Bool {
-  claim if succeeds { result == would_be_served(db, code, id, choice, now) }
+// Whether `user` may have this choice for the order `id`, given what it would do to the others.
+pub fn verdict_on(
+  db: State,
+  user: User,
+  code: Str,
+  id: Str,
+  choice: Choice,
+  now: Moment,
+) -> Verdict {
+  claim if succeeds {
+    is_verdict_on(result, db, orderer(user), code, id, choice, now)
+  }
 
   rows = db.orders.all().under(code).to_list()
   place = rows.find_where(((key, _)) => key.1 == id) else rows.size
   opened = rows.map(((_, saved)) => (open(saved), saved.stage))
-  admission.has_room(train(db, code), opened, place, choice, now)
+
+  // Each order that a steward takes counts as a different person's.
+  is_by_steward = rows.get(place)?.1.is_by_steward else is_steward(user)
+  is_same_person = rows.map(
+    ((_, saved)) => saved.choice.owner == user.id and not saved.is_by_steward and not is_by_steward
+  )
+  Hearing { train: train(db, code), orders: opened, is_own: is_same_person, place, now }.judge(
+    choice
+  )
 }
 
 fn open(saved: Order) -> Choice {

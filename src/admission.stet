@@ -1,52 +1,150 @@
 // Decides whether to take a new or changed order, by comparing forecasts with and without it.
+import ../share/breakfast { leads }
 import ./forecast { Outlook }
-import ./order { Choice, Stage }
+import ./order { Choice, Lead, Stage }
 import ./promises { morning_on, with_order }
 import ./train { Train }
 
-// Whether order number `place` would have a knock with this choice, and every tray that has one
-// would keep it. A new order's place is the one after the last.
-pub fn has_room(
-  saved: Train,
-  orders: [(Choice, Stage)],
-  place: Size,
-  choice: Choice,
+// All that there is to go by when someone makes a choice for order number `place`.
+pub data Hearing {
+  train: Train,
+  orders: List<(Choice, Stage)>,  // in the order that they were placed
+  is_own: List<Bool>,             // for each, whether it's the same person's
+  place: Size,                    // For a new order, that's the one after the last.
   now: Moment,
-) -> Bool {
-  require place <= orders.size
-  claim if succeeds {
-    result == promises.has_room_at(saved, orders, place, choice, now)
+} where place <= orders.size and is_own.size == orders.size
+
+pub type Verdict =
+  | accepted
+  | no_time                  // It wouldn't have a knock, or another tray would lose one.
+  | too_soon(instead: Lead)  // It would make someone else late, which `instead` wouldn't.
+
+pub fn Hearing.judge(self, choice: Choice) -> Verdict {
+  claim if succeeds { @is_true_verdict(choice, result) }
+
+  before = forecast.for_train(@train, @orders, @now)
+  asked = @effect_of(choice, before)
+
+  // A flagged tray's passenger may still choose another time.
+  keeps_station = @orders.get(@place)?.0.stop_id == choice.stop_id
+  if not keeps_station and not asked.has_room { return :no_time }
+  if not asked.makes_others_late { return :accepted }
+
+  for lead in reverse leads {
+    if lead < choice.lead and not @effect_of(Choice { ..choice, lead }, before).makes_others_late {
+      return :too_soon(lead)
+    }
   }
 
-  before = forecast.for_train(saved, orders, now)
-  after = forecast_with(saved, orders, place, choice, now)
-  for i, was in before {
-    if was.is_expected() and not after[i].is_expected() { return false }
-  }
-
-  after[place].is_expected()
+  :accepted
 }
 
-fn forecast_with(
-  saved: Train,
-  take orders: List<(Choice, Stage)>,
-  place: Size,
-  choice: Choice,
-  now: Moment,
-) -> List<Outlook> {
+data Effect { has_room: Bool, makes_others_late: Bool }
+
+fn Hearing.effect_of(self, choice: Choice, before: [Outlook]) -> Effect {
+  proved require morning_on(@train, @orders, @now, []).feeds_just(before)
   claim if succeeds {
-    morning_on(saved, with_order(old orders, place, choice), now, result).keeps_every_promise()
+    result.has_room == promises.has_room_at(@train, @orders, @place, choice, @now)
   }
 
   claim if succeeds {
-    morning_on(saved, with_order(old orders, place, choice), now, []).feeds_just(result)
+    result.makes_others_late != @spares_the_others(before, choice)
   }
 
-  if place < orders.size {
-    orders[place] = (choice, :waiting)
+  after = @forecast_with(choice)
+  Effect {
+    has_room: after[@place].is_expected() and not is_any_knock_lost(before, after),
+    makes_others_late: @is_anyone_else_late(before, after),
+  }
+}
+
+fn is_any_knock_lost(before: [Outlook], after: [Outlook]) -> Bool {
+  require before.size <= after.size
+  claim result == any i, was in before { was.is_expected() and not after[i].is_expected() }
+
+  for i, was in before {
+    if was.is_expected() and not after[i].is_expected() { return true }
+  }
+
+  false
+}
+
+fn Hearing.is_anyone_else_late(self, before: [Outlook], after: [Outlook]) -> Bool {
+  require before.size == @orders.size <= after.size
+  claim result == any i, was in before {
+    i != @place and not @is_own[i] and is_made_late(was, after[i])
+  }
+
+  for i, was in before {
+    if i != @place and not @is_own[i] and is_made_late(was, after[i]) { return true }
+  }
+
+  false
+}
+
+fn is_made_late(was: Outlook, now: Outlook) -> Bool {
+  now.status is :late and was.knock is some(had) and now.knock is some(knock) and knock > had
+}
+
+fn Hearing.forecast_with(self, choice: Choice) -> List<Outlook> {
+  spec with_it = with_order(@orders, @place, choice)
+  claim if succeeds {
+    morning_on(@train, with_it, @now, result).keeps_every_promise()
+  }
+
+  claim if succeeds { morning_on(@train, with_it, @now, []).feeds_just(result) }
+
+  var orders = copy @orders
+  if @place < orders.size {
+    orders[@place] = (choice, :waiting)
   } else {
     orders.push((choice, :waiting))
   }
 
-  forecast.for_train(saved, orders, now)
+  forecast.for_train(@train, orders, @now)
+}
+
+// ## What the claims mean
+
+pub spec fn Hearing.is_true_verdict(self, choice: Choice, verdict: Verdict) -> Bool {
+  has_time = @orders.get(@place)?.0.stop_id == choice.stop_id
+    or promises.has_room_at(@train, @orders, @place, choice, @now)
+  forecast.for_train(@train, @orders, @now) returns before and match verdict {
+    :no_time => not has_time
+    :accepted =>
+      has_time and (@spares_the_others(before, choice) or @has_no_kinder_choice(before, choice, 0))
+    :too_soon(instead) => has_time
+      and not @spares_the_others(before, choice)
+      and is_nearer(instead, choice)
+      and @spares_the_others(before, Choice { ..choice, lead: instead })
+      and @has_no_kinder_choice(before, choice, instead)
+  }
+}
+
+// Each nearer choice that's longer than `above` would make someone else late.
+spec fn Hearing.has_no_kinder_choice(self, before: [Outlook], choice: Choice, above: Int) -> Bool {
+  every lead: Lead {
+    if is_nearer(lead, choice) and lead > above {
+      not @spares_the_others(before, Choice { ..choice, lead })
+    }
+  }
+}
+
+spec fn is_nearer(lead: Int, choice: Choice) -> Bool {
+  lead is 20 | 30 | 45 | 60 | 90 | 120 and lead < choice.lead
+}
+
+// Nobody else's knock would be later than both the one that they have and the time they asked for.
+spec fn Hearing.spares_the_others(self, before: [Outlook], choice: Choice) -> Bool {
+  opaque
+  with_it = with_order(@orders, @place, choice)
+  @forecast_with(choice) returns told and every i, was in before {
+    after = morning_on(@train, with_it, @now, told)
+    if i != @place
+        and @is_own.get(i) != true
+        and was.knock is some(had)
+        and after.planned(i) is some(knock) {
+      knock <= had or knock <= after.orders[i].wanted
+    }
+  }
 }

@@ -21,7 +21,7 @@ import ./state { database }
 claim never uses private_rows.read_as except [
   access.visible_orders,
   access.own_order,
-  access.has_room_for,
+  access.verdict_on,
   state.State.rules,
 ]
 

@@ -3,10 +3,11 @@ import calls { Edit, Seen }
 import time
 import server/backend { Now, Tx, User }
 import server/private_rows { Private }
+import ../share/minutes { span }
 import ./access
 import ./order { Choice, Order, Stage }
 import ./state { State }
-import ./ticket_promises { are_true_tickets, choice_in, orderer, would_be_served }
+import ./ticket_promises { are_true_tickets, choice_in, is_verdict_on, orderer }
 import ./tickets { Ticket }
 
 pub data Ride { key code: Text, name: Text, morning: time.Date, tray_count: Int }
@@ -30,13 +31,16 @@ export query mine(user: User, db: State, now: Now, code: Text) -> List<Ticket> {
 }
 
 export mutation place(user: User, edit db: State, edit tx: Tx, code: Text, choice: Choice) -> Text {
-  claim if succeeds { would_be_served(old db, code, result, choice, tx.now) }
+  claim if succeeds {
+    is_verdict_on(:accepted, old db, orderer(user), code, result, choice, tx.now)
+  }
+
   claim if succeeds { has_only_saved(db, old db, code, result, choice) }
 
   access.check_may_order(db, user, code)
   check_tray(db, code, choice)
   id = tx.new_id()
-  check_station(db, code, id, choice, tx.now)
+  check_timing(db, user, code, id, choice, tx.now)
   is_by_steward = access.is_steward(user)
   db.orders.insert((code, id), Order { choice: Private(user.id, choice), is_by_steward })
   id
@@ -53,8 +57,8 @@ export mutation change(
   claim if succeeds {
     (old db).orders.row((code, id)) is some(was)
       and was.stage is :waiting
-      and (result.stop_id == choice_in(was).stop_id
-        or would_be_served(old db, code, id, result, now))
+      and ((result.stop_id, result.lead) == (choice_in(was).stop_id, choice_in(was).lead)
+        or is_verdict_on(:accepted, old db, orderer(user), code, id, result, now))
   }
 
   claim if succeeds { has_only_saved(db, old db, code, id, result) }
@@ -65,7 +69,10 @@ export mutation change(
 
   // Someone who only corrects their compartment keeps a tray that has since sold out.
   if choice.tray_id != saved.tray_id { check_tray(db, code, choice) }
-  if choice.stop_id != saved.stop_id { check_station(db, code, id, choice, now) }
+  if choice.stop_id != saved.stop_id or choice.lead != saved.lead {
+    check_timing(db, user, code, id, choice, now)
+  }
+
   _ = db.orders.update((code, id), it => { it.choice = Private(user.id, choice) })
   choice
 }
@@ -85,9 +92,17 @@ fn check_tray(db: State, code: Str, choice: Choice) {
   }
 }
 
-fn check_station(db: State, code: Str, id: Str, choice: Choice, now: Moment) {
-  if not access.has_room_for(db, code, id, choice, now) {
-    fail calls.invalid("Sorry, we can't get a tray to you in time to eat before that station.")
+fn check_timing(db: State, user: User, code: Str, id: Str, choice: Choice, now: Moment) {
+  match access.verdict_on(db, user, code, id, choice, now) {
+    :accepted => {}
+    :no_time => {
+      fail calls.invalid("Sorry, we can't get a tray to you in time to eat before that station.")
+    }
+    :too_soon(instead) => {
+      fail calls.invalid(
+        "Sorry, we can't promise that time. Choose {span(instead)} before your stop."
+      )
+    }
   }
 }
 

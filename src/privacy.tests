@@ -94,6 +94,18 @@ test "nothing leaks when her tray leaves no time for someone else's" with scenar
   })
 }
 
+test "nothing leaks when someone is refused a time that would make her late" with scenarios {
+  set_time_limit(5m)
+  two_worlds.run(play, worlds => {
+    (owl, bo) = (set_up_train(), joined("bo"))
+    guesses = cleveland_or_elyria(owl)
+    id = order_secretly(edit worlds, owl, bo, guesses)
+    wait(64m)
+    expect owl.order(bo, "Erie", 180) fails e and e.message.contains("Choose 2 h before")
+    pry(owl, bo, id, guesses)
+  })
+}
+
 type Ending = out_of_time | called_off | served
 
 test "nothing leaks once her tray is flagged, called off or served" with scenarios {

@@ -77,6 +77,32 @@ test "a second tray starts from the first, and is ordered once whatever the netw
   })
 }
 
+test "a latecomer is told which time to choose, and the form stays filled in"
+    with scenarios, test_tabs {
+  play(() => {
+    (owl, ann) = (set_up_train(), joined("ann"))
+    _ = owl.order(ann, "Erie", 45)
+    wait(149m)
+    tab = joined("bo").open_tab("/ride/{owl.code}")
+    refusal = "Sorry, we can't promise that time. Choose 30 min before your stop."
+    tab.click("Omelet")
+    tab.type("Getting off at", owl.stop("Erie"))
+    tab.type("Compartment", "21")
+    tab.click("1 h 30 min")
+    tab.click("Order breakfast")
+    expect tab.is_visible(refusal) and tab.is_checked("1 h 30 min")
+    tab.click("30 min")
+    tab.click("Order breakfast")
+    expect knock_times(tab) == ["06:50"] and tab.is_visible("Compartment 21 · Erie at 07:20")
+
+    tab.click("Change Omelet")
+    tab.click("1 h")
+    tab.click("Save changes")
+    expect tab.is_visible(refusal) and tab.is_checked("1 h")
+    expect knock_times(tab) == ["06:50"] and owl.knocks(ann) == ["06:35 on_time"]
+  })
+}
+
 test "a passenger is told when their tray is late, and when it can't come"
     with scenarios, test_tabs {
   play(() => {

@@ -3,6 +3,7 @@
 import server/backend { User }
 import server/private_rows
 import ./access { OpenedOrder }
+import ./admission { Hearing, Verdict }
 import ./forecast { Outlook }
 import ./order { Choice, Order }
 import ./promises { arrival_at, morning_on }
@@ -81,12 +82,33 @@ pub spec fn describes(ticket: Ticket, saved: Train, clock: TrainClock, order: Op
     and saved.menu.any(it => it.id == order.choice.tray_id and it.details == ticket.tray)
 }
 
-// Whether the order `id` would be served with this choice, and so would each one that is now.
-pub spec fn would_be_served(db: State, code: Str, id: Str, choice: Choice, now: Moment) -> Bool {
+// The verdict is the true one for giving the order `id` this choice. If it's new, it goes last.
+pub spec fn is_verdict_on(
+  verdict: Verdict,
+  db: State,
+  asker: Orderer,
+  code: Str,
+  id: Str,
+  choice: Choice,
+  now: Moment,
+) -> Bool {
   saved = db.trains.row(code) else return false
   rows = rows_on(db, code)
   place = rows.find_where(((key, _)) => key.1 == id) else rows.size
-  promises.has_room_at(saved, rows.map(((_, it)) => (choice_in(it), it.stage)), place, choice, now)
+  is_passengers = if place < rows.size {
+    not rows[place].1.is_by_steward
+  } else {
+    not asker.is_steward
+  }
+
+  any hearing: Hearing {
+    (hearing.train, hearing.place, hearing.now) == (saved, place, now)
+      and hearing.orders == rows.map(((_, it)) => (choice_in(it), it.stage))
+      and hearing.is_own == rows.map(
+        ((_, it)) => is_passengers and it.choice.owner == asker.id and not it.is_by_steward
+      )
+      and hearing.is_true_verdict(choice, verdict)
+  }
 }
 
 pub spec fn rows_on(db: State, code: Str) -> [OrderRow] { db.orders.all().under(code).to_list() }

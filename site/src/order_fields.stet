@@ -1,15 +1,13 @@
 // The fields that placing an order and changing one have in common.
 import editing { Draft }
 import icons { Icon }
-import ../../share/breakfast { minutes_to_eat }
+import ../../share/breakfast { leads, minutes_to_eat }
 import ../../share/minutes { Minute, span }
 import ../../src/journey { Journey, Station }
-import ../../src/order { Choice, Lead }
+import ../../src/order { Choice }
 import ./layout { Field }
 import ./train_time { clock_label }
 import ./tray_picture { TrayPicture }
-
-const leads: List<Lead> = [20, 30, 45, 60, 90, 120]
 
 // What has been `saved` stays on offer, even if the tray has since sold out or the station is near.
 pub view OrderFields(train: Journey, saved: Choice? = none, edit choice: Draft<Choice>) {
