@@ -6,6 +6,7 @@ import ./aboard { Aboard, set_up_train }
 import ./account { joined }
 import ./main { play }
 import ./orders
+import ./queue
 
 // The compartments' names aren't in the order of the queue, and nor are the orders.
 fn with_three_orders() -> Aboard {
@@ -134,6 +135,79 @@ test "a flagged tray isn't called off if it gets a knock while the press is held
     ann.send(Server.orders.cancel(owl.code, anns[0], Seen.of(owl.choice("Cleveland", 20))))
     wait(30s)
     expect owl.knocks(bo) == ["05:06 early"]
+  })
+}
+
+// Compartments 1, 2 and 3 have all of Cleveland's turns. Returns the ids of their orders too.
+fn with_cleveland_full() -> (Aboard, List<Text>) {
+  owl = set_up_train()
+  ids = ["1", "2", "3"].map(it => owl.order(owl.steward, "Cleveland", 20, it))
+  (owl, ids)
+}
+
+// Each order in the queue, by compartment, such as "1 05:18" or "4 out_of_time".
+fn outcomes(owl: Aboard) -> List<Text> {
+  owl.steward.send(Server.queue.list(owl.code))
+    .map(it => "{it.choice.compartment} {it.knock?.label else it.status.name}")
+    .sorted()
+}
+
+test "Put back asks before it takes another compartment's knock" with scenarios, test_tabs {
+  play(() => {
+    (owl, ids) = with_cleveland_full()
+    owl.steward.send(Server.queue.call_off(owl.code, owl.cue(ids[0])))
+    _ = owl.order(joined("di"), "Cleveland", 20, "4")
+    tab = open_queue(owl)
+    tab.click("Finished (1)")
+    tab.click("Put back 1")
+    expect outcomes(owl) == ["1 called_off", "2 05:18", "3 05:12", "4 05:06"]
+    expect tab.has_text(css("dialog"), "Compartment 4 would lose its knock.")
+    tab.click("Cancel")
+    expect outcomes(owl) == ["1 called_off", "2 05:18", "3 05:12", "4 05:06"]
+
+    tab.click("Put back 1")
+    tab.click("Put it back")
+    expect outcomes(owl) == ["1 05:18", "2 05:12", "3 05:06", "4 out_of_time"]
+  })
+}
+
+test "a held-up Put back is refused if it would now take someone's knock"
+    with scenarios, test_tabs {
+  play(() => {
+    ((owl, ids), di) = (with_cleveland_full(), joined("di"))
+    owl.steward.send(Server.queue.call_off(owl.code, owl.cue(ids[0])))
+    tab = open_queue(owl)
+    tab.click("Finished (1)")
+    tab.set_network(:late_request(10s))
+    tab.click("Put back 1")
+    expect tab.count(css("dialog")) == 0
+    _ = owl.order(di, "Cleveland", 20, "4")
+    tab.set_network(:ok)
+    wait(11s)
+    expect outcomes(owl) == ["1 called_off", "2 05:18", "3 05:12", "4 05:06"]
+    expect tab.screen().contains("Look at the queue again")
+
+    tab.click("Put back 1")
+    expect tab.has_text(css("dialog"), "Compartment 4 would lose its knock.")
+  })
+}
+
+test "starting a tray out of turn asks first, and starting the next one doesn't"
+    with scenarios, test_tabs {
+  play(() => {
+    (owl, _) = with_cleveland_full()
+    _ = owl.order(joined("di"), "Buffalo", 20, "4")
+    wait(1h)
+    tab = open_queue(owl)
+    tab.click("Start 4")
+    expect tab.has_text(css("dialog"), "Wake compartment 4 early?")
+    expect tab.has_text(css("dialog"), "Compartment 3 would lose its knock.")
+    tab.click("Cancel")
+    expect outcomes(owl) == ["1 05:18", "2 05:12", "3 05:06", "4 08:25"]
+
+    tab.click("Start 3")
+    expect tab.count(css("dialog")) == 0 and tab.texts(css(".next-tray dd")) == ["3", "05:06"]
+    expect waiting_rows(tab) == ["2 05:12", "1 05:18", "4 08:25"]
   })
 }
 
