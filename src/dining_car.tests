@@ -211,6 +211,48 @@ test "starting a tray out of turn asks first, and starting the next one doesn't"
   })
 }
 
+// Cleveland has three turns. S was served and C called off, 1 to 3 have the turns, B is flagged,
+// and E is for Erie.
+fn with_every_kind_of_tray() -> Aboard {
+  owl = set_up_train()
+  owl.delay("Cleveland", 30)
+  ids = ["S", "C", "1", "2", "3", "B"].map(it => owl.order(owl.steward, "Cleveland", 20, it))
+  owl.start(ids[0])
+  owl.serve(ids[0])
+  owl.steward.send(Server.queue.call_off(owl.code, owl.cue(ids[1])))
+  owl.delay("Cleveland", 0)
+  _ = owl.order(owl.steward, "Erie", 30, "E")
+  owl
+}
+
+fn expecting_a_knock(owl: Aboard) -> List<Text> {
+  owl.steward.send(Server.queue.list(owl.code))
+    .filter(it => it.status is :on_time | :early | :late | :started | :rushed)
+    .map(it => it.choice.compartment)
+}
+
+test "each button names just the compartments that lose their knocks" with scenarios, test_tabs {
+  set_time_limit(2m)
+  button =
+    each("Start this tray", "Start 1", "Start B anyway", "Start E", "Put back S", "Put back C")
+  minutes = each(0, 56, 57, 60, 63)
+  play(() => {
+    owl = with_every_kind_of_tray()
+    wait(1m * minutes)
+    (had_knocks, tab) = (expecting_a_knock(owl), open_queue(owl))
+    tab.click("Finished (2)")
+    tab.click(button)
+    named = had_knocks.filter(it => tab.screen().contains("Compartment {it} would lose its knock."))
+    for answer in ["Start it now", "Put it back"] {
+      if tab.is_visible(answer) { tab.click(answer) }
+    }
+
+    have_knocks = expecting_a_knock(owl)
+    expect tab.is_visible(if button.starts_with("Start") { "In hand" } else { "Finished (1)" })
+    expect named == had_knocks.filter(it => not have_knocks.has(it))
+  })
+}
+
 test "a steward takes an order for someone who has no phone" with scenarios, test_tabs {
   play(() => {
     owl = set_up_train()

@@ -93,6 +93,17 @@ fn Model.with_order(self, asked: PlainOrder) -> List<PlainOrder> {
   @orders.map(it => if it.id == asked.id { copy asked } else { copy it })
 }
 
+// The ids of the other orders that would lose their knocks.
+fn Model.losers(self, changed: PlainOrder) -> List<Text> {
+  (was_fed, is_fed) = (@who_is_fed(@orders), @who_is_fed(@with_order(changed)))
+  var ids = List<Text>()
+  for i, it in @orders {
+    if it.id != changed.id and was_fed[i] and not is_fed[i] { ids.push(it.id) }
+  }
+
+  ids
+}
+
 fn Model.has_room_for(self, asked: PlainOrder) -> Bool {
   (was_fed, listed) = (@who_is_fed(@orders), @with_order(asked))
   for i, is_fed in @who_is_fed(listed) {
@@ -170,6 +181,7 @@ fn Run.press(edit self, place: Size, button: Press) {
     :start => {
       is_allowed = is_allowed and not @model.orders.any(it => it.stage is :started(_))
       changed.stage = :started(@model.now + 6)
+      is_allowed = is_allowed and @model.losers(changed).is_empty()
       steward.post_call(Server.queue.start(code, @owl.cue(id)))
     }
     :serve => {
@@ -182,8 +194,8 @@ fn Run.press(edit self, place: Size, button: Press) {
       steward.post_call(Server.queue.call_off(code, @owl.cue(id)))
     }
     :put_back => {
-      is_allowed = true
       changed.stage = :waiting
+      is_allowed = @model.losers(changed).is_empty()
       steward.post_call(Server.queue.put_back(code, id, Seen.of(@owl.ticket(id).status)))
     }
   }
