@@ -41,6 +41,16 @@ pub fn for_train(saved: Train, orders: [(Choice, Stage)], now: Moment) -> List<O
     promises.morning_on(saved, orders, now, []).feeds_just(result)
   }
 
+  (timings, kitchen) = timings_on(saved, orders)
+  told = outlooks(timings, kitchen, minute_of(now))
+  prove identical(
+    promises.morning_on(saved, orders, now, told),
+    morning(timings, kitchen, minute_of(now), told),
+  )
+  told
+}
+
+pub fn timings_on(saved: Train, orders: [(Choice, Stage)]) -> (List<Timing>, Kitchen) {
   clock = TrainClock(saved.details)
   arrivals = saved.stops.map(it => clock.expected(it))
   timings = orders.map(((choice, stage)) => Timing {
@@ -54,12 +64,7 @@ pub fn for_train(saved: Train, orders: [(Choice, Stage)], now: Moment) -> List<O
     pace: saved.details.minutes_per_tray,
   }
 
-  told = outlooks(timings, kitchen, minute_of(now))
-  prove identical(
-    promises.morning_on(saved, orders, now, told),
-    morning(timings, kitchen, minute_of(now), told),
-  )
-  told
+  (timings, kitchen)
 }
 
 // Nobody's knock or flag depends on anyone's compartment, so it can't give one away.
@@ -90,11 +95,7 @@ pub fn outlooks(orders: [Timing], kitchen: Kitchen, now: Minute) -> List<Outlook
   claim morning(orders, kitchen, now, result).feeds_whoever_could_wait()
   claim morning(orders, kitchen, now, result).lets_people_sleep()
 
-  attendant = Attendant {
-    first: free_from(orders, max(now, kitchen.opens)) + kitchen.pace,
-    pace: kitchen.pace,
-  }
-
+  attendant = attendant_for(orders, kitchen, now)
   requests = orders.map(it => request_for(it, now))
   knocks = spacing.plan(requests, attendant)
   told = List.filled_by(orders.size, i => outlook_for(orders[i], knocks[i], now))
@@ -112,6 +113,10 @@ pub fn outlooks(orders: [Timing], kitchen: Kitchen, now: Minute) -> List<Outlook
   proof whoever_could_wait_is_fed(today)
   proof people_are_left_to_sleep(today)
   told
+}
+
+pub fn attendant_for(orders: [Timing], kitchen: Kitchen, now: Minute) -> Attendant {
+  Attendant { first: free_from(orders, max(now, kitchen.opens)) + kitchen.pace, pace: kitchen.pace }
 }
 
 fn free_from(orders: [Timing], earliest: Minute) -> Minute {

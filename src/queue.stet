@@ -5,6 +5,7 @@ import ../share/minutes { Minute }
 import ./access
 import ./forecast { Status }
 import ./order { Choice, Order, Stage }
+import ./presses
 import ./roles { Role }
 import ./state { State }
 import ./ticket_promises { are_true_tickets }
@@ -33,6 +34,25 @@ export query list(steward: Staff, db: State, now: Now, code: Text) -> List<Ticke
   }
 
   all_tickets(db, steward, code, now).sorted_by(it => (it.knock else it.wanted).minute)
+}
+
+pub data Loser { id: Text, compartment: Text }
+
+// The trays that would be flagged if the order `id` were started, or put back if it isn't waiting.
+pub data Risk { id: Text, losers: List<Loser> }
+
+// Leaves out each order whose button would flag nobody.
+export query risks(steward: Staff, db: State, now: Now, code: Text) -> List<Risk> {
+  orders = access.visible_orders(db, User.of_staff(steward), code, now)
+  (timings, kitchen) =
+    forecast.timings_on(access.train(db, code), orders.map(it => (it.choice, it.stage)))
+  var found = List<Risk>()
+  for place, lost in presses.losers(timings, kitchen, minute_of(now)) {
+    losers = lost.map(i => Loser { id: orders[i].id, compartment: orders[i].choice.compartment })
+    if not losers.is_empty() { found.push(Risk { id: orders[place].id, losers }) }
+  }
+
+  found
 }
 
 export mutation start(steward: Staff, edit db: State, now: Now, code: Text, seen: Seen<Cue>) {

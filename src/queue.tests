@@ -109,11 +109,25 @@ test "a held-up press goes through just when the tray's flag is as the steward s
   })
 }
 
+test "the steward is told whom each press would flag" with scenarios {
+  play(() => {
+    owl = set_up_train()
+    expect owl.steward.send(Server.queue.risks(owl.code)).is_empty()
+    ids = ["1", "2", "3"].map(it => owl.order(owl.steward, "Cleveland", 20, it))
+    buffalo = owl.order(owl.steward, "Buffalo", 20, "4")
+    expect owl.steward.send(Server.queue.risks(owl.code)).is_empty()
+    wait(1h)
+    expect owl.steward.send(Server.queue.risks(owl.code))
+      == [Risk { id: buffalo, losers: [Loser { id: ids[2], compartment: "3" }] }]
+  })
+}
+
 test "a passenger can't see the queue or work it, even for their own tray" with scenarios {
   play(() => {
     (owl, ann) = (set_up_train(), joined("ann"))
     id = owl.order(ann, "Erie", 30)
     expect ann.send(Server.queue.list(owl.code)) fails e and e.kind is :forbidden
+    expect ann.send(Server.queue.risks(owl.code)) fails e and e.kind is :forbidden
     for call in [
       Server.queue.start(owl.code, owl.cue(id)),
       Server.queue.call_off(owl.code, owl.cue(id)),
