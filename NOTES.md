@@ -2,7 +2,6 @@
 
 ## Open questions
 The brief leaves these open. Each says what the app does for now.
-- **May one tray take back a turn that has since been promised to another?** It can, with no warning, and the later order is flagged. That happens when a steward puts a tray back or starts a flagged one anyway, and when a delay makes time for an older flagged tray. A steward could instead be asked first, or the returning tray could count as the newest.
 - **What is "in time"?** There are two flags. A tray is *late* if it will come after the time that was asked for. It *can't make the stop* if it would leave less than ten minutes to eat.
 - **Do delays add up?** No. A delay says how far behind the timetable the train is, so 20 minutes and then 30 is 30, and 0 is back on time.
 - **Who counts as a passenger?** Anyone who has an account and the train's boarding code. There are no tickets to check against, so they could name a compartment that isn't theirs. The steward sees who ordered.
@@ -24,6 +23,7 @@ The queue:
 - A tray is only late if the attendant has no free minute before it.
 - A tray that can no longer be served in time is flagged, to the steward and to its passenger. It never just disappears.
 - Placing or changing an order never takes away anyone else's knock, nor makes them late when a choice nearer the station would have spared everyone.
+- Starting a tray or putting one back never flags another that the steward wasn't warned of.
 - A delay applies to its stop and to every stop after it.
 - No stop is expected after one that's further down the line, and no report or edit leaves the train making up more than half of the timetabled time between two stops.
 - A delay never moves a tray that has been started. Nor can its passenger change or cancel it.
@@ -47,6 +47,7 @@ The queue:
 - Marking a tray sold out stops new orders for it, and keeps those that have been taken.
 - Starting a tray fixes its knock at one tray's time from then, even if that's sooner than was planned. The page asks first if it's over five minutes sooner than its knock, or for a flagged tray than the time that was asked for. Only one tray can be in hand at a time.
 - Starting a tray or calling it off is refused if its order, its wanted time or whether it can make its stop has changed since the steward's screen was drawn.
+- Every start button and Put back asks first if it would flag another tray, and names each compartment that would lose its knock. If by the time the press arrives it would flag a tray that the steward wasn't told of, it's refused, and they're asked to look again.
 - A flagged tray waits for the steward, who can start it anyway or call it off. It rejoins the queue by itself if a delay makes time for it.
-- A steward can put back a tray that was started, served or called off by mistake. It then follows the train again, in its old place. That's never refused for lack of room, so it can leave a later order flagged, or give its passenger a fifth tray.
+- A steward can put back a tray that was started, served or called off by mistake. It then follows the train again, in its old place. Once they've confirmed it, that can leave a later order flagged. It can also give its passenger a fifth tray.
 - A train and its orders are kept until a steward deletes it, which they can't do while anyone still expects a knock.

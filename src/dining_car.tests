@@ -107,7 +107,7 @@ test "the attendant is asked before starting a flagged tray an hour early"
 }
 
 // Each button's tray is expected, or if it's flagged was wanted, this many minutes after 04:00.
-test "one press of any start button is enough just when it's at most five minutes early"
+test "any start button asks first just when it's over five minutes early or flags someone"
     with scenarios, test_tabs {
   (button, knock) = each(("Start this tray", 66), ("Start B anyway", 70), ("Start E", 170))
   early_by = each(60, 6, 5, 0)
@@ -118,8 +118,13 @@ test "one press of any start button is enough just when it's at most five minute
     wait(1m * (knock - 6 - early_by))
     tab = open_queue(owl)
     tab.click(button)
-    expect tab.is_visible("In hand") == (early_by <= 5)
-    expect tab.is_visible("Start it now") == (early_by > 5)
+
+    // Once the kitchen is about to open, B's tray would take one of Cleveland's turns.
+    flags_someone = button == "Start B anyway" and early_by < 60
+    expect tab.screen().contains("You'd knock") == (early_by > 5)
+    expect tab.screen().contains("Compartment 12 would lose its knock.") == flags_someone
+    expect tab.is_visible("In hand") == (early_by <= 5 and not flags_someone)
+    expect tab.is_visible("Start it now") == (early_by > 5 or flags_someone)
   })
 }
 
@@ -189,6 +194,49 @@ test "a held-up Put back is refused if it would now take someone's knock"
 
     tab.click("Put back 1")
     expect tab.has_text(css("dialog"), "Compartment 4 would lose its knock.")
+  })
+}
+
+test "a press is refused if it would flag another tray than the one that was named"
+    with scenarios, test_tabs {
+  (button, answer) = each(("Put back 1", "Put it back"), ("Start E", "Start it now"))
+  play(() => {
+    ((owl, ids), di) = (with_cleveland_full(), joined("di"))
+    owl.steward.send(Server.queue.call_off(owl.code, owl.cue(ids[0])))
+    (_, named) = (owl.order(di, "Erie", 20, "E"), owl.order(di, "Cleveland", 20, "4"))
+    wait(1h)
+    tab = open_queue(owl)
+    tab.click("Finished (1)")
+    tab.click(button)
+    di.send(Server.orders.cancel(owl.code, named, Seen.of(owl.choice("Cleveland", 20, "4"))))
+    _ = owl.order(di, "Cleveland", 20, "5")
+    wait(5s)
+    expect tab.has_text(css("dialog"), "Compartment 4 would lose its knock.")
+    tab.click(answer)
+    expect tab.screen().contains("Look at the queue again")
+    expect outcomes(owl) == ["1 called_off", "2 05:18", "3 05:12", "5 05:06", "E 07:00"]
+  })
+}
+
+test "putting back the tray in hand asks first too" with scenarios, test_tabs {
+  play(() => {
+    (owl, ids) = with_cleveland_full()
+    owl.start(ids[0])
+    _ = owl.order(joined("di"), "Cleveland", 20, "4")
+    tab = open_queue(owl)
+    tab.click("Put back 1")
+    expect tab.has_text(css("dialog"), "Compartment 4 would lose its knock.")
+    tab.click("Put it back")
+    expect outcomes(owl) == ["1 05:18", "2 05:12", "3 05:06", "4 out_of_time"]
+  })
+}
+
+test "an open page's warnings follow the clock" with scenarios, test_tabs {
+  play(() => {
+    tab = open_queue(with_every_kind_of_tray())
+    wait(57m + 5s)
+    tab.click("Start E")
+    expect tab.has_text(css("dialog"), "Compartment 3 would lose its knock.")
   })
 }
 

@@ -25,7 +25,16 @@ table Station | title: Str  | arrives: Int {
 type Passenger = ann | bo | sam  // Sam is a steward, who orders for others.
 type Few = Int where 0 <= it <= 7
 type ShortLead = Int where 15 <= it <= 25
-type Press = move(Station, ShortLead) | retime(Lead) | cancel | start | serve | call_off | put_back
+type Warned = of_nobody | as_on_screen | of_everyone_else
+
+type Press =
+  | move(Station, ShortLead)
+  | retime(Lead)
+  | cancel
+  | start(Warned)
+  | serve
+  | call_off
+  | put_back(Warned)
 
 type Action =
   | place(Passenger, Station, ShortLead)
@@ -159,6 +168,19 @@ fn Run.place(edit self, owner: Passenger, station: Station, lead: Lead) {
   @model.orders.push(PlainOrder { ..asked, id })
 }
 
+// The ids that a press says it was warned of. If the page has a working button for it, that has to
+// warn of just the right ones.
+fn Run.told_of(self, changed: PlainOrder, warned: Warned, has_button: Bool) -> List<Text> {
+  risks = @owl.steward.send(Server.queue.risks(@owl.code))
+  shown = risks.filter(it => it.id == changed.id).flat_map(risk => risk.losers.map(it => it.id))
+  if has_button { expect shown == @model.losers(changed) }
+  match warned {
+    :of_nobody => []
+    :as_on_screen => shown
+    :of_everyone_else => @model.orders.map(it => it.id).filter(id => not shown.has(id))
+  }
+}
+
 fn Run.press(edit self, place: Size, button: Press) {
   was = copy @model.orders[place]
   (code, id, choice) = (copy @owl.code, copy was.id, @choice(was))
@@ -178,11 +200,12 @@ fn Run.press(edit self, place: Size, button: Press) {
       answer
     }
     :cancel => owner.post_call(Server.orders.cancel(code, id, Seen.of(choice)))
-    :start => {
+    :start(warned) => {
       is_allowed = is_allowed and not @model.orders.any(it => it.stage is :started(_))
       changed.stage = :started(@model.now + 6)
-      is_allowed = is_allowed and @model.losers(changed).is_empty()
-      steward.post_call(Server.queue.start(code, @owl.cue(id)))
+      told = @told_of(changed, warned, is_allowed)
+      is_allowed = is_allowed and @model.losers(changed).all(it => told.has(it))
+      steward.post_call(Server.queue.start(code, @owl.cue(id), told))
     }
     :serve => {
       is_allowed = was.stage is :started(_)
@@ -193,10 +216,11 @@ fn Run.press(edit self, place: Size, button: Press) {
       changed.stage = :called_off
       steward.post_call(Server.queue.call_off(code, @owl.cue(id)))
     }
-    :put_back => {
+    :put_back(warned) => {
       changed.stage = :waiting
-      is_allowed = @model.losers(changed).is_empty()
-      steward.post_call(Server.queue.put_back(code, id, Seen.of(@owl.ticket(id).status)))
+      told = @told_of(changed, warned, was.stage is not :waiting)
+      is_allowed = @model.losers(changed).all(it => told.has(it))
+      steward.post_call(Server.queue.put_back(code, id, Seen.of(@owl.ticket(id).status), told))
     }
   }
 

@@ -2,13 +2,13 @@
 import calls { Seen }
 import server/backend { Now, Staff, User }
 import ../share/minutes { Minute }
-import ./access
+import ./access { OpenedOrder }
 import ./forecast { Status }
 import ./order { Choice, Order, Stage }
 import ./presses
 import ./roles { Role }
 import ./state { State }
-import ./ticket_promises { are_true_tickets }
+import ./ticket_promises { are_only_flagged_if_warned, are_true_tickets, flags_only }
 import ./tickets { Ticket }
 import ./train_clock { minute_of }
 
@@ -55,14 +55,26 @@ export query risks(steward: Staff, db: State, now: Now, code: Text) -> List<Risk
   found
 }
 
-export mutation start(steward: Staff, edit db: State, now: Now, code: Text, seen: Seen<Cue>) {
+// `warned` has the ids of the orders that the steward was told would lose their knocks.
+export mutation start(
+  steward: Staff,
+  edit db: State,
+  now: Now,
+  code: Text,
+  seen: Seen<Cue>,
+  warned: List<Text> = [],
+) {
+  claim if succeeds and steward.role >= Role.steward.rank() {
+    flags_only(old db, db, code, now, seen.value.id, warned)
+  }
+
   var saved = waiting_order(db, steward, code, seen, now)
   if db.orders.count_by(it => it.in_hand, code) > 0 {
     fail calls.invalid("Another tray is already on its way. Finish that one first.")
   }
 
   saved.stage = :started(minute_of(now) + access.train(db, code).details.minutes_per_tray)
-  db.orders.put((code, seen.value.id), saved)
+  save_if_warned(edit db, steward, code, seen.value.id, saved, now, warned)
 }
 
 export mutation call_off(steward: Staff, edit db: State, now: Now, code: Text, seen: Seen<Cue>) {
@@ -86,11 +98,54 @@ export mutation put_back(
   code: Text,
   id: Text,
   seen: Seen<Status>,
+  warned: List<Text> = [],
 ) {
+  claim if succeeds and steward.role >= Role.steward.rank() {
+    flags_only(old db, db, code, now, id, warned)
+  }
+
   var saved = access.order_to_work_on(db, steward, code, id)
   seen.check_unchanged(find(db, steward, code, id, now).status)
   saved.stage = :waiting
-  db.orders.put((code, id), saved)
+  save_if_warned(edit db, steward, code, id, saved, now, warned)
+}
+
+// Refuses a press that would flag a tray which the steward wasn't told of.
+fn save_if_warned(
+  edit db: State,
+  steward: Staff,
+  code: Text,
+  id: Text,
+  pressed: Order,
+  now: Moment,
+  warned: [Text],
+) {
+  before = access.visible_orders(db, User.of_staff(steward), code, now)
+  db.orders.put((code, id), pressed)
+  after = access.visible_orders(db, User.of_staff(steward), code, now)
+  if not were_all_warned_of(before, after, id, warned) {
+    fail calls.invalid(
+      "That would now cost another compartment its knock. Look at the queue again."
+    )
+  }
+}
+
+fn were_all_warned_of(
+  before: [OpenedOrder],
+  after: [OpenedOrder],
+  id: Str,
+  warned: [Text],
+) -> Bool {
+  claim result == are_only_flagged_if_warned(before, after, id, warned)
+
+  for it in after {
+    if it.outlook.status is not :out_of_time or it.id == id or warned.has(it.id) { continue }
+    if before.any(was => was.id == it.id and was.outlook.status is not :out_of_time) {
+      return false
+    }
+  }
+
+  true
 }
 
 fn all_tickets(db: State, steward: Staff, code: Str, now: Moment) -> List<Ticket> {

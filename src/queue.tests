@@ -100,7 +100,7 @@ test "a held-up press goes through just when the tray's flag is as the steward s
 
     is_flagged = owl.ticket(id).status is :out_of_time
     press = if is_start {
-      Server.queue.start(owl.code, seen)
+      Server.queue.start(owl.code, seen, anns + [bos])  // It may flag whomever it has to.
     } else {
       Server.queue.call_off(owl.code, seen)
     }

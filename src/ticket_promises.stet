@@ -111,6 +111,39 @@ pub spec fn is_verdict_on(
   }
 }
 
+// Between the two states, no tray becomes flagged but the one that's `pressed` and those `warned`
+// of.
+pub spec fn flags_only(
+  was: State,
+  db: State,
+  code: Str,
+  now: Moment,
+  pressed: Str,
+  warned: [Text],
+) -> Bool {
+  any before: List<OpenedOrder> {
+    are_true_orders(before, was, code, now, none) and any after: List<OpenedOrder> {
+      are_true_orders(after, db, code, now, none)
+        and are_only_flagged_if_warned(before, after, pressed, warned)
+    }
+  }
+}
+
+pub spec fn are_only_flagged_if_warned(
+  before: [OpenedOrder],
+  after: [OpenedOrder],
+  pressed: Str,
+  warned: [Text],
+) -> Bool {
+  every was in before {
+    every it in after {
+      if it.id == was.id and it.outlook.status is :out_of_time {
+        was.outlook.status is :out_of_time or it.id == pressed or warned.has(it.id)
+      }
+    }
+  }
+}
+
 pub spec fn rows_on(db: State, code: Str) -> [OrderRow] { db.orders.all().under(code).to_list() }
 
 pub spec fn opened_rows(rows: [OrderRow], told: [Outlook]) -> [OpenedOrder] {

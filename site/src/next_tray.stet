@@ -2,11 +2,11 @@
 import icons { Icon }
 import ../../share/minutes { span }
 import ../../src/journey { Journey }
-import ../../src/queue
+import ../../src/queue { Risk }
 import ../../src/tickets { Ticket }
 import ./queue_buttons { minutes_until_due, PutBackButton, StartButton }
 
-pub view NextTray(train: Journey, ticket: Ticket) {
+pub view NextTray(train: Journey, ticket: Ticket, risks: List<Risk>) {
   live is_in_hand = ticket.status is :started | :rushed
   live due_in = minutes_until_due(train, ticket)
 
@@ -37,9 +37,9 @@ pub view NextTray(train: Journey, ticket: Ticket) {
         <button class="primary" on.click={await Server.queue.serve(train.code, ticket.id)}>
           <Icon name={icons.check}/>"Mark served"
         </button>
-        <PutBackButton code={train.code} ticket={ticket}/>
+        <PutBackButton code={train.code} ticket={ticket} risks={risks}/>
       } else {
-        <StartButton class="primary" train={train} ticket={ticket}>
+        <StartButton class="primary" train={train} ticket={ticket} risks={risks}>
           <Icon name={icons.play}/>"Start this tray"
         </StartButton>
       }

@@ -4,7 +4,7 @@ import icons { Icon }
 import widgets/dialog
 import ../../share/minutes { span }
 import ../../src/journey { Journey }
-import ../../src/queue { Cue }
+import ../../src/queue { Cue, Loser, Risk }
 import ../../src/tickets { Ticket }
 
 // Starting a tray by more than this before it's due takes a second press.
@@ -22,19 +22,53 @@ pub fn minutes_until_due(train: Journey, ticket: Ticket) -> Int {
   max(0, knock.minute - train.details.minutes_per_tray - train.now.minute)
 }
 
-pub view StartButton(train: Journey, ticket: Ticket, children: view(), ...button) {
+// The trays that would be flagged if this one were started or put back.
+fn losers_to(ticket: Ticket, risks: [Risk]) -> List<Loser> {
+  risks.first_where(it => it.id == ticket.id)?.losers else []
+}
+
+fn warnings_of(losers: [Loser]) -> List<Text> {
+  compartments = Set.of(losers.map(it => it.compartment))
+  compartments.map(it => "Compartment {it} would lose its knock.")
+}
+
+pub view StartButton(
+  train: Journey,
+  ticket: Ticket,
+  risks: List<Risk>,
+  children: view(),
+  ...button,
+) {
   live decision = calls.deciding_on(cue_of(ticket))
 
   fn start() {
+    // These are the ones that the steward is told of, even if `risks` changes while they decide.
+    losers = losers_to(ticket, risks)
+    var question = "Start the tray for compartment {ticket.choice.compartment}?"
+    var warnings = warnings_of(losers)
     early_by = minutes_until_due(train, ticket)
     if early_by > harmless_minutes_early {
       question = "Wake compartment {ticket.choice.compartment} early?"
       hoped = if ticket.knock is none { "asked" } else { "expect" }
-      detail = "You'd knock {span(early_by)} sooner than they {hoped}. Once a tray is started, no delay will move it."
-      if not await dialog.confirm(question, detail: detail, accept: "Start it now") { return }
+      warnings.insert(
+        0,
+        "You'd knock {span(early_by)} sooner than they {hoped}. Once a tray is started, no delay will move it.",
+      )
     }
 
-    await Server.queue.start(train.code, @decision.seen)
+    if not warnings.is_empty() {
+      detail = warnings.join(" ")
+      if not await dialog.confirm(
+        question,
+        detail: detail,
+        accept: "Start it now",
+        is_destructive: not losers.is_empty(),
+      ) {
+        return
+      }
+    }
+
+    await Server.queue.start(train.code, @decision.seen, losers.map(it => it.id))
   }
 
   <button on.click={await start()} ...>children()</button>
@@ -60,13 +94,31 @@ pub view CallOffButton(code: Text, ticket: Ticket) {
   </button>
 }
 
-pub view PutBackButton(code: Text, ticket: Ticket) {
+pub view PutBackButton(code: Text, ticket: Ticket, risks: List<Risk>) {
   live decision = calls.deciding_on(ticket.status)
+
+  fn put_back() {
+    losers = losers_to(ticket, risks)
+    if not losers.is_empty() {
+      question = "Put back the tray for compartment {ticket.choice.compartment}?"
+      detail = warnings_of(losers).join(" ")
+      if not await dialog.confirm(
+        question,
+        detail: detail,
+        accept: "Put it back",
+        is_destructive: true,
+      ) {
+        return
+      }
+    }
+
+    await Server.queue.put_back(code, ticket.id, @decision.seen, losers.map(it => it.id))
+  }
 
   <button
     class="ghost small"
     aria-label="Put back {ticket.choice.compartment}"
-    on.click={await Server.queue.put_back(code, ticket.id, @decision.seen)}
+    on.click={await put_back()}
   >
     <Icon name={icons.undo_2}/>"Put back"
   </button>

@@ -2,6 +2,7 @@
 import icons { Icon }
 import ../../share/breakfast { minutes_to_eat }
 import ../../src/journey { Journey }
+import ../../src/queue { Risk }
 import ../../src/tickets { Ticket }
 import ./next_tray { NextTray }
 import ./order_forms { NewOrderDialog }
@@ -11,7 +12,7 @@ import ./route_line { DelayNews, RouteLine }
 import ./timeline { Timeline }
 import ./tray_picture { TrayPicture }
 
-pub view QueuePanel(train: Journey, tickets: List<Ticket>) {
+pub view QueuePanel(train: Journey, tickets: List<Ticket>, risks: List<Risk>) {
   live in_hand = tickets.first_where(it => it.status is :started | :rushed)
   live waiting = tickets.filter(it => it.status is :on_time | :early | :late)
   live flagged = tickets.filter(it => it.status is :out_of_time)
@@ -20,7 +21,7 @@ pub view QueuePanel(train: Journey, tickets: List<Ticket>) {
   <div class="with-aside">
     <div class="stack">
       if (@in_hand else @waiting.first()) is some(next) {
-        <NextTray train={train} ticket={next} key={next.id}/>
+        <NextTray train={train} ticket={next} risks={risks} key={next.id}/>
       } else if tickets.is_empty() {
         <p class="empty">
           "No orders yet. Give passengers the boarding code, and their trays will line up here."
@@ -28,13 +29,19 @@ pub view QueuePanel(train: Journey, tickets: List<Ticket>) {
       } else if @flagged.is_empty() {
         <p class="empty">"That's every tray. Time for your own coffee."</p>
       }
-      if not @flagged.is_empty() { <Flagged train={train} tickets={@flagged}/> }
+      if not @flagged.is_empty() {
+        <Flagged train={train} tickets={@flagged} risks={risks}/>
+      }
       <Timeline
         train={train}
         tickets={tickets.filter(it => it.status is not :out_of_time | :served | :called_off)}
       />
-      if not @waiting.is_empty() { <QueueTable train={train} waiting={@waiting}/> }
-      if not @finished.is_empty() { <Finished code={train.code} tickets={@finished}/> }
+      if not @waiting.is_empty() {
+        <QueueTable train={train} waiting={@waiting} risks={risks}/>
+      }
+      if not @finished.is_empty() {
+        <Finished code={train.code} tickets={@finished} risks={risks}/>
+      }
     </div>
     <div class="stack">
       <RunningCard train={train}/>
@@ -43,7 +50,7 @@ pub view QueuePanel(train: Journey, tickets: List<Ticket>) {
   </div>
 }
 
-view Flagged(train: Journey, tickets: List<Ticket>) {
+view Flagged(train: Journey, tickets: List<Ticket>, risks: List<Risk>) {
   <div class="flagged">
     <h2 role="alert">
       <Icon name={icons.flag}/>"{tickets.size.with_noun("tray", "trays")} can't be served in time"
@@ -64,6 +71,7 @@ view Flagged(train: Journey, tickets: List<Ticket>) {
               aria-label="Start {ticket.choice.compartment} anyway"
               train={train}
               ticket={ticket}
+              risks={risks}
             >
               "Start anyway"
             </StartButton>
@@ -75,7 +83,7 @@ view Flagged(train: Journey, tickets: List<Ticket>) {
   </div>
 }
 
-view Finished(code: Text, tickets: List<Ticket>) {
+view Finished(code: Text, tickets: List<Ticket>, risks: List<Risk>) {
   <details class="finished">
     <summary>"Finished ({tickets.size})"</summary>
     <ul class="list">
@@ -87,7 +95,7 @@ view Finished(code: Text, tickets: List<Ticket>) {
               if ticket.knock is some(knock) { "Served at {knock.label}" } else { "Called off" }
             </small>
           </div>
-          <PutBackButton code={code} ticket={ticket}/>
+          <PutBackButton code={code} ticket={ticket} risks={risks}/>
         </li>
       }
     </ul>

@@ -3,6 +3,7 @@ import fields
 import extra/data_table { column }
 import ../../share/minutes { span }
 import ../../src/journey { Journey }
+import ../../src/queue { Risk }
 import ../../src/tickets { Ticket }
 import ./queue_buttons { CallOffButton, StartButton }
 
@@ -22,7 +23,7 @@ fn line_for(ticket: Ticket) -> Line {
   }
 }
 
-pub view QueueTable(train: Journey, waiting: List<Ticket>) {
+pub view QueueTable(train: Journey, waiting: List<Ticket>, risks: List<Risk>) {
   live columns = [
     column("knock", "Knock", searchable: false),
     column("compartment", "Compartment", also_shows: ["passenger"]),
@@ -40,14 +41,14 @@ pub view QueueTable(train: Journey, waiting: List<Ticket>) {
   <data_table.Table class="queue" table={@table} label="Waiting trays">
     view cell(line, field) {
       if waiting.first_where(it => it.id == line.id) is some(ticket) {
-        <Cell train={train} ticket={ticket} field={field}/>
+        <Cell train={train} ticket={ticket} risks={risks} field={field}/>
       }
     }
   </data_table.Table>
   if @table.page_count > 1 { <data_table.Footer table={@table}/> }
 }
 
-view Cell(train: Journey, ticket: Ticket, field: Text) {
+view Cell(train: Journey, ticket: Ticket, risks: List<Risk>, field: Text) {
   match field {
     "knock" => <span class="knock-cell">
       <strong class="time">{ticket.knock?.label else ""}</strong><Shift ticket={ticket}/>
@@ -70,6 +71,7 @@ view Cell(train: Journey, ticket: Ticket, field: Text) {
           aria-label="Start {ticket.choice.compartment}"
           train={train}
           ticket={ticket}
+          risks={risks}
         >
           "Start"
         </StartButton>

@@ -23,6 +23,7 @@ table Section | label: Str {
 view TrainScreen(code: Text, edit section: Section = :queue) at "/trains/{code}" in Shell {
   live train = await Server.journey.get(code)
   live tickets = await Server.queue.list(code)
+  live risks = await Server.queue.risks(code)
   var is_recording = false
 
   <title>{@train.details.name}</title>
@@ -52,7 +53,7 @@ view TrainScreen(code: Text, edit section: Section = :queue) at "/trains/{code}"
   }
   <tabs.Panel id="sections">
     match @section {
-      :queue => <QueuePanel train={@train} tickets={@tickets}/>
+      :queue => <QueuePanel train={@train} tickets={@tickets} risks={@risks}/>
       :stops => <TimetablePanel train={@train}/>
       :menu => <MenuPanel code={code} trays={@train.menu}/>
       :card => <CardPanel train={@train}/>
