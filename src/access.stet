@@ -108,9 +108,9 @@ pub fn verdict_on(
   is_same_person = rows.map(
     ((_, saved)) => saved.choice.owner == user.id and not saved.is_by_steward and not is_by_steward
   )
-  Hearing { train: train(db, code), orders: opened, is_own: is_same_person, place, now }.judge(
-    choice
-  )
+
+  hearing = Hearing { train: train(db, code), orders: opened, is_own: is_same_person, place, now }
+  hearing.judge(choice)
 }
 
 fn open(saved: Order) -> Choice {

@@ -165,3 +165,22 @@ test "if a start races with a cancellation, exactly one of them happens" with sc
     expect worked[0] != worked[1] and owl.knocks(ann).is_empty() == worked[1]
   })
 }
+
+test "if Put back races with an order for the last turn, exactly one of them happens"
+    with scenarios {
+  play(() => {
+    (owl, ann) = (set_up_train(), joined("ann"))
+    ids = List.filled_by(3, _ => owl.order(owl.steward, "Cleveland", 20))
+    owl.steward.send(Server.queue.call_off(owl.code, owl.cue(ids[0])))
+    putting_back = Server.queue.put_back(owl.code, ids[0], Seen.of(Status.called_off))
+    placing = Server.orders.place(owl.code, owl.choice("Cleveland", 20))
+    replies = simulate(only: [], () => tasks.map_index(2, i => if i == 0 {
+      owl.steward.post_call(putting_back)
+    } else {
+      ann.post_call(placing)
+    }))
+
+    expect replies.count(it => it.status() == 200) == 1
+    expect not owl.steward.send(Server.queue.list(owl.code)).any(it => it.status is :out_of_time)
+  })
+}

@@ -51,12 +51,34 @@ def check_queue(code):
     assert (queue[0]["knock"]["label"], queue[-1]["knock"]["label"]) == ("05:11", "13:30")
 
 
+def check_put_back(code):
+    """With two minutes a tray, there are only 415 turns by 13:50."""
+    details = call("journey/get", code=code)["details"]
+    call("trains/update", code=code, change={"was": details, "now": details | {"minutes_per_tray": 2}})
+    queue = call("queue/list", code=code)
+    assert sum(ticket["status"] == "out_of_time" for ticket in queue) == ORDERS - 415
+
+    # Calling off the first order gives its turn to a flagged one, which Put back would take away.
+    first = min(queue, key=lambda ticket: ticket["id"])
+    call("queue/call_off", code=code, seen={
+        "id": first["id"], "choice": first["choice"], "wanted": first["wanted"]["minute"], "is_flagged": False,
+    })
+    began = time.monotonic()
+    risks = call("queue/risks", code=code)
+    print(f"{ORDERS} presses were weighed in {(time.monotonic() - began) * 1000:.0f} ms")
+    assert [(risk["id"], len(risk["losers"])) for risk in risks] == [(first["id"], 1)]
+    call("queue/put_back", code=code, id=first["id"], seen="called_off", warned=[risks[0]["losers"][0]["id"]])
+    assert call("queue/list", code=code) == queue
+
+
 admin = {"ADMIN_EMAIL": "admin@example.com", "ADMIN_PASSWORD": "a-password"}
 server = subprocess.Popen([os.environ["PROGRAM"]], env=os.environ | admin, stderr=subprocess.DEVNULL)
 try:
     wait_for_server()
     call("account/sign_in", email=admin["ADMIN_EMAIL"], password=admin["ADMIN_PASSWORD"])
-    check_queue(fill_train())
+    code = fill_train()
+    check_queue(code)
+    check_put_back(code)
 finally:
     server.terminate()
     server.wait()
