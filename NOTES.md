@@ -1,13 +1,8 @@
 # Notes
 
 ## Open questions
-The brief leaves these open. Each says what the app does for now.
-- **What is "in time"?** There are two flags. A tray is *late* if it will come after the time that was asked for. It *can't make the stop* if it would leave less than ten minutes to eat.
-- **Do delays add up?** No. A delay says how far behind the timetable the train is, so 20 minutes and then 30 is 30, and 0 is back on time.
-- **Who counts as a passenger?** Anyone who has an account and the train's boarding code. There are no tickets to check against, so they could name a compartment that isn't theirs. The steward sees who ordered.
-- **May a passenger's own knock hint at where others get off?** It can. By ordering and cancelling, they can find when the attendant is busy, which with the timetable and the six choices of time suggests a station. If a delay from Buffalo onward ends their clash, somebody gets off at Buffalo or beyond, and being refused for a station shows that others need the attendant by then. The app never says who, or which compartment, but on a near-empty train they could guess. Hiding this would mean not showing true knock times.
-- **Is a steward tied to one train?** No. Every steward can work every train, and the attendant signs in as a steward.
-- **What about a train that crosses time zones, or runs for two nights?** A train has one zone, in which all of its times are entered and shown, and one breakfast. A second morning is a second train.
+This says what the app does for now.
+- **Should Mark served warn too?** It doesn't, though finishing early can give an older flagged tray a later order's turn, as a delay can. Say that the tray in hand is due at 05:06, an older order that needs a knock by 05:09 is flagged, and a newer one that needs it by 05:12 has 05:12. Marking the tray served at 05:02 gives the older one 05:08, and flags the newer. Changing the kitchen's opening time or the minutes per tray doesn't warn either.
 
 ## Rules that always hold
 Who may see and do what:
@@ -17,7 +12,7 @@ Who may see and do what:
 - An **admin** is a steward who also gives out roles.
 
 The queue:
-- Passengers can't see anyone else's compartment or destination. All that they can tell of other orders is that their own knock has moved, or that there's no time left for it, or none at the time that they chose.
+- Passengers can't see anyone else's compartment or destination. All that they learn of other orders comes from their own knocks and refusals.
 - The attendant is never given two trays at once.
 - When two trays clash, one moves earlier, and no further than it has to.
 - A tray is only late if the attendant has no free minute before it.
@@ -30,12 +25,17 @@ The queue:
 - An order's station and tray stay on the train for as long as the order does.
 
 ## Other rules
+- Anyone who has an account and a train's boarding code is a passenger on it. There are no tickets to check against, so they could name a compartment that isn't theirs. The steward sees who ordered.
+- Every steward can work every train, and the attendant signs in as a steward.
+- A passenger's own knock or refusal can hint at where somebody gets off. By ordering and cancelling, they can find when the attendant is busy, and a delay from Buffalo that ends their clash shows that somebody gets off there or beyond. The app never says who, or which compartment, but on a near-empty train they could guess.
+- A train has one time zone, in which all of its times are entered and shown, and one breakfast. A second morning is a second train.
 - A train can't be added for a morning that has passed, and its settings are fixed once that day is over.
 - Changing a train's date keeps its orders and delays. So if it has either, that's refused once it has reached its last stop, or if it would have by the new date.
 - Stops are on the day of breakfast or the day before, and no two have the same time. When the clocks go back, a time that comes twice means the first. When they go forward, a time that's skipped means the minute that they jump.
-- Of two trays that clash, the one that's wanted sooner moves earlier. If both are wanted at the same time, the later order does.
+- There are two flags. A tray is *late* if it will come after the time that was asked for. It *can't make the stop* if it would leave less than ten minutes to eat.
+- Of two trays that clash, the one that's wanted sooner moves earlier. If both are wanted at the same time, the later order does. That order of serving bends when someone would otherwise miss their stop.
 - When there isn't time for every tray, the earlier orders are served. A tray that can't make its stop takes up none of the attendant's time.
-- A delay is from 0 to 24 hours.
+- A delay is from 0 to 24 hours, and says how far behind the timetable the train is. So 20 minutes and then 30 is 30, and 0 is back on time.
 - Working back from the last stop, one whose delay is above the next one's by more than half of the timetabled time between them takes the next one's delay. Any other keeps its own. That's done after each report, and each change to the train's stops or settings. Until then, a train that an earlier release saved keeps its times.
 - A delay is refused if another has been recorded since the steward's screen was drawn.
 - A stop that's added after a delay is as late as the stop before it.
@@ -48,6 +48,6 @@ The queue:
 - Starting a tray fixes its knock at one tray's time from then, even if that's sooner than was planned. The page asks first if it's over five minutes sooner than its knock, or for a flagged tray than the time that was asked for. Only one tray can be in hand at a time.
 - Starting a tray or calling it off is refused if its order, its wanted time or whether it can make its stop has changed since the steward's screen was drawn.
 - Every start button and Put back asks first if it would flag another tray, and names each compartment that would lose its knock. If by the time the press arrives it would flag a tray that the steward wasn't told of, it's refused, and they're asked to look again.
-- A flagged tray waits for the steward, who can start it anyway or call it off. It rejoins the queue by itself if a delay makes time for it.
+- A flagged tray waits for the steward, who can start it anyway or call it off. It rejoins the queue by itself if a delay makes time for it, even if that takes a later order's turn.
 - A steward can put back a tray that was started, served or called off by mistake. It then follows the train again, in its old place. Once they've confirmed it, that can leave a later order flagged. It can also give its passenger a fifth tray.
 - A train and its orders are kept until a steward deletes it, which they can't do while anyone still expects a knock.

@@ -1,6 +1,6 @@
 # Breakfast Before Your Stop
 
-Sleeper train passengers order breakfast for a time before their own station, and see when to expect the knock. The dining car gets a queue that's spaced for one attendant, rearranges itself when the steward records a delay, and flags any tray that can't be served in time. NOTES.md has the rules, and the questions that the brief left open.
+Sleeper train passengers order breakfast for a time before their own station, and see when to expect the knock. The dining car gets a queue that's spaced for one attendant, rearranges itself when the steward records a delay, and flags any tray that can't be served in time. NOTES.md has the rules, and any question that's still open.
 
 When a train makes up time, the app can't know when it reaches the stops in between. If a stop's delay would mean making up more than half of the timetabled time to the next, it takes the next one's delay. That's a guess, and can wake people too soon.
 
@@ -31,7 +31,7 @@ Of orders and delays:
 - There's judged to be time for a new order or a change of station just when it would have a knock, and every tray that has one would keep it. It's only saved then, and that changes no other saved order.
 - An order that would make someone else late is judged too soon just when one of the six choices is nearer its station and would make nobody else late, and the longest of those is picked. Such an order, or change of time or station, is never saved. Wording the refusal is only tested.
 - Picking another time before the same station takes nobody's knock away either. All of that is for that minute. An order can still move a knock, or use up the time that would have saved it if the attendant fell behind.
-- A press that starts a tray or puts one back flags no other tray, apart from those that it says the steward was warned of. Working out the warning, and showing it, is only tested.
+- A press that starts a tray or puts one back is only saved if it flags no other tray, apart from those that it says the steward was warned of. Working out the warning, and showing it, is only tested.
 - Recording a delay sets it at its stop and at each later one, and changes no order. An earlier stop takes the next one's delay just when its own is above that by more than half of the timetabled time between them.
 
 For every mutation:
@@ -48,12 +48,13 @@ These are checked as the server runs, and not proved: a train has only one tray 
 
 ## What's only tested
 - Turning a time on the train's clock into an instant, in its time zone, and an instant into the label that's shown. The claims use the same conversion as the code.
-- That the store lists a train's orders in the order that they were placed, and that a changed order keeps its place. The proofs about earlier orders and moves rest on that. Generated mornings on the server are compared with a plain list of orders.
+- That the store lists a train's orders in the order that they were placed, and that a changed order keeps its place. The proofs about earlier orders and moves rest on that, and on the next query showing the forecast by which an order was judged. Generated mornings on the server are compared with a plain list of orders, knock by knock.
 - That a valid order, move or press of a button is accepted, that the queries answer, and the limit of four trays. The same mornings try these.
 - That each start button and Put back names just the compartments that would lose their knocks. The warnings are compared with whole forecasts, on every press of thousands of small trains.
+- That adding or correcting a stop, or changing a train's date or zone, gives each stop just the right delay. They use the same proved function as a report does.
 - That a train which has arrived can't carry its orders or delays to another date.
 - That the planner serves as many trays as any order of serving could.
-- That no reply gives away another passenger's compartment or destination. The tests compare all that one is sent in two worlds that differ only in those, with the other's tray waiting, delayed, started, flagged, called off or served, with orders refused for lack of time or for making it late, and for a steward who has been made a passenger. In each, that tray needs the attendant at the same time in both worlds. Where it doesn't, someone's own knock can hint that *somebody* gets off at a station, though never who (NOTES.md).
+- That no reply gives away another passenger's compartment or destination. The tests compare all that one is sent in two worlds that differ only in those, with the other's tray waiting, delayed, started, flagged, called off or served, with orders refused for lack of time or for making it late, and for a steward who has been made a passenger. In each, that tray needs the attendant at the same time in both worlds. Where it doesn't, someone's own knock or refusal can hint that *somebody* gets off at a station, though never who (NOTES.md).
 - Accounts and invitations, races, lost replies, screens that are out of date, restarts, and everything that the page shows.
 
 A search also sends generated requests, to find one that breaks a rule or panics. It can't get people/withdraw or reset/set_password to save, so scenes cover those.

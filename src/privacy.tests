@@ -154,7 +154,7 @@ test "nothing leaks to a former steward of an order that they took for someone e
   })
 }
 
-// This is the limit of what's hidden, and an open question in NOTES.md.
+// This is the limit of what's hidden, as NOTES.md says.
 test "a delay that ends a clash shows that somebody gets off further down the line" with scenarios {
   (secret, knock) = each((0, "06:54 early"), (1, "07:00 on_time"))
   play(() => {
