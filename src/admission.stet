@@ -20,6 +20,7 @@ pub type Verdict =
   | too_soon(instead: Lead)  // It would make someone else late, which `instead` wouldn't.
 
 pub fn Hearing.judge(self, choice: Choice) -> Verdict {
+  claim succeeds == (@has_stop_for(choice) and every (it, _) in @orders { @has_stop_for(it) })
   claim if succeeds { @is_true_verdict(choice, result) }
 
   before = forecast.for_train(@train, @orders, @now)
@@ -30,7 +31,11 @@ pub fn Hearing.judge(self, choice: Choice) -> Verdict {
   if not keeps_station and not asked.has_room { return :no_time }
   if not asked.makes_others_late { return :accepted }
 
-  for lead in reverse leads {
+  for at, lead in reverse leads {
+    invariant every longer in leads[at..] {
+      longer >= choice.lead or not @spares_the_others(before, Choice { ..choice, lead: longer })
+    }
+
     if lead < choice.lead and not @effect_of(Choice { ..choice, lead }, before).makes_others_late {
       return :too_soon(lead)
     }
@@ -43,6 +48,8 @@ data Effect { has_room: Bool, makes_others_late: Bool }
 
 fn Hearing.effect_of(self, choice: Choice, before: [Outlook]) -> Effect {
   proved require morning_on(@train, @orders, @now, []).feeds_just(before)
+  proved require every (it, _) in @orders { @has_stop_for(it) }
+  claim succeeds == @has_stop_for(choice)
   claim if succeeds {
     result.has_room == promises.has_room_at(@train, @orders, @place, choice, @now)
   }
@@ -88,6 +95,7 @@ fn is_made_late(was: Outlook, now: Outlook) -> Bool {
 
 fn Hearing.forecast_with(self, choice: Choice) -> List<Outlook> {
   spec with_it = with_order(@orders, @place, choice)
+  claim succeeds == every (it, _) in with_it { @has_stop_for(it) }
   claim if succeeds {
     morning_on(@train, with_it, @now, result).keeps_every_promise()
   }
@@ -119,6 +127,10 @@ pub spec fn Hearing.is_true_verdict(self, choice: Choice, verdict: Verdict) -> B
       and @spares_the_others(before, Choice { ..choice, lead: instead })
       and @has_no_kinder_choice(before, choice, instead)
   }
+}
+
+spec fn Hearing.has_stop_for(self, choice: Choice) -> Bool {
+  @train.stops.any(it => it.id == choice.stop_id)
 }
 
 // Each nearer choice that's longer than `above` would make someone else late.
