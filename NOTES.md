@@ -1,8 +1,9 @@
 # Notes
 
 ## Open questions
-This says what the app does for now.
-- **Should Mark served warn too?** It doesn't, though finishing early can give an older flagged tray a later order's turn, as a delay can. Say that the tray in hand is due at 05:06, an older order that needs a knock by 05:09 is flagged, and a newer one that needs it by 05:12 has 05:12. Marking the tray served at 05:02 gives the older one 05:08, and flags the newer. Changing the kitchen's opening time or the minutes per tray doesn't warn either.
+These say what the app does for now.
+- **What if one change both removes trays and picks another time or station?** With the same station, it's never refused for lack of time, and may take someone's knock, as the removal alone could. The new time is still judged for making others late. With another station, it's judged as any move is, so it takes nobody's knock.
+- **Is there "time for" a smaller order that would take someone's knock?** No. The number in a refusal is the most trays that would have a knock and cost nobody theirs. So a passenger whose order is flagged may be told a lower number than they could get by only removing trays.
 
 ## Rules that always hold
 Who may see and do what:
@@ -13,41 +14,49 @@ Who may see and do what:
 
 The queue:
 - Passengers can't see anyone else's compartment or destination. All that they learn of other orders comes from their own knocks and refusals.
-- The attendant is never given two trays at once.
-- When two trays clash, one moves earlier, and no further than it has to.
-- A tray is only late if the attendant has no free minute before it.
-- A tray that can no longer be served in time is flagged, to the steward and to its passenger. It never just disappears.
-- Placing or changing an order never takes away anyone else's knock, nor makes them late when a choice nearer the station would have spared everyone.
-- Starting a tray or putting one back never flags another that the steward wasn't warned of.
+- An order's trays come with one knock, or are flagged together. None is left behind.
+- The attendant's trips never overlap, and each has the full time for its trays.
+- When two orders clash, one moves earlier, and no further than it has to.
+- An order is only late if the attendant has no free minute before it.
+- An order that can no longer be served in time is flagged, to the steward and to its passenger. It never just disappears.
+- Removing trays is the only change to an order that may take someone else's knock, and placing one never does. Nor does a new or larger order, or a new time or station, make someone late when a choice nearer the station would have spared everyone.
+- Starting an order or putting one back never flags another that the steward wasn't warned of.
 - A delay applies to its stop and to every stop after it.
 - No stop is expected after one that's further down the line, and no report or edit leaves the train making up more than half of the timetabled time between two stops.
-- A delay never moves a tray that has been started. Nor can its passenger change or cancel it.
-- An order's station and tray stay on the train for as long as the order does.
+- Once an order is started, no delay, setting or passenger changes its knock or its trays. Nor can its passenger cancel it.
+- An order's station and trays stay on the train for as long as the order does.
 
 ## Other rules
-- Anyone who has an account and a train's boarding code is a passenger on it. There are no tickets to check against, so they could name a compartment that isn't theirs. The steward sees who ordered.
+- Anyone who has an account and a train's boarding code is a passenger on it. There are no tickets to check against, so they could name a compartment that isn't theirs. The steward sees who ordered, or "Taken by" the steward who did.
 - Every steward can work every train, and the attendant signs in as a steward.
 - A passenger's own knock or refusal can hint at where somebody gets off. By ordering and cancelling, they can find when the attendant is busy, and a delay from Buffalo that ends their clash shows that somebody gets off there or beyond. The app never says who, or which compartment, but on a near-empty train they could guess.
 - A train has one time zone, in which all of its times are entered and shown, and one breakfast. A second morning is a second train.
 - A train can't be added for a morning that has passed, and its settings are fixed once that day is over.
 - Changing a train's date keeps its orders and delays. So if it has either, that's refused once it has reached its last stop, or if it would have by the new date.
 - Stops are on the day of breakfast or the day before, and no two have the same time. When the clocks go back, a time that comes twice means the first. When they go forward, a time that's skipped means the minute that they jump.
-- There are two flags. A tray is *late* if it will come after the time that was asked for. It *can't make the stop* if it would leave less than ten minutes to eat.
-- Of two trays that clash, the one that's wanted sooner moves earlier. If both are wanted at the same time, the later order does. That order of serving bends when someone would otherwise miss their stop.
-- When there isn't time for every tray, the earlier orders are served. A tray that can't make its stop takes up none of the attendant's time.
+- There are two flags. An order is *late* if it will come after the time that was asked for. It *can't make the stop* if it would leave less than ten minutes to eat.
+- Of two orders that clash, the one that's wanted sooner moves earlier. If both are wanted at the same time, the later order does. That order of serving bends when someone would otherwise miss their stop.
+- When there isn't time for every order, the earlier ones are served, even if later ones would have fed more people. An order that doesn't wholly fit is flagged whole, and takes up none of the attendant's time.
+- Each order is one trip, even if another names the same compartment. A trip takes the minutes per tray, plus the minutes for each extra tray after the first, and ends at its knock. The extra minutes are from 0 to 30, and 2 unless the steward changes them.
+- A delay, a cancelled or smaller order, Call off, Mark served or a change of settings may let an older flagged order back in, even if a later one then loses its knock. None of those warns of it, or is refused for it.
 - A delay is from 0 to 24 hours, and says how far behind the timetable the train is. So 20 minutes and then 30 is 30, and 0 is back on time.
 - Working back from the last stop, one whose delay is above the next one's by more than half of the timetabled time between them takes the next one's delay. Any other keeps its own. That's done after each report, and each change to the train's stops or settings. Until then, a train that an earlier release saved keeps its times.
 - A delay is refused if another has been recorded since the steward's screen was drawn.
 - A stop that's added after a delay is as late as the stop before it.
-- An order is for one tray, 15 minutes to 3 hours before the station, and the page offers six choices from 20 minutes to 2 hours. A passenger may have four on a train, not counting any that were called off.
-- A new order or a change of station is refused unless it would have a knock, and every tray that has one would keep it. A tray that's already flagged doesn't count against it. It may still make others early, and leave the attendant no time to spare.
-- An order *makes someone late* if it leaves their knock later than both the one that they had and the time that they asked for. A new order, or a change of time or station, that makes someone else late is refused if one of the page's six choices is nearer its station and would make nobody else late. The refusal names the longest such choice, says nothing of other orders, and leaves the form filled in. If there's no such choice, the order is taken.
-- A passenger may make their own trays late, but each order that a steward takes counts as a different person's.
+- An order is for one to four trays in any mix, with one compartment, station, time and note. Its time is 15 minutes to 3 hours before the station, and the page offers six choices from 20 minutes to 2 hours. An order that an earlier release saved has one tray.
+- A passenger may have four trays on a train across their orders, not counting any that were called off. That only stops a new or larger order. A steward may take any number of orders.
+- A passenger who could have more trays is offered adding to each order that's waiting for its knock, and after those a separate order. A flagged order has no time for more, so it only offers Change and Cancel.
+- Until an order is started, whoever ordered can add, swap or remove trays. Swapping or removing them, with the same station and time, is never refused for lack of time or for making someone late.
+- A new order, a change of station or a change that leaves more trays is refused unless the order would have a knock, and every order that has one would keep it. One that's already flagged doesn't count against it. If there would be time for fewer trays, the refusal gives the largest such number, and the form stays filled in. An order that's taken may still make others early, and leave the attendant no time to spare.
+- An order *makes someone late* if it leaves their knock later than both the one that they had and the time that they asked for. A new or larger order, or a change of time or station, that makes someone else late is refused if one of the page's six choices is nearer its station and would make nobody else late. The refusal names the longest such choice, says nothing of other orders, and leaves the form filled in. If there's no such choice, the order is taken.
+- A passenger may make their own orders late, but each order that a steward takes counts as a different person's.
 - A changed order keeps its old place among the orders. So if the attendant then falls behind, someone who chose that station first can be the one who's flagged.
-- Marking a tray sold out stops new orders for it, and keeps those that have been taken.
-- Starting a tray fixes its knock at one tray's time from then, even if that's sooner than was planned. The page asks first if it's over five minutes sooner than its knock, or for a flagged tray than the time that was asked for. Only one tray can be in hand at a time.
-- Starting a tray or calling it off is refused if its order, its wanted time or whether it can make its stop has changed since the steward's screen was drawn.
-- Every start button and Put back asks first if it would flag another tray, and names each compartment that would lose its knock. If by the time the press arrives it would flag a tray that the steward wasn't told of, it's refused, and they're asked to look again.
-- A flagged tray waits for the steward, who can start it anyway or call it off. It rejoins the queue by itself if a delay makes time for it, even if that takes a later order's turn.
-- A steward can put back a tray that was started, served or called off by mistake. It then follows the train again, in its old place. Once they've confirmed it, that can leave a later order flagged. It can also give its passenger a fifth tray.
+- An order may keep the sold-out trays that it has, but gain none.
+- Start, Mark served, Call off and Put back act on a whole order, which is one line in the queue. "Still to make" and the count of those that can't be served go by trays.
+- Starting an order fixes its knock at its own trip's length from then, even if that's sooner than was planned. The page asks first if it's over five minutes sooner than its knock, or for a flagged order than the time that was asked for. Only one order can be in hand at a time.
+- The timeline draws each trip to its length by the current settings, even the one in hand.
+- Starting an order or calling it off is refused if its trays, anything else that was chosen, its wanted time or whether it can make its stop has changed since the steward's screen was drawn.
+- Every start button and Put back asks first if it would flag another order, and names each compartment that would lose its knock. If by the time the press arrives it would flag an order that the steward wasn't told of, it's refused, and they're asked to look again.
+- A flagged order waits for the steward, who can start it anyway or call it off. It rejoins the queue by itself if there comes to be time for it.
+- A steward can put back an order that was started, served or called off by mistake. It then follows the train again, in its old place. Once they've confirmed it, that can leave a later order flagged. It can also give its passenger more than four trays.
 - A train and its orders are kept until a steward deletes it, which they can't do while anyone still expects a knock.
