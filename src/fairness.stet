@@ -1,7 +1,7 @@
 // Proves that a new order or a new time can't cost anyone their breakfast, by comparing the
 // forecasts from just before and just after. A new station can, so admission.stet checks for that.
 import ../share/minutes { Minute }
-import ./promises { Morning, waiting_deadlines, Wish }
+import ./promises { Morning, waiting_needs, Wish }
 
 pub proof fn a_new_order_costs_nobody(before: Morning, after: Morning, new: Wish) {
   require are_alike(before, after) and new.stage is :waiting
@@ -20,7 +20,7 @@ pub proof fn a_new_time_costs_nobody(before: Morning, after: Morning, place: Siz
 
   prove after.turns() == before.turns()
   prove every i in 0..before.orders.size {
-    waiting_deadlines(after.orders[..i]) == waiting_deadlines(before.orders[..i])
+    waiting_needs(after.orders[..i]) == waiting_needs(before.orders[..i])
   } by {
     wanted_times_are_ignored(before.orders, after.orders, i)
   }
@@ -30,7 +30,7 @@ pub proof fn a_new_time_costs_nobody(before: Morning, after: Morning, place: Siz
 spec fn are_alike(before: Morning, after: Morning) -> Bool {
   before.turns_nobody_away_needlessly()
     and after.turns_nobody_away_needlessly()
-    and (before.opens, before.pace, before.now) == (after.opens, after.pace, after.now)
+    and (before.opens, before.now) == (after.opens, after.now)
 }
 
 spec fn nobody_loses_out(before: Morning, after: Morning) -> Bool {
@@ -39,11 +39,9 @@ spec fn nobody_loses_out(before: Morning, after: Morning) -> Bool {
 
 proof fn wanted_times_are_ignored(one: [Wish], other: [Wish], count: Int) {
   require 0 <= count <= one.size and other.size == one.size
-  require every i, it in one {
-    it.deadline == other[i].deadline and it.stage == other[i].stage
-  }
+  require every i, it in one { it.need() == other[i].need() and it.stage == other[i].stage }
 
-  claim waiting_deadlines(one[..count]) == waiting_deadlines(other[..count])
+  claim waiting_needs(one[..count]) == waiting_needs(other[..count])
 
   if count > 0 { wanted_times_are_ignored(one, other, count - 1) }
 }

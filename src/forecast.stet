@@ -1,23 +1,21 @@
-// Works out when each of a train's trays will come, as things stand, and which to flag.
+// Works out when each of a train's orders will come, as things stand, and which to flag.
 part proofs/forecast
 
 import ../share/breakfast { minutes_to_eat }
 import ../share/minutes { Minute }
 import ./order { Choice, Lead, Stage }
-import ./promises { Morning, waiting_deadlines, Wish, wish }
-import ./turns { Turns }
-import ./spacing { Attendant, Request }
-import ./train { MinutesPerTray, Train }
+import ./promises { Morning, waiting_needs, Wish, wish }
+import ./turns { Need, total_length, Turns }
+import ./spacing { Request, TripLength }
+import ./train { Train }
 import ./train_clock { minute_of, TrainClock }
 
 // What matters about an order for timing it. `arrival` includes any delay.
-pub data Timing { arrival: Minute, lead: Lead, stage: Stage }
-
-pub data Kitchen { opens: Minute, pace: MinutesPerTray }
+pub data Timing { arrival: Minute, lead: Lead, length: TripLength, stage: Stage }
 
 pub type Status =
   | on_time
-  | early        // moved earlier, to make way for another tray
+  | early        // moved earlier, to make way for another order
   | late         // after the time that was asked for, but with time to eat
   | out_of_time  // can't be served with time to eat, so it has no knock
   | started
@@ -27,7 +25,7 @@ pub type Status =
 
 pub data Outlook { status: Status, knock: Minute? }
 
-// Whether the tray is waiting, and has a knock to come.
+// Whether the order is waiting, and has a knock to come.
 pub fn Outlook.is_expected(self) -> Bool { @status is :on_time | :early | :late }
 
 // Pass the orders in the order that they were placed.
@@ -41,30 +39,27 @@ pub fn for_train(saved: Train, orders: [(Choice, Stage)], now: Moment) -> List<O
     promises.morning_on(saved, orders, now, []).feeds_just(result)
   }
 
-  (timings, kitchen) = timings_on(saved, orders)
-  told = outlooks(timings, kitchen, minute_of(now))
+  (timings, opens) = timings_on(saved, orders)
+  told = outlooks(timings, opens, minute_of(now))
   prove identical(
     promises.morning_on(saved, orders, now, told),
-    morning(timings, kitchen, minute_of(now), told),
+    morning(timings, opens, minute_of(now), told),
   )
   told
 }
 
-pub fn timings_on(saved: Train, orders: [(Choice, Stage)]) -> (List<Timing>, Kitchen) {
+// Also gives the minute at which the kitchen opens.
+pub fn timings_on(saved: Train, orders: [(Choice, Stage)]) -> (List<Timing>, Minute) {
   clock = TrainClock(saved.details)
   arrivals = saved.stops.map(it => clock.expected(it))
   timings = orders.map(((choice, stage)) => Timing {
     arrival: arrivals[saved.find_stop(choice.stop_id)],
     lead: choice.lead,
+    length: saved.details.minutes_per_tray,
     stage,
   })
 
-  kitchen = Kitchen {
-    opens: clock.minute_at(:breakfast_day, saved.details.kitchen_opens),
-    pace: saved.details.minutes_per_tray,
-  }
-
-  (timings, kitchen)
+  (timings, clock.minute_at(:breakfast_day, saved.details.kitchen_opens))
 }
 
 // Nobody's knock or flag depends on anyone's compartment, so it can't give one away.
@@ -84,30 +79,30 @@ pub proof fn compartments_are_ignored(
   }
 }
 
-pub fn outlooks(orders: [Timing], kitchen: Kitchen, now: Minute) -> List<Outlook> {
-  claim morning(orders, kitchen, now, result).shows_each_status()
-  claim morning(orders, kitchen, now, result).knocks_in_time()
-  claim morning(orders, kitchen, now, result).has_one_tray_at_a_time()
-  claim morning(orders, kitchen, now, result).is_early_only_for_a_clash()
-  claim morning(orders, kitchen, now, result).is_late_only_when_busy()
-  claim morning(orders, kitchen, now, result).goes_in_order()
-  claim morning(orders, kitchen, now, result).turns_nobody_away_needlessly()
-  claim morning(orders, kitchen, now, result).feeds_whoever_could_wait()
-  claim morning(orders, kitchen, now, result).lets_people_sleep()
+pub fn outlooks(orders: [Timing], opens: Minute, now: Minute) -> List<Outlook> {
+  claim morning(orders, opens, now, result).shows_each_status()
+  claim morning(orders, opens, now, result).knocks_in_time()
+  claim morning(orders, opens, now, result).has_one_trip_at_a_time()
+  claim morning(orders, opens, now, result).is_early_only_for_a_clash()
+  claim morning(orders, opens, now, result).is_late_only_when_busy()
+  claim morning(orders, opens, now, result).goes_in_order()
+  claim morning(orders, opens, now, result).turns_nobody_away_needlessly()
+  claim morning(orders, opens, now, result).feeds_whoever_could_wait()
+  claim morning(orders, opens, now, result).lets_people_sleep()
 
-  attendant = attendant_for(orders, kitchen, now)
+  free = free_from(orders, max(now, opens))
   requests = orders.map(it => request_for(it, now))
-  knocks = spacing.plan(requests, attendant)
+  knocks = spacing.plan(requests, free)
   told = List.filled_by(orders.size, i => outlook_for(orders[i], knocks[i], now))
 
-  spec today = morning(orders, kitchen, now, told)
-  prove today.turns() == attendant.turns()
+  spec today = morning(orders, opens, now, told)
+  prove today.turns().free == free
   prove every i in 0..orders.size { today.planned(i) == knocks[i] }
   prove every i in 0..orders.size {
-    today.turns().promised(spacing.deadlines_of(requests)[..i])
-      == today.turns().promised(waiting_deadlines(today.orders[..i]))
+    today.turns().promised(spacing.needs_of(requests)[..i])
+      == today.turns().promised(waiting_needs(today.orders[..i]))
   } by {
-    only_waiting_trays_count(today.orders, spacing.deadlines_of(requests), i, today.turns())
+    only_waiting_orders_count(today.orders, spacing.needs_of(requests), i, today.turns())
   }
 
   proof whoever_could_wait_is_fed(today)
@@ -115,11 +110,8 @@ pub fn outlooks(orders: [Timing], kitchen: Kitchen, now: Minute) -> List<Outlook
   told
 }
 
-pub fn attendant_for(orders: [Timing], kitchen: Kitchen, now: Minute) -> Attendant {
-  Attendant { first: free_from(orders, max(now, kitchen.opens)) + kitchen.pace, pace: kitchen.pace }
-}
-
-fn free_from(orders: [Timing], earliest: Minute) -> Minute {
+// When the attendant could next set out, from `earliest` on.
+pub fn free_from(orders: [Timing], earliest: Minute) -> Minute {
   claim result >= earliest
   claim every it in orders {
     if it.stage is :started(knock) { result >= knock }
@@ -136,9 +128,11 @@ fn free_from(orders: [Timing], earliest: Minute) -> Minute {
 }
 
 fn request_for(timing: Timing, now: Minute) -> Request {
-  // A tray that isn't waiting needs no turn, and gets none with a deadline that's already here.
-  if timing.stage is not :waiting { return Request { wanted: now, deadline: now } }
-  Request { wanted: timing.arrival - timing.lead, deadline: timing.arrival - minutes_to_eat }
+  Timing { arrival, lead, length, stage } = timing
+
+  // An order that isn't waiting needs no turn, and gets none with a deadline that's already here.
+  if stage is not :waiting { return Request { wanted: now, deadline: now, length } }
+  Request { wanted: arrival - lead, deadline: arrival - minutes_to_eat, length }
 }
 
 fn outlook_for(timing: Timing, planned: Minute?, now: Minute) -> Outlook {
@@ -163,12 +157,11 @@ fn waiting_status(planned: Minute?, wanted: Minute) -> Status {
 
 // ## What the claims mean
 
-spec fn morning(orders: [Timing], kitchen: Kitchen, now: Minute, told: [Outlook]) -> Morning {
+spec fn morning(orders: [Timing], opens: Minute, now: Minute, told: [Outlook]) -> Morning {
   Morning {
-    orders: orders.map(it => wish(it.arrival, it.lead, it.stage)),
+    orders: orders.map(it => wish(it.arrival, it.lead, it.length, it.stage)),
     told,
-    opens: kitchen.opens,
-    pace: kitchen.pace,
+    opens,
     now,
   }
 }

@@ -1,7 +1,7 @@
-const opens_at_100 = Kitchen { opens: 100, pace: 6 }
+const opens_at_100 = 100
 
-fn arriving(arrival: Minute, stage: Stage = :waiting) -> Timing {
-  Timing { arrival, lead: 30, stage }
+fn arriving(arrival: Minute, stage: Stage = :waiting, length: TripLength = 6) -> Timing {
+  Timing { arrival, lead: 30, length, stage }
 }
 
 fn summary(orders: [Timing], now: Minute) -> List<Text> {
@@ -37,4 +37,13 @@ test "a started tray keeps its time, and is flagged if that leaves too little to
 test "finished orders take up no time" {
   orders = [arriving(200, :served(140)), arriving(200, :called_off), arriving(200)]
   expect summary(orders, 150) == ["served 140", "called_off", "on_time 170"]
+}
+
+test "a longer trip is late sooner, and out of time sooner" {
+  expect summary([arriving(200, length: 12)], 158) == ["on_time 170"]
+  expect summary([arriving(200, length: 12)], 159) == ["late 171"]
+  expect summary([arriving(200, length: 12)], 178) == ["late 190"]
+  expect summary([arriving(200, length: 12)], 179) == ["out_of_time"]
+  expect summary([arriving(200, :started(170)), arriving(200, length: 12)], 164)
+    == ["started 170", "late 182"]
 }

@@ -3,24 +3,20 @@
 import ../share/minutes { Minute }
 import ./forecast { Outlook }
 import ./order { Choice, Stage }
-import ./train { MinutesPerTray, Train }
+import ./train { Train }
 import ./train_clock { TrainClock }
-import ./turns { Turns }
+import ./turns { Need, Turns }
 
-pub spec data Wish { wanted: Minute, deadline: Minute, stage: Stage }
+pub spec data Wish { wanted: Minute, deadline: Minute, length: Int, stage: Stage }
 
-pub spec fn wish(arrival: Minute, lead: Int, stage: Stage) -> Wish {
-  Wish { wanted: arrival - lead, deadline: arrival - 10, stage }
+pub spec fn wish(arrival: Minute, lead: Int, length: Int, stage: Stage) -> Wish {
+  Wish { wanted: arrival - lead, deadline: arrival - 10, length, stage }
 }
+
+pub spec fn Wish.need(self) -> Need { Need { deadline: @deadline, length: @length } }
 
 // A train's orders at one minute, in the order that they were placed, and what each is `told`.
-pub spec data Morning {
-  orders: List<Wish>,
-  told: List<Outlook>,
-  opens: Minute,
-  pace: MinutesPerTray,
-  now: Minute,
-}
+pub spec data Morning { orders: List<Wish>, told: List<Outlook>, opens: Minute, now: Minute }
 
 // Each order goes by its own stop's timetabled arrival and delay.
 pub spec fn morning_on(
@@ -32,11 +28,15 @@ pub spec fn morning_on(
   clock = TrainClock(saved.details)
   Morning {
     orders: orders.map(
-      ((choice, stage)) => wish(arrival_at(saved, clock, choice.stop_id), choice.lead, stage)
+      ((choice, stage)) => wish(
+        arrival_at(saved, clock, choice.stop_id),
+        choice.lead,
+        saved.details.minutes_per_tray,
+        stage,
+      )
     ),
     told,
     opens: clock.minute_at(:breakfast_day, saved.details.kitchen_opens),
-    pace: saved.details.minutes_per_tray,
     now: now.seconds().floor_div(60),
   }
 }
@@ -71,7 +71,7 @@ pub spec fn arrival_at(saved: Train, clock: TrainClock, stop_id: Str) -> Minute 
 pub spec fn Morning.keeps_every_promise(self) -> Bool {
   @shows_each_status()
     and @knocks_in_time()
-    and @has_one_tray_at_a_time()
+    and @has_one_trip_at_a_time()
     and @is_early_only_for_a_clash()
     and @is_late_only_when_busy()
     and @goes_in_order()
@@ -82,7 +82,7 @@ pub spec fn Morning.keeps_every_promise(self) -> Bool {
 
 // ## The rules
 
-// A started tray keeps its knock, and any that's late or can't make its stop is flagged.
+// A started order keeps its knock, and any that's late or can't make its stop is flagged.
 pub spec fn Morning.shows_each_status(self) -> Bool {
   @told.size == @orders.size and every i, order in @orders { is_told_truly(order, @told[i], @now) }
 }
@@ -100,51 +100,49 @@ spec fn is_told_truly(order: Wish, told: Outlook, now: Minute) -> Bool {
   }
 }
 
-// Each knock that's to come leaves time to make the tray, and ten minutes to eat it.
+// Each knock that's to come leaves the full time for its trip, and ten minutes to eat.
 pub spec fn Morning.knocks_in_time(self) -> Bool {
   every i, order in @orders {
-    if @planned(i) is some(knock) { max(@now, @opens) + @pace <= knock <= order.deadline }
+    if @planned(i) is some(knock) { max(@now, @opens) + order.length <= knock <= order.deadline }
   }
 }
 
-// No waiting tray overlaps another, or the one in hand.
-pub spec fn Morning.has_one_tray_at_a_time(self) -> Bool {
-  every i in 0..@orders.size {
+// No waiting order's trip overlaps another's, or the one in hand.
+pub spec fn Morning.has_one_trip_at_a_time(self) -> Bool {
+  every i, order in @orders {
     if @planned(i) is some(knock) {
       every j, other in @orders {
         if other.stage is :started(busy_until) {
-          busy_until + @pace <= knock
+          busy_until + order.length <= knock
         } else if j < i and @planned(j) is some(other_knock) {
-          knock + @pace <= other_knock or other_knock + @pace <= knock
+          knock + other.length <= other_knock or other_knock + order.length <= knock
         }
       }
     }
   }
 }
 
-// From an early knock until the time that was wanted, each tray has another straight after it.
+// From an early knock until the time that was wanted, each trip has another straight after it.
 pub spec fn Morning.is_early_only_for_a_clash(self) -> Bool {
   every i, order in @orders {
     every j in 0..@orders.size {
       if @planned(i) is some(knock) and @planned(j) is some(next) and knock <= next < order.wanted {
-        @knocks_at(next + @pace)
+        @sets_out_at(next)
       }
     }
   }
 }
 
-// Before a late knock, every turn is taken.
+// Before a late knock, the attendant has no free minute.
 pub spec fn Morning.is_late_only_when_busy(self) -> Bool {
   every i, order in @orders {
     if @planned(i) is some(knock) and knock > order.wanted {
-      every turn in 0..@orders.size {
-        if @turns().first + turn * @pace < knock { @knocks_at(@turns().first + turn * @pace) }
-      }
+      every minute in @turns().free..knock { @is_busy_in(minute) }
     }
   }
 }
 
-// Of two trays, the first is wanted sooner, or is the later order in a tie, or can't wait.
+// Of two orders, the first is wanted sooner, or is the later order in a tie, or can't wait.
 pub spec fn Morning.goes_in_order(self) -> Bool {
   every i, one in @orders {
     every j, other in @orders {
@@ -155,11 +153,11 @@ pub spec fn Morning.goes_in_order(self) -> Bool {
   }
 }
 
-// A waiting tray has a knock unless the earlier ones that are still waiting need all of its turns.
+// A waiting order has a knock unless the earlier ones that are still waiting leave too little time.
 pub spec fn Morning.turns_nobody_away_needlessly(self) -> Bool {
   every i, order in @orders {
     if order.stage is :waiting {
-      (@planned(i) is not none) == @turns().serves(order.deadline, waiting_deadlines(@orders[..i]))
+      (@planned(i) is not none) == @turns().serves(order.need(), waiting_needs(@orders[..i]))
     }
   }
 }
@@ -169,7 +167,8 @@ pub spec fn Morning.turns_nobody_away_needlessly(self) -> Bool {
 // Nobody goes hungry who could wait for all the earlier orders that still have a knock to come.
 pub spec fn Morning.feeds_whoever_could_wait(self) -> Bool {
   every i, order in @orders {
-    if order.stage is :waiting and @turns().first + @knocks_ahead_of(i) * @pace <= order.deadline {
+    if order.stage is :waiting
+        and @turns().free + @minutes_ahead_of(i) + order.length <= order.deadline {
       @planned(i) is not none
     }
   }
@@ -178,7 +177,7 @@ pub spec fn Morning.feeds_whoever_could_wait(self) -> Bool {
 // Nobody is woken early if the attendant has nothing else to do at the time that they asked for.
 pub spec fn Morning.lets_people_sleep(self) -> Bool {
   every i, order in @orders {
-    if @planned(i) is some(knock) and knock < order.wanted { @is_busy_at(order.wanted) }
+    if @planned(i) is some(knock) and knock < order.wanted { @is_busy_in(order.wanted - 1) }
   }
 }
 
@@ -188,7 +187,7 @@ pub spec fn Morning.lets_people_sleep(self) -> Bool {
 pub spec fn Morning.feeds(self, i: Int) -> Bool {
   0 <= i < @orders.size
     and @orders[i].stage is :waiting
-    and @turns().serves(@orders[i].deadline, waiting_deadlines(@orders[..i]))
+    and @turns().serves(@orders[i].need(), waiting_needs(@orders[..i]))
 }
 
 // The orders that are `told` to expect a knock are just the ones that are fed.
@@ -197,18 +196,24 @@ pub spec fn Morning.feeds_just(self, told: [Outlook]) -> Bool {
     and every i, it in told { (it.status is :on_time | :early | :late) == @feeds(i) }
 }
 
-pub spec fn Morning.knocks_ahead_of(self, i: Int) -> Int {
-  range_list(0, i).count(earlier => @planned(earlier) is not none)
+pub spec fn Morning.minutes_ahead_of(self, i: Int) -> Int {
+  range_list(0, i).sum(earlier => @minutes_for(earlier))
 }
 
-pub spec fn Morning.is_busy_at(self, minute: Minute) -> Bool {
+// How much of the attendant's time is set aside for order number `i`.
+pub spec fn Morning.minutes_for(self, i: Int) -> Int {
+  if @planned(i) is not none { @orders[i].length } else { 0 }
+}
+
+// Whether the minute that begins at `minute` is part of a trip.
+pub spec fn Morning.is_busy_in(self, minute: Minute) -> Bool {
   any i in 0..@orders.size {
-    @planned(i) is some(knock) and knock - @pace < minute <= knock
+    @planned(i) is some(knock) and knock - @orders[i].length <= minute < knock
   }
 }
 
-pub spec fn waiting_deadlines(orders: [Wish]) -> [Minute] {
-  orders.filter(it => it.stage is :waiting).map(it => it.deadline)
+pub spec fn waiting_needs(orders: [Wish]) -> [Need] {
+  orders.filter(it => it.stage is :waiting).map(it => it.need())
 }
 
 // The knock of order number `i`, if it's waiting and has one.
@@ -220,15 +225,15 @@ pub spec fn Morning.planned(self, i: Int) -> Minute? {
   }
 }
 
-pub spec fn Morning.knocks_at(self, minute: Minute) -> Bool {
-  any i in 0..@orders.size { @planned(i) is some(knock) and knock == minute }
+pub spec fn Morning.sets_out_at(self, minute: Minute) -> Bool {
+  any i in 0..@orders.size {
+    @planned(i) is some(knock) and knock - @orders[i].length == minute
+  }
 }
 
-pub spec fn Morning.turns(self) -> Turns {
-  Turns { first: free_at(@orders, max(@now, @opens)) + @pace, pace: @pace }
-}
+pub spec fn Morning.turns(self) -> Turns { Turns { free: free_at(@orders, max(@now, @opens)) } }
 
-// The first minute from `earliest` on at which no tray is in hand.
+// The first minute from `earliest` on at which no order is in hand.
 pub spec fn free_at(orders: [Wish], earliest: Minute) -> Minute {
   claim result >= earliest and every it in orders {
     if it.stage is :started(knock) { result >= knock }

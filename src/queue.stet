@@ -44,10 +44,10 @@ pub data Risk { id: Text, losers: List<Loser> }
 // Leaves out each order whose button would flag nobody.
 export query risks(steward: Staff, db: State, now: Now, code: Text) -> List<Risk> {
   orders = access.visible_orders(db, User.of_staff(steward), code, now)
-  (timings, kitchen) =
+  (timings, opens) =
     forecast.timings_on(access.train(db, code), orders.map(it => (it.choice, it.stage)))
   var found = List<Risk>()
-  for place, lost in presses.losers(timings, kitchen, minute_of(now)) {
+  for place, lost in presses.losers(timings, opens, minute_of(now)) {
     losers = lost.map(i => Loser { id: orders[i].id, compartment: orders[i].choice.compartment })
     if not losers.is_empty() { found.push(Risk { id: orders[place].id, losers }) }
   }

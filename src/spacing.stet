@@ -1,83 +1,77 @@
-// Spaces the trays that are waiting so that a single attendant can serve them.
+// Spaces the orders that are waiting so that a single attendant can serve them.
 //
-// The attendant could first knock at `first`, and again every `pace` minutes. Call those times the
-// turns. Planning takes two passes. The first finds the trays that can all be given a turn before
-// their deadlines. The second goes backward from the last of them, and has each knock come as close
-// to the time that's wanted as the one after it allows.
+// Each order is one trip, which ends at its knock. Planning takes two passes. The first finds the
+// orders that can all be served before their deadlines. The second goes backward from the last of
+// them, and has each knock come as close to the time that's wanted as the trip after it allows.
 part proofs/spacing
 
 import ../share/minutes { Minute }
-import ./train { MinutesPerTray }
-import ./turns { due_by, Turns }
+import ./turns { due_by, Need, total_length, Turns }
 
-// After its `deadline`, a tray is of no use to the passenger.
-pub data Request { wanted: Minute, deadline: Minute } where wanted <= deadline
+pub type TripLength = Int where it >= 1
 
-pub data Attendant { first: Minute, pace: MinutesPerTray }
-
-// The soonest that the attendant can knock with `ahead` other trays to serve before.
-fn Attendant.turn(self, ahead: Int) -> Minute { @first + ahead * @pace }
+// After its `deadline`, a knock is of no use to the passenger.
+pub data Request { wanted: Minute, deadline: Minute, length: TripLength } where wanted <= deadline
 
 // Returns when to knock for each request, or none for one that can't be served by its deadline.
-// Pass the requests in the order that they were made, which decides ties.
-pub fn plan(requests: [Request], attendant: Attendant) -> List<Minute?> {
+// Pass the requests in the order that they were made, which decides ties. The attendant could set
+// out at `free`.
+pub fn plan(requests: [Request], free: Minute) -> List<Minute?> {
   claim result.size == requests.size
 
   // Nobody is promised a knock that the attendant can't make, or that would come too late to eat.
-  claim are_in_time(result, requests, attendant)
+  claim are_in_time(result, requests, free)
 
-  // The attendant is never given two trays at once.
-  claim are_spaced(result, attendant.pace)
+  // The attendant's trips never overlap.
+  claim are_spaced(result, requests)
 
-  // Nobody is woken early, except to make way for a tray that comes straight after theirs.
-  claim early_only_for_a_clash(result, requests, attendant.pace)
+  // Nobody is woken early, except to make way for a trip that comes straight after theirs.
+  claim early_only_for_a_clash(result, requests)
 
   // Nor any earlier than they have to be. The attendant has no break until the time they wanted.
   claim every i in 0..requests.size {
-    if result[i] is some(knock) {
-      has_no_break(result, attendant.pace, knock, requests[i].wanted)
-    }
+    if result[i] is some(knock) { has_no_break(result, requests, knock, requests[i].wanted) }
   }
 
-  // Trays come in the order that they're wanted, unless one would then miss its deadline.
+  // Orders come in the order that they're wanted, unless one would then miss its deadline.
   claim are_in_order(result, requests)
 
-  // A tray is only late if the attendant has no free minute before it.
+  // An order is only late if the attendant has no free minute before it.
   claim every i in 0..requests.size {
     if result[i] is some(knock) and knock > requests[i].wanted {
-      is_busy(result, attendant, 0, knock)
+      is_busy(result, requests, free, knock)
     }
   }
 
-  // A request is turned away just when those before it need every turn that it could have had.
-  claim every i in 0..requests.size { (result[i] is not none) == is_served(requests, i, attendant) }
+  // A request is turned away just when those before it leave too little time for all of its trip.
+  claim every i in 0..requests.size { (result[i] is not none) == is_served(requests, i, free) }
 
-  var line = servable(requests, attendant)
+  var line = servable(requests, free)
   spec whole_line = line
   var knocks = List<Minute?>.filled(requests.size, none)
+  var soonest = end_of(requests, line, free)
   var following: Minute? = none
   while not line.is_empty() {
     // Those who are still in line can all be served in time, and have no knock yet.
     invariant knocks.size == requests.size and is_line(line, requests.size)
-    invariant have_turns(requests, line, attendant)
+    invariant are_met(needs_in(line, requests), free)
+    invariant soonest == free + total_length(needs_in(line, requests))
     invariant every position in line { knocks[position] is none }
 
-    // The knocks so far keep the rules. `following` is the earliest, and leaves room for the line.
-    invariant are_in_time(knocks, requests, attendant) and are_spaced(knocks, attendant.pace)
-    invariant if following is some(next) {
-      has_knock(knocks, next) and next >= attendant.first + line.size * attendant.pace
+    // The trips so far keep the rules. The earliest starts at `following`, which leaves room for
+    // the line.
+    invariant are_in_time(knocks, requests, free) and are_spaced(knocks, requests)
+    invariant if following is some(next) { has_start(knocks, requests, next) and next >= soonest }
+    invariant every i in 0..requests.size {
+      if knocks[i] is some(knock) {
+        following is some(next) and next <= knock - requests[i].length
+      }
     }
 
-    invariant every knock in knocks {
-      if knock is some(minute) { following is some(next) and next <= minute }
-    }
-
-    // Once a tray is late, each one before it takes the soonest turn that it can.
+    // Once an order is late, each one before it comes as soon as it can.
     invariant every i in 0..requests.size {
       if knocks[i] is some(knock) and knock > requests[i].wanted {
-        following is some(next)
-          and next == attendant.first + line.size * attendant.pace
-          and is_busy(knocks, attendant, line.size, knock)
+        following is some(next) and next == soonest and is_busy(knocks, requests, soonest, knock)
       }
     }
 
@@ -87,15 +81,13 @@ pub fn plan(requests: [Request], attendant: Attendant) -> List<Minute?> {
       every j in 0..requests.size {
         if knocks[j] is some(later) {
           may_come_before(requests, position, j, later)
-            and (later >= requests[position].wanted or has_knock(knocks, later + attendant.pace))
+            and (later >= requests[position].wanted or has_start(knocks, requests, later))
         }
       }
     }
 
     invariant every i in 0..requests.size {
-      if knocks[i] is some(knock) {
-        has_no_break(knocks, attendant.pace, knock, requests[i].wanted)
-      }
+      if knocks[i] is some(knock) { has_no_break(knocks, requests, knock, requests[i].wanted) }
     }
 
     // Nobody leaves the line without a knock.
@@ -103,12 +95,13 @@ pub fn plan(requests: [Request], attendant: Attendant) -> List<Minute?> {
       (knocks[i] is not none or line.has(i)) == whole_line.has(i)
     }
 
-    soonest = attendant.turn(line.size - 1)
     last = line.remove(best_to_go_last(requests, line, soonest))
-    wanted = requests[last].wanted
-    latest = if following is some(next) { min(wanted, next - attendant.pace) } else { wanted }
-    following = max(soonest, latest)
-    knocks[last] = following
+    Request { wanted, length, .. } = requests[last]
+    latest = if following is some(next) { min(wanted, next) } else { wanted }
+    knock = max(soonest, latest)
+    knocks[last] = knock
+    following = knock - length
+    soonest -= length
   }
 
   knocks
@@ -116,30 +109,30 @@ pub fn plan(requests: [Request], attendant: Attendant) -> List<Minute?> {
 
 // Returns the positions of the requests that can be served, with the nearest deadline first. One is
 // left out if taking it would cost an earlier request its breakfast.
-fn servable(requests: [Request], attendant: Attendant) -> List<Size> {
-  claim is_line(result, requests.size) and have_turns(requests, result, attendant)
-  claim every i in 0..requests.size { result.has(i) == is_served(requests, i, attendant) }
+fn servable(requests: [Request], free: Minute) -> List<Size> {
+  claim is_line(result, requests.size) and are_met(needs_in(result, requests), free)
+  claim every i in 0..requests.size { result.has(i) == is_served(requests, i, free) }
 
+  spec turns = Turns { free }
   var line = List<Size>()
   for position, request in requests {
-    invariant is_line(line, position) and have_turns(requests, line, attendant)
-    invariant is_sorted(deadlines_in(line, requests))
+    invariant is_line(line, position) and are_met(needs_in(line, requests), free)
+    invariant is_sorted(needs_in(line, requests))
     invariant is_permutation(
-      deadlines_in(line, requests),
-      attendant.turns().promised(deadlines_of(requests)[..position]),
+      needs_in(line, requests),
+      turns.promised(needs_of(requests)[..position]),
     )
-    invariant every i in 0..position { line.has(i) == is_served(requests, i, attendant) }
+    invariant every i in 0..position { line.has(i) == is_served(requests, i, free) }
 
     place = place_by_deadline(requests, line, request.deadline)
     var longer = copy line
     longer.insert(place, position)
 
-    spec (taken, with_newcomer) = (deadlines_in(line, requests), deadlines_in(longer, requests))
-    spec earlier = attendant.turns().promised(deadlines_of(requests)[..position])
-    proof has_room_if_it_fits(taken, place, request.deadline, with_newcomer, attendant.turns())
-    proof order_is_ignored(taken, earlier, request.deadline, attendant.turns())
-    prove have_turns(requests, longer, attendant) == are_met(with_newcomer, attendant.turns())
-    if all_in_time(requests, longer, attendant) { line = longer }
+    spec (taken, with_newcomer) = (needs_in(line, requests), needs_in(longer, requests))
+    spec earlier = turns.promised(needs_of(requests)[..position])
+    proof has_room_if_it_fits(taken, place, need_of(request), with_newcomer, turns)
+    proof order_is_ignored(taken, earlier, need_of(request), turns)
+    if all_in_time(requests, longer, free) { line = longer }
   }
 
   line
@@ -150,14 +143,26 @@ fn place_by_deadline(requests: [Request], line: [Size], deadline: Minute) -> Siz
   ahead + 1
 }
 
-fn all_in_time(requests: [Request], line: [Size], attendant: Attendant) -> Bool {
-  claim result == have_turns(requests, line, attendant)
+fn all_in_time(requests: [Request], line: [Size], free: Minute) -> Bool {
+  claim result == are_met(needs_in(line, requests), free)
 
+  var knock = free
   for ahead, position in line {
-    if requests[position].deadline < attendant.turn(ahead) { return false }
+    invariant knock == free + total_length(needs_in(line, requests)[..ahead])
+    invariant are_met(needs_in(line, requests)[..ahead], free)
+
+    knock += requests[position].length
+    if requests[position].deadline < knock { return false }
   }
 
   true
+}
+
+// The last knock, if the attendant serves the whole line without a break.
+fn end_of(requests: [Request], line: [Size], free: Minute) -> Minute {
+  claim result == free + total_length(needs_in(line, requests))
+
+  free + line.sum(position => Int(requests[position].length))
 }
 
 // Of those in line who can wait until `soonest`, finds the one who wants to sleep longest.
@@ -184,34 +189,34 @@ fn goes_after(requests: [Request], one: Size, other: Size) -> Bool {
 
 // ## What the claims mean
 
-pub spec fn Attendant.turns(self) -> Turns { Turns { first: @first, pace: @pace } }
-
-spec fn are_in_time(knocks: [Minute?], requests: [Request], attendant: Attendant) -> Bool {
+spec fn are_in_time(knocks: [Minute?], requests: [Request], free: Minute) -> Bool {
   every i in 0..min(knocks.size, requests.size) {
-    if knocks[i] is some(knock) { attendant.first <= knock <= requests[i].deadline }
+    if knocks[i] is some(knock) { free + requests[i].length <= knock <= requests[i].deadline }
   }
 }
 
-spec fn are_spaced(knocks: [Minute?], pace: Int) -> Bool {
-  every i in 0..knocks.size {
+spec fn are_spaced(knocks: [Minute?], requests: [Request]) -> Bool {
+  every i in 0..min(knocks.size, requests.size) {
     every j in 0..i {
       if knocks[i] is some(one) and knocks[j] is some(other) {
-        one + pace <= other or other + pace <= one
+        one + requests[j].length <= other or other + requests[i].length <= one
       }
     }
   }
 }
 
-spec fn early_only_for_a_clash(knocks: [Minute?], requests: [Request], pace: Int) -> Bool {
+spec fn early_only_for_a_clash(knocks: [Minute?], requests: [Request]) -> Bool {
   every i in 0..min(knocks.size, requests.size) {
-    if knocks[i] is some(knock) and knock < requests[i].wanted { has_knock(knocks, knock + pace) }
+    if knocks[i] is some(knock) and knock < requests[i].wanted {
+      has_start(knocks, requests, knock)
+    }
   }
 }
 
-// Each knock from the minute `from` up to `until` has another straight after it.
-spec fn has_no_break(knocks: [Minute?], pace: Int, from: Int, until: Int) -> Bool {
+// Each knock from the minute `from` up to `until` has another trip straight after it.
+spec fn has_no_break(knocks: [Minute?], requests: [Request], from: Int, until: Int) -> Bool {
   every j in 0..knocks.size {
-    if knocks[j] is some(knock) and from <= knock < until { has_knock(knocks, knock + pace) }
+    if knocks[j] is some(knock) and from <= knock < until { has_start(knocks, requests, knock) }
   }
 }
 
@@ -234,24 +239,32 @@ spec fn may_come_before(requests: [Request], i: Int, j: Int, later: Int) -> Bool
       or requests[i].deadline < later)
 }
 
-// Every turn is taken, from turn number `from_turn` up to the minute `until`.
-spec fn is_busy(knocks: [Minute?], attendant: Attendant, from_turn: Int, until: Minute) -> Bool {
-  every turn in from_turn..knocks.size {
-    if attendant.first + turn * attendant.pace < until {
-      has_knock(knocks, attendant.first + turn * attendant.pace)
-    }
+// Every minute from `from` up to `until` is part of a trip.
+spec fn is_busy(knocks: [Minute?], requests: [Request], from: Int, until: Int) -> Bool {
+  every minute in from..until { is_on_a_trip(knocks, requests, minute) }
+}
+
+spec fn is_on_a_trip(knocks: [Minute?], requests: [Request], minute: Int) -> Bool {
+  any i in 0..min(knocks.size, requests.size) {
+    knocks[i] is some(knock) and knock - requests[i].length <= minute < knock
   }
 }
 
-pub spec fn deadlines_of(requests: [Request]) -> [Minute] { requests.map(it => it.deadline) }
-
-spec fn is_served(requests: [Request], position: Int, attendant: Attendant) -> Bool {
-  0 <= position < requests.size
-    and attendant.turns().serves(requests[position].deadline, deadlines_of(requests)[..position])
+spec fn need_of(request: Request) -> Need {
+  Need { deadline: request.deadline, length: request.length }
 }
 
-spec fn has_knock(knocks: [Minute?], minute: Int) -> Bool {
-  any i in 0..knocks.size { knocks[i] is some(knock) and knock == minute }
+pub spec fn needs_of(requests: [Request]) -> [Need] { requests.map(it => need_of(it)) }
+
+spec fn is_served(requests: [Request], position: Int, free: Minute) -> Bool {
+  0 <= position < requests.size
+    and Turns { free }.serves(need_of(requests[position]), needs_of(requests)[..position])
+}
+
+spec fn has_start(knocks: [Minute?], requests: [Request], minute: Int) -> Bool {
+  any i in 0..min(knocks.size, requests.size) {
+    knocks[i] is some(knock) and knock - requests[i].length == minute
+  }
 }
 
 // A line has some of the first `count` requests, and none of them twice.
@@ -261,9 +274,17 @@ spec fn is_line(line: [Size], count: Int) -> Bool {
   }
 }
 
-spec fn have_turns(requests: [Request], line: [Size], attendant: Attendant) -> Bool {
-  every ahead in 0..line.size {
-    line[ahead] < requests.size
-      and attendant.first + ahead * attendant.pace <= requests[line[ahead]].deadline
+spec fn needs_in(line: [Size], requests: [Request]) -> [Need] {
+  line.map(position => if position < requests.size {
+    need_of(requests[position])
+  } else {
+    Need { deadline: 0, length: 1 }
+  })
+}
+
+// Served in this order and without a break, each is in time.
+spec fn are_met(needs: [Need], free: Minute) -> Bool {
+  every ahead in 0..needs.size {
+    free + total_length(needs[..ahead + 1]) <= needs[ahead].deadline
   }
 }

@@ -1,36 +1,41 @@
-// Who gets breakfast when there isn't time for everyone. This only counts turns and deadlines, and
-// shares no code with the planner, which is proved to agree with it. None of it is ever run.
+// Who gets breakfast when there isn't time for everyone. This only adds up minutes, and shares no
+// code with the planner, which is proved to agree with it. None of it is ever run.
 import ../share/minutes { Minute }
-import ./train { MinutesPerTray }
 
-// The attendant could knock at `first`, and again every `pace` minutes.
-pub spec data Turns { first: Minute, pace: MinutesPerTray }
+// An order needs `length` minutes of the attendant's time before its `deadline`.
+pub spec data Need { deadline: Minute, length: Int }
 
-// Whether a tray is served, given the deadlines of the waiting trays that were ordered before it.
-pub spec fn Turns.serves(self, deadline: Minute, earlier: [Minute]) -> Bool {
-  @fits(deadline, @promised(earlier))
+// The attendant could set out at `free`, and again as soon as each trip has ended.
+pub spec data Turns { free: Minute }
+
+// Whether an order is served, given the needs of the waiting orders that were placed before it.
+pub spec fn Turns.serves(self, need: Need, earlier: [Need]) -> Bool {
+  @fits(need, @promised(earlier))
 }
 
-// The deadlines of the trays that are served. It's first come, first served.
-pub spec fn Turns.promised(self, deadlines: [Minute]) -> [Minute] {
-  claim result.size <= deadlines.size
+// The needs of the orders that are served. It's first come, first served.
+pub spec fn Turns.promised(self, needs: [Need]) -> [Need] {
+  claim result.size <= needs.size
 
-  newest = deadlines.last() else return []
-  earlier = @promised(deadlines[..deadlines.size - 1])
+  newest = needs.last() else return []
+  earlier = @promised(needs[..needs.size - 1])
   if @fits(newest, earlier) { earlier + [newest] } else { earlier }
 }
 
-// One more tray fits unless, by its deadline or some later one, there'd be more trays than turns.
-pub spec fn Turns.fits(self, deadline: Minute, taken: [Minute]) -> Bool {
-  @has_spare(deadline, taken)
-    and every other in taken { other < deadline or @has_spare(other, taken) }
+// One more order fits unless, by its deadline or some later one, there'd be more work than time.
+pub spec fn Turns.fits(self, need: Need, taken: [Need]) -> Bool {
+  @spare_by(need.deadline, taken) >= need.length and every other in taken {
+    other.deadline < need.deadline or @spare_by(other.deadline, taken) >= need.length
+  }
 }
 
-// Whether there's a turn by `minute` for every tray that's due by then, and for one more.
-pub spec fn Turns.has_spare(self, minute: Minute, taken: [Minute]) -> Bool {
-  @first + due_by(minute, taken) * @pace <= minute
+// The time that's left before `minute`, once every order that's due by then has had its own.
+pub spec fn Turns.spare_by(self, minute: Minute, taken: [Need]) -> Int {
+  minute - @free - due_by(minute, taken)
 }
 
-pub spec fn due_by(minute: Minute, deadlines: [Minute]) -> Int {
-  deadlines.count(it => it <= minute)
+pub spec fn due_by(minute: Minute, needs: [Need]) -> Int {
+  needs.sum(it => if it.deadline <= minute { it.length } else { 0 })
 }
+
+pub spec fn total_length(needs: [Need]) -> Int { needs.sum(it => it.length) }

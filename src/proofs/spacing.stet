@@ -1,72 +1,38 @@
-// Why a line that's sorted by deadline has room for a tray just when src/turns.stet says it fits.
+// Why a line that's sorted by deadline has room for an order just when src/turns.stet says it fits.
 part of spacing
 
-spec fn deadlines_in(line: [Size], requests: [Request]) -> [Minute] {
-  line.map(position => requests.get(position)?.deadline else 0)
-}
-
-spec fn is_sorted(deadlines: [Minute]) -> Bool {
-  every j in 0..deadlines.size {
-    every i in 0..j { deadlines[i] <= deadlines[j] }
+spec fn is_sorted(needs: [Need]) -> Bool {
+  every j in 0..needs.size {
+    every i in 0..j { needs[i].deadline <= needs[j].deadline }
   }
 }
 
-spec fn are_met(deadlines: [Minute], turns: Turns) -> Bool {
-  every ahead in 0..deadlines.size { turns.first + ahead * turns.pace <= deadlines[ahead] }
+spec fn take_time(needs: [Need]) -> Bool {
+  every it in needs { it.length > 0 }
 }
 
-proof fn those_due_come_first(line: [Minute], minute: Minute) {
-  require is_sorted(line)
-  claim 0 <= due_by(minute, line) <= line.size
-  claim every i in 0..line.size { (line[i] <= minute) == (i < due_by(minute, line)) }
-
-  if line.size > 0 { those_due_come_first(line[..line.size - 1], minute) }
+spec fn is_never_short(needs: [Need], turns: Turns) -> Bool {
+  every it in needs { turns.spare_by(it.deadline, needs) >= 0 }
 }
 
-proof fn inserting_adds_one(line: [Minute], place: Int, deadline: Minute, minute: Minute) {
-  require 0 <= place <= line.size
-  claim due_by(minute, line[..place] + [deadline] + line[place..])
-    == due_by(minute, line) + Int(deadline <= minute)
+proof fn met_if_never_short(line: [Need], turns: Turns) {
+  require is_sorted(line) and take_time(line)
+  claim are_met(line, turns.free) == is_never_short(line, turns)
 
-  prove line == line[..place] + line[place..]
-
-  count_join(line[..place], line[place..], it => it <= minute)
+  if line.size > 0 { met_if_never_short(line[..line.size - 1], turns) }
 }
 
-proof fn has_room_if_it_fits(
-  line: [Minute],
-  place: Int,
-  deadline: Minute,
-  longer: [Minute],
-  turns: Turns,
-) {
-  require 0 <= place <= line.size and longer == line[..place] + [deadline] + line[place..]
-  require is_sorted(line) and is_sorted(longer) and are_met(line, turns)
-  claim are_met(longer, turns) == turns.fits(deadline, line)
+proof fn has_room_if_it_fits(line: [Need], place: Int, need: Need, longer: [Need], turns: Turns) {
+  require 0 <= place <= line.size and longer == line[..place] + [need] + line[place..]
+  require is_sorted(line) and is_sorted(longer) and are_met(line, turns.free)
+  require take_time(line) and take_time(longer)
+  claim are_met(longer, turns.free) == turns.fits(need, line)
 
-  if are_met(longer, turns) {
-    prove every minute in [deadline] + line {
-      if minute >= deadline { turns.has_spare(minute, line) }
-    } by {
-      inserting_adds_one(line, place, deadline, minute)
-      those_due_come_first(longer, minute)
-      prove longer[due_by(minute, line)] <= minute
-    }
-  }
-
-  if turns.fits(deadline, line) {
-    prove every ahead in place..longer.size {
-      turns.first + ahead * turns.pace <= longer[ahead]
-    } by {
-      inserting_adds_one(line, place, deadline, longer[ahead])
-      those_due_come_first(longer, longer[ahead])
-      prove turns.has_spare(longer[ahead], line)
-      prove ahead <= due_by(longer[ahead], line)
-    }
-  }
+  met_if_never_short(line, turns)
+  met_if_never_short(longer, turns)
 }
 
-proof fn order_is_ignored(one: [Minute], other: [Minute], deadline: Minute, turns: Turns) {
+proof fn order_is_ignored(one: [Need], other: [Need], need: Need, turns: Turns) {
   require is_permutation(one, other)
-  claim turns.fits(deadline, one) == turns.fits(deadline, other)
+  claim turns.fits(need, one) == turns.fits(need, other)
 }
