@@ -11,6 +11,7 @@ pub type Name = Text
 
 pub type Remark = Text where it.char_count() <= 200, "Keep it to 200 characters."
 pub type MinutesPerTray = Int where 1 <= it <= 30, "Allow from 1 to 30 minutes."
+pub type MinutesPerExtraTray = Int where 0 <= it <= 30, "Allow from 0 to 30 minutes."
 
 pub data TrainDetails {
   name: Name,
@@ -18,6 +19,7 @@ pub data TrainDetails {
   zone: Text,          // such as Europe/Vienna
   kitchen_opens: time.TimeOfDay,
   minutes_per_tray: MinutesPerTray,
+  minutes_per_extra_tray: MinutesPerExtraTray = 2,
 }
 
 pub type Picture = pastry | eggs | bowl | sandwich | fruit | coffee

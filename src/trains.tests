@@ -33,6 +33,7 @@ test "a steward adds trains, and sees the next one first" with scenarios, test_t
     tab.type("Morning of breakfast", "2027-03-04")
     tab.type("Time zone", "vienna")
     tab.click(role(:option, "Europe/Vienna"))
+    expect tab.value("Minutes for each extra tray") == "2"
     tab.click("Add train")
     tab.visit("/trains")
     expect tab.texts(css(".train-card h2")) == ["Night Owl", "Snow Goose"]
@@ -86,6 +87,20 @@ test "a train's settings can be changed until its morning has passed" with scena
     moved = TrainDetails { ..saved, morning: on_day("2027-03-09") }
     expect sam.send(Server.trains.update(code, Edit.of(saved, moved))) fails e
       and e.message.contains("has passed")
+  })
+}
+
+test "an extra tray takes two minutes, until the steward allows from 0 to 30"
+    with scenarios, test_tabs {
+  (typed, saved) = each(("0", 0), ("30", 30), ("31", 2), ("-1", 2))
+  play(() => {
+    owl = set_up_train()
+    tab = owl.steward.open_tab("/trains/{owl.code}?section=settings")
+    expect tab.value("Minutes for each extra tray") == "2"
+    tab.type("Minutes for each extra tray", typed)
+    tab.click("Save")
+    expect tab.is_visible("Allow from 0 to 30 minutes.") == (saved == 2)
+    expect owl.steward.send(Server.journey.get(owl.code)).details.minutes_per_extra_tray == saved
   })
 }
 

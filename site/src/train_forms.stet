@@ -85,9 +85,16 @@ view TrainFields(edit details: Draft<TrainDetails>, zone: Text) {
     />
     <Field
       label="Minutes per tray"
-      hint="From one knock to the next."
+      hint="For a trip with one tray."
       type="number"
       value={edit @details.minutes_per_tray}
+      required
+    />
+    <Field
+      label="Minutes for each extra tray"
+      hint="Added for each tray after an order's first."
+      type="number"
+      value={edit @details.minutes_per_extra_tray}
       required
     />
   </div>
