@@ -1,22 +1,23 @@
 // A train that's ready for orders, and shorthand for what people do on it.
-import calls { Seen }
+import calls { Edit, Seen }
 import server/scenarios { TestClient }
 import ./account { signed_in }
 import ./delays { Running }
 import ./journey
 import ./menu { tray_id }
-import ./order { Choice, Compartment, Lead }
+import ./order { Choice, ChosenTrays, Compartment, Lead }
 import ./orders
 import ./queue { Cue }
 import ./stops { stop_at, stop_id }
 import ./tickets { Ticket }
 import ./timetable { Delay }
-import ./train { TrayDetails }
+import ./train { MinutesPerExtraTray, TrainDetails, TrayDetails }
 import ./trains { night_owl }
 
 pub data Aboard { steward: TestClient, code: Text }
 
-// It's 04:00. The kitchen opens at 05:00, and a tray takes six minutes.
+// It's 04:00. The kitchen opens at 05:00, and trips of one to four trays take 6, 8, 10 and 12
+// minutes.
 pub fn set_up_train() -> Aboard {
   steward = signed_in("admin")
   code = steward.send(Server.trains.add(night_owl()))
@@ -47,7 +48,37 @@ pub fn Aboard.delay(self, station: Str, minutes: Delay) {
 }
 
 pub fn Aboard.choice(self, station: Str, lead: Lead, compartment: Compartment = "12") -> Choice {
-  Choice { tray_id: @tray("Continental"), stop_id: @stop(station), lead, compartment }
+  Choice { tray_ids: [@tray("Continental")], stop_id: @stop(station), lead, compartment }
+}
+
+// `letters` has a C for each Continental, and an O for each Omelet.
+pub fn Aboard.trays(self, letters: Str) -> ChosenTrays {
+  letters.bytes.map(it => @tray(if it == 'C' { "Continental" } else { "Omelet" }))
+}
+
+// Returns the order's id.
+pub fn Aboard.order_trays(
+  self,
+  passenger: TestClient,
+  letters: Str,
+  station: Str,
+  lead: Lead,
+  compartment: Compartment = "12",
+) -> Text {
+  choice = Choice { ..@choice(station, lead, compartment), tray_ids: @trays(letters) }
+  passenger.send(Server.orders.place(@code, choice))
+}
+
+pub fn Aboard.change_trays(self, passenger: TestClient, id: Str, letters: Str) {
+  was = @ticket(id).choice
+  edited = Edit.of(was, Choice { ..was, tray_ids: @trays(letters) })
+  _ = passenger.send(Server.orders.change(@code, id, edited))
+}
+
+pub fn Aboard.set_extra_minutes(self, minutes_per_extra_tray: MinutesPerExtraTray) {
+  was = @steward.send(Server.journey.get(@code)).details
+  edited = Edit.of(was, TrainDetails { ..was, minutes_per_extra_tray })
+  _ = @steward.send(Server.trains.update(@code, edited))
 }
 
 // Returns the order's id.
@@ -71,7 +102,7 @@ pub fn Aboard.flag_an_order(self, first: TestClient, second: TestClient) -> (Lis
   (earlier, flagged)
 }
 
-// What a passenger is told of each of their trays, such as "07:54 early".
+// What a passenger is told of each of their orders, such as "07:54 early".
 pub fn Aboard.knocks(self, passenger: TestClient) -> List<Text> {
   passenger.send(Server.orders.mine(@code))
     .map(it => "{it.knock?.label else "never"} {it.status.name}")

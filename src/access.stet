@@ -123,13 +123,15 @@ pub fn own_orders(db: State, user: User, code: Str, now: Moment) -> List<OpenedO
   visible_orders(db, user, code, now).filter(it => is_own(user, it.owner, it.is_by_steward))
 }
 
-// The code of the train that each of the user's orders is on.
-pub fn own_order_codes(db: State, user: User) -> List<Text> {
-  db.orders
-    .all_with_key(it => it.owner, user.id)
-    .to_list()
-    .filter(((_, it)) => is_own(user, it.choice.owner, it.is_by_steward))
-    .map(((key, _)) => key.0)
+// How many trays the user has ordered on each train, by its code.
+pub fn own_tray_counts(db: State, user: User) -> Map<Text, Int> {
+  var counts = Map<Text, Int>()
+  for ((code, id), saved) in db.orders.all_with_key(it => it.owner, user.id).to_list() {
+    if not is_own(user, saved.choice.owner, saved.is_by_steward) { continue }
+    counts.get_or_insert(code, 0) += own_order(db, user, code, id).0.tray_ids.size
+  }
+
+  counts
 }
 
 // Someone else's order is refused just as one that doesn't exist is.
@@ -153,13 +155,18 @@ pub fn order_to_work_on(db: State, _steward: Staff, code: Str, id: Str) -> Order
   db.orders.get((code, id)) else fail calls.not_found("That order has been canceled.")
 }
 
-// A steward has no limit, since they order for whoever has no phone.
-pub fn check_may_order(db: State, user: User, code: Str) {
-  placed = db.orders.all()
-    .under(code)
-    .values()
-    .count(it => is_own(user, it.choice.owner, it.is_by_steward) and it.stage is not :called_off)
-  if placed >= max_trays_each and not is_steward(user) {
+// Checks that `user` may have `added` more trays. A steward has no limit, since they order for
+// whoever has no phone.
+pub fn check_may_add(db: State, user: User, code: Str, added: Int) {
+  if is_steward(user) { return }
+  var held = 0
+  for ((_, id), saved) in db.orders.all().under(code).to_list() {
+    if is_own(user, saved.choice.owner, saved.is_by_steward) and saved.stage is not :called_off {
+      held += own_order(db, user, code, id).0.tray_ids.size
+    }
+  }
+
+  if held + added > max_trays_each {
     fail calls.invalid("You can order up to {max_trays_each} trays. For more, ask the steward.")
   }
 }

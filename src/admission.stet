@@ -16,7 +16,7 @@ pub data Hearing {
 
 pub type Verdict =
   | accepted
-  | no_time                  // It wouldn't have a knock, or another tray would lose one.
+  | no_time                  // It wouldn't have a knock, or another order would lose one.
   | too_soon(instead: Lead)  // It would make someone else late, which `instead` wouldn't.
 
 pub fn Hearing.judge(self, choice: Choice) -> Verdict {
@@ -26,9 +26,11 @@ pub fn Hearing.judge(self, choice: Choice) -> Verdict {
   before = forecast.for_train(@train, @orders, @now)
   asked = @effect_of(choice, before)
 
-  // A flagged tray's passenger may still choose another time.
-  keeps_station = @orders.get(@place)?.0.stop_id == choice.stop_id
-  if not keeps_station and not asked.has_room { return :no_time }
+  // A flagged order's passenger may still choose another time, or fewer trays.
+  needs_room = @orders.get(@place) is not some((was, _))
+    or choice.stop_id != was.stop_id
+    or choice.tray_ids.size > was.tray_ids.size
+  if needs_room and not asked.has_room { return :no_time }
   if not asked.makes_others_late { return :accepted }
 
   for at, lead in reverse leads {
@@ -115,8 +117,8 @@ fn Hearing.forecast_with(self, choice: Choice) -> List<Outlook> {
 // ## What the claims mean
 
 pub spec fn Hearing.is_true_verdict(self, choice: Choice, verdict: Verdict) -> Bool {
-  has_time = @orders.get(@place)?.0.stop_id == choice.stop_id
-    or promises.has_room_at(@train, @orders, @place, choice, @now)
+  has_time =
+    @needs_no_more_time(choice) or promises.has_room_at(@train, @orders, @place, choice, @now)
   forecast.for_train(@train, @orders, @now) returns before and match verdict {
     :no_time => not has_time
     :accepted =>
@@ -127,6 +129,12 @@ pub spec fn Hearing.is_true_verdict(self, choice: Choice, verdict: Verdict) -> B
       and @spares_the_others(before, Choice { ..choice, lead: instead })
       and @has_no_kinder_choice(before, choice, instead)
   }
+}
+
+// The order is already for that station, and has at least that many trays.
+spec fn Hearing.needs_no_more_time(self, choice: Choice) -> Bool {
+  (was, _) = @orders.get(@place) else return false
+  was.stop_id == choice.stop_id and was.tray_ids.size >= choice.tray_ids.size
 }
 
 spec fn Hearing.has_stop_for(self, choice: Choice) -> Bool {

@@ -72,7 +72,7 @@ test "an attendant who has fallen behind sees what's late and what's too late"
     wait(165m)
     tab = open_queue(owl)
     expect tab.is_visible("1 tray can't be served in time")
-    expect tab.texts(css(".flagged strong")) == ["Compartment C · Continental"]
+    expect tab.texts(css(".flagged strong")) == ["Compartment C · 1 × Continental"]
     expect waiting_rows(tab) == ["A 06:51", "B 06:57"]
     expect tab.texts(css(".queue .badge")) == ["6 min late", "7 min late"]
     tab.click("Call off C")

@@ -55,7 +55,7 @@ pub fn timings_on(saved: Train, orders: [(Choice, Stage)]) -> (List<Timing>, Min
   timings = orders.map(((choice, stage)) => Timing {
     arrival: arrivals[saved.find_stop(choice.stop_id)],
     lead: choice.lead,
-    length: saved.details.minutes_per_tray,
+    length: saved.trip_length(choice.tray_ids.size),
     stage,
   })
 

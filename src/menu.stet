@@ -46,7 +46,7 @@ export mutation remove(
   place = saved.find_tray(id)
   seen.check_unchanged(saved.menu[place].details)
   orders = access.visible_orders(db, User.of_staff(steward), code, now)
-  if orders.any(it => it.choice.tray_id == id) {
+  if orders.any(it => it.choice.tray_ids.has(id)) {
     fail calls.invalid("Someone has ordered that tray. Mark it sold out instead.")
   }
 

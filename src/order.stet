@@ -1,5 +1,7 @@
-// An order is for one tray, which takes the attendant one trip.
+// An order is for one to four trays, which the attendant brings in one trip.
 import server/private_rows { Private }
+import server/store
+import ../share/breakfast { max_trays_per_order }
 import ../share/minutes { Minute }
 import ./train { Remark }
 
@@ -10,9 +12,34 @@ pub type Compartment = Text
 // How many minutes before their stop a passenger wants the knock.
 pub type Lead = Int where 15 <= it <= 180, "Choose from 15 minutes to 3 hours."
 
-pub type ChosenTray = Text where not it.is_empty(), "Choose a tray."
+// An id from the menu for each tray, so two of a kind have theirs twice.
+pub type ChosenTrays = List<Text>
+  where 1 <= it.size <= max_trays_per_order, "Choose from 1 to 4 trays."
 
 pub data Choice {
+  tray_ids: ChosenTrays,
+  stop_id: Text,
+  lead: Lead = 45,
+  compartment: Compartment,
+  note: Remark = "",
+}
+
+pub Choice is store.Row {
+  version = 2
+
+  fn upgrade(take old: ChoiceV1) -> Choice {
+    Choice {
+      tray_ids: [old.tray_id],
+      stop_id: old.stop_id,
+      lead: old.lead,
+      compartment: old.compartment,
+      note: old.note,
+    }
+  }
+}
+
+// A choice as it was saved when every order had one tray.
+data ChoiceV1 {
   tray_id: ChosenTray,
   stop_id: Text,
   lead: Lead = 45,
@@ -20,7 +47,11 @@ pub data Choice {
   note: Remark = "",
 }
 
-// A tray that's waiting has no saved time, since that follows the train. Starting it fixes one.
+pub ChoiceV1 is store.Row
+
+type ChosenTray = Text where not it.is_empty(), "Choose a tray."
+
+// An order that's waiting has no saved time, since that follows the train. Starting it fixes one.
 pub type Stage = waiting | started(knock: Minute) | served(at: Minute) | called_off
 
 // The choice's owner is whoever ordered. A steward may have done so for someone else, so such an

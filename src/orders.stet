@@ -14,9 +14,7 @@ pub data Ride { key code: Text, name: Text, morning: time.Date, tray_count: Int 
 
 // The trains on which the user has ordered, with the latest morning first.
 export query my_rides(user: User, db: State) -> List<Ride> {
-  var counts = Map<Text, Int>()
-  for code in access.own_order_codes(db, user) { counts.get_or_insert(code, 0) += 1 }
-  rides = counts.map((code, tray_count) => {
+  rides = access.own_tray_counts(db, user).map((code, tray_count) => {
     details = access.train(db, code).details
     Ride { code, name: details.name, morning: details.morning, tray_count }
   })
@@ -37,8 +35,8 @@ export mutation place(user: User, edit db: State, edit tx: Tx, code: Text, choic
 
   claim if succeeds { has_only_saved(db, old db, code, result, choice) }
 
-  access.check_may_order(db, user, code)
-  check_tray(db, code, choice)
+  access.check_may_add(db, user, code, choice.tray_ids.size)
+  check_stock(db, code, choice.tray_ids, [])
   id = tx.new_id()
   check_timing(db, user, code, id, choice, tx.now)
   is_by_steward = access.is_steward(user)
@@ -57,7 +55,7 @@ export mutation change(
   claim if succeeds {
     (old db).orders.row((code, id)) is some(was)
       and was.stage is :waiting
-      and ((result.stop_id, result.lead) == (choice_in(was).stop_id, choice_in(was).lead)
+      and (asks_no_more(choice_in(was), result)
         or is_verdict_on(:accepted, old db, orderer(user), code, id, result, now))
   }
 
@@ -66,10 +64,10 @@ export mutation change(
   (saved, stage) = access.own_order(db, user, code, id)
   check_still_waiting(stage)
   choice = edited.over(saved)
-
-  // Someone who only corrects their compartment keeps a tray that has since sold out.
-  if choice.tray_id != saved.tray_id { check_tray(db, code, choice) }
-  if choice.stop_id != saved.stop_id or choice.lead != saved.lead {
+  added = choice.tray_ids.size - saved.tray_ids.size
+  if added > 0 { access.check_may_add(db, user, code, added) }
+  check_stock(db, code, choice.tray_ids, saved.tray_ids)
+  if added > 0 or choice.stop_id != saved.stop_id or choice.lead != saved.lead {
     check_timing(db, user, code, id, choice, now)
   }
 
@@ -84,11 +82,14 @@ export mutation cancel(user: User, edit db: State, code: Text, id: Text, seen: S
   db.orders.remove((code, id))
 }
 
-fn check_tray(db: State, code: Str, choice: Choice) {
+// An order may keep the sold-out trays that it `had`, but gain none.
+fn check_stock(db: State, code: Str, wanted: [Text], had: [Text]) {
   train = access.train(db, code)
-  tray = train.menu[train.find_tray(choice.tray_id)]
-  if tray.is_sold_out {
-    fail calls.invalid("Sorry, {tray.details.name} has sold out. Choose another tray.")
+  for id in wanted {
+    tray = train.menu[train.find_tray(id)]
+    if tray.is_sold_out and wanted.count(it => it == id) > had.count(it => it == id) {
+      fail calls.invalid("Sorry, {tray.details.name} has sold out. Choose another tray.")
+    }
   }
 }
 
@@ -109,10 +110,15 @@ fn check_timing(db: State, user: User, code: Str, id: Str, choice: Choice, now: 
 fn check_still_waiting(stage: Stage) {
   match stage {
     :waiting => {}
-    :started(_) => fail calls.invalid("Your tray has been started, so it's too late to change it.")
-    :served(_) => fail calls.invalid("Your tray has already been served.")
+    :started(_) => fail calls.invalid("Your order has been started, so it's too late to change it.")
+    :served(_) => fail calls.invalid("Your order has already been served.")
     :called_off => fail calls.invalid("The dining car has called off this order.")
   }
+}
+
+// The same station and time, and no more trays than before.
+spec fn asks_no_more(was: Choice, now: Choice) -> Bool {
+  (now.stop_id, now.lead) == (was.stop_id, was.lead) and now.tray_ids.size <= was.tray_ids.size
 }
 
 // The order `id` is now waiting with this choice, and no train or other order has changed.

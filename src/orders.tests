@@ -82,7 +82,7 @@ test "a tray that has sold out can't be chosen, but is kept by those who have it
     }
 
     expect owl.order(ann, "Erie", 30) fails e and e.message.contains("Continental has sold out")
-    to_omelet = Edit.of(choice, Choice { ..choice, tray_id: owl.tray("Omelet") })
+    to_omelet = Edit.of(choice, Choice { ..choice, tray_ids: owl.trays("O") })
     expect ann.send(Server.orders.change(owl.code, id, to_omelet)) fails e
       and e.message.contains("Omelet has sold out")
     _ = ann.send(Server.orders.change(owl.code, id, Edit.of(choice, owl.choice("Buffalo", 15))))

@@ -18,7 +18,7 @@ pub spec fn Wish.need(self) -> Need { Need { deadline: @deadline, length: @lengt
 // A train's orders at one minute, in the order that they were placed, and what each is `told`.
 pub spec data Morning { orders: List<Wish>, told: List<Outlook>, opens: Minute, now: Minute }
 
-// Each order goes by its own stop's timetabled arrival and delay.
+// Each order goes by its own stop's timetabled arrival and delay, and by its own trays.
 pub spec fn morning_on(
   saved: Train,
   orders: [(Choice, Stage)],
@@ -31,7 +31,7 @@ pub spec fn morning_on(
       ((choice, stage)) => wish(
         arrival_at(saved, clock, choice.stop_id),
         choice.lead,
-        saved.details.minutes_per_tray,
+        trip_for(saved, choice),
         stage,
       )
     ),
@@ -61,6 +61,10 @@ pub spec fn with_order(orders: [(Choice, Stage)], place: Int, choice: Choice) ->
   } else {
     orders + [(choice, :waiting)]
   }
+}
+
+pub spec fn trip_for(saved: Train, choice: Choice) -> Int {
+  saved.details.minutes_per_tray + (choice.tray_ids.size - 1) * saved.details.minutes_per_extra_tray
 }
 
 pub spec fn arrival_at(saved: Train, clock: TrainClock, stop_id: Str) -> Minute {

@@ -12,7 +12,7 @@ import ./ticket_promises { are_only_flagged_if_warned, are_true_tickets, flags_o
 import ./tickets { Ticket }
 import ./train_clock { minute_of }
 
-// What a steward goes by when they start a tray or call it off. If any of it has changed since
+// What a steward goes by when they start an order or call it off. If any of it has changed since
 // their screen was drawn, they're asked to look again.
 pub data Cue { id: Text, choice: Choice, wanted: Minute, is_flagged: Bool }
 
@@ -73,7 +73,9 @@ export mutation start(
     fail calls.invalid("Another tray is already on its way. Finish that one first.")
   }
 
-  saved.stage = :started(minute_of(now) + access.train(db, code).details.minutes_per_tray)
+  // These are the order's trays, since it's as the steward saw it.
+  length = access.train(db, code).trip_length(seen.value.choice.tray_ids.size)
+  saved.stage = :started(minute_of(now) + length)
   save_if_warned(edit db, steward, code, seen.value.id, saved, now, warned)
 }
 

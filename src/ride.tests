@@ -23,7 +23,7 @@ test "a passenger finds their train, orders, changes their mind and cancels"
     tab.type("Getting off at", owl.stop("Buffalo"))
     tab.type("Compartment", "21")
     tab.click("Order breakfast")
-    expect tab.is_visible("Choose a tray.")
+    expect tab.is_visible("Choose from 1 to 4 trays.")
     tab.click("Omelet")
     expect tab.has_text(css(".preview"), "knock at 08:00")
     tab.click("Order breakfast")
@@ -35,11 +35,11 @@ test "a passenger finds their train, orders, changes their mind and cancels"
     tab.visit("/")
     expect tab.is_visible("1 tray ordered")
     tab.click("Night Owl")
-    tab.click("Change Omelet")
+    tab.click("Change 1 × Omelet")
     tab.click("1 h 30 min")
     tab.click("Save changes")
     expect knock_times(tab) == ["07:15"]
-    tab.click("Cancel Omelet")
+    tab.click("Cancel 1 × Omelet")
     tab.click("Cancel the order")
     expect knock_times(tab).is_empty() and tab.is_visible("Order breakfast")
   })
@@ -95,7 +95,7 @@ test "a latecomer is told which time to choose, and the form stays filled in"
     tab.click("Order breakfast")
     expect knock_times(tab) == ["06:50"] and tab.is_visible("Compartment 21 · Erie at 07:20")
 
-    tab.click("Change Omelet")
+    tab.click("Change 1 × Omelet")
     tab.click("1 h")
     tab.click("Save changes")
     expect tab.is_visible(refusal) and tab.is_checked("1 h")

@@ -106,7 +106,7 @@ pub State is saved_state.Stored {
       (code, _, _) => after.offers(code, orders.all().under(code).values()),
     )
     tx.guard_rule(
-      "an order's station and tray are on its train",
+      "an order's station and trays are on its train",
       new_are_offered and old_are_offered,
     )
 
@@ -138,6 +138,6 @@ fn State.offers(self, code: Str, orders: [Order]) -> Bool {
   orders.all(saved => {
     choice = saved.choice.read(private_rows.read_as(saved.choice.owner)) else never
     running.stops.any(it => it.id == choice.stop_id)
-      and running.menu.any(it => it.id == choice.tray_id)
+      and choice.tray_ids.all(id => running.menu.any(it => it.id == id))
   })
 }

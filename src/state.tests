@@ -9,7 +9,7 @@ import ./trains { night_owl }
 
 const steward = Role.steward.rank()
 
-const eggs_at_erie = Choice { tray_id: "eggs", stop_id: "erie", compartment: "12" }
+const eggs_at_erie = Choice { tray_ids: ["eggs"], stop_id: "erie", compartment: "12" }
 
 fn State.force_order(
   edit self,
@@ -86,9 +86,10 @@ test "only a steward can start or finish a tray" {
 }
 
 test "a tray that has been started is never moved" {
-  later = Choice { ..eggs_at_erie, lead: 15 }
+  changed =
+    each(Choice { ..eggs_at_erie, lead: 15 }, Choice { ..eggs_at_erie, tray_ids: ["eggs", "eggs"] })
   expect not is_allowed("sam", steward, it => it.force_order("started", "ann", :started(130)))
-  expect not is_allowed("ann", it => it.force_order("started", "ann", :started(100), later))
+  expect not is_allowed("ann", it => it.force_order("started", "ann", :started(100), changed))
   expect not is_allowed("ann", it => it.orders.remove(("owl", "started")))
   expect not is_allowed("sam", steward, it => {
     _ = it.trains.update("owl", owl => { owl.stops[0].delay = 30 })
@@ -96,7 +97,11 @@ test "a tray that has been started is never moved" {
   })
 }
 
-test "an order's station and tray are on its train" {
+test "an order's station and trays are on its train" {
+  second = each("eggs", "caviar")
+  two_trays = Choice { ..eggs_at_erie, tray_ids: ["eggs", second] }
+  expect is_allowed("bo", it => it.force_order("new", "bo", choice: two_trays))
+    == (second == "eggs")
   expect not is_allowed("bo", it => it.force_order("new", "bo", choice: Choice {
     ..eggs_at_erie,
     stop_id: "oz",

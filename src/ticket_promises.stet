@@ -79,7 +79,10 @@ pub spec fn describes(ticket: Ticket, saved: Train, clock: TrainClock, order: Op
     and ticket.arrival.minute == arrival_at(saved, clock, order.choice.stop_id)
     and ticket.wanted.minute == ticket.arrival.minute - order.choice.lead
     and saved.stops.any(it => it.id == order.choice.stop_id and it.details.name == ticket.station)
-    and saved.menu.any(it => it.id == order.choice.tray_id and it.details == ticket.tray)
+    and ticket.trays.size == order.choice.tray_ids.size
+    and every i, id in order.choice.tray_ids {
+      saved.menu.any(it => it.id == id and it.details == ticket.trays[i])
+    }
 }
 
 // The verdict is the true one for giving the order `id` this choice. If it's new, it goes last.

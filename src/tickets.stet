@@ -13,7 +13,7 @@ pub data Ticket {
   key id: Text,
   choice: Choice,
   ordered_by: Text,
-  tray: TrayDetails,
+  trays: List<TrayDetails>,  // one for each of the choice's ids
   station: Text,
   arrival: Time,
   wanted: Time,
@@ -43,7 +43,7 @@ fn ticket_for(
     id: opened.id,
     choice: opened.choice,
     ordered_by,
-    tray: saved.menu[saved.find_tray(opened.choice.tray_id)].details,
+    trays: opened.choice.tray_ids.map(id => saved.menu[saved.find_tray(id)].details),
     station: stop.details.name,
     arrival: clock.show(arrival),
     wanted: clock.show(arrival - opened.choice.lead),

@@ -1,6 +1,7 @@
 // One night's run of a train, as its steward enters it.
 import calls
 import time
+import ../share/breakfast
 import ../share/minutes { Minute }
 import ./timetable { Delay, Stop }
 import ./train_clock { TrainClock }
@@ -53,6 +54,10 @@ pub fn Train.limit_time_made_up(edit self) {
   clock = TrainClock(@details)
   scheduled = @stops.map(it => clock.scheduled(it))
   timetable.limit_time_made_up(edit @stops, scheduled)
+}
+
+pub fn Train.trip_length(self, tray_count: Int) -> Int {
+  breakfast.trip_length(tray_count, @details.minutes_per_tray, @details.minutes_per_extra_tray)
 }
 
 pub fn Train.find_stop(self, id: Str) -> Size {

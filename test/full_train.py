@@ -34,7 +34,7 @@ def fill_train():
     train = call("journey/get", code=code)
     for berth in range(ORDERS):
         call("orders/place", code=code, choice={
-            "tray_id": train["menu"][0]["id"], "stop_id": train["stations"][berth % 5]["id"],
+            "tray_ids": [train["menu"][0]["id"]], "stop_id": train["stations"][berth % 5]["id"],
             "lead": 30, "compartment": str(berth),
         })
     return code

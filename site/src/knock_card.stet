@@ -7,6 +7,7 @@ import ../../src/journey { Journey }
 import ../../src/orders
 import ../../src/tickets { Ticket }
 import ./order_forms { OrderEditor }
+import ./tray_list { tray_list }
 import ./tray_picture { TrayPicture }
 
 pub view KnockCard(train: Journey, ticket: Ticket) {
@@ -16,7 +17,7 @@ pub view KnockCard(train: Journey, ticket: Ticket) {
 
   fn cancel() {
     if await dialog.confirm(
-      "Cancel your {ticket.tray.name}?",
+      "Cancel your order of {tray_list(ticket)}?",
       accept: "Cancel the order",
       decline: "Keep it",
       is_destructive: true,
@@ -35,9 +36,9 @@ pub view KnockCard(train: Journey, ticket: Ticket) {
       <p class="why">{explanation(ticket)}</p>
     </div>
     <div class="row knock-order">
-      <TrayPicture picture={ticket.tray.picture}/>
+      <TrayPicture picture={ticket.trays[0].picture}/>
       <div>
-        <strong>{ticket.tray.name}</strong>
+        <strong>{tray_list(ticket)}</strong>
         <small>
           "Compartment {ticket.choice.compartment} · {ticket.station} at {ticket.arrival.label}"
         </small>
@@ -45,10 +46,10 @@ pub view KnockCard(train: Journey, ticket: Ticket) {
       </div>
       if @is_waiting {
         <span class="row-buttons end">
-          <button aria-label="Change {ticket.tray.name}" on.click={@is_editing = true}>
+          <button aria-label="Change {tray_list(ticket)}" on.click={@is_editing = true}>
             "Change"
           </button>
-          <button class="ghost" aria-label="Cancel {ticket.tray.name}" on.click={await cancel()}>
+          <button class="ghost" aria-label="Cancel {tray_list(ticket)}" on.click={await cancel()}>
             "Cancel"
           </button>
         </span>

@@ -10,8 +10,8 @@ import ./train_time { clock_label }
 import ./tray_picture { TrayPicture }
 
 // What has been `saved` stays on offer, even if the tray has since sold out or the station is near.
-pub view OrderFields(train: Journey, saved: Choice? = none, edit choice: Draft<Choice>) {
-  <fieldset class="menu-choices">
+pub view OrderFields(train: Journey, saved: read Choice? = none, edit choice: Draft<Choice>) {
+  <fieldset class="menu-choices" form-part={edit @choice.tray_ids}>
     <legend>"What would you like?"</legend>
     for tray in train.menu {
       <label>
@@ -19,9 +19,9 @@ pub view OrderFields(train: Journey, saved: Choice? = none, edit choice: Draft<C
           type="radio"
           name="tray"
           aria-label={tray.details.name}
-          value={tray.id}
-          checked={edit @choice.tray_id}
-          disabled={tray.is_sold_out and saved?.tray_id != tray.id}
+          checked={@choice.tray_ids.any(it => it.value() == tray.id)}
+          on.change={@choice.tray_ids.set([tray.id])}
+          disabled={tray.is_sold_out and saved?.tray_ids.has(tray.id) != true}
         />
         <TrayPicture picture={tray.details.picture}/>
         <span>

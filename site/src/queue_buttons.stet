@@ -6,6 +6,7 @@ import ../../share/minutes { span }
 import ../../src/journey { Journey }
 import ../../src/queue { Cue, Loser, Risk }
 import ../../src/tickets { Ticket }
+import ./tray_list { tray_list }
 
 // Starting a tray by more than this before it's due takes a second press.
 const harmless_minutes_early = 5
@@ -78,7 +79,7 @@ pub view CallOffButton(code: Text, ticket: Ticket) {
   live decision = calls.deciding_on(cue_of(ticket))
 
   fn call_off() {
-    question = "Call off the {ticket.tray.name} for compartment {ticket.choice.compartment}?"
+    question = "Call off {tray_list(ticket)} for compartment {ticket.choice.compartment}?"
     detail = "Their page will tell them not to wait for a knock."
     if await dialog.confirm(question, detail: detail, accept: "Call it off", is_destructive: true) {
       await Server.queue.call_off(code, @decision.seen)

@@ -10,6 +10,7 @@ import ./queue_buttons { CallOffButton, PutBackButton, StartButton }
 import ./queue_table { QueueTable }
 import ./route_line { DelayNews, RouteLine }
 import ./timeline { Timeline }
+import ./tray_list { tray_list }
 import ./tray_picture { TrayPicture }
 
 pub view QueuePanel(train: Journey, tickets: List<Ticket>, risks: List<Risk>) {
@@ -62,7 +63,7 @@ view Flagged(train: Journey, tickets: List<Ticket>, risks: List<Risk>) {
       for ticket in tickets {
         <li>
           <div>
-            <strong>"Compartment {ticket.choice.compartment} · {ticket.tray.name}"</strong>
+            <strong>"Compartment {ticket.choice.compartment} · {tray_list(ticket)}"</strong>
             <small>"{ticket.ordered_by} · {ticket.station} at {ticket.arrival.label}"</small>
           </div>
           <span class="row-buttons">
@@ -90,7 +91,7 @@ view Finished(code: Text, tickets: List<Ticket>, risks: List<Risk>) {
       for ticket in tickets.reversed() {
         <li>
           <div>
-            "Compartment {ticket.choice.compartment} · {ticket.tray.name}"
+            "Compartment {ticket.choice.compartment} · {tray_list(ticket)}"
             <small>
               if ticket.knock is some(knock) { "Served at {knock.label}" } else { "Called off" }
             </small>
@@ -112,7 +113,9 @@ view KitchenCard(train: Journey, waiting: List<Ticket>) {
         <li class="row">
           <TrayPicture picture={tray.details.picture}/>
           {tray.details.name}
-          <strong class="end number">"{waiting.count(it => it.choice.tray_id == tray.id)}"</strong>
+          <strong class="end number">
+            "{waiting.sum(it => it.choice.tray_ids.count(id => id == tray.id))}"
+          </strong>
         </li>
       }
     </ul>

@@ -6,6 +6,7 @@ import ../../src/journey { Journey }
 import ../../src/queue { Risk }
 import ../../src/tickets { Ticket }
 import ./queue_buttons { CallOffButton, StartButton }
+import ./tray_list { tray_list }
 
 // What the table sorts and searches by. The cells are drawn from the ticket.
 data Line { id: Text, knock: Moment, compartment: Text, passenger: Text, tray: Text, station: Text }
@@ -18,7 +19,7 @@ fn line_for(ticket: Ticket) -> Line {
     knock: Moment.from_seconds((ticket.knock else ticket.wanted).minute * 60),
     compartment: ticket.choice.compartment,
     passenger: ticket.ordered_by,
-    tray: ticket.tray.name,
+    tray: tray_list(ticket),
     station: ticket.station,
   }
 }
@@ -59,7 +60,7 @@ view Cell(train: Journey, ticket: Ticket, risks: List<Risk>, field: Text) {
     </div>
     "tray" => {
       <div>
-        {ticket.tray.name}
+        {tray_list(ticket)}
         if not ticket.choice.note.is_blank() { <small class="note">{ticket.choice.note}</small> }
       </div>
     }

@@ -2,6 +2,7 @@
 import ../../share/minutes { Minute }
 import ../../src/journey { Journey }
 import ../../src/tickets { Ticket }
+import ./tray_list { tray_list }
 
 // The drawing scrolls sideways before a tray gets narrower than this many pixels.
 const least_tray_width = 20
@@ -30,7 +31,7 @@ pub view Timeline(train: Journey, tickets: List<Ticket>) {
         knock = ticket.knock else continue
         <span
           class="trip trip-{ticket.status.name}"
-          data-tip="{ticket.tray.name} to {ticket.choice.compartment} at {knock.label}"
+          data-tip="{tray_list(ticket)} to {ticket.choice.compartment} at {knock.label}"
           style.left="{scale.percent_at(knock.minute - pace)}%"
           style.width="{scale.percent_for(pace)}%"
         >
