@@ -17,6 +17,7 @@ pub data Hearing {
 pub type Verdict =
   | accepted
   | no_time                  // It wouldn't have a knock, or another order would lose one.
+  | too_many(at_most: Int)   // The same, but there's time for fewer trays.
   | too_soon(instead: Lead)  // It would make someone else late, which `instead` wouldn't.
 
 pub fn Hearing.judge(self, choice: Choice) -> Verdict {
@@ -30,7 +31,7 @@ pub fn Hearing.judge(self, choice: Choice) -> Verdict {
   needs_room = @orders.get(@place) is not some((was, _))
     or choice.stop_id != was.stop_id
     or choice.tray_ids.size > was.tray_ids.size
-  if needs_room and not asked.has_room { return :no_time }
+  if needs_room and not asked.has_room { return @refusal_for_time(choice, before) }
   if not asked.makes_others_late { return :accepted }
 
   for at, lead in reverse leads {
@@ -44,6 +45,22 @@ pub fn Hearing.judge(self, choice: Choice) -> Verdict {
   }
 
   :accepted
+}
+
+// A smaller order can cost someone their knock where a larger one wouldn't, so each size is tried.
+fn Hearing.refusal_for_time(self, choice: Choice, before: [Outlook]) -> Verdict {
+  proved require morning_on(@train, @orders, @now, []).feeds_just(before)
+  proved require @has_stop_for(choice) and every (it, _) in @orders { @has_stop_for(it) }
+  claim succeeds and @names_the_most_that_fit(choice, result)
+
+  for count in reverse 1..choice.tray_ids.size {
+    invariant every more in count..choice.tray_ids.size { not @has_room_for(choice, more) }
+
+    fewer = Choice { ..choice, tray_ids: choice.tray_ids[..count].list() }
+    if @effect_of(fewer, before).has_room { return :too_many(count) }
+  }
+
+  :no_time
 }
 
 data Effect { has_room: Bool, makes_others_late: Bool }
@@ -120,7 +137,7 @@ pub spec fn Hearing.is_true_verdict(self, choice: Choice, verdict: Verdict) -> B
   has_time =
     @needs_no_more_time(choice) or promises.has_room_at(@train, @orders, @place, choice, @now)
   forecast.for_train(@train, @orders, @now) returns before and match verdict {
-    :no_time => not has_time
+    :no_time | :too_many(_) => not has_time and @names_the_most_that_fit(choice, verdict)
     :accepted =>
       has_time and (@spares_the_others(before, choice) or @has_no_kinder_choice(before, choice, 0))
     :too_soon(instead) => has_time
@@ -129,6 +146,22 @@ pub spec fn Hearing.is_true_verdict(self, choice: Choice, verdict: Verdict) -> B
       and @spares_the_others(before, Choice { ..choice, lead: instead })
       and @has_no_kinder_choice(before, choice, instead)
   }
+}
+
+// Of the numbers of trays below the one that was chosen, it gives the largest that there's room for.
+spec fn Hearing.names_the_most_that_fit(self, choice: Choice, verdict: Verdict) -> Bool {
+  match verdict {
+    :no_time => every count in 1..choice.tray_ids.size { not @has_room_for(choice, count) }
+    :too_many(most) => @has_room_for(choice, most)
+      and every count in most + 1..choice.tray_ids.size { not @has_room_for(choice, count) }
+    :accepted | :too_soon(_) => false
+  }
+}
+
+// Whether there'd be room for the choice with only the first `count` of its trays.
+spec fn Hearing.has_room_for(self, choice: Choice, count: Int) -> Bool {
+  1 <= count < choice.tray_ids.size
+    and promises.has_room_at(@train, @orders, @place, Choice { ..choice, tray_ids: choice.tray_ids[..count] }, @now)
 }
 
 // The order is already for that station, and has at least that many trays.

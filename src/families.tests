@@ -45,13 +45,34 @@ test "an order is refused, or kept from growing, unless all of its trays fit" wi
     id = owl.order_trays(ann, "CCC", "Cleveland", 20)
     expect owl.knocks(ann) == ["05:10 on_time"]
     expect owl.order_trays(bob, "CCCC", "Cleveland", 20) fails e
-      and e.message.contains("in time to eat")
+      and e.message
+        == "Sorry, we can't get 4 trays to you in time to eat before that station. There's time for 3 trays."
     _ = owl.order_trays(bob, "CCC", "Cleveland", 20)
     expect told(owl, [ann, bob]) == ["05:20 late", "05:10 on_time"]
 
     before = owl.ticket(id)
-    expect owl.change_trays(ann, id, "CCCC") fails e and e.message.contains("in time to eat")
+    expect owl.change_trays(ann, id, "CCCC") fails e and e.message.contains("time for 3 trays")
     expect owl.ticket(id) == before
+  })
+}
+
+// Cleveland has 20 minutes, less those that have passed since 05:00.
+test "a new order or a move that's refused for lack of time is told the most trays that would fit"
+    with scenarios {
+  (minutes, ending) = each(
+    (9, "There's time for 3 trays."),
+    (12, "There's time for 2 trays."),
+    (14, "There's time for 1 tray."),
+    (15, "a tray to you in time to eat before that station."),
+  )
+  play(() => {
+    (owl, ann, bob) = (set_up_train(), joined("ann"), joined("bob"))
+    was = owl.ticket(owl.order_trays(ann, "CCOO", "Erie", 20))
+    wait(1h + 1m * minutes)
+    moved = Choice { ..was.choice, stop_id: owl.stop("Cleveland") }
+    expect bob.send(Server.orders.place(owl.code, moved)) fails e and e.message.ends_with(ending)
+    expect ann.send(Server.orders.change(owl.code, was.id, Edit.of(was.choice, moved))) fails e
+      and e.message.ends_with(ending)
   })
 }
 
@@ -63,7 +84,7 @@ test "an order is flagged whole, and gets a knock again with one tray fewer" wit
     wait(61m)
     expect told(owl, [ann, bob]) == ["05:11 late", "never out_of_time"]
     owl.change_trays(bob, id, "COO")
-    expect owl.change_trays(bob, id, "COOO") fails e and e.message.contains("in time to eat")
+    expect owl.change_trays(bob, id, "COOO") fails e and e.message.contains("time for 2 trays")
     expect told(owl, [ann, bob]) == ["05:11 late", "never out_of_time"]
     owl.change_trays(bob, id, "CO")
     expect told(owl, [ann, bob]) == ["05:19 late", "05:09 early"]

@@ -99,6 +99,11 @@ fn check_timing(db: State, user: User, code: Str, id: Str, choice: Choice, now: 
     :no_time => {
       fail calls.invalid("Sorry, we can't get a tray to you in time to eat before that station.")
     }
+    :too_many(at_most) => {
+      fail calls.invalid(
+        "Sorry, we can't get {choice.tray_ids.size} trays to you in time to eat before that station. There's time for {at_most.with_noun("tray", "trays")}."
+      )
+    }
     :too_soon(instead) => {
       fail calls.invalid(
         "Sorry, we can't promise that time. Choose {span(instead)} before your stop."

@@ -106,6 +106,31 @@ test "nothing leaks when someone is refused a time that would make her late" wit
   })
 }
 
+test "nothing leaks when someone is told how many trays there's time for" with scenarios {
+  set_time_limit(5m)
+  two_worlds.run(play, worlds => {
+    (owl, bo) = (set_up_train(), joined("bo"))
+    guesses = cleveland_or_elyria(owl).map(it => Choice { ..it, tray_ids: owl.trays("CCO") })
+    id = order_secretly(edit worlds, owl, bo, guesses)
+    expect owl.order_trays(bo, "CCCC", "Cleveland", 20) fails e
+      and e.message.contains("time for 3 trays")
+    pry(owl, bo, id, guesses)
+  })
+}
+
+test "nothing leaks when someone names the same compartment as hers" with scenarios {
+  set_time_limit(5m)
+  two_worlds.run(play, worlds => {
+    (owl, bo) = (set_up_train(), joined("bo"))
+    guesses =
+      ["7", "8"].map(it => Choice { ..owl.choice("Erie", 30, it), tray_ids: owl.trays("CC") })
+    id = order_secretly(edit worlds, owl, bo, guesses)
+    _ = bo.send(Server.orders.place(owl.code, guesses[0]))
+    expect owl.ticket(id).knock?.label == "06:50" and owl.knocks(bo) == ["06:42 early"]
+    pry(owl, bo, id, guesses)
+  })
+}
+
 type Ending = out_of_time | called_off | served
 
 test "nothing leaks once her tray is flagged, called off or served" with scenarios {
