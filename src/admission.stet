@@ -148,7 +148,8 @@ pub spec fn Hearing.is_true_verdict(self, choice: Choice, verdict: Verdict) -> B
   }
 }
 
-// Of the numbers of trays below the one that was chosen, it gives the largest that there's room for.
+// Of the numbers of trays below the one that was chosen, it gives the largest that there's room
+// for.
 spec fn Hearing.names_the_most_that_fit(self, choice: Choice, verdict: Verdict) -> Bool {
   match verdict {
     :no_time => every count in 1..choice.tray_ids.size { not @has_room_for(choice, count) }
@@ -161,7 +162,13 @@ spec fn Hearing.names_the_most_that_fit(self, choice: Choice, verdict: Verdict) 
 // Whether there'd be room for the choice with only the first `count` of its trays.
 spec fn Hearing.has_room_for(self, choice: Choice, count: Int) -> Bool {
   1 <= count < choice.tray_ids.size
-    and promises.has_room_at(@train, @orders, @place, Choice { ..choice, tray_ids: choice.tray_ids[..count] }, @now)
+    and promises.has_room_at(
+      @train,
+      @orders,
+      @place,
+      Choice { ..choice, tray_ids: choice.tray_ids[..count] },
+      @now,
+    )
 }
 
 // The order is already for that station, and has at least that many trays.

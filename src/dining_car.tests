@@ -307,7 +307,7 @@ test "a steward takes an order for someone who has no phone" with scenarios, tes
     tab = open_queue(owl)
     expect tab.has_text(css(".empty"), "No orders yet")
     tab.click("Take an order")
-    tab.click("Omelet")
+    tab.click("Add Omelet")
     tab.type("Getting off at", owl.stop("Erie"))
     tab.type("Compartment", "7")
     tab.type("Note for the kitchen (optional)", "No nuts")

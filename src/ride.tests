@@ -1,12 +1,17 @@
 // What a passenger does and sees on the page.
+import calls { Seen }
 import test_tabs { becomes_true, BrowserTab, css, wait }
 import server/scenarios
 import ./aboard { set_up_train }
 import ./account { joined, signed_in }
 import ./main { play }
+import ./menu
+import ./train { TrayDetails }
 import ./trains { night_owl }
 
 fn knock_times(tab: BrowserTab) -> List<Text> { tab.texts(css(".knock-time")) }
+fn orders_shown(tab: BrowserTab) -> List<Text> { tab.texts(css(".knock-order strong")) }
+fn counts(tab: BrowserTab) -> List<Text> { tab.texts(css(".stepper output")) }
 
 test "a passenger finds their train, orders, changes their mind and cancels"
     with scenarios, test_tabs {
@@ -24,7 +29,7 @@ test "a passenger finds their train, orders, changes their mind and cancels"
     tab.type("Compartment", "21")
     tab.click("Order breakfast")
     expect tab.is_visible("Choose from 1 to 4 trays.")
-    tab.click("Omelet")
+    tab.click("Add Omelet")
     expect tab.has_text(css(".preview"), "knock at 08:00")
     tab.click("Order breakfast")
     expect knock_times(tab) == ["08:00"] and tab.is_visible("Compartment 21 · Buffalo at 08:45")
@@ -62,18 +67,119 @@ test "an open page follows a delay, and shows nothing of the tray that it clashe
   })
 }
 
-test "a second tray starts from the first, and is ordered once whatever the network does"
+test "a separate order starts from the first, and is ordered once whatever the network does"
     with scenarios, test_tabs {
   play(() => {
     (owl, ann) = (set_up_train(), joined("ann"))
     _ = owl.order(ann, "Erie", 30)
     tab = ann.open_tab("/ride/{owl.code}")
-    tab.click("Order another tray")
-    tab.click("Omelet")
+    tab.click("Place a separate order")
+    tab.click("Add Omelet")
     tab.set_network(each(:lost_request(1), :lost_reply(1)))
     tab.click("Order breakfast")
     wait(45s)
     expect knock_times(tab) == ["06:50", "06:44"]
+  })
+}
+
+test "a family's trays are chosen in one form, and shown on one card" with scenarios, test_tabs {
+  play(() => {
+    owl = set_up_train()
+    tab = joined("ann").open_tab("/ride/{owl.code}")
+    expect counts(tab) == ["0", "0"] and tab.is_disabled("Remove Omelet")
+    for name in ["Omelet", "Continental", "Omelet", "Continental"] { tab.click("Add {name}") }
+    expect counts(tab) == ["2", "2"] and tab.is_disabled("Add Omelet")
+    tab.type("Getting off at", owl.stop("Buffalo"))
+    tab.type("Compartment", "21")
+    tab.click("Order breakfast")
+    expect knock_times(tab) == ["08:00"] and orders_shown(tab) == ["2 × Continental, 2 × Omelet"]
+    expect not tab.is_visible("Add to this order") and not tab.is_visible("Place another order")
+
+    tab.click("Change 2 × Continental, 2 × Omelet")
+    for _ in 0..2 { tab.click("Remove Continental") }
+    for _ in 0..2 { tab.click("Remove Omelet") }
+    tab.click("Save changes")
+    expect tab.is_visible("Choose from 1 to 4 trays.")
+    for _ in 0..3 { tab.click("Add Omelet") }
+    tab.click("Save changes")
+    expect orders_shown(tab) == ["3 × Omelet"]
+    tab.visit("/")
+    expect tab.is_visible("3 trays ordered")
+  })
+}
+
+test "a passenger is offered adding to a waiting order first, and may keep what has sold out"
+    with scenarios, test_tabs {
+  play(() => {
+    (owl, ann) = (set_up_train(), joined("ann"))
+    _ = owl.order_trays(ann, "CCO", "Buffalo", 45)
+    tab = ann.open_tab("/ride/{owl.code}")
+    expect tab.texts(css("main button"))
+      == ["Change", "Cancel", "Add to this order", "Place a separate order"]
+    tab.click("Place a separate order")
+    for _ in 0..2 { tab.click("Add Continental") }
+    tab.click("Order breakfast")
+    expect tab.is_visible("You can order up to 4 trays. For more, ask the steward.")
+    tab.click("Close")
+
+    owl.steward.send(Server.menu.set_sold_out(owl.code, owl.tray("Omelet"), true))
+    wait(5s)
+    tab.click("Add to this order")
+    expect counts(tab) == ["2", "1"] and tab.is_disabled("Add Omelet")
+    for button in ["Remove Omelet", "Add Omelet", "Add Continental", "Save changes"] {
+      tab.click(button)
+    }
+
+    expect knock_times(tab) == ["08:00"] and orders_shown(tab) == ["3 × Continental, 1 × Omelet"]
+  })
+}
+
+test "a steward is offered another order however many trays they have" with scenarios, test_tabs {
+  play(() => {
+    owl = set_up_train()
+    for letters in ["CCCC", "O"] { _ = owl.order_trays(owl.steward, letters, "Erie", 30) }
+    tab = owl.steward.open_tab("/ride/{owl.code}")
+    expect tab.count(css(".knock-more")) == 1 and tab.is_visible("Place a separate order")
+  })
+}
+
+test "a family is told how many trays there's time for, and the form stays filled in"
+    with scenarios, test_tabs {
+  play(() => {
+    (owl, ann) = (set_up_train(), joined("ann"))
+    _ = owl.order_trays(ann, "CCC", "Cleveland", 20)
+    tab = joined("bob").open_tab("/ride/{owl.code}")
+    for name in ["Continental", "Omelet", "Omelet", "Omelet"] { tab.click("Add {name}") }
+    tab.type("Getting off at", owl.stop("Cleveland"))
+    tab.type("Compartment", "21")
+    tab.click("20 min")
+    expect tab.has_text(css(".preview"), "We can't knock before 05:12")
+    tab.click("Order breakfast")
+    expect tab.has_text(css("form"), "There's time for 3 trays.") and counts(tab) == ["1", "3"]
+    tab.click("Remove Omelet")
+    tab.click("Order breakfast")
+    expect knock_times(tab) == ["05:10"] and tab.is_visible("Compartment 21 · Cleveland at 05:30")
+
+    tab.click("Add to this order")
+    tab.click("Add Continental")
+    tab.click("Save changes")
+    expect tab.has_text(css("form"), "There's time for 3 trays.") and counts(tab) == ["2", "2"]
+    expect orders_shown(tab) == ["1 × Continental, 2 × Omelet"]
+  })
+}
+
+test "a tray that leaves the menu leaves a form that had it" with scenarios, test_tabs {
+  play(() => {
+    owl = set_up_train()
+    tab = joined("ann").open_tab("/ride/{owl.code}")
+    for name in ["Continental", "Omelet"] { tab.click("Add {name}") }
+    tab.type("Getting off at", owl.stop("Erie"))
+    tab.type("Compartment", "21")
+    omelet = Seen.of(TrayDetails { name: "Omelet" })
+    owl.steward.send(Server.menu.remove(owl.code, owl.tray("Omelet"), omelet))
+    expect becomes_true(5s, () => counts(tab) == ["1"])
+    tab.click("Order breakfast")
+    expect orders_shown(tab) == ["1 × Continental"]
   })
 }
 
@@ -85,7 +191,7 @@ test "a latecomer is told which time to choose, and the form stays filled in"
     wait(149m)
     tab = joined("bo").open_tab("/ride/{owl.code}")
     refusal = "Sorry, we can't promise that time. Choose 30 min before your stop."
-    tab.click("Omelet")
+    tab.click("Add Omelet")
     tab.type("Getting off at", owl.stop("Erie"))
     tab.type("Compartment", "21")
     tab.click("1 h 30 min")

@@ -25,7 +25,7 @@ pub view CardPanel(train: Journey) {
       <p>"{train.details.name} · {locale.date(train.details.morning, :full)}"</p>
       <p>"Go to " <strong>{@origin}</strong> " and enter"</p>
       <p class="boarding-code">{train.code}</p>
-      <p>"Choose a tray and your station. If we run late, we'll let you sleep."</p>
+      <p>"Choose your trays and your station. If we run late, we'll let you sleep."</p>
     </div>
     <div class="card stack screen-only">
       <h2>"One for each compartment"</h2>

@@ -21,4 +21,5 @@ h2 { color: inherit; font-size: 1.35rem }
 .sky .why { max-width: 30rem; margin-top: .75rem; text-wrap: balance }
 .knock-order { padding: 1rem 1.25rem }
 .knock-order > div { flex: 1 1 12rem; overflow-wrap: anywhere }
+.knock-more { padding: 0 1.25rem 1rem }
 small { display: block; color: var(--muted-foreground) }

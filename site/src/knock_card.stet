@@ -1,6 +1,8 @@
 // Tells a passenger when to expect the knock, and why.
 import calls
+import icons { Icon }
 import widgets/dialog
+import ../../share/breakfast { max_trays_per_order }
 import ../../share/minutes { span }
 import ../../src/forecast { Status }
 import ../../src/journey { Journey }
@@ -10,7 +12,8 @@ import ./order_forms { OrderEditor }
 import ./tray_list { tray_list }
 import ./tray_picture { TrayPicture }
 
-pub view KnockCard(train: Journey, ticket: Ticket) {
+// `may_have_more` is false once the passenger has all the trays that they're allowed.
+pub view KnockCard(train: Journey, ticket: Ticket, may_have_more: Bool) {
   live decision = calls.deciding_on(ticket.choice)
   live is_waiting = ticket.status is :on_time | :early | :late | :out_of_time
   var is_editing = false
@@ -28,7 +31,7 @@ pub view KnockCard(train: Journey, ticket: Ticket) {
 
   <article class="card knock knock-{ticket.status.name}">
     <div class="sky" role="status">
-      <h2>{headline(ticket.status)}</h2>
+      <h2>{headline(ticket.status, ticket.trays.size)}</h2>
       if ticket.knock is some(knock) { <p class="knock-time">{knock.label}</p> }
       if @is_waiting and ticket.knock is some(knock) {
         <p class="countdown" aria-live="off">"in {span(knock.minute - train.now.minute)}"</p>
@@ -55,18 +58,32 @@ pub view KnockCard(train: Journey, ticket: Ticket) {
         </span>
       }
     </div>
+    if may_have_more and can_grow(ticket) {
+      <div class="row knock-more">
+        <button class="primary" on.click={@is_editing = true}>
+          <Icon name={icons.plus}/>"Add to this order"
+        </button>
+        <small>"It all comes with one knock."</small>
+      </div>
+    }
     if @is_editing {
       <OrderEditor train={train} ticket={ticket} key={ticket.id} on.close={@is_editing = false}/>
     }
   </article>
 }
 
-table headline(status: Status) -> Str {
-  :on_time or :early or :late => "Expect a knock at"
-  :started or :rushed         => "Your tray is on its way"
-  :out_of_time                => "We can't reach you in time"
-  :served                     => "Served at"
-  :called_off                 => "This order was called off"
+// A flagged order has no time for the trays that it has.
+pub fn can_grow(ticket: Ticket) -> Bool {
+  ticket.status is :on_time | :early | :late and ticket.trays.size < max_trays_per_order
+}
+
+table headline(status: Status, tray_count: Int) -> Str {
+  :on_time or :early or :late | _ => "Expect a knock at"
+  :started or :rushed         | 1 => "Your tray is on its way"
+  :started or :rushed         | _ => "Your trays are on their way"
+  :out_of_time                | _ => "We can't reach you in time"
+  :served                     | _ => "Served at"
+  :called_off                 | _ => "This order was called off"
 }
 
 fn explanation(ticket: Ticket) -> Text {
@@ -77,10 +94,10 @@ fn explanation(ticket: Ticket) -> Text {
     :on_time => "Just as you asked. {time_left}"
     :early => "That's {moved} earlier than you asked, so that everyone can be served. {time_left}"
     :late => "Sorry, that's {moved} later than you asked. {time_left}"
-    :out_of_time => "Sorry, this tray can't come with time to eat before {ticket.station}. Don't wait for a knock. The dining car can see this too."
+    :out_of_time => "Sorry, this order can't come with time to eat before {ticket.station}. Don't wait for a knock. The dining car can see this too."
     :started => "It has been started, so a delay won't move this time."
     :rushed => "There won't be much time before {ticket.station}, so be ready to take it with you."
     :served => "Enjoy your breakfast."
-    :called_off => "Sorry, the dining car won't be bringing this tray. Don't wait for a knock."
+    :called_off => "Sorry, the dining car won't be bringing this order. Don't wait for a knock."
   }
 }

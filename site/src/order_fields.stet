@@ -6,33 +6,12 @@ import ../../share/minutes { Minute, span }
 import ../../src/journey { Journey, Station }
 import ../../src/order { Choice }
 import ./layout { Field }
-import ./train_time { clock_label }
-import ./tray_picture { TrayPicture }
+import ./train_time { clock_label, trip_length }
+import ./tray_picker { TrayPicker }
 
 // What has been `saved` stays on offer, even if the tray has since sold out or the station is near.
 pub view OrderFields(train: Journey, saved: read Choice? = none, edit choice: Draft<Choice>) {
-  <fieldset class="menu-choices" form-part={edit @choice.tray_ids}>
-    <legend>"What would you like?"</legend>
-    for tray in train.menu {
-      <label>
-        <input
-          type="radio"
-          name="tray"
-          aria-label={tray.details.name}
-          checked={@choice.tray_ids.any(it => it.value() == tray.id)}
-          on.change={@choice.tray_ids.set([tray.id])}
-          disabled={tray.is_sold_out and saved?.tray_ids.has(tray.id) != true}
-        />
-        <TrayPicture picture={tray.details.picture}/>
-        <span>
-          <strong>{tray.details.name}</strong>
-          <small>
-            if tray.is_sold_out { "Sold out" } else { {tray.details.description} }
-          </small>
-        </span>
-      </label>
-    }
-  </fieldset>
+  <TrayPicker menu={train.menu} had={saved?.tray_ids else []} choice={edit @choice}/>
   <div class="field-pair">
     <div>
       <label>
@@ -68,26 +47,30 @@ pub view OrderFields(train: Journey, saved: read Choice? = none, edit choice: Dr
   />
   if train.stations.first_where(it => it.id == @choice.stop_id.value()) is some(station)
       and @choice.lead.value() is some(lead) {
-    <KnockPreview train={train} wanted={station.expected.minute - lead}/>
+    <KnockPreview
+      train={train}
+      wanted={station.expected.minute - lead}
+      soonest={soonest_knock(train, max(1, @choice.tray_ids.size))}
+    />
   }
 }
 
-view KnockPreview(train: Journey, wanted: Minute) {
+view KnockPreview(train: Journey, wanted: Minute, soonest: Minute) {
   <p class="alert primary preview">
     <Icon name={icons.bell_ring}/>
-    if wanted >= soonest_knock(train) {
+    if wanted >= soonest {
       "We'll aim to knock at {clock_label(train, wanted)}. If the train runs late, you sleep longer."
     } else {
-      "We can't knock before {clock_label(train, soonest_knock(train))}, but we'll come as soon as we can."
+      "We can't knock before {clock_label(train, soonest)}, but we'll come as soon as we can."
     }
   </p>
 }
 
-fn soonest_knock(train: Journey) -> Minute {
-  max(train.now.minute, train.kitchen_opens.minute) + train.details.minutes_per_tray
+fn soonest_knock(train: Journey, tray_count: Int) -> Minute {
+  max(train.now.minute, train.kitchen_opens.minute) + trip_length(train, tray_count)
 }
 
-// Whether there could still be time to eat before this station.
+// Whether there could still be time to eat one tray before this station.
 pub fn is_ahead(train: Journey, station: Station) -> Bool {
-  soonest_knock(train) + minutes_to_eat <= station.expected.minute
+  soonest_knock(train, 1) + minutes_to_eat <= station.expected.minute
 }

@@ -1,4 +1,4 @@
-// The forms in which someone chooses a tray, a station and a time.
+// The forms in which someone chooses their trays, a station and a time.
 import editing { Draft }
 import widgets/dialog
 import ../../src/journey { Journey }
@@ -21,6 +21,7 @@ pub view NewOrderForm(train: Journey, like: Choice? = none, on.placed, children:
     return
   }
   <form
+    class="order-form"
     edits={edit @draft}
     key={train.code}
     on.submit={
@@ -47,7 +48,7 @@ fn reason_closed(train: Journey) -> Text? {
 }
 
 pub view NewOrderDialog(train: Journey, like: Choice? = none, on.close) {
-  <dialog.Dialog class="roomy" aria-label="Order a tray" on.close={on.close()}>
+  <dialog.Dialog class="roomy" aria-label="New order" on.close={on.close()}>
     <NewOrderForm train={train} like={like} on.placed={on.close()}>
       <button type="button" on.click={on.close()}>"Close"</button>
     </NewOrderForm>
@@ -59,6 +60,7 @@ pub view OrderEditor(train: Journey, ticket: Ticket, on.close) {
 
   <dialog.Dialog class="roomy" aria-label="Change your order" on.close={on.close()}>
     <form
+      class="order-form"
       edits={edit @draft}
       key={ticket.id}
       on.submit={

@@ -2,9 +2,10 @@
 import icons { Icon }
 import locale
 import ../../share/breakfast { max_trays_each }
+import ../../src/account
 import ../../src/journey
 import ../../src/orders
-import ./knock_card { KnockCard }
+import ./knock_card { can_grow, KnockCard }
 import ./layout { Shell }
 import ./order_forms { NewOrderDialog, NewOrderForm }
 import ./route_line { DelayNews, RouteLine }
@@ -12,7 +13,9 @@ import ./route_line { DelayNews, RouteLine }
 view RideScreen(code: Text) at "/ride/{code}" in Shell {
   live train = await Server.journey.get(code)
   live tickets = await Server.orders.mine(code)
+  live me = await Server.account.me()
   live standing = @tickets.filter(it => it.status is not :called_off)
+  live may_have_more = @me.is_steward or @standing.sum(it => it.trays.size) < max_trays_each
   var is_adding = false
 
   <title>{@train.details.name}</title>
@@ -26,13 +29,16 @@ view RideScreen(code: Text) at "/ride/{code}" in Shell {
   <div class="with-aside">
     <div class="stack">
       if @train.news is some(news) { <DelayNews news={news}/> }
-      for ticket in @tickets { <KnockCard train={@train} ticket={ticket}/> }
+      for ticket in @tickets {
+        <KnockCard train={@train} ticket={ticket} may_have_more={@may_have_more}/>
+      }
       if @tickets.is_empty() {
         <div class="card"><NewOrderForm train={@train}/></div>
-      } else if @standing.size < max_trays_each {
+      } else if @may_have_more {
         <div>
           <button on.click={@is_adding = true}>
-            <Icon name={icons.plus}/>"Order another tray"
+            <Icon name={icons.plus}/>
+            if @tickets.any(can_grow) { "Place a separate order" } else { "Place another order" }
           </button>
         </div>
       }
