@@ -47,7 +47,7 @@ test "the attendant serves a tray, and is asked before waking someone early"
     wait(64m)
     tab = open_queue(owl)
     expect tab.is_visible("Next: start now")
-    tab.click("Start this tray")
+    tab.click("Start this order")
     expect tab.is_visible("In hand") and tab.texts(css(".next-tray dd")) == ["C", "05:10"]
     expect tab.texts(css(".tally strong")) == ["2", "0"]
     wait(1s)
@@ -55,7 +55,7 @@ test "the attendant serves a tray, and is asked before waking someone early"
     tab.click("Finished (1)")
     expect tab.is_visible("Served at 05:04")
 
-    tab.click("Start this tray")
+    tab.click("Start this order")
     expect tab.has_text(css("dialog"), "You'd knock 1 h 34 min sooner")
     tab.click("Start it now")
     expect tab.texts(css(".next-tray dd")) == ["A", "05:10"]
@@ -109,7 +109,7 @@ test "the attendant is asked before starting a flagged tray an hour early"
 // Each button's tray is expected, or if it's flagged was wanted, this many minutes after 04:00.
 test "any start button asks first just when it's over five minutes early or flags someone"
     with scenarios, test_tabs {
-  (button, knock) = each(("Start this tray", 66), ("Start B anyway", 70), ("Start E", 170))
+  (button, knock) = each(("Start this order", 66), ("Start B anyway", 70), ("Start E", 170))
   early_by = each(60, 6, 5, 0)
   play(() => {
     (owl, bo) = (set_up_train(), joined("bo"))
@@ -282,7 +282,7 @@ fn expecting_a_knock(owl: Aboard) -> List<Text> {
 test "each button names just the compartments that lose their knocks" with scenarios, test_tabs {
   set_time_limit(2m)
   button =
-    each("Start this tray", "Start 1", "Start B anyway", "Start E", "Put back S", "Put back C")
+    each("Start this order", "Start 1", "Start B anyway", "Start E", "Put back S", "Put back C")
   minutes = each(0, 56, 57, 60, 63)
   play(() => {
     owl = with_every_kind_of_tray()
@@ -298,6 +298,92 @@ test "each button names just the compartments that lose their knocks" with scena
     have_knocks = expecting_a_knock(owl)
     expect tab.is_visible(if button.starts_with("Start") { "In hand" } else { "Finished (1)" })
     expect named == had_knocks.filter(it => not have_knocks.has(it))
+  })
+}
+
+fn tray_cells(tab: BrowserTab) -> List<Text> { tab.texts(css(".queue .trays")) }
+
+test "an order is one line in the queue, and what's still to make goes by trays"
+    with scenarios, test_tabs {
+  play(() => {
+    owl = set_up_train()
+    _ = owl.order_trays(joined("ann"), "CCOO", "Buffalo", 45, "A")
+    bobs = owl.order(joined("bob"), "Buffalo", 45, "B")
+    tab = open_queue(owl)
+    expect waiting_rows(tab) == ["B 07:48", "A 08:00"]
+    expect tray_cells(tab) == ["1 × Continental", "2 × Continental, 2 × Omelet"]
+    expect tab.texts(css(".tally strong")) == ["3", "2"]
+      and tab.is_visible("Next: start in 3 h 42 min")
+
+    owl.steward.send(Server.queue.call_off(owl.code, owl.cue(bobs)))
+    expect becomes_true(5s, () => tab.is_visible("Next: start in 3 h 48 min"))
+    expect tab.texts(css(".next-order strong")) == ["2 × Continental, 2 × Omelet"]
+  })
+}
+
+test "the count of those that can't be served goes by trays" with scenarios, test_tabs {
+  play(() => {
+    (owl, bob) = (set_up_train(), joined("bob"))
+    _ = owl.order_trays(joined("ann"), "CCC", "Cleveland", 20, "A")
+    id = owl.order_trays(bob, "COO", "Cleveland", 20, "B")
+    wait(61m)
+    tab = open_queue(owl)
+    expect tab.is_visible("3 trays can't be served in time") and waiting_rows(tab) == ["A 05:11"]
+    expect tab.texts(css(".flagged strong")) == ["Compartment B · 1 × Continental, 2 × Omelet"]
+    expect tab.texts(css(".tally strong")) == ["3", "0"]
+    owl.change_trays(bob, id, "CO")
+    expect becomes_true(5s, () => waiting_rows(tab) == ["B 05:09", "A 05:19"])
+  })
+}
+
+test "a held-up start is refused once a tray has been added, and each press acts on all four"
+    with scenarios, test_tabs {
+  set_time_limit(2m)
+  button = each("Start this order", "Start A")
+  play(() => {
+    (owl, ann) = (set_up_train(), joined("ann"))
+    id = owl.order_trays(ann, "CCC", "Erie", 30, "A")
+    wait(158m)
+    tab = open_queue(owl)
+    tab.set_network(:late_request(10s))
+    tab.click(button)
+    owl.change_trays(ann, id, "CCCO")
+    tab.set_network(:ok)
+    wait(15s)
+    expect owl.knocks(ann) == ["06:50 on_time"] and tab.has_text(css("#notices"), "changed")
+
+    tab.click(button)
+    expect tab.count(css("dialog")) == 0 and owl.knocks(ann) == ["06:50 started"]
+    anns_tab = ann.open_tab("/ride/{owl.code}")
+    expect anns_tab.is_visible("Your trays are on their way")
+    expect anns_tab.count(css(".knock button")) == 0
+    anns_tab.close()
+    owl.delay("Erie", 30)
+    owl.set_extra_minutes(5)
+    wait(12m)
+    expect tab.texts(css(".next-tray dd")) == ["A", "06:50"]
+    tab.click("Mark served")
+    expect owl.knocks(ann) == ["06:50 served"] and tab.texts(css(".tally strong")) == ["0", "0"]
+    tab.click("Finished (1)")
+    tab.click("Put back A")
+    expect waiting_rows(tab) == ["A 07:20"] and tab.texts(css(".tally strong")) == ["3", "1"]
+  })
+}
+
+// Cleveland's one order can wait until 05:14 to be started.
+test "a start warns of whom its own trip's length would flag" with scenarios, test_tabs {
+  letters = each("CC", "CCC")
+  play(() => {
+    owl = set_up_train()
+    _ = owl.order(owl.steward, "Cleveland", 15, "1")
+    _ = owl.order_trays(owl.steward, letters, "Erie", 30, "E")
+    wait(66m)
+    tab = open_queue(owl)
+    tab.click("Start E")
+    expect tab.has_text(css("dialog"), "Compartment 1 would lose its knock.") == (letters == "CCC")
+    tab.click("Start it now")
+    expect outcomes(owl)
+      == if letters == "CC" { ["1 05:20", "E 05:14"] } else { ["1 out_of_time", "E 05:16"] }
   })
 }
 
@@ -330,6 +416,19 @@ test "the timeline draws each trip and each stop to scale" with scenarios, test_
     expect tab.texts(css(".call")) == ["05:30 Cleveland", "07:20 Erie", "08:45 Buffalo"]
     expect stops.map(it => ((it.x + it.width / 2.0 - track.x) / minute).round())
       == [26.0, 136.0, 221.0]
+  })
+}
+
+// The drawing runs for the 58 minutes from 06:22 to Erie.
+test "the timeline draws each trip to its own length" with scenarios, test_tabs {
+  play(() => {
+    owl = set_up_train()
+    for letters in ["CC", "CCO", "CCOO"] { _ = owl.order_trays(owl.steward, letters, "Erie", 28) }
+    tab = open_queue(owl)
+    (track, trips) = (tab.bounding_box(css(".track")), tab.bounding_boxes(css(".trip")))
+    minute = track.width / 58.0
+    expect trips.map(it => ((it.x - track.x) / minute).round()) == [0.0, 12.0, 22.0]
+    expect trips.map(it => (it.width / minute).round()) == [12.0, 10.0, 8.0]
   })
 }
 

@@ -1,4 +1,4 @@
-// The one tray that the attendant should be thinking about, large enough to read on the move.
+// The one trip that the attendant should be thinking about, large enough to read on the move.
 import icons { Icon }
 import ../../share/minutes { span }
 import ../../src/journey { Journey }
@@ -41,7 +41,7 @@ pub view NextTray(train: Journey, ticket: Ticket, risks: List<Risk>) {
         <PutBackButton code={train.code} ticket={ticket} risks={risks}/>
       } else {
         <StartButton class="primary" train={train} ticket={ticket} risks={risks}>
-          <Icon name={icons.play}/>"Start this tray"
+          <Icon name={icons.play}/>"Start this order"
         </StartButton>
       }
     </div>

@@ -1,4 +1,4 @@
-// The buttons that move a tray through the queue.
+// The buttons that move an order through the queue.
 import calls
 import icons { Icon }
 import widgets/dialog
@@ -6,9 +6,10 @@ import ../../share/minutes { span }
 import ../../src/journey { Journey }
 import ../../src/queue { Cue, Loser, Risk }
 import ../../src/tickets { Ticket }
+import ./train_time { trip_length }
 import ./tray_list { tray_list }
 
-// Starting a tray by more than this before it's due takes a second press.
+// Starting an order by more than this before it's due takes a second press.
 const harmless_minutes_early = 5
 
 fn cue_of(ticket: Ticket) -> Cue {
@@ -16,14 +17,14 @@ fn cue_of(ticket: Ticket) -> Cue {
   Cue { id: ticket.id, choice: ticket.choice, wanted: ticket.wanted.minute, is_flagged }
 }
 
-// How long the attendant can wait before starting this tray. One that's flagged has no knock, and
+// How long the attendant can wait before starting this order. One that's flagged has no knock, and
 // goes by the time that was asked for.
 pub fn minutes_until_due(train: Journey, ticket: Ticket) -> Int {
   knock = ticket.knock else ticket.wanted
-  max(0, knock.minute - train.details.minutes_per_tray - train.now.minute)
+  max(0, knock.minute - trip_length(train, ticket.trays.size) - train.now.minute)
 }
 
-// The trays that would be flagged if this one were started or put back.
+// The orders that would be flagged if this one were started or put back.
 fn losers_to(ticket: Ticket, risks: [Risk]) -> List<Loser> {
   risks.first_where(it => it.id == ticket.id)?.losers else []
 }
@@ -45,7 +46,7 @@ pub view StartButton(
   fn start() {
     // These are the ones that the steward is told of, even if `risks` changes while they decide.
     losers = losers_to(ticket, risks)
-    var question = "Start the tray for compartment {ticket.choice.compartment}?"
+    var question = "Start the order for compartment {ticket.choice.compartment}?"
     var warnings = warnings_of(losers)
     early_by = minutes_until_due(train, ticket)
     if early_by > harmless_minutes_early {
@@ -53,7 +54,7 @@ pub view StartButton(
       hoped = if ticket.knock is none { "asked" } else { "expect" }
       warnings.insert(
         0,
-        "You'd knock {span(early_by)} sooner than they {hoped}. Once a tray is started, no delay will move it.",
+        "You'd knock {span(early_by)} sooner than they {hoped}. Once an order is started, no delay will move it.",
       )
     }
 
@@ -101,7 +102,7 @@ pub view PutBackButton(code: Text, ticket: Ticket, risks: List<Risk>) {
   fn put_back() {
     losers = losers_to(ticket, risks)
     if not losers.is_empty() {
-      question = "Put back the tray for compartment {ticket.choice.compartment}?"
+      question = "Put back the order for compartment {ticket.choice.compartment}?"
       detail = warnings_of(losers).join(" ")
       if not await dialog.confirm(
         question,

@@ -52,9 +52,11 @@ pub view QueuePanel(train: Journey, tickets: List<Ticket>, risks: List<Risk>) {
 }
 
 view Flagged(train: Journey, tickets: List<Ticket>, risks: List<Risk>) {
+  tray_count = tickets.sum(it => it.trays.size)
+
   <div class="flagged">
     <h2 role="alert">
-      <Icon name={icons.flag}/>"{tickets.size.with_noun("tray", "trays")} can't be served in time"
+      <Icon name={icons.flag}/>"{tray_count.with_noun("tray", "trays")} can't be served in time"
     </h2>
     <p>
       "There'd be less than {minutes_to_eat} minutes to eat. If the train is running late, record that first."

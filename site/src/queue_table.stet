@@ -1,4 +1,4 @@
-// The trays that are waiting, in the order that they're to be served.
+// The orders that are waiting, in the order that they're to be served.
 import fields
 import extra/data_table { column }
 import ../../share/minutes { span }
@@ -9,7 +9,14 @@ import ./queue_buttons { CallOffButton, StartButton }
 import ./tray_list { tray_list }
 
 // What the table sorts and searches by. The cells are drawn from the ticket.
-data Line { id: Text, knock: Moment, compartment: Text, passenger: Text, tray: Text, station: Text }
+data Line {
+  id: Text,
+  knock: Moment,
+  compartment: Text,
+  passenger: Text,
+  trays: Text,
+  station: Text,
+}
 
 Line is fields.Fields
 
@@ -19,7 +26,7 @@ fn line_for(ticket: Ticket) -> Line {
     knock: Moment.from_seconds((ticket.knock else ticket.wanted).minute * 60),
     compartment: ticket.choice.compartment,
     passenger: ticket.ordered_by,
-    tray: tray_list(ticket),
+    trays: tray_list(ticket),
     station: ticket.station,
   }
 }
@@ -28,7 +35,7 @@ pub view QueueTable(train: Journey, waiting: List<Ticket>, risks: List<Risk>) {
   live columns = [
     column("knock", "Knock", searchable: false),
     column("compartment", "Compartment", also_shows: ["passenger"]),
-    column("tray", "Tray", cell_class: "wrap"),
+    column("trays", "Trays", cell_class: "wrap"),
     column("station", "Getting off", cell_class: "wrap"),
     data_table.actions_column("Actions", width: 150),
   ]
@@ -39,7 +46,7 @@ pub view QueueTable(train: Journey, waiting: List<Ticket>, risks: List<Risk>) {
     <h2>"Waiting ({waiting.size})"</h2>
     <div class="end"><data_table.Search table={@table}/></div>
   </div>
-  <data_table.Table class="queue" table={@table} label="Waiting trays">
+  <data_table.Table class="queue" table={@table} label="Waiting orders">
     view cell(line, field) {
       if waiting.first_where(it => it.id == line.id) is some(ticket) {
         <Cell train={train} ticket={ticket} risks={risks} field={field}/>
@@ -58,9 +65,9 @@ view Cell(train: Journey, ticket: Ticket, risks: List<Risk>, field: Text) {
       <strong class="compartment">{ticket.choice.compartment}</strong>
       <small>{ticket.ordered_by}</small>
     </div>
-    "tray" => {
+    "trays" => {
       <div>
-        {tray_list(ticket)}
+        <span class="trays">{tray_list(ticket)}</span>
         if not ticket.choice.note.is_blank() { <small class="note">{ticket.choice.note}</small> }
       </div>
     }

@@ -2,6 +2,7 @@
 import ../../share/minutes { Minute }
 import ../../src/journey { Journey }
 import ../../src/tickets { Ticket }
+import ./train_time { trip_length }
 import ./tray_list { tray_list }
 
 // The drawing scrolls sideways before a tray gets narrower than this many pixels.
@@ -12,13 +13,14 @@ data Scale { start: Minute, length: Int }
 fn Scale.percent_for(self, duration: Int) -> F64 { F64(duration) * 100.0 / F64(@length) }
 fn Scale.percent_at(self, minute: Minute) -> F64 { @percent_for(minute - @start) }
 
-// `tickets` has the trays that are in hand or waiting.
+// `tickets` has the orders that are in hand or waiting.
 pub view Timeline(train: Journey, tickets: List<Ticket>) {
   pace = train.details.minutes_per_tray
   knocks = tickets.filter_map(it => it.knock?.minute)
-  first_knock = knocks.min() else return
+  starts = tickets.filter_map(it => (try it.knock).minute - trip_length(train, it.trays.size))
+  start = starts.min() else return
   end = (knocks + tickets.map(it => it.arrival.minute)).max() else return
-  scale = Scale { start: first_knock - pace, length: end - first_knock + pace }
+  scale = Scale { start, length: end - start }
 
   <div
     class="timeline card"
@@ -29,11 +31,12 @@ pub view Timeline(train: Journey, tickets: List<Ticket>) {
     <div class="track" style.min-width="{scale.length * least_tray_width / pace}px">
       for ticket in tickets {
         knock = ticket.knock else continue
+        length = trip_length(train, ticket.trays.size)
         <span
           class="trip trip-{ticket.status.name}"
           data-tip="{tray_list(ticket)} to {ticket.choice.compartment} at {knock.label}"
-          style.left="{scale.percent_at(knock.minute - pace)}%"
-          style.width="{scale.percent_for(pace)}%"
+          style.left="{scale.percent_at(knock.minute - length)}%"
+          style.width="{scale.percent_for(length)}%"
         >
           {ticket.choice.compartment}
         </span>
