@@ -7,6 +7,7 @@ import ./account { joined }
 import ./main { play }
 import ./orders
 import ./queue
+import ./timetable { Delay }
 
 // The compartments' names aren't in the order of the queue, and nor are the orders.
 fn with_three_orders() -> Aboard {
@@ -429,6 +430,22 @@ test "the timeline draws each trip to its own length" with scenarios, test_tabs 
     minute = track.width / 58.0
     expect trips.map(it => ((it.x - track.x) / minute).round()) == [0.0, 12.0, 22.0]
     expect trips.map(it => (it.width / minute).round()) == [12.0, 10.0, 8.0]
+  })
+}
+
+test "at 1280 wide, every stop is inside the timeline's card" with scenarios, test_tabs {
+  minutes: Delay = each(0, 20, 240)
+  play(() => {
+    owl = with_three_orders()
+    owl.delay("Erie", minutes)
+    tab = open_queue(owl)
+    tab.resize(1280, 800)
+    (card, stops) =
+      (tab.bounding_box(css(".timeline")), tab.bounding_boxes(css(".call, .call > span")))
+    expect stops.size == 6
+    for it in stops {
+      expect card.x < it.x and it.x + it.width < card.x + card.width
+    }
   })
 }
 

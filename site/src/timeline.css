@@ -1,5 +1,6 @@
 .timeline { display: flex; padding: 1rem 1.25rem .6rem; overflow-x: auto }
 .track { position: relative; flex: 1; height: 5.4rem; font-size: .75rem }
+@media (width < 62rem) { .track { min-width: var(--least-width) } }
 .track::before { content: ""; position: absolute; inset: 2.5rem 0 auto; height: 2px; background: var(--primary-text) }
 
 .trip { position: absolute; box-sizing: border-box; overflow: hidden; border: 1px solid var(--card); border-radius: 6px; background: var(--primary); color: var(--primary-foreground); font-weight: 600; line-height: 1.9rem; text-align: center; white-space: nowrap }

@@ -5,7 +5,7 @@ import ../../src/tickets { Ticket }
 import ./train_time { trip_length }
 import ./tray_list { tray_list }
 
-// The drawing scrolls sideways before a tray gets narrower than this many pixels.
+// On a narrow screen, the drawing scrolls sideways before a tray gets under this many pixels wide.
 const least_tray_width = 20
 
 data Scale { start: Minute, length: Int }
@@ -28,7 +28,7 @@ pub view Timeline(train: Journey, tickets: List<Ticket>) {
     aria-label="Trays and stops over the morning"
     tabindex="0"
   >
-    <div class="track" style.min-width="{scale.length * least_tray_width / pace}px">
+    <div class="track" style.--least-width="{scale.length * least_tray_width / pace}px">
       for ticket in tickets {
         knock = ticket.knock else continue
         length = trip_length(train, ticket.trays.size)
