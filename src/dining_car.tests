@@ -404,6 +404,20 @@ test "a steward takes an order for someone who has no phone" with scenarios, tes
   })
 }
 
+test "an order that a steward took says so, wherever a name is shown" with scenarios, test_tabs {
+  (is_taken, name) = each((true, "Taken by Admin"), (false, "ann"))
+  play(() => {
+    owl = set_up_train()
+    orderer = if is_taken { copy owl.steward } else { joined("ann") }
+    for station in ["Cleveland", "Erie"] { _ = owl.order(orderer, station, 20) }
+    wait(90m)
+    tab = open_queue(owl)
+    expect tab.texts(css(".next-order small")) == ["{name} · Erie at 07:20"]
+    expect tab.texts(css(".flagged small")) == ["{name} · Cleveland at 05:30"]
+    expect tab.texts(css(".queue .compartment + small")) == [name]
+  })
+}
+
 // The drawing runs for the 221 minutes from 05:04, when C's tray starts, to Buffalo at 08:45.
 test "the timeline draws each trip and each stop to scale" with scenarios, test_tabs {
   play(() => {

@@ -74,6 +74,7 @@ pub spec fn are_written_from(
 pub spec fn describes(ticket: Ticket, saved: Train, clock: TrainClock, order: OpenedOrder) -> Bool {
   ticket.id == order.id
     and ticket.choice == order.choice
+    and ticket.is_by_steward == order.is_by_steward
     and ticket.status == order.outlook.status
     and ticket.knock?.minute == order.outlook.knock
     and ticket.arrival.minute == arrival_at(saved, clock, order.choice.stop_id)

@@ -13,6 +13,7 @@ pub data Ticket {
   key id: Text,
   choice: Choice,
   ordered_by: Text,
+  is_by_steward: Bool,
   trays: List<TrayDetails>,  // one for each of the choice's ids
   station: Text,
   arrival: Time,
@@ -43,6 +44,7 @@ fn ticket_for(
     id: opened.id,
     choice: opened.choice,
     ordered_by,
+    is_by_steward: opened.is_by_steward,
     trays: opened.choice.tray_ids.map(id => saved.menu[saved.find_tray(id)].details),
     station: stop.details.name,
     arrival: clock.show(arrival),

@@ -9,7 +9,7 @@ import ../../src/journey { Journey }
 import ../../src/orders
 import ../../src/tickets { Ticket }
 import ./order_forms { OrderEditor }
-import ./tray_list { tray_list }
+import ./ticket_words { tray_list }
 import ./tray_picture { TrayPicture }
 
 // `may_have_more` is false once the passenger has all the trays that they're allowed.

@@ -5,7 +5,7 @@ import ../../src/journey { Journey }
 import ../../src/queue { Risk }
 import ../../src/tickets { Ticket }
 import ./queue_buttons { minutes_until_due, PutBackButton, StartButton }
-import ./tray_list { tray_list }
+import ./ticket_words { byline, tray_list }
 
 pub view NextTray(train: Journey, ticket: Ticket, risks: List<Risk>) {
   live is_in_hand = ticket.status is :started | :rushed
@@ -27,7 +27,7 @@ pub view NextTray(train: Journey, ticket: Ticket, risks: List<Risk>) {
     </dl>
     <div class="next-order">
       <strong>{tray_list(ticket)}</strong>
-      <small>"{ticket.ordered_by} · {ticket.station} at {ticket.arrival.label}"</small>
+      <small>"{byline(ticket)} · {ticket.station} at {ticket.arrival.label}"</small>
       if not ticket.choice.note.is_blank() { <p class="note">{ticket.choice.note}</p> }
       if ticket.status is :rushed {
         <p class="danger">"There won't be time to eat this, so pack it to go."</p>

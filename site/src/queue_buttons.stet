@@ -6,8 +6,8 @@ import ../../share/minutes { span }
 import ../../src/journey { Journey }
 import ../../src/queue { Cue, Loser, Risk }
 import ../../src/tickets { Ticket }
+import ./ticket_words { tray_list }
 import ./train_time { trip_length }
-import ./tray_list { tray_list }
 
 // Starting an order by more than this before it's due takes a second press.
 const harmless_minutes_early = 5

@@ -9,8 +9,8 @@ import ./order_forms { NewOrderDialog }
 import ./queue_buttons { CallOffButton, PutBackButton, StartButton }
 import ./queue_table { QueueTable }
 import ./route_line { DelayNews, RouteLine }
+import ./ticket_words { byline, tray_list }
 import ./timeline { Timeline }
-import ./tray_list { tray_list }
 import ./tray_picture { TrayPicture }
 
 pub view QueuePanel(train: Journey, tickets: List<Ticket>, risks: List<Risk>) {
@@ -66,7 +66,7 @@ view Flagged(train: Journey, tickets: List<Ticket>, risks: List<Risk>) {
         <li>
           <div>
             <strong>"Compartment {ticket.choice.compartment} · {tray_list(ticket)}"</strong>
-            <small>"{ticket.ordered_by} · {ticket.station} at {ticket.arrival.label}"</small>
+            <small>"{byline(ticket)} · {ticket.station} at {ticket.arrival.label}"</small>
           </div>
           <span class="row-buttons">
             <StartButton

@@ -6,7 +6,7 @@ import ../../src/journey { Journey }
 import ../../src/queue { Risk }
 import ../../src/tickets { Ticket }
 import ./queue_buttons { CallOffButton, StartButton }
-import ./tray_list { tray_list }
+import ./ticket_words { byline, tray_list }
 
 // What the table sorts and searches by. The cells are drawn from the ticket.
 data Line {
@@ -25,7 +25,7 @@ fn line_for(ticket: Ticket) -> Line {
     id: ticket.id,
     knock: Moment.from_seconds((ticket.knock else ticket.wanted).minute * 60),
     compartment: ticket.choice.compartment,
-    passenger: ticket.ordered_by,
+    passenger: byline(ticket),
     trays: tray_list(ticket),
     station: ticket.station,
   }
@@ -63,7 +63,7 @@ view Cell(train: Journey, ticket: Ticket, risks: List<Risk>, field: Text) {
     </span>
     "compartment" => <div>
       <strong class="compartment">{ticket.choice.compartment}</strong>
-      <small>{ticket.ordered_by}</small>
+      <small>{byline(ticket)}</small>
     </div>
     "trays" => {
       <div>

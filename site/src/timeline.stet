@@ -2,8 +2,8 @@
 import ../../share/minutes { Minute }
 import ../../src/journey { Journey }
 import ../../src/tickets { Ticket }
+import ./ticket_words { tray_list }
 import ./train_time { trip_length }
-import ./tray_list { tray_list }
 
 // On a narrow screen, the drawing scrolls sideways before a tray gets under this many pixels wide.
 const least_tray_width = 20

@@ -1,4 +1,4 @@
-// How an order's trays are written out.
+// How the parts of an order are written out.
 import ../../src/tickets { Ticket }
 
 // Such as "2 × Continental, 1 × Omelet".
@@ -12,4 +12,9 @@ pub fn tray_list(ticket: Ticket) -> Text {
   }
 
   parts.join(", ")
+}
+
+// A steward who takes an order isn't its passenger.
+pub fn byline(ticket: Ticket) -> Text {
+  if ticket.is_by_steward { "Taken by {ticket.ordered_by}" } else { ticket.ordered_by }
 }
