@@ -9,7 +9,7 @@ import ../../src/journey { Journey }
 import ../../src/orders
 import ../../src/tickets { Ticket }
 import ./order_forms { OrderEditor }
-import ./ticket_words { tray_list }
+import ./ticket_words { tray_list, TrayList }
 import ./tray_picture { TrayPicture }
 
 // `may_have_more` is false once the passenger has all the trays that they're allowed.
@@ -41,7 +41,7 @@ pub view KnockCard(train: Journey, ticket: Ticket, may_have_more: Bool) {
     <div class="row knock-order">
       <TrayPicture picture={ticket.trays[0].picture}/>
       <div>
-        <strong>{tray_list(ticket)}</strong>
+        <strong><TrayList ticket={ticket}/></strong>
         <small>
           "Compartment {ticket.choice.compartment} · {ticket.station} at {ticket.arrival.label}"
         </small>

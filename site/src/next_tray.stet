@@ -5,7 +5,7 @@ import ../../src/journey { Journey }
 import ../../src/queue { Risk }
 import ../../src/tickets { Ticket }
 import ./queue_buttons { minutes_until_due, PutBackButton, StartButton }
-import ./ticket_words { byline, tray_list }
+import ./ticket_words { byline, TrayList }
 
 pub view NextTray(train: Journey, ticket: Ticket, risks: List<Risk>) {
   live is_in_hand = ticket.status is :started | :rushed
@@ -26,7 +26,7 @@ pub view NextTray(train: Journey, ticket: Ticket, risks: List<Risk>) {
       <div><dt>"Knock at"</dt><dd>{ticket.knock?.label else ""}</dd></div>
     </dl>
     <div class="next-order">
-      <strong>{tray_list(ticket)}</strong>
+      <strong><TrayList ticket={ticket}/></strong>
       <small>"{byline(ticket)} · {ticket.station} at {ticket.arrival.label}"</small>
       if not ticket.choice.note.is_blank() { <p class="note">{ticket.choice.note}</p> }
       if ticket.status is :rushed {

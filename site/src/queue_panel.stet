@@ -9,7 +9,7 @@ import ./order_forms { NewOrderDialog }
 import ./queue_buttons { CallOffButton, PutBackButton, StartButton }
 import ./queue_table { QueueTable }
 import ./route_line { DelayNews, RouteLine }
-import ./ticket_words { byline, tray_list }
+import ./ticket_words { byline, TrayList }
 import ./timeline { Timeline }
 import ./tray_picture { TrayPicture }
 
@@ -65,7 +65,9 @@ view Flagged(train: Journey, tickets: List<Ticket>, risks: List<Risk>) {
       for ticket in tickets {
         <li>
           <div>
-            <strong>"Compartment {ticket.choice.compartment} · {tray_list(ticket)}"</strong>
+            <strong>
+              "Compartment {ticket.choice.compartment} · " <TrayList ticket={ticket}/>
+            </strong>
             <small>"{byline(ticket)} · {ticket.station} at {ticket.arrival.label}"</small>
           </div>
           <span class="row-buttons">
@@ -93,7 +95,7 @@ view Finished(code: Text, tickets: List<Ticket>, risks: List<Risk>) {
       for ticket in tickets.reversed() {
         <li>
           <div>
-            "Compartment {ticket.choice.compartment} · {tray_list(ticket)}"
+            "Compartment {ticket.choice.compartment} · " <TrayList ticket={ticket}/>
             <small>
               if ticket.knock is some(knock) { "Served at {knock.label}" } else { "Called off" }
             </small>

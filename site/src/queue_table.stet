@@ -6,7 +6,7 @@ import ../../src/journey { Journey }
 import ../../src/queue { Risk }
 import ../../src/tickets { Ticket }
 import ./queue_buttons { CallOffButton, StartButton }
-import ./ticket_words { byline, tray_list }
+import ./ticket_words { byline, tray_list, TrayList }
 
 // What the table sorts and searches by. The cells are drawn from the ticket.
 data Line {
@@ -67,7 +67,7 @@ view Cell(train: Journey, ticket: Ticket, risks: List<Risk>, field: Text) {
     </div>
     "trays" => {
       <div>
-        <span class="trays">{tray_list(ticket)}</span>
+        <span class="trays"><TrayList ticket={ticket}/></span>
         if not ticket.choice.note.is_blank() { <small class="note">{ticket.choice.note}</small> }
       </div>
     }

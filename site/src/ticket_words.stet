@@ -2,7 +2,22 @@
 import ../../src/tickets { Ticket }
 
 // Such as "2 × Continental, 1 × Omelet".
-pub fn tray_list(ticket: Ticket) -> Text {
+pub fn tray_list(ticket: Ticket) -> Text { portions(ticket).join(", ") }
+
+// The same, but where it has to wrap, each number stays with its tray.
+pub view TrayList(ticket: Ticket) {
+  parts = portions(ticket)
+
+  for i, part in parts key i {
+    if i + 1 < parts.size {
+      <span class="portion">"{part},"</span>" "
+    } else {
+      <span class="portion">{part}</span>
+    }
+  }
+}
+
+fn portions(ticket: Ticket) -> List<Text> {
   ids = ticket.choice.tray_ids
   var parts = List<Text>()
   for i, id in ids {
@@ -11,7 +26,7 @@ pub fn tray_list(ticket: Ticket) -> Text {
     }
   }
 
-  parts.join(", ")
+  parts
 }
 
 // A steward who takes an order isn't its passenger.

@@ -1,0 +1,1 @@
+.portion { display: inline-block }
