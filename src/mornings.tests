@@ -7,20 +7,33 @@ import ./aboard { Aboard, set_up_train }
 import ./account { joined }
 import ./journey
 import ./main { play }
+import ./menu
 import ./order { Choice, Lead, Stage }
 import ./orders
 import ./people { invited }
 import ./queue
 import ./stops { stop_at }
+import ./timetable { Delay }
 
-// Times are in minutes since the kitchen opened. Without a delay, these have one, two and three
-// turns.
+// Times are in minutes since the kitchen opened. Without a delay, these have time for one, two
+// and three orders of one tray.
 table Station | title: Str  | arrives: Int {
   sandusky    | "Sandusky"  | 16
   elyria      | "Elyria"    | 22
   cleveland   | "Cleveland" | 30
   erie        | "Erie"      | 140
 }
+
+table Trays  | continentals: Int | omelets: Int {
+  one        | 1                 | 0
+  one_omelet | 0                 | 1
+  two        | 2                 | 0
+  two_mixed  | 1                 | 1
+  three      | 1                 | 2
+  four       | 3                 | 1
+}
+
+fn Trays.total(self) -> Int { @continentals + @omelets }
 
 type Passenger = ann | bo | sam  // Sam is a steward, who orders for others.
 type Few = Int where 0 <= it <= 7
@@ -30,6 +43,8 @@ type Warned = of_nobody | as_on_screen | of_everyone_else
 type Press =
   | move(Station, ShortLead)
   | retime(Lead)
+  | retray(Trays)
+  | rework(Station, ShortLead, Trays)
   | cancel
   | start(Warned)
   | serve
@@ -37,16 +52,34 @@ type Press =
   | put_back(Warned)
 
 type Action =
-  | place(Passenger, Station, ShortLead)
+  | place(Passenger, Station, ShortLead, Trays)
   | press(Few, Press)
   | delay(Station, Few)
   | pass(Few)
+  | set_extra_minutes(Few)
+  | sell_out_omelets(Bool)
 
-type Opening = List<(Passenger, Station, ShortLead)> where it.size <= 6
+type Opening = List<(Passenger, Station, ShortLead, Trays)> where it.size <= 6
 type Actions = List<Action> where it.size <= 16
 
-data PlainOrder { id: Text, owner: Passenger, station: Station, lead: Lead, stage: Stage }
-data Model { orders: List<PlainOrder> = [], arrivals: List<Int>, now: Int = 0 }
+data PlainOrder {
+  id: Text,
+  owner: Passenger,
+  station: Station,
+  lead: Lead,
+  trays: Trays,
+  stage: Stage,
+}
+
+data Model {
+  orders: List<PlainOrder> = [],
+  arrivals: List<Int>,
+  now: Int = 0,
+  extra_minutes: Int = 2,
+  has_omelets: Bool = true,
+}
+
+fn Model.length(self, plain: PlainOrder) -> Int { 6 + @extra_minutes * (plain.trays.total() - 1) }
 
 fn Model.deadline(self, station: Station) -> Int { @arrivals[Int(station)] - 10 }
 
@@ -64,32 +97,34 @@ fn Model.free_from(self, listed: [PlainOrder]) -> Int {
 // Whether each order has a knock to come. It does if it and those before it can be served in turn.
 fn Model.who_is_fed(self, listed: [PlainOrder]) -> List<Bool> {
   free = @free_from(listed)
-  var deadlines = List<Int>(), fed = List<Bool>()
+  var taken = List<PlainOrder>(), fed = List<Bool>()
   for it in listed {
-    longer = (deadlines + [@deadline(it.station)]).sorted()
-    var is_fed = it.stage is :waiting
-    for ahead, deadline in longer {
-      if deadline < free + 6 * (ahead + 1) { is_fed = false }
+    longer = (taken + [it]).sorted_by(plain => @deadline(plain.station))
+    var is_fed = it.stage is :waiting, knock = free
+    for plain in longer {
+      knock += @length(plain)
+      if @deadline(plain.station) < knock { is_fed = false }
     }
 
-    if is_fed { deadlines = longer }
+    if is_fed { taken = longer }
     fed.push(is_fed)
   }
 
   fed
 }
 
-// The last tray is the one that's wanted last, of those that can wait until then.
+// The last order is the one that's wanted last, of those that can wait until then.
 fn Model.knocks(self, listed: [PlainOrder]) -> List<Int?> {
   fed = @who_is_fed(listed)
   var line = List.filled_by(listed.size, i => i).filter(i => fed[i])
   var knocks = List<Int?>.filled(listed.size, none), following = 9999
   while not line.is_empty() {
-    turn = @free_from(listed) + 6 * line.size
+    turn = @free_from(listed) + line.sum(i => @length(listed[i]))
     can_wait = line.filter(i => @deadline(listed[i].station) >= turn)
     last = can_wait.max_by(i => (@wanted(listed[i]), -i)) else panic("they're all fed")
-    following = max(turn, min(@wanted(listed[last]), following - 6))
-    knocks[last] = following
+    knock = max(turn, min(@wanted(listed[last]), following))
+    knocks[last] = knock
+    following = knock - @length(listed[last])
     line.retain(i => i != last)
   }
 
@@ -144,22 +179,41 @@ fn Model.advice_for(self, asked: PlainOrder) -> Text? {
   "Choose {span(nearer)} before"
 }
 
-data Run { owl: Aboard, passengers: List<TestClient>, opens: Int, model: Model }
-
-fn Run.choice(self, plain: PlainOrder) -> Choice { @owl.choice(plain.station.title, plain.lead) }
-
-fn Run.place(edit self, owner: Passenger, station: Station, lead: Lead) {
-  asked = PlainOrder { id: "", owner, station, lead, stage: :waiting }
-  held = @model.orders.count(it => it.owner == owner and it.stage is not :called_off)
-  refusal: Text? = if held >= 4 and owner is not :sam {
-    "up to 4 trays"
-  } else if not @model.has_room_for(asked) {
-    "in time to eat"
-  } else {
-    @model.advice_for(asked)
+// Part of what's said if `asked` is refused. If it's a change, `was` is the order as it stands.
+fn Model.refusal_of(self, asked: PlainOrder, was: PlainOrder?) -> Text? {
+  is_larger = asked.trays.total() > (was?.trays.total() else 0)
+  others = @orders.filter(
+    it => it.owner == asked.owner and it.id != asked.id and it.stage is not :called_off
+  )
+  held = others.sum(it => it.trays.total()) + asked.trays.total()
+  if is_larger and held > 4 and asked.owner is not :sam { return "up to 4 trays" }
+  if not @has_omelets and asked.trays.omelets > (was?.trays.omelets else 0) {
+    return "has sold out"
   }
 
-  id = @owl.order(@passengers[Int(owner)], station.title, lead) catch e {
+  is_like_a_move = is_larger or was?.station != asked.station
+  if is_like_a_move and not @has_room_for(asked) {
+    fewer = Trays.all.filter(
+      trays => trays.total() < asked.trays.total() and @has_room_for(PlainOrder { ..asked, trays })
+    )
+    most = fewer.map(it => it.total()).max() else return "a tray to you in time to eat"
+    return "time for {most} tray"
+  }
+
+  if is_like_a_move or was?.lead != asked.lead { @advice_for(asked) } else { none }
+}
+
+data Run { owl: Aboard, passengers: List<TestClient>, opens: Int, model: Model }
+
+fn Run.choice(self, plain: PlainOrder) -> Choice {
+  letters = "C".repeat(plain.trays.continentals) + "O".repeat(plain.trays.omelets)
+  Choice { ..@owl.choice(plain.station.title, plain.lead), tray_ids: @owl.trays(letters) }
+}
+
+fn Run.place(edit self, owner: Passenger, station: Station, lead: Lead, trays: Trays = :one) {
+  asked = PlainOrder { id: "", owner, station, lead, trays, stage: :waiting }
+  refusal = @model.refusal_of(asked, none)
+  id = @passengers[Int(owner)].send(Server.orders.place(@owl.code, @choice(asked))) catch e {
     expect e.kind is :invalid and refusal is some(words) and e.message.contains(words)
     return
   }
@@ -187,12 +241,16 @@ fn Run.press(edit self, place: Size, button: Press) {
   (owner, steward) = (copy @passengers[Int(was.owner)], copy @owl.steward)
   var changed = copy was, is_allowed = was.stage is :waiting
   reply = match button {
-    :move(_, _) | :retime(_) => {
+    :move(_, _) | :retime(_) | :retray(_) | :rework(_, _, _) => {
       if button is :move(station, lead) { changed = PlainOrder { ..was, station, lead } }
       if button is :retime(lead) { changed.lead = lead }
-      is_allowed = is_allowed and (changed.station == was.station or @model.has_room_for(changed))
+      if button is :retray(trays) { changed.trays = trays }
+      if button is :rework(station, lead, trays) {
+        changed = PlainOrder { ..was, station, lead, trays }
+      }
+
       answer = owner.post_call(Server.orders.change(code, id, Edit.of(choice, @choice(changed))))
-      if is_allowed and @model.advice_for(changed) is some(words) {
+      if is_allowed and @model.refusal_of(changed, was) is some(words) {
         expect answer.contains(words)
         is_allowed = false
       }
@@ -202,7 +260,7 @@ fn Run.press(edit self, place: Size, button: Press) {
     :cancel => owner.post_call(Server.orders.cancel(code, id, Seen.of(choice)))
     :start(warned) => {
       is_allowed = is_allowed and not @model.orders.any(it => it.stage is :started(_))
-      changed.stage = :started(@model.now + 6)
+      changed.stage = :started(@model.now + @model.length(was))
       told = @told_of(changed, warned, is_allowed)
       is_allowed = is_allowed and @model.losers(changed).all(it => told.has(it))
       steward.post_call(Server.queue.start(code, @owl.cue(id), told))
@@ -229,7 +287,7 @@ fn Run.press(edit self, place: Size, button: Press) {
   if button is :cancel { _ = @model.orders.remove(place) } else { @model.orders[place] = changed }
 }
 
-fn Run.delay(edit self, from: Station, minutes: Few) {
+fn Run.delay(edit self, from: Station, minutes: Delay) {
   @owl.delay(from.title, minutes)
   var next = from, next_delay: Int = minutes
   for station in Station.all.reversed() {
@@ -250,9 +308,9 @@ fn Run.flagged(self) -> List<Text> {
 }
 
 fn Run.act(edit self, action: Action) {
-  flagged_before = @flagged()
+  (flagged_before, trays_before) = (@flagged(), @model.orders.sum(it => it.trays.total()))
   match action {
-    :place(owner, station, lead) => @place(owner, station, lead)
+    :place(owner, station, lead, trays) => @place(owner, station, lead, trays)
     :press(pick, button) => if not @model.orders.is_empty() {
       @press(pick % @model.orders.size, button)
     }
@@ -261,11 +319,24 @@ fn Run.act(edit self, action: Action) {
       wait(1m * minutes)
       @model.now += minutes
     }
+    :set_extra_minutes(minutes) => {
+      @owl.set_extra_minutes(minutes)
+      @model.extra_minutes = minutes
+    }
+    :sell_out_omelets(is_sold_out) => {
+      @owl.steward.send(Server.menu.set_sold_out(@owl.code, @owl.tray("Omelet"), is_sold_out))
+      @model.has_omelets = not is_sold_out
+    }
   }
 
-  // Whatever the model says, nothing that a passenger does costs anyone their breakfast.
-  if action is :place(_, _, _) | :press(_, :move(_, _) | :retime(_) | :cancel) {
-    expect @flagged().all(it => flagged_before.has(it))
+  // Whatever the model says, nothing that a passenger does costs anyone their breakfast, unless
+  // they give up trays and that lets a flagged order back in.
+  if action is :place(_, _, _, _)
+      | :press(_, :move(_, _) | :retime(_) | :retray(_) | :rework(_, _, _) | :cancel) {
+    flagged = @flagged()
+    has_freed_time = @model.orders.sum(it => it.trays.total()) < trays_before
+    is_one_back_in = @model.orders.any(it => flagged_before.has(it.id) and not flagged.has(it.id))
+    expect flagged.all(it => flagged_before.has(it)) or (has_freed_time and is_one_back_in)
   }
 
   @compare()
@@ -279,6 +350,9 @@ fn Run.compare(self) {
   )
   expect listed.size == tickets.size
   for i, plain in @model.orders {
+    expect tickets[i].trays.map(it => it.name)
+      == List.filled(plain.trays.continentals, Text("Continental"))
+        + List.filled(plain.trays.omelets, Text("Omelet"))
     expect tickets[i].wanted.minute - @opens == @model.wanted(plain)
     expect match plain.stage {
       :waiting => (tickets[i].status is :out_of_time) == (knocks[i] is none)
@@ -309,7 +383,7 @@ test "the server agrees with a plain list of orders" (opening: Opening, actions:
   set_time_limit(5m)
   play(() => {
     var run = Run()
-    for (owner, station, lead) in opening { run.act(:place(owner, station, lead)) }
+    for (owner, station, lead, trays) in opening { run.act(:place(owner, station, lead, trays)) }
     for action in actions { run.act(action) }
   })
 }
@@ -327,10 +401,28 @@ test "they agree on each move that could be made while a tray is flagged" with s
   play(() => {
     var run = Run()
     run.act(:delay(:sandusky, 7))
-    for it in ordered { run.act(:place(:ann, it, 20)) }
+    for it in ordered { run.act(:place(:ann, it, 20, :one)) }
     run.act(:delay(:sandusky, 0))
     expect run.flagged().size == 1
     run.act(:press(mover, :move(station, 20)))
+  })
+}
+
+// The train was 30 minutes late when these were ordered, and is now on time. That leaves the second
+// one flagged, and the third with some of the time that the second would need.
+test "they agree on each change of trays while a larger order is flagged" with scenarios {
+  set_time_limit(5m)
+  (changer, trays) = (each(0..3), each(Trays.one_omelet, :two, :three, :four))
+  change: Press = each(:retray(trays), :rework(:cleveland, 25, trays), :rework(:elyria, 20, trays))
+  play(() => {
+    var run = Run()
+    run.delay(:sandusky, 30)
+    run.place(:ann, :cleveland, 20, :three)
+    run.place(:bo, :cleveland, 20, :four)
+    run.place(:sam, :cleveland, 20, :one)
+    run.act(:delay(:sandusky, 0))
+    expect run.flagged() == [run.model.orders[1].id]
+    run.act(:press(changer, change))
   })
 }
 
