@@ -5,7 +5,7 @@ import ../share/breakfast { minutes_to_eat }
 import ../share/minutes { Minute }
 import ./order { Choice, Lead, Stage }
 import ./promises { Morning, waiting_needs, Wish, wish }
-import ./turns { Need, total_length, Turns }
+import ./turns { due_by, Need, take_time, total_length, Turns }
 import ./spacing { Request, TripLength }
 import ./train { Train }
 import ./train_clock { minute_of, TrainClock }
@@ -98,6 +98,14 @@ pub fn outlooks(orders: [Timing], opens: Minute, now: Minute) -> List<Outlook> {
   spec today = morning(orders, opens, now, told)
   prove today.turns().free == free
   prove every i in 0..orders.size { today.planned(i) == knocks[i] }
+  prove every i in 0..orders.size { requests[i].length == today.orders[i].length }
+  prove every i in 0..orders.size {
+    if knocks[i] is not none {
+      requests[i].wanted == today.orders[i].wanted
+        and requests[i].deadline == today.orders[i].deadline
+    }
+  }
+
   prove every i in 0..orders.size {
     today.turns().promised(spacing.needs_of(requests)[..i])
       == today.turns().promised(waiting_needs(today.orders[..i]))

@@ -34,6 +34,7 @@ export mutation place(user: User, edit db: State, edit tx: Tx, code: Text, choic
   }
 
   claim if succeeds { has_only_saved(db, old db, code, result, choice) }
+  claim if succeeds { gains_none_sold_out(db, code, choice.tray_ids, []) }
 
   access.check_may_add(db, user, code, choice.tray_ids.size)
   check_stock(db, code, choice.tray_ids, [])
@@ -57,6 +58,7 @@ export mutation change(
       and was.stage is :waiting
       and (asks_no_more(choice_in(was), result)
         or is_verdict_on(:accepted, old db, orderer(user), code, id, result, now))
+      and gains_none_sold_out(db, code, result.tray_ids, choice_in(was).tray_ids)
   }
 
   claim if succeeds { has_only_saved(db, old db, code, id, result) }
@@ -84,6 +86,8 @@ export mutation cancel(user: User, edit db: State, code: Text, id: Text, seen: S
 
 // An order may keep the sold-out trays that it `had`, but gain none.
 fn check_stock(db: State, code: Str, wanted: [Text], had: [Text]) {
+  claim if succeeds { gains_none_sold_out(db, code, wanted, had) }
+
   train = access.train(db, code)
   for id in wanted {
     tray = train.menu[train.find_tray(id)]
@@ -124,6 +128,15 @@ fn check_still_waiting(stage: Stage) {
 // The same station and time, and no more trays than before.
 spec fn asks_no_more(was: Choice, now: Choice) -> Bool {
   (now.stop_id, now.lead) == (was.stop_id, was.lead) and now.tray_ids.size <= was.tray_ids.size
+}
+
+// Each tray is on the menu, and either isn't sold out or is one of those that the order `had`.
+spec fn gains_none_sold_out(db: State, code: Str, ids: [Text], had: [Text]) -> Bool {
+  train = db.trains.row(code) else return false
+  every id in ids {
+    train.menu.first_where(it => it.id == id) is some(tray)
+      and (not tray.is_sold_out or ids.count(it => it == id) <= had.count(it => it == id))
+  }
 }
 
 // The order `id` is now waiting with this choice, and no train or other order has changed.

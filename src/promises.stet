@@ -49,9 +49,20 @@ pub spec fn has_room_at(
   choice: Choice,
   now: Moment,
 ) -> Bool {
+  morning_on(saved, with_order(orders, place, choice), now, []).feeds(place)
+    and nobody_goes_unfed(saved, orders, place, choice, now)
+}
+
+pub spec fn nobody_goes_unfed(
+  saved: Train,
+  orders: [(Choice, Stage)],
+  place: Int,
+  choice: Choice,
+  now: Moment,
+) -> Bool {
   before = morning_on(saved, orders, now, [])
   after = morning_on(saved, with_order(orders, place, choice), now, [])
-  after.feeds(place) and every i in 0..orders.size { not before.feeds(i) or after.feeds(i) }
+  every i in 0..orders.size { not before.feeds(i) or after.feeds(i) }
 }
 
 // A changed order keeps its place, and a new one goes last.

@@ -6,6 +6,7 @@ import ./access { OpenedOrder }
 import ./forecast { Status }
 import ./order { Choice, Order, Stage }
 import ./presses
+import ./promises { trip_for }
 import ./roles { Role }
 import ./state { State }
 import ./ticket_promises { are_only_flagged_if_warned, are_true_tickets, flags_only }
@@ -66,6 +67,14 @@ export mutation start(
 ) {
   claim if succeeds and steward.role >= Role.steward.rank() {
     flags_only(old db, db, code, now, seen.value.id, warned)
+  }
+
+  // The knock leaves the full time for the trays that the steward saw.
+  claim if succeeds {
+    db.trains.row(code) is some(train)
+      and db.orders.row((code, seen.value.id)) is some(started)
+      and started.stage is :started(knock)
+      and knock == now.seconds().floor_div(60) + trip_for(train, seen.value.choice)
   }
 
   var saved = waiting_order(db, steward, code, seen, now)

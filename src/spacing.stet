@@ -6,7 +6,7 @@
 part proofs/spacing
 
 import ../share/minutes { Minute }
-import ./turns { due_by, Need, total_length, Turns }
+import ./turns { due_by, Need, take_time, total_length, Turns }
 
 pub type TripLength = Int where it >= 1
 
@@ -95,7 +95,11 @@ pub fn plan(requests: [Request], free: Minute) -> List<Minute?> {
       (knocks[i] is not none or line.has(i)) == whole_line.has(i)
     }
 
-    last = line.remove(best_to_go_last(requests, line, soonest))
+    place = best_to_go_last(requests, line, soonest)
+    spec waiting = needs_in(line, requests)
+    last = line.remove(place)
+    prove needs_in(line, requests) == waiting.without(place)
+    proof the_rest_are_still_met(waiting, place, free)
     Request { wanted, length, .. } = requests[last]
     latest = if following is some(next) { min(wanted, next) } else { wanted }
     knock = max(soonest, latest)

@@ -39,3 +39,7 @@ pub spec fn due_by(minute: Minute, needs: [Need]) -> Int {
 }
 
 pub spec fn total_length(needs: [Need]) -> Int { needs.sum(it => it.length) }
+
+pub spec fn take_time(needs: [Need]) -> Bool {
+  every it in needs { it.length > 0 }
+}

@@ -1,10 +1,38 @@
 // The lemmas that carry the planner's claims over to a forecast.
 part of forecast
 
+proof fn promises_take_time(needs: [Need], turns: Turns) {
+  require take_time(needs)
+  claim take_time(turns.promised(needs))
+
+  if needs.size > 0 { promises_take_time(needs[..needs.size - 1], turns) }
+}
+
+proof fn some_of_it_is_due(needs: [Need], minute: Minute) {
+  require take_time(needs)
+  claim 0 <= due_by(minute, needs) <= total_length(needs)
+
+  if needs.size > 0 { some_of_it_is_due(needs[..needs.size - 1], minute) }
+}
+
+proof fn the_last_in_line_fits(need: Need, earlier: [Need], turns: Turns) {
+  require take_time(earlier)
+  claim if turns.free + total_length(turns.promised(earlier)) + need.length <= need.deadline {
+    turns.serves(need, earlier)
+  }
+
+  taken = turns.promised(earlier)
+  promises_take_time(earlier, turns)
+  some_of_it_is_due(taken, need.deadline)
+  prove every it in taken { due_by(it.deadline, taken) <= total_length(taken) } by {
+    some_of_it_is_due(taken, it.deadline)
+  }
+}
+
 // The planner is given every order, but those that aren't waiting make no difference to it.
 proof fn only_waiting_orders_count(wishes: [Wish], needs: [Need], count: Int, turns: Turns) {
   require 0 <= count <= wishes.size and needs.size == wishes.size
-  require every it in needs { it.length > 0 }
+  require take_time(needs)
   require every i, it in wishes {
     if it.stage is :waiting { needs[i] == it.need() } else { needs[i].deadline <= turns.free }
   }
@@ -14,6 +42,15 @@ proof fn only_waiting_orders_count(wishes: [Wish], needs: [Need], count: Int, tu
   if count > 0 {
     only_waiting_orders_count(wishes, needs, count - 1, turns)
     prove wishes[..count] == wishes[..count - 1] + [wishes[count - 1]]
+    if wishes[count - 1].stage is :waiting {
+      prove waiting_needs(wishes[..count])
+        == waiting_needs(wishes[..count - 1]) + [needs[count - 1]]
+    } else {
+      prove waiting_needs(wishes[..count]) == waiting_needs(wishes[..count - 1])
+      promises_take_time(needs[..count - 1], turns)
+      some_of_it_is_due(turns.promised(needs[..count - 1]), needs[count - 1].deadline)
+      prove not turns.fits(needs[count - 1], turns.promised(needs[..count - 1]))
+    }
   }
 }
 
@@ -33,11 +70,13 @@ proof fn whoever_could_wait_is_fed(today: Morning) {
   require today.turns_nobody_away_needlessly() and every it in today.orders { it.length > 0 }
   claim today.feeds_whoever_could_wait()
 
-  prove every i in 0..today.orders.size {
-    total_length(today.turns().promised(waiting_needs(today.orders[..i])))
-      == today.minutes_ahead_of(i)
+  prove every i, it in today.orders {
+    if today.turns().free + today.minutes_ahead_of(i) + it.length <= it.deadline {
+      today.turns().serves(it.need(), waiting_needs(today.orders[..i]))
+    }
   } by {
     each_promise_is_a_knock(today, i)
+    the_last_in_line_fits(it.need(), waiting_needs(today.orders[..i]), today.turns())
   }
 }
 

@@ -7,10 +7,6 @@ spec fn is_sorted(needs: [Need]) -> Bool {
   }
 }
 
-spec fn take_time(needs: [Need]) -> Bool {
-  every it in needs { it.length > 0 }
-}
-
 spec fn is_never_short(needs: [Need], turns: Turns) -> Bool {
   every it in needs { turns.spare_by(it.deadline, needs) >= 0 }
 }
@@ -35,4 +31,21 @@ proof fn has_room_if_it_fits(line: [Need], place: Int, need: Need, longer: [Need
 proof fn order_is_ignored(one: [Need], other: [Need], need: Need, turns: Turns) {
   require is_permutation(one, other)
   claim turns.fits(need, one) == turns.fits(need, other)
+}
+
+proof fn the_rest_are_still_met(line: [Need], place: Int, free: Minute) {
+  require 0 <= place < line.size and take_time(line) and are_met(line, free)
+  claim are_met(line.without(place), free)
+
+  rest = line.without(place)
+  prove every ahead in 0..rest.size {
+    free + total_length(rest[..ahead + 1]) <= rest[ahead].deadline
+  } by {
+    if ahead < place {
+      prove rest[..ahead + 1] == line[..ahead + 1]
+    } else {
+      prove rest[..ahead + 1] == line[..ahead + 2].without(place)
+      prove total_length(line[..ahead + 2]) <= line[ahead + 1].deadline - free
+    }
+  }
 }
