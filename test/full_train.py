@@ -1,6 +1,6 @@
 #!/usr/bin/env python3
 """Fills a train with more orders than a real one has berths, on the built server."""
-import datetime, http.cookiejar, json, os, subprocess, time, urllib.request, uuid
+import datetime, http.cookiejar, json, os, subprocess, time, urllib.error, urllib.request, uuid
 
 ORDERS = 500
 URL = os.environ["URL"]
@@ -22,11 +22,11 @@ def wait_for_server():
     raise SystemExit("the server didn't start")
 
 
-def fill_train():
+def fill_train(trays_each):
     morning = datetime.date.today() + datetime.timedelta(days=2)
     code = call("trains/add", details={
         "name": "Full house", "morning": str(morning), "zone": "UTC",
-        "kitchen_opens": "00:00:00", "minutes_per_tray": 1,
+        "kitchen_opens": "00:00:00", "minutes_per_tray": 1, "minutes_per_extra_tray": 0,
     })
     for hour in range(10, 15):
         call("stops/add", code=code, details={"name": f"Stop {hour}", "arrives": f"{hour}:00:00"})
@@ -34,7 +34,7 @@ def fill_train():
     train = call("journey/get", code=code)
     for berth in range(ORDERS):
         call("orders/place", code=code, choice={
-            "tray_ids": [train["menu"][0]["id"]], "stop_id": train["stations"][berth % 5]["id"],
+            "tray_ids": [train["menu"][0]["id"]] * trays_each, "stop_id": train["stations"][berth % 5]["id"],
             "lead": 30, "compartment": str(berth),
         })
     return code
@@ -43,9 +43,9 @@ def fill_train():
 def check_queue(code):
     began = time.monotonic()
     queue = call("queue/list", code=code)
-    print(f"{ORDERS} trays were planned in {(time.monotonic() - began) * 1000:.0f} ms")
+    print(f"{ORDERS} orders were planned in {(time.monotonic() - began) * 1000:.0f} ms")
 
-    # Each hour has 100 trays, so they run back to back from the last one.
+    # Each hour has 100 orders, so they run back to back from the last one.
     knocks = [ticket["knock"]["minute"] for ticket in queue]
     assert knocks == list(range(knocks[0], knocks[0] + ORDERS))
     assert (queue[0]["knock"]["label"], queue[-1]["knock"]["label"]) == ("05:11", "13:30")
@@ -71,14 +71,35 @@ def check_put_back(code):
     assert call("queue/list", code=code) == queue
 
 
+def check_long_trips(code):
+    """With a minute for each extra tray, four take four minutes, and 207 such trips end by 13:48."""
+    details = call("journey/get", code=code)["details"]
+    call("trains/update", code=code, change={"was": details, "now": details | {"minutes_per_extra_tray": 1}})
+    queue = call("queue/list", code=code)
+    knocks = [ticket["knock"]["minute"] for ticket in queue if ticket["status"] != "out_of_time"]
+    assert knocks == list(range(knocks[0], knocks[0] + 207 * 4, 4))
+    assert [len(ticket["trays"]) for ticket in queue] == [4] * ORDERS
+
+    last_stop = call("journey/get", code=code)["stations"][-1]["id"]
+    try:
+        call("orders/place", code=code, choice=queue[0]["choice"] | {"stop_id": last_stop})
+    except urllib.error.HTTPError as refusal:
+        assert "time for 2 trays" in refusal.read().decode()
+    else:
+        raise SystemExit("an order was taken that there's no time for")
+
+
 admin = {"ADMIN_EMAIL": "admin@example.com", "ADMIN_PASSWORD": "a-password"}
 server = subprocess.Popen([os.environ["PROGRAM"]], env=os.environ | admin, stderr=subprocess.DEVNULL)
 try:
     wait_for_server()
     call("account/sign_in", email=admin["ADMIN_EMAIL"], password=admin["ADMIN_PASSWORD"])
-    code = fill_train()
+    code = fill_train(trays_each=1)
     check_queue(code)
     check_put_back(code)
+    code = fill_train(trays_each=4)
+    check_queue(code)
+    check_long_trips(code)
 finally:
     server.terminate()
     server.wait()
