@@ -46,6 +46,7 @@ The queue:
 - An order is for one to four trays in any mix, with one compartment, station, time and note. Its time is 15 minutes to 3 hours before the station, and the page offers six choices from 20 minutes to 2 hours. An order that an earlier release saved has one tray.
 - A passenger may have four trays on a train across their orders, not counting any that were called off. That only stops a new or larger order. A steward may take any number of orders.
 - A passenger who could have more trays is offered adding to each order that's waiting for its knock, and after those a separate order. A flagged order has no time for more, so it only offers Change and Cancel.
+- A passenger's half-filled first order stays on their device until they place it, discard it or sign out.
 - Until an order is started, whoever ordered can add, swap or remove trays. Swapping or removing them, with the same station and time, is never refused for lack of time or for making someone late.
 - A new order, a change of station or a change that leaves more trays is refused unless the order would have a knock, and every order that has one would keep it. One that's already flagged doesn't count against it. If there would be time for fewer trays, the refusal gives the largest such number, and the form stays filled in. An order that's taken may still make others early, and leave the attendant no time to spare.
 - An order *makes someone late* if it leaves their knock later than both the one that they had and the time that they asked for. A new or larger order, or a change of time or station, that makes someone else late is refused if one of the page's six choices is nearer its station and would make nobody else late. The refusal names the longest such choice, says nothing of other orders, and leaves the form filled in. If there's no such choice, the order is taken.

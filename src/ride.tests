@@ -101,6 +101,7 @@ test "a family's trays are chosen in one form, and shown on one card" with scena
     tab.click("Save changes")
     expect tab.is_visible("Choose from 1 to 4 trays.")
     for _ in 0..3 { tab.click("Add Omelet") }
+    expect not tab.is_visible("Choose from 1 to 4 trays.")
     tab.click("Save changes")
     expect orders_shown(tab) == ["3 × Omelet"]
     tab.visit("/")
@@ -165,6 +166,24 @@ test "a family is told how many trays there's time for, and the form stays fille
     tab.click("Save changes")
     expect tab.has_text(css("form"), "There's time for 3 trays.") and counts(tab) == ["2", "2"]
     expect orders_shown(tab) == ["1 × Continental, 2 × Omelet"]
+  })
+}
+
+test "a half-filled first order comes back after a reload, and is gone once it's placed"
+    with scenarios, test_tabs {
+  play(() => {
+    owl = set_up_train()
+    tab = joined("ann").open_tab("/ride/{owl.code}")
+    for _ in 0..2 { tab.click("Add Omelet") }
+    tab.type("Getting off at", owl.stop("Erie"))
+    tab.type("Compartment", "21")
+    wait(3s)
+    tab.reload()
+    tab.click("Order breakfast")
+    expect orders_shown(tab) == ["2 × Omelet"] and tab.is_visible("Compartment 21 · Erie at 07:20")
+    tab.click("Cancel 2 × Omelet")
+    tab.click("Cancel the order")
+    expect counts(tab) == ["0", "0"]
   })
 }
 

@@ -1,4 +1,5 @@
 // The forms in which someone chooses their trays, a station and a time.
+import drafts
 import editing { Draft }
 import widgets/dialog
 import ../../src/journey { Journey }
@@ -7,33 +8,23 @@ import ../../src/orders
 import ../../src/tickets { Ticket }
 import ./order_fields { is_ahead, OrderFields }
 
-// `like` is an earlier order, whose compartment, station and time this one starts with.
-pub view NewOrderForm(train: Journey, like: Choice? = none, on.placed, children: view()) {
-  var draft = Draft<Choice>.blank().preset((edit new) => if like is some(earlier) {
-    new.stop_id.set(earlier.stop_id)
-    new.lead.set(earlier.lead)
-    new.compartment.set(earlier.compartment)
-  })
+pub view FirstOrderForm(train: Journey) {
+  var draft = Draft<Choice>.blank()
 
   if reason_closed(train) is some(reason) {
     <p class="empty">{reason}</p>
-    children()
     return
   }
   <form
     class="order-form"
     edits={edit @draft}
     key={train.code}
-    on.submit={
-      _ = await Server.orders.place(train.code, form)
-      on.placed()
-    }
+    on.submit={_ = await Server.orders.place(train.code, form)}
   >
     <OrderFields train={train} choice={edit @draft}/>
-    <footer>
-      children()
-      <button class="primary">"Order breakfast"</button>
-    </footer>
+    // Without this, a reload would empty the form, since its trays aren't in fields.
+    <drafts.Autosave name="first order"/>
+    <footer><button class="primary">"Order breakfast"</button></footer>
   </form>
 }
 
@@ -47,11 +38,35 @@ fn reason_closed(train: Journey) -> Text? {
   none
 }
 
+// `like` is an earlier order, whose compartment, station and time this one starts with.
 pub view NewOrderDialog(train: Journey, like: Choice? = none, on.close) {
+  var draft = Draft<Choice>.blank().preset((edit new) => if like is some(earlier) {
+    new.stop_id.set(earlier.stop_id)
+    new.lead.set(earlier.lead)
+    new.compartment.set(earlier.compartment)
+  })
+
   <dialog.Dialog class="roomy" aria-label="New order" on.close={on.close()}>
-    <NewOrderForm train={train} like={like} on.placed={on.close()}>
+    if reason_closed(train) is some(reason) {
+      <p class="empty">{reason}</p>
       <button type="button" on.click={on.close()}>"Close"</button>
-    </NewOrderForm>
+    } else {
+      <form
+        class="order-form"
+        edits={edit @draft}
+        key={train.code}
+        on.submit={
+          _ = await Server.orders.place(train.code, form)
+          on.close()
+        }
+      >
+        <OrderFields train={train} choice={edit @draft}/>
+        <footer>
+          <button type="button" on.click={on.close()}>"Close"</button>
+          <button class="primary">"Order breakfast"</button>
+        </footer>
+      </form>
+    }
   </dialog.Dialog>
 }
 

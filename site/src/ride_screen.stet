@@ -7,7 +7,7 @@ import ../../src/journey
 import ../../src/orders
 import ./knock_card { can_grow, KnockCard }
 import ./layout { Shell }
-import ./order_forms { NewOrderDialog, NewOrderForm }
+import ./order_forms { FirstOrderForm, NewOrderDialog }
 import ./route_line { DelayNews, RouteLine }
 
 view RideScreen(code: Text) at "/ride/{code}" in Shell {
@@ -33,7 +33,7 @@ view RideScreen(code: Text) at "/ride/{code}" in Shell {
         <KnockCard train={@train} ticket={ticket} may_have_more={@may_have_more}/>
       }
       if @tickets.is_empty() {
-        <div class="card"><NewOrderForm train={@train}/></div>
+        <div class="card"><FirstOrderForm train={@train}/></div>
       } else if @may_have_more {
         <div>
           <button on.click={@is_adding = true}>

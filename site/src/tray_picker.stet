@@ -29,9 +29,14 @@ pub view TrayPicker(menu: List<Tray>, had: [Text], edit choice: Draft<Choice>) {
     if @chosen.find(id) is some(place) { _ = @choice.tray_ids.remove(place) }
   }
 
-  <fieldset name="tray_ids" form-part={edit @choice.tray_ids}>
+  <fieldset>
     <legend>"What would you like?"</legend>
-    <small class="hint">"Up to {max_trays_per_order} trays, which all come with one knock."</small>
+    // A message that no tray is chosen goes in here, and the key clears it once one is.
+    <div key={@chosen.is_empty()}>
+      <small class="hint" tabindex="-1" form-part={edit @choice.tray_ids}>
+        "Up to {max_trays_per_order} trays, which all come with one knock."
+      </small>
+    </div>
     <div class="menu-choices">
       for place, tray in menu {
         name = tray.details.name
