@@ -1,6 +1,6 @@
 # Breakfast Before Your Stop
 
-Sleeper train passengers order breakfast for a time before their own station, and see when to expect the knock. The dining car gets a queue that's spaced for one attendant, rearranges itself when the steward records a delay, and flags any tray that can't be served in time. NOTES.md has the rules, and any question that's still open.
+Sleeper train passengers order breakfast for a time before their own station, and see when to expect the knock. An order has one to four trays, which come together. The dining car gets a queue that's spaced for one attendant, rearranges itself when the steward records a delay, and flags any order that can't be served in time. NOTES.md has the rules, and any question that's still open.
 
 When a train makes up time, the app can't know when it reaches the stops in between. If a stop's delay would mean making up more than half of the timetabled time to the next, it takes the next one's delay. That's a guess, and can wake people too soon.
 
@@ -19,24 +19,26 @@ The server also starts with no settings, but then has no admin. Admins make stew
 ## What's proved
 Whenever a passenger's list of orders or the steward's queue is sent, whatever is saved:
 - It has each of that passenger's orders on the train once, and nobody else's, nor any that they took while they were a steward. The queue has everyone's, by the time of their knock.
-- Each order shows its own tray, station and knock, worked out from its own stop's time and delay.
-- A tray that has been started keeps its time, and is flagged if that leaves too little to eat.
-- Each waiting tray either has a knock that leaves ten minutes to eat, or is flagged. It's marked early or late just when it is.
-- No waiting tray overlaps another or the one in hand, or is due to start in the past or before the kitchen opens.
-- A tray is only early if the attendant has no break from then until the time that was asked for, and only late if every turn before it is taken.
-- Trays come in the order that they're wanted, unless one would then miss its stop. In a tie, the later order comes first.
-- A tray is flagged as out of time just when there aren't turns enough for it and the earlier orders that still have a knock to come. Served, called-off and out-of-time orders take no turn.
+- Each order shows every one of its trays, its station and one knock or flag for them all, worked out from its own stop's time and delay.
+- An order that has been started keeps its time, and is flagged if that leaves too little to eat.
+- Each waiting order either has a knock that leaves ten minutes to eat, or is flagged. It's marked early or late just when it is.
+- Each waiting order's trip has the minutes per tray, plus the extra minutes for each tray after the first. None overlaps another or the one in hand, or is due to start in the past or before the kitchen opens.
+- An order is only early if the attendant has no break from then until the time that was asked for, and only late if they have no free minute before it.
+- Orders come in the order that they're wanted, unless one would then miss its stop. In a tie, the later order comes first.
+- An order is flagged as out of time just when there isn't time for all of its trip and those of the earlier orders that still have a knock to come. Served, called-off and out-of-time orders take no time.
 
 Of orders and delays:
-- There's judged to be time for a new order or a change of station just when it would have a knock, and every tray that has one would keep it. It's only saved then, and that changes no other saved order.
-- An order that would make someone else late is judged too soon just when one of the six choices is nearer its station and would make nobody else late, and the longest of those is picked. Such an order, or change of time or station, is never saved. Wording the refusal is only tested.
-- Picking another time before the same station takes nobody's knock away either. All of that is for that minute. An order can still move a knock, or use up the time that would have saved it if the attendant fell behind.
-- A press that starts a tray or puts one back is only saved if it flags no other tray, apart from those that it says the steward was warned of. Working out the warning, and showing it, is only tested.
+- There's judged to be time for a new order, a change of station or more trays just when the order would have a knock, and every order that has one would keep it. It's only saved then, and that changes no other saved order. If there isn't time, the verdict has the largest smaller number of trays that there's time for, if there is one.
+- An order that would make someone else late is judged too soon just when one of the six choices is nearer its station and would make nobody else late, and the longest of those is picked. Such a new or larger order, or change of time or station, is never saved. Wording the refusals is only tested.
+- No accepted change takes anybody's knock away, unless it removes trays. All of that is for that minute. An order can still move a knock, or use up the time that would have saved it if the attendant fell behind.
+- No order is placed with a sold-out tray, or changed to have more of one.
+- A start fixes the knock at the full time for the trays that the press names. That those are the order's trays is checked on every call, and only tested.
+- A press that starts an order or puts one back is only saved if it flags no other order, apart from those that it says the steward was warned of. Working out the warning, and showing it, is only tested.
 - Recording a delay sets it at its stop and at each later one, and changes no order. An earlier stop takes the next one's delay just when its own is above that by more than half of the timetabled time between them.
 
 For every mutation:
-- A started tray can't be given another time, rewritten or removed, and no change to its train touches it. A steward can still put it back in the queue.
-- Only a steward can change a train, start or finish a tray, or touch an order that a steward took.
+- A started order can't be given another time or other trays, rewritten or removed, and no change to its train touches it. A steward can still put it back in the queue.
+- Only a steward can change a train, start or finish an order, or touch an order that a steward took.
 - Nobody can make or alter someone else's choice, or remove their order without its train.
 
 No knock or flag in a train's forecast depends on anyone's compartment. The compiler checks that just three functions in src/access.stet, and the store's rules, can open a saved compartment or station.
@@ -44,30 +46,33 @@ No knock or flag in a train's forecast depends on anyone's compartment. The comp
 The proofs take Stet's store and sign-in on trust, and say nothing of a call that panics.
 
 ## What's checked on every save
-These are checked as the server runs, and not proved: a train has only one tray in hand, an order's station and tray are on its train, and no change to a train's stops, delays or settings has it make up more than half of the time between two stops, which also keeps them in order.
+These are checked as the server runs, and not proved: a train has only one order in hand, an order has one to four trays, its station and trays are on its train, and no change to a train's stops, delays or settings has it make up more than half of the time between two stops, which also keeps them in order.
 
 ## What's only tested
 - Turning a time on the train's clock into an instant, in its time zone, and an instant into the label that's shown. The claims use the same conversion as the code.
 - That the store lists a train's orders in the order that they were placed, and that a changed order keeps its place. The proofs about earlier orders and moves rest on that, and on the next query showing the forecast by which an order was judged. Generated mornings on the server are compared with a plain list of orders, knock by knock.
-- That a valid order, move or press of a button is accepted, that the queries answer, and the limit of four trays. The same mornings try these.
+- That a valid order, change or press of a button is accepted, as swapping or removing trays is, that the queries answer, and the limit of four trays for a passenger. The same mornings try these.
 - That each start button and Put back names just the compartments that would lose their knocks. The warnings are compared with whole forecasts, on every press of thousands of small trains.
 - That adding or correcting a stop, or changing a train's date or zone, gives each stop just the right delay. They use the same proved function as a report does.
 - That a train which has arrived can't carry its orders or delays to another date.
-- That the planner serves as many trays as any order of serving could.
-- That no reply gives away another passenger's compartment or destination. The tests compare all that one is sent in two worlds that differ only in those, with the other's tray waiting, delayed, started, flagged, called off or served, with orders refused for lack of time or for making it late, and for a steward who has been made a passenger. In each, that tray needs the attendant at the same time in both worlds. Where it doesn't, someone's own knock or refusal can hint that *somebody* gets off at a station, though never who (NOTES.md).
+- That no order of serving would fit a flagged order in with the earlier ones, nor serve more orders if their trips are all as long.
+- That an order which an earlier release saved becomes one of one tray, with the rest of its choice as it was.
+- That no reply gives away another passenger's compartment or destination. The tests compare all that one is sent in two worlds that differ only in those, with the other's order waiting, delayed, started, flagged, called off or served, with orders refused for lack of time, for too many trays or for making it late, with both naming one compartment, and for a steward who has been made a passenger. In each, that order needs the attendant at the same time in both worlds. Where it doesn't, someone's own knock or refusal can hint that *somebody* gets off at a station, though never who (NOTES.md).
 - Accounts and invitations, races, lost replies, screens that are out of date, restarts, and everything that the page shows.
 
 A search also sends generated requests, to find one that breaks a rule or panics. It can't get people/withdraw or reset/set_password to save, so scenes cover those.
 
 ## Finding your way
-- src/spacing.stet is the planner, and src/forecast.stet applies it to a train. A waiting tray's time is never saved, but is worked out for each query. src/admission.stet decides whether to take an order, and src/presses.stet works out whom a steward's press would flag.
-- src/promises.stet states the queue's rules for the prover, src/turns.stet says who is served when time is short, and src/ticket_promises.stet carries both to the queries. src/fairness.stet has the theorems about new orders and new times. The lemmas are in src/proofs/.
+- src/spacing.stet is the planner, and src/forecast.stet applies it to a train. A waiting order's time is never saved, but is worked out for each query. src/admission.stet decides whether to take an order, and src/presses.stet works out whom a steward's press would flag.
+- src/promises.stet states the queue's rules for the prover, src/turns.stet says who is served when time is short, and src/ticket_promises.stet carries both to the queries. src/fairness.stet has the theorems about new and changed orders. The lemmas are in src/proofs/.
 - src/state.stet has the saved data and its rules, and src/access.stet says who may see what. src/routes.stet lists the files that export queries and mutations.
 - site/src/ has the page. Passengers mostly see ride_screen.stet, and stewards train_screen.stet.
 
-The page uses Stet's look, data table, tabs, dialogs, menus, combobox, toasts, tooltips and icons. It leaves out extra/sortable, since times decide the order of the stops and the queue, and a menu has only a few trays. It also leaves out widgets/relative_time, since countdowns go by the server's clock and not the phone's.
+The page uses Stet's look, data table, tabs, dialogs, menus, combobox, toasts, tooltips, icons and saved drafts. It leaves out extra/sortable, since times decide the order of the stops and the queue, and a menu has only a few trays. Trays are chosen with plus and minus buttons, since the combobox's MultiSelect can't pick one twice. It also leaves out widgets/relative_time, since countdowns go by the server's clock and not the phone's.
 
 ## Putting it online
+Once this release has saved anything, one from before orders had several trays won't start on its data. So back that up before you upgrade.
+
 For a hosting service, run `stet release --verify --target x86_64-linux-gnu` and then `stet deploy docker`, which adds a Dockerfile and out/backup. Ship everything in out/, and give it these settings. `stet doc DEPLOY BACKUPS` has the rest.
 - HOST=0.0.0.0 serves other machines, and PORT is 8080 by default. HOSTS lists the names that people call it by, separated by commas, such as notes.example.com or a router's nas.lan or nas.fritz.box. The server refuses any other, apart from an address or a local name such as localhost.
 - STET_BEHIND_PROXY=https says that a proxy in front of it handles TLS. With no proxy, as on a local network, set it to `none`. Passwords and cookies then travel unencrypted.

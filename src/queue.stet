@@ -39,7 +39,7 @@ export query list(steward: Staff, db: State, now: Now, code: Text) -> List<Ticke
 
 pub data Loser { id: Text, compartment: Text }
 
-// The trays that would be flagged if the order `id` were started, or put back if it isn't waiting.
+// The orders that would be flagged if the order `id` were started, or put back if it isn't waiting.
 pub data Risk { id: Text, losers: List<Loser> }
 
 // Leaves out each order whose button would flag nobody.
@@ -101,7 +101,7 @@ export mutation serve(steward: Staff, edit db: State, now: Now, code: Text, id: 
   db.orders.put((code, id), saved)
 }
 
-// Undoes a press of any of the other buttons, by having the tray wait again.
+// Undoes a press of any of the other buttons, by having the order wait again.
 export mutation put_back(
   steward: Staff,
   edit db: State,
@@ -121,7 +121,7 @@ export mutation put_back(
   save_if_warned(edit db, steward, code, id, saved, now, warned)
 }
 
-// Refuses a press that would flag a tray which the steward wasn't told of.
+// Refuses a press that would flag an order which the steward wasn't told of.
 fn save_if_warned(
   edit db: State,
   steward: Staff,

@@ -115,7 +115,7 @@ pub spec fn is_verdict_on(
   }
 }
 
-// Between the two states, no tray becomes flagged but the one that's `pressed` and those `warned`
+// Between the two states, no order becomes flagged but the one that's `pressed` and those `warned`
 // of.
 pub spec fn flags_only(
   was: State,
