@@ -208,7 +208,7 @@ test "the sample train is ready for orders" with scenarios, test_tabs {
     tab = signed_in("admin").open_tab("/trains")
     tab.click("Try a sample train")
     tab.click("Take an order")
-    tab.click("Just coffee")
+    tab.click("Add Just coffee")
     tab.type("Getting off at", "Zürich")
     tab.type("Compartment", "31")
     tab.click("Order breakfast")
