@@ -8,7 +8,7 @@ import ./account { joined, signed_in }
 import ./forecast { Status }
 import ./main { play }
 import ./menu { tray_id }
-import ./order { Compartment }
+import ./order { Choice, Compartment }
 import ./orders
 import ./people { id_of, invited }
 import ./queue
@@ -106,11 +106,12 @@ fn use_each_route(user: TestClient, compartment: Compartment) {
   edit_the_stops(owl)
 
   choice = owl.choice("Erie", 30, compartment)
-  ids = List.filled_by(3, _ => user.send(Server.orders.place(owl.code, choice)))
+  for_two = Choice { ..choice, tray_ids: owl.trays("CC") }
+  ids = [choice, for_two, choice].map(it => user.send(Server.orders.place(owl.code, it)))
   _ = user.send(
     Server.orders.change(owl.code, ids[0], Edit.of(choice, owl.choice("Erie", 45, compartment)))
   )
-  user.send(Server.orders.cancel(owl.code, ids[1], Seen.of(choice)))
+  user.send(Server.orders.cancel(owl.code, ids[1], Seen.of(for_two)))
 
   owl.steward.send(Server.queue.call_off(owl.code, owl.cue(ids[2])))
   owl.steward.send(Server.queue.put_back(owl.code, ids[2], Seen.of(Status.called_off)))
