@@ -2,8 +2,7 @@
 
 ## Open questions
 These say what the app does for now.
-- **What if one change both removes trays and picks another time or station?** With the same station, it's never refused for lack of time, and may take someone's knock, as the removal alone could. The new time is still judged for making others late. With another station, it's judged as any move is, so it takes nobody's knock.
-- **Is there "time for" a smaller order that would take someone's knock?** No. The number in a refusal is the most trays that would have a knock and cost nobody theirs. So a passenger whose order is flagged may be told a lower number than they could get by only removing trays.
+- **Should a passenger's form tell them of somebody else's order for the compartment?** It doesn't, though the ticket asks for the notice wherever an order is placed. Anyone with the boarding code could type each compartment in turn and read where its passenger gets off, and SPEC.md says that passengers can't see anyone else's compartment or destination. Even a bare "already has an order" would give away the compartment. So a passenger is told only of their own orders, and a steward of everyone's. If a couple each order on their own phone, or someone asks the steward and then uses their phone, only the queue's mark shows it. Telling them safely would need a way to check who is in a compartment, such as a code for each.
 
 ## Rules that always hold
 Who may see and do what:
@@ -21,6 +20,8 @@ The queue:
 - An order that can no longer be served in time is flagged, to the steward and to its passenger. It never just disappears.
 - Removing trays is the only change to an order that may take someone else's knock, and placing one never does. Nor does a new or larger order, or a new time or station, make someone late when a choice nearer the station would have spared everyone.
 - Starting an order or putting one back never flags another that the steward wasn't warned of.
+- Neither the notice of another order for a compartment nor the queue's mark ever refuses, merges or moves an order.
+- In the queue, an order that's still to be served is marked just when another order that counts shares its compartment.
 - A delay applies to its stop and to every stop after it.
 - No stop is expected after one that's further down the line, and no report or edit leaves the train making up more than half of the timetabled time between two stops.
 - Once an order is started, no delay, setting or passenger changes its knock or its trays. Nor can its passenger cancel it.
@@ -38,6 +39,10 @@ The queue:
 - Of two orders that clash, the one that's wanted sooner moves earlier. If both are wanted at the same time, the later order does. That order of serving bends when someone would otherwise miss their stop.
 - When there isn't time for every order, the earlier ones are served, even if later ones would have fed more people. An order that doesn't wholly fit is flagged whole, and takes up none of the attendant's time.
 - Each order is one trip, even if another names the same compartment. A trip takes the minutes per tray, plus the minutes for each extra tray after the first, and ends at its knock. The extra minutes are from 0 to 30, and 2 unless the steward changes them.
+- Two compartments match if they differ only in spaces, or in the case of the letters A to Z. So "12 a" matches "12A", but "07" doesn't match "7". Only the ordinary space is ignored, and not a tab or a no-break space. Every order on the train *counts* unless it's cancelled or called off, so a served one does.
+- Each order form has a notice under the compartment, with a line for each matching order that counts and that the person may see, apart from the one being changed. A line spells the compartment as its order does, gives the trays and station, and ends with the knock, "can't be served in time" or when it was served. It follows the typing and the queue, and ordering takes no extra press.
+- The mark, such as "2 orders for this compartment", is on the next trip's card, even once that's in hand, and in the waiting and flagged lists. Its number includes the order itself.
+- The form says when we'll aim to knock, "or earlier if we're busy".
 - A delay, a cancelled or smaller order, Call off, Mark served or a change of settings may let an older flagged order back in, even if a later one then loses its knock. None of those warns of it, or is refused for it.
 - A delay is from 0 to 24 hours, and says how far behind the timetable the train is. So 20 minutes and then 30 is 30, and 0 is back on time.
 - Working back from the last stop, one whose delay is above the next one's by more than half of the timetabled time between them takes the next one's delay. Any other keeps its own. That's done after each report, and each change to the train's stops or settings. Until then, a train that an earlier release saved keeps its times.
@@ -48,14 +53,16 @@ The queue:
 - A passenger who could have more trays is offered adding to each order that's waiting for its knock, and after those a separate order. A flagged order has no time for more, so it only offers Change and Cancel.
 - A passenger's half-filled first order stays on their device until they place it, discard it or sign out.
 - Until an order is started, whoever ordered can add, swap or remove trays. Swapping or removing them, with the same station and time, is never refused for lack of time or for making someone late.
+- A change that both removes trays and picks another time, with the same station, is never refused for lack of time, and may take someone's knock, as the removal alone could. The new time is still judged for making others late. With another station, it's judged as any move is, so it takes nobody's knock.
 - A new order, a change of station or a change that leaves more trays is refused unless the order would have a knock, and every order that has one would keep it. One that's already flagged doesn't count against it. If there would be time for fewer trays, the refusal gives the largest such number, and the form stays filled in. An order that's taken may still make others early, and leave the attendant no time to spare.
+- The number in that refusal is the most trays that would have a knock and cost nobody theirs. So a passenger whose order is flagged may be told a lower number than they could get by only removing trays.
 - An order *makes someone late* if it leaves their knock later than both the one that they had and the time that they asked for. A new or larger order, or a change of time or station, that makes someone else late is refused if one of the page's six choices is nearer its station and would make nobody else late. The refusal names the longest such choice, says nothing of other orders, and leaves the form filled in. If there's no such choice, the order is taken.
 - A passenger may make their own orders late, but each order that a steward takes counts as a different person's.
 - A changed order keeps its old place among the orders. So if the attendant then falls behind, someone who chose that station first can be the one who's flagged.
 - An order may keep the sold-out trays that it has, but gain none.
 - Start, Mark served, Call off and Put back act on a whole order, which is one line in the queue. "Still to make" and the count of those that can't be served go by trays.
 - Starting an order fixes its knock at its own trip's length from then, even if that's sooner than was planned. The page asks first if it's over five minutes sooner than its knock, or for a flagged order than the time that was asked for. Only one order can be in hand at a time.
-- The timeline draws each trip to its length by the current settings, even the one in hand. On a wide screen all of it fits in its card, however narrow that makes the trips, and on a narrow one it scrolls.
+- The timeline draws each trip to its length by the current settings, even the one in hand. On a wide screen all of it fits in its card, however narrow that makes the trips, and on a narrow one it scrolls. A trip's compartment is left out if it doesn't fit whole.
 - Starting an order or calling it off is refused if its trays, anything else that was chosen, its wanted time or whether it can make its stop has changed since the steward's screen was drawn.
 - Every start button and Put back asks first if it would flag another order, and names each compartment that would lose its knock. If by the time the press arrives it would flag an order that the steward wasn't told of, it's refused, and they're asked to look again.
 - A flagged order waits for the steward, who can start it anyway or call it off. It rejoins the queue by itself if there comes to be time for it.
