@@ -30,7 +30,9 @@ test "a passenger finds their train, orders, changes their mind and cancels"
     tab.click("Order breakfast")
     expect tab.is_visible("Choose from 1 to 4 trays.")
     tab.click("Add Omelet")
-    expect tab.has_text(css(".preview"), "knock at 08:00")
+    expect tab.texts(css(".preview")) == [
+      "We'll aim to knock at 08:00, or earlier if we're busy. If the train runs late, you sleep longer.",
+    ]
     tab.click("Order breakfast")
     expect knock_times(tab) == ["08:00"] and tab.is_visible("Compartment 21 · Buffalo at 08:45")
     expect tab.is_visible("in 4 h")

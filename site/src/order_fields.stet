@@ -59,7 +59,7 @@ view KnockPreview(train: Journey, wanted: Minute, soonest: Minute) {
   <p class="alert primary preview">
     <Icon name={icons.bell_ring}/>
     if wanted >= soonest {
-      "We'll aim to knock at {clock_label(train, wanted)}. If the train runs late, you sleep longer."
+      "We'll aim to knock at {clock_label(train, wanted)}, or earlier if we're busy. If the train runs late, you sleep longer."
     } else {
       "We can't knock before {clock_label(train, soonest)}, but we'll come as soon as we can."
     }
