@@ -463,6 +463,40 @@ test "at 1280 wide, every stop is inside the timeline's card" with scenarios, te
   })
 }
 
+// How much of each trip's label is inside the trip, which hides the rest.
+fn labels_shown(tab: BrowserTab) -> List<Text> {
+  labels = tab.bounding_boxes(css(".trip > span"))
+  var shown = List<Text>()
+  for i, trip in tab.bounding_boxes(css(".trip")) {
+    label = labels[i]
+    is_inside = trip.x <= label.x
+      and label.x + label.width <= trip.x + trip.width
+      and label.y + label.height <= trip.y + trip.height
+    is_below = label.y >= trip.y + trip.height - 1.0  // The last pixel is the trip's border.
+    shown.push(if is_inside { "whole" } else if is_below { "none" } else { "part" })
+  }
+
+  shown
+}
+
+test "the timeline shows each compartment whole or not at all" with scenarios, test_tabs {
+  set_time_limit(2m)
+  (letters, minutes, width, shown) = each(
+    ("C", 180, 1280, "none none"),
+    ("CCCC", 0, 1280, "whole whole"),
+    ("C", 180, 390, "whole none"),
+  )
+  play(() => {
+    owl = set_up_train()
+    _ = owl.order(owl.steward, "Cleveland", 20, "21")
+    _ = owl.order_trays(owl.steward, letters, "Buffalo", 45, "132")
+    owl.delay("Erie", Delay(minutes))
+    tab = open_queue(owl)
+    tab.resize(width, 800)
+    expect labels_shown(tab).join(" ") == shown
+  })
+}
+
 test "the boarding card has the code, and its link leads to the menu" with scenarios, test_tabs {
   play(() => {
     owl = set_up_train()

@@ -3,9 +3,12 @@
 @media (width < 62rem) { .track { min-width: var(--least-width) } }
 .track::before { content: ""; position: absolute; inset: 2.5rem 0 auto; height: 2px; background: var(--primary-text) }
 
-.trip { position: absolute; box-sizing: border-box; overflow: hidden; border: 1px solid var(--card); border-radius: 6px; background: var(--primary); color: var(--primary-foreground); font-weight: 600; line-height: 1.9rem; text-align: center; white-space: nowrap }
+.trip { position: absolute; display: flex; flex-wrap: wrap; justify-content: center; box-sizing: border-box; height: calc(1.9rem + 2px); overflow: clip; border: 1px solid var(--card); border-radius: 6px; background: var(--primary); color: var(--primary-foreground); font-weight: 600; line-height: 1.9rem; white-space: nowrap }
 .trip-started, .trip-rushed { background: var(--lamp); color: var(--night) }
 .trip-late { background: var(--warning); color: var(--card) }
+
+/* This holds the trip's one line, so a label that's too wide for it wraps out of sight, whole. */
+.trip::before { content: ""; height: 100% }
 
 .call { position: absolute; top: calc(2.5rem - 4px); box-sizing: border-box; width: 10px; height: 10px; margin-left: -5px; border: 2px solid var(--primary-text); border-radius: 50%; background: var(--card) }
 .call > span { position: absolute; top: .7rem; left: 3px; translate: -50%; white-space: nowrap }

@@ -38,7 +38,7 @@ pub view Timeline(train: Journey, tickets: List<Ticket>) {
           style.left="{scale.percent_at(knock.minute - length)}%"
           style.width="{scale.percent_for(length)}%"
         >
-          {ticket.choice.compartment}
+          <span>{ticket.choice.compartment}</span>
         </span>
       }
       for station in train.stations if scale.start < station.expected.minute <= end {
