@@ -4,10 +4,11 @@ import ../../share/minutes { span }
 import ../../src/journey { Journey }
 import ../../src/queue { Risk }
 import ../../src/tickets { Ticket }
+import ./compartments { OrderCounts }
 import ./queue_buttons { minutes_until_due, PutBackButton, StartButton }
-import ./ticket_words { byline, TrayList }
+import ./ticket_words { byline, SharedMark, TrayList }
 
-pub view NextTray(train: Journey, ticket: Ticket, risks: List<Risk>) {
+pub view NextTray(train: Journey, ticket: Ticket, risks: List<Risk>, counts: OrderCounts) {
   live is_in_hand = ticket.status is :started | :rushed
   live due_in = minutes_until_due(train, ticket)
 
@@ -28,6 +29,7 @@ pub view NextTray(train: Journey, ticket: Ticket, risks: List<Risk>) {
     <div class="next-order">
       <strong><TrayList ticket={ticket}/></strong>
       <small>"{byline(ticket)} · {ticket.station} at {ticket.arrival.label}"</small>
+      <SharedMark ticket={ticket} counts={counts}/>
       if not ticket.choice.note.is_blank() { <p class="note">{ticket.choice.note}</p> }
       if ticket.status is :rushed {
         <p class="danger">"There won't be time to eat this, so pack it to go."</p>

@@ -4,12 +4,13 @@ import ../../share/breakfast { minutes_to_eat }
 import ../../src/journey { Journey }
 import ../../src/queue { Risk }
 import ../../src/tickets { Ticket }
+import ./compartments { count_orders, OrderCounts }
 import ./next_tray { NextTray }
 import ./order_forms { NewOrderDialog }
 import ./queue_buttons { CallOffButton, PutBackButton, StartButton }
 import ./queue_table { QueueTable }
 import ./route_line { DelayNews, RouteLine }
-import ./ticket_words { byline, TrayList }
+import ./ticket_words { byline, SharedMark, TrayList }
 import ./timeline { Timeline }
 import ./tray_picture { TrayPicture }
 
@@ -18,11 +19,12 @@ pub view QueuePanel(train: Journey, tickets: List<Ticket>, risks: List<Risk>) {
   live waiting = tickets.filter(it => it.status is :on_time | :early | :late)
   live flagged = tickets.filter(it => it.status is :out_of_time)
   live finished = tickets.filter(it => it.status is :served | :called_off)
+  live counts = count_orders(tickets)
 
   <div class="with-aside">
     <div class="stack">
       if (@in_hand else @waiting.first()) is some(next) {
-        <NextTray train={train} ticket={next} risks={risks} key={next.id}/>
+        <NextTray train={train} ticket={next} risks={risks} counts={@counts} key={next.id}/>
       } else if tickets.is_empty() {
         <p class="empty">
           "No orders yet. Give passengers the boarding code, and their trays will line up here."
@@ -31,14 +33,14 @@ pub view QueuePanel(train: Journey, tickets: List<Ticket>, risks: List<Risk>) {
         <p class="empty">"That's every tray. Time for your own coffee."</p>
       }
       if not @flagged.is_empty() {
-        <Flagged train={train} tickets={@flagged} risks={risks}/>
+        <Flagged train={train} tickets={@flagged} risks={risks} counts={@counts}/>
       }
       <Timeline
         train={train}
         tickets={tickets.filter(it => it.status is not :out_of_time | :served | :called_off)}
       />
       if not @waiting.is_empty() {
-        <QueueTable train={train} waiting={@waiting} risks={risks}/>
+        <QueueTable train={train} waiting={@waiting} risks={risks} counts={@counts}/>
       }
       if not @finished.is_empty() {
         <Finished code={train.code} tickets={@finished} risks={risks}/>
@@ -51,7 +53,7 @@ pub view QueuePanel(train: Journey, tickets: List<Ticket>, risks: List<Risk>) {
   </div>
 }
 
-view Flagged(train: Journey, tickets: List<Ticket>, risks: List<Risk>) {
+view Flagged(train: Journey, tickets: List<Ticket>, risks: List<Risk>, counts: OrderCounts) {
   tray_count = tickets.sum(it => it.trays.size)
 
   <div class="flagged">
@@ -69,6 +71,7 @@ view Flagged(train: Journey, tickets: List<Ticket>, risks: List<Risk>) {
               "Compartment {ticket.choice.compartment} · " <TrayList ticket={ticket}/>
             </strong>
             <small>"{byline(ticket)} · {ticket.station} at {ticket.arrival.label}"</small>
+            <SharedMark ticket={ticket} counts={counts}/>
           </div>
           <span class="row-buttons">
             <StartButton

@@ -5,8 +5,9 @@ import ../../share/minutes { span }
 import ../../src/journey { Journey }
 import ../../src/queue { Risk }
 import ../../src/tickets { Ticket }
+import ./compartments { OrderCounts }
 import ./queue_buttons { CallOffButton, StartButton }
-import ./ticket_words { byline, tray_list, TrayList }
+import ./ticket_words { byline, SharedMark, tray_list, TrayList }
 
 // What the table sorts and searches by. The cells are drawn from the ticket.
 data Line {
@@ -31,7 +32,7 @@ fn line_for(ticket: Ticket) -> Line {
   }
 }
 
-pub view QueueTable(train: Journey, waiting: List<Ticket>, risks: List<Risk>) {
+pub view QueueTable(train: Journey, waiting: List<Ticket>, risks: List<Risk>, counts: OrderCounts) {
   live columns = [
     column("knock", "Knock", searchable: false),
     column("compartment", "Compartment", also_shows: ["passenger"]),
@@ -49,14 +50,14 @@ pub view QueueTable(train: Journey, waiting: List<Ticket>, risks: List<Risk>) {
   <data_table.Table class="queue" table={@table} label="Waiting orders">
     view cell(line, field) {
       if waiting.first_where(it => it.id == line.id) is some(ticket) {
-        <Cell train={train} ticket={ticket} risks={risks} field={field}/>
+        <Cell train={train} ticket={ticket} risks={risks} counts={counts} field={field}/>
       }
     }
   </data_table.Table>
   if @table.page_count > 1 { <data_table.Footer table={@table}/> }
 }
 
-view Cell(train: Journey, ticket: Ticket, risks: List<Risk>, field: Text) {
+view Cell(train: Journey, ticket: Ticket, risks: List<Risk>, counts: OrderCounts, field: Text) {
   match field {
     "knock" => <span class="knock-cell">
       <strong class="time">{ticket.knock?.label else ""}</strong><Shift ticket={ticket}/>
@@ -64,6 +65,7 @@ view Cell(train: Journey, ticket: Ticket, risks: List<Risk>, field: Text) {
     "compartment" => <div>
       <strong class="compartment">{ticket.choice.compartment}</strong>
       <small>{byline(ticket)}</small>
+      <SharedMark ticket={ticket} counts={counts}/>
     </div>
     "trays" => {
       <div>

@@ -1,5 +1,6 @@
 // How the parts of an order are written out.
 import ../../src/tickets { Ticket }
+import ./compartments { mark_for, OrderCounts }
 
 // Such as "2 × Continental, 1 × Omelet".
 pub fn tray_list(ticket: Ticket) -> Text { portions(ticket).join(", ") }
@@ -32,4 +33,10 @@ fn portions(ticket: Ticket) -> List<Text> {
 // A steward who takes an order isn't its passenger.
 pub fn byline(ticket: Ticket) -> Text {
   if ticket.is_by_steward { "Taken by {ticket.ordered_by}" } else { ticket.ordered_by }
+}
+
+pub view SharedMark(ticket: Ticket, counts: OrderCounts) {
+  count = mark_for(ticket, counts) else return
+
+  <p class="badge warning shared">"{count} orders for this compartment"</p>
 }
