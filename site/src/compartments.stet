@@ -9,6 +9,14 @@ expect key_of(" 12  a ") == key_of("12A") and key_of("Royal Suite") == key_of("R
 expect ["07", "70", "7.", "7\t"].all(it => key_of(it) != key_of("7"))
 expect key_of("É") != key_of("é")
 
+// The orders that a form tells of, leaving out the one that it's `changing`.
+pub fn orders_for(typed: Str, tickets: [Ticket], changing: Str?) -> List<Ticket> {
+  wanted = key_of(typed)
+  tickets.filter(
+    it => it.status is not :called_off and it.id != changing and key_of(it.choice.compartment) == wanted
+  )
+}
+
 // How many orders each compartment has, by its key.
 pub type OrderCounts = Map<Text, Int>
 

@@ -5,13 +5,15 @@ import ../../share/breakfast { leads, minutes_to_eat }
 import ../../share/minutes { Minute, span }
 import ../../src/journey { Journey, Station }
 import ../../src/order { Choice }
+import ../../src/tickets { Ticket }
 import ./layout { Field }
+import ./order_notice { OrderNotice }
 import ./train_time { clock_label, trip_length }
 import ./tray_picker { TrayPicker }
 
 // What has been `saved` stays on offer, even if the tray has since sold out or the station is near.
-pub view OrderFields(train: Journey, saved: read Choice? = none, edit choice: Draft<Choice>) {
-  <TrayPicker menu={train.menu} had={saved?.tray_ids else []} choice={edit @choice}/>
+pub view OrderFields(train: Journey, saved: read Ticket? = none, edit choice: Draft<Choice>) {
+  <TrayPicker menu={train.menu} had={saved?.choice.tray_ids else []} choice={edit @choice}/>
   <div class="field-pair">
     <div>
       <label>
@@ -19,7 +21,7 @@ pub view OrderFields(train: Journey, saved: read Choice? = none, edit choice: Dr
         <select value={edit @choice.stop_id} required>
           <option value="">"Choose a station"</option>
           for station in train.stations
-              if is_ahead(train, station) or saved?.stop_id == station.id {
+              if is_ahead(train, station) or saved?.choice.stop_id == station.id {
             <option value={station.id}>"{station.details.name}, {station.expected.label}"</option>
           }
         </select>
@@ -32,6 +34,7 @@ pub view OrderFields(train: Journey, saved: read Choice? = none, edit choice: Dr
       required
     />
   </div>
+  <OrderNotice code={train.code} typed={@choice.compartment.text()} changing={saved?.id}/>
   <fieldset class="leads">
     <legend>"How long before your stop?"</legend>
     for lead in leads {

@@ -83,7 +83,7 @@ pub view OrderEditor(train: Journey, ticket: Ticket, on.close) {
         on.close()
       }
     >
-      <OrderFields train={train} saved={ticket.choice} choice={edit @draft}/>
+      <OrderFields train={train} saved={ticket} choice={edit @draft}/>
       <footer>
         <button type="button" on.click={on.close()}>"Close"</button>
         <button class="primary">"Save changes"</button>
