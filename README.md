@@ -1,6 +1,6 @@
 # Breakfast Before Your Stop
 
-Sleeper train passengers order breakfast for a time before their own station, and see when to expect the knock. An order has one to four trays, which come together. The dining car gets a queue that's spaced for one attendant, rearranges itself when the steward records a delay, and flags any order that can't be served in time. NOTES.md has the rules, and any question that's still open.
+Sleeper train passengers order breakfast for a time before their own station, and see when to expect the knock. An order has one to four trays, which come together. The dining car gets a queue that's spaced for one attendant, rearranges itself when the steward records a delay, and flags any order that can't be served in time. It also marks orders that share a compartment, and the order form points out one that's already there: anyone's to a steward, and only their own to a passenger. NOTES.md has the rules, and any question that's still open.
 
 When a train makes up time, the app can't know when it reaches the stops in between. If a stop's delay would mean making up more than half of the timetabled time to the next, it takes the next one's delay. That's a guess, and can wake people too soon.
 
@@ -36,6 +36,11 @@ Of orders and delays:
 - A press that starts an order or puts one back is only saved if it flags no other order, apart from those that it says the steward was warned of. Working out the warning, and showing it, is only tested.
 - Recording a delay sets it at its stop and at each later one, and changes no order. An earlier stop takes the next one's delay just when its own is above that by more than half of the timetabled time between them.
 
+Of the page's two searches for a shared compartment, in whatever list of orders it gives them:
+- An order that's still to be served gets a mark just when another that isn't called off has a matching compartment, and the number is that of all such orders, itself included.
+- The notice gets just the orders that match what's typed, apart from any that's called off or being changed.
+- Giving them the right list, and drawing what they find, is only tested.
+
 For every mutation:
 - A started order can't be given another time or other trays, rewritten or removed, and no change to its train touches it. A steward can still put it back in the queue.
 - Only a steward can change a train, start or finish an order, or touch an order that a steward took.
@@ -58,6 +63,7 @@ These are checked as the server runs, and not proved: a train has only one order
 - That no order of serving would fit a flagged order in with the earlier ones, nor serve more orders if their trips are all as long.
 - That an order which an earlier release saved becomes one of one tray, with the rest of its choice as it was.
 - That no reply gives away another passenger's compartment or destination. The tests compare all that one is sent in two worlds that differ only in those, with the other's order waiting, delayed, started, flagged, called off or served, with orders refused for lack of time, for too many trays or for making it late, with both naming one compartment, and for a steward who has been made a passenger. In each, that order needs the attendant at the same time in both worlds. Where it doesn't, someone's own knock or refusal can hint that *somebody* gets off at a station, though never who (NOTES.md).
+- That a passenger's form says nothing of someone else's order, and that a second order for a compartment takes one press and is its own trip.
 - Accounts and invitations, races, lost replies, screens that are out of date, restarts, and everything that the page shows.
 
 A search also sends generated requests, to find one that breaks a rule or panics. It can't get people/withdraw or reset/set_password to save, so scenes cover those.
@@ -66,7 +72,7 @@ A search also sends generated requests, to find one that breaks a rule or panics
 - src/spacing.stet is the planner, and src/forecast.stet applies it to a train. A waiting order's time is never saved, but is worked out for each query. src/admission.stet decides whether to take an order, and src/presses.stet works out whom a steward's press would flag.
 - src/promises.stet states the queue's rules for the prover, src/turns.stet says who is served when time is short, and src/ticket_promises.stet carries both to the queries. src/fairness.stet has the theorems about new and changed orders. The lemmas are in src/proofs/.
 - src/state.stet has the saved data and its rules, and src/access.stet says who may see what. src/routes.stet lists the files that export queries and mutations.
-- site/src/ has the page. Passengers mostly see ride_screen.stet, and stewards train_screen.stet.
+- site/src/ has the page. Passengers mostly see ride_screen.stet, and stewards train_screen.stet. compartments.stet finds the orders that share a compartment. The server takes no part in that.
 
 The page uses Stet's look, data table, tabs, dialogs, menus, combobox, toasts, tooltips, icons and saved drafts. It leaves out extra/sortable, since times decide the order of the stops and the queue, and a menu has only a few trays. Trays are chosen with plus and minus buttons, since the combobox's MultiSelect can't pick one twice. It also leaves out widgets/relative_time, since countdowns go by the server's clock and not the phone's.
 
