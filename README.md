@@ -17,36 +17,45 @@ It's written in Stet, and needs Node 22.15 or later for these.
 The server also starts with no settings, but then has no admin. Admins make stewards under **People**, and can demote or disable each other. Stewards can invite and disable passengers. Nothing is pushed to a phone, so times update only while the page is open.
 
 ## What's proved
-Whenever a passenger's list of orders or the steward's queue is sent, whatever is saved:
-- It has each of that passenger's orders on the train once, and nobody else's, nor any that they took while they were a steward. The queue has everyone's, by the time of their knock.
-- Each order shows every one of its trays, its station and one knock or flag for them all, worked out from its own stop's time and delay.
+Here an order is *flagged* if it can't be served with ten minutes to eat. One that's only late isn't.
+
+In each list of orders that the server sends to a passenger or a steward:
+- A passenger gets each of their own orders on the train once. They get nobody else's, nor any that they took while they were a steward. A steward's queue has everyone's, by the time of their knock.
+- Each order has all of its trays, its station, and one knock or flag for them all. That goes by its own stop's time and delay.
 - An order that has been started keeps its time, and is flagged if that leaves too little to eat.
 - Each waiting order either has a knock that leaves ten minutes to eat, or is flagged. It's marked early or late just when it is.
 - Each waiting order's trip has the minutes per tray, plus the extra minutes for each tray after the first. None overlaps another or the one in hand, or is due to start in the past or before the kitchen opens.
 - An order is only early if the attendant has no break from then until the time that was asked for, and only late if they have no free minute before it.
-- Orders come in the order that they're wanted, unless one would then miss its stop. In a tie, the later order comes first.
-- An order is flagged as out of time just when there isn't time for all of its trip and those of the earlier orders that still have a knock to come. Served, called-off and out-of-time orders take no time.
+- Orders come in the order that they're wanted, unless one would then miss its stop. In a tie, the one that was placed later comes first.
+- A waiting order is flagged just when there isn't time for both its trip and those of the orders placed before it that still have a knock to come. Served and called-off orders take no time, and nor does a waiting one that's flagged.
 
-Of orders and delays:
-- There's judged to be time for a new order, a change of station or more trays just when the order would have a knock, and every order that has one would keep it. It's only saved then, and that changes no other saved order. If there isn't time, the verdict has the largest smaller number of trays that there's time for, if there is one.
-- An order that would make someone else late is judged too soon just when one of the six choices is nearer its station and would make nobody else late, and the longest of those is picked. Such a new or larger order, or change of time or station, is never saved. Wording the refusals is only tested.
-- No accepted change takes anybody's knock away, unless it removes trays. All of that is for that minute. An order can still move a knock, or use up the time that would have saved it if the attendant fell behind.
+When someone places or changes an order:
+- A new order, a change of station or an extra tray is only saved if the order gets a knock and nobody loses theirs. Saving it changes nobody else's choice.
+- A refusal for lack of time is only given when that can't be done. If fewer trays would fit, it has the largest such number.
+- A new or larger order, or a new time or station, is refused if it would make someone else late and one of the six choices nearer the station wouldn't. The refusal has the longest such choice. If there's none, it isn't refused for that.
+- Removing trays is the only change to an order that can take someone else's knock.
 - No order is placed with a sold-out tray, or changed to have more of one.
-- A start fixes the knock at the full time for the trays that the press names. That those are the order's trays is checked on every call, and only tested.
-- A press that starts an order or puts one back is only saved if it flags no other order, apart from those that it says the steward was warned of. Working out the warning, and showing it, is only tested.
-- Recording a delay sets it at its stop and at each later one, and changes no order. An earlier stop takes the next one's delay just when its own is above that by more than half of the timetabled time between them.
 
-Of the page's two searches for a shared compartment, in whatever list of orders it gives them:
-- An order that's still to be served gets a mark just when another that isn't called off has a matching compartment, and the number is that of all such orders, itself included.
-- The notice gets just the orders that match what's typed, apart from any that's called off or being changed.
-- Giving them the right list, and drawing what they find, is only tested.
+Those rules are about the minute when the order is saved, so a knock isn't promised for good. A later order can move it. It can be lost if the attendant falls behind or the train makes up time. It can also go to an older flagged order, if a delay, a cancellation or anything else leaves time for that one. The refusals' wording, and that a good order is accepted, are only tested.
 
-For every mutation:
-- A started order can't be given another time or other trays, rewritten or removed, and no change to its train touches it. A steward can still put it back in the queue.
+When a steward works the queue:
+- Starting an order fixes its knock at a full trip from then, for the trays that the steward saw. That the order still has those trays is checked on every call, and not proved.
+- Starting an order or putting one back flags no other order, apart from those that the page says it warned of. It can still make others late. Working out the warning, and showing it, is only tested.
+- Recording a delay sets it at its stop and at each later one, and changes no order's choice or started time. An earlier stop keeps its own delay, unless the train would have to make up more than half of the timetabled time to the next stop. Then it takes that stop's.
+
+When orders share a compartment:
+- An order that's still to be served gets a mark just when another that isn't called off has a matching compartment. Its number counts all such orders, itself included.
+- The form's notice picks just the orders that match what's typed, apart from any that's called off or being changed.
+- Both are proved for whatever list of orders the page searches. That it searches the right list, and draws what it finds, is only tested.
+
+Whatever anyone asks the server to save:
+- A started order can't be given another time or other trays, rewritten or removed, even by a change to its train. A steward can still put it back in the queue.
 - Only a steward can change a train, start or finish an order, or touch an order that a steward took.
 - Nobody can make or alter someone else's choice, or remove their order without its train.
 
-No knock or flag in a train's forecast depends on anyone's compartment. The compiler checks that just three functions in src/access.stet, and the store's rules, can open a saved compartment or station.
+An order only refers to its trays and its stop. So a steward who edits one of those changes it for everyone who chose it, even in an order that has been started.
+
+No knock or flag depends on anyone's compartment. The compiler also checks that only the store's rules and three functions in src/access.stet can open a saved compartment or station. Beyond the lists above, that no reply gives one away is only tested.
 
 The proofs take Stet's store and sign-in on trust, and say nothing of a call that panics.
 
