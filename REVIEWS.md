@@ -19,3 +19,34 @@ I saw each of these. They follow NOTES.md or look deliberate, but could hurt som
 5. **After a delay from another device, the attendant's first press of Start is refused, however long the new time has been on their screen.** Order for Erie 30, open the queue, and record 20 from Erie elsewhere. Three hours later the card rightly says 07:10, but Start this order gives "That wasn't saved, because this has changed since you opened it." A second press works. An attendant who misses the message leaves with an order that can still be moved or cancelled.
 6. **A start can make someone late without saying so.** With one tray due in 8 minutes, I started an order of four that was due hours later. The first became 10 minutes late, and the server named nobody to warn of. NOTES.md counts *late* as one of two flags, but its rule that a start never flags anyone unwarned holds only for losing a knock.
 7. **Editing a tray changes an order that's already in hand.** Start an Omelet, and rename it Kippers on the menu. The started order is now for Kippers. The menu's dialog does warn of this, but nothing points it out to the passenger.
+
+## 2027-01-08, of fc1a954
+**I found two bugs, both narrow.** I read the code again, and tried what the review above didn't, on the built server, in Chromium and in scenes:
+- Upgrades from data that 52452fa and f1817ab saved, a second server on the same folder, and a journal that's cut short.
+- All 598 time zones, in January and July, against Chromium's own rules. Thai, Persian, Arabic and German browsers, with a delay typed in Persian and Arabic digits.
+- A steward who is demoted or disabled with the queue open, Back after signing out, and the pages that the server draws for a stranger. I searched its log for compartments, notes and boarding codes.
+- 120 passengers joining from one address, and someone joining who has already been invited.
+- An attendant who follows the page for a whole morning, double-clicking Mark served. Each of eight knocks came as planned.
+- A waiting list that's paged, searched and sorted as it shrinks, a half-filled order left for 60 hours, and a form that's open while its order is started or its train's stops change.
+- Running a train again, deleting one with 600 orders or with a passenger's page open, refusals on a phone, dark mode and the printed card.
+
+The train below is TICKET.md's Night Owl.
+
+### Bugs
+1. **After an upgrade, a steward who is made a passenger can still see, change and cancel the orders that they took for others.** It takes data from a release before cd59924. With data from f1817ab, they rightly lose them.
+   - *Input:* Build 52452fa. As Sam, a steward, take five orders for Buffalo 30, in S0 to S4. Start today's build on the same DATA, and have the admin make Sam a passenger.
+   - *Right answer:* Sam gets none of them. NOTES.md says that they "can no longer see or change anything that they ordered as a steward", README.md calls that proved, and SPEC.md keeps other people's compartments and destinations from passengers. The message of cd59924 says that saved orders count as passengers' own, but none of those three makes that exception.
+   - *What it did:* orders/mine gave Sam all five, with their compartments and station. Sam cancelled S0 and moved S1 to compartment 99, and both were saved.
+2. **The order form can promise a knock that's an hour out.** It happens where the browser's rules for the train's time zone differ from the server's. With Chromium 156, that was only so for America/Havana and Cuba, in winter. I didn't try an older browser, which may differ on more.
+   - *Input:* Give the train the zone America/Havana, on 2027-03-01, with no orders. In Chromium, choose an Omelet, "Buffalo, 08:45" and 45 min.
+   - *Right answer:* "We'll aim to knock at 08:00". NOTES.md says that all of a train's times are shown in its one zone, and that's 45 minutes before the time on the same form.
+   - *What it did:* The form said "We'll aim to knock at 07:00, or earlier if we're busy." Once placed, the order's knock was 08:00.
+
+### For the owner to decide
+I saw each of these too.
+
+1. **A delay can wake someone much sooner.** Ann orders for Erie 20, and a steward takes ten orders for Buffalo 120. Ann has 07:00. At 05:40, record 20 from Buffalo, and she has 06:05. That follows the rule that whoever is wanted sooner moves, but her form said "If the train runs late, you sleep longer", and she's asleep when it changes. Should a delay be allowed to move a knock earlier?
+2. **Later orders can move a knock earlier without limit.** Ann orders for Erie 20 and has 07:00. After 25 orders for Buffalo 45 she has 05:30, and none of them is refused or warned. The app guards against making someone late, but not against this. Should there be a limit?
+3. **A start from a screen that's a few seconds behind isn't asked about, however early it has become.** Bob orders four trays for Erie 30, and then Ann one, so she has 06:38. At 06:32 the attendant's phone loses its signal, Bob cancels, and Ann's knock becomes 06:50. The attendant presses Start this order, and when the signal returns it's saved, with a knock of 06:38. NOTES.md has the page ask if a start is over five minutes sooner than its knock.
+
+Two smaller things: "Your breakfasts" says "1 tray ordered" for an order that has been called off. And at 1000 wide, with a compartment named "Royal Suite 12", the waiting list's Start and Call off are past the table's right edge.
