@@ -3,7 +3,12 @@ import server/scenarios
 import ./account { joined }  // so that stet eval has it
 
 // Starts the server and runs a scene.
-pub fn play(scene: fn()) {
+pub fn play(scene: fn()) { run_scene(autostart: true, scene) }
+
+// For a scene that puts files on the disk first, and then starts the server itself.
+pub fn play_unstarted(scene: fn()) { run_scene(autostart: false, scene) }
+
+fn run_scene(autostart: Bool, scene: fn()) {
   settings: [Str] = [
     "ADMIN_EMAIL=admin@example.com",
     "ADMIN_PASSWORD=a-password",
@@ -12,5 +17,5 @@ pub fn play(scene: fn()) {
     "SITE_URL=https://app.example",
   ]
 
-  scenarios.run(main, settings: settings, scene)
+  scenarios.run(main, autostart: autostart, settings: settings, scene)
 }

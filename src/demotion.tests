@@ -1,0 +1,84 @@
+// What becomes of someone's orders when their role changes.
+import calls { Edit, Seen }
+import test_tabs { css }
+import server/scenarios { kill, TestClient }
+import ./aboard { Aboard, set_up_train }
+import ./account { joined, signed_in }
+import ./main { play, play_unstarted }
+import ./orders
+import ./people { id_of }
+import ./queue
+import ./roles { Role }
+import ./trains
+
+// The store as 52452fa saved it, when orders didn't say whether a steward had placed them. On the
+// Night Owl, Sam, a steward, has taken S1 and then S2 for Buffalo 30, and Ann has ordered for
+// Erie 30, in 7. It's from a scene that was played two weeks before, so its passwords work in
+// scenes, and its requests' keys have expired.
+const first_release = embed "first_release/"
+
+fn upgraded_train() -> Aboard {
+  for (name, bytes) in first_release { scenarios.write_file("data/{name}", bytes) }
+  scenarios.start([])
+  steward = signed_in("admin")
+  Aboard { code: steward.send(Server.trains.list())[0].code, steward }
+}
+
+fn give_role(owl: Aboard, name: Str, role: Role) {
+  owl.steward.send(Server.people.set_role(id_of(owl.steward, name), role))
+}
+
+// Each order in the queue, such as "7 06:50 on_time".
+fn lines(owl: Aboard) -> List<Text> {
+  owl.steward.send(Server.queue.list(owl.code))
+    .map(it => "{it.choice.compartment} {it.knock?.label else "never"} {it.status.name}")
+}
+
+// What `user` is told when they cancel the order `id`, and when they change it.
+fn refusals(owl: Aboard, user: TestClient, id: Str) -> List<(Int, Text)> {
+  (was, moved) = (owl.choice("Buffalo", 30, "S1"), owl.choice("Buffalo", 30, "99"))
+  replies = [
+    user.post_call(Server.orders.cancel(owl.code, id, Seen.of(was))),
+    user.post_call(Server.orders.change(owl.code, id, Edit.of(was, moved))),
+  ]
+  replies.map(it => (it.status(), it.text_at("message")))
+}
+
+test "a steward who is made a passenger loses the orders that the first release saved"
+    with scenarios {
+  play_unstarted(() => {
+    (owl, sam, ann) = (upgraded_train(), signed_in("sam"), signed_in("ann"))
+    s1 = sam.send(Server.orders.mine(owl.code))[0].id
+    give_role(owl, "sam", :passenger)
+    for is_restarted in [false, true] {
+      if is_restarted {
+        kill()
+        scenarios.start([])
+      }
+
+      expect owl.knocks(sam).is_empty() and sam.send(Server.orders.my_rides()).is_empty()
+      expect refusals(owl, sam, s1) == refusals(owl, sam, "no such order")
+      expect lines(owl) == ["7 06:50 on_time", "S2 08:09 early", "S1 08:15 on_time"]
+      expect owl.knocks(ann) == ["06:50 on_time"]
+    }
+  })
+}
+
+test "they also lose an order that they placed as a passenger, which is then one that they took"
+    with scenarios, test_tabs {
+  play(() => {
+    (owl, cy) = (set_up_train(), joined("cy"))
+    _ = owl.order(cy, "Erie", 30)
+    give_role(owl, "cy", :passenger)
+    expect owl.knocks(cy) == ["06:50 on_time"]
+
+    give_role(owl, "cy", :steward)
+    give_role(owl, "cy", :passenger)
+    tab = owl.steward.open_tab("/trains/{owl.code}")
+    expect tab.texts(css(".knock-cell .time")) == ["06:50"]
+    expect tab.texts(css(".queue .compartment + small")) == ["Taken by cy"]
+
+    _ = owl.order(cy, "Buffalo", 45)
+    expect owl.knocks(cy) == ["08:00 on_time"]
+  })
+}
