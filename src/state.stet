@@ -83,6 +83,14 @@ pub State is saved_state.Stored {
     kept_taken = tx.keeps_rule("only a steward can touch an order that a steward took", taken_stay)
     proved require kept_taken
 
+    // An order that the first release saved doesn't say whether a steward took it for someone else.
+    none_are_kept = tx.members.new_roles().all(given => {
+      given.role >= Role.steward.rank()
+        or orders.all_with_key(it => it.owner, given.id).values().all(it => it.is_by_steward)
+    })
+
+    tx.guard_rule("whoever is made a passenger keeps no earlier order", none_are_kept)
+
     same_stages =
       orders.all_changes(before.orders, (_, was, now) => order_rules.keeps_stage(was, now))
     kept_stages =

@@ -80,6 +80,24 @@ test "only a steward can touch an order that a steward took" {
   expect is_allowed("sam", role, it => it.orders.remove(("owl", "taken"))) == (role == steward)
 }
 
+// Cy placed an order that isn't marked as a steward's. An admin gives Cy `role`, and in the same
+// change may mark it.
+fn may_give_role(role: Role, stage: Stage, is_marked: Bool) -> Bool {
+  var before = sample_state(), tx = saved_state.fake_tx("admin", Moment.epoch(), Role.admin.rank())
+  cy = members.add_account(edit tx, "cy@example.com", members.no_password(), database).id
+  before.force_order("started", cy, stage)
+  var after = copy before
+  members.set_role(edit tx, cy, role.rank(), members.allowed_by_app(), database)
+  after.force_order("started", cy, stage, is_by_steward: is_marked)
+  saved_state.run_rules(before, after, edit tx)
+  tx.broken_rule is none
+}
+
+test "whoever is made a passenger keeps no earlier order" {
+  (role, stage) = (each(Role.all), each(Stage.waiting, :started(100), :served(100), :called_off))
+  expect may_give_role(role, stage, is_marked: false) == (role is not :passenger)
+}
+
 test "only a steward can start or finish a tray" {
   expect is_allowed("sam", steward, it => it.force_order("started", "ann", :served(100)))
   expect not is_allowed("ann", it => it.force_order(each("started", "new"), "ann", :served(100)))
