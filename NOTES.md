@@ -8,7 +8,7 @@ These say what the app does for now.
 Who may see and do what:
 - A **visitor** can only join or sign in.
 - A **passenger** who has a train's code sees its stops, delays and menu, and orders from it. They see, change and cancel only their own orders.
-- A **steward** enters trains, stops and menus, records delays, sees every order and works the queue. They can invite and disable passengers. They can order for someone who has no phone, but can't rewrite what a passenger chose. If they're made a passenger, they can no longer see or change anything that they ordered as a steward, even their own breakfast. Those trays stay in the queue.
+- A **steward** enters trains, stops and menus, records delays, sees every order and works the queue. They can invite and disable passengers. They can order for someone who has no phone, but can't rewrite what a passenger chose. If they're made a passenger, they can no longer see, change or cancel any order from before then, whichever release saved it.
 - An **admin** is a steward who also gives out roles.
 
 The queue:
@@ -29,6 +29,7 @@ The queue:
 
 ## Other rules
 - Anyone who has an account and a train's boarding code is a passenger on it. There are no tickets to check against, so they could name a compartment that isn't theirs. The steward sees who ordered, or "Taken by" the steward who did.
+- A steward or admin who is made a passenger loses every order then in their name, even one that they placed as a passenger. It counts from then on as taken by a steward, and keeps its place, stage and knock. Giving a passenger that role again takes nothing away.
 - Every steward can work every train, and the attendant signs in as a steward.
 - A passenger's own knock or refusal can hint at where somebody gets off. By ordering and cancelling, they can find when the attendant is busy, and a delay from Buffalo that ends their clash shows that somebody gets off there or beyond. The app never says who, or which compartment, but on a near-empty train they could guess.
 - A train has one time zone, in which all of its times are entered and shown, and one breakfast. A second morning is a second train.

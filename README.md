@@ -20,7 +20,7 @@ The server also starts with no settings, but then has no admin. Admins make stew
 Here an order is *flagged* if it can't be served with ten minutes to eat. One that's only late isn't.
 
 In each list of orders that the server sends to a passenger or a steward:
-- A passenger gets each of their own orders on the train once. They get nobody else's, nor any that they took while they were a steward. A steward's queue has everyone's, by the time of their knock.
+- A passenger gets each of their own orders on the train once. They get nobody else's, nor any that counts as taken by a steward. A steward's queue has everyone's, by the time of their knock.
 - Each order has all of its trays, its station, and one knock or flag for them all. That goes by its own stop's time and delay.
 - An order that has been started keeps its time, and is flagged if that leaves too little to eat.
 - Each waiting order either has a knock that leaves ten minutes to eat, or is flagged. It's marked early or late just when it is.
@@ -60,7 +60,7 @@ No knock or flag depends on anyone's compartment. The compiler also checks that 
 The proofs take Stet's store and sign-in on trust, and say nothing of a call that panics.
 
 ## What's checked on every save
-These are checked as the server runs, and not proved: a train has only one order in hand, an order has one to four trays, its station and trays are on its train, and no change to a train's stops, delays or settings has it make up more than half of the time between two stops, which also keeps them in order.
+These are checked as the server runs, and not proved: a train has only one order in hand, an order has one to four trays, its station and trays are on its train, whoever is made a passenger keeps no earlier order, and no change to a train's stops, delays or settings has it make up more than half of the time between two stops, which also keeps them in order.
 
 ## What's only tested
 - Turning a time on the train's clock into an instant, in its time zone, and an instant into the label that's shown. The claims use the same conversion as the code.
@@ -87,6 +87,8 @@ The page uses Stet's look, data table, tabs, dialogs, menus, combobox, toasts, t
 
 ## Putting it online
 Once this release has saved anything, one from before orders had several trays won't start on its data. So back that up before you upgrade.
+
+The first releases didn't record which orders a steward took. A steward who is made a passenger now loses all of their orders, but someone who was made one before the app did that keeps such old orders. To take those away, make them a steward and then a passenger again, which takes their own orders too.
 
 For a hosting service, run `stet release --verify --target x86_64-linux-gnu` and then `stet deploy docker`, which adds a Dockerfile and out/backup. Ship everything in out/, and give it these settings. `stet doc DEPLOY BACKUPS` has the rest.
 - HOST=0.0.0.0 serves other machines, and PORT is 8080 by default. HOSTS lists the names that people call it by, separated by commas, such as notes.example.com or a router's nas.lan or nas.fritz.box. The server refuses any other, apart from an address or a local name such as localhost.

@@ -82,3 +82,25 @@ test "they also lose an order that they placed as a passenger, which is then one
     expect owl.knocks(cy) == ["08:00 on_time"]
   })
 }
+
+// Cy has an order at each stage from their time as a passenger, and one on another train.
+test "only being made a passenger takes orders away, and each keeps its place, stage and knock"
+    with scenarios {
+  (was, given) = (each(Role.all), each(Role.all))
+  play(() => {
+    (owl, lark, cy, ann) = (set_up_train(), set_up_train(), joined("cy"), joined("ann"))
+    ids = ["1", "2", "3", "4"].map(it => owl.order(cy, "Erie", 30, it))
+    _ = (owl.order(ann, "Erie", 30, "A"), lark.order(cy, "Erie", 30))
+    owl.steward.send(Server.queue.call_off(owl.code, owl.cue(ids[0])))
+    owl.start(ids[1])
+    owl.serve(ids[1])
+    owl.start(ids[2])
+    before = lines(owl)
+
+    give_role(owl, "cy", was)
+    give_role(owl, "cy", given)
+    is_demoted = was is not :passenger and given is :passenger
+    expect (owl.knocks(cy).size, lark.knocks(cy).size) == if is_demoted { (0, 0) } else { (4, 1) }
+    expect lines(owl) == before and owl.knocks(ann) == ["06:44 early"]
+  })
+}

@@ -55,5 +55,6 @@ type ChosenTray = Text where not it.is_empty(), "Choose a tray."
 pub type Stage = waiting | started(knock: Minute) | served(at: Minute) | called_off
 
 // The choice's owner is whoever ordered. A steward may have done so for someone else, so such an
-// order is only theirs for as long as they're a steward.
+// order is only theirs for as long as they're a steward. When a steward is made a passenger, all
+// of their orders come to count as such.
 pub data Order { choice: Private<Choice>, stage: Stage = :waiting, is_by_steward: Bool = false }

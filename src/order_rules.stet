@@ -1,6 +1,8 @@
 // How a saved order may change. `State.rules` holds every change to these. In each, `was` is none
 // for an order that's being added, and `now` is none for one that's being removed.
+import server/members { NewRole }
 import ./order { Order }
+import ./roles { Role }
 
 pub fn is_chosen_by(user_id: Str, was: Order?, now: Order?) -> Bool {
   current = now else return true
@@ -9,12 +11,15 @@ pub fn is_chosen_by(user_id: Str, was: Order?, now: Order?) -> Bool {
     or (previous.choice.owner == user_id and current.choice.owner == user_id)
 }
 
-// An order says for good whether a steward placed it. If one did, only a steward can touch it.
-pub fn stays_with_stewards(is_steward: Bool, was: Order?, now: Order?) -> Bool {
+// An order is a steward's for good if one placed it, or once its owner has been made a passenger.
+// Only a steward can then touch it. `given` has the roles that this change gives.
+pub fn stays_with_stewards(is_steward: Bool, given: [NewRole], was: Order?, now: Order?) -> Bool {
   previous = was else return now?.is_by_steward == is_steward
   if previous.is_by_steward and not is_steward { return false }
   current = now else return true
+  is_demoted = given.any(it => it.id == previous.choice.owner and it.role < Role.steward.rank())
   current.is_by_steward == previous.is_by_steward
+    or (current.is_by_steward and is_steward and is_demoted)
 }
 
 pub fn keeps_stage(was: Order?, now: Order?) -> Bool {
@@ -25,7 +30,8 @@ pub fn keeps_stage(was: Order?, now: Order?) -> Bool {
 // A steward can finish a started tray or put it back, but never as part of a change to the train.
 pub fn leaves_started_tray(was: Order?, now: Order?, has_train_changed: Bool) -> Bool {
   previous = was else return true
-  if previous.stage is not :started(_) or now == previous { return true }
+  if previous.stage is not :started(_) { return true }
   current = now else return false
+  if current == Order { ..previous, is_by_steward: current.is_by_steward } { return true }
   not has_train_changed and current.choice == previous.choice and current.stage is not :started(_)
 }

@@ -10,6 +10,7 @@ import server/password_reset
 import ./account
 import ./account { UserName }
 import ./account_mail
+import ./order { Order }
 import ./roles
 import ./roles { Role }
 import ./state { database, State }
@@ -74,9 +75,31 @@ export mutation withdraw(staff: Staff, edit db: State, edit tx: Tx, id: Text) {
   db.names.remove(id)
 }
 
-export mutation set_role(staff: Staff, edit _db: State, edit tx: Tx, id: Text, role: Role) {
+export mutation set_role(staff: Staff, edit db: State, edit tx: Tx, id: Text, role: Role) {
   roles.check_at_least(staff.role, :admin)
+
+  // Someone who is a passenger already keeps their orders.
+  if role is :passenger and tx.members.get(id)?.role == role.rank() { return }
   members.set_role(edit tx, id, role.rank(), members.as_staff(staff), database)
+  if role is :passenger { leave_orders_with_stewards(edit db, id) }
+}
+
+// Has each of this person's orders count as one that a steward took.
+fn leave_orders_with_stewards(edit db: State, owner: Text) {
+  claim every key: (Text, Text) {
+    db.orders.row(key) == (old db).orders.row(key)
+      .map(was => Order { ..was, is_by_steward: was.is_by_steward or was.choice.owner == owner })
+  }
+
+  keys = db.orders.all_with_key(it => it.owner, owner).keys()
+  for done, key in keys {
+    invariant every any_key: (Text, Text) {
+      db.orders.row(any_key) == (old db).orders.row(any_key)
+        .map(was => Order { ..was, is_by_steward: was.is_by_steward or keys[..done].has(any_key) })
+    }
+
+    _ = db.orders.update(key, it => { it.is_by_steward = true })
+  }
 }
 
 // For someone who has left. They're signed out and can't sign in, and their rows stay.

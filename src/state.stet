@@ -53,6 +53,7 @@ pub State is saved_state.Stored {
   fn rules(before: State, after: State, edit tx: saved_state.Tx) {
     State { names, trains, orders } = after
     is_steward = tx.role >= Role.steward.rank()
+    roles_given = tx.members.new_roles().list()
 
     only_own_name = names.all_changes(before.names, (member_id, _, _) => member_id == tx.user_id)
     tx.guard_rule("only a steward can set someone else's name", only_own_name or is_steward)
@@ -78,13 +79,13 @@ pub State is saved_state.Stored {
 
     taken_stay = orders.all_changes(
       before.orders,
-      (_, was, now) => order_rules.stays_with_stewards(is_steward, was, now),
+      (_, was, now) => order_rules.stays_with_stewards(is_steward, roles_given, was, now),
     )
     kept_taken = tx.keeps_rule("only a steward can touch an order that a steward took", taken_stay)
     proved require kept_taken
 
     // An order that the first release saved doesn't say whether a steward took it for someone else.
-    none_are_kept = tx.members.new_roles().all(given => {
+    none_are_kept = roles_given.all(given => {
       given.role >= Role.steward.rank()
         or orders.all_with_key(it => it.owner, given.id).values().all(it => it.is_by_steward)
     })

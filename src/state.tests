@@ -98,6 +98,12 @@ test "whoever is made a passenger keeps no earlier order" {
   expect may_give_role(role, stage, is_marked: false) == (role is not :passenger)
 }
 
+test "a passenger's order only comes to count as a steward's when its owner is made a passenger" {
+  (role, stage) = (each(Role.all), each(Stage.waiting, :started(100), :served(100), :called_off))
+  expect may_give_role(role, stage, is_marked: true) == (role is :passenger)
+  expect not is_allowed("sam", steward, it => it.force_order("waiting", "ann", is_by_steward: true))
+}
+
 test "only a steward can start or finish a tray" {
   expect is_allowed("sam", steward, it => it.force_order("started", "ann", :served(100)))
   expect not is_allowed("ann", it => it.force_order(each("started", "new"), "ann", :served(100)))
