@@ -64,7 +64,8 @@ The queue:
 - Start, Mark served, Call off and Put back act on a whole order, which is one line in the queue. "Still to make" and the count of those that can't be served go by trays.
 - Starting an order fixes its knock at its own trip's length from then, even if that's sooner than was planned. The page asks first if it's over five minutes sooner than its knock, or for a flagged order than the time that was asked for. Only one order can be in hand at a time.
 - The timeline draws each trip to its length by the current settings, even the one in hand. On a wide screen all of it fits in its card, however narrow that makes the trips, and on a narrow one it scrolls. A trip's compartment is left out if it doesn't fit whole.
-- Starting an order or calling it off is refused if its trays, anything else that was chosen, its wanted time or whether it can make its stop has changed since the steward's screen was drawn.
+- A delay that the screen already shows stops no press. Start or Call off is refused if the order's wanted time, or whether it can make its stop, isn't what the screen showed at the press, before any question. So it is if the knock isn't, and a delay has been recorded since.
+- A change to the trays, or to anything else that was chosen, stops the next Start or Call off of that order, even once the screen shows it.
 - Every start button and Put back asks first if it would flag another order, and names each compartment that would lose its knock. If by the time the press arrives it would flag an order that the steward wasn't told of, it's refused, and they're asked to look again.
 - A flagged order waits for the steward, who can start it anyway or call it off. It rejoins the queue by itself if there comes to be time for it.
 - A steward can put back an order that was started, served or called off by mistake. It then follows the train again, in its old place. Once they've confirmed it, that can leave a later order flagged. It can also give its passenger more than four trays.

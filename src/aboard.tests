@@ -1,5 +1,5 @@
 // A train that's ready for orders, and shorthand for what people do on it.
-import calls { Edit, Seen }
+import calls { Edit, ExportCall, Seen }
 import server/scenarios { TestClient }
 import ./account { signed_in }
 import ./delays { Running }
@@ -113,11 +113,38 @@ pub fn Aboard.ticket(self, id: Str) -> Ticket {
   listed.first_where(it => it.id == id) else panic("not in the queue")
 }
 
-pub fn Aboard.cue(self, id: Str) -> Seen<Cue> {
-  ticket = @ticket(id)
-  is_flagged = ticket.status is :out_of_time
-  Seen.of(Cue { id, choice: ticket.choice, wanted: ticket.wanted.minute, is_flagged })
+// An order as a steward's screen had it. Each method gives the call that its button would make.
+pub data Card { code: Text, ticket: Ticket, report_count: Int }
+
+pub fn Aboard.card(self, id: Str) -> Card {
+  report_count = @steward.send(Server.journey.get(@code)).report_count
+  Card { code: @code, ticket: @ticket(id), report_count }
 }
 
-pub fn Aboard.start(self, id: Str) { @steward.send(Server.queue.start(@code, @cue(id))) }
-pub fn Aboard.serve(self, id: Str) { @steward.send(Server.queue.serve(@code, id)) }
+fn Card.cue(self) -> Cue {
+  Cue {
+    id: @ticket.id,
+    wanted: @ticket.wanted.minute,
+    knock: @ticket.knock?.minute,
+    report_count: @report_count,
+  }
+}
+
+pub fn Card.start(self, warned: List<Text> = []) -> ExportCall<()> {
+  Server.queue.start(@code, @cue(), Seen.of(@ticket.choice), warned)
+}
+
+pub fn Card.call_off(self) -> ExportCall<()> {
+  Server.queue.call_off(@code, @cue(), Seen.of(@ticket.choice))
+}
+
+pub fn Card.serve(self) -> ExportCall<()> { Server.queue.serve(@code, @ticket.id) }
+
+pub fn Card.put_back(self, warned: List<Text> = []) -> ExportCall<()> {
+  Server.queue.put_back(@code, @ticket.id, Seen.of(@ticket.status), warned)
+}
+
+pub fn Aboard.start(self, id: Str) { @steward.send(@card(id).start()) }
+pub fn Aboard.call_off(self, id: Str) { @steward.send(@card(id).call_off()) }
+pub fn Aboard.serve(self, id: Str) { @steward.send(@card(id).serve()) }
+pub fn Aboard.put_back(self, id: Str) { @steward.send(@card(id).put_back()) }

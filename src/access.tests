@@ -5,13 +5,11 @@ import server/scenarios { TestClient, anonymous }
 import server/two_worlds
 import ./aboard { Aboard, set_up_train }
 import ./account { joined, signed_in }
-import ./forecast { Status }
 import ./main { play }
 import ./menu { tray_id }
 import ./order { Choice, Compartment }
 import ./orders
 import ./people { id_of, invited }
-import ./queue
 import ./stops { stop_at }
 import ./train { TrayDetails }
 import ./trains { night_owl }
@@ -113,8 +111,8 @@ fn use_each_route(user: TestClient, compartment: Compartment) {
   )
   user.send(Server.orders.cancel(owl.code, ids[1], Seen.of(for_two)))
 
-  owl.steward.send(Server.queue.call_off(owl.code, owl.cue(ids[2])))
-  owl.steward.send(Server.queue.put_back(owl.code, ids[2], Seen.of(Status.called_off)))
+  owl.call_off(ids[2])
+  owl.put_back(ids[2])
   owl.start(ids[2])
   owl.delay("Erie", 20)
   owl.serve(ids[2])

@@ -91,7 +91,7 @@ test "only being made a passenger takes orders away, and each keeps its place, s
     (owl, lark, cy, ann) = (set_up_train(), set_up_train(), joined("cy"), joined("ann"))
     ids = ["1", "2", "3", "4"].map(it => owl.order(cy, "Erie", 30, it))
     _ = (owl.order(ann, "Erie", 30, "A"), lark.order(cy, "Erie", 30))
-    owl.steward.send(Server.queue.call_off(owl.code, owl.cue(ids[0])))
+    owl.call_off(ids[0])
     owl.start(ids[1])
     owl.serve(ids[1])
     owl.start(ids[2])

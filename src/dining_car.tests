@@ -161,7 +161,7 @@ fn outcomes(owl: Aboard) -> List<Text> {
 test "Put back asks before it takes another compartment's knock" with scenarios, test_tabs {
   play(() => {
     (owl, ids) = with_cleveland_full()
-    owl.steward.send(Server.queue.call_off(owl.code, owl.cue(ids[0])))
+    owl.call_off(ids[0])
     _ = owl.order(joined("di"), "Cleveland", 20, "4")
     tab = open_queue(owl)
     tab.click("Finished (1)")
@@ -181,7 +181,7 @@ test "a held-up Put back is refused if it would now take someone's knock"
     with scenarios, test_tabs {
   play(() => {
     ((owl, ids), di) = (with_cleveland_full(), joined("di"))
-    owl.steward.send(Server.queue.call_off(owl.code, owl.cue(ids[0])))
+    owl.call_off(ids[0])
     tab = open_queue(owl)
     tab.click("Finished (1)")
     tab.set_network(:late_request(10s))
@@ -203,7 +203,7 @@ test "a press is refused if it would flag another tray than the one that was nam
   (button, answer) = each(("Put back 1", "Put it back"), ("Start E", "Start it now"))
   play(() => {
     ((owl, ids), di) = (with_cleveland_full(), joined("di"))
-    owl.steward.send(Server.queue.call_off(owl.code, owl.cue(ids[0])))
+    owl.call_off(ids[0])
     (_, named) = (owl.order(di, "Erie", 20, "E"), owl.order(di, "Cleveland", 20, "4"))
     wait(1h)
     tab = open_queue(owl)
@@ -268,7 +268,7 @@ fn with_every_kind_of_tray() -> Aboard {
   ids = ["S", "C", "1", "2", "3", "B"].map(it => owl.order(owl.steward, "Cleveland", 20, it))
   owl.start(ids[0])
   owl.serve(ids[0])
-  owl.steward.send(Server.queue.call_off(owl.code, owl.cue(ids[1])))
+  owl.call_off(ids[1])
   owl.delay("Cleveland", 0)
   _ = owl.order(owl.steward, "Erie", 30, "E")
   owl
@@ -316,7 +316,7 @@ test "an order is one line in the queue, and what's still to make goes by trays"
     expect tab.texts(css(".tally strong")) == ["3", "2"]
       and tab.is_visible("Next: start in 3 h 42 min")
 
-    owl.steward.send(Server.queue.call_off(owl.code, owl.cue(bobs)))
+    owl.call_off(bobs)
     expect becomes_true(5s, () => tab.is_visible("Next: start in 3 h 48 min"))
     expect tab.texts(css(".next-order strong")) == ["2 × Continental, 2 × Omelet"]
   })

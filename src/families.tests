@@ -4,12 +4,10 @@ import tasks
 import server/scenarios { TestClient, wait }
 import ./aboard { Aboard, set_up_train }
 import ./account { joined }
-import ./forecast { Status }
 import ./main { play }
 import ./menu
 import ./order { Choice }
 import ./orders
-import ./queue
 import ./train { TrayDetails }
 
 fn told(owl: Aboard, people: [TestClient]) -> List<Text> { people.flat_map(it => owl.knocks(it)) }
@@ -110,11 +108,11 @@ test "a started order keeps its knock and its trays, until it's put back" with s
     (owl, ann) = (set_up_train(), joined("ann"))
     id = owl.order_trays(ann, "CCC", "Erie", 30)
     wait(158m)
-    of_three = owl.cue(id)
+    of_three = owl.card(id)
     owl.change_trays(ann, id, each("CCCC", "CCO", "CC"))
     for press in [
-      Server.queue.start(owl.code, of_three),
-      Server.queue.call_off(owl.code, of_three),
+      of_three.start(),
+      of_three.call_off(),
     ] {
       expect owl.steward.send(press) fails e and e.code == "changed_elsewhere"
     }
@@ -131,7 +129,7 @@ test "a started order keeps its knock and its trays, until it's put back" with s
     wait(12m)
     owl.serve(id)
     expect owl.knocks(ann) == ["06:50 served"]
-    owl.steward.send(Server.queue.put_back(owl.code, id, Seen.of(Status.served)))
+    owl.put_back(id)
     expect owl.knocks(ann) == ["07:20 on_time"] and tray_names(owl, id).size == 4
   })
 }
@@ -162,9 +160,9 @@ test "someone who is over the limit after a Put back may swap or remove trays, b
   play(() => {
     (owl, ann) = (set_up_train(), joined("ann"))
     first = owl.order_trays(ann, "CCC", "Erie", 30)
-    owl.steward.send(Server.queue.call_off(owl.code, owl.cue(first)))
+    owl.call_off(first)
     second = owl.order_trays(ann, "CCC", "Buffalo", 30)
-    owl.steward.send(Server.queue.put_back(owl.code, first, Seen.of(Status.called_off)))
+    owl.put_back(first)
     owl.change_trays(ann, second, "COO")
     owl.change_trays(ann, second, "CO")
     expect owl.change_trays(ann, second, "COO") fails e and e.message.contains("up to 4 trays")
@@ -212,7 +210,7 @@ test "freed time lets an older order back in, even if a later one loses its knoc
     match freeing {
       :smaller => owl.change_trays(ann, id, "CC")
       :cancelled => ann.send(Server.orders.cancel(owl.code, id, Seen.of(owl.ticket(id).choice)))
-      :called_off => owl.steward.send(Server.queue.call_off(owl.code, owl.cue(id)))
+      :called_off => owl.call_off(id)
       :served => {
         wait(1h)
         owl.start(id)

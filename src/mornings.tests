@@ -263,22 +263,22 @@ fn Run.press(edit self, place: Size, button: Press) {
       changed.stage = :started(@model.now + @model.length(was))
       told = @told_of(changed, warned, is_allowed)
       is_allowed = is_allowed and @model.losers(changed).all(it => told.has(it))
-      steward.post_call(Server.queue.start(code, @owl.cue(id), told))
+      steward.post_call(@owl.card(id).start(told))
     }
     :serve => {
       is_allowed = was.stage is :started(_)
       changed.stage = :served(@model.now)
-      steward.post_call(Server.queue.serve(code, id))
+      steward.post_call(@owl.card(id).serve())
     }
     :call_off => {
       changed.stage = :called_off
-      steward.post_call(Server.queue.call_off(code, @owl.cue(id)))
+      steward.post_call(@owl.card(id).call_off())
     }
     :put_back(warned) => {
       changed.stage = :waiting
       told = @told_of(changed, warned, was.stage is not :waiting)
       is_allowed = @model.losers(changed).all(it => told.has(it))
-      steward.post_call(Server.queue.put_back(code, id, Seen.of(@owl.ticket(id).status), told))
+      steward.post_call(@owl.card(id).put_back(told))
     }
   }
 

@@ -143,7 +143,7 @@ test "nothing leaks once her tray is flagged, called off or served" with scenari
     wait(80m)
     match ending {
       :out_of_time => {}
-      :called_off => owl.steward.send(Server.queue.call_off(owl.code, owl.cue(id)))
+      :called_off => owl.call_off(id)
       :served => {
         owl.start(id)
         owl.serve(id)

@@ -13,9 +13,13 @@ import ./ticket_promises { are_only_flagged_if_warned, are_true_tickets, flags_o
 import ./tickets { Ticket }
 import ./train_clock { minute_of }
 
-// What a steward goes by when they start an order or call it off. If any of it has changed since
-// their screen was drawn, they're asked to look again.
-pub data Cue { id: Text, choice: Choice, wanted: Minute, is_flagged: Bool }
+// A waiting order's times, as the steward's screen had them when they pressed Start or Call off.
+pub data Cue {
+  id: Text,
+  wanted: Minute,
+  knock: Minute?,     // none if it's flagged
+  report_count: Int,  // the train's
+}
 
 // Gives every order on the train, by the time of its knock.
 export query list(steward: Staff, db: State, now: Now, code: Text) -> List<Ticket> {
@@ -62,36 +66,44 @@ export mutation start(
   edit db: State,
   now: Now,
   code: Text,
-  seen: Seen<Cue>,
+  cue: Cue,
+  chosen: Seen<Choice>,
   warned: List<Text> = [],
 ) {
   claim if succeeds and steward.role >= Role.steward.rank() {
-    flags_only(old db, db, code, now, seen.value.id, warned)
+    flags_only(old db, db, code, now, cue.id, warned)
   }
 
   // The knock leaves the full time for the trays that the steward saw.
   claim if succeeds {
     db.trains.row(code) is some(train)
-      and db.orders.row((code, seen.value.id)) is some(started)
+      and db.orders.row((code, cue.id)) is some(started)
       and started.stage is :started(knock)
-      and knock == now.seconds().floor_div(60) + trip_for(train, seen.value.choice)
+      and knock == now.seconds().floor_div(60) + trip_for(train, chosen.value)
   }
 
-  var saved = waiting_order(db, steward, code, seen, now)
+  var saved = waiting_order(db, steward, code, cue, chosen, now)
   if db.orders.count_by(it => it.in_hand, code) > 0 {
     fail calls.invalid("Another tray is already on its way. Finish that one first.")
   }
 
   // These are the order's trays, since it's as the steward saw it.
-  length = access.train(db, code).trip_length(seen.value.choice.tray_ids.size)
+  length = access.train(db, code).trip_length(chosen.value.tray_ids.size)
   saved.stage = :started(minute_of(now) + length)
-  save_if_warned(edit db, steward, code, seen.value.id, saved, now, warned)
+  save_if_warned(edit db, steward, code, cue.id, saved, now, warned)
 }
 
-export mutation call_off(steward: Staff, edit db: State, now: Now, code: Text, seen: Seen<Cue>) {
-  var saved = waiting_order(db, steward, code, seen, now)
+export mutation call_off(
+  steward: Staff,
+  edit db: State,
+  now: Now,
+  code: Text,
+  cue: Cue,
+  chosen: Seen<Choice>,
+) {
+  var saved = waiting_order(db, steward, code, cue, chosen, now)
   saved.stage = :called_off
-  db.orders.put((code, seen.value.id), saved)
+  db.orders.put((code, cue.id), saved)
 }
 
 export mutation serve(steward: Staff, edit db: State, now: Now, code: Text, id: Text) {
@@ -173,13 +185,27 @@ fn find(db: State, steward: Staff, code: Str, id: Str, now: Moment) -> Ticket {
 }
 
 // Gives the order if it's still waiting, and is as the steward saw it.
-fn waiting_order(db: State, steward: Staff, code: Str, seen: Seen<Cue>, now: Moment) -> Order {
-  id = seen.value.id
-  saved = access.order_to_work_on(db, steward, code, id)
+fn waiting_order(
+  db: State,
+  steward: Staff,
+  code: Str,
+  cue: Cue,
+  chosen: Seen<Choice>,
+  now: Moment,
+) -> Order {
+  saved = access.order_to_work_on(db, steward, code, cue.id)
   if saved.stage is not :waiting { fail calls.invalid(where_it_is(saved.stage)) }
-  ticket = find(db, steward, code, id, now)
-  is_flagged = ticket.status is :out_of_time
-  seen.check_unchanged(Cue { id, choice: ticket.choice, wanted: ticket.wanted.minute, is_flagged })
+  ticket = find(db, steward, code, cue.id, now)
+  chosen.check_unchanged(ticket.choice)
+  Seen.of((cue.wanted, cue.knock is none))
+    .check_unchanged((ticket.wanted.minute, ticket.status is :out_of_time))
+
+  // A delay can move the knock alone, by moving an order that it clashes with. So can other orders
+  // and the clock, which don't stop a press.
+  if cue.report_count != access.train(db, code).report_count {
+    Seen.of(cue.knock).check_unchanged(ticket.knock?.minute)
+  }
+
   saved
 }
 

@@ -50,7 +50,7 @@ test "a passenger can't change or cancel a started tray, until it's put back" wi
     expect ann.send(change) fails e and e.message.contains("has been started")
     expect ann.send(Server.orders.cancel(owl.code, id, Seen.of(choice))) fails e
       and e.message.contains("has been started")
-    owl.steward.send(Server.queue.put_back(owl.code, id, Seen.of(Status.started)))
+    owl.put_back(id)
     _ = ann.send(change)
     expect owl.knocks(ann) == ["08:15 on_time"]
   })
@@ -60,18 +60,16 @@ test "a steward whose screen is behind is told what has happened" with scenarios
   play(() => {
     owl = set_up_train()
     (sam, id) = (copy owl.steward, owl.order(joined("ann"), "Erie", 30))
-    before_delay = owl.cue(id)
+    before_delay = owl.card(id)
     owl.delay("Erie", 60)
-    expect sam.send(Server.queue.start(owl.code, before_delay)) fails e
-      and e.code == "changed_elsewhere"
-    expect sam.send(Server.queue.call_off(owl.code, before_delay)) fails e
-      and e.code == "changed_elsewhere"
+    expect sam.send(before_delay.start()) fails e and e.code == "changed_elsewhere"
+    expect sam.send(before_delay.call_off()) fails e and e.code == "changed_elsewhere"
     expect owl.serve(id) fails e and e.message == "That tray hasn't been started."
     owl.start(id)
     expect owl.start(id) fails e and e.message == "That tray has already been started."
+    in_hand = owl.card(id)
     owl.serve(id)
-    expect sam.send(Server.queue.put_back(owl.code, id, Seen.of(Status.started))) fails e
-      and e.code == "changed_elsewhere"
+    expect sam.send(in_hand.put_back()) fails e and e.code == "changed_elsewhere"
   })
 }
 
@@ -84,7 +82,7 @@ test "a held-up press goes through just when the tray's flag is as the steward s
     (owl, ann) = (set_up_train(), joined("ann"))
     (anns, bos) = owl.flag_an_order(ann, joined("bo"))
     id = if was_flagged { bos } else { anns[2] }
-    seen = owl.cue(id)
+    seen = owl.card(id)
     match meanwhile {
       :nothing => {}
       :time_passes => wait(63m)
@@ -100,9 +98,9 @@ test "a held-up press goes through just when the tray's flag is as the steward s
 
     is_flagged = owl.ticket(id).status is :out_of_time
     press = if is_start {
-      Server.queue.start(owl.code, seen, anns + [bos])  // It may flag whomever it has to.
+      seen.start(anns + [bos])  // It may flag whomever it has to.
     } else {
-      Server.queue.call_off(owl.code, seen)
+      seen.call_off()
     }
 
     expect (owl.steward.post_call(press).status() == 200) == (is_flagged == was_flagged)
@@ -129,10 +127,10 @@ test "a passenger can't see the queue or work it, even for their own tray" with 
     expect ann.send(Server.queue.list(owl.code)) fails e and e.kind is :forbidden
     expect ann.send(Server.queue.risks(owl.code)) fails e and e.kind is :forbidden
     for call in [
-      Server.queue.start(owl.code, owl.cue(id)),
-      Server.queue.call_off(owl.code, owl.cue(id)),
-      Server.queue.serve(owl.code, id),
-      Server.queue.put_back(owl.code, id, Seen.of(Status.on_time)),
+      owl.card(id).start(),
+      owl.card(id).call_off(),
+      owl.card(id).serve(),
+      owl.card(id).put_back(),
     ] {
       expect ann.send(call) fails e and e.kind is :forbidden
     }
@@ -142,8 +140,7 @@ test "a passenger can't see the queue or work it, even for their own tray" with 
 test "of two trays that are started at once, only one is" with scenarios {
   play(() => {
     (owl, ann) = (set_up_train(), joined("ann"))
-    starts =
-      ["Erie", "Buffalo"].map(it => Server.queue.start(owl.code, owl.cue(owl.order(ann, it, 30))))
+    starts = ["Erie", "Buffalo"].map(it => owl.card(owl.order(ann, it, 30)).start())
     replies = simulate(only: [], () => tasks.map_index(2, i => owl.steward.post_call(starts[i])))
     expect replies.count(it => it.status() == 200) == 1
     expect replies.count(it => it.contains("already on its way")) == 1
@@ -155,7 +152,7 @@ test "if a start races with a cancellation, exactly one of them happens" with sc
     (owl, ann) = (set_up_train(), joined("ann"))
     id = owl.order(ann, "Erie", 30)
     racers = [
-      (copy owl.steward, Server.queue.start(owl.code, owl.cue(id))),
+      (copy owl.steward, owl.card(id).start()),
       (copy ann, Server.orders.cancel(owl.code, id, Seen.of(owl.choice("Erie", 30)))),
     ]
     worked = simulate(
@@ -171,8 +168,8 @@ test "if Put back races with an order for the last turn, exactly one of them hap
   play(() => {
     (owl, ann) = (set_up_train(), joined("ann"))
     ids = List.filled_by(3, _ => owl.order(owl.steward, "Cleveland", 20))
-    owl.steward.send(Server.queue.call_off(owl.code, owl.cue(ids[0])))
-    putting_back = Server.queue.put_back(owl.code, ids[0], Seen.of(Status.called_off))
+    owl.call_off(ids[0])
+    putting_back = owl.card(ids[0]).put_back()
     placing = Server.orders.place(owl.code, owl.choice("Cleveland", 20))
     replies = simulate(only: [], () => tasks.map_index(2, i => if i == 0 {
       owl.steward.post_call(putting_back)

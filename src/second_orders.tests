@@ -7,7 +7,6 @@ import ./account { joined }
 import ./main { play }
 import ./orders
 import ./people { invited }
-import ./queue
 
 const two_orders = "2 orders for this compartment"
 const anns_in_7 = "Compartment 7 already has an order: 2 × Continental for Erie, knock at 06:50."
@@ -168,7 +167,7 @@ test "a flagged order is marked, and has its line in the notice until it's calle
       "Compartment 3 already has an order: 1 × Omelet for Erie, knock at 06:50.",
     ]
     expect notice_for(tab, "3") == lines
-    owl.steward.send(Server.queue.call_off(owl.code, owl.cue(flagged)))
+    owl.call_off(flagged)
     expect becomes_true(5s, () => notice(tab) == lines[1..])
   })
 }

@@ -5,7 +5,6 @@ import server/scenarios { TestClient }
 import ./aboard { Aboard, set_up_train }
 import ./account { joined }
 import ./main { play }
-import ./queue
 import ./timetable { Delay }
 import ./stops { stop_at }
 import ./orders
@@ -13,7 +12,7 @@ import ./order { Choice }
 
 fn open_queue(owl: Aboard) -> BrowserTab { owl.steward.open_tab("/trains/{owl.code}") }
 
-fn says(tab: BrowserTab, words: Str) -> Bool { tab.has_text(css("#notices"), words) }
+fn says(tab: BrowserTab, words: Str) -> Bool { tab.count(css("#notices"), showing: words) > 0 }
 
 // Ann has ordered for Erie 30, in 7. Returns her order's id too.
 fn with_anns_order() -> (Aboard, TestClient, Text) {
@@ -54,9 +53,7 @@ fn open_queue_for(button: Button, owl: Aboard, id: Str) -> BrowserTab {
   wait(if button.from is :flagged { 200m } else { 154m })
   if button.from is :in_hand | :served { owl.start(id) }
   if button.from is :served { owl.serve(id) }
-  if button.from is :called_off {
-    owl.steward.send(Server.queue.call_off(owl.code, owl.cue(id)))
-  }
+  if button.from is :called_off { owl.call_off(id) }
 
   tab = open_queue(owl)
   if button.from is :served | :called_off { tab.click("Finished (1)") }

@@ -60,8 +60,8 @@ def check_put_back(code):
 
     # Calling off the first order gives its turn to a flagged one, which Put back would take away.
     first = min(queue, key=lambda ticket: ticket["id"])
-    call("queue/call_off", code=code, seen={
-        "id": first["id"], "choice": first["choice"], "wanted": first["wanted"]["minute"], "is_flagged": False,
+    call("queue/call_off", code=code, chosen=first["choice"], cue={
+        "id": first["id"], "wanted": first["wanted"]["minute"], "knock": first["knock"]["minute"], "report_count": 0,
     })
     began = time.monotonic()
     risks = call("queue/risks", code=code)

@@ -1,5 +1,5 @@
 // The buttons that move an order through the queue.
-import calls
+import calls { Seen }
 import icons { Icon }
 import widgets/dialog
 import ../../share/minutes { span }
@@ -12,9 +12,15 @@ import ./train_time { trip_length }
 // Starting an order by more than this before it's due takes a second press.
 const harmless_minutes_early = 5
 
-fn cue_of(ticket: Ticket) -> Cue {
-  is_flagged = ticket.status is :out_of_time
-  Cue { id: ticket.id, choice: ticket.choice, wanted: ticket.wanted.minute, is_flagged }
+// Call this at the press, before asking anything, so that a delay which comes during the question
+// stops it. `calls.deciding_on` would also stop it for one that the screen had long shown.
+fn cue_of(train: Journey, ticket: Ticket) -> Cue {
+  Cue {
+    id: ticket.id,
+    wanted: ticket.wanted.minute,
+    knock: ticket.knock?.minute,
+    report_count: train.report_count,
+  }
 }
 
 // How long the attendant can wait before starting this order. One that's flagged has no knock, and
@@ -41,9 +47,11 @@ pub view StartButton(
   children: view(),
   ...button,
 ) {
-  live decision = calls.deciding_on(cue_of(ticket))
+  live decision = calls.deciding_on(ticket.choice)
 
   fn start() {
+    cue = cue_of(train, ticket)
+
     // These are the ones that the steward is told of, even if `risks` changes while they decide.
     losers = losers_to(ticket, risks)
     var question = "Start the order for compartment {ticket.choice.compartment}?"
@@ -70,20 +78,21 @@ pub view StartButton(
       }
     }
 
-    await Server.queue.start(train.code, @decision.seen, losers.map(it => it.id))
+    await Server.queue.start(train.code, cue, @decision.seen, losers.map(it => it.id))
   }
 
   <button on.click={await start()} ...>children()</button>
 }
 
-pub view CallOffButton(code: Text, ticket: Ticket) {
-  live decision = calls.deciding_on(cue_of(ticket))
+pub view CallOffButton(train: Journey, ticket: Ticket) {
+  live decision = calls.deciding_on(ticket.choice)
 
   fn call_off() {
+    cue = cue_of(train, ticket)
     question = "Call off {tray_list(ticket)} for compartment {ticket.choice.compartment}?"
     detail = "Their page will tell them not to wait for a knock."
     if await dialog.confirm(question, detail: detail, accept: "Call it off", is_destructive: true) {
-      await Server.queue.call_off(code, @decision.seen)
+      await Server.queue.call_off(train.code, cue, @decision.seen)
     }
   }
 
@@ -97,9 +106,9 @@ pub view CallOffButton(code: Text, ticket: Ticket) {
 }
 
 pub view PutBackButton(code: Text, ticket: Ticket, risks: List<Risk>) {
-  live decision = calls.deciding_on(ticket.status)
-
   fn put_back() {
+    // allow(unchecked-edit): a delay changes the status of the order in hand as they watch.
+    seen = Seen.of(ticket.status)
     losers = losers_to(ticket, risks)
     if not losers.is_empty() {
       question = "Put back the order for compartment {ticket.choice.compartment}?"
@@ -114,7 +123,7 @@ pub view PutBackButton(code: Text, ticket: Ticket, risks: List<Risk>) {
       }
     }
 
-    await Server.queue.put_back(code, ticket.id, @decision.seen, losers.map(it => it.id))
+    await Server.queue.put_back(code, ticket.id, seen, losers.map(it => it.id))
   }
 
   <button

@@ -83,7 +83,7 @@ view Flagged(train: Journey, tickets: List<Ticket>, risks: List<Risk>, counts: O
             >
               "Start anyway"
             </StartButton>
-            <CallOffButton code={train.code} ticket={ticket}/>
+            <CallOffButton train={train} ticket={ticket}/>
           </span>
         </li>
       }

@@ -85,7 +85,7 @@ view Cell(train: Journey, ticket: Ticket, risks: List<Risk>, counts: OrderCounts
         >
           "Start"
         </StartButton>
-        <CallOffButton code={train.code} ticket={ticket}/>
+        <CallOffButton train={train} ticket={ticket}/>
       </span>
     }
   }
