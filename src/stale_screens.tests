@@ -1,7 +1,7 @@
 // What becomes of a steward's press when the queue changes before it, or while it's on its way.
-import calls { Edit }
+import calls { Edit, Seen }
 import test_tabs { BrowserTab, css, wait }
-import server/scenarios { TestClient }
+import server/scenarios { Call, TestClient }
 import ./aboard { Aboard, set_up_train }
 import ./account { joined }
 import ./main { play }
@@ -11,6 +11,8 @@ import ./orders
 import ./order { Choice }
 
 fn open_queue(owl: Aboard) -> BrowserTab { owl.steward.open_tab("/trains/{owl.code}") }
+
+const look_again = "Look at the queue again."
 
 fn says(tab: BrowserTab, words: Str) -> Bool { tab.count(css("#notices"), showing: words) > 0 }
 
@@ -185,5 +187,98 @@ test "a change to what the passenger chose stops one press, even once the screen
     tab.click(button.label)
     agree(tab)
     expect place_of(owl, id) == button.to
+  })
+}
+
+// ## Starting early
+
+// Bob has four trays for Erie 30, so Ann's one is at 06:38, and the queue is open `minutes` after
+// 06:00. The call cancels Bob's order, which would make hers 06:50.
+fn with_ann_before_bob(minutes: Int) -> (Aboard, TestClient, BrowserTab, Call) {
+  (owl, ann, bob) = (set_up_train(), joined("ann"), joined("bob"))
+  bobs = owl.order_trays(bob, "CCCC", "Erie", 30, "8")
+  _ = owl.order(ann, "Erie", 30, "7")
+  wait(2h + 1m * minutes)
+  expect owl.knocks(ann) == ["06:38 early"]
+  cancel = bob.new_call(Server.orders.cancel(owl.code, bobs, Seen.of(owl.ticket(bobs).choice)))
+  tab = open_queue(owl)
+  (owl, ann, tab, cancel)
+}
+
+test "a start with no signal is refused if it has become twelve minutes early"
+    with scenarios, test_tabs {
+  play(() => {
+    (owl, ann, tab, cancel) = with_ann_before_bob(32)
+    tab.set_network(:offline)
+    expect cancel.send().status() == 200
+    tab.click("Start this order")
+    tab.set_network(:ok)
+    wait(15s)
+    expect owl.knocks(ann) == ["06:50 on_time"] and says(tab, look_again)
+
+    tab.click("Start this order")
+    expect tab.has_text(css("dialog"), "You'd knock 12 min sooner")
+  })
+}
+
+test "it's saved if it's just five minutes early" with scenarios, test_tabs {
+  play(() => {
+    (owl, ann, tab, cancel) = with_ann_before_bob(32)
+    tab.set_network(:offline)
+    expect cancel.send().status() == 200
+    wait(7m)
+    tab.click("Start this order")
+    tab.set_network(:ok)
+    wait(15s)
+    expect owl.knocks(ann) == ["06:45 started"]
+  })
+}
+
+test "agreeing to ten minutes early isn't agreeing to 22" with scenarios, test_tabs {
+  (is_cancelled, outcome) = each((true, "06:50 on_time"), (false, "06:28 started"))
+  play(() => {
+    (owl, ann, tab, cancel) = with_ann_before_bob(22)
+    tab.click("Start this order")
+    expect tab.has_text(css("dialog"), "You'd knock 10 min sooner")
+    tab.set_network(:offline)
+    tab.click("Start it now")
+    if is_cancelled { expect cancel.send().status() == 200 }
+    tab.set_network(:ok)
+    wait(15s)
+    expect owl.knocks(ann) == [outcome] and says(tab, look_again) == is_cancelled
+  })
+}
+
+// ## Other presses
+
+test "a held-up Call off doesn't undo another steward's Put back" with scenarios, test_tabs {
+  play(() => {
+    (owl, ann, id) = with_anns_order()
+    tab = open_queue(owl)
+    tab.click("Call off 7")
+    tab.set_network(:late_request(10s))
+    tab.click("Call it off")
+    owl.call_off(id)
+    owl.put_back(id)
+    wait(15s)
+    expect owl.knocks(ann) == ["06:50 on_time"] and says(tab, look_again)
+
+    tab.click("Call off 7")
+    tab.click("Call it off")
+    expect owl.knocks(ann) == ["never called_off"]
+  })
+}
+
+test "a held-up Mark served doesn't finish an order that has been started again"
+    with scenarios, test_tabs {
+  play(() => {
+    (owl, ann, id) = with_anns_order()
+    tab = open_queue_for(:mark_served, owl, id)
+    tab.set_network(:late_request(10s))
+    tab.click("Mark served")
+    owl.put_back(id)
+    owl.start(id)
+    wait(15s)
+    expect owl.knocks(ann) == ["06:40 started"] and says(tab, look_again)
   })
 }
