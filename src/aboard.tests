@@ -130,8 +130,9 @@ fn Card.cue(self) -> Cue {
   }
 }
 
-pub fn Card.start(self, warned: List<Text> = []) -> ExportCall<()> {
-  Server.queue.start(@code, @cue(), Seen.of(@ticket.choice), warned)
+// Unless a test says otherwise, the steward has agreed to knock as early as it takes.
+pub fn Card.start(self, warned: List<Text> = [], agreed_early: Int = 24 * 60) -> ExportCall<()> {
+  Server.queue.start(@code, @cue(), Seen.of(@ticket.choice), warned, agreed_early)
 }
 
 pub fn Card.call_off(self) -> ExportCall<()> {

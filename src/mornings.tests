@@ -39,6 +39,7 @@ type Passenger = ann | bo | sam  // Sam is a steward, who orders for others.
 type Few = Int where 0 <= it <= 7
 type ShortLead = Int where 15 <= it <= 25
 type Warned = of_nobody | as_on_screen | of_everyone_else
+type Agreed = to_nothing | to_a_minute_less | to_just_that | to_more  // on being early
 
 type Press =
   | move(Station, ShortLead)
@@ -46,7 +47,7 @@ type Press =
   | retray(Trays)
   | rework(Station, ShortLead, Trays)
   | cancel
-  | start(Warned)
+  | start(Warned, Agreed)
   | serve
   | call_off
   | put_back(Warned)
@@ -258,12 +259,22 @@ fn Run.press(edit self, place: Size, button: Press) {
       answer
     }
     :cancel => owner.post_call(Server.orders.cancel(code, id, Seen.of(choice)))
-    :start(warned) => {
+    :start(warned, agreed) => {
       is_allowed = is_allowed and not @model.orders.any(it => it.stage is :started(_))
       changed.stage = :started(@model.now + @model.length(was))
       told = @told_of(changed, warned, is_allowed)
       is_allowed = is_allowed and @model.losers(changed).all(it => told.has(it))
-      steward.post_call(@owl.card(id).start(told))
+      hoped_for = @model.knocks(@model.orders)[place] else @model.wanted(was)
+      early_by = hoped_for - (@model.now + @model.length(was))
+      minutes = match agreed {
+        :to_nothing => 0
+        :to_a_minute_less => early_by - 1
+        :to_just_that => early_by
+        :to_more => early_by + 1
+      }
+
+      if early_by > 5 and minutes < early_by { is_allowed = false }
+      steward.post_call(@owl.card(id).start(told, minutes))
     }
     :serve => {
       is_allowed = was.stage is :started(_)
@@ -446,5 +457,24 @@ test "they agree on each time that a latecomer could order or change to" with sc
     }
 
     run.compare()
+  })
+}
+
+// Ann's knock is at 05:15. Bo's order is flagged, and was wanted then too. Either would be seven
+// minutes early if it were started at 05:00.
+test "they agree on each start that would be early" with scenarios {
+  set_time_limit(5m)
+  (minutes, agreed) = (each(0, 1, 2), each(Agreed.all))
+  place = each(1, 2)
+  play(() => {
+    var run = Run()
+    run.delay(:sandusky, 30)
+    run.place(:sam, :elyria, 15)
+    run.place(:ann, :cleveland, 15, :two)
+    run.place(:bo, :cleveland, 15, :two)
+    run.delay(:sandusky, 0)
+    expect run.flagged() == [run.model.orders[2].id]
+    run.act(:pass(minutes))
+    run.act(:press(place, :start(:as_on_screen, agreed)))
   })
 }

@@ -9,7 +9,7 @@ import ./presses
 import ./promises { trip_for }
 import ./roles { Role }
 import ./state { State }
-import ./ticket_promises { are_only_flagged_if_warned, are_true_tickets, flags_only }
+import ./ticket_promises { are_only_flagged_if_warned, are_true_tickets, flags_only, wakes_early_by_at_most }
 import ./tickets { Ticket }
 import ./train_clock { minute_of }
 
@@ -61,6 +61,7 @@ export query risks(steward: Staff, db: State, now: Now, code: Text) -> List<Risk
 }
 
 // `warned` has the ids of the orders that the steward was told would lose their knocks.
+// `agreed_early` is how many minutes early they agreed to knock.
 export mutation start(
   steward: Staff,
   edit db: State,
@@ -69,9 +70,14 @@ export mutation start(
   cue: Cue,
   chosen: Seen<Choice>,
   warned: List<Text> = [],
+  agreed_early: Int = 0,
 ) {
   claim if succeeds and steward.role >= Role.steward.rank() {
     flags_only(old db, db, code, now, cue.id, warned)
+  }
+
+  claim if succeeds and steward.role >= Role.steward.rank() {
+    wakes_early_by_at_most(max(5, agreed_early), old db, db, code, now, cue.id)
   }
 
   // The knock leaves the full time for the trays that the steward saw.

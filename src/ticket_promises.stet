@@ -148,6 +148,25 @@ pub spec fn are_only_flagged_if_warned(
   }
 }
 
+// The order `id` has been started, and its knock is at most `minutes` before the one that its
+// passenger was expecting, or if it was flagged, before the time that they asked for.
+pub spec fn wakes_early_by_at_most(
+  minutes: Int,
+  was: State,
+  db: State,
+  code: Text,
+  now: Moment,
+  id: Text,
+) -> Bool {
+  started = db.orders.row((code, id)) else return false
+  :started(knock) = started.stage else return false
+  any before: List<Ticket> {
+    are_true_tickets(before, was, code, now, none) and any it in before {
+      it.id == id and knock >= (it.knock else it.wanted).minute - minutes
+    }
+  }
+}
+
 pub spec fn rows_on(db: State, code: Str) -> [OrderRow] { db.orders.all().under(code).to_list() }
 
 pub spec fn opened_rows(rows: [OrderRow], told: [Outlook]) -> [OpenedOrder] {
