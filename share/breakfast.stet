@@ -9,6 +9,9 @@ pub const max_trays_each = 4
 // The most that the attendant brings with one knock.
 pub const max_trays_per_order = 4
 
+// A steward has to agree to a start that would knock more than this before it's due.
+pub const harmless_minutes_early = 5
+
 // The minutes before a stop that the page offers, and that a refusal may suggest.
 pub const leads: List<Int> = [20, 30, 45, 60, 90, 120]
 

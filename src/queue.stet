@@ -1,7 +1,8 @@
 // Working through the dining car's queue.
 import calls { Seen }
 import server/backend { Now, Staff, User }
-import ../share/minutes { Minute }
+import ../share/breakfast { harmless_minutes_early }
+import ../share/minutes { Minute, span }
 import ./access { OpenedOrder }
 import ./forecast { Status }
 import ./order { Choice, Order, Stage }
@@ -84,18 +85,26 @@ export mutation start(
   claim if succeeds {
     db.trains.row(code) is some(train)
       and db.orders.row((code, cue.id)) is some(started)
-      and started.stage is :started(knock)
-      and knock == now.seconds().floor_div(60) + trip_for(train, chosen.value)
+      and started.stage is :started(fixed)
+      and fixed == now.seconds().floor_div(60) + trip_for(train, chosen.value)
   }
 
-  var saved = waiting_order(db, steward, code, cue, chosen, now)
+  var (saved, ticket) = waiting_order(db, steward, code, cue, chosen, now)
   if db.orders.count_by(it => it.in_hand, code) > 0 {
     fail calls.invalid("Another tray is already on its way. Finish that one first.")
   }
 
   // These are the order's trays, since it's as the steward saw it.
   length = access.train(db, code).trip_length(chosen.value.tray_ids.size)
-  saved.stage = :started(minute_of(now) + length)
+  knock = minute_of(now) + length
+
+  // An order that's flagged has no knock, and goes by the time that was asked for.
+  early_by = (ticket.knock else ticket.wanted).minute - knock
+  if early_by > max(harmless_minutes_early, agreed_early) {
+    fail calls.invalid("That would now knock {span(early_by)} early. Look at the queue again.")
+  }
+
+  saved.stage = :started(knock)
   save_if_warned(edit db, steward, code, cue.id, saved, now, warned)
 }
 
@@ -107,7 +116,7 @@ export mutation call_off(
   cue: Cue,
   chosen: Seen<Choice>,
 ) {
-  var saved = waiting_order(db, steward, code, cue, chosen, now)
+  var saved = waiting_order(db, steward, code, cue, chosen, now).0
   saved.stage = :called_off
   db.orders.put((code, cue.id), saved)
 }
@@ -198,7 +207,7 @@ fn waiting_order(
   cue: Cue,
   chosen: Seen<Choice>,
   now: Moment,
-) -> Order {
+) -> (Order, Ticket) {
   saved = access.order_to_work_on(db, steward, code, cue.id)
   if saved.stage is not :waiting { fail calls.invalid(where_it_is(saved.stage)) }
   ticket = find(db, steward, code, cue.id, now)
@@ -212,7 +221,7 @@ fn waiting_order(
     Seen.of(cue.knock).check_unchanged(ticket.knock?.minute)
   }
 
-  saved
+  (saved, ticket)
 }
 
 table where_it_is(stage: Stage) -> Str {

@@ -2,15 +2,13 @@
 import calls { Seen }
 import icons { Icon }
 import widgets/dialog
+import ../../share/breakfast { harmless_minutes_early }
 import ../../share/minutes { span }
 import ../../src/journey { Journey }
 import ../../src/queue { Cue, Loser, Risk }
 import ../../src/tickets { Ticket }
 import ./ticket_words { tray_list }
 import ./train_time { trip_length }
-
-// Starting an order by more than this before it's due takes a second press.
-const harmless_minutes_early = 5
 
 // Call this at the press, before asking anything, so that a delay which comes during the question
 // stops it. `calls.deciding_on` would also stop it for one that the screen had long shown.
@@ -56,8 +54,10 @@ pub view StartButton(
     losers = losers_to(ticket, risks)
     var question = "Start the order for compartment {ticket.choice.compartment}?"
     var warnings = warnings_of(losers)
+    var agreed_early = 0
     early_by = minutes_until_due(train, ticket)
     if early_by > harmless_minutes_early {
+      agreed_early = early_by
       question = "Wake compartment {ticket.choice.compartment} early?"
       hoped = if ticket.knock is none { "asked" } else { "expect" }
       warnings.insert(
@@ -78,7 +78,7 @@ pub view StartButton(
       }
     }
 
-    await Server.queue.start(train.code, cue, @decision.seen, losers.map(it => it.id))
+    await Server.queue.start(train.code, cue, @decision.seen, losers.map(it => it.id), agreed_early)
   }
 
   <button on.click={await start()} ...>children()</button>
