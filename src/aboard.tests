@@ -124,6 +124,7 @@ pub fn Aboard.card(self, id: Str) -> Card {
 fn Card.cue(self) -> Cue {
   Cue {
     id: @ticket.id,
+    press_count: @ticket.press_count,
     wanted: @ticket.wanted.minute,
     knock: @ticket.knock?.minute,
     report_count: @report_count,
@@ -139,10 +140,12 @@ pub fn Card.call_off(self) -> ExportCall<()> {
   Server.queue.call_off(@code, @cue(), Seen.of(@ticket.choice))
 }
 
-pub fn Card.serve(self) -> ExportCall<()> { Server.queue.serve(@code, @ticket.id) }
+pub fn Card.serve(self) -> ExportCall<()> {
+  Server.queue.serve(@code, @ticket.id, @ticket.press_count)
+}
 
 pub fn Card.put_back(self, warned: List<Text> = []) -> ExportCall<()> {
-  Server.queue.put_back(@code, @ticket.id, Seen.of(@ticket.status), warned)
+  Server.queue.put_back(@code, @ticket.id, @ticket.press_count, Seen.of(@ticket.status), warned)
 }
 
 pub fn Aboard.start(self, id: Str) { @steward.send(@card(id).start()) }

@@ -39,6 +39,7 @@ pub data OpenedOrder {
   is_by_steward: Bool,
   choice: Choice,
   stage: Stage,
+  press_count: Int,
   outlook: Outlook,
 }
 
@@ -73,6 +74,7 @@ pub fn visible_orders(db: State, user: User, code: Str, now: Moment) -> List<Ope
         is_by_steward: saved.is_by_steward,
         choice: open(saved),
         stage: saved.stage,
+        press_count: saved.press_count,
         outlook: outlooks[i],
       })
     }

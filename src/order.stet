@@ -57,4 +57,9 @@ pub type Stage = waiting | started(knock: Minute) | served(at: Minute) | called_
 // The choice's owner is whoever ordered. A steward may have done so for someone else, so such an
 // order is only theirs for as long as they're a steward. When a steward is made a passenger, all
 // of their orders come to count as such.
-pub data Order { choice: Private<Choice>, stage: Stage = :waiting, is_by_steward: Bool = false }
+pub data Order {
+  choice: Private<Choice>,
+  stage: Stage = :waiting,
+  is_by_steward: Bool = false,
+  press_count: Int = 0,  // how many of the stewards' presses have been saved
+}

@@ -27,6 +27,15 @@ pub fn keeps_stage(was: Order?, now: Order?) -> Bool {
   current.stage == (was?.stage else :waiting)
 }
 
+// The count shows a press that a screen has missed, even if the order is back as it was. So it
+// rises with each change of stage, and never falls.
+pub fn counts_each_press(was: Order?, now: Order?) -> Bool {
+  previous = was else return true
+  current = now else return true
+  current.press_count > previous.press_count
+    or (current.press_count == previous.press_count and current.stage == previous.stage)
+}
+
 // A steward can finish a started tray or put it back, but never as part of a change to the train.
 pub fn leaves_started_tray(was: Order?, now: Order?, has_train_changed: Bool) -> Bool {
   previous = was else return true

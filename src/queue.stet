@@ -10,13 +10,16 @@ import ./presses
 import ./promises { trip_for }
 import ./roles { Role }
 import ./state { State }
-import ./ticket_promises { are_only_flagged_if_warned, are_true_tickets, flags_only, wakes_early_by_at_most }
+import ./ticket_promises {
+  are_only_flagged_if_warned, are_true_tickets, flags_only, is_next_press, wakes_early_by_at_most,
+}
 import ./tickets { Ticket }
 import ./train_clock { minute_of }
 
-// A waiting order's times, as the steward's screen had them when they pressed Start or Call off.
+// A waiting order, as the steward's screen had it when they pressed Start or Call off.
 pub data Cue {
   id: Text,
+  press_count: Int,
   wanted: Minute,
   knock: Minute?,     // none if it's flagged
   report_count: Int,  // the train's
@@ -73,6 +76,7 @@ export mutation start(
   warned: List<Text> = [],
   agreed_early: Int = 0,
 ) {
+  claim if succeeds { is_next_press(old db, db, code, cue.id, cue.press_count) }
   claim if succeeds and steward.role >= Role.steward.rank() {
     flags_only(old db, db, code, now, cue.id, warned)
   }
@@ -116,12 +120,23 @@ export mutation call_off(
   cue: Cue,
   chosen: Seen<Choice>,
 ) {
+  claim if succeeds { is_next_press(old db, db, code, cue.id, cue.press_count) }
+
   var saved = waiting_order(db, steward, code, cue, chosen, now).0
   saved.stage = :called_off
   db.orders.put((code, cue.id), saved)
 }
 
-export mutation serve(steward: Staff, edit db: State, now: Now, code: Text, id: Text) {
+export mutation serve(
+  steward: Staff,
+  edit db: State,
+  now: Now,
+  code: Text,
+  id: Text,
+  press_count: Int,
+) {
+  claim if succeeds { is_next_press(old db, db, code, id, press_count) }
+
   var saved = access.order_to_work_on(db, steward, code, id)
   if saved.stage is not :started(_) { fail calls.invalid(where_it_is(saved.stage)) }
   saved.stage = :served(minute_of(now))
@@ -135,9 +150,11 @@ export mutation put_back(
   now: Now,
   code: Text,
   id: Text,
+  press_count: Int,
   seen: Seen<Status>,
   warned: List<Text> = [],
 ) {
+  claim if succeeds { is_next_press(old db, db, code, id, press_count) }
   claim if succeeds and steward.role >= Role.steward.rank() {
     flags_only(old db, db, code, now, id, warned)
   }

@@ -147,6 +147,20 @@ test "of two trays that are started at once, only one is" with scenarios {
   })
 }
 
+test "of three presses that are made at once from the same screen, only one is saved"
+    with scenarios {
+  play(() => {
+    (owl, ann) = (set_up_train(), joined("ann"))
+    id = owl.order(ann, "Erie", 30)
+    owl.start(id)
+    card = owl.card(id)
+    made = [card.serve(), card.put_back(), card.put_back()]
+    replies = simulate(only: [], () => tasks.map_index(3, i => owl.steward.post_call(made[i])))
+    expect replies.count(it => it.status() == 200) == 1
+    expect replies.count(it => it.contains("Look at the queue again")) == 2
+  })
+}
+
 test "if a start races with a cancellation, exactly one of them happens" with scenarios {
   play(() => {
     (owl, ann) = (set_up_train(), joined("ann"))

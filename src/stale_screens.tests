@@ -282,3 +282,45 @@ test "a held-up Mark served doesn't finish an order that has been started again"
     expect owl.knocks(ann) == ["06:40 started"] and says(tab, look_again)
   })
 }
+
+// Takes the order to `place` by another steward's presses. If it's there already, it goes round.
+fn press_elsewhere(owl: Aboard, id: Str, place: Place) {
+  if place_of(owl, id) is :waiting | :flagged { owl.call_off(id) }
+  owl.put_back(id)
+  if place is :in_hand | :served { owl.start(id) }
+  if place is :served { owl.serve(id) }
+  if place is :called_off { owl.call_off(id) }
+}
+
+test "no held-up press is saved after a newer one, wherever that left the order"
+    with scenarios, test_tabs {
+  set_time_limit(5m)
+  (button, place) = (each(Button.all), each(Place.waiting, :in_hand, :served, :called_off))
+  play(() => {
+    (owl, _, id) = with_anns_order()
+    tab = open_queue_for(button, owl, id)
+    tab.set_network(:late_request(10s))
+    tab.click(button.label)
+    agree(tab)
+    press_elsewhere(owl, id, place)
+    newer = owl.ticket(id)
+    wait(15s)
+    expect owl.ticket(id) == newer and says(tab, look_again)
+  })
+}
+
+test "presses that the screen has caught up with stop no button" with scenarios, test_tabs {
+  set_time_limit(3m)
+  button = each(Button.all)
+  play(() => {
+    (owl, _, id) = with_anns_order()
+    tab = open_queue_for(button, owl, id)
+    tab.set_network(:offline)
+    press_elsewhere(owl, id, button.from)
+    tab.set_network(:ok)
+    wait(15s)
+    tab.click(button.label)
+    agree(tab)
+    expect place_of(owl, id) == button.to
+  })
+}

@@ -98,6 +98,11 @@ pub State is saved_state.Stored {
       tx.keeps_rule("only a steward can start or finish a tray", same_stages or is_steward)
     proved require kept_stages
 
+    counted =
+      orders.all_changes(before.orders, (_, was, now) => order_rules.counts_each_press(was, now))
+    kept_count = tx.keeps_rule("each press on an order is counted", counted)
+    proved require kept_count
+
     started_stay = orders.all_changes(before.orders, (key, was, now) => {
       order_rules.leaves_started_tray(was, now, trains.get(key.0) != before.trains.get(key.0))
     })

@@ -19,7 +19,15 @@ fn State.force_order(
   choice: Choice = eggs_at_erie,
   is_by_steward: Bool = false,
 ) {
-  @orders.put(("owl", id), Order { choice: Private(owner, choice), stage, is_by_steward })
+  // A new stage is counted as a press, so that it's judged by the other rules.
+  was = @orders.get(("owl", id))
+  press_count = (was?.press_count else 0) + if was?.stage == stage { 0 } else { 1 }
+  @orders.put(("owl", id), Order {
+    choice: Private(owner, choice),
+    stage,
+    is_by_steward,
+    press_count,
+  })
 }
 
 // Ann has one tray that's waiting, and one that has been started. Sam took another as a steward.
@@ -107,6 +115,18 @@ test "a passenger's order only comes to count as a steward's when its owner is m
 test "only a steward can start or finish a tray" {
   expect is_allowed("sam", steward, it => it.force_order("started", "ann", :served(100)))
   expect not is_allowed("ann", it => it.force_order(each("started", "new"), "ann", :served(100)))
+}
+
+test "each press on an order is counted" {
+  (stage, added) = (each(Stage.waiting, :served(100), :called_off), each(-1, 0, 1))
+  is_saved = is_allowed("sam", steward, it => {
+    _ = it.orders.update(("owl", "waiting"), saved => {
+      saved.stage = stage
+      saved.press_count += added
+    })
+  })
+
+  expect is_saved == (added == 1 or (added == 0 and stage is :waiting))
 }
 
 test "a tray that has been started is never moved" {

@@ -75,6 +75,7 @@ pub spec fn describes(ticket: Ticket, saved: Train, clock: TrainClock, order: Op
   ticket.id == order.id
     and ticket.choice == order.choice
     and ticket.is_by_steward == order.is_by_steward
+    and ticket.press_count == order.press_count
     and ticket.status == order.outlook.status
     and ticket.knock?.minute == order.outlook.knock
     and ticket.arrival.minute == arrival_at(saved, clock, order.choice.stop_id)
@@ -167,6 +168,14 @@ pub spec fn wakes_early_by_at_most(
   }
 }
 
+// The steward's screen had shown every earlier press on the order `id`, and any other screen is now
+// behind.
+pub spec fn is_next_press(was: State, db: State, code: Text, id: Text, shown_count: Int) -> Bool {
+  was.orders.row((code, id))?.press_count == shown_count
+    and db.orders.row((code, id)) is some(pressed)
+    and pressed.press_count > shown_count
+}
+
 pub spec fn rows_on(db: State, code: Str) -> [OrderRow] { db.orders.all().under(code).to_list() }
 
 pub spec fn opened_rows(rows: [OrderRow], told: [Outlook]) -> [OpenedOrder] {
@@ -181,6 +190,7 @@ pub spec fn opened_row(row: OrderRow, outlook: Outlook) -> OpenedOrder {
     is_by_steward: saved.is_by_steward,
     choice: choice_in(saved),
     stage: saved.stage,
+    press_count: saved.press_count,
     outlook,
   }
 }

@@ -20,6 +20,7 @@ pub data Ticket {
   wanted: Time,
   knock: Time?,
   status: Status,
+  press_count: Int,
 }
 
 pub fn write(db: State, code: Str, orders: [OpenedOrder]) -> List<Ticket> {
@@ -51,5 +52,6 @@ fn ticket_for(
     wanted: clock.show(arrival - opened.choice.lead),
     knock: opened.outlook.knock.map(it => clock.show(it)),
     status: opened.outlook.status,
+    press_count: opened.press_count,
   }
 }

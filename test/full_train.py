@@ -61,13 +61,16 @@ def check_put_back(code):
     # Calling off the first order gives its turn to a flagged one, which Put back would take away.
     first = min(queue, key=lambda ticket: ticket["id"])
     call("queue/call_off", code=code, chosen=first["choice"], cue={
-        "id": first["id"], "wanted": first["wanted"]["minute"], "knock": first["knock"]["minute"], "report_count": 0,
+        "id": first["id"], "press_count": 0, "report_count": 0,
+        "wanted": first["wanted"]["minute"], "knock": first["knock"]["minute"],
     })
     began = time.monotonic()
     risks = call("queue/risks", code=code)
     print(f"{ORDERS} presses were weighed in {(time.monotonic() - began) * 1000:.0f} ms")
     assert [(risk["id"], len(risk["losers"])) for risk in risks] == [(first["id"], 1)]
-    call("queue/put_back", code=code, id=first["id"], seen="called_off", warned=[risks[0]["losers"][0]["id"]])
+    warned = [risks[0]["losers"][0]["id"]]
+    call("queue/put_back", code=code, id=first["id"], press_count=1, seen="called_off", warned=warned)
+    first["press_count"] = 2
     assert call("queue/list", code=code) == queue
 
 

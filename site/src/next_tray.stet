@@ -37,7 +37,10 @@ pub view NextTray(train: Journey, ticket: Ticket, risks: List<Risk>, counts: Ord
     </div>
     <div class="next-buttons">
       if @is_in_hand {
-        <button class="primary" on.click={await Server.queue.serve(train.code, ticket.id)}>
+        <button
+          class="primary"
+          on.click={await Server.queue.serve(train.code, ticket.id, ticket.press_count)}
+        >
           <Icon name={icons.check}/>"Mark served"
         </button>
         <PutBackButton code={train.code} ticket={ticket} risks={risks}/>

@@ -15,6 +15,7 @@ import ./train_time { trip_length }
 fn cue_of(train: Journey, ticket: Ticket) -> Cue {
   Cue {
     id: ticket.id,
+    press_count: ticket.press_count,
     wanted: ticket.wanted.minute,
     knock: ticket.knock?.minute,
     report_count: train.report_count,
@@ -109,6 +110,7 @@ pub view PutBackButton(code: Text, ticket: Ticket, risks: List<Risk>) {
   fn put_back() {
     // allow(unchecked-edit): a delay changes the status of the order in hand as they watch.
     seen = Seen.of(ticket.status)
+    press_count = ticket.press_count
     losers = losers_to(ticket, risks)
     if not losers.is_empty() {
       question = "Put back the order for compartment {ticket.choice.compartment}?"
@@ -123,7 +125,7 @@ pub view PutBackButton(code: Text, ticket: Ticket, risks: List<Risk>) {
       }
     }
 
-    await Server.queue.put_back(code, ticket.id, seen, losers.map(it => it.id))
+    await Server.queue.put_back(code, ticket.id, press_count, seen, losers.map(it => it.id))
   }
 
   <button
