@@ -20,6 +20,7 @@ The queue:
 - An order that can no longer be served in time is flagged, to the steward and to its passenger. It never just disappears.
 - Removing trays is the only change to an order that may take someone else's knock, and placing one never does. Nor does a new or larger order, or a new time or station, make someone late when a choice nearer the station would have spared everyone.
 - No start wakes anyone over five minutes early, unless the steward agreed to at least that much.
+- A held-up press never undoes a newer one.
 - Starting an order or putting one back never flags another that the steward wasn't warned of.
 - Neither the notice of another order for a compartment nor the queue's mark ever refuses, merges or moves an order.
 - In the queue, an order that's still to be served is marked just when another order that counts shares its compartment.
@@ -65,6 +66,7 @@ The queue:
 - Start, Mark served, Call off and Put back act on a whole order, which is one line in the queue. "Still to make" and the count of those that can't be served go by trays.
 - Starting an order fixes its knock at its own trip's length from then, even if that's sooner than was planned. The page asks first if it's over five minutes sooner than its knock, or for a flagged order than the time that was asked for. That's measured again when the press arrives. If it's then over five minutes, and more than the steward agreed to, it's refused, and they're asked to look again. Only one order can be in hand at a time.
 - The timeline draws each trip to its length by the current settings, even the one in hand. On a wide screen all of it fits in its card, however narrow that makes the trips, and on a narrow one it scrolls. A trip's compartment is left out if it doesn't fit whole.
+- Start, Mark served, Call off or Put back is refused if another press on that order has been saved that the screen hadn't shown when it was pressed, even if the order is back as it was. That changes nothing, and asks the steward to look again.
 - A delay that the screen already shows stops no press. Start or Call off is refused if the order's wanted time, or whether it can make its stop, isn't what the screen showed at the press, before any question. So it is if the knock isn't, and a delay has been recorded since.
 - A change to the trays, or to anything else that was chosen, stops the next Start or Call off of that order, even once the screen shows it.
 - Every start button and Put back asks first if it would flag another order, and names each compartment that would lose its knock. If by the time the press arrives it would flag an order that the steward wasn't told of, it's refused, and they're asked to look again.

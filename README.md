@@ -86,7 +86,7 @@ A search also sends generated requests, to find one that breaks a rule or panics
 The page uses Stet's look, data table, tabs, dialogs, menus, combobox, toasts, tooltips, icons and saved drafts. It leaves out extra/sortable, since times decide the order of the stops and the queue, and a menu has only a few trays. Trays are chosen with plus and minus buttons, since the combobox's MultiSelect can't pick one twice. It also leaves out widgets/relative_time, since countdowns go by the server's clock and not the phone's.
 
 ## Putting it online
-Once this release has saved anything, one from before orders had several trays won't start on its data. So back that up before you upgrade.
+Once this release has saved anything, an earlier one may not start on its data. So back that up before you upgrade.
 
 The first releases didn't record which orders a steward took. A steward who is made a passenger now loses all of their orders, but someone who was made one before the app did that keeps such old orders. To take those away, make them a steward and then a passenger again, which takes their own orders too.
 

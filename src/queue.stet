@@ -137,7 +137,7 @@ export mutation serve(
 ) {
   claim if succeeds { is_next_press(old db, db, code, id, press_count) }
 
-  var saved = access.order_to_work_on(db, steward, code, id)
+  var saved = pressed_order(db, steward, code, id, press_count)
   if saved.stage is not :started(_) { fail calls.invalid(where_it_is(saved.stage)) }
   saved.stage = :served(minute_of(now))
   db.orders.put((code, id), saved)
@@ -159,7 +159,7 @@ export mutation put_back(
     flags_only(old db, db, code, now, id, warned)
   }
 
-  var saved = access.order_to_work_on(db, steward, code, id)
+  var saved = pressed_order(db, steward, code, id, press_count)
   seen.check_unchanged(find(db, steward, code, id, now).status)
   saved.stage = :waiting
   save_if_warned(edit db, steward, code, id, saved, now, warned)
@@ -216,7 +216,19 @@ fn find(db: State, steward: Staff, code: Str, id: Str, now: Moment) -> Ticket {
     else panic("its row has just been found")
 }
 
-// Gives the order if it's still waiting, and is as the steward saw it.
+// Gives the order with this press counted, unless the steward's screen had missed an earlier one.
+fn pressed_order(db: State, steward: Staff, code: Str, id: Str, shown_count: Int) -> Order {
+  saved = access.order_to_work_on(db, steward, code, id)
+  if saved.press_count != shown_count {
+    fail calls.invalid(
+      "Another press came first. {where_it_is(saved.stage)} Look at the queue again."
+    )
+  }
+
+  Order { ..saved, press_count: saved.press_count + 1 }
+}
+
+// The same, if the order is still waiting, and is as the steward saw it.
 fn waiting_order(
   db: State,
   steward: Staff,
@@ -225,7 +237,7 @@ fn waiting_order(
   chosen: Seen<Choice>,
   now: Moment,
 ) -> (Order, Ticket) {
-  saved = access.order_to_work_on(db, steward, code, cue.id)
+  saved = pressed_order(db, steward, code, cue.id, cue.press_count)
   if saved.stage is not :waiting { fail calls.invalid(where_it_is(saved.stage)) }
   ticket = find(db, steward, code, cue.id, now)
   chosen.check_unchanged(ticket.choice)

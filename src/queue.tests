@@ -69,7 +69,22 @@ test "a steward whose screen is behind is told what has happened" with scenarios
     expect owl.start(id) fails e and e.message == "That tray has already been started."
     in_hand = owl.card(id)
     owl.serve(id)
-    expect sam.send(in_hand.put_back()) fails e and e.code == "changed_elsewhere"
+    expect sam.send(in_hand.put_back()) fails e
+      and e.message
+        == "Another press came first. That tray has already been served. Look at the queue again."
+  })
+}
+
+test "a Put back is refused if the order in hand has since been rushed" with scenarios {
+  play(() => {
+    owl = set_up_train()
+    id = owl.order(joined("ann"), "Erie", 30)
+    owl.delay("Erie", 20)
+    wait(186m)
+    owl.start(id)
+    with_time_to_eat = owl.card(id)
+    owl.delay("Erie", 0)
+    expect owl.steward.send(with_time_to_eat.put_back()) fails e and e.code == "changed_elsewhere"
   })
 }
 
