@@ -3,7 +3,7 @@
 import calls { Edit, Seen }
 import server/scenarios { TestClient, wait }
 import ../share/minutes { span }
-import ./aboard { Aboard, set_up_train }
+import ./aboard { Aboard, Card, set_up_train }
 import ./account { joined }
 import ./journey
 import ./main { play }
@@ -55,6 +55,8 @@ type Press =
 type Action =
   | place(Passenger, Station, ShortLead, Trays)
   | press(Few, Press)
+  | look                 // The steward's phone catches up, and then loses its signal.
+  | held_up(Few, Press)  // This is pressed on that phone.
   | delay(Station, Few)
   | pass(Few)
   | set_extra_minutes(Few)
@@ -70,6 +72,7 @@ data PlainOrder {
   lead: Lead,
   trays: Trays,
   stage: Stage,
+  presses: Int = 0,
 }
 
 data Model {
@@ -78,6 +81,7 @@ data Model {
   now: Int = 0,
   extra_minutes: Int = 2,
   has_omelets: Bool = true,
+  reports: Int = 0,
 }
 
 fn Model.length(self, plain: PlainOrder) -> Int { 6 + @extra_minutes * (plain.trays.total() - 1) }
@@ -204,7 +208,42 @@ fn Model.refusal_of(self, asked: PlainOrder, was: PlainOrder?) -> Text? {
   if is_like_a_move or was?.lead != asked.lead { @advice_for(asked) } else { none }
 }
 
-data Run { owl: Aboard, passengers: List<TestClient>, opens: Int, model: Model }
+fn Model.knock_of(self, plain: PlainOrder) -> Int? {
+  @knocks(@orders)[try @orders.find_where(it => it.id == plain.id)]
+}
+
+fn Model.is_rushed(self, plain: PlainOrder) -> Bool {
+  plain.stage is :started(knock) and max(knock, @now) > @deadline(plain.station)
+}
+
+// The steward's phone, as it last showed an order.
+data Look { model: Model, plain: PlainOrder, card: Card }
+
+// Whether something that stops this press, other than another press, has happened since `look`.
+fn Model.has_changed(self, plain: PlainOrder, look: Look, button: Press) -> Bool {
+  (had, has) = (look.model.knock_of(look.plain), @knock_of(plain))
+  match button {
+    :start(_, _) | :call_off => plain.stage is :waiting
+      and (plain != look.plain
+        or @wanted(plain) != look.model.wanted(look.plain)
+        or (had is none) != (has is none)
+        or (had != has and @reports > look.model.reports))
+    :put_back(_) => @is_rushed(plain) != look.model.is_rushed(look.plain)
+    else => false
+  }
+}
+
+data Run {
+  owl: Aboard,
+  passengers: List<TestClient>,
+  opens: Int,
+  model: Model,
+  looks: List<Look> = [],
+}
+
+fn Run.look_at(self, plain: PlainOrder) -> Look {
+  Look { model: @model, plain, card: @owl.card(plain.id) }
+}
 
 fn Run.choice(self, plain: PlainOrder) -> Choice {
   letters = "C".repeat(plain.trays.continentals) + "O".repeat(plain.trays.omelets)
@@ -236,8 +275,16 @@ fn Run.told_of(self, changed: PlainOrder, warned: Warned, has_button: Bool) -> L
   }
 }
 
-fn Run.press(edit self, place: Size, button: Press) {
+fn Run.press(edit self, place: Size, button: Press, is_held_up: Bool = false) {
   was = copy @model.orders[place]
+
+  // No screen has Put back for an order that's waiting, so that can't be held up.
+  earlier = @looks.first_where(
+    it => is_held_up
+      and it.plain.id == was.id
+      and (button is not :put_back(_) or it.plain.stage is not :waiting)
+  )
+  look = copy (earlier else @look_at(was))
   (code, id, choice) = (copy @owl.code, copy was.id, @choice(was))
   (owner, steward) = (copy @passengers[Int(was.owner)], copy @owl.steward)
   var changed = copy was, is_allowed = was.stage is :waiting
@@ -274,23 +321,32 @@ fn Run.press(edit self, place: Size, button: Press) {
       }
 
       if early_by > 5 and minutes < early_by { is_allowed = false }
-      steward.post_call(@owl.card(id).start(told, minutes))
+      steward.post_call(look.card.start(told, minutes))
     }
     :serve => {
       is_allowed = was.stage is :started(_)
       changed.stage = :served(@model.now)
-      steward.post_call(@owl.card(id).serve())
+      steward.post_call(look.card.serve())
     }
     :call_off => {
       changed.stage = :called_off
-      steward.post_call(@owl.card(id).call_off())
+      steward.post_call(look.card.call_off())
     }
     :put_back(warned) => {
       changed.stage = :waiting
       told = @told_of(changed, warned, was.stage is not :waiting)
       is_allowed = @model.losers(changed).all(it => told.has(it))
-      steward.post_call(@owl.card(id).put_back(told))
+      steward.post_call(look.card.put_back(told))
     }
+  }
+
+  if button is :start(_, _) | :serve | :call_off | :put_back(_) {
+    changed.presses += 1
+    has_missed_a_press = look.plain.presses != was.presses
+    has_changed = not has_missed_a_press and @model.has_changed(was, look, button)
+    expect reply.contains("Another press came first") == has_missed_a_press
+    expect reply.contains("changed_elsewhere") == has_changed
+    if has_missed_a_press or has_changed { is_allowed = false }
   }
 
   expect reply.status() == if is_allowed { 200 } else { 400 }
@@ -300,6 +356,7 @@ fn Run.press(edit self, place: Size, button: Press) {
 
 fn Run.delay(edit self, from: Station, minutes: Delay) {
   @owl.delay(from.title, minutes)
+  @model.reports += 1
   var next = from, next_delay: Int = minutes
   for station in Station.all.reversed() {
     own = @model.arrivals[Int(station)] - station.arrives
@@ -324,6 +381,10 @@ fn Run.act(edit self, action: Action) {
     :place(owner, station, lead, trays) => @place(owner, station, lead, trays)
     :press(pick, button) => if not @model.orders.is_empty() {
       @press(pick % @model.orders.size, button)
+    }
+    :look => @looks = @model.orders.map(it => @look_at(it))
+    :held_up(pick, button) => if not @model.orders.is_empty() {
+      @press(pick % @model.orders.size, button, is_held_up: true)
     }
     :delay(from, minutes) => @delay(from, minutes)
     :pass(minutes) => {
@@ -395,6 +456,7 @@ test "the server agrees with a plain list of orders" (opening: Opening, actions:
   play(() => {
     var run = Run()
     for (owner, station, lead, trays) in opening { run.act(:place(owner, station, lead, trays)) }
+    run.act(:look)
     for action in actions { run.act(action) }
   })
 }
@@ -476,5 +538,30 @@ test "they agree on each start that would be early" with scenarios {
     expect run.flagged() == [run.model.orders[2].id]
     run.act(:pass(minutes))
     run.act(:press(place, :start(:as_on_screen, agreed)))
+  })
+}
+
+// Few generated mornings hold up a press on an order that something has happened to. Here Bo's
+// order makes Ann's early, and hers is pressed.
+test "they agree on each press that's held up while something else happens" with scenarios {
+  set_time_limit(5m)
+  meanwhile: List<Action> = each(
+    [:pass(2)],
+    [:press(0, :cancel)],
+    [:delay(:sandusky, 2)],
+    [:delay(:cleveland, 2)],
+    [:delay(:erie, 2)],
+    [:press(1, :retray(:one_omelet))],
+    [:press(1, :call_off), :press(1, :put_back(:as_on_screen))],
+  )
+  button: Press =
+    each(:start(:as_on_screen, :to_nothing), :start(:as_on_screen, :to_just_that), :call_off)
+  play(() => {
+    var run = Run()
+    run.place(:bo, :cleveland, 18)
+    run.place(:ann, :elyria, 15)
+    run.act(:look)
+    for action in meanwhile { run.act(action) }
+    run.act(:held_up(Few(run.model.orders.size - 1), button))
   })
 }
