@@ -1,6 +1,7 @@
 // The page. Each screen is a view with an address. To add one, write it in a file of its own and
 // import that file here.
 import calls { CallError }
+import locale
 import site
 import ./layout { Layout }
 import ./account_screen
@@ -11,6 +12,12 @@ import ./ride_screen
 import ./train_screen
 import ./trains_screen
 import ./welcome { Welcome }
+
+// A browser's rules for a time zone may not be the server's, so no time is worked out by them.
+// `locale.date_time` and `locale.moment_date` aren't listed only because the data table has them.
+claim never uses locale.utc_offset
+claim never uses locale.moment_at
+claim never uses locale.moment_time
 
 // A half-filled order has a compartment and a station, so it doesn't outlast a sign-out.
 const config = site.Config { erase_unsent_at_sign_out: true }
