@@ -34,7 +34,7 @@ The queue:
 - A steward or admin who is made a passenger loses every order then in their name, even one that they placed as a passenger. It counts from then on as taken by a steward, and keeps its place, stage and knock. Giving a passenger that role again takes nothing away.
 - Every steward can work every train, and the attendant signs in as a steward.
 - A passenger's own knock or refusal can hint at where somebody gets off. By ordering and cancelling, they can find when the attendant is busy, and a delay from Buffalo that ends their clash shows that somebody gets off there or beyond. The app never says who, or which compartment, but on a near-empty train they could guess.
-- A train has one time zone, in which all of its times are entered and shown, and one breakfast. A second morning is a second train.
+- A train has one time zone, in which all of its times are entered and shown, and one breakfast. A second morning is a second train. Every time on the page, the form's included, goes by the server's rules for that zone, whatever the browser's are.
 - A train can't be added for a morning that has passed, and its settings are fixed once that day is over.
 - Changing a train's date keeps its orders and delays. So if it has either, that's refused once it has reached its last stop, or if it would have by the new date.
 - Stops are on the day of breakfast or the day before, and no two have the same time. When the clocks go back, a time that comes twice means the first. When they go forward, a time that's skipped means the minute that they jump.

@@ -6,6 +6,15 @@ pub type Minute = Int
 // An instant, and how the train's clocks show it, such as "07:05".
 pub data Time { minute: Minute, label: Text }
 
+// How many minutes the train's clocks are ahead of UTC, at first and from each change on.
+pub data Offsets { first: Int, changes: List<(Minute, Int)> }
+
+pub fn Offsets.label(self, minute: Minute) -> Text {
+  offset = @changes.last_where(((from, _)) => from <= minute)?.1 else @first
+  wall = (minute + offset).floor_mod(24 * 60)
+  "{(wall / 60).zero_pad(2)}:{(wall % 60).zero_pad(2)}"
+}
+
 // A length of time, such as "25 min" or "1 h 5 min".
 pub fn span(length: Int) -> Text {
   match (length / 60, length % 60) {

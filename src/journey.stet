@@ -1,7 +1,7 @@
 // What everyone on board may know about their train. Nothing here depends on an order.
 import calls
 import server/backend { Now, User }
-import ../share/minutes { Time }
+import ../share/minutes { Offsets, Time }
 import ./access
 import ./codes
 import ./state { State }
@@ -24,11 +24,16 @@ pub data Journey {
   details: TrainDetails,
   now: Time,
   kitchen_opens: Time,
+  offsets: Offsets,  // for any time at which a new order could have its knock
   stations: List<Station>,
   menu: List<Tray>,
   news: News?,
   report_count: Int,
 }
+
+// No knock is this many minutes after both now and the kitchen's opening, since the last stop is on
+// the same day as that, and at most a day late.
+const knock_horizon = 3 * 24 * 60
 
 // Turns what a passenger typed into their train's code.
 export query find(_: User, db: State, code: Text) -> Text {
@@ -46,11 +51,14 @@ export query find(_: User, db: State, code: Text) -> Text {
 export query get(_: User, db: State, now: Now, code: Text) -> Journey {
   saved = access.train(db, code)
   clock = TrainClock(saved.details)
+  opens = clock.minute_at(:breakfast_day, saved.details.kitchen_opens)
+  earliest = max(minute_of(now), opens)
   Journey {
     code,
     details: saved.details,
     now: clock.show(minute_of(now)),
-    kitchen_opens: clock.show(clock.minute_at(:breakfast_day, saved.details.kitchen_opens)),
+    kitchen_opens: clock.show(opens),
+    offsets: clock.offsets(earliest, earliest + knock_horizon),
     stations: stations_of(saved, clock),
     menu: saved.menu,
     news: saved.bulletin.map(it => News {

@@ -3,7 +3,8 @@ import calls { Edit }
 import test_tabs { BrowserTab, css }
 import server/scenarios
 import ./aboard { Aboard, set_up_train }
-import ./account { joined }
+import ./account { joined, signed_in }
+import ./journey
 import ./main { play }
 import ./stops { stop_at }
 import ./train { TrainDetails }
@@ -64,5 +65,26 @@ test "so it does on the nights when the clocks change" with scenarios, test_tabs
     expect tab.has_text(css(".preview"), "{promise} {knock},")
     tab.click("Order breakfast")
     expect tab.texts(css(".knock-time")) == [knock]
+  })
+}
+
+test "the form has the time of the latest knock that there could be, and of one long after the run"
+    with scenarios {
+  play(() => {
+    owl = owl_with(TrainDetails {
+      ..night_owl(),
+      morning: on_day("2027-03-13"),
+      kitchen_opens: at_time("00:00"),
+    })
+
+    owl.steward.send(Server.stops.add(owl.code, stop_at("Boston", "23:59")))
+    owl.delay("Boston", 24 * 60)
+    train = owl.steward.send(Server.journey.get(owl.code))
+    expect train.stations[3].expected.label == "00:59"
+    expect train.offsets.label(train.stations[3].expected.minute - 15) == "00:44"
+
+    scenarios.move_clock(24h * 270)
+    later = signed_in("admin").send(Server.journey.get(owl.code))
+    expect later.now.label == "04:00" and later.offsets.label(later.now.minute + 6) == "04:06"
   })
 }

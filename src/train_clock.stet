@@ -1,9 +1,10 @@
 // Converts between instants and the clocks on board. A passenger's phone may be in any time zone,
-// so the server writes out each time that it sends.
+// and may have other rules for the train's. So the server writes out each time that it sends, and
+// sends the offsets for any that the page works out.
 import time
 import tzdata
 import zone
-import ../share/minutes { Minute, Time }
+import ../share/minutes { Minute, Offsets, Time }
 import ./timetable { Day, Stop }
 import ./train { TrainDetails }
 
@@ -40,4 +41,16 @@ pub fn TrainClock.expected(self, stop: Stop) -> Minute { @scheduled(stop) + stop
 
 pub fn TrainClock.show(self, minute: Minute) -> Time {
   Time { minute, label: @zone.format("%H:%M", Moment.from_seconds(minute * 60)) }
+}
+
+// These label each minute from `from` through `until` as `show` does.
+pub fn TrainClock.offsets(self, from: Minute, until: Minute) -> Offsets {
+  var moment = Moment.from_seconds(from * 60)
+  var found = Offsets { first: @zone.offset_at(moment).seconds / 60, changes: [] }
+  while @zone.next_change(moment) is some(change) and minute_of(change) <= until {
+    found.changes.push((minute_of(change), @zone.offset_at(change).seconds / 60))
+    moment = change
+  }
+
+  found
 }

@@ -28,3 +28,16 @@ test "a later time on the clock is never an earlier minute, even when the clocks
 
   expect minutes == minutes.sorted()
 }
+
+test "the page's labels are the server's in every zone, on each side of a year's changes" {
+  set_time_limit(2m)
+  for name in tzdata.names() {
+    clock = TrainClock(TrainDetails { ..night_owl(), zone: name })
+    from = clock.minute_at(:breakfast_day, at_time("05:00"))
+    offsets = clock.offsets(from, from + 366 * 24 * 60)
+    weekly = List.filled_by(53, week => from + week * (7 * 24 * 60 - 7))
+    for minute in weekly + offsets.changes.flat_map(((at, _)) => [at - 1, at]) {
+      expect offsets.label(minute) == clock.show(minute).label
+    }
+  }
+}

@@ -15,7 +15,7 @@ import ./welcome { Welcome }
 
 // A browser's rules for a time zone may not be the server's, so no time is worked out by them.
 // `locale.date_time` and `locale.moment_date` aren't listed only because the data table has them.
-claim never uses locale.utc_offset
+claim never uses locale.utc_offset except [locale.local_date]  // for a new train's default morning
 claim never uses locale.moment_at
 claim never uses locale.moment_time
 

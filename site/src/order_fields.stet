@@ -8,7 +8,7 @@ import ../../src/order { Choice }
 import ../../src/tickets { Ticket }
 import ./layout { Field }
 import ./order_notice { OrderNotice }
-import ./train_time { clock_label, trip_length }
+import ./train_time { trip_length }
 import ./tray_picker { TrayPicker }
 
 // What has been `saved` stays on offer, even if the tray has since sold out or the station is near.
@@ -62,9 +62,9 @@ view KnockPreview(train: Journey, wanted: Minute, soonest: Minute) {
   <p class="alert primary preview">
     <Icon name={icons.bell_ring}/>
     if wanted >= soonest {
-      "We'll aim to knock at {clock_label(train, wanted)}, or earlier if we're busy. If the train runs late, you sleep longer."
+      "We'll aim to knock at {train.offsets.label(wanted)}, or earlier if we're busy. If the train runs late, you sleep longer."
     } else {
-      "We can't knock before {clock_label(train, soonest)}, but we'll come as soon as we can."
+      "We can't knock before {train.offsets.label(soonest)}, but we'll come as soon as we can."
     }
   </p>
 }
