@@ -4,7 +4,7 @@ import test_tabs { css }
 import server/scenarios { kill, TestClient }
 import ./aboard { Aboard, set_up_train }
 import ./account { joined, signed_in }
-import ./main { play, play_unstarted }
+import ./main { play, play_from }
 import ./orders
 import ./people { id_of }
 import ./queue
@@ -15,11 +15,11 @@ import ./trains
 // Night Owl, Sam, a steward, has taken S1 and then S2 for Buffalo 30, and Ann has ordered for
 // Erie 30, in 7. It's from a scene that was played two weeks before, so its passwords work in
 // scenes, and its requests' keys have expired.
-const first_release = embed "first_release/"
+const first_release: [(Str, [u8])] = [("data/state.0", state_0), ("data/state.1", state_1)]
+const state_0: [u8] = embed "first_release/state.0"
+const state_1: [u8] = embed "first_release/state.1"
 
 fn upgraded_train() -> Aboard {
-  for (name, bytes) in first_release { scenarios.write_file("data/{name}", bytes) }
-  scenarios.start([])
   steward = signed_in("admin")
   Aboard { code: steward.send(Server.trains.list())[0].code, steward }
 }
@@ -46,7 +46,7 @@ fn refusals(owl: Aboard, user: TestClient, id: Str) -> List<(Int, Text)> {
 
 test "a steward who is made a passenger loses the orders that the first release saved"
     with scenarios {
-  play_unstarted(() => {
+  play_from(first_release, () => {
     (owl, sam, ann) = (upgraded_train(), signed_in("sam"), signed_in("ann"))
     s1 = sam.send(Server.orders.mine(owl.code))[0].id
     give_role(owl, "sam", :passenger)

@@ -3,12 +3,10 @@ import server/scenarios
 import ./account { joined }  // so that stet eval has it
 
 // Starts the server and runs a scene.
-pub fn play(scene: fn()) { run_scene(autostart: true, scene) }
+pub fn play(scene: fn()) { play_from([], scene) }
 
-// For a scene that puts files on the disk first, and then starts the server itself.
-pub fn play_unstarted(scene: fn()) { run_scene(autostart: false, scene) }
-
-fn run_scene(autostart: Bool, scene: fn()) {
+// The same, with these files already on its disk.
+pub fn play_from(files: [(Str, [u8])], scene: fn()) {
   settings: [Str] = [
     "ADMIN_EMAIL=admin@example.com",
     "ADMIN_PASSWORD=a-password",
@@ -17,5 +15,5 @@ fn run_scene(autostart: Bool, scene: fn()) {
     "SITE_URL=https://app.example",
   ]
 
-  scenarios.run(main, autostart: autostart, settings: settings, scene)
+  scenarios.run(main, settings: settings, files: files, scene)
 }
