@@ -65,6 +65,7 @@ The queue:
 - An order may keep the sold-out trays that it has, but gain none.
 - Start, Mark served, Call off and Put back act on a whole order, which is one line in the queue. "Still to make" and the count of those that can't be served go by trays.
 - Starting an order fixes its knock at its own trip's length from then, even if that's sooner than was planned. The page asks first if it's over five minutes sooner than its knock, or for a flagged order than the time that was asked for. That's measured again when the press arrives. If it's then over five minutes, and more than the steward agreed to, it's refused, and they're asked to look again. Only one order can be in hand at a time.
+- Each order's buttons in the queue show whole, with no sideways scrolling, at any width from 390 up. Long names wrap, and where the waiting list has too little room for its columns, each order becomes a card.
 - The timeline draws each trip to its length by the current settings, even the one in hand. On a wide screen all of it fits in its card, however narrow that makes the trips, and on a narrow one it scrolls. A trip's compartment is left out if it doesn't fit whole.
 - Start, Mark served, Call off or Put back is refused if another press on that order has been saved that the screen hadn't shown when it was pressed, even if the order is back as it was. That changes nothing, and asks the steward to look again.
 - A delay that the screen already shows stops no press. Start or Call off is refused if the order's wanted time, or whether it can make its stop, isn't what the screen showed at the press, before any question. So it is if the knock isn't, and a delay has been recorded since.

@@ -35,7 +35,7 @@ fn line_for(ticket: Ticket) -> Line {
 pub view QueueTable(train: Journey, waiting: List<Ticket>, risks: List<Risk>, counts: OrderCounts) {
   live columns = [
     column("knock", "Knock", searchable: false),
-    column("compartment", "Compartment", also_shows: ["passenger"]),
+    column("compartment", "Compartment", cell_class: "wrap", also_shows: ["passenger"]),
     column("trays", "Trays", cell_class: "wrap"),
     column("station", "Getting off", cell_class: "wrap"),
     data_table.actions_column("Actions", width: 150),
@@ -47,7 +47,7 @@ pub view QueueTable(train: Journey, waiting: List<Ticket>, risks: List<Risk>, co
     <h2>"Waiting ({waiting.size})"</h2>
     <div class="end"><data_table.Search table={@table}/></div>
   </div>
-  <data_table.Table class="queue" table={@table} label="Waiting orders">
+  <data_table.Table class="queue in-pane" table={@table} label="Waiting orders">
     view cell(line, field) {
       if waiting.first_where(it => it.id == line.id) is some(ticket) {
         <Cell train={train} ticket={ticket} risks={risks} counts={counts} field={field}/>
