@@ -1,8 +1,7 @@
 # Notes
 
 ## Open questions
-These say what the app does for now.
-- **Should a passenger's form tell them of somebody else's order for the compartment?** It doesn't, though the ticket asks for the notice wherever an order is placed. Anyone with the boarding code could type each compartment in turn and read where its passenger gets off, and SPEC.md says that passengers can't see anyone else's compartment or destination. Even a bare "already has an order" would give away the compartment. So a passenger is told only of their own orders, and a steward of everyone's. If a couple each order on their own phone, or someone asks the steward and then uses their phone, only the queue's mark shows it. Telling them safely would need a way to check who is in a compartment, such as a code for each.
+None.
 
 ## Rules that always hold
 Who may see and do what:
@@ -13,6 +12,7 @@ Who may see and do what:
 
 The queue:
 - Passengers can't see anyone else's compartment or destination. All that they learn of other orders comes from their own knocks and refusals.
+- A passenger's form never tells of somebody else's order, even for the same compartment.
 - An order's trays come with one knock, or are flagged together. None is left behind.
 - The attendant's trips never overlap, and each has the full time for its trays.
 - When two orders clash, one moves earlier, and no further than it has to.
