@@ -13,6 +13,21 @@ def call(export, **arguments):
     return json.load(browser.open(request, timeout=30))
 
 
+def refusal_of(export, **arguments):
+    try:
+        call(export, **arguments)
+    except urllib.error.HTTPError as refusal:
+        return refusal.read().decode()
+    raise SystemExit(f"{export} wasn't refused")
+
+
+def cue_for(ticket):
+    return {
+        "id": ticket["id"], "press_count": ticket["press_count"], "report_count": 0,
+        "wanted": ticket["wanted"]["minute"], "knock": ticket["knock"]["minute"],
+    }
+
+
 def wait_for_server():
     for _ in range(300):
         try:
@@ -60,10 +75,7 @@ def check_put_back(code):
 
     # Calling off the first order gives its turn to a flagged one, which Put back would take away.
     first = min(queue, key=lambda ticket: ticket["id"])
-    call("queue/call_off", code=code, chosen=first["choice"], cue={
-        "id": first["id"], "press_count": 0, "report_count": 0,
-        "wanted": first["wanted"]["minute"], "knock": first["knock"]["minute"],
-    })
+    call("queue/call_off", code=code, chosen=first["choice"], cue=cue_for(first))
     began = time.monotonic()
     risks = call("queue/risks", code=code)
     print(f"{ORDERS} presses were weighed in {(time.monotonic() - began) * 1000:.0f} ms")
@@ -84,12 +96,19 @@ def check_long_trips(code):
     assert [len(ticket["trays"]) for ticket in queue] == [4] * ORDERS
 
     last_stop = call("journey/get", code=code)["stations"][-1]["id"]
-    try:
-        call("orders/place", code=code, choice=queue[0]["choice"] | {"stop_id": last_stop})
-    except urllib.error.HTTPError as refusal:
-        assert "time for 2 trays" in refusal.read().decode()
-    else:
-        raise SystemExit("an order was taken that there's no time for")
+    assert "time for 2 trays" in refusal_of("orders/place", code=code, choice=queue[0]["choice"] | {"stop_id": last_stop})
+
+
+def check_presses(code):
+    """The train is days away, so a start is only saved if the steward has agreed to that."""
+    first = call("queue/list", code=code)[0]
+    start = {"code": code, "chosen": first["choice"], "cue": cue_for(first)}
+    assert "Look at the queue again" in refusal_of("queue/start", **start)
+    began = time.monotonic()
+    call("queue/start", **start, agreed_early=3 * 24 * 60)
+    print(f"one of {ORDERS} orders was started in {(time.monotonic() - began) * 1000:.0f} ms")
+    assert "Look at the queue again" in refusal_of("queue/serve", code=code, id=first["id"], press_count=0)
+    call("queue/serve", code=code, id=first["id"], press_count=1)
 
 
 admin = {"ADMIN_EMAIL": "admin@example.com", "ADMIN_PASSWORD": "a-password"}
@@ -100,6 +119,7 @@ try:
     code = fill_train(trays_each=1)
     check_queue(code)
     check_put_back(code)
+    check_presses(code)
     code = fill_train(trays_each=4)
     check_queue(code)
     check_long_trips(code)
