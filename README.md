@@ -1,6 +1,6 @@
 # Breakfast Before Your Stop
 
-Sleeper train passengers order breakfast for a time before their own station, and see when to expect the knock. An order has one to four trays, which come together. The dining car gets a queue that's spaced for one attendant, rearranges itself when the steward records a delay, and flags any order that can't be served in time. It also marks orders that share a compartment, and the order form points out one that's already there: anyone's to a steward, and only their own to a passenger. NOTES.md has the rules, and any question that's still open.
+Sleeper train passengers order breakfast for a time before their own station, and see when to expect the knock. An order has one to four trays, which come together. The dining car gets a queue that's spaced for one attendant, rearranges itself when the steward records a delay, and flags any order that can't be served in time. It also marks orders that share a compartment, and the order form points out one that's already there: anyone's to a steward, and only their own to a passenger. NOTES.md has the rules.
 
 When a train makes up time, the app can't know when it reaches the stops in between. If a stop's delay would mean making up more than half of the timetabled time to the next, it takes the next one's delay. That's a guess, and can wake people too soon.
 
@@ -40,6 +40,8 @@ Those rules are about the minute when the order is saved, so a knock isn't promi
 
 When a steward works the queue:
 - Starting an order fixes its knock at a full trip from then, for the trays that the steward saw. That the order still has those trays is checked on every call, and not proved.
+- No start is saved whose knock is over five minutes early, unless the press says that the steward agreed to at least that much. That goes by the knock that the order has when the press arrives, or if it's flagged, by the time that was asked for. That the page sends just the minutes that it asked about is only tested.
+- Start, Mark served, Call off and Put back are only saved if they have the order's current count of presses, and each raises it. So none is saved after a newer one. That the page sends the count that it showed is only tested.
 - Starting an order or putting one back flags no other order, apart from those that the page says it warned of. It can still make others late. Working out the warning, and showing it, is only tested.
 - Recording a delay sets it at its stop and at each later one, and changes no order's choice or started time. An earlier stop keeps its own delay, unless the train would have to make up more than half of the timetabled time to the next stop. Then it takes that stop's.
 
@@ -52,6 +54,10 @@ Whatever anyone asks the server to save:
 - A started order can't be given another time or other trays, rewritten or removed, even by a change to its train. A steward can still put it back in the queue.
 - Only a steward can change a train, start or finish an order, or touch an order that a steward took.
 - Nobody can make or alter someone else's choice, or remove their order without its train.
+- An order's stage never changes without its count of presses rising, and that never falls.
+- An order that counts as taken by a steward always will. Any other only comes to when its owner is made a passenger.
+
+Taking a former steward's orders marks each one in their name as taken by a steward, and changes nothing else about any order. That it's done whenever someone is made a passenger is checked on every save.
 
 An order only refers to its trays and its stop. So a steward who edits one of those changes it for everyone who chose it, even in an order that has been started.
 
@@ -63,14 +69,16 @@ The proofs take Stet's store and sign-in on trust, and say nothing of a call tha
 These are checked as the server runs, and not proved: a train has only one order in hand, an order has one to four trays, its station and trays are on its train, whoever is made a passenger keeps no earlier order, and no change to a train's stops, delays or settings has it make up more than half of the time between two stops, which also keeps them in order.
 
 ## What's only tested
-- Turning a time on the train's clock into an instant, in its time zone, and an instant into the label that's shown. The claims use the same conversion as the code.
+- Turning a time on the train's clock into an instant, in its time zone, and an instant into the label that's shown. The claims use the same conversion as the code. The form labels its own times by offsets that the server sends, which are compared with the server's labels in every zone. The compiler checks that the page asks the browser for no offset, except to find the reader's own date.
 - That the store lists a train's orders in the order that they were placed, and that a changed order keeps its place. The proofs about earlier orders and moves rest on that, and on the next query showing the forecast by which an order was judged. Generated mornings on the server are compared with a plain list of orders, knock by knock.
 - That a valid order, change or press of a button is accepted, as swapping or removing trays is, that the queries answer, and the limit of four trays for a passenger. The same mornings try these.
 - That each start button and Put back names just the compartments that would lose their knocks. The warnings are compared with whole forecasts, on every press of thousands of small trains.
 - That adding or correcting a stop, or changing a train's date or zone, gives each stop just the right delay. They use the same proved function as a report does.
 - That a train which has arrived can't carry its orders or delays to another date.
 - That no order of serving would fit a flagged order in with the earlier ones, nor serve more orders if their trips are all as long.
-- That an order which an earlier release saved becomes one of one tray, with the rest of its choice as it was.
+- That an order which an earlier release saved becomes one of one tray, with the rest of its choice as it was. One scene starts from a store that the first release wrote, in src/first_release/, and makes its steward a passenger.
+- Which delays and changes of choice stop a press. Each button is tried against those, and against newer presses.
+- That the queue's buttons show whole, in Chromium, from 390 to 1400 wide.
 - That no reply gives away another passenger's compartment or destination. The tests compare all that one is sent in two worlds that differ only in those, with the other's order waiting, delayed, started, flagged, called off or served, with orders refused for lack of time, for too many trays or for making it late, with both naming one compartment, and for a steward who has been made a passenger. In each, that order needs the attendant at the same time in both worlds. Where it doesn't, someone's own knock or refusal can hint that *somebody* gets off at a station, though never who (NOTES.md).
 - That a passenger's form says nothing of someone else's order, and that a second order for a compartment takes one press and is its own trip.
 - Accounts and invitations, races, lost replies, screens that are out of date, restarts, and everything that the page shows.
