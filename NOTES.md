@@ -68,7 +68,7 @@ The queue:
 - Each order's buttons in the queue show whole, with no sideways scrolling, at any width from 390 up. Long names wrap, and where the waiting list has too little room for its columns, each order becomes a card.
 - The timeline draws each trip to its length by the current settings, even the one in hand. On a wide screen all of it fits in its card, however narrow that makes the trips, and on a narrow one it scrolls. A trip's compartment is left out if it doesn't fit whole.
 - Start, Mark served, Call off or Put back is refused if another press on that order has been saved that the screen hadn't shown when it was pressed, even if the order is back as it was. That changes nothing, and asks the steward to look again.
-- A delay that the screen already shows stops no press. Start or Call off is refused if the order's wanted time, or whether it can make its stop, isn't what the screen showed at the press, before any question. So it is if the knock isn't, and a delay has been recorded since.
+- A delay that the screen already shows stops no press. Start or Call off is refused if the order's wanted time, or whether it can make its stop, isn't what the screen showed at the press, before any question. It's also refused if a delay has been recorded since and the knock has moved, as when a delay further down the line ends a clash. Put back is refused if the order in hand has gained or lost its time to eat since the press.
 - A change to the trays, or to anything else that was chosen, stops the next Start or Call off of that order, even once the screen shows it.
 - Every start button and Put back asks first if it would flag another order, and names each compartment that would lose its knock. If by the time the press arrives it would flag an order that the steward wasn't told of, it's refused, and they're asked to look again.
 - A flagged order waits for the steward, who can start it anyway or call it off. It rejoins the queue by itself if there comes to be time for it.
