@@ -1,5 +1,6 @@
 // A train that's ready for orders, and shorthand for what people do on it.
 import calls { Edit, ExportCall, Seen }
+import test_tabs { BrowserTab, css }
 import server/scenarios { TestClient }
 import ./account { signed_in }
 import ./delays { Running }
@@ -75,6 +76,13 @@ pub fn Aboard.change_trays(self, passenger: TestClient, id: Str, letters: Str) {
   _ = passenger.send(Server.orders.change(@code, id, edited))
 }
 
+// The call that cancels the order as it now stands.
+pub fn Aboard.cancelling(self, id: Str) -> ExportCall<()> {
+  Server.orders.cancel(@code, id, Seen.of(@ticket(id).choice))
+}
+
+pub fn Aboard.cancel(self, passenger: TestClient, id: Str) { passenger.send(@cancelling(id)) }
+
 pub fn Aboard.set_extra_minutes(self, minutes_per_extra_tray: MinutesPerExtraTray) {
   was = @steward.send(Server.journey.get(@code)).details
   edited = Edit.of(was, TrainDetails { ..was, minutes_per_extra_tray })
@@ -102,16 +110,29 @@ pub fn Aboard.flag_an_order(self, first: TestClient, second: TestClient) -> (Lis
   (earlier, flagged)
 }
 
+fn outcome(ticket: Ticket) -> Text { "{ticket.knock?.label else "never"} {ticket.status.name}" }
+
 // What a passenger is told of each of their orders, such as "07:54 early".
 pub fn Aboard.knocks(self, passenger: TestClient) -> List<Text> {
-  passenger.send(Server.orders.mine(@code))
-    .map(it => "{it.knock?.label else "never"} {it.status.name}")
+  passenger.send(Server.orders.mine(@code)).map(outcome)
+}
+
+pub fn Aboard.all_knocks(self, passengers: [TestClient]) -> List<Text> {
+  passengers.flat_map(it => @knocks(it))
+}
+
+pub fn Aboard.queue(self) -> List<Ticket> { @steward.send(Server.queue.list(@code)) }
+
+// Each order in the queue after its compartment, such as "7 06:50 on_time".
+pub fn Aboard.lines(self) -> List<Text> {
+  @queue().map(it => "{it.choice.compartment} {outcome(it)}")
 }
 
 pub fn Aboard.ticket(self, id: Str) -> Ticket {
-  listed = @steward.send(Server.queue.list(@code))
-  listed.first_where(it => it.id == id) else panic("not in the queue")
+  @queue().first_where(it => it.id == id) else panic("not in the queue")
 }
+
+// ## Presses
 
 // An order as a steward's screen had it. Each method gives the call that its button would make.
 pub data Card { code: Text, ticket: Ticket, report_count: Int }
@@ -152,3 +173,28 @@ pub fn Aboard.start(self, id: Str) { @steward.send(@card(id).start()) }
 pub fn Aboard.call_off(self, id: Str) { @steward.send(@card(id).call_off()) }
 pub fn Aboard.serve(self, id: Str) { @steward.send(@card(id).serve()) }
 pub fn Aboard.put_back(self, id: Str) { @steward.send(@card(id).put_back()) }
+
+// ## The page
+
+pub fn Aboard.open_queue(self) -> BrowserTab { @steward.open_tab("/trains/{@code}") }
+
+pub fn Aboard.open_ride(self, passenger: TestClient) -> BrowserTab {
+  passenger.open_tab("/ride/{@code}")
+}
+
+// Each line of the waiting list as its knock, its compartment and any mark, such as "06:50, 7".
+pub fn waiting_lines(tab: BrowserTab) -> List<Text> {
+  parts = tab.texts(css(".queue :is(.knock-cell .time, .compartment, .shared, .trays)"))
+  var lines = List<Text>(), line = List<Text>()
+  for part in parts {
+    if not part.contains("×") {
+      line.push(part)
+      continue
+    }
+
+    lines.push(line.join(", "))
+    line.clear()
+  }
+
+  lines
+}

@@ -62,7 +62,7 @@ test "a passenger can't tell another's compartment or destination, even when the
     probe = bo.send(Server.orders.place(owl.code, erie))
     _ = bo.send(Server.orders.change(owl.code, probe, Edit.of(erie, buffalo)))
     expect owl.knocks(bo) == ["06:54 early", "06:48 early"]
-    bo.send(Server.orders.cancel(owl.code, probe, Seen.of(buffalo)))
+    owl.cancel(bo, probe)
   })
 }
 
@@ -109,7 +109,7 @@ fn use_each_route(user: TestClient, compartment: Compartment) {
   _ = user.send(
     Server.orders.change(owl.code, ids[0], Edit.of(choice, owl.choice("Erie", 45, compartment)))
   )
-  user.send(Server.orders.cancel(owl.code, ids[1], Seen.of(for_two)))
+  owl.cancel(user, ids[1])
 
   owl.call_off(ids[2])
   owl.put_back(ids[2])

@@ -14,7 +14,7 @@ test "a delay shows at its stop and at those after it" with scenarios, test_tabs
   play(() => {
     owl = set_up_train()
     wait(2h)
-    tab = owl.steward.open_tab("/trains/{owl.code}")
+    tab = owl.open_queue()
     tab.click("Record a delay")
     expect tab.value("From this stop onward") == owl.stop("Erie")  // That's the next stop.
     tab.type("Minutes behind the timetable", "-5")
@@ -82,7 +82,7 @@ test "a report that's held up in a tunnel doesn't undo a newer one that says on 
     with scenarios, test_tabs {
   play(() => {
     owl = set_up_train()
-    tab = owl.steward.open_tab("/trains/{owl.code}")
+    tab = owl.open_queue()
     tab.click("Record a delay")
     tab.type("Minutes behind the timetable", "60")
     tab.set_network(:late_request(10s))

@@ -7,7 +7,6 @@ import ./account { joined, signed_in }
 import ./main { play, play_from }
 import ./orders
 import ./people { id_of }
-import ./queue
 import ./roles { Role }
 import ./trains
 
@@ -26,12 +25,6 @@ fn upgraded_train() -> Aboard {
 
 fn give_role(owl: Aboard, name: Str, role: Role) {
   owl.steward.send(Server.people.set_role(id_of(owl.steward, name), role))
-}
-
-// Each order in the queue, such as "7 06:50 on_time".
-fn lines(owl: Aboard) -> List<Text> {
-  owl.steward.send(Server.queue.list(owl.code))
-    .map(it => "{it.choice.compartment} {it.knock?.label else "never"} {it.status.name}")
 }
 
 // What `user` is told when they cancel the order `id`, and when they change it.
@@ -58,7 +51,7 @@ test "a steward who is made a passenger loses the orders that the first release 
 
       expect owl.knocks(sam).is_empty() and sam.send(Server.orders.my_rides()).is_empty()
       expect refusals(owl, sam, s1) == refusals(owl, sam, "no such order")
-      expect lines(owl) == ["7 06:50 on_time", "S2 08:09 early", "S1 08:15 on_time"]
+      expect owl.lines() == ["7 06:50 on_time", "S2 08:09 early", "S1 08:15 on_time"]
       expect owl.knocks(ann) == ["06:50 on_time"]
     }
   })
@@ -74,7 +67,7 @@ test "they also lose an order that they placed as a passenger, which is then one
 
     give_role(owl, "cy", :steward)
     give_role(owl, "cy", :passenger)
-    tab = owl.steward.open_tab("/trains/{owl.code}")
+    tab = owl.open_queue()
     expect tab.texts(css(".knock-cell .time")) == ["06:50"]
     expect tab.texts(css(".queue .compartment + small")) == ["Taken by cy"]
 
@@ -95,12 +88,12 @@ test "only being made a passenger takes orders away, and each keeps its place, s
     owl.start(ids[1])
     owl.serve(ids[1])
     owl.start(ids[2])
-    before = lines(owl)
+    before = owl.lines()
 
     give_role(owl, "cy", was)
     give_role(owl, "cy", given)
     is_demoted = was is not :passenger and given is :passenger
     expect (owl.knocks(cy).size, lark.knocks(cy).size) == if is_demoted { (0, 0) } else { (4, 1) }
-    expect lines(owl) == before and owl.knocks(ann) == ["06:44 early"]
+    expect owl.lines() == before and owl.knocks(ann) == ["06:44 early"]
   })
 }

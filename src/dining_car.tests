@@ -1,12 +1,9 @@
 // What a steward does and sees in the queue on the page.
-import calls { Seen }
 import test_tabs { becomes_true, BrowserTab, css, wait }
 import server/scenarios
-import ./aboard { Aboard, set_up_train }
+import ./aboard { Aboard, set_up_train, waiting_lines }
 import ./account { joined }
 import ./main { play }
-import ./orders
-import ./queue
 import ./timetable { Delay }
 
 // The compartments' names aren't in the order of the queue, and nor are the orders.
@@ -18,24 +15,17 @@ fn with_three_orders() -> Aboard {
   owl
 }
 
-fn open_queue(owl: Aboard) -> BrowserTab { owl.steward.open_tab("/trains/{owl.code}") }
-
-fn waiting_rows(tab: BrowserTab) -> List<Text> {
-  (names, times) = (tab.texts(css(".queue .compartment")), tab.texts(css(".knock-cell .time")))
-  List.filled_by(names.size, i => "{names[i]} {times[i]}")
-}
-
 test "the queue rearranges itself when the train runs late" with scenarios, test_tabs {
   play(() => {
     owl = with_three_orders()
-    tab = open_queue(owl)
-    expect waiting_rows(tab) == ["C 05:10", "A 06:44", "B 06:50"]
+    tab = owl.open_queue()
+    expect waiting_lines(tab) == ["05:10, C", "06:44, A", "06:50, B"]
     expect tab.texts(css(".queue .badge")) == ["1 min early"]
     expect tab.is_visible("Next: start in 1 h 4 min") and tab.is_visible("Waiting (3)")
     expect tab.texts(css(".tally strong")) == ["3", "0"]
 
     owl.delay("Buffalo", 25)
-    expect becomes_true(5s, () => waiting_rows(tab) == ["C 05:10", "B 06:50", "A 07:10"])
+    expect becomes_true(5s, () => waiting_lines(tab) == ["05:10, C", "06:50, B", "07:10, A"])
     expect tab.texts(css(".queue small.time")) == ["05:30", "07:20", "09:10"]
     expect tab.count(css(".queue .badge")) == 0
   })
@@ -46,7 +36,7 @@ test "the attendant serves a tray, and is asked before waking someone early"
   play(() => {
     owl = with_three_orders()
     wait(64m)
-    tab = open_queue(owl)
+    tab = owl.open_queue()
     expect tab.is_visible("Next: start now")
     tab.click("Start this order")
     expect tab.is_visible("In hand") and tab.texts(css(".next-tray dd")) == ["C", "05:10"]
@@ -62,7 +52,7 @@ test "the attendant serves a tray, and is asked before waking someone early"
     expect tab.texts(css(".next-tray dd")) == ["A", "05:10"]
     wait(1s)
     tab.click("Put back A")
-    expect waiting_rows(tab) == ["A 06:44", "B 06:50"]
+    expect waiting_lines(tab) == ["06:44, A", "06:50, B"]
   })
 }
 
@@ -71,10 +61,10 @@ test "an attendant who has fallen behind sees what's late and what's too late"
   play(() => {
     owl = with_three_orders()
     wait(165m)
-    tab = open_queue(owl)
+    tab = owl.open_queue()
     expect tab.is_visible("1 tray can't be served in time")
     expect tab.texts(css(".flagged strong")) == ["Compartment C · 1 × Continental"]
-    expect waiting_rows(tab) == ["A 06:51", "B 06:57"]
+    expect waiting_lines(tab) == ["06:51, A", "06:57, B"]
     expect tab.texts(css(".queue .badge")) == ["6 min late", "7 min late"]
     tab.click("Call off C")
     tab.click("Call it off")
@@ -86,7 +76,7 @@ test "a flagged tray that's started anyway is to be packed to go" with scenarios
   play(() => {
     owl = with_three_orders()
     wait(80m)
-    tab = open_queue(owl)
+    tab = owl.open_queue()
     tab.click("Start C anyway")
     expect tab.texts(css(".next-tray dd")) == ["C", "05:26"]
     expect tab.has_text(css(".next-tray"), "pack it to go")
@@ -98,7 +88,7 @@ test "the attendant is asked before starting a flagged tray an hour early"
   play(() => {
     (owl, bo) = (set_up_train(), joined("bo"))
     _ = owl.flag_an_order(joined("ann"), bo)
-    tab = open_queue(owl)
+    tab = owl.open_queue()
     tab.click("Start B anyway")
     expect owl.knocks(bo) == ["never out_of_time"]
     expect tab.has_text(css("dialog"), "You'd knock 1 h 4 min sooner than they asked")
@@ -117,7 +107,7 @@ test "any start button asks first just when it's over five minutes early or flag
     _ = owl.flag_an_order(joined("ann"), bo)
     _ = owl.order(bo, "Erie", 30, "E")
     wait(1m * (knock - 6 - early_by))
-    tab = open_queue(owl)
+    tab = owl.open_queue()
     tab.click(button)
 
     // Once the kitchen is about to open, B's tray would take one of Cleveland's turns.
@@ -134,11 +124,11 @@ test "a flagged tray isn't called off if it gets a knock while the press is held
   play(() => {
     (owl, ann, bo) = (set_up_train(), joined("ann"), joined("bo"))
     (anns, _) = owl.flag_an_order(ann, bo)
-    tab = open_queue(owl)
+    tab = owl.open_queue()
     tab.click("Call off B")
     tab.set_network(:late_request(10s))
     tab.click("Call it off")
-    ann.send(Server.orders.cancel(owl.code, anns[0], Seen.of(owl.choice("Cleveland", 20))))
+    owl.cancel(ann, anns[0])
     wait(30s)
     expect owl.knocks(bo) == ["05:06 early"]
   })
@@ -151,29 +141,34 @@ fn with_cleveland_full() -> (Aboard, List<Text>) {
   (owl, ids)
 }
 
-// Each order in the queue, by compartment, such as "1 05:18" or "4 out_of_time".
-fn outcomes(owl: Aboard) -> List<Text> {
-  owl.steward.send(Server.queue.list(owl.code))
-    .map(it => "{it.choice.compartment} {it.knock?.label else it.status.name}")
-    .sorted()
-}
+// The queue, if compartment 4 has then ordered for the turn that 1 gave up.
+const while_1_is_called_off: List<Text> = [
+  "4 05:06 early", "1 never called_off", "3 05:12 late", "2 05:18 late",
+]
+
+const once_1_is_back: List<Text> = [
+  "3 05:06 early",
+  "4 never out_of_time",
+  "2 05:12 late",
+  "1 05:18 late",
+]
 
 test "Put back asks before it takes another compartment's knock" with scenarios, test_tabs {
   play(() => {
     (owl, ids) = with_cleveland_full()
     owl.call_off(ids[0])
     _ = owl.order(joined("di"), "Cleveland", 20, "4")
-    tab = open_queue(owl)
+    tab = owl.open_queue()
     tab.click("Finished (1)")
     tab.click("Put back 1")
-    expect outcomes(owl) == ["1 called_off", "2 05:18", "3 05:12", "4 05:06"]
+    expect owl.lines() == while_1_is_called_off
     expect tab.has_text(css("dialog"), "Compartment 4 would lose its knock.")
     tab.click("Cancel")
-    expect outcomes(owl) == ["1 called_off", "2 05:18", "3 05:12", "4 05:06"]
+    expect owl.lines() == while_1_is_called_off
 
     tab.click("Put back 1")
     tab.click("Put it back")
-    expect outcomes(owl) == ["1 05:18", "2 05:12", "3 05:06", "4 out_of_time"]
+    expect owl.lines() == once_1_is_back
   })
 }
 
@@ -182,7 +177,7 @@ test "a held-up Put back is refused if it would now take someone's knock"
   play(() => {
     ((owl, ids), di) = (with_cleveland_full(), joined("di"))
     owl.call_off(ids[0])
-    tab = open_queue(owl)
+    tab = owl.open_queue()
     tab.click("Finished (1)")
     tab.set_network(:late_request(10s))
     tab.click("Put back 1")
@@ -190,7 +185,7 @@ test "a held-up Put back is refused if it would now take someone's knock"
     _ = owl.order(di, "Cleveland", 20, "4")
     tab.set_network(:ok)
     wait(11s)
-    expect outcomes(owl) == ["1 called_off", "2 05:18", "3 05:12", "4 05:06"]
+    expect owl.lines() == while_1_is_called_off
     expect tab.screen().contains("Look at the queue again")
 
     tab.click("Put back 1")
@@ -206,16 +201,17 @@ test "a press is refused if it would flag another tray than the one that was nam
     owl.call_off(ids[0])
     (_, named) = (owl.order(di, "Erie", 20, "E"), owl.order(di, "Cleveland", 20, "4"))
     wait(1h)
-    tab = open_queue(owl)
+    tab = owl.open_queue()
     tab.click("Finished (1)")
     tab.click(button)
-    di.send(Server.orders.cancel(owl.code, named, Seen.of(owl.choice("Cleveland", 20, "4"))))
+    owl.cancel(di, named)
     _ = owl.order(di, "Cleveland", 20, "5")
     wait(5s)
     expect tab.has_text(css("dialog"), "Compartment 4 would lose its knock.")
     tab.click(answer)
     expect tab.screen().contains("Look at the queue again")
-    expect outcomes(owl) == ["1 called_off", "2 05:18", "3 05:12", "5 05:06", "E 07:00"]
+    expect owl.lines()
+      == ["5 05:06 early", "1 never called_off", "3 05:12 late", "2 05:18 late", "E 07:00 on_time"]
   })
 }
 
@@ -224,17 +220,17 @@ test "putting back the tray in hand asks first too" with scenarios, test_tabs {
     (owl, ids) = with_cleveland_full()
     owl.start(ids[0])
     _ = owl.order(joined("di"), "Cleveland", 20, "4")
-    tab = open_queue(owl)
+    tab = owl.open_queue()
     tab.click("Put back 1")
     expect tab.has_text(css("dialog"), "Compartment 4 would lose its knock.")
     tab.click("Put it back")
-    expect outcomes(owl) == ["1 05:18", "2 05:12", "3 05:06", "4 out_of_time"]
+    expect owl.lines() == once_1_is_back
   })
 }
 
 test "an open page's warnings follow the clock" with scenarios, test_tabs {
   play(() => {
-    tab = open_queue(with_every_kind_of_tray())
+    tab = with_every_kind_of_tray().open_queue()
     wait(57m + 5s)
     tab.click("Start E")
     expect tab.has_text(css("dialog"), "Compartment 3 would lose its knock.")
@@ -247,16 +243,16 @@ test "starting a tray out of turn asks first, and starting the next one doesn't"
     (owl, _) = with_cleveland_full()
     _ = owl.order(joined("di"), "Buffalo", 20, "4")
     wait(1h)
-    tab = open_queue(owl)
+    tab = owl.open_queue()
     tab.click("Start 4")
     expect tab.has_text(css("dialog"), "Wake compartment 4 early?")
     expect tab.has_text(css("dialog"), "Compartment 3 would lose its knock.")
     tab.click("Cancel")
-    expect outcomes(owl) == ["1 05:18", "2 05:12", "3 05:06", "4 08:25"]
+    expect owl.lines() == ["3 05:06 early", "2 05:12 late", "1 05:18 late", "4 08:25 on_time"]
 
     tab.click("Start 3")
     expect tab.count(css("dialog")) == 0 and tab.texts(css(".next-tray dd")) == ["3", "05:06"]
-    expect waiting_rows(tab) == ["2 05:12", "1 05:18", "4 08:25"]
+    expect waiting_lines(tab) == ["05:12, 2", "05:18, 1", "08:25, 4"]
   })
 }
 
@@ -275,7 +271,7 @@ fn with_every_kind_of_tray() -> Aboard {
 }
 
 fn expecting_a_knock(owl: Aboard) -> List<Text> {
-  owl.steward.send(Server.queue.list(owl.code))
+  owl.queue()
     .filter(it => it.status is :on_time | :early | :late | :started | :rushed)
     .map(it => it.choice.compartment)
 }
@@ -288,7 +284,7 @@ test "each button names just the compartments that lose their knocks" with scena
   play(() => {
     owl = with_every_kind_of_tray()
     wait(1m * minutes)
-    (had_knocks, tab) = (expecting_a_knock(owl), open_queue(owl))
+    (had_knocks, tab) = (expecting_a_knock(owl), owl.open_queue())
     tab.click("Finished (2)")
     tab.click(button)
     named = had_knocks.filter(it => tab.screen().contains("Compartment {it} would lose its knock."))
@@ -310,8 +306,8 @@ test "an order is one line in the queue, and what's still to make goes by trays"
     owl = set_up_train()
     _ = owl.order_trays(joined("ann"), "CCOO", "Buffalo", 45, "A")
     bobs = owl.order(joined("bob"), "Buffalo", 45, "B")
-    tab = open_queue(owl)
-    expect waiting_rows(tab) == ["B 07:48", "A 08:00"]
+    tab = owl.open_queue()
+    expect waiting_lines(tab) == ["07:48, B", "08:00, A"]
     expect tray_cells(tab) == ["1 × Continental", "2 × Continental, 2 × Omelet"]
     expect tab.texts(css(".tally strong")) == ["3", "2"]
       and tab.is_visible("Next: start in 3 h 42 min")
@@ -328,12 +324,12 @@ test "the count of those that can't be served goes by trays" with scenarios, tes
     _ = owl.order_trays(joined("ann"), "CCC", "Cleveland", 20, "A")
     id = owl.order_trays(bob, "COO", "Cleveland", 20, "B")
     wait(61m)
-    tab = open_queue(owl)
-    expect tab.is_visible("3 trays can't be served in time") and waiting_rows(tab) == ["A 05:11"]
+    tab = owl.open_queue()
+    expect tab.is_visible("3 trays can't be served in time") and waiting_lines(tab) == ["05:11, A"]
     expect tab.texts(css(".flagged strong")) == ["Compartment B · 1 × Continental, 2 × Omelet"]
     expect tab.texts(css(".tally strong")) == ["3", "0"]
     owl.change_trays(bob, id, "CO")
-    expect becomes_true(5s, () => waiting_rows(tab) == ["B 05:09", "A 05:19"])
+    expect becomes_true(5s, () => waiting_lines(tab) == ["05:09, B", "05:19, A"])
   })
 }
 
@@ -345,7 +341,7 @@ test "a held-up start is refused once a tray has been added, and each press acts
     (owl, ann) = (set_up_train(), joined("ann"))
     id = owl.order_trays(ann, "CCC", "Erie", 30, "A")
     wait(158m)
-    tab = open_queue(owl)
+    tab = owl.open_queue()
     tab.set_network(:late_request(10s))
     tab.click(button)
     owl.change_trays(ann, id, "CCCO")
@@ -355,7 +351,7 @@ test "a held-up start is refused once a tray has been added, and each press acts
 
     tab.click(button)
     expect tab.count(css("dialog")) == 0 and owl.knocks(ann) == ["06:50 started"]
-    anns_tab = ann.open_tab("/ride/{owl.code}")
+    anns_tab = owl.open_ride(ann)
     expect anns_tab.is_visible("Your trays are on their way")
     expect anns_tab.count(css(".knock button")) == 0
     anns_tab.close()
@@ -367,7 +363,7 @@ test "a held-up start is refused once a tray has been added, and each press acts
     expect owl.knocks(ann) == ["06:50 served"] and tab.texts(css(".tally strong")) == ["0", "0"]
     tab.click("Finished (1)")
     tab.click("Put back A")
-    expect waiting_rows(tab) == ["A 07:20"] and tab.texts(css(".tally strong")) == ["3", "1"]
+    expect waiting_lines(tab) == ["07:20, A"] and tab.texts(css(".tally strong")) == ["3", "1"]
   })
 }
 
@@ -379,19 +375,23 @@ test "a start warns of whom its own trip's length would flag" with scenarios, te
     _ = owl.order(owl.steward, "Cleveland", 15, "1")
     _ = owl.order_trays(owl.steward, letters, "Erie", 30, "E")
     wait(66m)
-    tab = open_queue(owl)
+    tab = owl.open_queue()
     tab.click("Start E")
     expect tab.has_text(css("dialog"), "Compartment 1 would lose its knock.") == (letters == "CCC")
     tab.click("Start it now")
-    expect outcomes(owl)
-      == if letters == "CC" { ["1 05:20", "E 05:14"] } else { ["1 out_of_time", "E 05:16"] }
+    expect owl.lines()
+      == if letters == "CC" {
+        ["E 05:14 started", "1 05:20 late"]
+      } else {
+        ["1 never out_of_time", "E 05:16 started"]
+      }
   })
 }
 
 test "a steward takes an order for someone who has no phone" with scenarios, test_tabs {
   play(() => {
     owl = set_up_train()
-    tab = open_queue(owl)
+    tab = owl.open_queue()
     expect tab.has_text(css(".empty"), "No orders yet")
     tab.click("Take an order")
     tab.click("Add Omelet")
@@ -399,7 +399,7 @@ test "a steward takes an order for someone who has no phone" with scenarios, tes
     tab.type("Compartment", "7")
     tab.type("Note for the kitchen (optional)", "No nuts")
     tab.click("Order breakfast")
-    expect waiting_rows(tab) == ["7 06:35"] and tab.texts(css(".tally strong")) == ["0", "1"]
+    expect waiting_lines(tab) == ["06:35, 7"] and tab.texts(css(".tally strong")) == ["0", "1"]
     expect tab.texts(css(".next-tray .note")) == ["No nuts"]
   })
 }
@@ -411,7 +411,7 @@ test "an order that a steward took says so, wherever a name is shown" with scena
     orderer = if is_taken { copy owl.steward } else { joined("ann") }
     for station in ["Cleveland", "Erie"] { _ = owl.order(orderer, station, 20) }
     wait(90m)
-    tab = open_queue(owl)
+    tab = owl.open_queue()
     expect tab.texts(css(".next-order small")) == ["{name} · Erie at 07:20"]
     expect tab.texts(css(".flagged small")) == ["{name} · Cleveland at 05:30"]
     expect tab.texts(css(".queue .compartment + small")) == [name]
@@ -421,7 +421,7 @@ test "an order that a steward took says so, wherever a name is shown" with scena
 // The drawing runs for the 221 minutes from 05:04, when C's tray starts, to Buffalo at 08:45.
 test "the timeline draws each trip and each stop to scale" with scenarios, test_tabs {
   play(() => {
-    tab = open_queue(with_three_orders())
+    tab = with_three_orders().open_queue()
     track = tab.bounding_box(css(".track"))
     minute = track.width / 221.0
     (trips, stops) = (tab.bounding_boxes(css(".trip")), tab.bounding_boxes(css(".call")))
@@ -439,7 +439,7 @@ test "the timeline draws each trip to its own length" with scenarios, test_tabs 
   play(() => {
     owl = set_up_train()
     for letters in ["CC", "CCO", "CCOO"] { _ = owl.order_trays(owl.steward, letters, "Erie", 28) }
-    tab = open_queue(owl)
+    tab = owl.open_queue()
     (track, trips) = (tab.bounding_box(css(".track")), tab.bounding_boxes(css(".trip")))
     minute = track.width / 58.0
     expect trips.map(it => ((it.x - track.x) / minute).round()) == [0.0, 12.0, 22.0]
@@ -452,7 +452,7 @@ test "at 1280 wide, every stop is inside the timeline's card" with scenarios, te
   play(() => {
     owl = with_three_orders()
     owl.delay("Erie", minutes)
-    tab = open_queue(owl)
+    tab = owl.open_queue()
     tab.resize(1280, 800)
     (card, stops) =
       (tab.bounding_box(css(".timeline")), tab.bounding_boxes(css(".call, .call > span")))
@@ -491,7 +491,7 @@ test "the timeline shows each compartment whole or not at all" with scenarios, t
     _ = owl.order(owl.steward, "Cleveland", 20, "21")
     _ = owl.order_trays(owl.steward, letters, "Buffalo", 45, "132")
     owl.delay("Erie", Delay(minutes))
-    tab = open_queue(owl)
+    tab = owl.open_queue()
     tab.resize(width, 800)
     expect labels_shown(tab).join(" ") == shown
   })
@@ -500,7 +500,7 @@ test "the timeline shows each compartment whole or not at all" with scenarios, t
 test "the boarding card has the code, and its link leads to the menu" with scenarios, test_tabs {
   play(() => {
     owl = set_up_train()
-    tab = open_queue(owl)
+    tab = owl.open_queue()
     tab.click("Boarding card")
     expect tab.texts(css(".boarding-code")) == [owl.code]
     tab.click("Copy link")

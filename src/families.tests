@@ -10,7 +10,6 @@ import ./order { Choice }
 import ./orders
 import ./train { TrayDetails }
 
-fn told(owl: Aboard, people: [TestClient]) -> List<Text> { people.flat_map(it => owl.knocks(it)) }
 fn tray_names(owl: Aboard, id: Str) -> List<Text> { owl.ticket(id).trays.map(it => it.name) }
 
 test "four trays come with one knock, and the trip before makes way for all of them"
@@ -19,13 +18,13 @@ test "four trays come with one knock, and the trip before makes way for all of t
     (owl, ann, bob) = (set_up_train(), joined("ann"), joined("bob"))
     id = owl.order_trays(ann, "CCOO", "Buffalo", 45)
     _ = owl.order(bob, "Buffalo", 45)
-    expect told(owl, [ann, bob]) == ["08:00 on_time", "07:48 early"]
+    expect owl.all_knocks([ann, bob]) == ["08:00 on_time", "07:48 early"]
     expect tray_names(owl, id) == ["Continental", "Continental", "Omelet", "Omelet"]
     expect ann.send(Server.orders.my_rides()).map(it => it.tray_count) == [4]
     owl.delay("Erie", 20)
-    expect told(owl, [ann, bob]) == ["08:20 on_time", "08:08 early"]
+    expect owl.all_knocks([ann, bob]) == ["08:20 on_time", "08:08 early"]
     owl.set_extra_minutes(0)
-    expect told(owl, [ann, bob]) == ["08:20 on_time", "08:14 early"]
+    expect owl.all_knocks([ann, bob]) == ["08:20 on_time", "08:14 early"]
   })
 }
 
@@ -33,7 +32,7 @@ test "separate orders are separate trips, even for the same compartment" with sc
   play(() => {
     (owl, ann, bob) = (set_up_train(), joined("ann"), joined("bob"))
     for it in [ann, bob, ann] { _ = owl.order_trays(it, "CC", "Erie", 30, "7") }
-    expect told(owl, [ann, bob]) == ["06:50 on_time", "06:34 early", "06:42 early"]
+    expect owl.all_knocks([ann, bob]) == ["06:50 on_time", "06:34 early", "06:42 early"]
   })
 }
 
@@ -46,7 +45,7 @@ test "an order is refused, or kept from growing, unless all of its trays fit" wi
       and e.message
         == "Sorry, we can't get 4 trays to you in time to eat before that station. There's time for 3 trays."
     _ = owl.order_trays(bob, "CCC", "Cleveland", 20)
-    expect told(owl, [ann, bob]) == ["05:20 late", "05:10 on_time"]
+    expect owl.all_knocks([ann, bob]) == ["05:20 late", "05:10 on_time"]
 
     before = owl.ticket(id)
     expect owl.change_trays(ann, id, "CCCC") fails e and e.message.contains("time for 3 trays")
@@ -80,12 +79,12 @@ test "an order is flagged whole, and gets a knock again with one tray fewer" wit
     _ = owl.order_trays(ann, "CCC", "Cleveland", 20)
     id = owl.order_trays(bob, "CCC", "Cleveland", 20)
     wait(61m)
-    expect told(owl, [ann, bob]) == ["05:11 late", "never out_of_time"]
+    expect owl.all_knocks([ann, bob]) == ["05:11 late", "never out_of_time"]
     owl.change_trays(bob, id, "COO")
     expect owl.change_trays(bob, id, "COOO") fails e and e.message.contains("time for 2 trays")
-    expect told(owl, [ann, bob]) == ["05:11 late", "never out_of_time"]
+    expect owl.all_knocks([ann, bob]) == ["05:11 late", "never out_of_time"]
     owl.change_trays(bob, id, "CO")
-    expect told(owl, [ann, bob]) == ["05:19 late", "05:09 early"]
+    expect owl.all_knocks([ann, bob]) == ["05:19 late", "05:09 early"]
   })
 }
 
@@ -94,12 +93,12 @@ test "a tray can't be added if that makes someone late, and a nearer time wouldn
     (owl, ann, bob) = (set_up_train(), joined("ann"), joined("bob"))
     (_, id) = (owl.order(ann, "Erie", 45), owl.order(bob, "Erie", 60))
     wait(141m)
-    expect told(owl, [ann, bob]) == ["06:35 on_time", "06:27 late"]
+    expect owl.all_knocks([ann, bob]) == ["06:35 on_time", "06:27 late"]
     owl.change_trays(bob, id, "CC")
-    expect told(owl, [ann, bob]) == ["06:35 on_time", "06:29 late"]
+    expect owl.all_knocks([ann, bob]) == ["06:35 on_time", "06:29 late"]
     expect owl.change_trays(bob, id, "CCC") fails e
       and e.message == "Sorry, we can't promise that time. Choose 30 min before your stop."
-    expect told(owl, [ann, bob]) == ["06:35 on_time", "06:29 late"]
+    expect owl.all_knocks([ann, bob]) == ["06:35 on_time", "06:29 late"]
   })
 }
 
@@ -201,15 +200,15 @@ test "freed time lets an older order back in, even if a later one loses its knoc
     id = owl.order_trays(ann, "CCC", "Cleveland", 20)
     _ = owl.order_trays(bob, "CCCC", "Cleveland", 20)
     cats = owl.order(cat, "Cleveland", 20)
-    expect told(owl, [ann, bob, cat]) == ["05:40 on_time", "05:30 early", "05:18 early"]
+    expect owl.all_knocks([ann, bob, cat]) == ["05:40 on_time", "05:30 early", "05:18 early"]
     owl.delay("Cleveland", 0)
-    expect told(owl, [ann, bob, cat]) == ["05:16 late", "never out_of_time", "05:06 early"]
+    expect owl.all_knocks([ann, bob, cat]) == ["05:16 late", "never out_of_time", "05:06 early"]
 
     // With three trays, Cat has just the time that's left, and can't share it with Bob.
     if freeing is :cancelled | :called_off | :served { owl.change_trays(cat, cats, "CCC") }
     match freeing {
       :smaller => owl.change_trays(ann, id, "CC")
-      :cancelled => ann.send(Server.orders.cancel(owl.code, id, Seen.of(owl.ticket(id).choice)))
+      :cancelled => owl.cancel(ann, id)
       :called_off => owl.call_off(id)
       :served => {
         wait(1h)
@@ -221,7 +220,7 @@ test "freed time lets an older order back in, even if a later one loses its knoc
     }
 
     expect owl.knocks(cat) == ["never out_of_time"]
-    expect told(owl, [ann, bob]) == match freeing {
+    expect owl.all_knocks([ann, bob]) == match freeing {
       :smaller => ["05:20 late", "05:12 late"]
       :cancelled => ["05:12 late"]
       :called_off => ["never called_off", "05:12 late"]
@@ -246,7 +245,7 @@ test "of three people who race to add a tray, only the one that there's time for
       ),
     )
     expect replies.count(it => it.status() == 200) == 1
-    expect not told(owl, racers).has("never out_of_time")
+    expect not owl.all_knocks(racers).has("never out_of_time")
   })
 }
 

@@ -370,9 +370,7 @@ fn Run.delay(edit self, from: Station, minutes: Delay) {
 }
 
 fn Run.flagged(self) -> List<Text> {
-  @owl.steward.send(Server.queue.list(@owl.code))
-    .filter(it => it.status is :out_of_time)
-    .map(it => it.id)
+  @owl.queue().filter(it => it.status is :out_of_time).map(it => it.id)
 }
 
 fn Run.act(edit self, action: Action) {
@@ -415,7 +413,7 @@ fn Run.act(edit self, action: Action) {
 }
 
 fn Run.compare(self) {
-  listed = @owl.steward.send(Server.queue.list(@owl.code))
+  listed = @owl.queue()
   knocks = @model.knocks(@model.orders)
   tickets = @model.orders.map(
     plain => copy (listed.first_where(it => it.id == plain.id) else panic("an order has gone"))

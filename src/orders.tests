@@ -7,7 +7,6 @@ import ./menu
 import ./people { invited }
 import ./stops { stop_at }
 import ./train { TrayDetails }
-import ./queue
 
 test "a clash moves the later order earlier, and a delay lets both sleep longer" with scenarios {
   play(() => {
@@ -15,11 +14,9 @@ test "a clash moves the later order earlier, and a delay lets both sleep longer"
     _ = owl.order(ann, "Buffalo", 45)
     _ = owl.order(bo, "Buffalo", 45)
     _ = owl.order(cy, "Erie", 30)
-    expect [ann, bo, cy].flat_map(it => owl.knocks(it))
-      == ["08:00 on_time", "07:54 early", "06:50 on_time"]
+    expect owl.all_knocks([ann, bo, cy]) == ["08:00 on_time", "07:54 early", "06:50 on_time"]
     owl.delay("Buffalo", 30)
-    expect [ann, bo, cy].flat_map(it => owl.knocks(it))
-      == ["08:30 on_time", "08:24 early", "06:50 on_time"]
+    expect owl.all_knocks([ann, bo, cy]) == ["08:30 on_time", "08:24 early", "06:50 on_time"]
   })
 }
 
@@ -30,7 +27,7 @@ test "a cancellation gives its time back, and another train's orders never take 
     _ = lark.order(ann, "Erie", 30)
     id = owl.order(ann, "Erie", 30)
     _ = owl.order(bo, "Erie", 30)
-    ann.send(Server.orders.cancel(owl.code, id, Seen.of(owl.choice("Erie", 30))))
+    owl.cancel(ann, id)
     expect owl.knocks(ann).is_empty() and owl.knocks(bo) == ["06:50 on_time"]
   })
 }
@@ -41,8 +38,7 @@ test "nobody else can see, change or cancel a passenger's order as their own" wi
     (id, choice) = (owl.order(ann, "Erie", 30), owl.choice("Erie", 30))
     for other in [joined("bo"), copy owl.steward] {
       expect owl.knocks(other).is_empty()
-      expect other.send(Server.orders.cancel(owl.code, id, Seen.of(choice))) fails e
-        and e.kind is :not_found
+      expect owl.cancel(other, id) fails e and e.kind is :not_found
       expect other.send(Server.orders.change(owl.code, id, Edit.of(choice, choice))) fails e
         and e.kind is :not_found
     }
@@ -61,15 +57,14 @@ test "a steward who is made a passenger loses the orders that they took for othe
 
     owl.steward.send(Server.people.set_role(sams_id, :passenger))
     expect owl.knocks(sam).is_empty() and sam.send(Server.orders.my_rides()).is_empty()
-    expect sam.send(Server.orders.cancel(owl.code, ids[0], Seen.of(corrected))) fails e
-      and e.kind is :not_found
+    expect owl.cancel(sam, ids[0]) fails e and e.kind is :not_found
     expect sam.send(Server.orders.change(owl.code, ids[1], Edit.of(taken, corrected))) fails e
       and e.kind is :not_found
 
     // Those trays still come, and don't count against Sam's own.
     _ = owl.order(sam, "Buffalo", 30)
     expect owl.knocks(sam) == ["08:15 on_time"]
-    expect owl.steward.send(Server.queue.list(owl.code)).size == 5
+    expect owl.queue().size == 5
   })
 }
 
@@ -145,7 +140,7 @@ test "an older order can't move to a station where it would take a newer one's t
     moving = Server.orders.change(owl.code, id, Edit.of(owl.choice("Erie", 20), cleveland))
     expect ann.send(moving) fails e and e.message.contains("in time to eat")
 
-    bo.send(Server.orders.cancel(owl.code, newer[0], Seen.of(cleveland)))
+    owl.cancel(bo, newer[0])
     _ = ann.send(moving)
     expect owl.knocks(ann) == ["05:18 late"] and owl.knocks(bo) == ["05:12 late", "05:06 early"]
   })
@@ -157,13 +152,13 @@ test "a move isn't refused on account of a tray that's already flagged" with sce
     owl.steward.send(Server.stops.add(owl.code, stop_at("Euclid", "05:32")))
     ids = people.map(it => owl.order(it, "Cleveland", 20))
     wait(65m)
-    told = people.flat_map(it => owl.knocks(it))
+    told = owl.all_knocks(people)
     expect told == ["05:17 late", "05:11 late", "never out_of_time"]
 
     moved = Edit.of(owl.choice("Cleveland", 20), owl.choice("Euclid", 20))
     _ = people[0].send(Server.orders.change(owl.code, ids[0], moved))
     expect owl.ticket(ids[0]).station == "Euclid"
-    expect people.flat_map(it => owl.knocks(it)) == told
+    expect owl.all_knocks(people) == told
   })
 }
 
@@ -181,8 +176,7 @@ test "a move is refused if it would let a flagged tray take a later order's turn
     moved = Edit.of(owl.choice("Sandusky", 20), owl.choice("Elyria", 20))
     expect ann.send(Server.orders.change(owl.code, id, moved)) fails e
       and e.message.contains("in time to eat")
-    expect [ann, bo, cy].flat_map(it => owl.knocks(it))
-      == ["05:06 late", "never out_of_time", "05:12 late"]
+    expect owl.all_knocks([ann, bo, cy]) == ["05:06 late", "never out_of_time", "05:12 late"]
   })
 }
 
@@ -224,8 +218,7 @@ test "five people race for three turns, and exactly three get one" with scenario
       racers = ["ann", "bo", "cy", "di", "ed"].map(name => joined(name))
       replies = tasks.map_index(racers.size, i => racers[i].post_call(placing))
       expect replies.count(it => it.status() == 200) == 3
-      expect racers.flat_map(it => owl.knocks(it)).sorted()
-        == ["05:06 early", "05:12 late", "05:18 late"]
+      expect owl.all_knocks(racers).sorted() == ["05:06 early", "05:12 late", "05:18 late"]
     })
   })
 }

@@ -10,7 +10,6 @@ import ./main { play }
 import ./order { Choice }
 import ./orders
 import ./people { invited }
-import ./queue
 import ./stops { stop_at }
 
 // Ann orders one of the choices in each world. Returns her order's id.
@@ -37,7 +36,7 @@ fn pry(owl: Aboard, bo: TestClient, anns_id: Str, guesses: [Choice]) {
     (own, next_to_ann) = (owl.choice("Buffalo", 15), owl.choice("Buffalo", 15, guess.compartment))
     id = bo.send(Server.orders.place(owl.code, own))
     _ = bo.send(Server.orders.change(owl.code, id, Edit.of(own, next_to_ann)))
-    bo.send(Server.orders.cancel(owl.code, id, Seen.of(next_to_ann)))
+    owl.cancel(bo, id)
   }
 }
 
@@ -175,7 +174,7 @@ test "nothing leaks to a former steward of an order that they took for someone e
     )
 
     owl.steward.send(Server.people.set_role(sams_id, :passenger))
-    pry(owl, sam, owl.steward.send(Server.queue.list(owl.code))[0].id, guesses)
+    pry(owl, sam, owl.queue()[0].id, guesses)
   })
 }
 

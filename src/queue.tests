@@ -48,8 +48,7 @@ test "a passenger can't change or cancel a started tray, until it's put back" wi
     owl.start(id)
     change = Server.orders.change(owl.code, id, Edit.of(choice, owl.choice("Buffalo", 30)))
     expect ann.send(change) fails e and e.message.contains("has been started")
-    expect ann.send(Server.orders.cancel(owl.code, id, Seen.of(choice))) fails e
-      and e.message.contains("has been started")
+    expect owl.cancel(ann, id) fails e and e.message.contains("has been started")
     owl.put_back(id)
     _ = ann.send(change)
     expect owl.knocks(ann) == ["08:15 on_time"]
@@ -101,9 +100,7 @@ test "a held-up press goes through just when the tray's flag is as the steward s
     match meanwhile {
       :nothing => {}
       :time_passes => wait(63m)
-      :another_is_cancelled => {
-        ann.send(Server.orders.cancel(owl.code, anns[0], Seen.of(owl.choice("Cleveland", 20))))
-      }
+      :another_is_cancelled => owl.cancel(ann, anns[0])
       :pace_quickens => {
         quicker = Edit.of(night_owl(), TrainDetails { ..night_owl(), minutes_per_tray: 5 })
         _ = owl.steward.send(Server.trains.update(owl.code, quicker))
@@ -180,10 +177,7 @@ test "if a start races with a cancellation, exactly one of them happens" with sc
   play(() => {
     (owl, ann) = (set_up_train(), joined("ann"))
     id = owl.order(ann, "Erie", 30)
-    racers = [
-      (copy owl.steward, owl.card(id).start()),
-      (copy ann, Server.orders.cancel(owl.code, id, Seen.of(owl.choice("Erie", 30)))),
-    ]
+    racers = [(copy owl.steward, owl.card(id).start()), (copy ann, owl.cancelling(id))]
     worked = simulate(
       only: [],
       () => tasks.map_index(2, i => racers[i].0.post_call(racers[i].1).status() == 200),
@@ -207,6 +201,6 @@ test "if Put back races with an order for the last turn, exactly one of them hap
     }))
 
     expect replies.count(it => it.status() == 200) == 1
-    expect not owl.steward.send(Server.queue.list(owl.code)).any(it => it.status is :out_of_time)
+    expect not owl.queue().any(it => it.status is :out_of_time)
   })
 }

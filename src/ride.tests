@@ -58,7 +58,7 @@ test "an open page follows a delay, and shows nothing of the tray that it clashe
     (owl, bo) = (set_up_train(), joined("bo"))
     _ = owl.order(joined("ann"), "Erie", 30, "Royal Suite")
     _ = owl.order(bo, "Erie", 30)
-    tab = bo.open_tab("/ride/{owl.code}")
+    tab = owl.open_ride(bo)
     expect knock_times(tab) == ["06:44"]
     expect tab.texts(css(".why")) == [
       "That's 6 min earlier than you asked, so that everyone can be served. You'll have 36 min before Erie.",
@@ -74,7 +74,7 @@ test "a separate order starts from the first, and is ordered once whatever the n
   play(() => {
     (owl, ann) = (set_up_train(), joined("ann"))
     _ = owl.order(ann, "Erie", 30)
-    tab = ann.open_tab("/ride/{owl.code}")
+    tab = owl.open_ride(ann)
     tab.click("Place a separate order")
     tab.click("Add Omelet")
     tab.set_network(each(:lost_request(1), :lost_reply(1)))
@@ -87,7 +87,7 @@ test "a separate order starts from the first, and is ordered once whatever the n
 test "a family's trays are chosen in one form, and shown on one card" with scenarios, test_tabs {
   play(() => {
     owl = set_up_train()
-    tab = joined("ann").open_tab("/ride/{owl.code}")
+    tab = owl.open_ride(joined("ann"))
     expect counts(tab) == ["0", "0"] and tab.is_disabled("Remove Omelet")
     for name in ["Omelet", "Continental", "Omelet", "Continental"] { tab.click("Add {name}") }
     expect counts(tab) == ["2", "2"] and tab.is_disabled("Add Omelet")
@@ -116,7 +116,7 @@ test "a passenger is offered adding to a waiting order first, and may keep what 
   play(() => {
     (owl, ann) = (set_up_train(), joined("ann"))
     _ = owl.order_trays(ann, "CCO", "Buffalo", 45)
-    tab = ann.open_tab("/ride/{owl.code}")
+    tab = owl.open_ride(ann)
     expect tab.texts(css("main button"))
       == ["Change", "Cancel", "Add to this order", "Place a separate order"]
     tab.click("Place a separate order")
@@ -141,7 +141,7 @@ test "a steward is offered another order however many trays they have" with scen
   play(() => {
     owl = set_up_train()
     for letters in ["CCCC", "O"] { _ = owl.order_trays(owl.steward, letters, "Erie", 30) }
-    tab = owl.steward.open_tab("/ride/{owl.code}")
+    tab = owl.open_ride(owl.steward)
     expect tab.count(css(".knock-more")) == 1 and tab.is_visible("Place a separate order")
   })
 }
@@ -151,7 +151,7 @@ test "a family is told how many trays there's time for, and the form stays fille
   play(() => {
     (owl, ann) = (set_up_train(), joined("ann"))
     _ = owl.order_trays(ann, "CCC", "Cleveland", 20)
-    tab = joined("bob").open_tab("/ride/{owl.code}")
+    tab = owl.open_ride(joined("bob"))
     for name in ["Continental", "Omelet", "Omelet", "Omelet"] { tab.click("Add {name}") }
     tab.type("Getting off at", owl.stop("Cleveland"))
     tab.type("Compartment", "21")
@@ -175,7 +175,7 @@ test "a half-filled first order comes back after a reload, and is gone once it's
     with scenarios, test_tabs {
   play(() => {
     owl = set_up_train()
-    tab = joined("ann").open_tab("/ride/{owl.code}")
+    tab = owl.open_ride(joined("ann"))
     for _ in 0..2 { tab.click("Add Omelet") }
     tab.type("Getting off at", owl.stop("Erie"))
     tab.type("Compartment", "21")
@@ -192,7 +192,7 @@ test "a half-filled first order comes back after a reload, and is gone once it's
 test "a tray that leaves the menu leaves a form that had it" with scenarios, test_tabs {
   play(() => {
     owl = set_up_train()
-    tab = joined("ann").open_tab("/ride/{owl.code}")
+    tab = owl.open_ride(joined("ann"))
     for name in ["Continental", "Omelet"] { tab.click("Add {name}") }
     tab.type("Getting off at", owl.stop("Erie"))
     tab.type("Compartment", "21")
@@ -210,7 +210,7 @@ test "a latecomer is told which time to choose, and the form stays filled in"
     (owl, ann) = (set_up_train(), joined("ann"))
     _ = owl.order(ann, "Erie", 45)
     wait(149m)
-    tab = joined("bo").open_tab("/ride/{owl.code}")
+    tab = owl.open_ride(joined("bo"))
     refusal = "Sorry, we can't promise that time. Choose 30 min before your stop."
     tab.click("Add Omelet")
     tab.type("Getting off at", owl.stop("Erie"))
@@ -236,7 +236,7 @@ test "a passenger is told when their tray is late, and when it can't come"
     (owl, ann) = (set_up_train(), joined("ann"))
     _ = owl.order(ann, "Cleveland", 20)
     wait(74m)
-    tab = ann.open_tab("/ride/{owl.code}")
+    tab = owl.open_ride(ann)
     expect tab.is_visible(
       "Sorry, that's 10 min later than you asked. You'll have 10 min before Cleveland."
     )
@@ -251,7 +251,7 @@ test "a started tray keeps its time through a delay, and can't be changed"
     (owl, ann) = (set_up_train(), joined("ann"))
     id = owl.order(ann, "Cleveland", 20)
     wait(64m)
-    tab = ann.open_tab("/ride/{owl.code}")
+    tab = owl.open_ride(ann)
     owl.start(id)
     owl.delay("Cleveland", 40)
     expect becomes_true(5s, () => tab.is_visible("Compartment 12 · Cleveland at 06:10"))
@@ -268,6 +268,6 @@ test "a passenger is told why there's nothing to order" with scenarios, test_tab
     bare = signed_in("admin").send(Server.trains.add(night_owl()))
     wait(5h)
     expect ann.open_tab("/ride/{bare}").has_text(css(".empty"), "still setting up")
-    expect ann.open_tab("/ride/{owl.code}").is_visible("Breakfast is over on this train.")
+    expect owl.open_ride(ann).is_visible("Breakfast is over on this train.")
   })
 }

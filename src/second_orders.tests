@@ -2,10 +2,9 @@
 import calls { Seen }
 import test_tabs { becomes_true, BrowserTab, css, in_row, wait }
 import server/scenarios
-import ./aboard { Aboard, set_up_train }
+import ./aboard { set_up_train, waiting_lines }
 import ./account { joined }
 import ./main { play }
-import ./orders
 import ./people { invited }
 
 const two_orders = "2 orders for this compartment"
@@ -18,25 +17,6 @@ fn notice_for(tab: BrowserTab, compartment: Str) -> List<Text> {
   notice(tab)
 }
 
-fn open_queue(owl: Aboard) -> BrowserTab { owl.steward.open_tab("/trains/{owl.code}") }
-
-// Each line of the waiting list as its knock, its compartment and any mark.
-fn waiting_lines(tab: BrowserTab) -> List<Text> {
-  parts = tab.texts(css(".queue :is(.knock-cell .time, .compartment, .shared, .trays)"))
-  var lines = List<Text>(), line = List<Text>()
-  for part in parts {
-    if not part.contains("×") {
-      line.push(part)
-      continue
-    }
-
-    lines.push(line.join(", "))
-    line.clear()
-  }
-
-  lines
-}
-
 fn marks_in(tab: BrowserTab, place: Str) -> List<Text> { tab.texts(css("{place} .shared")) }
 
 test "a steward is told of a compartment's order as they type, until it's canceled"
@@ -44,17 +24,17 @@ test "a steward is told of a compartment's order as they type, until it's cancel
   play(() => {
     (owl, other_train, ann) = (set_up_train(), set_up_train(), joined("ann"))
     id = owl.order_trays(ann, "CC", "Erie", 30, "7")
-    tab = open_queue(other_train)
+    tab = other_train.open_queue()
     tab.click("Take an order")
     expect notice_for(tab, "7") == []
     tab.close()
 
-    owls = open_queue(owl)
+    owls = owl.open_queue()
     owls.click("Take an order")
     expect notice(owls) == [] and notice_for(owls, "7") == [anns_in_7]
     for typed in ["70", "07", " "] { expect notice_for(owls, typed) == [] }
     expect notice_for(owls, "7") == [anns_in_7]
-    ann.send(Server.orders.cancel(owl.code, id, Seen.of(owl.ticket(id).choice)))
+    owl.cancel(ann, id)
     expect becomes_true(5s, () => notice(owls) == [])
   })
 }
@@ -64,7 +44,7 @@ test "a passenger is told of their own order, but not of the one that they're ch
   play(() => {
     (owl, ann) = (set_up_train(), joined("ann"))
     _ = owl.order_trays(ann, "O", "Buffalo", 45, "12A")
-    tab = ann.open_tab("/ride/{owl.code}")
+    tab = owl.open_ride(ann)
     tab.click("Change 1 × Omelet")
     expect notice(tab) == []
     tab.click("Close")
@@ -88,7 +68,7 @@ test "a passenger is never told of an order that someone else placed" with scena
     orderer = if is_taken { copy owl.steward } else { joined("ann") }
     _ = owl.order(orderer, "Erie", 30, "Royal Suite")
     if button != "" { _ = owl.order(bo, "Buffalo", 45, "8") }
-    tab = bo.open_tab("/ride/{owl.code}")
+    tab = owl.open_ride(bo)
     if button != "" { tab.click(button) }
     tab.type("Compartment", "royal suite")
     wait(5s)
@@ -103,7 +83,7 @@ test "a steward is told of anyone's order in each form, for as long as they're a
     (owl, (sam, sams_id)) = (set_up_train(), invited("sam", :steward))
     _ = owl.order_trays(joined("ann"), "CC", "Erie", 30, "7")
     if button != "" { _ = owl.order(sam, "Buffalo", 45, "8") }
-    tab = sam.open_tab("/ride/{owl.code}")
+    tab = owl.open_ride(sam)
     if button != "" { tab.click(button) }
     expect notice_for(tab, "7") == [anns_in_7]
     owl.steward.send(Server.people.set_role(sams_id, :passenger))
@@ -131,7 +111,7 @@ test "a second order takes one press, and both are marked until one is called of
     owl = set_up_train()
     _ = owl.order_trays(joined("ann"), "CC", "Erie", 30, "7")
     _ = owl.order_trays(joined("bob"), "O", "Buffalo", 45, "8")
-    tab = open_queue(owl)
+    tab = owl.open_queue()
     tab.click("Take an order")
     tab.click("Add Omelet")
     tab.type("Getting off at", owl.stop("Erie"))
@@ -158,7 +138,7 @@ test "a flagged order is marked, and has its line in the notice until it's calle
     flagged = owl.order_trays(owl.steward, "C", "Cleveland", 20, "3")
     _ = owl.order_trays(owl.steward, "O", "Erie", 30, "3")
     wait(75m)
-    tab = open_queue(owl)
+    tab = owl.open_queue()
     expect marks_in(tab, ".flagged") == [two_orders]
     expect waiting_lines(tab) == ["06:50, 3, {two_orders}"]
     tab.click("Take an order")
@@ -180,7 +160,7 @@ test "an order counts while it's in hand and once it's served, but isn't marked 
     _ = owl.order_trays(owl.steward, "O", "Buffalo", 45, "5")
     wait(64m)
     owl.start(id)
-    tab = open_queue(owl)
+    tab = owl.open_queue()
     expect marks_in(tab, ".in-hand") == [two_orders]
     expect waiting_lines(tab) == ["08:00, 5, {two_orders}"]
     tab.click("Mark served")
@@ -197,7 +177,7 @@ test "the notice says when an order that has been started will come, and when it
     wait(64m)
     owl.start(id)
     wait(6m)
-    tab = open_queue(owl)
+    tab = owl.open_queue()
     tab.click("Take an order")
     line = "Compartment 5 already has an order: 1 × Continental for Cleveland,"
     expect notice_for(tab, "5") == ["{line} knock at 05:10."]
@@ -218,7 +198,7 @@ test "a mark goes by the whole train, however it's spelled or searched" with sce
     _ = owl.order_trays(owl.steward, "O", "Erie", 60, "12 a")
     _ = owl.order(owl.steward, "Erie", 45, "7")
     _ = owl.order(owl.steward, "Erie", 30, "07")
-    tab = open_queue(owl)
+    tab = owl.open_queue()
     anns = owl.order(ann, "Erie", 20, "1 2A")
     three = "3 orders for this compartment"
     expect becomes_true(
@@ -232,7 +212,7 @@ test "a mark goes by the whole train, however it's spelled or searched" with sce
       ],
     )
 
-    ann.send(Server.orders.cancel(owl.code, anns, Seen.of(owl.ticket(anns).choice)))
+    owl.cancel(ann, anns)
     tab.type(css("input[type=search]"), "Omelet")
     expect becomes_true(5s, () => waiting_lines(tab) == ["06:20, 12 a, {two_orders}"])
   })

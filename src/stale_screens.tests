@@ -10,8 +10,6 @@ import ./stops { stop_at }
 import ./orders
 import ./order { Choice }
 
-fn open_queue(owl: Aboard) -> BrowserTab { owl.steward.open_tab("/trains/{owl.code}") }
-
 const look_again = "Look at the queue again."
 
 fn says(tab: BrowserTab, words: Str) -> Bool { tab.count(css("#notices"), showing: words) > 0 }
@@ -57,7 +55,7 @@ fn open_queue_for(button: Button, owl: Aboard, id: Str) -> BrowserTab {
   if button.from is :served { owl.serve(id) }
   if button.from is :called_off { owl.call_off(id) }
 
-  tab = open_queue(owl)
+  tab = owl.open_queue()
   if button.from is :served | :called_off { tab.click("Finished (1)") }
   tab
 }
@@ -81,7 +79,7 @@ test "twenty minutes after a delay from another device, the first press works"
   play(() => {
     (owl, ann, _) = with_anns_order()
     wait(163m)
-    tab = open_queue(owl)
+    tab = owl.open_queue()
     wait(1m)
     owl.delay("Erie", 20)
     wait(20m)
@@ -96,7 +94,7 @@ test "a delay that comes while the attendant is being asked stops the start"
   play(() => {
     (owl, ann, _) = with_anns_order()
     wait(154m)
-    tab = open_queue(owl)
+    tab = owl.open_queue()
     tab.click("Start this order")
     expect tab.has_text(css("dialog"), "Wake compartment 7 early?")
     owl.delay("Erie", 20)
@@ -128,7 +126,7 @@ test "nor does one that leaves the order in hand time to be eaten" with scenario
     (owl, _, id) = with_anns_order()
     wait(186m)
     owl.start(id)
-    tab = open_queue(owl)
+    tab = owl.open_queue()
     expect tab.has_text(css(".next-tray"), "pack it to go")
     owl.delay("Erie", 20)
     wait(5s)
@@ -150,7 +148,7 @@ test "a delay after the press stops it just when it moves the order" with scenar
     _ = owl.order(joined("bob"), "Buffalo", 115, "8")
     id = owl.order(ann, "Erie", 30, "7")
     wait(152m)
-    tab = open_queue(owl)
+    tab = owl.open_queue()
     tab.click(button.label)
     if not is_asking {
       tab.set_network(:late_request(10s))
@@ -200,8 +198,8 @@ fn with_ann_before_bob(minutes: Int) -> (Aboard, TestClient, BrowserTab, Call) {
   _ = owl.order(ann, "Erie", 30, "7")
   wait(2h + 1m * minutes)
   expect owl.knocks(ann) == ["06:38 early"]
-  cancel = bob.new_call(Server.orders.cancel(owl.code, bobs, Seen.of(owl.ticket(bobs).choice)))
-  tab = open_queue(owl)
+  cancel = bob.new_call(owl.cancelling(bobs))
+  tab = owl.open_queue()
   (owl, ann, tab, cancel)
 }
 
@@ -254,7 +252,7 @@ test "agreeing to ten minutes early isn't agreeing to 22" with scenarios, test_t
 test "a held-up Call off doesn't undo another steward's Put back" with scenarios, test_tabs {
   play(() => {
     (owl, ann, id) = with_anns_order()
-    tab = open_queue(owl)
+    tab = owl.open_queue()
     tab.click("Call off 7")
     tab.set_network(:late_request(10s))
     tab.click("Call it off")

@@ -18,7 +18,7 @@ fn owl_with(details: TrainDetails) -> Aboard {
 
 // Measuring something has the test run in Chromium, which has its own rules for each zone.
 fn open_form(owl: Aboard) -> BrowserTab {
-  tab = joined("ann").open_tab("/ride/{owl.code}")
+  tab = owl.open_ride(joined("ann"))
   expect tab.bounding_box(css(".order-form")).width > 0.0
   tab.click("Add Omelet")
   tab.type("Compartment", "7")

@@ -28,7 +28,7 @@ test "each waiting order's Start and Call off show whole" with scenarios, test_t
     owl = set_up_train()
     _ = owl.order(joined("ann"), "Erie", 30, compartment)
     _ = owl.order(owl.steward, "Erie", 30, "7")
-    tab = owl.steward.open_tab("/trains/{owl.code}")
+    tab = owl.open_queue()
     expect tab.texts(css(".queue .badge")) == ["6 min early"]
     cut_off_at = [390, 768, 1000, 1024, 1100, 1280].filter(width => {
       tab.resize(width, 768)
@@ -70,7 +70,7 @@ test "every order's buttons show whole at any width, however long its texts are"
   part = each("W", "Royal Suite ")
   play(() => {
     owl = with_longest_texts(part)
-    tab = owl.steward.open_tab("/trains/{owl.code}")
+    tab = owl.open_queue()
     tab.click("Finished (1)")
     var cut_off = List<Text>()
     for width in 390..=1400 by 10 {
