@@ -12,7 +12,7 @@ import ./queue { Cue }
 import ./stops { stop_at, stop_id }
 import ./tickets { Ticket }
 import ./timetable { Delay }
-import ./train { MinutesPerExtraTray, TrainDetails, TrayDetails }
+import ./train { MinutesPerExtraTray, Remark, TrainDetails, TrayDetails }
 import ./trains { night_owl }
 
 pub data Aboard { steward: TestClient, code: Text }
@@ -44,8 +44,8 @@ pub fn Aboard.seen_times(self) -> Seen<Running> {
   Seen.of(Running { delays: @delays(), report_count })
 }
 
-pub fn Aboard.delay(self, station: Str, minutes: Delay) {
-  @steward.send(Server.delays.record(@code, @seen_times(), @stop(station), minutes, ""))
+pub fn Aboard.delay(self, station: Str, minutes: Delay, reason: Remark = "") {
+  @steward.send(Server.delays.record(@code, @seen_times(), @stop(station), minutes, reason))
 }
 
 pub fn Aboard.choice(self, station: Str, lead: Lead, compartment: Compartment = "12") -> Choice {

@@ -1,5 +1,5 @@
 import calls { Edit, Seen }
-import test_tabs { css, wait }
+import test_tabs { becomes_true, css, wait }
 import server/scenarios
 import ./aboard { Aboard, set_up_train }
 import ./account { joined }
@@ -26,6 +26,22 @@ test "a delay shows at its stop and at those after it" with scenarios, test_tabs
     expect tab.texts(css(".route s")) == ["was 07:20", "was 08:45"]
     expect tab.is_visible("Running 1 h 15 min late from Erie")
       and tab.is_visible("Reported at 06:00")
+  })
+}
+
+test "a passenger's open page has the latest report, and any reason" with scenarios, test_tabs {
+  play(() => {
+    owl = set_up_train()
+    tab = owl.open_ride(joined("ann"))
+    owl.delay("Erie", 20, reason: "Signal failure")
+    expect becomes_true(5s, () => tab.is_visible("Running 20 min late from Erie"))
+    expect tab.texts(css(".news small")) == ["Signal failure · Reported at 04:00"]
+    expect tab.texts(css(".route strong")) == ["05:30", "07:40", "09:05"]
+
+    owl.delay("Buffalo", 0)
+    expect becomes_true(5s, () => tab.is_visible("On time from Buffalo"))
+    expect tab.texts(css(".news small")) == ["Reported at 04:00"]
+    expect tab.texts(css(".route strong")) == ["05:30", "07:40", "08:45"]
   })
 }
 

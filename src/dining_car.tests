@@ -56,6 +56,22 @@ test "the attendant serves a tray, and is asked before waking someone early"
   })
 }
 
+test "once the last order is served, the queue says so, and it can't be canceled"
+    with scenarios, test_tabs {
+  play(() => {
+    (owl, ann) = (set_up_train(), joined("ann"))
+    id = owl.order(ann, "Erie", 30)
+    wait(164m)
+    owl.start(id)
+    wait(6m)
+    owl.serve(id)
+    tab = owl.open_queue()
+    expect tab.is_visible("That's every tray. Time for your own coffee.")
+    expect tab.count(css(".timeline")) == 0 and owl.knocks(ann) == ["06:50 served"]
+    expect owl.cancel(ann, id) fails e and e.message == "Your order has already been served."
+  })
+}
+
 test "an attendant who has fallen behind sees what's late and what's too late"
     with scenarios, test_tabs {
   play(() => {

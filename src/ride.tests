@@ -11,6 +11,7 @@ import ./trains { night_owl }
 
 fn knock_times(tab: BrowserTab) -> List<Text> { tab.texts(css(".knock-time")) }
 fn orders_shown(tab: BrowserTab) -> List<Text> { tab.texts(css(".knock-order strong")) }
+fn buttons(tab: BrowserTab) -> List<Text> { tab.texts(css("main button")) }
 fn counts(tab: BrowserTab) -> List<Text> { tab.texts(css(".stepper output")) }
 
 test "a passenger finds their train, orders, changes their mind and cancels"
@@ -117,8 +118,7 @@ test "a passenger is offered adding to a waiting order first, and may keep what 
     (owl, ann) = (set_up_train(), joined("ann"))
     _ = owl.order_trays(ann, "CCO", "Buffalo", 45)
     tab = owl.open_ride(ann)
-    expect tab.texts(css("main button"))
-      == ["Change", "Cancel", "Add to this order", "Place a separate order"]
+    expect buttons(tab) == ["Change", "Cancel", "Add to this order", "Place a separate order"]
     tab.click("Place a separate order")
     for _ in 0..2 { tab.click("Add Continental") }
     tab.click("Order breakfast")
@@ -259,6 +259,69 @@ test "a started tray keeps its time through a delay, and can't be changed"
     expect tab.count(css(".knock button")) == 0
     owl.serve(id)
     expect becomes_true(5s, () => tab.is_visible("Enjoy your breakfast."))
+  })
+}
+
+test "a flagged order that's started anyway is to be taken along" with scenarios, test_tabs {
+  play(() => {
+    (owl, ann) = (set_up_train(), joined("ann"))
+    id = owl.order(ann, "Cleveland", 20)
+    wait(80m)
+    tab = owl.open_ride(ann)
+    expect tab.is_visible("We can't reach you in time")
+    expect buttons(tab) == ["Change", "Cancel", "Place another order"]
+    owl.start(id)
+    expect becomes_true(5s, () => tab.is_visible("Your tray is on its way"))
+    expect knock_times(tab) == ["05:26"] and buttons(tab) == ["Place another order"]
+    expect tab.texts(css(".why"))
+      == ["There won't be much time before Cleveland, so be ready to take it with you."]
+  })
+}
+
+test "a passenger whose order is called off is told not to wait, and may order again"
+    with scenarios, test_tabs {
+  play(() => {
+    (owl, ann) = (set_up_train(), joined("ann"))
+    id = owl.order_trays(ann, "CCCC", "Erie", 30)
+    owl.call_off(id)
+    tab = owl.open_ride(ann)
+    expect tab.is_visible("This order was called off")
+    expect tab.texts(css(".why"))
+      == ["Sorry, the dining car won't be bringing this order. Don't wait for a knock."]
+    expect buttons(tab) == ["Place another order"] and tab.count(css(".route .marked")) == 0
+    expect owl.cancel(ann, id) fails e and e.message == "The dining car has called off this order."
+  })
+}
+
+test "a station leaves an open form once there's no time to eat before it"
+    with scenarios, test_tabs {
+  play(() => {
+    (owl, ann) = (set_up_train(), joined("ann"))
+    wait(74m)
+    tab = owl.open_ride(ann)
+    expect tab.texts(css("option"))
+      == ["Choose a station", "Cleveland, 05:30", "Erie, 07:20", "Buffalo, 08:45"]
+    wait(1m)
+    expect becomes_true(5s, () => tab.has_text(css(".train-time"), "05:15"))
+    expect tab.texts(css("option")) == ["Choose a station", "Erie, 07:20", "Buffalo, 08:45"]
+  })
+}
+
+test "once everything has sold out, neither a passenger nor a steward gets a form"
+    with scenarios, test_tabs {
+  play(() => {
+    owl = set_up_train()
+    for name in ["Continental", "Omelet"] {
+      owl.steward.send(Server.menu.set_sold_out(owl.code, owl.tray(name), true))
+    }
+
+    (anns, stewards) = (owl.open_ride(joined("ann")), owl.open_queue())
+    stewards.click("Take an order")
+    for tab in [anns, stewards] {
+      expect tab.is_visible("Sorry, everything has sold out.") and tab.count(css("form")) == 0
+    }
+
+    expect stewards.texts(css("dialog button")) == ["Close"]
   })
 }
 

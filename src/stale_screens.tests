@@ -2,7 +2,7 @@
 import calls { Edit, Seen }
 import test_tabs { BrowserTab, css, wait }
 import server/scenarios { Call, TestClient }
-import ./aboard { Aboard, set_up_train }
+import ./aboard { Aboard, set_up_train, waiting_lines }
 import ./account { joined }
 import ./main { play }
 import ./timetable { Delay }
@@ -188,6 +188,21 @@ test "a change to what the passenger chose stops one press, even once the screen
   })
 }
 
+test "a held-up start is refused if the order has been canceled" with scenarios, test_tabs {
+  play(() => {
+    (owl, ann, id) = with_anns_order()
+    wait(164m)
+    tab = owl.open_queue()
+    tab.set_network(:late_request(10s))
+    tab.click("Start this order")
+    owl.cancel(ann, id)
+    tab.set_network(:ok)
+    wait(15s)
+    expect says(tab, "That order has been canceled.")
+    expect tab.has_text(css(".empty"), "No orders yet.")
+  })
+}
+
 // ## Starting early
 
 // Bob has four trays for Erie 30, so Ann's one is at 06:38, and the queue is open `minutes` after
@@ -248,6 +263,19 @@ test "agreeing to ten minutes early isn't agreeing to 22" with scenarios, test_t
 }
 
 // ## Other presses
+
+test "a second order can't be started while one is in hand" with scenarios, test_tabs {
+  play(() => {
+    (owl, _, _) = with_anns_order()
+    _ = owl.order(joined("bob"), "Buffalo", 45, "8")
+    wait(164m)
+    tab = owl.open_queue()
+    for button in ["Start this order", "Start 8", "Start it now"] { tab.click(button) }
+    expect says(tab, "Another tray is already on its way. Finish that one first.")
+    expect owl.lines() == ["7 06:50 started", "8 08:00 on_time"]
+    expect tab.texts(css(".in-hand dd")) == ["7", "06:50"] and waiting_lines(tab) == ["08:00, 8"]
+  })
+}
 
 test "a held-up Call off doesn't undo another steward's Put back" with scenarios, test_tabs {
   play(() => {
