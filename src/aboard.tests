@@ -8,7 +8,7 @@ import ./journey
 import ./menu { tray_id }
 import ./order { Choice, ChosenTrays, Compartment, Lead }
 import ./orders
-import ./queue { Cue }
+import ./queue
 import ./stops { stop_at, stop_id }
 import ./tickets { Ticket }
 import ./timetable { Delay }
@@ -142,23 +142,19 @@ pub fn Aboard.card(self, id: Str) -> Card {
   Card { code: @code, ticket: @ticket(id), report_count }
 }
 
-fn Card.cue(self) -> Cue {
-  Cue {
-    id: @ticket.id,
-    press_count: @ticket.press_count,
-    wanted: @ticket.wanted.minute,
-    knock: @ticket.knock?.minute,
-    report_count: @report_count,
-  }
-}
-
 // Unless a test says otherwise, the steward has agreed to knock as early as it takes.
 pub fn Card.start(self, warned: List<Text> = [], agreed_early: Int = 24 * 60) -> ExportCall<()> {
-  Server.queue.start(@code, @cue(), Seen.of(@ticket.choice), warned, agreed_early)
+  Server.queue.start(
+    @code,
+    @ticket.cue(@report_count),
+    Seen.of(@ticket.choice),
+    warned,
+    agreed_early,
+  )
 }
 
 pub fn Card.call_off(self) -> ExportCall<()> {
-  Server.queue.call_off(@code, @cue(), Seen.of(@ticket.choice))
+  Server.queue.call_off(@code, @ticket.cue(@report_count), Seen.of(@ticket.choice))
 }
 
 pub fn Card.serve(self) -> ExportCall<()> {

@@ -111,7 +111,7 @@ pub fn verdict_on(
     ((_, saved)) => saved.choice.owner == user.id and not saved.is_by_steward and not is_by_steward
   )
 
-  hearing = Hearing { train: train(db, code), orders: opened, is_own: is_same_person, place, now }
+  hearing = Hearing { train: train(db, code), orders: opened, is_same_person, place, now }
   hearing.judge(choice)
 }
 

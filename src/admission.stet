@@ -9,10 +9,10 @@ import ./train { Train }
 pub data Hearing {
   train: Train,
   orders: List<(Choice, Stage)>,  // in the order that they were placed
-  is_own: List<Bool>,             // for each, whether it's the same person's
+  is_same_person: List<Bool>,     // for each, whether it's the chooser's too
   place: Size,                    // For a new order, that's the one after the last.
   now: Moment,
-} where place <= orders.size and is_own.size == orders.size
+} where place <= orders.size and is_same_person.size == orders.size
 
 pub type Verdict =
   | accepted
@@ -79,17 +79,19 @@ fn Hearing.effect_of(self, choice: Choice, before: [Outlook]) -> Effect {
 
   after = @forecast_with(choice)
   Effect {
-    has_room: after[@place].is_expected() and not is_any_knock_lost(before, after),
+    has_room: after[@place].status.is_expected() and not is_any_knock_lost(before, after),
     makes_others_late: @is_anyone_else_late(before, after),
   }
 }
 
 fn is_any_knock_lost(before: [Outlook], after: [Outlook]) -> Bool {
   require before.size <= after.size
-  claim result == any i, was in before { was.is_expected() and not after[i].is_expected() }
+  claim result == any i, was in before {
+    was.status.is_expected() and not after[i].status.is_expected()
+  }
 
   for i, was in before {
-    if was.is_expected() and not after[i].is_expected() { return true }
+    if was.status.is_expected() and not after[i].status.is_expected() { return true }
   }
 
   false
@@ -98,11 +100,11 @@ fn is_any_knock_lost(before: [Outlook], after: [Outlook]) -> Bool {
 fn Hearing.is_anyone_else_late(self, before: [Outlook], after: [Outlook]) -> Bool {
   require before.size == @orders.size <= after.size
   claim result == any i, was in before {
-    i != @place and not @is_own[i] and is_made_late(was, after[i])
+    i != @place and not @is_same_person[i] and is_made_late(was, after[i])
   }
 
   for i, was in before {
-    if i != @place and not @is_own[i] and is_made_late(was, after[i]) { return true }
+    if i != @place and not @is_same_person[i] and is_made_late(was, after[i]) { return true }
   }
 
   false
@@ -201,7 +203,7 @@ spec fn Hearing.spares_the_others(self, before: [Outlook], choice: Choice) -> Bo
   @forecast_with(choice) returns told and every i, was in before {
     after = morning_on(@train, with_it, @now, told)
     if i != @place
-        and @is_own.get(i) != true
+        and @is_same_person.get(i) != true
         and was.knock is some(had)
         and after.planned(i) is some(knock) {
       knock <= had or knock <= after.orders[i].wanted

@@ -3,6 +3,7 @@ part proofs/forecast
 
 import ../share/breakfast { minutes_to_eat }
 import ../share/minutes { Minute }
+import ../share/status { Status }
 import ./order { Choice, Lead, Stage }
 import ./promises { Morning, waiting_needs, Wish, wish }
 import ./turns { due_by, Need, take_time, total_length, Turns }
@@ -13,20 +14,7 @@ import ./train_clock { minute_of, TrainClock }
 // What matters about an order for timing it. `arrival` includes any delay.
 pub data Timing { arrival: Minute, lead: Lead, length: TripLength, stage: Stage }
 
-pub type Status =
-  | on_time
-  | early        // moved earlier, to make way for another order
-  | late         // after the time that was asked for, but with time to eat
-  | out_of_time  // can't be served with time to eat, so it has no knock
-  | started
-  | rushed  // started, but won't leave time to eat
-  | served
-  | called_off
-
 pub data Outlook { status: Status, knock: Minute? }
-
-// Whether the order is waiting, and has a knock to come.
-pub fn Outlook.is_expected(self) -> Bool { @status is :on_time | :early | :late }
 
 // Pass the orders in the order that they were placed.
 pub fn for_train(saved: Train, orders: [(Choice, Stage)], now: Moment) -> List<Outlook> {

@@ -2,9 +2,11 @@
 import calls { Seen }
 import server/backend { Now, Staff, User }
 import ../share/breakfast { harmless_minutes_early }
-import ../share/minutes { Minute, span }
+import ../share/minutes { span }
+import ../share/status { Status }
+import ../share/ticket { Cue }
 import ./access { OpenedOrder }
-import ./forecast { Status }
+import ./forecast
 import ./order { Choice, Order, Stage }
 import ./presses
 import ./promises { trip_for }
@@ -15,15 +17,6 @@ import ./ticket_promises {
 }
 import ./tickets { Ticket }
 import ./train_clock { minute_of }
-
-// A waiting order, as the steward's screen had it when they pressed Start or Call off.
-pub data Cue {
-  id: Text,
-  press_count: Int,
-  wanted: Minute,
-  knock: Minute?,     // none if it's flagged
-  report_count: Int,  // the train's
-}
 
 // Gives every order on the train, by the time of its knock.
 export query list(steward: Staff, db: State, now: Now, code: Text) -> List<Ticket> {
@@ -42,7 +35,7 @@ export query list(steward: Staff, db: State, now: Now, code: Text) -> List<Ticke
     }
   }
 
-  all_tickets(db, steward, code, now).sorted_by(it => (it.knock else it.wanted).minute)
+  all_tickets(db, steward, code, now).sorted_by(it => it.due())
 }
 
 pub data Loser { id: Text, compartment: Text }
@@ -101,9 +94,7 @@ export mutation start(
   // These are the order's trays, since it's as the steward saw it.
   length = access.train(db, code).trip_length(chosen.value.tray_ids.size)
   knock = minute_of(now) + length
-
-  // An order that's flagged has no knock, and goes by the time that was asked for.
-  early_by = (ticket.knock else ticket.wanted).minute - knock
+  early_by = ticket.minutes_early(knock)
   if early_by > max(harmless_minutes_early, agreed_early) {
     fail calls.invalid("That would now knock {span(early_by)} early. Look at the queue again.")
   }

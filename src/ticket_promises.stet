@@ -109,7 +109,7 @@ pub spec fn is_verdict_on(
   any hearing: Hearing {
     (hearing.train, hearing.place, hearing.now) == (saved, place, now)
       and hearing.orders == rows.map(((_, it)) => (choice_in(it), it.stage))
-      and hearing.is_own == rows.map(
+      and hearing.is_same_person == rows.map(
         ((_, it)) => is_passengers and it.choice.owner == asker.id and not it.is_by_steward
       )
       and hearing.is_true_verdict(choice, verdict)

@@ -1,27 +1,14 @@
-// An order as the page shows it, whether to its passenger or to a steward.
-import ../share/minutes { Time }
+// Writes out orders for the page, whether for their passenger or for a steward.
+import ../share/ticket { TicketOf }
 import ./access { OpenedOrder }
 import ./account
-import ./forecast { Status }
 import ./order { Choice }
 import ./state { State }
 import ./ticket_promises { are_written_from, describes }
 import ./train { Train, TrayDetails }
 import ./train_clock { TrainClock }
 
-pub data Ticket {
-  key id: Text,
-  choice: Choice,
-  ordered_by: Text,
-  is_by_steward: Bool,
-  trays: List<TrayDetails>,  // one for each of the choice's ids
-  station: Text,
-  arrival: Time,
-  wanted: Time,
-  knock: Time?,
-  status: Status,
-  press_count: Int,
-}
+pub type Ticket = TicketOf<Choice, TrayDetails>
 
 pub fn write(db: State, code: Str, orders: [OpenedOrder]) -> List<Ticket> {
   claim if succeeds { are_written_from(result, db, code, orders) }

@@ -115,7 +115,7 @@ fn has_arrived(saved: Train, now: Moment) -> Bool {
 
 export mutation delete(steward: Staff, edit db: State, now: Now, code: Text) {
   orders = access.visible_orders(db, User.of_staff(steward), code, now)
-  if orders.any(it => it.outlook.is_expected()) {
+  if orders.any(it => it.outlook.status.is_expected()) {
     fail calls.invalid("Someone is still expecting a knock. Serve their tray or call it off first.")
   }
 

@@ -4,7 +4,7 @@ import icons { Icon }
 import widgets/dialog
 import ../../share/breakfast { max_trays_per_order }
 import ../../share/minutes { span }
-import ../../src/forecast { Status }
+import ../../share/status { Status }
 import ../../src/journey { Journey }
 import ../../src/orders
 import ../../src/tickets { Ticket }
@@ -15,7 +15,7 @@ import ./tray_picture { TrayPicture }
 // `may_have_more` is false once the passenger has all the trays that they're allowed.
 pub view KnockCard(train: Journey, ticket: Ticket, may_have_more: Bool) {
   live decision = calls.deciding_on(ticket.choice)
-  live is_waiting = ticket.status is :on_time | :early | :late | :out_of_time
+  live is_waiting = ticket.status.is_waiting()
   var is_editing = false
 
   fn cancel() {
@@ -74,7 +74,7 @@ pub view KnockCard(train: Journey, ticket: Ticket, may_have_more: Bool) {
 
 // A flagged order has no time for the trays that it has.
 pub fn can_grow(ticket: Ticket) -> Bool {
-  ticket.status is :on_time | :early | :late and ticket.trays.size < max_trays_per_order
+  ticket.status.is_expected() and ticket.trays.size < max_trays_per_order
 }
 
 table headline(status: Status, tray_count: Int) -> Str {
@@ -87,7 +87,7 @@ table headline(status: Status, tray_count: Int) -> Str {
 }
 
 fn explanation(ticket: Ticket) -> Text {
-  knock = (ticket.knock else ticket.wanted).minute
+  knock = ticket.due()
   moved = span((knock - ticket.wanted.minute).abs())
   time_left = "You'll have {span(ticket.arrival.minute - knock)} before {ticket.station}."
   match ticket.status {

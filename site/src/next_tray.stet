@@ -9,7 +9,7 @@ import ./queue_buttons { minutes_until_due, PutBackButton, StartButton }
 import ./ticket_words { byline, SharedMark, TrayList }
 
 pub view NextTray(train: Journey, ticket: Ticket, risks: List<Risk>, counts: OrderCounts) {
-  live is_in_hand = ticket.status is :started | :rushed
+  live is_in_hand = ticket.status.is_in_hand()
   live due_in = minutes_until_due(train, ticket)
 
   <article class="card next-tray dark" class.in-hand={@is_in_hand}>

@@ -1,32 +1,22 @@
 // The buttons that move an order through the queue.
+//
+// Start and Call off take their cue at the press, before asking anything, so that a delay which
+// comes during the question stops them. `calls.deciding_on` would also stop them for one that the
+// screen had long shown.
 import calls { Seen }
 import icons { Icon }
 import widgets/dialog
 import ../../share/breakfast { harmless_minutes_early }
 import ../../share/minutes { span }
 import ../../src/journey { Journey }
-import ../../src/queue { Cue, Loser, Risk }
+import ../../src/queue { Loser, Risk }
 import ../../src/tickets { Ticket }
 import ./ticket_words { tray_list }
 import ./train_time { trip_length }
 
-// Call this at the press, before asking anything, so that a delay which comes during the question
-// stops it. `calls.deciding_on` would also stop it for one that the screen had long shown.
-fn cue_of(train: Journey, ticket: Ticket) -> Cue {
-  Cue {
-    id: ticket.id,
-    press_count: ticket.press_count,
-    wanted: ticket.wanted.minute,
-    knock: ticket.knock?.minute,
-    report_count: train.report_count,
-  }
-}
-
-// How long the attendant can wait before starting this order. One that's flagged has no knock, and
-// goes by the time that was asked for.
+// How long the attendant can wait before starting this order.
 pub fn minutes_until_due(train: Journey, ticket: Ticket) -> Int {
-  knock = ticket.knock else ticket.wanted
-  max(0, knock.minute - trip_length(train, ticket.trays.size) - train.now.minute)
+  max(0, ticket.minutes_early(train.now.minute + trip_length(train, ticket.trays.size)))
 }
 
 // The orders that would be flagged if this one were started or put back.
@@ -49,7 +39,7 @@ pub view StartButton(
   live decision = calls.deciding_on(ticket.choice)
 
   fn start() {
-    cue = cue_of(train, ticket)
+    cue = ticket.cue(train.report_count)
 
     // These are the ones that the steward is told of, even if `risks` changes while they decide.
     losers = losers_to(ticket, risks)
@@ -89,7 +79,7 @@ pub view CallOffButton(train: Journey, ticket: Ticket) {
   live decision = calls.deciding_on(ticket.choice)
 
   fn call_off() {
-    cue = cue_of(train, ticket)
+    cue = ticket.cue(train.report_count)
     question = "Call off {tray_list(ticket)} for compartment {ticket.choice.compartment}?"
     detail = "Their page will tell them not to wait for a knock."
     if await dialog.confirm(question, detail: detail, accept: "Call it off", is_destructive: true) {

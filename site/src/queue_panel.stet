@@ -15,15 +15,15 @@ import ./timeline { Timeline }
 import ./tray_picture { TrayPicture }
 
 pub view QueuePanel(train: Journey, tickets: List<Ticket>, risks: List<Risk>) {
-  live in_hand = tickets.first_where(it => it.status is :started | :rushed)
-  live waiting = tickets.filter(it => it.status is :on_time | :early | :late)
+  live in_hand = tickets.first_where(it => it.status.is_in_hand())
+  live expected = tickets.filter(it => it.status.is_expected())
   live flagged = tickets.filter(it => it.status is :out_of_time)
-  live finished = tickets.filter(it => it.status is :served | :called_off)
+  live finished = tickets.filter(it => it.status.is_finished())
   live counts = count_orders(tickets)
 
   <div class="with-aside">
     <div class="stack">
-      if (@in_hand else @waiting.first()) is some(next) {
+      if (@in_hand else @expected.first()) is some(next) {
         <NextTray train={train} ticket={next} risks={risks} counts={@counts} key={next.id}/>
       } else if tickets.is_empty() {
         <p class="empty">
@@ -37,10 +37,10 @@ pub view QueuePanel(train: Journey, tickets: List<Ticket>, risks: List<Risk>) {
       }
       <Timeline
         train={train}
-        tickets={tickets.filter(it => it.status is not :out_of_time | :served | :called_off)}
+        tickets={tickets.filter(it => it.status.is_in_hand() or it.status.is_expected())}
       />
-      if not @waiting.is_empty() {
-        <QueueTable train={train} waiting={@waiting} risks={risks} counts={@counts}/>
+      if not @expected.is_empty() {
+        <QueueTable train={train} expected={@expected} risks={risks} counts={@counts}/>
       }
       if not @finished.is_empty() {
         <Finished code={train.code} tickets={@finished} risks={risks}/>
@@ -48,7 +48,7 @@ pub view QueuePanel(train: Journey, tickets: List<Ticket>, risks: List<Risk>) {
     </div>
     <div class="stack">
       <RunningCard train={train}/>
-      <KitchenCard train={train} waiting={@waiting}/>
+      <KitchenCard train={train} expected={@expected}/>
     </div>
   </div>
 }
@@ -110,7 +110,7 @@ view Finished(code: Text, tickets: List<Ticket>, risks: List<Risk>) {
   </details>
 }
 
-view KitchenCard(train: Journey, waiting: List<Ticket>) {
+view KitchenCard(train: Journey, expected: List<Ticket>) {
   var is_ordering = false
 
   <div class="card stack">
@@ -121,7 +121,7 @@ view KitchenCard(train: Journey, waiting: List<Ticket>) {
           <TrayPicture picture={tray.details.picture}/>
           {tray.details.name}
           <strong class="end number">
-            "{waiting.sum(it => it.choice.tray_ids.count(id => id == tray.id))}"
+            "{expected.sum(it => it.choice.tray_ids.count(id => id == tray.id))}"
           </strong>
         </li>
       }

@@ -1,4 +1,4 @@
-// The orders that are waiting, in the order that they're to be served.
+// The waiting orders that have a knock to come, in the order that they're to be served.
 import fields
 import extra/data_table { column }
 import ../../share/minutes { span }
@@ -24,7 +24,7 @@ Line is fields.Fields
 fn line_for(ticket: Ticket) -> Line {
   Line {
     id: ticket.id,
-    knock: Moment.from_seconds((ticket.knock else ticket.wanted).minute * 60),
+    knock: Moment.from_seconds(ticket.due() * 60),
     compartment: ticket.choice.compartment,
     passenger: byline(ticket),
     trays: tray_list(ticket),
@@ -32,7 +32,12 @@ fn line_for(ticket: Ticket) -> Line {
   }
 }
 
-pub view QueueTable(train: Journey, waiting: List<Ticket>, risks: List<Risk>, counts: OrderCounts) {
+pub view QueueTable(
+  train: Journey,
+  expected: List<Ticket>,
+  risks: List<Risk>,
+  counts: OrderCounts,
+) {
   live columns = [
     column("knock", "Knock", searchable: false),
     column("compartment", "Compartment", cell_class: "wrap", also_shows: ["passenger"]),
@@ -41,15 +46,15 @@ pub view QueueTable(train: Journey, waiting: List<Ticket>, risks: List<Risk>, co
     data_table.actions_column("Actions", width: 150),
   ]
   live table =
-    data_table.table(waiting.map(line_for), line => line.id, @columns, default_sort: "knock")
+    data_table.table(expected.map(line_for), line => line.id, @columns, default_sort: "knock")
 
   <div class="row">
-    <h2>"Waiting ({waiting.size})"</h2>
+    <h2>"Waiting ({expected.size})"</h2>
     <div class="end"><data_table.Search table={@table}/></div>
   </div>
   <data_table.Table class="queue in-pane" table={@table} label="Waiting orders">
     view cell(line, field) {
-      if waiting.first_where(it => it.id == line.id) is some(ticket) {
+      if expected.first_where(it => it.id == line.id) is some(ticket) {
         <Cell train={train} ticket={ticket} risks={risks} counts={counts} field={field}/>
       }
     }

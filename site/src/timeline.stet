@@ -13,7 +13,7 @@ data Scale { start: Minute, length: Int }
 fn Scale.percent_for(self, duration: Int) -> F64 { F64(duration) * 100.0 / F64(@length) }
 fn Scale.percent_at(self, minute: Minute) -> F64 { @percent_for(minute - @start) }
 
-// `tickets` has the orders that are in hand or waiting.
+// `tickets` has the orders that are in hand or have a knock to come.
 pub view Timeline(train: Journey, tickets: List<Ticket>) {
   pace = train.details.minutes_per_tray
   knocks = tickets.filter_map(it => it.knock?.minute)
