@@ -63,3 +63,7 @@ pub data Order {
   is_by_steward: Bool = false,
   press_count: Int = 0,  // how many of the stewards' presses have been saved
 }
+
+pub fn Order.after_press(self, stage: Stage) -> Order {
+  Order { ..self, stage, press_count: @press_count + 1 }
+}

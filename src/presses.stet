@@ -1,51 +1,84 @@
-// Works out whose orders would be flagged by each press of Start or Put back. A whole forecast for
-// each button would be too slow for a full train, so this only adds up minutes.
-import ../share/breakfast { minutes_to_eat }
-import ../share/minutes { Minute }
-import ./forecast { Timing }
+// What stops a steward's press. One may be held up in a tunnel, so it's judged when it arrives.
+// Each button's mutation, in queue.stet, lists the checks that it has.
+import calls { Seen }
+import ../share/breakfast { harmless_minutes_early }
+import ../share/minutes { Minute, span }
+import ../share/ticket { Cue }
+import ./access { OpenedOrder }
+import ./order { Order, Stage }
+import ./state { State }
+import ./ticket_promises { are_only_flagged_if_warned }
+import ./tickets { Ticket }
+import ./train { Train }
 
-// For each order, gives the places of the others that would lose their knocks if its button were
-// pressed. That's Start if it's waiting, and otherwise Put back.
-pub fn losers(orders: [Timing], opens: Minute, now: Minute) -> List<List<Size>> {
-  arrivals = Set.of(orders.map(it => it.arrival)).into_list()
-  was_fed = who_is_fed(orders, arrivals, opens, now)
-  is_one_in_hand = orders.any(it => it.stage is :started(_))
-  List.filled_by(orders.size, place => {
-    is_start = orders[place].stage is :waiting
-    if is_start and is_one_in_hand { return [] }  // That press is refused.
-    var after = orders.list()
-    after[place].stage = if is_start { :started(now + orders[place].length) } else { :waiting }
-    is_fed = who_is_fed(after, arrivals, opens, now)
-    var lost = List<Size>()
-    for i in 0..orders.size {
-      if i != place and was_fed[i] and not is_fed[i] { lost.push(i) }
-    }
-
-    lost
-  })
+// The count shows a newer press even if that left the order as it was.
+pub fn check_no_press_missed(saved: Order, shown_count: Int) {
+  if saved.press_count != shown_count {
+    fail calls.invalid(
+      "Another press came first. {where_it_is(saved.stage)} Look at the queue again."
+    )
+  }
 }
 
-// `arrivals` has that of each order's stop.
-fn who_is_fed(orders: [Timing], arrivals: [Minute], opens: Minute, now: Minute) -> List<Bool> {
-  free = forecast.free_from(orders, max(now, opens))
+pub fn check_waiting(saved: Order) {
+  if saved.stage is not :waiting { fail calls.invalid(where_it_is(saved.stage)) }
+}
 
-  // For each stop, the minutes that are left once all who get off by then have been served.
-  var spare = arrivals.map(it => it - minutes_to_eat - free)
-  var fed = List<Bool>()
-  for order in orders {
-    var is_fed = order.stage is :waiting
-    for stop, arrival in arrivals {
-      if arrival >= order.arrival and spare[stop] < order.length { is_fed = false }
-    }
+pub fn check_in_hand(saved: Order) {
+  if saved.stage is not :started(_) { fail calls.invalid(where_it_is(saved.stage)) }
+}
 
-    if is_fed {
-      for stop, arrival in arrivals {
-        if arrival >= order.arrival { spare[stop] -= order.length }
-      }
-    }
-
-    fed.push(is_fed)
+pub fn check_none_in_hand(db: State, code: Str) {
+  if db.orders.count_by(it => it.in_hand, code) > 0 {
+    fail calls.invalid("Another tray is already on its way. Finish that one first.")
   }
+}
 
-  fed
+// Stops the press if the order's wanted time or its flag isn't as it was at the press, or if a
+// delay has since moved its knock. The values are wrapped in a Seen so that this is refused just as
+// a changed choice is, with Stet's own `changed_elsewhere` error.
+pub fn check_not_moved(cue: Cue, current: Ticket, running: Train) {
+  Seen.of((cue.wanted, cue.knock is none))
+    .check_unchanged((current.wanted.minute, current.status is :out_of_time))
+
+  // A delay can move the knock alone, by moving an order that it clashes with. So can other orders
+  // and the clock, which don't stop a press.
+  if cue.report_count != running.report_count {
+    Seen.of(cue.knock).check_unchanged(current.knock?.minute)
+  }
+}
+
+// `agreed_early` is how many minutes early the steward agreed to knock.
+pub fn check_not_too_early(current: Ticket, knock: Minute, agreed_early: Int) {
+  early_by = current.minutes_early(knock)
+  if early_by > max(harmless_minutes_early, agreed_early) {
+    fail calls.invalid("That would now knock {span(early_by)} early. Look at the queue again.")
+  }
+}
+
+// Compares the train's orders from before and after the press on the order `id`. `warned` has the
+// ids of those that the steward was told would lose their knocks.
+pub fn check_flags_only_warned(
+  before: [OpenedOrder],
+  after: [OpenedOrder],
+  id: Str,
+  warned: [Text],
+) {
+  claim succeeds == are_only_flagged_if_warned(before, after, id, warned)
+
+  for it in after {
+    if it.outlook.status is not :out_of_time or it.id == id or warned.has(it.id) { continue }
+    if before.any(was => was.id == it.id and was.outlook.status is not :out_of_time) {
+      fail calls.invalid(
+        "That would now cost another compartment its knock. Look at the queue again."
+      )
+    }
+  }
+}
+
+table where_it_is(stage: Stage) -> Str {
+  :waiting    => "That tray hasn't been started."
+  :started(_) => "That tray has already been started."
+  :served(_)  => "That tray has already been served."
+  :called_off => "That order has been called off."
 }

@@ -5,7 +5,7 @@ import ../../src/journey { Journey }
 import ../../src/queue { Risk }
 import ../../src/tickets { Ticket }
 import ./compartments { OrderCounts }
-import ./queue_buttons { minutes_until_due, PutBackButton, StartButton }
+import ./queue_buttons { MarkServedButton, minutes_until_due, PutBackButton, StartButton }
 import ./ticket_words { byline, SharedMark, TrayList }
 
 pub view NextTray(train: Journey, ticket: Ticket, risks: List<Risk>, counts: OrderCounts) {
@@ -37,12 +37,7 @@ pub view NextTray(train: Journey, ticket: Ticket, risks: List<Risk>, counts: Ord
     </div>
     <div class="next-buttons">
       if @is_in_hand {
-        <button
-          class="primary"
-          on.click={await Server.queue.serve(train.code, ticket.id, ticket.press_count)}
-        >
-          <Icon name={icons.check}/>"Mark served"
-        </button>
+        <MarkServedButton class="primary" code={train.code} ticket={ticket}/>
         <PutBackButton code={train.code} ticket={ticket} risks={risks}/>
       } else {
         <StartButton class="primary" train={train} ticket={ticket} risks={risks}>

@@ -75,6 +75,12 @@ pub view StartButton(
   <button on.click={await start()} ...>children()</button>
 }
 
+pub view MarkServedButton(code: Text, ticket: Ticket, ...button) {
+  <button on.click={await Server.queue.serve(code, ticket.id, ticket.press_count)} ...>
+    <Icon name={icons.check}/>"Mark served"
+  </button>
+}
+
 pub view CallOffButton(train: Journey, ticket: Ticket) {
   live decision = calls.deciding_on(ticket.choice)
 
