@@ -99,221 +99,6 @@ test "a flagged tray that's started anyway is to be packed to go" with scenarios
   })
 }
 
-test "the attendant is asked before starting a flagged tray an hour early"
-    with scenarios, test_tabs {
-  play(() => {
-    (owl, bo) = (set_up_train(), joined("bo"))
-    _ = owl.flag_an_order(joined("ann"), bo)
-    tab = owl.open_queue()
-    tab.click("Start B anyway")
-    expect owl.knocks(bo) == ["never out_of_time"]
-    expect tab.has_text(css("dialog"), "You'd knock 1 h 4 min sooner than they asked")
-    tab.click("Start it now")
-    expect owl.knocks(bo) == ["04:06 started"]
-  })
-}
-
-// Each button's tray is expected, or if it's flagged was wanted, this many minutes after 04:00.
-test "any start button asks first just when it's over five minutes early or flags someone"
-    with scenarios, test_tabs {
-  (button, knock) = each(("Start this order", 66), ("Start B anyway", 70), ("Start E", 170))
-  early_by = each(60, 6, 5, 0)
-  play(() => {
-    (owl, bo) = (set_up_train(), joined("bo"))
-    _ = owl.flag_an_order(joined("ann"), bo)
-    _ = owl.order(bo, "Erie", 30, "E")
-    wait(1m * (knock - 6 - early_by))
-    tab = owl.open_queue()
-    tab.click(button)
-
-    // Once the kitchen is about to open, B's tray would take one of Cleveland's turns.
-    flags_someone = button == "Start B anyway" and early_by < 60
-    expect tab.screen().contains("You'd knock") == (early_by > 5)
-    expect tab.screen().contains("Compartment 12 would lose its knock.") == flags_someone
-    expect tab.is_visible("In hand") == (early_by <= 5 and not flags_someone)
-    expect tab.is_visible("Start it now") == (early_by > 5 or flags_someone)
-  })
-}
-
-test "a flagged tray isn't called off if it gets a knock while the press is held up"
-    with scenarios, test_tabs {
-  play(() => {
-    (owl, ann, bo) = (set_up_train(), joined("ann"), joined("bo"))
-    (anns, _) = owl.flag_an_order(ann, bo)
-    tab = owl.open_queue()
-    tab.click("Call off B")
-    tab.set_network(:late_request(10s))
-    tab.click("Call it off")
-    owl.cancel(ann, anns[0])
-    wait(30s)
-    expect owl.knocks(bo) == ["05:06 early"]
-  })
-}
-
-// Compartments 1, 2 and 3 have all of Cleveland's turns. Returns the ids of their orders too.
-fn with_cleveland_full() -> (Aboard, List<Text>) {
-  owl = set_up_train()
-  ids = ["1", "2", "3"].map(it => owl.order(owl.steward, "Cleveland", 20, it))
-  (owl, ids)
-}
-
-// The queue, if compartment 4 has then ordered for the turn that 1 gave up.
-const while_1_is_called_off: List<Text> = [
-  "4 05:06 early", "1 never called_off", "3 05:12 late", "2 05:18 late",
-]
-
-const once_1_is_back: List<Text> = [
-  "3 05:06 early",
-  "4 never out_of_time",
-  "2 05:12 late",
-  "1 05:18 late",
-]
-
-test "Put back asks before it takes another compartment's knock" with scenarios, test_tabs {
-  play(() => {
-    (owl, ids) = with_cleveland_full()
-    owl.call_off(ids[0])
-    _ = owl.order(joined("di"), "Cleveland", 20, "4")
-    tab = owl.open_queue()
-    tab.click("Finished (1)")
-    tab.click("Put back 1")
-    expect owl.lines() == while_1_is_called_off
-    expect tab.has_text(css("dialog"), "Compartment 4 would lose its knock.")
-    tab.click("Cancel")
-    expect owl.lines() == while_1_is_called_off
-
-    tab.click("Put back 1")
-    tab.click("Put it back")
-    expect owl.lines() == once_1_is_back
-  })
-}
-
-test "a held-up Put back is refused if it would now take someone's knock"
-    with scenarios, test_tabs {
-  play(() => {
-    ((owl, ids), di) = (with_cleveland_full(), joined("di"))
-    owl.call_off(ids[0])
-    tab = owl.open_queue()
-    tab.click("Finished (1)")
-    tab.set_network(:late_request(10s))
-    tab.click("Put back 1")
-    expect tab.count(css("dialog")) == 0
-    _ = owl.order(di, "Cleveland", 20, "4")
-    tab.set_network(:ok)
-    wait(11s)
-    expect owl.lines() == while_1_is_called_off
-    expect tab.screen().contains("Look at the queue again")
-
-    tab.click("Put back 1")
-    expect tab.has_text(css("dialog"), "Compartment 4 would lose its knock.")
-  })
-}
-
-test "a press is refused if it would flag another tray than the one that was named"
-    with scenarios, test_tabs {
-  (button, answer) = each(("Put back 1", "Put it back"), ("Start E", "Start it now"))
-  play(() => {
-    ((owl, ids), di) = (with_cleveland_full(), joined("di"))
-    owl.call_off(ids[0])
-    (_, named) = (owl.order(di, "Erie", 20, "E"), owl.order(di, "Cleveland", 20, "4"))
-    wait(1h)
-    tab = owl.open_queue()
-    tab.click("Finished (1)")
-    tab.click(button)
-    owl.cancel(di, named)
-    _ = owl.order(di, "Cleveland", 20, "5")
-    wait(5s)
-    expect tab.has_text(css("dialog"), "Compartment 4 would lose its knock.")
-    tab.click(answer)
-    expect tab.screen().contains("Look at the queue again")
-    expect owl.lines()
-      == ["5 05:06 early", "1 never called_off", "3 05:12 late", "2 05:18 late", "E 07:00 on_time"]
-  })
-}
-
-test "putting back the tray in hand asks first too" with scenarios, test_tabs {
-  play(() => {
-    (owl, ids) = with_cleveland_full()
-    owl.start(ids[0])
-    _ = owl.order(joined("di"), "Cleveland", 20, "4")
-    tab = owl.open_queue()
-    tab.click("Put back 1")
-    expect tab.has_text(css("dialog"), "Compartment 4 would lose its knock.")
-    tab.click("Put it back")
-    expect owl.lines() == once_1_is_back
-  })
-}
-
-test "an open page's warnings follow the clock" with scenarios, test_tabs {
-  play(() => {
-    tab = with_every_kind_of_tray().open_queue()
-    wait(57m + 5s)
-    tab.click("Start E")
-    expect tab.has_text(css("dialog"), "Compartment 3 would lose its knock.")
-  })
-}
-
-test "starting a tray out of turn asks first, and starting the next one doesn't"
-    with scenarios, test_tabs {
-  play(() => {
-    (owl, _) = with_cleveland_full()
-    _ = owl.order(joined("di"), "Buffalo", 20, "4")
-    wait(1h)
-    tab = owl.open_queue()
-    tab.click("Start 4")
-    expect tab.has_text(css("dialog"), "Wake compartment 4 early?")
-    expect tab.has_text(css("dialog"), "Compartment 3 would lose its knock.")
-    tab.click("Cancel")
-    expect owl.lines() == ["3 05:06 early", "2 05:12 late", "1 05:18 late", "4 08:25 on_time"]
-
-    tab.click("Start 3")
-    expect tab.count(css("dialog")) == 0 and tab.texts(css(".next-tray dd")) == ["3", "05:06"]
-    expect waiting_lines(tab) == ["05:12, 2", "05:18, 1", "08:25, 4"]
-  })
-}
-
-// Cleveland has three turns. S was served and C called off, 1 to 3 have the turns, B is flagged,
-// and E is for Erie.
-fn with_every_kind_of_tray() -> Aboard {
-  owl = set_up_train()
-  owl.delay("Cleveland", 30)
-  ids = ["S", "C", "1", "2", "3", "B"].map(it => owl.order(owl.steward, "Cleveland", 20, it))
-  owl.start(ids[0])
-  owl.serve(ids[0])
-  owl.call_off(ids[1])
-  owl.delay("Cleveland", 0)
-  _ = owl.order(owl.steward, "Erie", 30, "E")
-  owl
-}
-
-fn expecting_a_knock(owl: Aboard) -> List<Text> {
-  owl.queue()
-    .filter(it => it.status is :on_time | :early | :late | :started | :rushed)
-    .map(it => it.choice.compartment)
-}
-
-test "each button names just the compartments that lose their knocks" with scenarios, test_tabs {
-  set_time_limit(2m)
-  button =
-    each("Start this order", "Start 1", "Start B anyway", "Start E", "Put back S", "Put back C")
-  minutes = each(0, 56, 57, 60, 63)
-  play(() => {
-    owl = with_every_kind_of_tray()
-    wait(1m * minutes)
-    (had_knocks, tab) = (expecting_a_knock(owl), owl.open_queue())
-    tab.click("Finished (2)")
-    tab.click(button)
-    named = had_knocks.filter(it => tab.screen().contains("Compartment {it} would lose its knock."))
-    for answer in ["Start it now", "Put it back"] {
-      if tab.is_visible(answer) { tab.click(answer) }
-    }
-
-    have_knocks = expecting_a_knock(owl)
-    expect tab.is_visible(if button.starts_with("Start") { "In hand" } else { "Finished (1)" })
-    expect named == had_knocks.filter(it => not have_knocks.has(it))
-  })
-}
-
 fn tray_cells(tab: BrowserTab) -> List<Text> { tab.texts(css(".queue .trays")) }
 
 test "an order is one line in the queue, and what's still to make goes by trays"
@@ -346,61 +131,6 @@ test "the count of those that can't be served goes by trays" with scenarios, tes
     expect tab.texts(css(".tally strong")) == ["3", "0"]
     owl.change_trays(bob, id, "CO")
     expect becomes_true(5s, () => waiting_lines(tab) == ["05:09, B", "05:19, A"])
-  })
-}
-
-test "a held-up start is refused once a tray has been added, and each press acts on all four"
-    with scenarios, test_tabs {
-  set_time_limit(2m)
-  button = each("Start this order", "Start A")
-  play(() => {
-    (owl, ann) = (set_up_train(), joined("ann"))
-    id = owl.order_trays(ann, "CCC", "Erie", 30, "A")
-    wait(158m)
-    tab = owl.open_queue()
-    tab.set_network(:late_request(10s))
-    tab.click(button)
-    owl.change_trays(ann, id, "CCCO")
-    tab.set_network(:ok)
-    wait(15s)
-    expect owl.knocks(ann) == ["06:50 on_time"] and tab.has_text(css("#notices"), "changed")
-
-    tab.click(button)
-    expect tab.count(css("dialog")) == 0 and owl.knocks(ann) == ["06:50 started"]
-    anns_tab = owl.open_ride(ann)
-    expect anns_tab.is_visible("Your trays are on their way")
-    expect anns_tab.count(css(".knock button")) == 0
-    anns_tab.close()
-    owl.delay("Erie", 30)
-    owl.set_extra_minutes(5)
-    wait(12m)
-    expect tab.texts(css(".next-tray dd")) == ["A", "06:50"]
-    tab.click("Mark served")
-    expect owl.knocks(ann) == ["06:50 served"] and tab.texts(css(".tally strong")) == ["0", "0"]
-    tab.click("Finished (1)")
-    tab.click("Put back A")
-    expect waiting_lines(tab) == ["07:20, A"] and tab.texts(css(".tally strong")) == ["3", "1"]
-  })
-}
-
-// Cleveland's one order can wait until 05:14 to be started.
-test "a start warns of whom its own trip's length would flag" with scenarios, test_tabs {
-  letters = each("CC", "CCC")
-  play(() => {
-    owl = set_up_train()
-    _ = owl.order(owl.steward, "Cleveland", 15, "1")
-    _ = owl.order_trays(owl.steward, letters, "Erie", 30, "E")
-    wait(66m)
-    tab = owl.open_queue()
-    tab.click("Start E")
-    expect tab.has_text(css("dialog"), "Compartment 1 would lose its knock.") == (letters == "CCC")
-    tab.click("Start it now")
-    expect owl.lines()
-      == if letters == "CC" {
-        ["E 05:14 started", "1 05:20 late"]
-      } else {
-        ["1 never out_of_time", "E 05:16 started"]
-      }
   })
 }
 

@@ -1,14 +1,18 @@
-// What becomes of a steward's press when the queue changes before it, or while it's on its way.
-import calls { Edit, Seen }
+// What stops a steward's press, such as a change to the queue before it, or while it's on its way.
+import calls { Edit }
+import tasks
 import test_tabs { BrowserTab, css, wait }
 import server/scenarios { Call, TestClient }
 import ./aboard { Aboard, set_up_train, waiting_lines }
 import ./account { joined }
 import ./main { play }
-import ./timetable { Delay }
-import ./stops { stop_at }
-import ./orders
 import ./order { Choice }
+import ./orders
+import ./stops { stop_at }
+import ./timetable { Delay }
+import ./train { TrainDetails }
+import ./trains { night_owl }
+import ./warnings { while_1_is_called_off, with_cleveland_full }
 
 const look_again = "Look at the queue again."
 
@@ -65,6 +69,25 @@ fn agree(tab: BrowserTab) {
   for answer in ["Start it now", "Call it off"] {
     if tab.is_visible(answer) { tab.click(answer) }
   }
+}
+
+test "a steward whose screen is behind is told what has happened" with scenarios {
+  play(() => {
+    owl = set_up_train()
+    (sam, id) = (copy owl.steward, owl.order(joined("ann"), "Erie", 30))
+    before_delay = owl.card(id)
+    owl.delay("Erie", 60)
+    expect sam.send(before_delay.start()) fails e and e.code == "changed_elsewhere"
+    expect sam.send(before_delay.call_off()) fails e and e.code == "changed_elsewhere"
+    expect owl.serve(id) fails e and e.message == "That tray hasn't been started."
+    owl.start(id)
+    expect owl.start(id) fails e and e.message == "That tray has already been started."
+    in_hand = owl.card(id)
+    owl.serve(id)
+    expect sam.send(in_hand.put_back()) fails e
+      and e.message
+        == "Another press came first. That tray has already been served. Look at the queue again."
+  })
 }
 
 // ## Delays
@@ -164,6 +187,70 @@ test "a delay after the press stops it just when it moves the order" with scenar
   })
 }
 
+// ## Flags
+
+type Meanwhile = nothing | time_passes | another_is_cancelled | pace_quickens | delay_further_on
+
+test "a held-up press goes through just when the tray's flag is as the steward saw it"
+    with scenarios {
+  (is_start, was_flagged, meanwhile) = (each(false, true), each(false, true), each(Meanwhile.all))
+  play(() => {
+    (owl, ann) = (set_up_train(), joined("ann"))
+    (anns, bos) = owl.flag_an_order(ann, joined("bo"))
+    id = if was_flagged { bos } else { anns[2] }
+    seen = owl.card(id)
+    match meanwhile {
+      :nothing => {}
+      :time_passes => scenarios.wait(63m)
+      :another_is_cancelled => owl.cancel(ann, anns[0])
+      :pace_quickens => {
+        quicker = Edit.of(night_owl(), TrainDetails { ..night_owl(), minutes_per_tray: 5 })
+        _ = owl.steward.send(Server.trains.update(owl.code, quicker))
+      }
+      :delay_further_on => owl.delay("Erie", 30)
+    }
+
+    is_flagged = owl.ticket(id).status is :out_of_time
+    press = if is_start {
+      seen.start(anns + [bos])  // It may flag whomever it has to.
+    } else {
+      seen.call_off()
+    }
+
+    expect (owl.steward.post_call(press).status() == 200) == (is_flagged == was_flagged)
+  })
+}
+
+test "a Put back is refused if the order in hand has since been rushed" with scenarios {
+  play(() => {
+    owl = set_up_train()
+    id = owl.order(joined("ann"), "Erie", 30)
+    owl.delay("Erie", 20)
+    scenarios.wait(186m)
+    owl.start(id)
+    with_time_to_eat = owl.card(id)
+    owl.delay("Erie", 0)
+    expect owl.steward.send(with_time_to_eat.put_back()) fails e and e.code == "changed_elsewhere"
+  })
+}
+
+test "a flagged tray isn't called off if it gets a knock while the press is held up"
+    with scenarios, test_tabs {
+  play(() => {
+    (owl, ann, bo) = (set_up_train(), joined("ann"), joined("bo"))
+    (anns, _) = owl.flag_an_order(ann, bo)
+    tab = owl.open_queue()
+    tab.click("Call off B")
+    tab.set_network(:late_request(10s))
+    tab.click("Call it off")
+    owl.cancel(ann, anns[0])
+    wait(30s)
+    expect owl.knocks(bo) == ["05:06 early"]
+  })
+}
+
+// ## The passenger's changes
+
 test "a change to what the passenger chose stops one press, even once the screen shows it"
     with scenarios, test_tabs {
   set_time_limit(3m)
@@ -188,6 +275,40 @@ test "a change to what the passenger chose stops one press, even once the screen
   })
 }
 
+test "a held-up start is refused once a tray has been added, and each press acts on all four"
+    with scenarios, test_tabs {
+  set_time_limit(2m)
+  button = each("Start this order", "Start A")
+  play(() => {
+    (owl, ann) = (set_up_train(), joined("ann"))
+    id = owl.order_trays(ann, "CCC", "Erie", 30, "A")
+    wait(158m)
+    tab = owl.open_queue()
+    tab.set_network(:late_request(10s))
+    tab.click(button)
+    owl.change_trays(ann, id, "CCCO")
+    tab.set_network(:ok)
+    wait(15s)
+    expect owl.knocks(ann) == ["06:50 on_time"] and tab.has_text(css("#notices"), "changed")
+
+    tab.click(button)
+    expect tab.count(css("dialog")) == 0 and owl.knocks(ann) == ["06:50 started"]
+    anns_tab = owl.open_ride(ann)
+    expect anns_tab.is_visible("Your trays are on their way")
+    expect anns_tab.count(css(".knock button")) == 0
+    anns_tab.close()
+    owl.delay("Erie", 30)
+    owl.set_extra_minutes(5)
+    wait(12m)
+    expect tab.texts(css(".next-tray dd")) == ["A", "06:50"]
+    tab.click("Mark served")
+    expect owl.knocks(ann) == ["06:50 served"] and tab.texts(css(".tally strong")) == ["0", "0"]
+    tab.click("Finished (1)")
+    tab.click("Put back A")
+    expect waiting_lines(tab) == ["07:20, A"] and tab.texts(css(".tally strong")) == ["3", "1"]
+  })
+}
+
 test "a held-up start is refused if the order has been canceled" with scenarios, test_tabs {
   play(() => {
     (owl, ann, id) = with_anns_order()
@@ -204,6 +325,42 @@ test "a held-up start is refused if the order has been canceled" with scenarios,
 }
 
 // ## Starting early
+
+test "the attendant is asked before starting a flagged tray an hour early"
+    with scenarios, test_tabs {
+  play(() => {
+    (owl, bo) = (set_up_train(), joined("bo"))
+    _ = owl.flag_an_order(joined("ann"), bo)
+    tab = owl.open_queue()
+    tab.click("Start B anyway")
+    expect owl.knocks(bo) == ["never out_of_time"]
+    expect tab.has_text(css("dialog"), "You'd knock 1 h 4 min sooner than they asked")
+    tab.click("Start it now")
+    expect owl.knocks(bo) == ["04:06 started"]
+  })
+}
+
+// Each button's tray is expected, or if it's flagged was wanted, this many minutes after 04:00.
+test "any start button asks first just when it's over five minutes early or flags someone"
+    with scenarios, test_tabs {
+  (button, knock) = each(("Start this order", 66), ("Start B anyway", 70), ("Start E", 170))
+  early_by = each(60, 6, 5, 0)
+  play(() => {
+    (owl, bo) = (set_up_train(), joined("bo"))
+    _ = owl.flag_an_order(joined("ann"), bo)
+    _ = owl.order(bo, "Erie", 30, "E")
+    wait(1m * (knock - 6 - early_by))
+    tab = owl.open_queue()
+    tab.click(button)
+
+    // Once the kitchen is about to open, B's tray would take one of Cleveland's turns.
+    flags_someone = button == "Start B anyway" and early_by < 60
+    expect tab.screen().contains("You'd knock") == (early_by > 5)
+    expect tab.screen().contains("Compartment 12 would lose its knock.") == flags_someone
+    expect tab.is_visible("In hand") == (early_by <= 5 and not flags_someone)
+    expect tab.is_visible("Start it now") == (early_by > 5 or flags_someone)
+  })
+}
 
 // Bob has four trays for Erie 30, so Ann's one is at 06:38, and the queue is open `minutes` after
 // 06:00. The call cancels Bob's order, which would make hers 06:50.
@@ -259,6 +416,52 @@ test "agreeing to ten minutes early isn't agreeing to 22" with scenarios, test_t
     tab.set_network(:ok)
     wait(15s)
     expect owl.knocks(ann) == [outcome] and says(tab, look_again) == is_cancelled
+  })
+}
+
+// ## Flagging other orders
+// The warnings themselves are tested in warnings.tests.
+
+test "a held-up Put back is refused if it would now take someone's knock"
+    with scenarios, test_tabs {
+  play(() => {
+    ((owl, ids), di) = (with_cleveland_full(), joined("di"))
+    owl.call_off(ids[0])
+    tab = owl.open_queue()
+    tab.click("Finished (1)")
+    tab.set_network(:late_request(10s))
+    tab.click("Put back 1")
+    expect tab.count(css("dialog")) == 0
+    _ = owl.order(di, "Cleveland", 20, "4")
+    tab.set_network(:ok)
+    wait(11s)
+    expect owl.lines() == while_1_is_called_off
+    expect tab.screen().contains("Look at the queue again")
+
+    tab.click("Put back 1")
+    expect tab.has_text(css("dialog"), "Compartment 4 would lose its knock.")
+  })
+}
+
+test "a press is refused if it would flag another tray than the one that was named"
+    with scenarios, test_tabs {
+  (button, answer) = each(("Put back 1", "Put it back"), ("Start E", "Start it now"))
+  play(() => {
+    ((owl, ids), di) = (with_cleveland_full(), joined("di"))
+    owl.call_off(ids[0])
+    (_, named) = (owl.order(di, "Erie", 20, "E"), owl.order(di, "Cleveland", 20, "4"))
+    wait(1h)
+    tab = owl.open_queue()
+    tab.click("Finished (1)")
+    tab.click(button)
+    owl.cancel(di, named)
+    _ = owl.order(di, "Cleveland", 20, "5")
+    wait(5s)
+    expect tab.has_text(css("dialog"), "Compartment 4 would lose its knock.")
+    tab.click(answer)
+    expect tab.screen().contains("Look at the queue again")
+    expect owl.lines()
+      == ["5 05:06 early", "1 never called_off", "3 05:12 late", "2 05:18 late", "E 07:00 on_time"]
   })
 }
 
@@ -348,5 +551,63 @@ test "presses that the screen has caught up with stop no button" with scenarios,
     tab.click(button.label)
     agree(tab)
     expect place_of(owl, id) == button.to
+  })
+}
+
+// ## Races
+
+test "of two trays that are started at once, only one is" with scenarios {
+  play(() => {
+    (owl, ann) = (set_up_train(), joined("ann"))
+    starts = ["Erie", "Buffalo"].map(it => owl.card(owl.order(ann, it, 30)).start())
+    replies = simulate(only: [], () => tasks.map_index(2, i => owl.steward.post_call(starts[i])))
+    expect replies.count(it => it.status() == 200) == 1
+    expect replies.count(it => it.contains("already on its way")) == 1
+  })
+}
+
+test "of three presses that are made at once from the same screen, only one is saved"
+    with scenarios {
+  play(() => {
+    (owl, ann) = (set_up_train(), joined("ann"))
+    id = owl.order(ann, "Erie", 30)
+    owl.start(id)
+    card = owl.card(id)
+    made = [card.serve(), card.put_back(), card.put_back()]
+    replies = simulate(only: [], () => tasks.map_index(3, i => owl.steward.post_call(made[i])))
+    expect replies.count(it => it.status() == 200) == 1
+    expect replies.count(it => it.contains("Look at the queue again")) == 2
+  })
+}
+
+test "if a start races with a cancellation, exactly one of them happens" with scenarios {
+  play(() => {
+    (owl, ann) = (set_up_train(), joined("ann"))
+    id = owl.order(ann, "Erie", 30)
+    racers = [(copy owl.steward, owl.card(id).start()), (copy ann, owl.cancelling(id))]
+    worked = simulate(
+      only: [],
+      () => tasks.map_index(2, i => racers[i].0.post_call(racers[i].1).status() == 200),
+    )
+    expect worked[0] != worked[1] and owl.knocks(ann).is_empty() == worked[1]
+  })
+}
+
+test "if Put back races with an order for the last turn, exactly one of them happens"
+    with scenarios {
+  play(() => {
+    (owl, ann) = (set_up_train(), joined("ann"))
+    ids = List.filled_by(3, _ => owl.order(owl.steward, "Cleveland", 20))
+    owl.call_off(ids[0])
+    putting_back = owl.card(ids[0]).put_back()
+    placing = Server.orders.place(owl.code, owl.choice("Cleveland", 20))
+    replies = simulate(only: [], () => tasks.map_index(2, i => if i == 0 {
+      owl.steward.post_call(putting_back)
+    } else {
+      ann.post_call(placing)
+    }))
+
+    expect replies.count(it => it.status() == 200) == 1
+    expect not owl.queue().any(it => it.status is :out_of_time)
   })
 }
