@@ -2,7 +2,7 @@
 import calls { Edit, ExportCall, Seen }
 import test_tabs { BrowserTab, css }
 import server/scenarios { TestClient }
-import ./account { signed_in }
+import ./account { joined, signed_in }
 import ./delays { Running }
 import ./journey
 import ./menu { tray_id }
@@ -29,6 +29,15 @@ pub fn set_up_train() -> Aboard {
   steward.send(Server.menu.add(code, TrayDetails { name: "Continental" }))
   steward.send(Server.menu.add(code, TrayDetails { name: "Omelet" }))
   Aboard { steward, code }
+}
+
+// The compartments' names aren't in the order of the queue, and nor are the orders.
+pub fn with_three_orders() -> Aboard {
+  (owl, ann) = (set_up_train(), joined("ann"))
+  _ = owl.order(ann, "Buffalo", 120, "A")
+  _ = owl.order(ann, "Erie", 30, "B")
+  _ = owl.order(ann, "Cleveland", 20, "C")
+  owl
 }
 
 pub fn Aboard.stop(self, name: Str) -> Text { stop_id(@steward, @code, name) }

@@ -6,7 +6,7 @@ import ./aboard { Aboard, set_up_train }
 import ./account { joined, signed_in }
 import ./main { play, play_from }
 import ./orders
-import ./people { id_of }
+import ./people { id_of, invited }
 import ./roles { Role }
 import ./trains
 
@@ -35,6 +35,26 @@ fn refusals(owl: Aboard, user: TestClient, id: Str) -> List<(Int, Text)> {
     user.post_call(Server.orders.change(owl.code, id, Edit.of(was, moved))),
   ]
   replies.map(it => (it.status(), it.text_at("message")))
+}
+
+test "a steward who is made a passenger loses the orders that they took for others" with scenarios {
+  play(() => {
+    (owl, (sam, _)) = (set_up_train(), invited("sam", :steward))
+    (taken, corrected) = (owl.choice("Erie", 30, "7"), owl.choice("Erie", 30, "8"))
+    ids = List.filled_by(4, _ => sam.send(Server.orders.place(owl.code, taken)))
+    _ = sam.send(Server.orders.change(owl.code, ids[0], Edit.of(taken, corrected)))
+
+    give_role(owl, "sam", :passenger)
+    expect owl.knocks(sam).is_empty() and sam.send(Server.orders.my_rides()).is_empty()
+    expect owl.cancel(sam, ids[0]) fails e and e.kind is :not_found
+    expect sam.send(Server.orders.change(owl.code, ids[1], Edit.of(taken, corrected))) fails e
+      and e.kind is :not_found
+
+    // Those orders still come, and don't count against Sam's own.
+    _ = owl.order(sam, "Buffalo", 30)
+    expect owl.knocks(sam) == ["08:15 on_time"]
+    expect owl.queue().size == 5
+  })
 }
 
 test "a steward who is made a passenger loses the orders that the first release saved"

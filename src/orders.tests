@@ -4,7 +4,7 @@ import ./aboard { set_up_train }
 import ./account { joined }
 import ./main { play }
 import ./menu
-import ./people { invited }
+import ./people
 import ./stops { stop_at }
 import ./train { TrayDetails }
 
@@ -45,26 +45,6 @@ test "nobody else can see, change or cancel a passenger's order as their own" wi
 
     expect owl.knocks(anonymous()) fails e and e.kind is :signed_out
     expect ann.send(Server.orders.place("AAAA-AAAA", choice)) fails e and e.kind is :not_found
-  })
-}
-
-test "a steward who is made a passenger loses the orders that they took for others" with scenarios {
-  play(() => {
-    (owl, (sam, sams_id)) = (set_up_train(), invited("sam", :steward))
-    (taken, corrected) = (owl.choice("Erie", 30, "7"), owl.choice("Erie", 30, "8"))
-    ids = List.filled_by(4, _ => sam.send(Server.orders.place(owl.code, taken)))
-    _ = sam.send(Server.orders.change(owl.code, ids[0], Edit.of(taken, corrected)))
-
-    owl.steward.send(Server.people.set_role(sams_id, :passenger))
-    expect owl.knocks(sam).is_empty() and sam.send(Server.orders.my_rides()).is_empty()
-    expect owl.cancel(sam, ids[0]) fails e and e.kind is :not_found
-    expect sam.send(Server.orders.change(owl.code, ids[1], Edit.of(taken, corrected))) fails e
-      and e.kind is :not_found
-
-    // Those trays still come, and don't count against Sam's own.
-    _ = owl.order(sam, "Buffalo", 30)
-    expect owl.knocks(sam) == ["08:15 on_time"]
-    expect owl.queue().size == 5
   })
 }
 
