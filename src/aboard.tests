@@ -141,6 +141,8 @@ pub fn Aboard.ticket(self, id: Str) -> Ticket {
   @queue().first_where(it => it.id == id) else panic("not in the queue")
 }
 
+pub fn Aboard.tray_names(self, id: Str) -> List<Text> { @ticket(id).trays.map(it => it.name) }
+
 // ## Presses
 
 // An order as a steward's screen had it. Each method gives the call that its button would make.
