@@ -1,6 +1,6 @@
 // Plays generated mornings on the server and on a plain list of orders. The proofs take the order
 // of a train's rows as given, and don't follow a mutation through to the next query. This does.
-import calls { Edit, Seen }
+import calls { Edit, ExportCall, Seen }
 import server/scenarios { TestClient, wait }
 import ../share/minutes { span }
 import ./aboard { Aboard, Card, set_up_train }
@@ -41,19 +41,20 @@ type ShortLead = Int where 15 <= it <= 25
 type Warned = of_nobody | as_on_screen | of_everyone_else
 type Agreed = to_nothing | to_a_minute_less | to_just_that | to_more  // on being early
 
-type Press =
+// What a passenger does to an order.
+type Change =
   | move(Station, ShortLead)
   | retime(Lead)
   | retray(Trays)
   | rework(Station, ShortLead, Trays)
   | cancel
-  | start(Warned, Agreed)
-  | serve
-  | call_off
-  | put_back(Warned)
+
+// What a steward does to one.
+type Press = start(Warned, Agreed) | serve | call_off | put_back(Warned)
 
 type Action =
   | place(Passenger, Station, ShortLead, Trays)
+  | change(Few, Change)
   | press(Few, Press)
   | look                 // The steward's phone catches up, and then loses its signal.
   | held_up(Few, Press)  // This is pressed on that phone.
@@ -229,7 +230,32 @@ fn Model.has_changed(self, plain: PlainOrder, look: Look, button: Press) -> Bool
         or (had is none) != (has is none)
         or (had != has and @reports > look.model.reports))
     :put_back(_) => @is_rushed(plain) != look.model.is_rushed(look.plain)
-    else => false
+    :serve => false
+  }
+}
+
+fn Model.after_press(self, plain: PlainOrder, button: Press) -> PlainOrder {
+  stage: Stage = match button {
+    :start(_, _) => :started(@now + @length(plain))
+    :serve => :served(@now)
+    :call_off => :called_off
+    :put_back(_) => :waiting
+  }
+
+  PlainOrder { ..plain, stage, presses: plain.presses + 1 }
+}
+
+// How early the order's knock would be, if it were started now.
+fn Model.early_by(self, plain: PlainOrder) -> Int {
+  (@knock_of(plain) else @wanted(plain)) - (@now + @length(plain))
+}
+
+fn Agreed.minutes(self, early_by: Int) -> Int {
+  match self {
+    :to_nothing => 0
+    :to_a_minute_less => early_by - 1
+    :to_just_that => early_by
+    :to_more => early_by + 1
   }
 }
 
@@ -262,6 +288,37 @@ fn Run.place(edit self, owner: Passenger, station: Station, lead: Lead, trays: T
   @model.orders.push(PlainOrder { ..asked, id })
 }
 
+fn Run.change(edit self, place: Size, change: Change) {
+  was = copy @model.orders[place]
+  asked = match change {
+    :move(station, lead) => PlainOrder { ..was, station, lead }
+    :retime(lead) => PlainOrder { ..was, lead }
+    :retray(trays) => PlainOrder { ..was, trays }
+    :rework(station, lead, trays) => PlainOrder { ..was, station, lead, trays }
+    :cancel => return @cancel(place)
+  }
+
+  changing = Server.orders.change(@owl.code, was.id, Edit.of(@choice(was), @choice(asked)))
+  reply = @passengers[Int(was.owner)].post_call(changing)
+  refusal = @model.refusal_of(asked, was)
+  if was.stage is :waiting and refusal is some(words) { expect reply.contains(words) }
+  is_saved = was.stage is :waiting and refusal is none
+  expect reply.status() == status_if(is_saved)
+  if is_saved { @model.orders[place] = asked }
+}
+
+fn Run.cancel(edit self, place: Size) {
+  was = copy @model.orders[place]
+  cancelling = Server.orders.cancel(@owl.code, was.id, Seen.of(@choice(was)))
+  is_saved = was.stage is :waiting
+  expect @passengers[Int(was.owner)].post_call(cancelling).status() == status_if(is_saved)
+  if is_saved { _ = @model.orders.remove(place) }
+}
+
+fn status_if(is_saved: Bool) -> Int {
+  if is_saved { 200 } else { 400 }
+}
+
 // The ids that a press says it was warned of. If the page has a working button for it, that has to
 // warn of just the right ones.
 fn Run.told_of(self, changed: PlainOrder, warned: Warned, has_button: Bool) -> List<Text> {
@@ -275,6 +332,33 @@ fn Run.told_of(self, changed: PlainOrder, warned: Warned, has_button: Bool) -> L
   }
 }
 
+// What a button sends, and whether the model would save it from a screen that's up to date.
+data Attempt { call: ExportCall<()>, is_allowed: Bool }
+
+fn Run.attempt(self, was: PlainOrder, button: Press, card: Card) -> Attempt {
+  pressed = @model.after_press(was, button)
+  losers = @model.losers(pressed)
+  match button {
+    :start(warned, agreed) => {
+      can_start = was.stage is :waiting and not @model.orders.any(it => it.stage is :started(_))
+      told = @told_of(pressed, warned, can_start)
+      early_by = @model.early_by(was)
+      minutes = agreed.minutes(early_by)
+      is_too_early = early_by > 5 and minutes < early_by
+      Attempt {
+        call: card.start(told, minutes),
+        is_allowed: can_start and not is_too_early and losers.all(it => told.has(it)),
+      }
+    }
+    :serve => Attempt { call: card.serve(), is_allowed: was.stage is :started(_) }
+    :call_off => Attempt { call: card.call_off(), is_allowed: was.stage is :waiting }
+    :put_back(warned) => {
+      told = @told_of(pressed, warned, was.stage is not :waiting)
+      Attempt { call: card.put_back(told), is_allowed: losers.all(it => told.has(it)) }
+    }
+  }
+}
+
 fn Run.press(edit self, place: Size, button: Press, is_held_up: Bool = false) {
   was = copy @model.orders[place]
 
@@ -285,73 +369,16 @@ fn Run.press(edit self, place: Size, button: Press, is_held_up: Bool = false) {
       and (button is not :put_back(_) or it.plain.stage is not :waiting)
   )
   look = copy (earlier else @look_at(was))
-  (code, id, choice) = (copy @owl.code, copy was.id, @choice(was))
-  (owner, steward) = (copy @passengers[Int(was.owner)], copy @owl.steward)
-  var changed = copy was, is_allowed = was.stage is :waiting
-  reply = match button {
-    :move(_, _) | :retime(_) | :retray(_) | :rework(_, _, _) => {
-      if button is :move(station, lead) { changed = PlainOrder { ..was, station, lead } }
-      if button is :retime(lead) { changed.lead = lead }
-      if button is :retray(trays) { changed.trays = trays }
-      if button is :rework(station, lead, trays) {
-        changed = PlainOrder { ..was, station, lead, trays }
-      }
+  attempt = @attempt(was, button, look.card)
+  reply = @owl.steward.post_call(attempt.call)
 
-      answer = owner.post_call(Server.orders.change(code, id, Edit.of(choice, @choice(changed))))
-      if is_allowed and @model.refusal_of(changed, was) is some(words) {
-        expect answer.contains(words)
-        is_allowed = false
-      }
-
-      answer
-    }
-    :cancel => owner.post_call(Server.orders.cancel(code, id, Seen.of(choice)))
-    :start(warned, agreed) => {
-      is_allowed = is_allowed and not @model.orders.any(it => it.stage is :started(_))
-      changed.stage = :started(@model.now + @model.length(was))
-      told = @told_of(changed, warned, is_allowed)
-      is_allowed = is_allowed and @model.losers(changed).all(it => told.has(it))
-      hoped_for = @model.knocks(@model.orders)[place] else @model.wanted(was)
-      early_by = hoped_for - (@model.now + @model.length(was))
-      minutes = match agreed {
-        :to_nothing => 0
-        :to_a_minute_less => early_by - 1
-        :to_just_that => early_by
-        :to_more => early_by + 1
-      }
-
-      if early_by > 5 and minutes < early_by { is_allowed = false }
-      steward.post_call(look.card.start(told, minutes))
-    }
-    :serve => {
-      is_allowed = was.stage is :started(_)
-      changed.stage = :served(@model.now)
-      steward.post_call(look.card.serve())
-    }
-    :call_off => {
-      changed.stage = :called_off
-      steward.post_call(look.card.call_off())
-    }
-    :put_back(warned) => {
-      changed.stage = :waiting
-      told = @told_of(changed, warned, was.stage is not :waiting)
-      is_allowed = @model.losers(changed).all(it => told.has(it))
-      steward.post_call(look.card.put_back(told))
-    }
-  }
-
-  if button is :start(_, _) | :serve | :call_off | :put_back(_) {
-    changed.presses += 1
-    has_missed_a_press = look.plain.presses != was.presses
-    has_changed = not has_missed_a_press and @model.has_changed(was, look, button)
-    expect reply.contains("Another press came first") == has_missed_a_press
-    expect reply.contains("changed_elsewhere") == has_changed
-    if has_missed_a_press or has_changed { is_allowed = false }
-  }
-
-  expect reply.status() == if is_allowed { 200 } else { 400 }
-  if not is_allowed { return }
-  if button is :cancel { _ = @model.orders.remove(place) } else { @model.orders[place] = changed }
+  has_missed_a_press = look.plain.presses != was.presses
+  has_changed = not has_missed_a_press and @model.has_changed(was, look, button)
+  expect reply.contains("Another press came first") == has_missed_a_press
+  expect reply.contains("changed_elsewhere") == has_changed
+  is_saved = attempt.is_allowed and not has_missed_a_press and not has_changed
+  expect reply.status() == status_if(is_saved)
+  if is_saved { @model.orders[place] = @model.after_press(was, button) }
 }
 
 fn Run.delay(edit self, from: Station, minutes: Delay) {
@@ -377,6 +404,9 @@ fn Run.act(edit self, action: Action) {
   (flagged_before, trays_before) = (@flagged(), @model.orders.sum(it => it.trays.total()))
   match action {
     :place(owner, station, lead, trays) => @place(owner, station, lead, trays)
+    :change(pick, change) => if not @model.orders.is_empty() {
+      @change(pick % @model.orders.size, change)
+    }
     :press(pick, button) => if not @model.orders.is_empty() {
       @press(pick % @model.orders.size, button)
     }
@@ -401,8 +431,7 @@ fn Run.act(edit self, action: Action) {
 
   // Whatever the model says, nothing that a passenger does costs anyone their breakfast, unless
   // they give up trays and that lets a flagged order back in.
-  if action is :place(_, _, _, _)
-      | :press(_, :move(_, _) | :retime(_) | :retray(_) | :rework(_, _, _) | :cancel) {
+  if action is :place(_, _, _, _) | :change(_, _) {
     flagged = @flagged()
     has_freed_time = @model.orders.sum(it => it.trays.total()) < trays_before
     is_one_back_in = @model.orders.any(it => flagged_before.has(it.id) and not flagged.has(it.id))
@@ -475,7 +504,7 @@ test "they agree on each move that could be made while a tray is flagged" with s
     for it in ordered { run.act(:place(:ann, it, 20, :one)) }
     run.act(:delay(:sandusky, 0))
     expect run.flagged().size == 1
-    run.act(:press(mover, :move(station, 20)))
+    run.act(:change(mover, :move(station, 20)))
   })
 }
 
@@ -484,7 +513,7 @@ test "they agree on each move that could be made while a tray is flagged" with s
 test "they agree on each change of trays while a larger order is flagged" with scenarios {
   set_time_limit(5m)
   (changer, trays) = (each(0..3), each(Trays.one_omelet, :two, :three, :four))
-  change: Press = each(:retray(trays), :rework(:cleveland, 25, trays), :rework(:elyria, 20, trays))
+  change: Change = each(:retray(trays), :rework(:cleveland, 25, trays), :rework(:elyria, 20, trays))
   play(() => {
     var run = Run()
     run.delay(:sandusky, 30)
@@ -493,7 +522,7 @@ test "they agree on each change of trays while a larger order is flagged" with s
     run.place(:sam, :cleveland, 20, :one)
     run.act(:delay(:sandusky, 0))
     expect run.flagged() == [run.model.orders[1].id]
-    run.act(:press(changer, change))
+    run.act(:change(changer, change))
   })
 }
 
@@ -511,7 +540,7 @@ test "they agree on each time that a latecomer could order or change to" with sc
     wait(89m)
     run.model.now += 89
     if is_change {
-      run.press(promised.size, :retime(lead))
+      run.change(promised.size, :retime(lead))
     } else {
       run.place(latecomer, :erie, lead)
     }
@@ -545,11 +574,11 @@ test "they agree on each press that's held up while something else happens" with
   set_time_limit(5m)
   meanwhile: List<Action> = each(
     [:pass(2)],
-    [:press(0, :cancel)],
+    [:change(0, :cancel)],
     [:delay(:sandusky, 2)],
     [:delay(:cleveland, 2)],
     [:delay(:erie, 2)],
-    [:press(1, :retray(:one_omelet))],
+    [:change(1, :retray(:one_omelet))],
     [:press(1, :call_off), :press(1, :put_back(:as_on_screen))],
   )
   button: Press =
