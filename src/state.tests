@@ -30,7 +30,7 @@ fn State.force_order(
   })
 }
 
-// Ann has one tray that's waiting, and one that has been started. Sam took another as a steward.
+// Ann has one order that's waiting, and one that has been started. Sam took another as a steward.
 fn sample_state() -> State {
   var sample = State {}
   erie = Stop { id: "erie", details: stop_at("Erie", "07:20") }
@@ -81,8 +81,6 @@ test "nobody can make, change or cancel someone else's choice" {
 test "only a steward can touch an order that a steward took" {
   (moved, role, is_marked) =
     (Choice { ..eggs_at_erie, compartment: "13" }, each(0, steward), each(false, true))
-  expect is_allowed("sam", role, it => it.force_order("new", "sam", is_by_steward: is_marked))
-    == (is_marked == (role == steward))
   expect is_allowed("sam", role, it => it.force_order("taken", "sam", :waiting, moved, is_marked))
     == (is_marked and role == steward)
   expect is_allowed("sam", role, it => it.orders.remove(("owl", "taken"))) == (role == steward)
@@ -106,13 +104,19 @@ test "whoever is made a passenger keeps no earlier order" {
   expect may_give_role(role, stage, is_marked: false) == (role is not :passenger)
 }
 
+test "a new order counts as a steward's just when one places it" {
+  (role, is_marked) = (each(0, steward), each(false, true))
+  expect is_allowed("sam", role, it => it.force_order("new", "sam", is_by_steward: is_marked))
+    == (is_marked == (role == steward))
+}
+
 test "a passenger's order only comes to count as a steward's when its owner is made a passenger" {
   (role, stage) = (each(Role.all), each(Stage.waiting, :started(100), :served(100), :called_off))
   expect may_give_role(role, stage, is_marked: true) == (role is :passenger)
   expect not is_allowed("sam", steward, it => it.force_order("waiting", "ann", is_by_steward: true))
 }
 
-test "only a steward can start or finish a tray" {
+test "only a steward can start or finish an order" {
   expect is_allowed("sam", steward, it => it.force_order("started", "ann", :served(100)))
   expect not is_allowed("ann", it => it.force_order(each("started", "new"), "ann", :served(100)))
 }
@@ -129,12 +133,16 @@ test "each press on an order is counted" {
   expect is_saved == (added == 1 or (added == 0 and stage is :waiting))
 }
 
-test "a tray that has been started is never moved" {
+test "an order that has been started is never moved" {
   changed =
     each(Choice { ..eggs_at_erie, lead: 15 }, Choice { ..eggs_at_erie, tray_ids: ["eggs", "eggs"] })
   expect not is_allowed("sam", steward, it => it.force_order("started", "ann", :started(130)))
   expect not is_allowed("ann", it => it.force_order("started", "ann", :started(100), changed))
   expect not is_allowed("ann", it => it.orders.remove(("owl", "started")))
+  expect not is_allowed("sam", steward, it => {
+    _ = it.orders.update(("owl", "started"), saved => { saved.press_count += 1 })
+  })
+
   expect not is_allowed("sam", steward, it => {
     _ = it.trains.update("owl", owl => { owl.stops[0].delay = 30 })
     it.force_order("started", "ann", :waiting)
@@ -179,7 +187,7 @@ test "a train that was saved making up more than that can still have its menu ch
   expect tx.broken_rule is none
 }
 
-test "a train has only one tray in hand" {
+test "a train has only one order in hand" {
   (code, stage) = (each("owl", "lark"), each(Stage.waiting, :started(106), :served(106)))
   second = Order { choice: Private("bo", eggs_at_erie), stage }
   expect sample_state().orders.has_conflict((code, "new"), second)

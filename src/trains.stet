@@ -120,6 +120,13 @@ export mutation delete(steward: Staff, edit db: State, now: Now, code: Text) {
   }
 
   for key in db.orders.all().under(code).keys() {
+    // Only this train's orders have gone, and none of them was in hand.
+    invariant every seen: (Text, Text) {
+      was = (old db).orders.row(seen)
+      db.orders.row(seen) == was
+        or (db.orders.row(seen) is none and seen.0 == code and was?.stage is not some(:started(_)))
+    }
+
     if db.orders.get(key)?.stage is some(:started(_)) {
       fail calls.invalid("A tray is still in hand. Mark it served first.")
     }
