@@ -1,6 +1,6 @@
 // The limits that the server holds orders to, and that the page explains.
 
-// A tray that would leave less time than this before the passenger's stop isn't in time.
+// An order that would leave less time than this before the passenger's stop isn't in time.
 pub const minutes_to_eat = 10
 
 // That's enough for a family, and keeps one account from filling the attendant's morning.

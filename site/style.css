@@ -58,7 +58,7 @@ header:has(> .train-time) { display: grid; grid-template-columns: minmax(0, 1fr)
 .train-card > * { margin: 0 }
 .train-card:hover { border-color: var(--primary) }
 
-/* Trays */
+/* Choosing trays and a time */
 .order-form legend { margin-bottom: .6rem; font-family: var(--font-heading); font-size: 1.2rem; font-weight: 600 }
 .tray-picture { display: inline-grid; flex: none; place-items: center; width: 2.6em; height: 2.6em; border-radius: 50%; background: var(--lamp-wash); color: var(--lamp-text) }
 .tray-picture svg { width: 1.4em; height: 1.4em }

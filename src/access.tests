@@ -42,7 +42,7 @@ test "only staff can tell what a member's email address is" with scenarios {
 }
 
 // In both worlds Ann wants her knock at 07:00, which moves Bo's.
-test "a passenger can't tell another's compartment or destination, even when their trays clash"
+test "a passenger can't tell another's compartment or destination, even when their orders clash"
     with scenarios {
   set_time_limit(5m)
   two_worlds.run(play, worlds => {

@@ -86,7 +86,7 @@ test "an older order can't move to a station where it would take a newer one's t
   })
 }
 
-test "a move isn't refused on account of a tray that's already flagged" with scenarios {
+test "a move isn't refused on account of an order that's already flagged" with scenarios {
   play(() => {
     (owl, people) = (set_up_train(), ["ann", "bo", "cy"].map(name => joined(name)))
     owl.steward.send(Server.stops.add(owl.code, stop_at("Euclid", "05:32")))
@@ -103,7 +103,7 @@ test "a move isn't refused on account of a tray that's already flagged" with sce
 }
 
 // Sandusky has one turn, at 05:06, and Elyria has two.
-test "a move is refused if it would let a flagged tray take a later order's turn" with scenarios {
+test "a move is refused if it would let a flagged order take a later one's turn" with scenarios {
   play(() => {
     (owl, ann, bo, cy) = (set_up_train(), joined("ann"), joined("bo"), joined("cy"))
     owl.steward.send(Server.stops.add(owl.code, stop_at("Sandusky", "05:16")))

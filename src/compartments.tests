@@ -120,14 +120,14 @@ test "a second order takes one press, and both are marked until one is called of
     expect notice(tab) == [anns_in_7]
     tab.click("Order breakfast")
     marked = ["06:42, 7, {two_orders}", "06:50, 7, {two_orders}", "08:00, 8"]
-    expect waiting_lines(tab) == marked and marks_in(tab, ".next-tray") == [two_orders]
+    expect waiting_lines(tab) == marked and marks_in(tab, ".next-trip") == [two_orders]
 
     tab.click(in_row("Taken by Admin", "Call off 7"))
     tab.click("Call it off")
     expect waiting_lines(tab) == ["06:50, 7", "08:00, 8"] and tab.count(css(".shared")) == 0
     tab.click("Finished (1)")
     tab.click("Put back 7")
-    expect waiting_lines(tab) == marked and marks_in(tab, ".next-tray") == [two_orders]
+    expect waiting_lines(tab) == marked and marks_in(tab, ".next-trip") == [two_orders]
   })
 }
 

@@ -21,7 +21,7 @@ test "the queue rearranges itself when the train runs late" with scenarios, test
   })
 }
 
-test "the attendant serves a tray, and is asked before waking someone early"
+test "the attendant serves an order, and is asked before waking someone early"
     with scenarios, test_tabs {
   play(() => {
     owl = with_three_orders()
@@ -29,7 +29,7 @@ test "the attendant serves a tray, and is asked before waking someone early"
     tab = owl.open_queue()
     expect tab.is_visible("Next: start now")
     tab.click("Start this order")
-    expect tab.is_visible("In hand") and tab.texts(css(".next-tray dd")) == ["C", "05:10"]
+    expect tab.is_visible("In hand") and tab.texts(css(".next-trip dd")) == ["C", "05:10"]
     expect tab.texts(css(".tally strong")) == ["2", "0"]
     wait(1s)
     tab.click("Mark served")
@@ -39,7 +39,7 @@ test "the attendant serves a tray, and is asked before waking someone early"
     tab.click("Start this order")
     expect tab.has_text(css("dialog"), "You'd knock 1 h 34 min sooner")
     tab.click("Start it now")
-    expect tab.texts(css(".next-tray dd")) == ["A", "05:10"]
+    expect tab.texts(css(".next-trip dd")) == ["A", "05:10"]
     wait(1s)
     tab.click("Put back A")
     expect waiting_lines(tab) == ["06:44, A", "06:50, B"]
@@ -78,14 +78,14 @@ test "an attendant who has fallen behind sees what's late and what's too late"
   })
 }
 
-test "a flagged tray that's started anyway is to be packed to go" with scenarios, test_tabs {
+test "a flagged order that's started anyway is to be packed to go" with scenarios, test_tabs {
   play(() => {
     owl = with_three_orders()
     wait(80m)
     tab = owl.open_queue()
     tab.click("Start C anyway")
-    expect tab.texts(css(".next-tray dd")) == ["C", "05:26"]
-    expect tab.has_text(css(".next-tray"), "pack it to go")
+    expect tab.texts(css(".next-trip dd")) == ["C", "05:26"]
+    expect tab.has_text(css(".next-trip"), "pack it to go")
   })
 }
 
@@ -136,7 +136,7 @@ test "a steward takes an order for someone who has no phone" with scenarios, tes
     tab.type("Note for the kitchen (optional)", "No nuts")
     tab.click("Order breakfast")
     expect waiting_lines(tab) == ["06:35, 7"] and tab.texts(css(".tally strong")) == ["0", "1"]
-    expect tab.texts(css(".next-tray .note")) == ["No nuts"]
+    expect tab.texts(css(".next-trip .note")) == ["No nuts"]
   })
 }
 

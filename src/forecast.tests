@@ -12,7 +12,7 @@ fn summary(orders: [Timing], now: Minute) -> List<Text> {
   })
 }
 
-test "as time passes, a tray that isn't started is late, and then out of time" {
+test "as time passes, an order that isn't started is late, and then out of time" {
   expect summary([arriving(200)], 164) == ["on_time 170"]
   expect summary([arriving(200)], 165) == ["late 171"]
   expect summary([arriving(200)], 184) == ["late 190"]
@@ -23,12 +23,12 @@ test "nothing is started before the kitchen opens" {
   expect summary([arriving(115), arriving(116)], 0) == ["out_of_time", "late 106"]
 }
 
-test "a waiting tray can't move earlier than the one in hand allows" {
+test "a waiting order can't move earlier than the one in hand allows" {
   expect summary([arriving(200), arriving(200)], 150) == ["on_time 170", "early 164"]
   expect summary([arriving(200, :started(170)), arriving(200)], 164) == ["started 170", "late 176"]
 }
 
-test "a started tray keeps its time, and is flagged if that leaves too little to eat" {
+test "a started order keeps its time, and is flagged if that leaves too little to eat" {
   expect summary([arriving(each(180, 900), :started(170))], 165) == ["started 170"]
   expect summary([arriving(179, :started(170))], 165) == ["rushed 170"]
   expect summary([arriving(180, :started(170))], 171) == ["rushed 170"]

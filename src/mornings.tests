@@ -488,9 +488,9 @@ test "the server agrees with a plain list of orders" (opening: Opening, actions:
   })
 }
 
-// Few generated mornings have a flagged tray to get in the way. In these, the train was seven
+// Few generated mornings have a flagged order to get in the way. In these, the train was seven
 // minutes late when people ordered, and is now on time.
-test "they agree on each move that could be made while a tray is flagged" with scenarios {
+test "they agree on each move that could be made while an order is flagged" with scenarios {
   set_time_limit(5m)
   ordered: List<Station> = each(
     [:elyria, :elyria, :elyria, :cleveland],

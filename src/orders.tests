@@ -40,7 +40,7 @@ test "an order is placed once, even if it's sent again after the server is kille
 
 // ## Once it has been started
 
-test "a passenger can't change or cancel a started tray, until it's put back" with scenarios {
+test "a passenger can't change or cancel a started order, until it's put back" with scenarios {
   play(() => {
     (owl, ann) = (set_up_train(), joined("ann"))
     (id, choice) = (owl.order(ann, "Erie", 30), owl.choice("Erie", 30))

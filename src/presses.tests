@@ -25,7 +25,7 @@ fn with_anns_order() -> (Aboard, TestClient, Text) {
   (owl, ann, id)
 }
 
-// Where compartment 7's order is. One that's flagged is waiting too.
+// Where compartment 7's order is.
 type Place = waiting | flagged | in_hand | served | called_off
 
 fn place_of(owl: Aboard, id: Str) -> Place {
@@ -106,7 +106,7 @@ test "twenty minutes after a delay from another device, the first press works"
     wait(1m)
     owl.delay("Erie", 20)
     wait(20m)
-    expect tab.texts(css(".next-tray dd")) == ["7", "07:10"]
+    expect tab.texts(css(".next-trip dd")) == ["7", "07:10"]
     for button in buttons { tab.click(button) }
     expect owl.knocks(ann) == [outcome]
   })
@@ -150,10 +150,10 @@ test "nor does one that leaves the order in hand time to be eaten" with scenario
     wait(186m)
     owl.start(id)
     tab = owl.open_queue()
-    expect tab.has_text(css(".next-tray"), "pack it to go")
+    expect tab.has_text(css(".next-trip"), "pack it to go")
     owl.delay("Erie", 20)
     wait(5s)
-    expect not tab.has_text(css(".next-tray"), "pack it to go")
+    expect not tab.has_text(css(".next-trip"), "pack it to go")
     tab.click(button.label)
     expect place_of(owl, id) == button.to
   })
@@ -191,7 +191,7 @@ test "a delay after the press stops it just when it moves the order" with scenar
 
 type Meanwhile = nothing | time_passes | another_is_cancelled | pace_quickens | delay_further_on
 
-test "a held-up press goes through just when the tray's flag is as the steward saw it"
+test "a held-up press goes through just when the order's flag is as the steward saw it"
     with scenarios {
   (is_start, was_flagged, meanwhile) = (each(false, true), each(false, true), each(Meanwhile.all))
   play(() => {
@@ -234,7 +234,7 @@ test "a Put back is refused if the order in hand has since been rushed" with sce
   })
 }
 
-test "a flagged tray isn't called off if it gets a knock while the press is held up"
+test "a flagged order isn't called off if it gets a knock while the press is held up"
     with scenarios, test_tabs {
   play(() => {
     (owl, ann, bo) = (set_up_train(), joined("ann"), joined("bo"))
@@ -300,7 +300,7 @@ test "a held-up start is refused once a tray has been added, and each press acts
     owl.delay("Erie", 30)
     owl.set_extra_minutes(5)
     wait(12m)
-    expect tab.texts(css(".next-tray dd")) == ["A", "06:50"]
+    expect tab.texts(css(".next-trip dd")) == ["A", "06:50"]
     tab.click("Mark served")
     expect owl.knocks(ann) == ["06:50 served"] and tab.texts(css(".tally strong")) == ["0", "0"]
     tab.click("Finished (1)")
@@ -326,7 +326,7 @@ test "a held-up start is refused if the order has been canceled" with scenarios,
 
 // ## Starting early
 
-test "the attendant is asked before starting a flagged tray an hour early"
+test "the attendant is asked before starting a flagged order an hour early"
     with scenarios, test_tabs {
   play(() => {
     (owl, bo) = (set_up_train(), joined("bo"))
@@ -340,7 +340,7 @@ test "the attendant is asked before starting a flagged tray an hour early"
   })
 }
 
-// Each button's tray is expected, or if it's flagged was wanted, this many minutes after 04:00.
+// Each button's order is expected, or if it's flagged was wanted, this many minutes after 04:00.
 test "any start button asks first just when it's over five minutes early or flags someone"
     with scenarios, test_tabs {
   (button, knock) = each(("Start this order", 66), ("Start B anyway", 70), ("Start E", 170))
@@ -353,7 +353,7 @@ test "any start button asks first just when it's over five minutes early or flag
     tab = owl.open_queue()
     tab.click(button)
 
-    // Once the kitchen is about to open, B's tray would take one of Cleveland's turns.
+    // Once the kitchen is about to open, B's order would take one of Cleveland's turns.
     flags_someone = button == "Start B anyway" and early_by < 60
     expect tab.screen().contains("You'd knock") == (early_by > 5)
     expect tab.screen().contains("Compartment 12 would lose its knock.") == flags_someone
@@ -443,7 +443,7 @@ test "a held-up Put back is refused if it would now take someone's knock"
   })
 }
 
-test "a press is refused if it would flag another tray than the one that was named"
+test "a press is refused if it would flag another order than the one that was named"
     with scenarios, test_tabs {
   (button, answer) = each(("Put back 1", "Put it back"), ("Start E", "Start it now"))
   play(() => {
@@ -556,7 +556,7 @@ test "presses that the screen has caught up with stop no button" with scenarios,
 
 // ## Races
 
-test "of two trays that are started at once, only one is" with scenarios {
+test "of two orders that are started at once, only one is" with scenarios {
   play(() => {
     (owl, ann) = (set_up_train(), joined("ann"))
     starts = ["Erie", "Buffalo"].map(it => owl.card(owl.order(ann, it, 30)).start())

@@ -1,6 +1,6 @@
 // Each scene is played twice, with Ann in another compartment and bound for another station. It
 // fails if Bo is sent anything different, in the scene or by any route afterward. The scene in
-// which every tray is simply waiting is in access.tests.
+// which every order is simply waiting is in access.tests.
 import calls { Edit, Seen }
 import server/scenarios { TestClient, anonymous, wait }
 import server/two_worlds { Worlds }
@@ -51,7 +51,7 @@ fn cleveland_or_elyria(owl: Aboard) -> List<Choice> {
   [owl.choice("Cleveland", 20, "14"), owl.choice("Elyria", 19, "31")]
 }
 
-test "nothing leaks through a delay, or a tray in hand that's rushed in one world" with scenarios {
+test "nothing leaks through a delay, or an order in hand that's rushed in one world" with scenarios {
   set_time_limit(5m)
   two_worlds.run(play, worlds => {
     (owl, bo) = (set_up_train(), joined("bo"))
@@ -72,7 +72,7 @@ test "nothing leaks through a delay, or a tray in hand that's rushed in one worl
   })
 }
 
-test "nothing leaks when her tray leaves no time for someone else's" with scenarios {
+test "nothing leaks when her order leaves no time for someone else's" with scenarios {
   set_time_limit(5m)
   two_worlds.run(play, worlds => {
     (owl, bo) = (set_up_train(), joined("bo"))
@@ -132,7 +132,7 @@ test "nothing leaks when someone names the same compartment as hers" with scenar
 
 type Ending = out_of_time | called_off | served
 
-test "nothing leaks once her tray is flagged, called off or served" with scenarios {
+test "nothing leaks once her order is flagged, called off or served" with scenarios {
   set_time_limit(10m)
   ending = each(Ending.out_of_time, :called_off, :served)
   two_worlds.run(play, worlds => {

@@ -97,7 +97,7 @@ pub spec fn Morning.keeps_every_promise(self) -> Bool {
 
 // ## The rules
 
-// A started order keeps its knock, and any that's late or can't make its stop is flagged.
+// Each order is told just when it's early, late or flagged, and a started one keeps its knock.
 pub spec fn Morning.shows_each_status(self) -> Bool {
   @told.size == @orders.size and every i, order in @orders { is_told_truly(order, @told[i], @now) }
 }

@@ -57,7 +57,7 @@ test "separate orders are separate trips, even for the same compartment" with sc
 
 // ## Delays and flags
 
-test "a delay moves the trays that are waiting, and not the one that's started" with scenarios {
+test "a delay moves the orders that are waiting, and not the one that's started" with scenarios {
   play(() => {
     (owl, ann, bo) = (set_up_train(), joined("ann"), joined("bo"))
     (id, _) = (owl.order(ann, "Erie", 60), owl.order(bo, "Erie", 30))
@@ -75,7 +75,7 @@ test "a delay moves the trays that are waiting, and not the one that's started" 
   })
 }
 
-test "making up time flags the trays that it catches out, and a new delay clears that"
+test "making up time flags the orders that it catches out, and a new delay clears that"
     with scenarios {
   play(() => {
     (owl, ann) = (set_up_train(), joined("ann"))
@@ -147,7 +147,7 @@ test "freed time lets an older order back in, even if a later one loses its knoc
 
 // ## Who may work it
 
-test "a passenger can't see the queue or work it, even for their own tray" with scenarios {
+test "a passenger can't see the queue or work it, even for their own order" with scenarios {
   play(() => {
     (owl, ann) = (set_up_train(), joined("ann"))
     id = owl.order(ann, "Erie", 30)

@@ -53,7 +53,7 @@ test "a passenger finds their train, orders, changes their mind and cancels"
   })
 }
 
-test "an open page follows a delay, and shows nothing of the tray that it clashes with"
+test "an open page follows a delay, and shows nothing of the order that it clashes with"
     with scenarios, test_tabs {
   play(() => {
     (owl, bo) = (set_up_train(), joined("bo"))
@@ -230,7 +230,7 @@ test "a latecomer is told which time to choose, and the form stays filled in"
   })
 }
 
-test "a passenger is told when their tray is late, and when it can't come"
+test "a passenger is told when their order is late, and when it can't come"
     with scenarios, test_tabs {
   play(() => {
     (owl, ann) = (set_up_train(), joined("ann"))
@@ -245,7 +245,7 @@ test "a passenger is told when their tray is late, and when it can't come"
   })
 }
 
-test "a started tray keeps its time through a delay, and can't be changed"
+test "a started order keeps its time through a delay, and can't be changed"
     with scenarios, test_tabs {
   play(() => {
     (owl, ann) = (set_up_train(), joined("ann"))

@@ -5,7 +5,7 @@ fn asking(wanted: Minute, deadline: Minute = 999, length: TripLength = 6) -> Req
   Request { wanted, deadline, length }
 }
 
-test "trays that don't clash come when they're wanted" {
+test "orders that don't clash come when they're wanted" {
   expect plan([], from_94).is_empty()
   expect plan([asking(200), asking(100), asking(194)], from_94) == [200, 100, 194]
 }
@@ -16,17 +16,17 @@ test "of two that clash, the one that's wanted sooner moves, or else the one tha
   expect plan([asking(190), asking(200), asking(200), asking(170)], from_94) == [188, 200, 194, 170]
 }
 
-test "trays are late when there's no room to move them earlier" {
+test "orders are late when there's no room to move them earlier" {
   expect plan([asking(104), asking(103), asking(150)], from_94) == [106, 100, 150]
   expect plan([asking(100), asking(100), asking(100)], from_94) == [112, 106, 100]
   expect plan([asking(106), asking(106), asking(106)], from_94) == [112, 106, 100]
 }
 
-test "a tray goes ahead of one that's more overdue, if it would otherwise miss its stop" {
+test "an order goes ahead of one that's more overdue, if it would otherwise miss its stop" {
   expect plan([asking(80), asking(95, deadline: 100)], from_94) == [106, 100]
 }
 
-test "a tray that can't make its deadline takes nobody's turn" {
+test "an order that can't make its deadline takes nobody's turn" {
   expect plan([asking(90, deadline: 99), asking(100)], from_94) == [none, 100]
   expect plan([asking(100, deadline: 105), asking(95, deadline: 100)], from_94) == [100, none]
 }
@@ -47,7 +47,7 @@ test "an earlier order wins, even if two later ones would fit in its place" {
 }
 
 // ## Generated mornings
-// The times are close together, so that most of the trays clash.
+// The times are close together, so that most of the orders clash.
 
 type Soon = Int where 90 <= it <= 130
 type Slack = Int where 0 <= it <= 15

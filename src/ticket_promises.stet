@@ -21,7 +21,7 @@ pub spec fn orderer(user: User) -> Orderer {
   Orderer { id: user.id, is_steward: user.role >= Role.steward.rank() }
 }
 
-// A passenger's list never has an order that was placed by a steward, even if that was them.
+// A passenger's list never has an order that counts as taken by a steward, even in their own name.
 pub spec fn is_listed_for(owner: Orderer?, order: OpenedOrder) -> Bool {
   person = owner else return true
   order.owner == person.id and (person.is_steward or not order.is_by_steward)

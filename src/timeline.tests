@@ -5,7 +5,7 @@ import ./aboard { set_up_train, with_three_orders }
 import ./main { play }
 import ./timetable { Delay }
 
-// The drawing runs for the 221 minutes from 05:04, when C's tray starts, to Buffalo at 08:45.
+// The drawing runs for the 221 minutes from 05:04, when C's trip starts, to Buffalo at 08:45.
 test "the timeline draws each trip and each stop to scale" with scenarios, test_tabs {
   play(() => {
     tab = with_three_orders().open_queue()

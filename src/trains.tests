@@ -212,6 +212,6 @@ test "the sample train is ready for orders" with scenarios, test_tabs {
     tab.type("Getting off at", "Zürich")
     tab.type("Compartment", "31")
     tab.click("Order breakfast")
-    expect tab.texts(css(".next-tray dd")) == ["31", "07:55"]
+    expect tab.texts(css(".next-trip dd")) == ["31", "07:55"]
   })
 }

@@ -123,7 +123,7 @@ test "Put back asks before it takes another compartment's knock" with scenarios,
   })
 }
 
-test "putting back the tray in hand asks first too" with scenarios, test_tabs {
+test "putting back the order in hand asks first too" with scenarios, test_tabs {
   play(() => {
     (owl, ids) = with_cleveland_full()
     owl.start(ids[0])
@@ -136,7 +136,7 @@ test "putting back the tray in hand asks first too" with scenarios, test_tabs {
   })
 }
 
-test "starting a tray out of turn asks first, and starting the next one doesn't"
+test "starting an order out of turn asks first, and starting the next one doesn't"
     with scenarios, test_tabs {
   play(() => {
     (owl, _) = with_cleveland_full()
@@ -150,7 +150,7 @@ test "starting a tray out of turn asks first, and starting the next one doesn't"
     expect owl.lines() == ["3 05:06 early", "2 05:12 late", "1 05:18 late", "4 08:25 on_time"]
 
     tab.click("Start 3")
-    expect tab.count(css("dialog")) == 0 and tab.texts(css(".next-tray dd")) == ["3", "05:06"]
+    expect tab.count(css("dialog")) == 0 and tab.texts(css(".next-trip dd")) == ["3", "05:06"]
     expect waiting_lines(tab) == ["05:12, 2", "05:18, 1", "08:25, 4"]
   })
 }
@@ -178,7 +178,7 @@ test "a start warns of whom its own trip's length would flag" with scenarios, te
 
 // Cleveland has three turns. S was served and C called off, 1 to 3 have the turns, B is flagged,
 // and E is for Erie.
-fn with_every_kind_of_tray() -> Aboard {
+fn with_every_kind_of_order() -> Aboard {
   owl = set_up_train()
   owl.delay("Cleveland", 30)
   ids = ["S", "C", "1", "2", "3", "B"].map(it => owl.order(owl.steward, "Cleveland", 20, it))
@@ -192,7 +192,7 @@ fn with_every_kind_of_tray() -> Aboard {
 
 test "an open page's warnings follow the clock" with scenarios, test_tabs {
   play(() => {
-    tab = with_every_kind_of_tray().open_queue()
+    tab = with_every_kind_of_order().open_queue()
     wait(57m + 5s)
     tab.click("Start E")
     expect tab.has_text(css("dialog"), "Compartment 3 would lose its knock.")
@@ -211,7 +211,7 @@ test "each button names just the compartments that lose their knocks" with scena
     each("Start this order", "Start 1", "Start B anyway", "Start E", "Put back S", "Put back C")
   minutes = each(0, 56, 57, 60, 63)
   play(() => {
-    owl = with_every_kind_of_tray()
+    owl = with_every_kind_of_order()
     wait(1m * minutes)
     (had_knocks, tab) = (expecting_a_knock(owl), owl.open_queue())
     tab.click("Finished (2)")

@@ -75,7 +75,7 @@ test "every order's buttons show whole at any width, however long its texts are"
     var cut_off = List<Text>()
     for width in 390..=1400 by 10 {
       tab.resize(width, 768)
-      for (box, count) in [(".queue", 16), (".next-tray", 1), (".flagged", 2), (".finished", 1)] {
+      for (box, count) in [(".queue", 16), (".next-trip", 1), (".flagged", 2), (".finished", 1)] {
         if not shows_buttons_whole(tab, box, count) { cut_off.push("{box} at {width}") }
       }
     }

@@ -8,8 +8,8 @@ import ../../src/order { Choice }
 import ../../src/tickets { Ticket }
 import ./layout { Field }
 import ./order_notice { OrderNotice }
-import ./train_time { trip_length }
 import ./tray_picker { TrayPicker }
+import ./trips { trip_length }
 
 // What has been `saved` stays on offer, even if the tray has since sold out or the station is near.
 pub view OrderFields(train: Journey, saved: read Ticket? = none, edit choice: Draft<Choice>) {

@@ -12,12 +12,7 @@ import ../../src/journey { Journey }
 import ../../src/queue { Loser, Risk }
 import ../../src/tickets { Ticket }
 import ./ticket_words { tray_list }
-import ./train_time { trip_length }
-
-// How long the attendant can wait before starting this order.
-pub fn minutes_until_due(train: Journey, ticket: Ticket) -> Int {
-  max(0, ticket.minutes_early(train.now.minute + trip_length(train, ticket.trays.size)))
-}
+import ./trips { minutes_until_due }
 
 // The orders that would be flagged if this one were started or put back.
 fn losers_to(ticket: Ticket, risks: [Risk]) -> List<Loser> {

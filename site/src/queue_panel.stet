@@ -5,7 +5,7 @@ import ../../src/journey { Journey }
 import ../../src/queue { Risk }
 import ../../src/tickets { Ticket }
 import ./compartments { count_orders, OrderCounts }
-import ./next_tray { NextTray }
+import ./next_trip { NextTrip }
 import ./order_forms { NewOrderDialog }
 import ./queue_buttons { CallOffButton, PutBackButton, StartButton }
 import ./queue_table { QueueTable }
@@ -24,7 +24,7 @@ pub view QueuePanel(train: Journey, tickets: List<Ticket>, risks: List<Risk>) {
   <div class="with-aside">
     <div class="stack">
       if (@in_hand else @expected.first()) is some(next) {
-        <NextTray train={train} ticket={next} risks={risks} counts={@counts} key={next.id}/>
+        <NextTrip train={train} ticket={next} risks={risks} counts={@counts} key={next.id}/>
       } else if tickets.is_empty() {
         <p class="empty">
           "No orders yet. Give passengers the boarding code, and their trays will line up here."

@@ -3,10 +3,11 @@ import ../../share/minutes { Minute }
 import ../../src/journey { Journey }
 import ../../src/tickets { Ticket }
 import ./ticket_words { tray_list }
-import ./train_time { trip_length }
+import ./trips { trip_length }
 
-// On a narrow screen, the drawing scrolls sideways before a tray gets under this many pixels wide.
-const least_tray_width = 20
+// On a narrow screen, the drawing scrolls sideways before the shortest trip gets under this many
+// pixels wide.
+const least_trip_width = 20
 
 data Scale { start: Minute, length: Int }
 
@@ -28,7 +29,7 @@ pub view Timeline(train: Journey, tickets: List<Ticket>) {
     aria-label="Trays and stops over the morning"
     tabindex="0"
   >
-    <div class="track" style.--least-width="{scale.length * least_tray_width / pace}px">
+    <div class="track" style.--least-width="{scale.length * least_trip_width / pace}px">
       for ticket in tickets {
         knock = ticket.knock else continue
         length = trip_length(train, ticket.trays.size)

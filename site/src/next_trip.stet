@@ -5,14 +5,15 @@ import ../../src/journey { Journey }
 import ../../src/queue { Risk }
 import ../../src/tickets { Ticket }
 import ./compartments { OrderCounts }
-import ./queue_buttons { MarkServedButton, minutes_until_due, PutBackButton, StartButton }
+import ./queue_buttons { MarkServedButton, PutBackButton, StartButton }
 import ./ticket_words { byline, SharedMark, TrayList }
+import ./trips { minutes_until_due }
 
-pub view NextTray(train: Journey, ticket: Ticket, risks: List<Risk>, counts: OrderCounts) {
+pub view NextTrip(train: Journey, ticket: Ticket, risks: List<Risk>, counts: OrderCounts) {
   live is_in_hand = ticket.status.is_in_hand()
   live due_in = minutes_until_due(train, ticket)
 
-  <article class="card next-tray dark" class.in-hand={@is_in_hand}>
+  <article class="card next-trip dark" class.in-hand={@is_in_hand}>
     <h2>
       if @is_in_hand {
         "In hand"

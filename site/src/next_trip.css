@@ -1,4 +1,4 @@
-.next-tray { display: flex; flex-wrap: wrap; align-items: center; gap: 1rem 2rem; border: 0; background: linear-gradient(110deg, var(--night), #2c3370); color: #fff }
+.next-trip { display: flex; flex-wrap: wrap; align-items: center; gap: 1rem 2rem; border: 0; background: linear-gradient(110deg, var(--night), #2c3370); color: #fff }
 .in-hand { background: linear-gradient(110deg, var(--night), #6d3f63) }
 h2 { flex-basis: 100%; color: var(--lamp) }
 dl { display: flex; gap: 1.75rem; margin: 0 }
