@@ -43,8 +43,8 @@ pub data OpenedOrder {
   outlook: Outlook,
 }
 
-// An order that counts as taken by a steward may be for someone else, so it's only its owner's while
-// they have that role.
+// An order that counts as taken by a steward may be for someone else, so it's only its owner's
+// while they have that role.
 fn is_own(user: User, owner: Str, is_by_steward: Bool) -> Bool {
   owner == user.id and (not is_by_steward or is_steward(user))
 }

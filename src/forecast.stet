@@ -94,6 +94,7 @@ pub fn outlooks(orders: [Timing], opens: Minute, now: Minute) -> List<Outlook> {
     }
   }
 
+  proof the_spacing_carries_over(today, requests, knocks)
   prove every i in 0..orders.size {
     today.turns().promised(spacing.needs_of(requests)[..i])
       == today.turns().promised(waiting_needs(today.orders[..i]))

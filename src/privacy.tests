@@ -51,7 +51,8 @@ fn cleveland_or_elyria(owl: Aboard) -> List<Choice> {
   [owl.choice("Cleveland", 20, "14"), owl.choice("Elyria", 19, "31")]
 }
 
-test "nothing leaks through a delay, or an order in hand that's rushed in one world" with scenarios {
+test "nothing leaks through a delay, or an order in hand that's rushed in one world"
+    with scenarios {
   set_time_limit(5m)
   two_worlds.run(play, worlds => {
     (owl, bo) = (set_up_train(), joined("bo"))

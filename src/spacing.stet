@@ -25,10 +25,8 @@ pub fn plan(requests: [Request], free: Minute) -> List<Minute?> {
   // The attendant's trips never overlap.
   claim are_spaced(result, requests)
 
-  // Nobody is woken early, except to make way for a trip that comes straight after theirs.
-  claim early_only_for_a_clash(result, requests)
-
-  // Nor any earlier than they have to be. The attendant has no break until the time they wanted.
+  // Nobody is woken early except to make way for another trip, nor any earlier than they have to
+  // be. The attendant has no break from their knock until the time that they wanted.
   claim every i in 0..requests.size {
     if result[i] is some(knock) { has_no_break(result, requests, knock, requests[i].wanted) }
   }
@@ -209,22 +207,14 @@ spec fn are_spaced(knocks: [Minute?], requests: [Request]) -> Bool {
   }
 }
 
-spec fn early_only_for_a_clash(knocks: [Minute?], requests: [Request]) -> Bool {
-  every i in 0..min(knocks.size, requests.size) {
-    if knocks[i] is some(knock) and knock < requests[i].wanted {
-      has_start(knocks, requests, knock)
-    }
-  }
-}
-
 // Each knock from the minute `from` up to `until` has another trip straight after it.
-spec fn has_no_break(knocks: [Minute?], requests: [Request], from: Int, until: Int) -> Bool {
+pub spec fn has_no_break(knocks: [Minute?], requests: [Request], from: Int, until: Int) -> Bool {
   every j in 0..knocks.size {
     if knocks[j] is some(knock) and from <= knock < until { has_start(knocks, requests, knock) }
   }
 }
 
-spec fn are_in_order(knocks: [Minute?], requests: [Request]) -> Bool {
+pub spec fn are_in_order(knocks: [Minute?], requests: [Request]) -> Bool {
   every i in 0..knocks.size {
     every j in 0..knocks.size {
       if knocks[i] is some(sooner) and knocks[j] is some(later) and sooner < later {
@@ -244,7 +234,7 @@ spec fn may_come_before(requests: [Request], i: Int, j: Int, later: Int) -> Bool
 }
 
 // Every minute from `from` up to `until` is part of a trip.
-spec fn is_busy(knocks: [Minute?], requests: [Request], from: Int, until: Int) -> Bool {
+pub spec fn is_busy(knocks: [Minute?], requests: [Request], from: Int, until: Int) -> Bool {
   every minute in from..until { is_on_a_trip(knocks, requests, minute) }
 }
 

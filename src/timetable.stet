@@ -47,9 +47,7 @@ pub fn record_delay(edit stops: List<Stop>, scheduled: [Minute], place: Size, de
       == guessed_delay((old stops)[i].delay, stops[i + 1].delay, scheduled[i + 1] - scheduled[i])
   }
 
-  claim if is_ascending(scheduled) {
-    are_in_order(stops, scheduled) and are_believable(stops, scheduled)
-  }
+  claim if is_ascending(scheduled) { are_believable(stops, scheduled) }
 
   for i in place..stops.size { stops[i].delay = delay }
   limit_time_made_up(edit stops, scheduled)
@@ -70,9 +68,7 @@ pub fn limit_time_made_up(edit stops: List<Stop>, scheduled: [Minute]) {
         }
   }
 
-  claim if is_ascending(scheduled) {
-    are_in_order(stops, scheduled) and are_believable(stops, scheduled)
-  }
+  claim if is_ascending(scheduled) { are_believable(stops, scheduled) }
 
   for next in reverse 1..stops.size {
     invariant stops.size == old stops.size
@@ -100,17 +96,9 @@ pub spec fn guessed_delay(own: Int, next: Int, timetabled: Int) -> Int {
   if own > next and 2 * (own - next) > timetabled { next } else { own }
 }
 
-// No stop is expected after one that's further down the line. If one were, its passengers could be
-// left asleep until the train had gone past.
-spec fn are_in_order(stops: [Stop], scheduled: [Minute]) -> Bool {
-  every j in 0..min(stops.size, scheduled.size) {
-    every i in 0..j {
-      scheduled[i] + stops[i].delay <= scheduled[j] + stops[j].delay
-    }
-  }
-}
-
 // Between any two stops, the train takes at least half of the time that the timetable gives it.
+// So no stop is expected after one that's further down the line. If one were, its passengers could
+// be left asleep until the train had gone past.
 spec fn are_believable(stops: [Stop], scheduled: [Minute]) -> Bool {
   every j in 0..min(stops.size, scheduled.size) {
     every i in 0..j {

@@ -1,6 +1,27 @@
 // The lemmas that carry the planner's claims over to a forecast.
 part of forecast
 
+proof fn the_spacing_carries_over(today: Morning, requests: [Request], knocks: [Minute?]) {
+  require requests.size == today.orders.size and knocks.size == today.orders.size
+  require every i, it in today.orders {
+    today.planned(i) == knocks[i] and requests[i].length == it.length
+  }
+
+  require every i, it in today.orders {
+    if knocks[i] is some(knock) {
+      requests[i].wanted == it.wanted
+        and requests[i].deadline == it.deadline
+        and spacing.has_no_break(knocks, requests, knock, it.wanted)
+        and (knock <= it.wanted or spacing.is_busy(knocks, requests, today.turns().free, knock))
+    }
+  }
+
+  require spacing.are_in_order(knocks, requests)
+  claim today.is_early_only_for_a_clash()
+    and today.is_late_only_when_busy()
+    and today.goes_in_order()
+}
+
 proof fn promises_take_time(needs: [Need], turns: Turns) {
   require take_time(needs)
   claim take_time(turns.promised(needs))
