@@ -1,4 +1,4 @@
-import test_tabs { css, open_tab, role }
+import test_tabs { becomes_true, css, open_tab, role }
 import server/scenarios { wait }
 import ./aboard { Aboard, set_up_train }
 import ./account { join_by_form, joined, signed_in }
@@ -200,6 +200,27 @@ test "a train is deleted with its orders, once nobody expects a knock" with scen
     tab.click("Delete")
     expect tab.texts(css(".train-card code")) == [lark.code]
     expect ann.send(Server.orders.my_rides()).map(it => it.code) == [lark.code]
+  })
+}
+
+test "README.md's example gives the times that it says" with scenarios, test_tabs {
+  play(() => {
+    stewards = signed_in("admin").open_tab("/")
+    for button in ["Dining car", "Try a sample train"] { stewards.click(button) }
+    anns = joined("ann").open_tab("/")
+    anns.type("Boarding code", stewards.texts(css("hgroup code"))[0])
+    for button in ["See the menu", "Add Just coffee", "45 min"] { anns.click(button) }
+    anns.type("Getting off at", "Zürich, 08:40")
+    anns.type("Compartment", "31")
+    anns.click("Order breakfast")
+    expect anns.texts(css(".knock-time")) == ["07:55"]
+
+    stewards.click("Record a delay")
+    stewards.type("From this stop onward", "Sargans")
+    stewards.type("Minutes behind the timetable", "20")
+    stewards.click("Update the times")
+    expect becomes_true(5s, () => anns.texts(css(".knock-time")) == ["08:15"])
+    expect stewards.texts(css(".next-trip dd")) == ["31", "08:15"]
   })
 }
 
